@@ -1,0 +1,90 @@
+// Ranges of keys, and sets of them.
+
+// The keys from `low` up to, but not including, `high`.
+pub data Span { low: List<u8>, high: List<u8> }
+
+// No cell starts with this byte, so it sorts after any cell that could come in its place.
+const past_cells: u8 = 0xff
+
+pub fn Span.everything() -> Span { Span { low: [], high: [past_cells] } }
+
+pub fn Span.point(key: [u8]) -> Span { Span { low: copy key, high: concat([key, [0]]) } }
+
+// The keys whose first cell is from `first` to `last`, both included. None leaves that end open.
+pub fn Span.of_cells(first: List<u8>?, last: List<u8>?) -> Span {
+  Span { low: first else [], high: (last else []) + [past_cells] }
+}
+
+pub fn Span.has(self, key: [u8]) -> Bool { not key.less(@low) and key.less(@high) }
+
+pub fn Span.is_empty(self) -> Bool { not @low.less(@high) }
+
+// Returns the span's key, if it was made by `point`.
+pub fn Span.only_key(self) -> [u8]? {
+  if self == Span.point(@low) { @low[..] } else { none }
+}
+
+pub fn Span.intersection(self, other: Span) -> Span {
+  Span {
+    low: if @low.less(other.low) { other.low } else { @low },
+    high: if @high.less(other.high) { @high } else { other.high },
+  }
+}
+
+// A set of keys. Its spans are in order, aren't empty, and don't touch each other.
+pub type SpanSet { pub readonly spans: List<Span> = [] }
+
+// The spans may overlap, and come in any order.
+pub fn SpanSet.of(take spans: List<Span>) -> SpanSet {
+  spans.sort_by(span => span.low[..])
+  var merged = List<Span>()
+  for span in take spans {
+    if span.is_empty() { continue }
+    if merged.size > 0 and not merged[merged.size - 1].high.less(span.low) {
+      edit last = merged[merged.size - 1]
+      if last.high.less(span.high) { last.high = span.high }
+    } else {
+      merged.push(span)
+    }
+  }
+
+  SpanSet { spans: merged }
+}
+
+pub fn SpanSet.everything() -> SpanSet { SpanSet.of([Span.everything()]) }
+
+pub fn SpanSet.is_empty(self) -> Bool { @spans.is_empty() }
+
+// Returns the position of the first span that has `key` or comes after it.
+fn SpanSet.seek(self, key: [u8]) -> Int { @spans.partition_point(span => not key.less(span.high)) }
+
+pub fn SpanSet.has(self, key: [u8]) -> Bool {
+  @spans.get(@seek(key)) is some(span) and span.has(key)
+}
+
+pub fn SpanSet.overlaps(self, other: Span) -> Bool {
+  not other.is_empty() and @spans.get(@seek(other.low)) is some(span) and span.low.less(other.high)
+}
+
+pub fn SpanSet.covers(self, other: Span) -> Bool {
+  @spans.get(@seek(other.low)) is some(span)
+    and not other.low.less(span.low)
+    and not span.high.less(other.high)
+}
+
+// Returns the keys that aren't in `other`.
+pub fn SpanSet.without(self, other: SpanSet) -> SpanSet {
+  var kept = List<Span>()
+  for span in @spans {
+    var low = span.low
+    for hole in other.spans[other.seek(span.low)..] {
+      if not hole.low.less(span.high) { break }
+      kept.push(Span { low, high: hole.low })
+      low = hole.high
+    }
+
+    kept.push(Span { low, high: span.high })
+  }
+
+  SpanSet.of(kept)
+}
