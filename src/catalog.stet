@@ -1,0 +1,70 @@
+// The catalog describes a whole database: its tables, and where each of their pages is. Saving it
+// is the one step that commits a change.
+import bytes { Bytes }
+import ./cells { Kind }
+import ./failure { Failure }
+import ./pages { Layout }
+import ./runs { Run }
+
+// Names go into file names, so they have to be safe there, even on a disk that ignores case.
+pub type Name = Text where is_name(it), "must be made of lower-case letters, digits and _"
+
+fn is_name(text: Str) -> Bool {
+  not text.is_empty() and text.bytes.all(byte => byte is 'a'..='z' | '0'..='9' | '_')
+}
+
+pub type PageSize = Int where 1 <= it <= 1 << 30
+
+pub data Catalog { page_size: PageSize, tables: List<Table> = [] }
+Catalog is Bytes { is_saved = true }
+
+pub data Column { name: Name, kind: Kind }
+
+// The first column is the primary key. It's the key of a row's entry, and the rest are its value.
+pub data Table { name: Name, columns: List<Column>, rows: Run }
+
+// The catalog is the only way to the pages, so its file holds it twice. Each copy is a checksum, a
+// size and the catalog's bytes.
+pub fn encode(catalog: Catalog) -> List<u8> {
+  body = bytes.encode(catalog)
+  one_copy = concat([pages.checksum(body).le_bytes(), u64(body.size).le_bytes(), body])
+  one_copy + one_copy
+}
+
+// Returns none if both copies are damaged.
+pub fn decode(file: [u8]) -> Catalog? { decode_copy(file) else decode_copy(file[file.size / 2..]) }
+
+// Whether a file that can be decoded still has both of its copies.
+pub fn has_both_copies(file: [u8]) -> Bool { file[..file.size / 2] == file[file.size / 2..] }
+
+fn decode_copy(from_start: [u8]) -> Catalog? {
+  size = try Size.of(try from_start.le64(8))
+  body = try from_start.slice(16, 16 + size)
+  if from_start.le64(0) != pages.checksum(body) { return none }
+  bytes.try_decode<Catalog>(body)
+}
+
+pub fn Catalog.table_named(self, name: Str) -> Int {
+  @tables.find_where(one => one.name == name) else fail Failure.invalid("there's no table {name}")
+}
+
+pub fn Table.column_named(self, name: Str) -> Int {
+  @columns.find_where(column => column.name == name)
+    else fail Failure.invalid("{@name} has no column {name}")
+}
+
+fn Catalog.require_unused(self, name: Str) {
+  if @tables.any(one => one.name == name) { fail Failure.invalid("the name {name} is taken") }
+}
+
+pub fn Catalog.add_table(edit self, name: Name, columns: [Column]) {
+  require not columns.is_empty()
+
+  @require_unused(name)
+  if Set.of(columns.map(column => column.name)).size < columns.size {
+    fail Failure.invalid("two columns have the same name")
+  }
+
+  layout = Layout { key: [columns[0].kind], value: columns[1..].map(column => column.kind) }
+  @tables.push(Table { name, columns, rows: Run.new("{name}.table", layout) })
+}

@@ -1,0 +1,4 @@
+// Why a command didn't do its work, with the message for the user.
+pub type Failure =
+  | invalid(Text)  // The request is wrong.
+  | damaged(Text)  // The request is fine, but it would have to rely on damaged data.
