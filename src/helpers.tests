@@ -18,3 +18,22 @@ pub fn ok(command: Str, input: Str = "") -> Text {
 pub fn refusal(exit_code: Int, message: Str) -> CommandResult {
   CommandResult { exit_code, stderr: "candor: {message}\n" }
 }
+
+pub const header = "id,owner,keep_until,branch,size\n"
+
+pub const sample_rows = """
+  1,ann,2031,north,10
+  2,bob,2029,south,20
+  3,ann,2035,south,30
+  4,cy,2028,north,40
+  5,dee,2040,east,50
+  6,bob,2033,north,60
+
+  """
+
+// Makes a table with `sample_rows` in it, two to a page.
+pub fn create_records() {
+  _ = ok("init --page-size 48")
+  _ = ok("create-table records id:int owner:text keep_until:int branch:text size:int")
+  _ = ok("put records -", header + sample_rows)
+}

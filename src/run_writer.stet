@@ -45,7 +45,10 @@ pub fn RunWriter.apply(edit self, edit run: Run, change: Change) -> List<Span> {
   // This is worked out once for each file, since the pages that this transaction replaces are still
   // in use until it's saved.
   if not @free_by_file.has(run.file_name) {
-    @free_by_file[run.file_name] = @free_space(run, file.size())
+    @free_by_file[run.file_name] = @free_space(run)
+
+    // Space that the file gained before a sync failed may never be saved, until it's cut off.
+    if file.size() > run.file_size { file.resize(run.file_size) }
   }
 
   var refs = List<PageRef>(), skipped = List<Span>(), rest = change.edits[..]
@@ -74,6 +77,7 @@ pub fn RunWriter.apply(edit self, edit run: Run, change: Change) -> List<Span> {
 
   file.sync()
   run.pages = refs
+  for ref in refs { run.file_size = max(run.file_size, ref.offset + ref.size) }
   skipped
 }
 
@@ -140,7 +144,7 @@ fn RunWriter.write_pages(
 
 fn RunWriter.in_blocks(self, size: Int) -> Int { size.round_up(min(@page_size, disk_block_size)) }
 
-fn RunWriter.free_space(self, run: Run, file_size: Int) -> FreeSpace {
+fn RunWriter.free_space(self, run: Run) -> FreeSpace {
   var used = run.pages.map(ref => (Int(ref.offset), @in_blocks(ref.offset + ref.size)))
   used.sort()
   var gaps = List<(Int, Int)>(), end = 0
@@ -150,7 +154,7 @@ fn RunWriter.free_space(self, run: Run, file_size: Int) -> FreeSpace {
   }
 
   if @may_reuse_space { return FreeSpace { gaps: gaps.reversed(), end } }
-  FreeSpace { gaps: [], end: max(end, @in_blocks(file_size)) }
+  FreeSpace { gaps: [], end: @in_blocks(run.file_size) }
 }
 
 // A gap that's too small is passed over until the next transaction, which keeps this quick.

@@ -4,8 +4,12 @@ import io
 import ./pages { Layout, Page, PageRef }
 import ./spans { Span, SpanSet }
 
-// The pages are in order, and their ranges of keys cover every key with no overlap.
-pub data Run { file_name: Text, layout: Layout, pages: List<PageRef> }
+pub data Run {
+  file_name: Text,
+  layout: Layout,
+  pages: List<PageRef>,  // In order. Their ranges of keys cover every key, with no overlap.
+  file_size: Int = 0,    // No catalog that was saved has had a page past this.
+}
 
 pub fn Run.new(file_name: Str, layout: Layout) -> Run {
   empty = PageRef {

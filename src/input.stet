@@ -1,0 +1,55 @@
+// Turns what the user gives, as arguments or as CSV, into cells and entries.
+import csv
+import ./catalog { Column }
+import ./cells
+import ./failure { Failure }
+import ./pages { Entry }
+
+pub fn cell(column: Column, text: Str) -> List<u8> {
+  value = cells.parse(column.kind, text)
+    else fail Failure.invalid("{column.name} has to be a 64-bit whole number, and isn't: {text}")
+  cells.encode(value)
+}
+
+// Reads CSV whose header names each of the columns, in any order. The first `key_size` columns make
+// an entry's key, and the rest its value. Returns the entries in order.
+pub fn entries(file: [u8], columns: [Column], key_size: Int) -> List<Entry> {
+  text = file.utf8() else fail Failure.invalid("the input isn't UTF-8")
+  var found = unsorted_entries(text, columns, key_size) catch csv.ParseError(error) {
+    fail Failure.invalid("{error}")
+  }
+
+  found.sort_by(entry => entry.key[..])
+  for at in 1..found.size {
+    if found[at - 1].key == found[at].key {
+      key = cells.split(found[at].key, []).map(cells.quoted_text).join(", ")
+      fail Failure.invalid("the input has the key {key} twice")
+    }
+  }
+
+  found
+}
+
+fn unsorted_entries(text: Str, columns: [Column], key_size: Int) -> List<Entry> {
+  var reader = csv.named_reader(text, ',')
+  positions = columns.filter_map(column => reader.names.find(column.name))
+  if positions.size != columns.size or reader.names.size != columns.size {
+    fail Failure.invalid("the header has to name {columns.map(column => column.name).join(", ")}")
+  }
+
+  var found = List<Entry>()
+  while reader.next() {
+    var entry = Entry { key: [], value: [] }
+    for at, column in columns {
+      encoded = cell(column, reader.row[positions[at]]) catch Failure(:invalid(message)) {
+        fail Failure.invalid("line {reader.line}: {message}")
+      }
+
+      if at < key_size { entry.key.extend(encoded) } else { entry.value.extend(encoded) }
+    }
+
+    found.push(entry)
+  }
+
+  found
+}
