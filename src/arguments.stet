@@ -11,12 +11,13 @@ pub data Arguments {
 pub Arguments is cli.Cli { database as "DATABASE", command as "COMMAND" }
 
 pub type Command =
-  | init(Init)                                   // make an empty database
-  | create_table(name: Name, columns: Words)     // add a table of NAME:int and NAME:text, key first
+  | init(Init)  // make an empty database
+  | create_table(name: Name, columns: Words)  // add a table of NAME:int and NAME:text, key first
+  | create_index(name: Name, table_name: Text, column: Text, Index)  // add an index on a column
   | put(table_name: Text, file: cli.FileOrDash)  // add or replace the rows in a CSV file
-  | delete(table_name: Text, keys: Words)        // remove rows
-  | find(table_name: Text, Find)                 // print rows as CSV
-  | status                                       // list the tables
+  | delete(table_name: Text, keys: Words)  // remove rows
+  | find(table_name: Text, Find)  // print rows as CSV
+  | status  // list the tables
 
 pub type Words = List<Text> where it.size > 0
 
@@ -24,12 +25,25 @@ pub data Init {
   page_size: PageSize = 16384,  // the most bytes in a page, unless one entry needs more
 }
 
+pub data Index {
+  include: List<Text>,  // keep this column in the index too
+}
+
+Index is cli.Cli { include as "--include COLUMN" }
+
 pub data Find {
-  equal_to: Text?,  // only this key
-  first: Text?,     // only this key and later ones
-  last: Text?,      // only this key and earlier ones
+  column: Text?,     // search and sort by this column, in place of the key
+  equal_to: Text?,   // only this value
+  first: Text?,      // only this value and later ones
+  last: Text?,       // only this value and earlier ones
+  show: List<Text>,  // print this column, in place of all of them
+  explain: Bool,     // say what was read, on standard error
 } where equal_to is none or (first is none and last is none), "--is can't go with --from or --to"
 
 Find is cli.Cli {
-  equal_to as "--is VALUE", first as "--from VALUE", last as "--to VALUE"
+  column as "--by COLUMN"
+  equal_to as "--is VALUE"
+  first as "--from VALUE"
+  last as "--to VALUE"
+  show as "--show COLUMN"
 }

@@ -5,6 +5,7 @@ import ./cells { Kind }
 import ./failure { Failure }
 import ./pages { Layout }
 import ./runs { Run }
+import ./shapes { Shape }
 
 // Names go into file names, so they have to be safe there, even on a disk that ignores case.
 pub type Name = Text where is_name(it), "must be made of lower-case letters, digits and _"
@@ -21,7 +22,10 @@ Catalog is Bytes { is_saved = true }
 pub data Column { name: Name, kind: Kind }
 
 // The first column is the primary key. It's the key of a row's entry, and the rest are its value.
-pub data Table { name: Name, columns: List<Column>, rows: Run }
+pub data Table { name: Name, columns: List<Column>, rows: Run, derived: List<Derived> = [] }
+
+// An index: a copy of some of what a table says, which can be derived from it again.
+pub data Derived { name: Name, shape: Shape, run: Run }
 
 // The catalog is the only way to the pages, so its file holds it twice. Each copy is a checksum, a
 // size and the catalog's bytes.
@@ -53,8 +57,13 @@ pub fn Table.column_named(self, name: Str) -> Int {
     else fail Failure.invalid("{@name} has no column {name}")
 }
 
-fn Catalog.require_unused(self, name: Str) {
-  if @tables.any(one => one.name == name) { fail Failure.invalid("the name {name} is taken") }
+pub fn Table.columns_named(self, names: [Text]) -> List<Int> {
+  names.map(name => @column_named(name))
+}
+
+pub fn Catalog.require_unused(self, name: Str) {
+  is_taken = @tables.any(one => one.name == name or one.derived.any(other => other.name == name))
+  if is_taken { fail Failure.invalid("the name {name} is taken") }
 }
 
 pub fn Catalog.add_table(edit self, name: Name, columns: [Column]) {
@@ -67,4 +76,15 @@ pub fn Catalog.add_table(edit self, name: Name, columns: [Column]) {
 
   layout = Layout { key: [columns[0].kind], value: columns[1..].map(column => column.kind) }
   @tables.push(Table { name, columns, rows: Run.new("{name}.table", layout) })
+}
+
+// Returns a derived copy for this table, with nothing in it yet.
+pub fn Table.new_derived(self, name: Name, shape: Shape) -> Derived {
+  if Set.of(shape.others + [shape.column]).size <= shape.others.size or shape.others.has(0) {
+    fail Failure.invalid("a column is named twice, or is the key, which an index has anyway")
+  }
+
+  kinds = shape.entry_columns().map(column => @columns[column].kind)
+  layout = Layout { key: kinds[..2], value: kinds[2..] }
+  Derived { name, shape, run: Run.new("{name}.index", layout) }
 }

@@ -7,8 +7,9 @@ import ./cells { Kind }
 import ./database
 import ./failure { Failure }
 import ./input
-import ./queries
+import ./queries { Answer }
 import ./run_writer { Edit }
+import ./shapes { Shape }
 import ./spans { Span }
 import ./status
 import ./writes
@@ -18,6 +19,8 @@ pub fn run(folder: Path, command: Command) -> u8 {
   match command {
     :init(options) => database.create(folder, Catalog { page_size: options.page_size })
     :create_table(name, columns) => create_table(folder, name, columns)
+    :create_index(name, table_name, column, options) =>
+      create_derived(folder, name, table_name, column, options.include)
     :put(name, file) => put(folder, name, io.reader_or_stdin(file.path()).read_all())
     :delete(name, keys) => delete(folder, name, keys)
     :find(name, options) => find(folder, name, options)
@@ -44,14 +47,19 @@ fn parse_column(definition: Str) -> Column? {
   Column { name: try Name.of(copy name), kind: try Kind.from_name(try kind) }
 }
 
+fn create_derived(folder: Path, name: Name, table_name: Str, column: Str, others: [Text]) {
+  database.change(folder, (edit current, edit writer) => {
+    current.require_unused(name)
+    edit source = current.tables[current.table_named(table_name)]
+    shape = Shape { column: source.column_named(column), others: source.columns_named(others) }
+    writes.add_derived(folder, edit writer, edit source, source.new_derived(name, shape))
+  })
+}
+
 fn put(folder: Path, name: Str, file: [u8]) {
   (given, replaced) = database.change(folder, (edit current, edit writer) => {
     edit source = current.tables[current.table_named(name)]
-    var edits = List<Edit>()
-    for row in take input.entries(file, source.columns, 1) {
-      edits.push(Edit { key: row.key, value: row.value })
-    }
-
+    edits = run_writer.setting(input.entries(file, source.columns, 1))
     (edits.size, writes.write_rows(folder, edit writer, edit source, edits))
   })
 
@@ -73,17 +81,21 @@ fn delete(folder: Path, name: Str, keys: [Text]) {
 }
 
 fn find(folder: Path, name: Str, options: Find) {
-  io.write_stdout(database.read(folder, current => {
+  (names, answer) = database.read(folder, current => {
     source = current.tables[current.table_named(name)]
-    wanted = wanted_span(source.columns[0], options.equal_to, options.first, options.last)
-    var out = ""
-    add_csv_row(edit out, source.columns.map(column => column.name))
-    for row in queries.find(folder, source, wanted) {
-      add_csv_row(edit out, cells.split(row.key, row.value).map(cells.plain_text))
+    column = if options.column is some(named) { source.column_named(named) } else { 0 }
+    wanted = wanted_span(source.columns[column], options.equal_to, options.first, options.last)
+    shown = if options.show.is_empty() {
+      List.filled_by(source.columns.size, at => at)
+    } else {
+      source.columns_named(options.show)
     }
 
-    out
-  }))
+    header: List<Text> = shown.map(at => source.columns[at].name)
+    (header, queries.find(folder, source, column, wanted, shown))
+  })
+
+  print_answer(names, answer, options.explain)
 }
 
 fn wanted_span(column: Column, equal_to: Text?, first: Text?, last: Text?) -> Span {
@@ -93,4 +105,22 @@ fn wanted_span(column: Column, equal_to: Text?, first: Text?, last: Text?) -> Sp
   )
 }
 
-fn add_csv_row(edit out: Text, row: [Text]) { csv.add_exact_row(edit out, row, ',', :lf) }
+fn print_answer(header: [Text], answer: Answer, is_explained: Bool) {
+  for warning in answer.warnings { io.print_error("candor: {warning}") }
+  if is_explained {
+    for source in answer.sources { io.print_error("read {source}") }
+  }
+
+  io.with_stdout(print => {
+    print(csv_line(header))
+    for line in answer.lines {
+      print(csv_line(cells.split([], line.value).map(cells.plain_text)))
+    }
+  })
+}
+
+fn csv_line(row: [Text]) -> Text {
+  var line = ""
+  csv.add_exact_row(edit line, row, ',', :lf)
+  line
+}

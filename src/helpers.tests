@@ -31,9 +31,18 @@ pub const sample_rows = """
 
   """
 
-// Makes a table with `sample_rows` in it, two to a page.
-pub fn create_records() {
+// Makes a table with `sample_rows` in it, two to a page, and its derived copies.
+fn create_records() {
   _ = ok("init --page-size 48")
   _ = ok("create-table records id:int owner:text keep_until:int branch:text size:int")
+  _ = ok("create-index by_owner records owner")
   _ = ok("put records -", header + sample_rows)
+  _ = ok("create-index by_year records keep_until --include owner")
+}
+
+pub fn with_records(scene: fn()) {
+  with_machine(() => {
+    create_records()
+    scene()
+  })
 }

@@ -1,19 +1,124 @@
-// Answers queries. An answer is complete, or else the query fails.
-import ./catalog { Table }
+// Answers queries. Each part of a query's range goes to the best copy that can be read there, and
+// the table is the last resort. An answer is complete, or else the query fails.
+import ./catalog { Derived, Table }
+import ./cells
+import ./derive { Request }
 import ./failure { Failure }
 import ./pages { Entry }
+import ./runs { RunReader }
+import ./shapes { Shape }
 import ./spans { Span, SpanSet }
 
-// Returns the rows whose keys are in `wanted`.
-pub fn find(folder: Path, source: Table, wanted: Span) -> List<Entry> {
-  var found = List<Entry>()
-  unreadable = source.rows.open(folder).scan(SpanSet.of([wanted]), (key, value) => {
-    found.push(Entry { key: copy key, value: copy value })
-  })
+pub data Answer {
+  lines: List<Entry> = [],  // A key gives a line's place in the order, and its value has its cells.
+  sources: List<Text> = [],  // What was read.
+  warnings: List<Text> = [],
+}
 
-  if not unreadable.is_empty() {
-    fail Failure.damaged("the answer needs a page of {source.name} that fails its checks")
+// Finds the rows whose cell in `column` is in `wanted`, and gives their cells in `shown`.
+pub fn find(folder: Path, source: Table, column: Int, wanted: Span, shown: [Int]) -> Answer {
+  var answer = Answer {}, remaining = SpanSet.of([wanted])
+  for index in indexes_to_try(source, column, shown) {
+    if remaining.is_empty() { break }
+    entries = read_derived(folder, index, edit remaining, edit answer)
+    answer.lines.append(
+      if covers(index, shown) {
+        entries.map(entry => project(index, entry, shown))
+      } else {
+        fetch_rows(folder, source, index, entries, shown)
+      }
+    )
   }
 
-  found
+  if not remaining.is_empty() {
+    rows = if column == 0 { copy remaining } else { SpanSet.everything() }
+    request = Request { shape: Shape { column, others: shown }, keys: remaining }
+    read_table(folder, source, rows, request, edit answer)
+  }
+
+  answer.lines.sort_by(line => line.key[..])
+  answer
+}
+
+// An index that has every column to be shown comes first, since it doesn't need the table.
+fn indexes_to_try(source: Table, column: Int, shown: [Int]) -> List<Derived> {
+  if column == 0 { return [] }
+  source.derived.filter(one => one.shape.column == column).sorted_by(one => not covers(one, shown))
+}
+
+fn covers(index: Derived, shown: [Int]) -> Bool {
+  shown.all(column => index.shape.entry_columns().has(column))
+}
+
+// Returns the entries among the `remaining` keys that this copy can give, and leaves the other keys
+// in `remaining`.
+fn read_derived(
+  folder: Path,
+  derived: Derived,
+  edit remaining: SpanSet,
+  edit answer: Answer,
+) -> List<Entry> {
+  var entries = List<Entry>()
+  unreadable = derived.run.open(folder)
+    .scan(remaining, (key, value) => { entries.push(Entry { key: copy key, value: copy value }) })
+
+  answer.sources.push("{derived.name}: {entries.size.with_noun("entry", "entries")}")
+  if not unreadable.is_empty() {
+    answer.warnings.push("went around a page of {derived.name} that fails its checks")
+  }
+
+  remaining = remaining.without(remaining.without(SpanSet.of(unreadable)))
+  entries
+}
+
+fn read_table(folder: Path, source: Table, rows: SpanSet, request: Request, edit answer: Answer) {
+  var derivation = derive.from_table(folder, source, rows, [request])
+  if not derivation.unreadable.is_empty() { fail_unreadable(source) }
+  found = derivation.entries.remove(0)
+  answer.sources.push("{source.name}: a scan, for {found.size.with_noun("line", "lines")}")
+  answer.lines.append(found)
+}
+
+fn project(index: Derived, entry: Entry, shown: [Int]) -> Entry {
+  columns = index.shape.entry_columns()
+  positions = shown.map(column => columns.find(column) else panic("the index covers the query"))
+  Entry { key: entry.key, value: shapes.cells_in(cells.split(entry.key, entry.value), positions) }
+}
+
+// Looks up the row of each index entry, and fails if one doesn't bear its entry out, since either
+// of the two could be the one that's wrong.
+fn fetch_rows(
+  folder: Path,
+  source: Table,
+  index: Derived,
+  take entries: List<Entry>,
+  shown: [Int],
+) -> List<Entry> {
+  entries.sort_by(entry => shapes.row_key_of(entry.key))
+  var reader = source.rows.open(folder)
+  entries.map(entry => {
+    row_key = shapes.row_key_of(entry.key)
+    value = fetch_row(source, edit reader, row_key) else fail_disagreement(source, index, row_key)
+    row = cells.split(row_key, value)
+    if index.shape.index_entry(row) != entry { fail_disagreement(source, index, row_key) }
+    Entry { key: entry.key, value: shapes.cells_in(row, shown) }
+  })
+}
+
+fn fetch_row(source: Table, edit reader: RunReader, row_key: [u8]) -> List<u8>? {
+  match take reader.get(row_key) {
+    :found(value) => value
+    :absent => none
+    :unreadable(_) => fail_unreadable(source)
+  }
+}
+
+fn fail_unreadable(source: Table) -> never {
+  fail Failure.damaged("the answer needs a page of {source.name} that fails its checks")
+}
+
+fn fail_disagreement(source: Table, index: Derived, row_key: [u8]) -> never {
+  fail Failure.damaged(
+    "{source.name} and {index.name} disagree about row {cells.quoted_text(row_key)}; run check"
+  )
 }

@@ -11,6 +11,12 @@ const disk_block_size = 4096
 // Sets a key's value, or removes the key if the value is none.
 pub data Edit { key: List<u8>, value: List<u8>? }
 
+pub fn setting(take entries: List<Entry>) -> List<Edit> {
+  var edits = List<Edit>()
+  for entry in take entries { edits.push(Edit { key: entry.key, value: entry.value }) }
+  edits
+}
+
 pub data Change {
   edits: List<Edit>,                     // In order of their keys, with no key twice.
   cleared: SpanSet = SpanSet.of([]),     // The entries to remove before the edits are made.

@@ -1,5 +1,5 @@
 // Describes what the catalog knows, without reading any page.
-import ./catalog { Catalog }
+import ./catalog { Catalog, Derived, Table }
 import ./runs { Run }
 
 pub fn lines(current: Catalog) -> List<Text> {
@@ -7,9 +7,18 @@ pub fn lines(current: Catalog) -> List<Text> {
   for source in current.tables {
     columns = source.columns.map(column => "{column.name}:{column.kind.name}").join(" ")
     out.push("table {source.name} ({columns}): {size_text(source.rows, "row", "rows")}")
+    for derived in source.derived {
+      out.push("  {definition(source, derived)}: {size_text(derived.run, "entry", "entries")}")
+    }
   }
 
   out
+}
+
+fn definition(source: Table, derived: Derived) -> Text {
+  var text = "index {derived.name} on {source.columns[derived.shape.column].name}"
+  for column in derived.shape.others { text.add(", with {source.columns[column].name}") }
+  text
 }
 
 fn size_text(run: Run, one: Str, many: Str) -> Text {

@@ -1,8 +1,26 @@
-// Changes a table's rows at the user's request.
-import ./catalog { Table }
+// Changes a table at the user's request, and keeps its derived copies in step.
+import ./catalog { Derived, Table }
 import ./cells
+import ./derive { Collector, Request }
 import ./failure { Failure }
+import ./pages { Entry }
 import ./run_writer { Change, Edit, RunWriter }
+import ./spans { SpanSet }
+
+// Fills a new derived copy from the table, and adds it.
+pub fn add_derived(folder: Path, edit writer: RunWriter, edit source: Table, take added: Derived) {
+  request = Request { shape: added.shape, keys: SpanSet.everything() }
+  var derivation = derive.from_table(folder, source, SpanSet.everything(), [request])
+  if not derivation.unreadable.is_empty() {
+    fail Failure.damaged("a page of {source.name} fails its checks")
+  }
+
+  _ = writer.apply(edit added.run, Change {
+    edits: run_writer.setting(derivation.entries.remove(0)),
+  })
+
+  source.derived.push(added)
+}
 
 // Sets or removes rows. The edits are in order, with no key twice. Returns how many of the rows
 // were there before.
@@ -13,6 +31,13 @@ pub fn write_rows(
   take edits: List<Edit>,
 ) -> Int {
   old_values = current_values(folder, source, edits)
+  for edit derived in source.derived {
+    (before, after) = entries_before_and_after(derived, edits, old_values)
+    if not writer.apply(edit derived.run, Change { edits: index_edits(before, after) }).is_empty() {
+      fail Failure.damaged("a page of {derived.name} fails its checks")
+    }
+  }
+
   skipped = writer.apply(edit source.rows, Change { edits })
   if not skipped.is_empty() {
     fail Failure.damaged("a page of {source.name} has just failed")
@@ -30,4 +55,30 @@ fn current_values(folder: Path, source: Table, edits: [Edit]) -> List<List<u8>?>
       "row {cells.quoted_text(one.key)} belongs in a page of {source.name} that fails its checks"
     )
   })
+}
+
+// Returns the entries that the edited rows led to, and those that they lead to now.
+fn entries_before_and_after(
+  derived: Derived,
+  edits: [Edit],
+  old_values: [List<u8>?],
+) -> (List<Entry>, List<Entry>) {
+  request = Request { shape: derived.shape, keys: SpanSet.everything() }
+  var before = Collector.new(request), after = Collector.new(request)
+  for at, one in edits {
+    if old_values[at] is some(value) { before.add_row(cells.split(one.key, value)) }
+    if one.value is some(value) { after.add_row(cells.split(one.key, value)) }
+  }
+
+  (before.finish(), after.finish())
+}
+
+fn index_edits(before: [Entry], take after: List<Entry>) -> List<Edit> {
+  var edits = run_writer.setting(after)
+  for entry in before { edits.push(Edit { key: entry.key, value: none }) }
+
+  // The sort is stable, so where a key is both set and removed, the edit that sets it is kept.
+  edits.sort_by(one => one.key[..])
+  edits.dedup_by(one => one.key[..])
+  edits
 }

@@ -1,12 +1,5 @@
 import server/scenarios { check_all_or_nothing, check_concurrent, write_file }
-import ./helpers { candor, create_records, header, ok, refusal, sample_rows, with_machine }
-
-fn with_records(scene: fn()) {
-  with_machine(() => {
-    create_records()
-    scene()
-  })
-}
+import ./helpers { candor, header, ok, refusal, sample_rows, with_records }
 
 test "rows are added, replaced, deleted and found by key" with scenarios {
   with_records(() => {
@@ -48,10 +41,11 @@ test "a table whose file is ruined refuses queries and writes" with scenarios {
   })
 }
 
+const every_copy: List<Text> = ["db find records", "db find records --by owner --show id"]
 const new_rows = header + "2,eve,2050,west,5\n7,ann,2030,north,7\n"
 
 test "whatever fails, a put happens whole or not at all" with scenarios {
-  with_records(() => check_all_or_nothing("db put records -", new_rows, reads: ["db find records"]))
+  with_records(() => check_all_or_nothing("db put records -", new_rows, reads: every_copy))
 }
 
 test "two commands at once act as if one ran after the other" with scenarios {
@@ -60,7 +54,7 @@ test "two commands at once act as if one ran after the other" with scenarios {
     check_concurrent(
       each("db put records new.csv", "db find records"),
       "db delete records 2 5",
-      reads: ["db find records"],
+      reads: every_copy,
     )
   })
 }

@@ -1,0 +1,44 @@
+// Works out what a table's derived copies should hold.
+import ./catalog { Table }
+import ./cells
+import ./pages { Entry }
+import ./shapes { Shape }
+import ./spans { Span, SpanSet }
+
+// Some of the keys of one derived copy.
+pub data Request { shape: Shape, keys: SpanSet }
+
+// Is given rows, and keeps the entries that they lead to among the keys of a request.
+pub type Collector { request: Request, entries: List<Entry> = [], scratch: List<u8> = [] }
+
+pub fn Collector.new(request: Request) -> Collector { Collector { request } }
+
+pub fn Collector.add_row(edit self, row: [[u8]]) {
+  @request.shape.write_index_key(row, edit @scratch)
+  if @request.keys.has(@scratch) { @entries.push(@request.shape.index_entry(row)) }
+}
+
+// Returns the entries in order.
+pub fn Collector.finish(take self) -> List<Entry> {
+  var entries = take @entries
+  entries.sort_by(entry => entry.key[..])
+  entries
+}
+
+pub data Derivation {
+  entries: List<List<Entry>>,  // For each request.
+  unreadable: List<Span>,  // The ranges of the table's pages that failed, and so gave no entries.
+}
+
+// Serves all the requests with one scan of the rows whose keys are in `rows`.
+pub fn from_table(folder: Path, source: Table, rows: SpanSet, requests: [Request]) -> Derivation {
+  var collectors = requests.map(request => Collector.new(request))
+  unreadable = source.rows.open(folder).scan(rows, (key, value) => {
+    row = cells.split(key, value)
+    for edit collector in collectors { collector.add_row(row) }
+  })
+
+  var entries = List<List<Entry>>()
+  for collector in take collectors { entries.push(collector.finish()) }
+  Derivation { entries, unreadable }
+}
