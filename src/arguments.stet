@@ -14,9 +14,11 @@ pub type Command =
   | init(Init)  // make an empty database
   | create_table(name: Name, columns: Words)  // add a table of NAME:int and NAME:text, key first
   | create_index(name: Name, table_name: Text, column: Text, Index)  // add an index on a column
+  | create_summary(name: Name, table_name: Text, column: Text, Summary)  // add totals by a column
   | put(table_name: Text, file: cli.FileOrDash)  // add or replace the rows in a CSV file
   | delete(table_name: Text, keys: Words)  // remove rows
   | find(table_name: Text, Find)  // print rows as CSV
+  | totals(summary: Text, Totals)  // print a summary's groups as CSV
   | status  // list the tables
 
 pub type Words = List<Text> where it.size > 0
@@ -30,6 +32,12 @@ pub data Index {
 }
 
 Index is cli.Cli { include as "--include COLUMN" }
+
+pub data Summary {
+  sum: List<Text>,  // add up this column, as well as counting the rows
+}
+
+Summary is cli.Cli { sum as "--sum COLUMN" }
 
 pub data Find {
   column: Text?,     // search and sort by this column, in place of the key
@@ -46,4 +54,15 @@ Find is cli.Cli {
   first as "--from VALUE"
   last as "--to VALUE"
   show as "--show COLUMN"
+}
+
+pub data Totals {
+  equal_to: Text?,  // only this group
+  first: Text?,     // only this group and later ones
+  last: Text?,      // only this group and earlier ones
+  explain: Bool,    // say what was read, on standard error
+} where equal_to is none or (first is none and last is none), "--is can't go with --from or --to"
+
+Totals is cli.Cli {
+  equal_to as "--is VALUE", first as "--from VALUE", last as "--to VALUE"
 }

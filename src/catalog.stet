@@ -24,7 +24,7 @@ pub data Column { name: Name, kind: Kind }
 // The first column is the primary key. It's the key of a row's entry, and the rest are its value.
 pub data Table { name: Name, columns: List<Column>, rows: Run, derived: List<Derived> = [] }
 
-// An index: a copy of some of what a table says, which can be derived from it again.
+// An index or a summary: a copy of some of what a table says, which can be derived from it again.
 pub data Derived { name: Name, shape: Shape, run: Run }
 
 // The catalog is the only way to the pages, so its file holds it twice. Each copy is a checksum, a
@@ -62,8 +62,9 @@ pub fn Table.columns_named(self, names: [Text]) -> List<Int> {
 }
 
 pub fn Catalog.require_unused(self, name: Str) {
-  is_taken = @tables.any(one => one.name == name or one.derived.any(other => other.name == name))
-  if is_taken { fail Failure.invalid("the name {name} is taken") }
+  if @tables.any(one => one.name == name) or @derived_named(name) is not none {
+    fail Failure.invalid("the name {name} is taken")
+  }
 }
 
 pub fn Catalog.add_table(edit self, name: Name, columns: [Column]) {
@@ -80,11 +81,35 @@ pub fn Catalog.add_table(edit self, name: Name, columns: [Column]) {
 
 // Returns a derived copy for this table, with nothing in it yet.
 pub fn Table.new_derived(self, name: Name, shape: Shape) -> Derived {
-  if Set.of(shape.others + [shape.column]).size <= shape.others.size or shape.others.has(0) {
-    fail Failure.invalid("a column is named twice, or is the key, which an index has anyway")
+  named = if shape.role is :index { shape.others + [shape.column] } else { shape.others }
+  if Set.of(named).size < named.size { fail Failure.invalid("a column is named twice") }
+  if shape.role is :index and shape.others.has(0) {
+    fail Failure.invalid("an index has the table's key already")
   }
 
-  kinds = shape.entry_columns().map(column => @columns[column].kind)
-  layout = Layout { key: kinds[..2], value: kinds[2..] }
-  Derived { name, shape, run: Run.new("{name}.index", layout) }
+  if shape.role is :summary and shape.others.any(column => @columns[column].kind is :text) {
+    fail Failure.invalid("only a column of numbers can be summed")
+  }
+
+  kinds = @columns_of(shape).map(column => column.kind)
+  layout = Layout { key: kinds[..shape.key_size()], value: kinds[shape.key_size()..] }
+  Derived { name, shape, run: Run.new("{name}.{shape.role.name}", layout) }
+}
+
+// Describes the cells of a derived copy's entries.
+pub fn Table.columns_of(self, shape: Shape) -> List<Column> {
+  match shape.role {
+    :index => shape.entry_columns().map(column => @columns[column])
+    :summary => [@columns[shape.column], Column { name: "count", kind: :int }]
+      + shape.others.map(column => Column { name: "sum_{@columns[column].name}", kind: :int })
+  }
+}
+
+// Returns the position of the derived copy's table, and its own position there.
+pub fn Catalog.derived_named(self, name: Str) -> (Int, Int)? {
+  for at, source in @tables {
+    if source.derived.find_where(one => one.name == name) is some(found) { return (at, found) }
+  }
+
+  none
 }

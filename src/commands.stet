@@ -1,7 +1,7 @@
 // Runs each command, and prints its answer.
 import csv
 import io
-import ./arguments { Command, Find }
+import ./arguments { Command, Find, Totals }
 import ./catalog { Catalog, Column, Name }
 import ./cells { Kind }
 import ./database
@@ -9,7 +9,7 @@ import ./failure { Failure }
 import ./input
 import ./queries { Answer }
 import ./run_writer { Edit }
-import ./shapes { Shape }
+import ./shapes { Role, Shape }
 import ./spans { Span }
 import ./status
 import ./writes
@@ -20,10 +20,13 @@ pub fn run(folder: Path, command: Command) -> u8 {
     :init(options) => database.create(folder, Catalog { page_size: options.page_size })
     :create_table(name, columns) => create_table(folder, name, columns)
     :create_index(name, table_name, column, options) =>
-      create_derived(folder, name, table_name, column, options.include)
+      create_derived(folder, :index, name, table_name, column, options.include)
+    :create_summary(name, table_name, column, options) =>
+      create_derived(folder, :summary, name, table_name, column, options.sum)
     :put(name, file) => put(folder, name, io.reader_or_stdin(file.path()).read_all())
     :delete(name, keys) => delete(folder, name, keys)
     :find(name, options) => find(folder, name, options)
+    :totals(name, options) => totals(folder, name, options)
     :status => print_lines(database.read(folder, current => status.lines(current)))
   }
 
@@ -47,11 +50,23 @@ fn parse_column(definition: Str) -> Column? {
   Column { name: try Name.of(copy name), kind: try Kind.from_name(try kind) }
 }
 
-fn create_derived(folder: Path, name: Name, table_name: Str, column: Str, others: [Text]) {
+fn create_derived(
+  folder: Path,
+  role: Role,
+  name: Name,
+  table_name: Str,
+  column: Str,
+  others: [Text],
+) {
   database.change(folder, (edit current, edit writer) => {
     current.require_unused(name)
     edit source = current.tables[current.table_named(table_name)]
-    shape = Shape { column: source.column_named(column), others: source.columns_named(others) }
+    shape = Shape {
+      role,
+      column: source.column_named(column),
+      others: source.columns_named(others),
+    }
+
     writes.add_derived(folder, edit writer, edit source, source.new_derived(name, shape))
   })
 }
@@ -93,6 +108,22 @@ fn find(folder: Path, name: Str, options: Find) {
 
     header: List<Text> = shown.map(at => source.columns[at].name)
     (header, queries.find(folder, source, column, wanted, shown))
+  })
+
+  print_answer(names, answer, options.explain)
+}
+
+fn totals(folder: Path, name: Str, options: Totals) {
+  (names, answer) = database.read(folder, current => {
+    (table_at, at) =
+      current.derived_named(name) else fail Failure.invalid("there's no summary {name}")
+    source = current.tables[table_at]
+    summary = source.derived[at]
+    if summary.shape.role is :index { fail Failure.invalid("{name} is an index, not a summary") }
+    columns = source.columns_of(summary.shape)
+    wanted = wanted_span(columns[0], options.equal_to, options.first, options.last)
+    header: List<Text> = columns.map(column => column.name)
+    (header, queries.totals(folder, source, summary, wanted))
   })
 
   print_answer(names, answer, options.explain)

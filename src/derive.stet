@@ -9,18 +9,36 @@ import ./spans { Span, SpanSet }
 pub data Request { shape: Shape, keys: SpanSet }
 
 // Is given rows, and keeps the entries that they lead to among the keys of a request.
-pub type Collector { request: Request, entries: List<Entry> = [], scratch: List<u8> = [] }
+pub type Collector {
+  request: Request,
+  entries: List<Entry> = [],
+  groups: Map<List<u8>, List<i128>> = Map(),
+  scratch: List<u8> = [],
+}
 
 pub fn Collector.new(request: Request) -> Collector { Collector { request } }
 
 pub fn Collector.add_row(edit self, row: [[u8]]) {
-  @request.shape.write_index_key(row, edit @scratch)
-  if @request.keys.has(@scratch) { @entries.push(@request.shape.index_entry(row)) }
+  shape = @request.shape
+  match shape.role {
+    :index => {
+      shape.write_index_key(row, edit @scratch)
+      if @request.keys.has(@scratch) { @entries.push(shape.index_entry(row)) }
+    }
+    :summary => if @request.keys.has(row[shape.column]) {
+      edit measures = @groups.get_or_insert_by(row[shape.column], () => shape.measures_of(none))
+      shape.add_measures(row, edit measures)
+    }
+  }
 }
 
 // Returns the entries in order.
 pub fn Collector.finish(take self) -> List<Entry> {
   var entries = take @entries
+  for key, measures in @groups {
+    entries.push(Entry { key, value: shapes.value_of_measures(measures) })
+  }
+
   entries.sort_by(entry => entry.key[..])
   entries
 }

@@ -36,6 +36,7 @@ fn create_records() {
   _ = ok("init --page-size 48")
   _ = ok("create-table records id:int owner:text keep_until:int branch:text size:int")
   _ = ok("create-index by_owner records owner")
+  _ = ok("create-summary branches records branch --sum size")
   _ = ok("put records -", header + sample_rows)
   _ = ok("create-index by_year records keep_until --include owner")
 }

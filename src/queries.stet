@@ -32,7 +32,7 @@ pub fn find(folder: Path, source: Table, column: Int, wanted: Span, shown: [Int]
 
   if not remaining.is_empty() {
     rows = if column == 0 { copy remaining } else { SpanSet.everything() }
-    request = Request { shape: Shape { column, others: shown }, keys: remaining }
+    request = Request { shape: Shape { role: :index, column, others: shown }, keys: remaining }
     read_table(folder, source, rows, request, edit answer)
   }
 
@@ -40,10 +40,27 @@ pub fn find(folder: Path, source: Table, column: Int, wanted: Span, shown: [Int]
   answer
 }
 
+// Gives each group in `wanted`, with its measures.
+pub fn totals(folder: Path, source: Table, summary: Derived, wanted: Span) -> Answer {
+  var answer = Answer {}, remaining = SpanSet.of([wanted])
+  entries = read_derived(folder, summary, edit remaining, edit answer)
+  answer.lines.append(entries)
+  if not remaining.is_empty() {
+    request = Request { shape: summary.shape, keys: remaining }
+    read_table(folder, source, SpanSet.everything(), request, edit answer)
+  }
+
+  answer.lines.sort_by(line => line.key[..])
+  for edit line in answer.lines { line.value = line.key + line.value }
+  answer
+}
+
 // An index that has every column to be shown comes first, since it doesn't need the table.
 fn indexes_to_try(source: Table, column: Int, shown: [Int]) -> List<Derived> {
   if column == 0 { return [] }
-  source.derived.filter(one => one.shape.column == column).sorted_by(one => not covers(one, shown))
+  source.derived
+    .filter(one => one.shape.role is :index and one.shape.column == column)
+    .sorted_by(one => not covers(one, shown))
 }
 
 fn covers(index: Derived, shown: [Int]) -> Bool {

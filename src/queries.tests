@@ -52,3 +52,38 @@ test "an index needs a free name and real columns" with scenarios {
     expect candor("create-index x records size --include size").exit_code == 2
   })
 }
+
+test "a summary follows the table's changes" with scenarios {
+  with_records(() => {
+    expect ok("totals branches") == "branch,count,sum_size\neast,1,50\nnorth,3,110\nsouth,2,50\n"
+    _ = ok("put records -", header + "1,ann,2031,west,11\n7,ann,2026,south,-70\n")
+    _ = ok("delete records 5")
+    expect ok("totals branches") == "branch,count,sum_size\nnorth,2,100\nsouth,3,-20\nwest,1,11\n"
+    _ = ok("create-summary owners records owner")
+    expect ok("totals owners --from b") == "owner,count\nbob,2\ncy,1\n"
+  })
+}
+
+test "totals don't overflow" with scenarios {
+  with_records(() => {
+    most = Int.max_value()
+    _ = ok("put records -", header + "7,a,1,west,{most}\n8,a,1,west,{most}\n")
+    expect ok("totals branches --is west") == "branch,count,sum_size\nwest,2,18446744073709551614\n"
+  })
+}
+
+test "totals come from the table where a summary's page fails its checks" with scenarios {
+  with_records(() => {
+    sound = ok("totals branches")
+    write_file("db/branches.summary", "ruined")
+    expect candor("totals branches").stdout == sound
+  })
+}
+
+test "a summary needs numbers to add up, and isn't an index" with scenarios {
+  with_records(() => {
+    expect candor("create-summary x records branch --sum owner")
+      == refusal(2, "only a column of numbers can be summed")
+    expect candor("totals by_owner") == refusal(2, "by_owner is an index, not a summary")
+  })
+}

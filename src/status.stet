@@ -16,7 +16,8 @@ pub fn lines(current: Catalog) -> List<Text> {
 }
 
 fn definition(source: Table, derived: Derived) -> Text {
-  var text = "index {derived.name} on {source.columns[derived.shape.column].name}"
+  var text =
+    "{derived.shape.role.name} {derived.name} on {source.columns[derived.shape.column].name}"
   for column in derived.shape.others { text.add(", with {source.columns[column].name}") }
   text
 }

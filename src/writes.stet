@@ -5,6 +5,7 @@ import ./derive { Collector, Request }
 import ./failure { Failure }
 import ./pages { Entry }
 import ./run_writer { Change, Edit, RunWriter }
+import ./shapes
 import ./spans { SpanSet }
 
 // Fills a new derived copy from the table, and adds it.
@@ -33,7 +34,12 @@ pub fn write_rows(
   old_values = current_values(folder, source, edits)
   for edit derived in source.derived {
     (before, after) = entries_before_and_after(derived, edits, old_values)
-    if not writer.apply(edit derived.run, Change { edits: index_edits(before, after) }).is_empty() {
+    derived_edits = match derived.shape.role {
+      :index => index_edits(before, after)
+      :summary => summary_edits(folder, derived, before, after)
+    }
+
+    if not writer.apply(edit derived.run, Change { edits: derived_edits }).is_empty() {
       fail Failure.damaged("a page of {derived.name} fails its checks")
     }
   }
@@ -81,4 +87,36 @@ fn index_edits(before: [Entry], take after: List<Entry>) -> List<Edit> {
   edits.sort_by(one => one.key[..])
   edits.dedup_by(one => one.key[..])
   edits
+}
+
+// Takes the measures of the old rows out of their groups, and adds those of the new ones.
+fn summary_edits(folder: Path, summary: Derived, before: [Entry], after: [Entry]) -> List<Edit> {
+  old_values = Map.of(before, entry => (entry.key, entry.value))
+  new_values = Map.of(after, entry => (entry.key, entry.value))
+  var groups = (old_values.keys() + new_values.keys()).sorted()
+  groups.dedup()
+  var reader = summary.run.open(folder), edits = List<Edit>()
+  for key in groups {
+    stored: List<u8>? = match take reader.get(key) {
+      :found(value) => value
+      :absent => none
+      :unreadable(_) => fail Failure.damaged("a page of {summary.name} fails its checks")
+    }
+
+    measures = adjusted(
+      summary.shape.measures_of(stored),
+      summary.shape.measures_of(old_values.get(key)),
+      summary.shape.measures_of(new_values.get(key)),
+    ) else fail Failure.damaged("{summary.name} disagrees with its table")
+    value = if measures[0] == 0 { none } else { some(shapes.value_of_measures(measures)) }
+    edits.push(Edit { key, value })
+  }
+
+  edits
+}
+
+// Returns none if the stored measures can't have included the removed ones.
+fn adjusted(stored: [i128], removed: [i128], added: [i128]) -> List<i128>? {
+  if stored[0] < removed[0] or (stored[0] == removed[0] and stored != removed) { return none }
+  List.filled_by(stored.size, at => stored[at] - removed[at] + added[at])
 }

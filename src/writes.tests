@@ -41,7 +41,12 @@ test "a table whose file is ruined refuses queries and writes" with scenarios {
   })
 }
 
-const every_copy: List<Text> = ["db find records", "db find records --by owner --show id"]
+const every_copy: List<Text> = [
+  "db find records",
+  "db find records --by owner --show id",
+  "db totals branches",
+]
+
 const new_rows = header + "2,eve,2050,west,5\n7,ann,2030,north,7\n"
 
 test "whatever fails, a put happens whole or not at all" with scenarios {
