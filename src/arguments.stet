@@ -20,11 +20,18 @@ pub type Command =
   | find(table_name: Text, Find)  // print rows as CSV
   | totals(summary: Text, Totals)  // print a summary's groups as CSV
   | status  // list the tables
+  | tamper(name: Text, Tampering)  // damage a table, index or summary, for practice
+
+pub type Tampering =
+  | set(values: Words)     // add or replace one entry
+  | drop(key: List<Text>)  // remove the entries whose keys start with these values
+  | rot(page: Int)         // flip a bit in a page, counting from 1
 
 pub type Words = List<Text> where it.size > 0
 
 pub data Init {
   page_size: PageSize = 16384,  // the most bytes in a page, unless one entry needs more
+  practice: Bool,               // allow the tamper command
 }
 
 pub data Index {

@@ -16,7 +16,7 @@ fn is_name(text: Str) -> Bool {
 
 pub type PageSize = Int where 1 <= it <= 1 << 30
 
-pub data Catalog { page_size: PageSize, tables: List<Table> = [] }
+pub data Catalog { page_size: PageSize, is_practice: Bool = false, tables: List<Table> = [] }
 Catalog is Bytes { is_saved = true }
 
 pub data Column { name: Name, kind: Kind }

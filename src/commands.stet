@@ -12,12 +12,16 @@ import ./run_writer { Edit }
 import ./shapes { Role, Shape }
 import ./spans { Span }
 import ./status
+import ./tamper
 import ./writes
 
 // Returns the exit code.
 pub fn run(folder: Path, command: Command) -> u8 {
   match command {
-    :init(options) => database.create(folder, Catalog { page_size: options.page_size })
+    :init(options) => database.create(folder, Catalog {
+      page_size: options.page_size,
+      is_practice: options.practice,
+    })
     :create_table(name, columns) => create_table(folder, name, columns)
     :create_index(name, table_name, column, options) =>
       create_derived(folder, :index, name, table_name, column, options.include)
@@ -28,6 +32,9 @@ pub fn run(folder: Path, command: Command) -> u8 {
     :find(name, options) => find(folder, name, options)
     :totals(name, options) => totals(folder, name, options)
     :status => print_lines(database.read(folder, current => status.lines(current)))
+    :tamper(name, how) => database.change(folder, (edit current, edit writer) => {
+      tamper.apply(folder, edit writer, edit current, name, how)
+    })
   }
 
   0

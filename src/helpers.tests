@@ -33,7 +33,7 @@ pub const sample_rows = """
 
 // Makes a table with `sample_rows` in it, two to a page, and its derived copies.
 fn create_records() {
-  _ = ok("init --page-size 48")
+  _ = ok("init --practice --page-size 48")
   _ = ok("create-table records id:int owner:text keep_until:int branch:text size:int")
   _ = ok("create-index by_owner records owner")
   _ = ok("create-summary branches records branch --sum size")
