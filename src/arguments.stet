@@ -19,6 +19,7 @@ pub type Command =
   | delete(table_name: Text, keys: Words)  // remove rows
   | find(table_name: Text, Find)  // print rows as CSV
   | totals(summary: Text, Totals)  // print a summary's groups as CSV
+  | check(tables: List<Text>, Check)  // compare tables with their indexes and summaries
   | status  // list the tables
   | tamper(name: Text, Tampering)  // damage a table, index or summary, for practice
 
@@ -72,4 +73,10 @@ pub data Totals {
 
 Totals is cli.Cli {
   equal_to as "--is VALUE", first as "--from VALUE", last as "--to VALUE"
+}
+
+pub type Count = Size where it >= 1
+
+pub data Check {
+  batch: Count = 1_000_000,  // the most entries to compare in one scan
 }

@@ -127,3 +127,8 @@ pub fn quoted_text(cell: [u8]) -> Text {
     :text(text) => json.quote(text)
   }
 }
+
+pub fn key_text(key: [u8]) -> Text {
+  words = split(key, []).map(quoted_text)
+  if words.size == 1 { words[0] } else { "({words.join(", ")})" }
+}

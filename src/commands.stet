@@ -8,10 +8,12 @@ import ./database
 import ./failure { Failure }
 import ./input
 import ./queries { Answer }
+import ./report { Report }
 import ./run_writer { Edit }
 import ./shapes { Role, Shape }
 import ./spans { Span }
 import ./status
+import ./survey
 import ./tamper
 import ./writes
 
@@ -31,6 +33,7 @@ pub fn run(folder: Path, command: Command) -> u8 {
     :delete(name, keys) => delete(folder, name, keys)
     :find(name, options) => find(folder, name, options)
     :totals(name, options) => totals(folder, name, options)
+    :check(names, options) => return check_tables(folder, names, options.batch)
     :status => print_lines(database.read(folder, current => status.lines(current)))
     :tamper(name, how) => database.change(folder, (edit current, edit writer) => {
       tamper.apply(folder, edit writer, edit current, name, how)
@@ -81,7 +84,7 @@ fn create_derived(
 fn put(folder: Path, name: Str, file: [u8]) {
   (given, replaced) = database.change(folder, (edit current, edit writer) => {
     edit source = current.tables[current.table_named(name)]
-    edits = run_writer.setting(input.entries(file, source.columns, 1))
+    edits = run_writer.setting(input.rows(file, source.columns))
     (edits.size, writes.write_rows(folder, edit writer, edit source, edits))
   })
 
@@ -161,4 +164,22 @@ fn csv_line(row: [Text]) -> Text {
   var line = ""
   csv.add_exact_row(edit line, row, ',', :lf)
   line
+}
+
+// Checks the named tables, or all of them if there are no names.
+fn check_tables(folder: Path, names: [Text], batch: Size) -> u8 {
+  found = database.read(folder, current => {
+    chosen = names.map(name => current.table_named(name))
+    var found = Report {}
+    for at, source in current.tables {
+      if not chosen.is_empty() and not chosen.has(at) { continue }
+      found.add_table(source, survey.of_table(folder, source, batch))
+    }
+
+    found
+  })
+
+  print_lines(found.lines)
+  Console.print(found.verdict())
+  if found.problem_count == 0 { 0 } else { 1 }
 }

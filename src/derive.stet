@@ -53,7 +53,9 @@ pub fn from_table(folder: Path, source: Table, rows: SpanSet, requests: [Request
   var collectors = requests.map(request => Collector.new(request))
   unreadable = source.rows.open(folder).scan(rows, (key, value) => {
     row = cells.split(key, value)
-    for edit collector in collectors { collector.add_row(row) }
+    for edit collector in collectors {
+      if not collector.request.keys.is_empty() { collector.add_row(row) }
+    }
   })
 
   var entries = List<List<Entry>>()

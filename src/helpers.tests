@@ -47,3 +47,19 @@ pub fn with_records(scene: fn()) {
     scene()
   })
 }
+
+// Runs a check, and returns the lines of its report that are about problems.
+pub fn problems() -> List<Text> {
+  outcome = candor("check")
+  found: List<Text> = outcome.stdout.lines().filter_map(line => {
+    text = try line.strip_prefix("  ")
+    if text.starts_with("scan ") or text.starts_with("not compared") {
+      none
+    } else {
+      some(copy text)
+    }
+  })
+
+  expect outcome.exit_code == Int(not found.is_empty())
+  found
+}

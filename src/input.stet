@@ -11,26 +11,24 @@ pub fn cell(column: Column, text: Str) -> List<u8> {
   cells.encode(value)
 }
 
-// Reads CSV whose header names each of the columns, in any order. The first `key_size` columns make
-// an entry's key, and the rest its value. Returns the entries in order.
-pub fn entries(file: [u8], columns: [Column], key_size: Int) -> List<Entry> {
+// Reads CSV whose header names each of the columns, in any order. Returns the rows in order.
+pub fn rows(file: [u8], columns: [Column]) -> List<Entry> {
   text = file.utf8() else fail Failure.invalid("the input isn't UTF-8")
-  var found = unsorted_entries(text, columns, key_size) catch csv.ParseError(error) {
+  var found = unsorted_rows(text, columns) catch csv.ParseError(error) {
     fail Failure.invalid("{error}")
   }
 
   found.sort_by(entry => entry.key[..])
   for at in 1..found.size {
     if found[at - 1].key == found[at].key {
-      key = cells.split(found[at].key, []).map(cells.quoted_text).join(", ")
-      fail Failure.invalid("the input has the key {key} twice")
+      fail Failure.invalid("the input has the key {cells.key_text(found[at].key)} twice")
     }
   }
 
   found
 }
 
-fn unsorted_entries(text: Str, columns: [Column], key_size: Int) -> List<Entry> {
+fn unsorted_rows(text: Str, columns: [Column]) -> List<Entry> {
   var reader = csv.named_reader(text, ',')
   positions = columns.filter_map(column => reader.names.find(column.name))
   if positions.size != columns.size or reader.names.size != columns.size {
@@ -45,7 +43,7 @@ fn unsorted_entries(text: Str, columns: [Column], key_size: Int) -> List<Entry> 
         fail Failure.invalid("line {reader.line}: {message}")
       }
 
-      if at < key_size { entry.key.extend(encoded) } else { entry.value.extend(encoded) }
+      if at == 0 { entry.key.extend(encoded) } else { entry.value.extend(encoded) }
     }
 
     found.push(entry)

@@ -6,6 +6,14 @@ import ./spans { Span }
 
 pub data Entry { key: List<u8>, value: List<u8> }
 
+// Returns the part of a sorted list whose keys are in a range.
+pub fn entries_within(entries: [Entry], keys: Span) -> [Entry] {
+  from entries
+
+  rest = entries[entries.partition_point(entry => entry.key.less(keys.low))..]
+  rest[..rest.partition_point(entry => entry.key.less(keys.high))]
+}
+
 // The kinds of the cells in every entry of one table, index or summary.
 pub data Layout { key: List<Kind>, value: List<Kind> }
 

@@ -1,0 +1,88 @@
+// Words what a check found, one line for each problem.
+import ./catalog { Column, Derived, Table }
+import ./cells
+import ./differences { Difference }
+import ./runs { Run }
+import ./spans { Span }
+import ./survey { Survey }
+
+pub data Report { lines: List<Text> = [], problem_count: Int = 0 }
+
+pub fn Report.add_table(edit self, source: Table, found: Survey) {
+  @lines.push("{source.name}: {source.rows.count().with_noun("row", "rows")}")
+  @add_scans(source, found)
+  for keys in found.unreadable { @add_problem(bad_page_text(source.name, source.rows, keys)) }
+  for at, derived in source.derived {
+    for range in found.copies[at].unreadable {
+      @add_problem(bad_page_text(derived.name, derived.run, derived.run.pages[range.page].keys))
+    }
+
+    for range in found.copies[at].mismatched {
+      for difference in range { @add_problem(difference_text(source, derived, difference)) }
+    }
+
+    if not found.copies[at].is_compared {
+      @lines.push("  not compared: {derived.name}, since its totals need every page of the table")
+    }
+  }
+}
+
+pub fn Report.verdict(self) -> Text {
+  if @problem_count == 0 { "no problems" } else { @problem_count.with_noun("problem", "problems") }
+}
+
+fn Report.add_problem(edit self, text: Str) {
+  @lines.push("  {text}")
+  @problem_count += 1
+}
+
+fn Report.add_scans(edit self, source: Table, found: Survey) {
+  if source.derived.is_empty() { return }
+  ranges = source.derived.sum(derived => derived.run.pages.size).with_noun("range", "ranges")
+  names = source.derived.map(derived => derived.name).join(", ")
+  mismatched = found.copies.sum(one => one.mismatched.size)
+  @lines.push("  scan 1: checksums for {ranges} of {names}; {mismatched} mismatched")
+  for at, rescanned in found.rescans {
+    var owners = rescanned.map(range => source.derived[range.derived].name)
+    owners.dedup()
+    count = rescanned.size.with_noun("range", "ranges")
+    @lines.push("  scan {at + 2}: entries for {count} of {owners.join(", ")}")
+  }
+}
+
+fn bad_page_text(name: Str, run: Run, keys: Span) -> Text {
+  position = run.page_of(keys.low)
+  held = run.pages[position].count.with_noun("entry", "entries")
+  "bad page {position + 1} of {name}: {held}, {span_text(keys)}"
+}
+
+fn difference_text(source: Table, derived: Derived, difference: Difference) -> Text {
+  columns = source.columns_of(derived.shape)
+  key = named_cells(columns, difference.key)
+  value_columns = columns[derived.shape.key_size()..]
+  expected = named_cells(value_columns, difference.expected else [])
+  stored = named_cells(value_columns, difference.stored else [])
+  match difference.kind() {
+    :missing => "missing from {derived.name}: {"{key} {expected}".trim_end()}"
+    :extra => "extra in {derived.name}: {"{key} {stored}".trim_end()}"
+    :altered => "altered in {derived.name}: {key} has {stored}, but the table gives {expected}"
+  }
+}
+
+fn named_cells(columns: [Column], bytes: [u8]) -> Text {
+  var words = List<Text>()
+  for at, cell in cells.split(bytes, []) {
+    words.push("{columns[at].name}={cells.quoted_text(cell)}")
+  }
+
+  words.join(" ")
+}
+
+// Describes a range whose ends are keys, or are open.
+fn span_text(keys: Span) -> Text {
+  whole = Span.everything()
+  if keys == whole { return "all keys" }
+  from = if keys.low == whole.low { "" } else { " from {cells.key_text(keys.low)}" }
+  before = if keys.high == whole.high { "" } else { " before {cells.key_text(keys.high)}" }
+  "keys{from}{before}"
+}
