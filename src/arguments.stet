@@ -20,7 +20,7 @@ pub type Command =
   | find(table_name: Text, Find)  // print rows as CSV
   | totals(summary: Text, Totals)  // print a summary's groups as CSV
   | check(tables: List<Text>, Check)  // compare tables with their indexes and summaries
-  | status  // list the tables
+  | status  // list the tables, and what's known to be damaged
   | tamper(name: Text, Tampering)  // damage a table, index or summary, for practice
 
 pub type Tampering =

@@ -6,6 +6,7 @@ import ./failure { Failure }
 import ./pages { Layout }
 import ./runs { Run }
 import ./shapes { Shape }
+import ./spans { Span, SpanSet }
 
 // Names go into file names, so they have to be safe there, even on a disk that ignores case.
 pub type Name = Text where is_name(it), "must be made of lower-case letters, digits and _"
@@ -22,10 +23,31 @@ Catalog is Bytes { is_saved = true }
 pub data Column { name: Name, kind: Kind }
 
 // The first column is the primary key. It's the key of a row's entry, and the rest are its value.
-pub data Table { name: Name, columns: List<Column>, rows: Run, derived: List<Derived> = [] }
+pub data Table {
+  name: Name,
+  columns: List<Column>,
+  rows: Run,
+  derived: List<Derived> = [],
+  unreadable: List<Span> = [],  // The ranges of the pages that are known to fail their checks.
+}
 
 // An index or a summary: a copy of some of what a table says, which can be derived from it again.
-pub data Derived { name: Name, shape: Shape, run: Run }
+pub data Derived { name: Name, shape: Shape, run: Run, marks: List<Mark> = [] }
+
+// A range of a derived copy that's known to be wrong.
+pub data Mark {
+  keys: Span,
+  size: Size,                // About how many entries there are to rebuild.
+  is_examined: Bool = true,  // Whether a check has found that this copy is the one to repair.
+}
+
+// The keys of the rows that a query mustn't rely on.
+pub fn Table.suspect_rows(self) -> SpanSet { SpanSet.of(@unreadable) }
+
+// The keys of a derived copy that a query mustn't rely on.
+pub fn Table.suspect_keys(self, at: Int) -> SpanSet {
+  SpanSet.of(@derived[at].marks.map(mark => mark.keys))
+}
 
 // The catalog is the only way to the pages, so its file holds it twice. Each copy is a checksum, a
 // size and the catalog's bytes.

@@ -74,6 +74,13 @@ pub fn has_kinds(bytes: [u8], kinds: [Kind]) -> Bool {
   rest.is_empty()
 }
 
+// Whether `bytes` is nothing but cells.
+pub fn is_whole(bytes: [u8]) -> Bool {
+  var rest = bytes
+  while first_size(rest) is some(size) { rest = rest[size..] }
+  rest.is_empty()
+}
+
 // Returns the first cell, and the rest.
 pub fn cut(bytes: [u8]) -> ([u8], [u8]) {
   size = first_size(bytes) else panic("cells are checked when their page is read")

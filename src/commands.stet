@@ -7,6 +7,7 @@ import ./cells { Kind }
 import ./database
 import ./failure { Failure }
 import ./input
+import ./marks
 import ./queries { Answer }
 import ./report { Report }
 import ./run_writer { Edit }
@@ -133,7 +134,7 @@ fn totals(folder: Path, name: Str, options: Totals) {
     columns = source.columns_of(summary.shape)
     wanted = wanted_span(columns[0], options.equal_to, options.first, options.last)
     header: List<Text> = columns.map(column => column.name)
-    (header, queries.totals(folder, source, summary, wanted))
+    (header, queries.totals(folder, source, at, wanted))
   })
 
   print_answer(names, answer, options.explain)
@@ -168,12 +169,14 @@ fn csv_line(row: [Text]) -> Text {
 
 // Checks the named tables, or all of them if there are no names.
 fn check_tables(folder: Path, names: [Text], batch: Size) -> u8 {
-  found = database.read(folder, current => {
+  found = database.change(folder, (edit current, edit _writer) => {
     chosen = names.map(name => current.table_named(name))
     var found = Report {}
-    for at, source in current.tables {
+    for at, edit source in current.tables {
       if not chosen.is_empty() and not chosen.has(at) { continue }
-      found.add_table(source, survey.of_table(folder, source, batch))
+      surveyed = survey.of_table(folder, source, batch)
+      marks.record(edit source, surveyed)
+      found.add_table(source, surveyed)
     }
 
     found

@@ -1,4 +1,4 @@
-// Answers queries. Each part of a query's range goes to the best copy that can be read there, and
+// Answers queries. Each part of a query's range goes to the best copy that's sound there, and
 // the table is the last resort. An answer is complete, or else the query fails.
 import ./catalog { Derived, Table }
 import ./cells
@@ -18,9 +18,10 @@ pub data Answer {
 // Finds the rows whose cell in `column` is in `wanted`, and gives their cells in `shown`.
 pub fn find(folder: Path, source: Table, column: Int, wanted: Span, shown: [Int]) -> Answer {
   var answer = Answer {}, remaining = SpanSet.of([wanted])
-  for index in indexes_to_try(source, column, shown) {
+  for at in indexes_to_try(source, column, shown) {
     if remaining.is_empty() { break }
-    entries = read_derived(folder, index, edit remaining, edit answer)
+    index = source.derived[at]
+    entries = read_derived(folder, source, at, edit remaining, edit answer)
     answer.lines.append(
       if covers(index, shown) {
         entries.map(entry => project(index, entry, shown))
@@ -41,12 +42,12 @@ pub fn find(folder: Path, source: Table, column: Int, wanted: Span, shown: [Int]
 }
 
 // Gives each group in `wanted`, with its measures.
-pub fn totals(folder: Path, source: Table, summary: Derived, wanted: Span) -> Answer {
+pub fn totals(folder: Path, source: Table, at: Int, wanted: Span) -> Answer {
   var answer = Answer {}, remaining = SpanSet.of([wanted])
-  entries = read_derived(folder, summary, edit remaining, edit answer)
+  entries = read_derived(folder, source, at, edit remaining, edit answer)
   answer.lines.append(entries)
   if not remaining.is_empty() {
-    request = Request { shape: summary.shape, keys: remaining }
+    request = Request { shape: source.derived[at].shape, keys: remaining }
     read_table(folder, source, SpanSet.everything(), request, edit answer)
   }
 
@@ -56,11 +57,15 @@ pub fn totals(folder: Path, source: Table, summary: Derived, wanted: Span) -> An
 }
 
 // An index that has every column to be shown comes first, since it doesn't need the table.
-fn indexes_to_try(source: Table, column: Int, shown: [Int]) -> List<Derived> {
-  if column == 0 { return [] }
-  source.derived
-    .filter(one => one.shape.role is :index and one.shape.column == column)
-    .sorted_by(one => not covers(one, shown))
+fn indexes_to_try(source: Table, column: Int, shown: [Int]) -> List<Int> {
+  var found = List<Int>()
+  for at, derived in source.derived {
+    if column != 0 and derived.shape.role is :index and derived.shape.column == column {
+      found.push(at)
+    }
+  }
+
+  found.sorted_by(at => not covers(source.derived[at], shown))
 }
 
 fn covers(index: Derived, shown: [Int]) -> Bool {
@@ -71,24 +76,29 @@ fn covers(index: Derived, shown: [Int]) -> Bool {
 // in `remaining`.
 fn read_derived(
   folder: Path,
-  derived: Derived,
+  source: Table,
+  at: Int,
   edit remaining: SpanSet,
   edit answer: Answer,
 ) -> List<Entry> {
+  derived = source.derived[at]
+  sound = remaining.without(source.suspect_keys(at))
   var entries = List<Entry>()
   unreadable = derived.run.open(folder)
-    .scan(remaining, (key, value) => { entries.push(Entry { key: copy key, value: copy value }) })
+    .scan(sound, (key, value) => { entries.push(Entry { key: copy key, value: copy value }) })
 
   answer.sources.push("{derived.name}: {entries.size.with_noun("entry", "entries")}")
   if not unreadable.is_empty() {
     answer.warnings.push("went around a page of {derived.name} that fails its checks")
   }
 
-  remaining = remaining.without(remaining.without(SpanSet.of(unreadable)))
+  remaining = remaining.without(sound.without(SpanSet.of(unreadable)))
   entries
 }
 
 fn read_table(folder: Path, source: Table, rows: SpanSet, request: Request, edit answer: Answer) {
+  suspect = source.suspect_rows()
+  if rows.spans.any(span => suspect.overlaps(span)) { fail_unreadable(source) }
   var derivation = derive.from_table(folder, source, rows, [request])
   if not derivation.unreadable.is_empty() { fail_unreadable(source) }
   found = derivation.entries.remove(0)
@@ -112,9 +122,11 @@ fn fetch_rows(
   shown: [Int],
 ) -> List<Entry> {
   entries.sort_by(entry => shapes.row_key_of(entry.key))
+  suspect = source.suspect_rows()
   var reader = source.rows.open(folder)
   entries.map(entry => {
     row_key = shapes.row_key_of(entry.key)
+    if suspect.has(row_key) { fail_unreadable(source) }
     value = fetch_row(source, edit reader, row_key) else fail_disagreement(source, index, row_key)
     row = cells.split(row_key, value)
     if index.shape.index_entry(row) != entry { fail_disagreement(source, index, row_key) }

@@ -53,7 +53,7 @@ fn Report.add_scans(edit self, source: Table, found: Survey) {
 fn bad_page_text(name: Str, run: Run, keys: Span) -> Text {
   position = run.page_of(keys.low)
   held = run.pages[position].count.with_noun("entry", "entries")
-  "bad page {position + 1} of {name}: {held}, {span_text(keys)}"
+  "bad page {position + 1} of {name}: {held}, {keys.description()}"
 }
 
 fn difference_text(source: Table, derived: Derived, difference: Difference) -> Text {
@@ -76,13 +76,4 @@ fn named_cells(columns: [Column], bytes: [u8]) -> Text {
   }
 
   words.join(" ")
-}
-
-// Describes a range whose ends are keys, or are open.
-fn span_text(keys: Span) -> Text {
-  whole = Span.everything()
-  if keys == whole { return "all keys" }
-  from = if keys.low == whole.low { "" } else { " from {cells.key_text(keys.low)}" }
-  before = if keys.high == whole.high { "" } else { " before {cells.key_text(keys.high)}" }
-  "keys{from}{before}"
 }

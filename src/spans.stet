@@ -1,4 +1,5 @@
 // Ranges of keys, and sets of them.
+import ./cells
 
 // The keys from `low` up to, but not including, `high`.
 pub data Span { low: List<u8>, high: List<u8> }
@@ -87,4 +88,20 @@ pub fn SpanSet.without(self, other: SpanSet) -> SpanSet {
   }
 
   SpanSet.of(kept)
+}
+
+// Describes a span whose ends are keys, come just after keys, or are open.
+pub fn Span.description(self) -> Text {
+  if @only_key() is some(key) { return "key {cells.key_text(key)}" }
+  if self == Span.everything() { return "all keys" }
+  from = if @low.is_empty() { "" } else { " from {cells.key_text(@low)}" }
+  until = if @high == [past_cells] {
+    ""
+  } else if cells.is_whole(@high) {
+    " before {cells.key_text(@high)}"
+  } else {
+    " to {cells.key_text(@high[..@high.size - 1])}"
+  }
+
+  "keys{from}{until}"
 }

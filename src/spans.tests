@@ -39,3 +39,10 @@ test "a span of cells has every key that starts with one of them" {
   expect span.has([3]) and span.has([5, 0x40, 0xf4]) and not span.has([2, 9]) and not span.has([6])
   expect Span.of_cells(none, none) == Span.everything()
 }
+
+test "a span is described by its ends" {
+  (one, nine) = (cells.encode(:int(1)), cells.encode(:text("nine")))
+  expect Span { low: one, high: nine }.description() == `keys from 1 before "nine"`
+  expect Span { low: [], high: Span.point(nine).high }.description() == `keys to "nine"`
+  expect Span.point(one + nine).description() == `key (1, "nine")`
+}

@@ -10,6 +10,16 @@ pub fn lines(current: Catalog) -> List<Text> {
     for derived in source.derived {
       out.push("  {definition(source, derived)}: {size_text(derived.run, "entry", "entries")}")
     }
+
+    for keys in source.unreadable {
+      out.push("  unreadable in {source.name}: {keys.description()}")
+    }
+
+    for derived in source.derived {
+      for mark in derived.marks {
+        out.push("  suspect in {derived.name}: {mark.keys.description()}")
+      }
+    }
   }
 
   out

@@ -3,10 +3,11 @@ import ./catalog { Derived, Table }
 import ./cells
 import ./derive { Collector, Request }
 import ./failure { Failure }
+import ./marks
 import ./pages { Entry }
 import ./run_writer { Change, Edit, RunWriter }
 import ./shapes
-import ./spans { SpanSet }
+import ./spans { Span, SpanSet }
 
 // Fills a new derived copy from the table, and adds it.
 pub fn add_derived(folder: Path, edit writer: RunWriter, edit source: Table, take added: Derived) {
@@ -32,16 +33,19 @@ pub fn write_rows(
   take edits: List<Edit>,
 ) -> Int {
   old_values = current_values(folder, source, edits)
-  for edit derived in source.derived {
+  for at in 0..source.derived.size {
+    edit derived = source.derived[at]
     (before, after) = entries_before_and_after(derived, edits, old_values)
+
+    // Damage to a derived copy doesn't stop a write. What can't be kept in step is marked.
+    var left_behind = List<Span>()
     derived_edits = match derived.shape.role {
       :index => index_edits(before, after)
-      :summary => summary_edits(folder, derived, before, after)
+      :summary => summary_edits(folder, derived, before, after, edit left_behind)
     }
 
-    if not writer.apply(edit derived.run, Change { edits: derived_edits }).is_empty() {
-      fail Failure.damaged("a page of {derived.name} fails its checks")
-    }
+    left_behind.append(writer.apply(edit derived.run, Change { edits: derived_edits }))
+    marks.add_unexamined(edit source, at, left_behind)
   }
 
   skipped = writer.apply(edit source.rows, Change { edits })
@@ -90,7 +94,13 @@ fn index_edits(before: [Entry], take after: List<Entry>) -> List<Edit> {
 }
 
 // Takes the measures of the old rows out of their groups, and adds those of the new ones.
-fn summary_edits(folder: Path, summary: Derived, before: [Entry], after: [Entry]) -> List<Edit> {
+fn summary_edits(
+  folder: Path,
+  summary: Derived,
+  before: [Entry],
+  after: [Entry],
+  edit left_behind: List<Span>,
+) -> List<Edit> {
   old_values = Map.of(before, entry => (entry.key, entry.value))
   new_values = Map.of(after, entry => (entry.key, entry.value))
   var groups = (old_values.keys() + new_values.keys()).sorted()
@@ -100,14 +110,21 @@ fn summary_edits(folder: Path, summary: Derived, before: [Entry], after: [Entry]
     stored: List<u8>? = match take reader.get(key) {
       :found(value) => value
       :absent => none
-      :unreadable(_) => fail Failure.damaged("a page of {summary.name} fails its checks")
+      :unreadable(keys) => {
+        left_behind.push(keys)
+        continue
+      }
     }
 
     measures = adjusted(
       summary.shape.measures_of(stored),
       summary.shape.measures_of(old_values.get(key)),
       summary.shape.measures_of(new_values.get(key)),
-    ) else fail Failure.damaged("{summary.name} disagrees with its table")
+    ) else {
+      left_behind.push(Span.point(key))
+      continue
+    }
+
     value = if measures[0] == 0 { none } else { some(shapes.value_of_measures(measures)) }
     edits.push(Edit { key, value })
   }

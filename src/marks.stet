@@ -1,0 +1,50 @@
+// Keeps what's known to be damaged in the catalog, so that queries avoid it until it's repaired.
+import ./catalog { Mark, Table }
+import ./differences { Difference }
+import ./spans { Span, SpanSet }
+import ./survey { Survey }
+
+// A range with more differences than this is marked in stretches of this many, and not key by key,
+// which keeps the catalog small when a whole index is wrong.
+const stretch_size = 64
+
+// Replaces the table's marks with what a check has found.
+pub fn record(edit source: Table, found: Survey) {
+  is_table_whole = found.unreadable.is_empty()
+  source.unreadable = found.unreadable
+  for at, edit derived in source.derived {
+    var fresh = found.copies[at].unreadable.map(range => {
+      Mark { keys: derived.run.pages[range.page].keys, size: range.size }
+    })
+
+    for range in found.copies[at].mismatched { fresh.append(marks_for(range, is_table_whole)) }
+
+    // A check that couldn't read some rows can't clear anything, since they may be what it lacks.
+    if not is_table_whole {
+      marked = Set.of(fresh.map(mark => mark.keys))
+      fresh.append(derived.marks.filter(mark => not marked.has(mark.keys)))
+    }
+
+    derived.marks = fresh
+  }
+}
+
+// A stretch can be rebuilt only from the whole table, while one index entry needs just its row.
+fn marks_for(range: [Difference], is_table_whole: Bool) -> List<Mark> {
+  size = if is_table_whole and range.size > stretch_size { stretch_size } else { 1 }
+  range.chunks(size).map(stretch => {
+    keys = Span { low: stretch[0].key, high: Span.point(stretch[stretch.size - 1].key).high }
+    Mark { keys, size: stretch.size }
+  })
+}
+
+// Marks ranges of a derived copy that were found to be wrong outside a check.
+pub fn add_unexamined(edit source: Table, at: Int, ranges: [Span]) {
+  if ranges.is_empty() { return }
+  known = source.suspect_keys(at)
+  for keys in Set.of(ranges) {
+    if not known.covers(keys) {
+      source.derived[at].marks.push(Mark { keys, size: 0, is_examined: false })
+    }
+  }
+}
