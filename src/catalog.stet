@@ -7,6 +7,7 @@ import ./pages { Layout }
 import ./runs { Run }
 import ./shapes { Shape }
 import ./spans { Span, SpanSet }
+import ./votes { Vote }
 
 // Names go into file names, so they have to be safe there, even on a disk that ignores case.
 pub type Name = Text where is_name(it), "must be made of lower-case letters, digits and _"
@@ -29,6 +30,25 @@ pub data Table {
   rows: Run,
   derived: List<Derived> = [],
   unreadable: List<Span> = [],  // The ranges of the pages that are known to fail their checks.
+  holds: List<Hold> = [],
+}
+
+// Rows that may be wrong though their pages pass, and that only a person can settle.
+pub data Hold {
+  rows: Span,
+  vote: Vote,
+  entries: List<(Int, Span)>,  // Where the rows belong in the derived copy at each position.
+}
+
+pub fn held_keys(holds: [Hold], derived: Int) -> SpanSet {
+  var held = List<Span>()
+  for hold in holds {
+    for (at, keys) in hold.entries {
+      if at == derived { held.push(keys) }
+    }
+  }
+
+  SpanSet.of(held)
 }
 
 // An index or a summary: a copy of some of what a table says, which can be derived from it again.
@@ -42,11 +62,13 @@ pub data Mark {
 }
 
 // The keys of the rows that a query mustn't rely on.
-pub fn Table.suspect_rows(self) -> SpanSet { SpanSet.of(@unreadable) }
+pub fn Table.suspect_rows(self) -> SpanSet {
+  SpanSet.of(@unreadable + @holds.map(hold => hold.rows))
+}
 
 // The keys of a derived copy that a query mustn't rely on.
 pub fn Table.suspect_keys(self, at: Int) -> SpanSet {
-  SpanSet.of(@derived[at].marks.map(mark => mark.keys))
+  SpanSet.of(@derived[at].marks.map(mark => mark.keys) + held_keys(@holds, at).spans)
 }
 
 // The catalog is the only way to the pages, so its file holds it twice. Each copy is a checksum, a

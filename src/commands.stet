@@ -16,6 +16,7 @@ import ./spans { Span }
 import ./status
 import ./survey
 import ./tamper
+import ./weigh
 import ./writes
 
 // Returns the exit code.
@@ -175,8 +176,9 @@ fn check_tables(folder: Path, names: [Text], batch: Size) -> u8 {
     for at, edit source in current.tables {
       if not chosen.is_empty() and not chosen.has(at) { continue }
       surveyed = survey.of_table(folder, source, batch)
-      marks.record(edit source, surveyed)
-      found.add_table(source, surveyed)
+      judgement = weigh.judge(folder, source, surveyed)
+      marks.record(edit source, surveyed, judgement)
+      found.add_table(source, surveyed, judgement)
     }
 
     found

@@ -48,8 +48,15 @@ pub fn with_records(scene: fn()) {
   })
 }
 
-// Runs a check, and returns the lines of its report that are about problems.
-pub fn problems() -> List<Text> {
+// Runs a check, and returns what each problem is.
+pub fn problems() -> List<Text> { problem_lines().map(line => copy line.cut_text(" -> ").0) }
+
+// Runs a check, and returns what's to be done about each problem.
+pub fn rulings() -> List<Text> {
+  problem_lines().map(line => copy (line.cut_text(" -> ").1 else panic("each has a ruling")))
+}
+
+fn problem_lines() -> List<Text> {
   outcome = candor("check")
   found: List<Text> = outcome.stdout.lines().filter_map(line => {
     text = try line.strip_prefix("  ")

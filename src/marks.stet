@@ -3,21 +3,26 @@ import ./catalog { Mark, Table }
 import ./differences { Difference }
 import ./spans { Span, SpanSet }
 import ./survey { Survey }
+import ./weigh { Judgement }
 
 // A range with more differences than this is marked in stretches of this many, and not key by key,
 // which keeps the catalog small when a whole index is wrong.
 const stretch_size = 64
 
 // Replaces the table's marks with what a check has found.
-pub fn record(edit source: Table, found: Survey) {
+pub fn record(edit source: Table, found: Survey, judgement: Judgement) {
   is_table_whole = found.unreadable.is_empty()
   source.unreadable = found.unreadable
+  source.holds = judgement.holds.values()
   for at, edit derived in source.derived {
     var fresh = found.copies[at].unreadable.map(range => {
       Mark { keys: derived.run.pages[range.page].keys, size: range.size }
     })
 
-    for range in found.copies[at].mismatched { fresh.append(marks_for(range, is_table_whole)) }
+    for range in found.copies[at].mismatched {
+      at_fault = range.filter(difference => judgement.ruling(at, difference.key) is :repair(_))
+      fresh.append(marks_for(at_fault, is_table_whole))
+    }
 
     // A check that couldn't read some rows can't clear anything, since they may be what it lacks.
     if not is_table_whole {

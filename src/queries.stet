@@ -98,7 +98,10 @@ fn read_derived(
 
 fn read_table(folder: Path, source: Table, rows: SpanSet, request: Request, edit answer: Answer) {
   suspect = source.suspect_rows()
-  if rows.spans.any(span => suspect.overlaps(span)) { fail_unreadable(source) }
+  for span in rows.spans {
+    if suspect.overlaps(span) { fail_suspect(source, span) }
+  }
+
   var derivation = derive.from_table(folder, source, rows, [request])
   if not derivation.unreadable.is_empty() { fail_unreadable(source) }
   found = derivation.entries.remove(0)
@@ -126,7 +129,7 @@ fn fetch_rows(
   var reader = source.rows.open(folder)
   entries.map(entry => {
     row_key = shapes.row_key_of(entry.key)
-    if suspect.has(row_key) { fail_unreadable(source) }
+    if suspect.has(row_key) { fail_suspect(source, Span.point(row_key)) }
     value = fetch_row(source, edit reader, row_key) else fail_disagreement(source, index, row_key)
     row = cells.split(row_key, value)
     if index.shape.index_entry(row) != entry { fail_disagreement(source, index, row_key) }
@@ -140,6 +143,14 @@ fn fetch_row(source: Table, edit reader: RunReader, row_key: [u8]) -> List<u8>? 
     :absent => none
     :unreadable(_) => fail_unreadable(source)
   }
+}
+
+fn fail_suspect(source: Table, needed: Span) -> never {
+  hold = source.holds.first_where(one => not one.rows.intersection(needed).is_empty())
+    else fail_unreadable(source)
+  fail Failure.damaged(
+    "the answer depends on {hold.rows.description()} of {source.name}, which is held until it's settled"
+  )
 }
 
 fn fail_unreadable(source: Table) -> never {

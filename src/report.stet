@@ -1,29 +1,68 @@
-// Words what a check found, one line for each problem.
-import ./catalog { Column, Derived, Table }
+// Words what a check found, one line for each problem, which ends with what's to be done.
+import ./catalog { Column, Derived, Hold, Table }
 import ./cells
 import ./differences { Difference }
 import ./runs { Run }
 import ./spans { Span }
 import ./survey { Survey }
+import ./votes { Vote }
+import ./weigh { Judgement, Ruling }
 
 pub data Report { lines: List<Text> = [], problem_count: Int = 0 }
 
-pub fn Report.add_table(edit self, source: Table, found: Survey) {
+pub fn Report.add_table(edit self, source: Table, found: Survey, judgement: Judgement) {
   @lines.push("{source.name}: {source.rows.count().with_noun("row", "rows")}")
   @add_scans(source, found)
-  for keys in found.unreadable { @add_problem(bad_page_text(source.name, source.rows, keys)) }
+  for keys in found.unreadable {
+    @add_problem("{bad_page_text(source.name, source.rows, keys)} -> restore it from a backup")
+  }
+
   for at, derived in source.derived {
     for range in found.copies[at].unreadable {
-      @add_problem(bad_page_text(derived.name, derived.run, derived.run.pages[range.page].keys))
+      keys = derived.run.pages[range.page].keys
+      @add_problem("{bad_page_text(derived.name, derived.run, keys)} -> repair {derived.name}")
     }
 
     for range in found.copies[at].mismatched {
-      for difference in range { @add_problem(difference_text(source, derived, difference)) }
+      for difference in range {
+        ruling = ruling_text(derived.name, judgement.ruling(at, difference.key))
+        @add_problem("{difference_text(source, derived, difference)} -> {ruling}")
+      }
     }
 
     if not found.copies[at].is_compared {
       @lines.push("  not compared: {derived.name}, since its totals need every page of the table")
     }
+  }
+
+  for _, hold in judgement.holds { @add_problem(hold_text(source, hold)) }
+}
+
+pub fn hold_text(source: Table, hold: Hold) -> Text {
+  outcome = if hold.vote.fault() is :undecided {
+    "the vote is tied"
+  } else {
+    "the table is outvoted"
+  }
+
+  score = "{hold.vote.against} to {hold.vote.for_table}"
+  "held in {source.name}: {hold.rows.description()} -> {outcome} {score}"
+}
+
+fn ruling_text(name: Str, ruling: Ruling) -> Text {
+  match ruling {
+    :held => "held"
+    :repair(none) => "repair {name}"
+    :repair(some(vote)) => "repair {name} ({score_text(vote)})"
+  }
+}
+
+fn score_text(vote: Vote) -> Text {
+  score = "{vote.for_table} to {vote.against}"
+  if vote.for_table > vote.against {
+    "outvoted {score}"
+  } else {
+    "tied {score}, and nothing is erased"
   }
 }
 

@@ -1,5 +1,6 @@
 // Describes what the catalog knows, without reading any page.
 import ./catalog { Catalog, Derived, Table }
+import ./report
 import ./runs { Run }
 
 pub fn lines(current: Catalog) -> List<Text> {
@@ -15,6 +16,7 @@ pub fn lines(current: Catalog) -> List<Text> {
       out.push("  unreadable in {source.name}: {keys.description()}")
     }
 
+    for hold in source.holds { out.push("  {report.hold_text(source, hold)}") }
     for derived in source.derived {
       for mark in derived.marks {
         out.push("  suspect in {derived.name}: {mark.keys.description()}")

@@ -150,7 +150,7 @@ fn rescan(folder: Path, source: Table, ranges: [Range], edit survey: Survey) {
   survey.rescans.push(copy ranges)
 }
 
-fn fail_unsteady(name: Str) -> never {
+pub fn fail_unsteady(name: Str) -> never {
   fail Failure.damaged("a page of {name} read differently the second time; run check again")
 }
 

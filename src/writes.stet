@@ -11,6 +11,11 @@ import ./spans { Span, SpanSet }
 
 // Fills a new derived copy from the table, and adds it.
 pub fn add_derived(folder: Path, edit writer: RunWriter, edit source: Table, take added: Derived) {
+  // The new copy would repeat the table's side of each dispute, and then have a vote on it.
+  if not source.holds.is_empty() {
+    fail Failure.damaged("{source.name} has rows that are held until they're settled")
+  }
+
   request = Request { shape: added.shape, keys: SpanSet.everything() }
   var derivation = derive.from_table(folder, source, SpanSet.everything(), [request])
   if not derivation.unreadable.is_empty() {

@@ -1,0 +1,76 @@
+import server/scenarios
+import ./helpers { candor, header, ok, problems, refusal, rulings, with_records }
+
+const row_3_is_held = "the answer depends on key 3 of records, which is held until it's settled"
+
+test "an index that's outvoted is at fault" with scenarios {
+  with_records(() => {
+    _ = ok("tamper by_year set 2031 1 bob")
+    _ = ok("tamper by_owner set zed 9")
+    expect rulings() == ["repair by_owner (outvoted 2 to 1)", "repair by_year (outvoted 2 to 1)"]
+  })
+}
+
+test "a table that's outvoted is held, with all that's derived from the row" with scenarios {
+  with_records(() => {
+    _ = ok("tamper records set 3 eve 2035 south 30")
+    expect problems().last() == "held in records: key 3"
+    expect rulings() == ["held", "held", "held", "the table is outvoted 2 to 1"]
+    for query in ["--is 3", "--by owner --is ann --show id", "--by owner --is eve", "--by size"] {
+      expect candor("find records {query}") == refusal(3, row_3_is_held)
+    }
+
+    expect candor("totals branches --is south") == refusal(3, row_3_is_held)
+    expect ok("totals branches --is east") == "branch,count,sum_size\neast,1,50\n"
+    expect ok("find records --by owner --is cy") == header + "4,cy,2028,north,40\n"
+    expect candor("create-index spare records owner").exit_code == 3
+  })
+}
+
+test "a row that the table has lost is held, and not struck from the indexes" with scenarios {
+  with_records(() => {
+    _ = ok("tamper records drop 3")
+    expect rulings().count(ruling => ruling == "held") == 3
+    expect candor("find records --by keep_until --from 2035 --show id") == refusal(3, row_3_is_held)
+    expect candor("find records") == refusal(3, row_3_is_held)
+  })
+}
+
+test "an index without the column can't break a tie about it" with scenarios {
+  with_records(() => {
+    _ = ok("tamper records set 3 ann 2020 south 30")
+    expect rulings() == ["held", "held", "the vote is tied 1 to 1"]
+  })
+}
+
+test "a tie may add an entry, and a bad page has no vote" with scenarios {
+  with_records(() => {
+    _ = ok("tamper branches rot 1")
+    _ = ok("tamper by_year rot 2")
+    _ = ok("tamper by_owner drop ann 3")
+    _ = ok("tamper by_owner set zed 9")
+    expect rulings() == [
+      "repair by_owner (tied 1 to 1, and nothing is erased)",
+      "held",
+      "repair branches",
+      "repair by_year",
+      "the vote is tied 1 to 1",
+    ]
+  })
+}
+
+test "an index that has a row twice loses to its own right entry" with scenarios {
+  with_records(() => {
+    _ = ok("tamper by_year set 2099 3 ann")
+    expect rulings() == ["repair by_year (outvoted 2 to 1)"]
+  })
+}
+
+test "a hold outlasts the witnesses" with scenarios {
+  with_records(() => {
+    _ = ok("tamper records set 3 ann 2020 south 30")
+    _ = problems()
+    _ = ok("tamper by_year drop")
+    expect problems().last() == "held in records: key 3"
+  })
+}
