@@ -20,6 +20,7 @@ pub type Command =
   | find(table_name: Text, Find)  // print rows as CSV
   | totals(summary: Text, Totals)  // print a summary's groups as CSV
   | check(tables: List<Text>, Check)  // compare tables with their indexes and summaries
+  | repair(Repair)  // rebuild the ranges that a check found to be at fault
   | status  // list the tables, and what's known to be damaged
   | tamper(name: Text, Tampering)  // damage a table, index or summary, for practice
 
@@ -79,4 +80,9 @@ pub type Count = Size where it >= 1
 
 pub data Check {
   batch: Count = 1_000_000,  // the most entries to compare in one scan
+}
+
+pub data Repair {
+  batch: Count = 100_000,  // about how many entries to rebuild in one step
+  steps: Count?,           // stop after this many steps
 }

@@ -1,7 +1,7 @@
 // Runs each command, and prints its answer.
 import csv
 import io
-import ./arguments { Command, Find, Totals }
+import ./arguments { Command, Find, Repair, Totals }
 import ./catalog { Catalog, Column, Name }
 import ./cells { Kind }
 import ./database
@@ -9,6 +9,7 @@ import ./failure { Failure }
 import ./input
 import ./marks
 import ./queries { Answer }
+import ./repair { Step }
 import ./report { Report }
 import ./run_writer { Edit }
 import ./shapes { Role, Shape }
@@ -36,6 +37,7 @@ pub fn run(folder: Path, command: Command) -> u8 {
     :find(name, options) => find(folder, name, options)
     :totals(name, options) => totals(folder, name, options)
     :check(names, options) => return check_tables(folder, names, options.batch)
+    :repair(options) => return repair_tables(folder, options)
     :status => print_lines(database.read(folder, current => status.lines(current)))
     :tamper(name, how) => database.change(folder, (edit current, edit writer) => {
       tamper.apply(folder, edit writer, edit current, name, how)
@@ -187,4 +189,27 @@ fn check_tables(folder: Path, names: [Text], batch: Size) -> u8 {
   print_lines(found.lines)
   Console.print(found.verdict())
   if found.problem_count == 0 { 0 } else { 1 }
+}
+
+fn repair_tables(folder: Path, options: Repair) -> u8 {
+  var step_count = 0
+  while options.steps != step_count {
+    step = next_step(folder, options.batch) else break
+    step_count += 1
+    io.write_stdout("step {step_count}: {report.step_text(step)}\n")
+  }
+
+  left = database.read(folder, current => status.work_left(current))
+  Console.print(if left.is_empty() { "nothing is left" } else { "left: {left.join(", ")}" })
+  if left.is_empty() { 0 } else { 1 }
+}
+
+fn next_step(folder: Path, batch: Size) -> Step? {
+  database.change(folder, (edit current, edit writer) => {
+    for edit source in current.tables {
+      if repair.step(folder, edit writer, edit source, batch) is some(step) { return step }
+    }
+
+    none
+  })
 }

@@ -2,6 +2,7 @@
 import ./catalog { Column, Derived, Hold, Table }
 import ./cells
 import ./differences { Difference }
+import ./repair { Step }
 import ./runs { Run }
 import ./spans { Span }
 import ./survey { Survey }
@@ -115,4 +116,14 @@ fn named_cells(columns: [Column], bytes: [u8]) -> Text {
   }
 
   words.join(" ")
+}
+
+pub fn step_text(step: Step) -> Text {
+  match step {
+    :found_bad_pages(name) => "found a bad page of {name}"
+    :rebuilt(names, ranges, entries) => {
+      what = "{ranges.with_noun("range", "ranges")} of {names.join(", ")}"
+      "rebuilt {what}, with {entries.with_noun("entry", "entries")}"
+    }
+  }
 }

@@ -1,0 +1,94 @@
+// Rebuilds the marked ranges of derived copies from their table, a step at a time.
+//
+// A step is one transaction, which replaces some ranges and removes their marks. So the marks that
+// are left are all the state that there is, and a repair that was stopped just starts again. Each
+// step reads the table afresh, so rows may be written in between.
+import ./catalog { Derived, Mark, Table }
+import ./derive { Request }
+import ./marks
+import ./plan
+import ./run_writer { Change, RunWriter }
+import ./shapes
+import ./spans { Span, SpanSet }
+
+pub type Readiness = ready | needs_check | needs_table
+
+// `unreadable` is the table's keys that are known to be in bad pages.
+pub fn readiness(derived: Derived, mark: Mark, unreadable: SpanSet) -> Readiness {
+  if unreadable.overlaps(rows_behind(derived, mark)) {
+    :needs_table
+  } else if mark.is_examined {
+    :ready
+  } else {
+    :needs_check
+  }
+}
+
+// One index entry comes from one row, but any row could belong in a wider range or in a group.
+fn rows_behind(derived: Derived, mark: Mark) -> Span {
+  if derived.shape.role is :index and mark.keys.only_key() is some(key) {
+    return Span.point(shapes.row_key_of(key))
+  }
+
+  Span.everything()
+}
+
+// A mark of the derived copy at one position.
+data Job { derived: Int, mark: Mark }
+
+pub type Step =
+  | rebuilt(names: List<Text>, ranges: Int, entries: Int)
+  | found_bad_pages(table_name: Text)
+
+// Returns none if nothing is ready to be rebuilt. `budget` is about how many entries to rebuild.
+pub fn step(folder: Path, edit writer: RunWriter, edit source: Table, budget: Size) -> Step? {
+  jobs = next_jobs(source, budget)
+  if jobs.is_empty() { return none }
+  requests = List.filled_by(source.derived.size, at => {
+    keys = marked_keys(jobs, at).without(catalog.held_keys(source.holds, at))
+    Request { shape: source.derived[at].shape, keys }
+  })
+
+  rows = SpanSet.of(jobs.map(job => rows_behind(source.derived[job.derived], job.mark)))
+  derivation = derive.from_table(folder, source, rows, requests)
+
+  // The next step leaves out the marks that need these pages.
+  if not derivation.unreadable.is_empty() {
+    source.unreadable.append(derivation.unreadable)
+    return :found_bad_pages(source.name)
+  }
+
+  var names = List<Text>()
+  for at, request in requests {
+    marked = marked_keys(jobs, at)
+    if marked.is_empty() { continue }
+    edits = run_writer.setting(derivation.entries[at])
+    change = Change { edits, cleared: request.keys, expendable: marked }
+    skipped = writer.apply(edit source.derived[at].run, change)
+
+    // Any keys that were left out because they're held are marked again when they're settled.
+    source.derived[at].marks.retain(mark => not marked.covers(mark.keys))
+    marks.add_unexamined(edit source, at, skipped)
+    names.push(source.derived[at].name)
+  }
+
+  :rebuilt(names, jobs.size, derivation.entries.sum(entries => entries.size))
+}
+
+// Returns the marks that the next scan of the table is for, whichever copies they're in.
+fn next_jobs(source: Table, budget: Size) -> List<Job> {
+  unreadable = SpanSet.of(source.unreadable)
+  var jobs = List<Job>()
+  for at, derived in source.derived {
+    for mark in derived.marks {
+      if readiness(derived, mark, unreadable) is :ready { jobs.push(Job { derived: at, mark }) }
+    }
+  }
+
+  jobs.truncate(plan.jobs_in_scan(jobs.map(job => job.mark.size), budget))
+  jobs
+}
+
+fn marked_keys(jobs: [Job], derived: Int) -> SpanSet {
+  SpanSet.of(jobs.filter(job => job.derived == derived).map(job => job.mark.keys))
+}
