@@ -21,6 +21,7 @@ pub type Command =
   | totals(summary: Text, Totals)  // print a summary's groups as CSV
   | check(tables: List<Text>, Check)  // compare tables with their indexes and summaries
   | repair(Repair)  // rebuild the ranges that a check found to be at fault
+  | trust(table_name: Text, keys: List<Text>, Trust)  // settle held rows in the table's favor
   | status  // list the tables, and what's known to be damaged
   | tamper(name: Text, Tampering)  // damage a table, index or summary, for practice
 
@@ -85,4 +86,8 @@ pub data Check {
 pub data Repair {
   batch: Count = 100_000,  // about how many entries to rebuild in one step
   steps: Count?,           // stop after this many steps
+}
+
+pub data Trust {
+  all: Bool,  // settle every hold on the table
 }

@@ -38,6 +38,7 @@ pub fn run(folder: Path, command: Command) -> u8 {
     :totals(name, options) => totals(folder, name, options)
     :check(names, options) => return check_tables(folder, names, options.batch)
     :repair(options) => return repair_tables(folder, options)
+    :trust(name, keys, options) => trust(folder, name, keys, options.all)
     :status => print_lines(database.read(folder, current => status.lines(current)))
     :tamper(name, how) => database.change(folder, (edit current, edit writer) => {
       tamper.apply(folder, edit writer, edit current, name, how)
@@ -212,4 +213,17 @@ fn next_step(folder: Path, batch: Size) -> Step? {
 
     none
   })
+}
+
+fn trust(folder: Path, name: Str, keys: [Text], is_for_all: Bool) {
+  if keys.is_empty() != is_for_all { fail Failure.invalid("give either some keys or --all") }
+  settled = database.change(folder, (edit current, edit _writer) => {
+    edit source = current.tables[current.table_named(name)]
+    named = Set.of(keys.map(key => Span.point(input.cell(source.columns[0], key))))
+    unheld = named.difference(Set.of(source.holds.map(hold => hold.rows))).keys()
+    if unheld.first() is some(rows) { fail Failure.invalid("{rows.description()} has no hold") }
+    marks.settle(edit source, rows => is_for_all or named.has(rows))
+  })
+
+  Console.print("{settled.with_noun("hold", "holds")} settled")
 }

@@ -1,5 +1,5 @@
 // Keeps what's known to be damaged in the catalog, so that queries avoid it until it's repaired.
-import ./catalog { Mark, Table }
+import ./catalog { Hold, Mark, Table }
 import ./differences { Difference }
 import ./spans { Span, SpanSet }
 import ./survey { Survey }
@@ -52,4 +52,18 @@ pub fn add_unexamined(edit source: Table, at: Int, ranges: [Span]) {
       source.derived[at].marks.push(Mark { keys, size: 0, is_examined: false })
     }
   }
+}
+
+// Ends the holds on these rows, since a person has said what the table should have. Whatever the
+// derived copies say about them is then at fault, and will be rebuilt. Returns how many it ended.
+pub fn settle(edit source: Table, is_settled: fn(Span) -> Bool) -> Int {
+  var kept = List<Hold>(), released = Set<(Int, Span)>()
+  for hold in source.holds {
+    if is_settled(hold.rows) { released.extend(hold.entries) } else { kept.push(hold) }
+  }
+
+  for (at, keys) in released { source.derived[at].marks.push(Mark { keys, size: 1 }) }
+  count = source.holds.size - kept.size
+  source.holds = kept
+  count
 }

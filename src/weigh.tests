@@ -74,3 +74,41 @@ test "a hold outlasts the witnesses" with scenarios {
     expect problems().last() == "held in records: key 3"
   })
 }
+
+test "putting the right row settles a hold" with scenarios {
+  with_records(() => {
+    sound = ok("totals branches")
+    _ = ok(each("tamper records drop 3", "tamper records set 3 eve 2020 west 1"))
+    _ = problems()
+    _ = ok("put records -", header + "3,ann,2035,south,30\n")
+    expect ok("find records --by owner --is ann --show id") == "id\n1\n3\n"
+    expect ok("totals branches --from south --to south") == "branch,count,sum_size\nsouth,2,50\n"
+    _ = problems()
+    _ = ok("repair")
+    expect problems() == [] and ok("totals branches") == sound
+  })
+}
+
+test "a table that's trusted isn't outvoted again by the same copies" with scenarios {
+  with_records(() => {
+    _ = ok("tamper records drop 3")
+    _ = problems()
+    _ = ok(each("trust records 3", "trust records --all", "delete records 3"))
+    expect rulings() == ["repair by_owner", "repair branches", "repair by_year"]
+    _ = ok("repair")
+    expect problems() == [] and ok("find records --by owner --is ann --show id") == "id\n1\n"
+  })
+}
+
+test "trust settles only what it's asked to" with scenarios {
+  with_records(() => {
+    _ = ok("tamper records drop 3")
+    _ = ok("tamper records drop 4")
+    _ = problems()
+    expect candor("trust records") == refusal(2, "give either some keys or --all")
+    expect candor("trust records 3 5") == refusal(2, "key 5 has no hold")
+    expect ok("trust records 4") == "1 hold settled\n"
+    expect candor("repair").stdout.ends_with("left: 1 hold\n")
+    expect problems().last() == "held in records: key 3"
+  })
+}

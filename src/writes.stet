@@ -29,8 +29,8 @@ pub fn add_derived(folder: Path, edit writer: RunWriter, edit source: Table, tak
   source.derived.push(added)
 }
 
-// Sets or removes rows. The edits are in order, with no key twice. Returns how many of the rows
-// were there before.
+// Sets or removes rows, which settles any that were held. The edits are in order, with no key
+// twice. Returns how many of the rows were there before.
 pub fn write_rows(
   folder: Path,
   edit writer: RunWriter,
@@ -53,12 +53,17 @@ pub fn write_rows(
     marks.add_unexamined(edit source, at, left_behind)
   }
 
+  _ = marks.settle(edit source, rows => rows.only_key() is some(key) and has_edit(edits, key))
   skipped = writer.apply(edit source.rows, Change { edits })
   if not skipped.is_empty() {
     fail Failure.damaged("a page of {source.name} has just failed")
   }
 
   old_values.count(value => value is not none)
+}
+
+fn has_edit(edits: [Edit], key: [u8]) -> Bool {
+  edits.get(edits.partition_point(one => one.key.less(key))) is some(found) and found.key == key
 }
 
 fn current_values(folder: Path, source: Table, edits: [Edit]) -> List<List<u8>?> {
