@@ -170,3 +170,7 @@ pub fn Dispute.candidates(self, column: Int) -> List<List<u8>> {
   given = [@in_table[column]] + @accounts.map(account => account.version[column])
   Set.of(given.filter_map(cell => cell).filter(cell => cell != no_row)).keys()
 }
+
+pub fn Dispute.cell_in_table(self, column: Int) -> List<u8> {
+  @in_table[column] else panic("the table knows every column of a row that it has")
+}

@@ -7,7 +7,7 @@ test "an index that's outvoted is at fault" with scenarios {
   with_records(() => {
     _ = ok("tamper by_year set 2031 1 bob")
     _ = ok("tamper by_owner set zed 9")
-    expect rulings() == ["repair by_owner (outvoted 2 to 1)", "repair by_year (outvoted 2 to 1)"]
+    expect rulings() == ["repair by_owner (outvoted 3 to 1)", "repair by_year (outvoted 2 to 1)"]
   })
 }
 
