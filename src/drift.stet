@@ -1,6 +1,6 @@
 // Lets a summary take part in a dispute about a row. A summary doesn't name rows, but if an index
 // is right about one, the summary's measures differ from the table's in a way that can be foreseen.
-import ./catalog { Table }
+import ./catalog { Hold, Table }
 import ./cells
 import ./disputes { Account, Dispute, Silence }
 import ./shapes { Shape }
@@ -23,12 +23,17 @@ pub data Drift {
   foreseen: Map<(Int, List<u8>, Int), i128> = Map(),
 }
 
-// Returns the drift of each summary that was compared.
-pub fn of_summaries(source: Table, found: Survey, silences: [Silence]) -> List<Drift> {
+// Returns the drift of each summary that was compared, apart from the groups that are held.
+pub fn of_summaries(
+  source: Table,
+  found: Survey,
+  silences: [Silence],
+  holds: [Hold],
+) -> List<Drift> {
   var drifts = List<Drift>()
   for at, derived in source.derived {
     if derived.shape.role is :index or not found.copies[at].is_compared { continue }
-    unheard = SpanSet.of(silences[at].unheard.spans + catalog.held_keys(source.holds, at).spans)
+    unheard = SpanSet.of(silences[at].unheard.spans + catalog.held_keys(holds, at).spans)
     var drift = Drift {
       derived: at,
       shape: derived.shape,

@@ -13,14 +13,14 @@ const stretch_size = 64
 pub fn record(edit source: Table, found: Survey, judgement: Judgement) {
   is_table_whole = found.unreadable.is_empty()
   source.unreadable = found.unreadable
-  source.holds = judgement.holds.values()
+  source.holds = judgement.holds
   for at, edit derived in source.derived {
     var fresh = found.copies[at].unreadable.map(range => {
       Mark { keys: derived.run.pages[range.page].keys, size: range.size }
     })
 
     for range in found.copies[at].mismatched {
-      at_fault = range.filter(difference => judgement.ruling(at, difference.key) is :repair(_))
+      at_fault = range.filter(difference => not judgement.held_keys[at].has(difference.key))
       fresh.append(marks_for(at_fault, is_table_whole))
     }
 

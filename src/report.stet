@@ -26,7 +26,7 @@ pub fn Report.add_table(edit self, source: Table, found: Survey, judgement: Judg
 
     for range in found.copies[at].mismatched {
       for difference in range {
-        ruling = ruling_text(derived.name, judgement.ruling(at, difference.key))
+        ruling = ruling_text(derived.name, judgement.ruling(source, at, difference.key))
         @add_problem("{difference_text(source, derived, difference)} -> {ruling}")
       }
     }
@@ -36,7 +36,7 @@ pub fn Report.add_table(edit self, source: Table, found: Survey, judgement: Judg
     }
   }
 
-  for _, hold in judgement.holds { @add_problem(hold_text(source, hold)) }
+  for hold in judgement.holds { @add_problem(hold_text(source, hold)) }
 }
 
 pub fn hold_text(source: Table, hold: Hold) -> Text {

@@ -5,8 +5,10 @@
 import ./catalog { Hold, Table }
 import ./disputes { Dispute, Silence }
 import ./drift { Drift }
+import ./shapes
 import ./spans { Span, SpanSet }
 import ./survey { Survey }
+import ./unnamed_rows
 import ./votes { Vote }
 
 pub type Ruling =
@@ -14,30 +16,50 @@ pub type Ruling =
   | held
 
 pub data Judgement {
-  holds: Map<Span, Hold>,  // By their rows. A hold from an earlier check stays.
-  rulings: Map<(Int, List<u8>), Ruling> = Map(),  // By the derived copy and the entry's key.
+  // A hold from an earlier check stays, since the table can't have mended itself.
+  holds: List<Hold>,
+  held_keys: List<SpanSet>,  // For each derived copy.
+  vote_by_row: Map<List<u8>, Vote>,
 }
 
-pub fn Judgement.ruling(self, derived: Int, key: [u8]) -> Ruling {
-  @rulings.get((derived, copy key)) else panic("every difference is given a ruling")
+pub fn Judgement.ruling(self, source: Table, derived: Int, key: [u8]) -> Ruling {
+  if @held_keys[derived].has(key) { return :held }
+  if source.derived[derived].shape.role is :summary { return :repair(none) }
+  :repair(@vote_by_row.get(shapes.row_key_of(key)))
 }
 
 pub fn judge(folder: Path, source: Table, found: Survey) -> Judgement {
   silences = List.filled_by(source.derived.size, at => disputes.silence_of(source, found, at))
-  var drifts = drift.of_summaries(source, found, silences)
+  var drifts = drift.of_summaries(source, found, silences, source.holds)
   if not drifts.is_empty() {
     disputes.each_dispute(folder, source, found, silences, dispute => {
       for edit summary in drifts { summary.foresee(dispute) }
     })
   }
 
-  var judgement = Judgement { holds: Map.of(source.holds, hold => (hold.rows, hold)) }
+  var by_rows = Map.of(source.holds, hold => (hold.rows, hold)), vote_by_row = Map<List<u8>, Vote>()
   disputes.each_dispute(folder, source, found, silences, dispute => {
-    judgement.rule_on_row(source, found, dispute, votes.worst(votes_on(dispute, drifts)))
+    rows = Span.point(dispute.row_key)
+    if votes.worst(votes_on(dispute, drifts)) is some(vote) {
+      vote_by_row[dispute.row_key] = vote
+      if vote.fault() is not :derived_copy and not by_rows.has(rows) {
+        by_rows[rows] = Hold { rows, vote, entries: entries_of_row(source, found, dispute) }
+      }
+    }
+
+    if edit by_rows.get(rows) is some(hold) {
+      for (derived, key) in dispute.entries { hold.entries.push_unique((derived, Span.point(key))) }
+    }
   })
 
-  judgement.rule_on_summaries(source, found)
-  judgement
+  unexplained = drift.of_summaries(source, found, silences, by_rows.values())
+  for hold in unnamed_rows.holds(folder, source, found, unexplained) {
+    _ = by_rows.get_or_insert(hold.rows, hold)
+  }
+
+  holds = by_rows.values()
+  held_keys = List.filled_by(source.derived.size, at => catalog.held_keys(holds, at))
+  Judgement { holds, held_keys, vote_by_row }
 }
 
 // Takes a vote on each cell in which an index contradicts the table. A copy that doesn't have the
@@ -61,21 +83,6 @@ fn votes_on(dispute: Dispute, drifts: [Drift]) -> List<Vote> {
   taken
 }
 
-fn Judgement.rule_on_row(edit self, source: Table, found: Survey, dispute: Dispute, vote: Vote?) {
-  rows = Span.point(dispute.row_key)
-  if vote is some(taken) and taken.fault() is not :derived_copy and not @holds.has(rows) {
-    @holds[rows] = Hold { rows, vote: taken, entries: entries_of_row(source, found, dispute) }
-  }
-
-  var ruling = Ruling.repair(vote)
-  if edit @holds.get(rows) is some(hold) {
-    for (derived, key) in dispute.entries { hold.entries.push_unique((derived, Span.point(key))) }
-    ruling = :held
-  }
-
-  for entry in dispute.entries { @rulings[entry] = ruling }
-}
-
 // Returns everywhere that the row belongs in a derived copy, whichever version of it is true.
 fn entries_of_row(source: Table, found: Survey, dispute: Dispute) -> List<(Int, Span)> {
   var entries = List<(Int, Span)>()
@@ -96,22 +103,4 @@ fn entries_of_row(source: Table, found: Survey, dispute: Dispute) -> List<(Int, 
   }
 
   entries
-}
-
-// A summary's difference is held if a held row could explain it.
-fn Judgement.rule_on_summaries(edit self, source: Table, found: Survey) {
-  holds = @holds.values()
-  for at, derived in source.derived {
-    if derived.shape.role is :index { continue }
-    held = catalog.held_keys(holds, at)
-    for range in found.copies[at].mismatched {
-      for difference in range {
-        @rulings[(at, difference.key)] = if held.has(difference.key) {
-          :held
-        } else {
-          :repair(none)
-        }
-      }
-    }
-  }
 }
