@@ -22,6 +22,7 @@ pub type Command =
   | check(tables: List<Text>, Check)  // compare tables with their indexes and summaries
   | repair(Repair)  // rebuild the ranges that a check found to be at fault
   | trust(table_name: Text, keys: List<Text>, Trust)  // settle held rows in the table's favor
+  | restore(table_name: Text, backup: cli.FileOrDash, Restore)  // replace bad pages from a CSV file
   | status  // list the tables, and what's known to be damaged
   | tamper(name: Text, Tampering)  // damage a table, index or summary, for practice
 
@@ -79,8 +80,10 @@ Totals is cli.Cli {
 
 pub type Count = Size where it >= 1
 
+pub const check_batch = 1_000_000
+
 pub data Check {
-  batch: Count = 1_000_000,  // the most entries to compare in one scan
+  batch: Count = check_batch,  // the most entries to compare in one scan
 }
 
 pub data Repair {
@@ -90,4 +93,8 @@ pub data Repair {
 
 pub data Trust {
   all: Bool,  // settle every hold on the table
+}
+
+pub data Restore {
+  allow_changes: Bool,  // take the rows even if they aren't just what the page had
 }

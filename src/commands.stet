@@ -2,7 +2,7 @@
 import csv
 import io
 import ./arguments { Command, Find, Repair, Totals }
-import ./catalog { Catalog, Column, Name }
+import ./catalog { Catalog, Column, Name, Table }
 import ./cells { Kind }
 import ./database
 import ./failure { Failure }
@@ -11,6 +11,7 @@ import ./marks
 import ./queries { Answer }
 import ./repair { Step }
 import ./report { Report }
+import ./restore
 import ./run_writer { Edit }
 import ./shapes { Role, Shape }
 import ./spans { Span }
@@ -39,6 +40,10 @@ pub fn run(folder: Path, command: Command) -> u8 {
     :check(names, options) => return check_tables(folder, names, options.batch)
     :repair(options) => return repair_tables(folder, options)
     :trust(name, keys, options) => trust(folder, name, keys, options.all)
+    :restore(name, backup, options) => {
+      file = io.reader_or_stdin(backup.path()).read_all()
+      return restore_table(folder, name, file, options.allow_changes)
+    }
     :status => print_lines(database.read(folder, current => status.lines(current)))
     :tamper(name, how) => database.change(folder, (edit current, edit writer) => {
       tamper.apply(folder, edit writer, edit current, name, how)
@@ -177,16 +182,24 @@ fn check_tables(folder: Path, names: [Text], batch: Size) -> u8 {
     chosen = names.map(name => current.table_named(name))
     var found = Report {}
     for at, edit source in current.tables {
-      if not chosen.is_empty() and not chosen.has(at) { continue }
-      surveyed = survey.of_table(folder, source, batch)
-      judgement = weigh.judge(folder, source, surveyed)
-      marks.record(edit source, surveyed, judgement)
-      found.add_table(source, surveyed, judgement)
+      if chosen.is_empty() or chosen.has(at) { check_table(folder, edit source, batch, edit found) }
     }
 
     found
   })
 
+  print_report(found)
+}
+
+fn check_table(folder: Path, edit source: Table, batch: Size, edit found: Report) {
+  surveyed = survey.of_table(folder, source, batch)
+  judgement = weigh.judge(folder, source, surveyed)
+  marks.record(edit source, surveyed, judgement)
+  found.add_table(source, surveyed, judgement)
+}
+
+// Returns the exit code.
+fn print_report(found: Report) -> u8 {
   print_lines(found.lines)
   Console.print(found.verdict())
   if found.problem_count == 0 { 0 } else { 1 }
@@ -226,4 +239,16 @@ fn trust(folder: Path, name: Str, keys: [Text], is_for_all: Bool) {
   })
 
   Console.print("{settled.with_noun("hold", "holds")} settled")
+}
+
+// The check is part of the same transaction, so no query sees restored rows that it would hold.
+fn restore_table(folder: Path, name: Str, file: [u8], allows_changes: Bool) -> u8 {
+  print_report(database.change(folder, (edit current, edit writer) => {
+    edit source = current.tables[current.table_named(name)]
+    backup = input.rows(file, source.columns)
+    count = restore.bad_pages(folder, edit writer, edit source, backup, allows_changes)
+    var found = Report { lines: ["{count.with_noun("page", "pages")} restored"] }
+    check_table(folder, edit source, arguments.check_batch, edit found)
+    found
+  }))
 }
