@@ -49,15 +49,17 @@ pub fn with_records(scene: fn()) {
 }
 
 // Runs a check, and returns what each problem is.
-pub fn problems() -> List<Text> { problem_lines().map(line => copy line.cut_text(" -> ").0) }
+pub fn problems(options: Str = "") -> List<Text> {
+  problem_lines(options).map(line => copy line.cut_text(" -> ").0)
+}
 
 // Runs a check, and returns what's to be done about each problem.
 pub fn rulings() -> List<Text> {
-  problem_lines().map(line => copy (line.cut_text(" -> ").1 else panic("each has a ruling")))
+  problem_lines("").map(line => copy (line.cut_text(" -> ").1 else panic("each has a ruling")))
 }
 
-fn problem_lines() -> List<Text> {
-  outcome = candor("check")
+fn problem_lines(options: Str) -> List<Text> {
+  outcome = candor("check {options}")
   found: List<Text> = outcome.stdout.lines().filter_map(line => {
     text = try line.strip_prefix("  ")
     if text.starts_with("scan ") or text.starts_with("not compared") {
