@@ -1,7 +1,59 @@
 #!/bin/sh
-# Tests the output and exit codes of the built program, $PROGRAM. It runs in an empty folder.
+# Damages, checks and repairs a small database with the built program, $PROGRAM.
 set -eu
 
-"$PROGRAM" db init
-"$PROGRAM" db create-table records id:int owner:text
-"$PROGRAM" db status | grep -qF 'table records (id:int owner:text): 0 rows'
+# Runs a command, saves what it prints in the files out and err, and checks its exit code.
+expect_exit() {
+  expected_code=$1
+  shift
+  code=0
+  "$PROGRAM" db "$@" > out 2> err || code=$?
+  if [ "$code" != "$expected_code" ]; then
+    echo "$*: expected exit code $expected_code, but got $code: $(cat out err)"
+    exit 1
+  fi
+}
+
+expect_line() {
+  grep -qxF -- "$2" "$1" || { echo "expected '$2' in $1, but got: $(cat "$1")"; exit 1; }
+}
+
+printf 'id,owner,keep_until\n1,ann,2031\n2,bob,2029\n3,ann,2035\n' > rows.csv
+expect_exit 0 init --practice
+expect_exit 0 create-table records id:int owner:text keep_until:int
+expect_exit 0 create-index by_owner records owner
+expect_exit 0 create-index by_year records keep_until --include owner
+expect_exit 0 create-summary years records keep_until
+expect_exit 0 put records rows.csv
+expect_exit 0 check
+
+# An index lies.
+expect_exit 0 tamper by_owner drop ann 3
+expect_exit 1 check
+expect_line out '  missing from by_owner: owner="ann" id=3 -> repair by_owner (outvoted 3 to 1)'
+expect_exit 0 find records --by owner --is ann
+expect_line out 3,ann,2035
+expect_exit 0 repair
+
+# The table lies.
+expect_exit 0 tamper records set 3 ann 2025
+expect_exit 1 check
+expect_line out '  held in records: key 3 -> the table is outvoted 2 to 1'
+expect_exit 3 find records --by keep_until --to 2026
+test ! -s out
+expect_exit 1 repair
+expect_exit 0 put records rows.csv
+expect_exit 0 repair
+
+# Something else ruins the files.
+rm db/by_year.index
+: > db/records.table
+expect_exit 1 check
+expect_exit 1 repair
+expect_exit 1 restore records rows.csv
+expect_exit 0 repair
+expect_exit 0 check
+expect_exit 0 find records
+diff rows.csv out
+
+expect_exit 2 put records missing.csv
