@@ -34,12 +34,34 @@ pub fn Span.intersection(self, other: Span) -> Span {
 
 // A set of keys. Its spans are in order, aren't empty, and don't touch each other.
 pub type SpanSet { pub readonly spans: List<Span> = [] }
+  claim are_apart(@spans)
+
+spec fn are_apart(spans: [Span]) -> Bool {
+  (every span in spans { span.low.less(span.high) })
+    and (every j in 0..spans.size {
+      every i in 0..j { spans[i].high.less(spans[j].low) }
+    })
+}
+
+// Whether any of the spans has this key.
+pub spec fn is_in(key: [u8], spans: [Span]) -> Bool {
+  any span in spans { not key.less(span.low) and key.less(span.high) }
+}
 
 // The spans may overlap, and come in any order.
 pub fn SpanSet.of(take spans: List<Span>) -> SpanSet {
+  claim every key: List<u8> { is_in(key, result.spans) == is_in(key, old spans) }
+
   spans.sort_by(span => span.low[..])
   var merged = List<Span>()
-  for span in take spans {
+  for at, span in spans {
+    invariant are_apart(merged)
+    invariant every done in merged {
+      every later in spans[at..] { not later.low.less(done.low) }
+    }
+
+    invariant every key: List<u8> { is_in(key, merged) == is_in(key, spans[..at]) }
+
     if span.is_empty() { continue }
     if merged.size > 0 and not merged[merged.size - 1].high.less(span.low) {
       edit last = merged[merged.size - 1]
@@ -57,17 +79,32 @@ pub fn SpanSet.everything() -> SpanSet { SpanSet.of([Span.everything()]) }
 pub fn SpanSet.is_empty(self) -> Bool { @spans.is_empty() }
 
 // Returns the position of the first span that has `key` or comes after it.
-fn SpanSet.seek(self, key: [u8]) -> Int { @spans.partition_point(span => not key.less(span.high)) }
+fn SpanSet.seek(self, key: [u8]) -> Int {
+  claim 0 <= result <= @spans.size
+  claim every at in 0..@spans.size { (at < result) == not key.less(@spans[at].high) }
+
+  @spans.partition_point(span => not key.less(span.high))
+}
 
 pub fn SpanSet.has(self, key: [u8]) -> Bool {
+  claim result == is_in(key, @spans)
+
   @spans.get(@seek(key)) is some(span) and span.has(key)
 }
 
 pub fn SpanSet.overlaps(self, other: Span) -> Bool {
+  claim result or every key: List<u8> { not (other.has(key) and is_in(key, @spans)) }
+
   not other.is_empty() and @spans.get(@seek(other.low)) is some(span) and span.low.less(other.high)
 }
 
 pub fn SpanSet.covers(self, other: Span) -> Bool {
+  claim if result {
+    every key: List<u8> {
+      if other.has(key) { is_in(key, @spans) }
+    }
+  }
+
   @spans.get(@seek(other.low)) is some(span)
     and not other.low.less(span.low)
     and not span.high.less(other.high)
@@ -75,19 +112,43 @@ pub fn SpanSet.covers(self, other: Span) -> Bool {
 
 // Returns the keys that aren't in `other`.
 pub fn SpanSet.without(self, other: SpanSet) -> SpanSet {
+  claim every key: List<u8> {
+    is_in(key, result.spans) == (is_in(key, @spans) and not is_in(key, other.spans))
+  }
+
   var kept = List<Span>()
-  for span in @spans {
-    var low = span.low
-    for hole in other.spans[other.seek(span.low)..] {
-      if not hole.low.less(span.high) { break }
-      kept.push(Span { low, high: hole.low })
-      low = hole.high
+  for at, span in @spans {
+    invariant every key: List<u8> {
+      is_in(key, kept) == (is_in(key, @spans[..at]) and not is_in(key, other.spans))
     }
 
-    kept.push(Span { low, high: span.high })
+    kept.append(other.gaps_in(span))
   }
 
   SpanSet.of(kept)
+}
+
+// Returns the parts of a span that aren't in this set. Some of them may be empty.
+fn SpanSet.gaps_in(self, span: Span) -> List<Span> {
+  claim every key: List<u8> {
+    is_in(key, result) == (span.has(key) and not is_in(key, @spans))
+  }
+
+  var gaps = List<Span>(), low = span.low, next = @seek(span.low)
+  while next < @spans.size and @spans[next].low.less(span.high) {
+    invariant 0 <= next <= @spans.size and not low.less(span.low)
+    invariant every at in 0..@spans.size { (at < next) == not low.less(@spans[at].high) }
+    invariant every key: List<u8> {
+      is_in(key, gaps) == (span.has(key) and key.less(low) and not is_in(key, @spans))
+    }
+
+    gaps.push(Span { low, high: @spans[next].low })
+    low = @spans[next].high
+    next += 1
+  }
+
+  gaps.push(Span { low, high: span.high })
+  gaps
 }
 
 // Describes a span whose ends are keys, come just after keys, or are open.
