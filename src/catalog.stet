@@ -6,7 +6,7 @@ import ./failure { Failure }
 import ./pages { Layout }
 import ./runs { Run }
 import ./shapes { Shape }
-import ./spans { Span, SpanSet }
+import ./spans { Span, SpanSet, is_in }
 import ./votes { Vote }
 
 // Names go into file names, so they have to be safe there, even on a disk that ignores case.
@@ -41,14 +41,20 @@ pub data Hold {
 }
 
 pub fn held_keys(holds: [Hold], derived: Int) -> SpanSet {
-  var held = List<Span>()
-  for hold in holds {
-    for (at, keys) in hold.entries {
-      if at == derived { held.push(keys) }
-    }
+  claim every key: List<u8> {
+    if is_held(key, holds, derived) { is_in(key, result.spans) }
   }
 
-  SpanSet.of(held)
+  SpanSet.of(
+    holds.flat_map(hold => hold.entries.filter(entry => entry.0 == derived).map(entry => entry.1))
+  )
+}
+
+// Whether this key of a derived copy is one where a held row belongs.
+pub spec fn is_held(key: [u8], holds: [Hold], derived: Int) -> Bool {
+  any hold in holds {
+    any entry in hold.entries { entry.0 == derived and spans.is_within(key, entry.1) }
+  }
 }
 
 // An index or a summary: a copy of some of what a table says, which can be derived from it again.
@@ -61,13 +67,30 @@ pub data Mark {
   is_examined: Bool = true,  // Whether a check has found that this copy is the one to repair.
 }
 
+// Whether a row is in a page that's known to be bad, or is held.
+pub spec fn Table.is_row_damaged(self, key: [u8]) -> Bool {
+  is_in(key, @unreadable) or any hold in @holds { spans.is_within(key, hold.rows) }
+}
+
+// Whether a key of the derived copy at this position is marked or held.
+pub spec fn Table.is_entry_damaged(self, at: Int, key: [u8]) -> Bool {
+  is_held(key, @holds, at) or any mark in @derived[at].marks { spans.is_within(key, mark.keys) }
+}
+
 // The keys of the rows that a query mustn't rely on.
 pub fn Table.suspect_rows(self) -> SpanSet {
+  claim every key: List<u8> { is_in(key, result.spans) == @is_row_damaged(key) }
+
   SpanSet.of(@unreadable + @holds.map(hold => hold.rows))
 }
 
 // The keys of a derived copy that a query mustn't rely on.
 pub fn Table.suspect_keys(self, at: Int) -> SpanSet {
+  require 0 <= at < @derived.size
+  claim every key: List<u8> {
+    if @is_entry_damaged(at, key) { is_in(key, result.spans) }
+  }
+
   SpanSet.of(@derived[at].marks.map(mark => mark.keys) + held_keys(@holds, at).spans)
 }
 

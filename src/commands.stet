@@ -192,6 +192,10 @@ fn check_tables(folder: Path, names: [Text], batch: Size) -> u8 {
 }
 
 fn check_table(folder: Path, edit source: Table, batch: Size, edit found: Report) {
+  // A check writes no page, and leaves the table with the pages that it had.
+  claim never uses files except [files.read]
+  claim identical(source.rows, old source.rows)
+
   surveyed = survey.of_table(folder, source, batch)
   judgement = weigh.judge(folder, source, surveyed)
   marks.record(edit source, surveyed, judgement)

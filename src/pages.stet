@@ -42,6 +42,8 @@ pub fn encode(entries: [Entry]) -> List<u8> {
 // A page passes if it has the right checksum and number of entries, and its entries fit the layout
 // and are in order, within the page's range of keys.
 pub fn verify(take bytes: List<u8>, ref: PageRef, layout: Layout) -> Page? {
+  claim if result is some(passed) { passed.matches(ref) }
+
   if checksum(bytes) != ref.checksum { return none }
   slots = find_slots(bytes) catch _ { return none }
   page = Page { bytes, slots }
@@ -51,10 +53,16 @@ pub fn verify(take bytes: List<u8>, ref: PageRef, layout: Layout) -> Page? {
     if not cells.has_kinds(key, layout.key) { return none }
     if not cells.has_kinds(page.value(at), layout.value) { return none }
     if at > 0 and not page.key(at - 1).less(key) { return none }
-    if (at == 0 or at == ref.count - 1) and not ref.keys.has(key) { return none }
+    if not ref.keys.has(key) { return none }
   }
 
   page
+}
+
+// Whether this is the page that `ref` describes: it has its checksum, and no key out of its range.
+pub spec fn Page.matches(self, ref: PageRef) -> Bool {
+  xxh.xxh64(@bytes) == ref.checksum
+    and every at in 0..@slots.size { spans.is_within(@key(at), ref.keys) }
 }
 
 fn find_slots(bytes: [u8]) -> List<Slot> {

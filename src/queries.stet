@@ -5,9 +5,9 @@ import ./cells
 import ./derive { Request }
 import ./failure { Failure }
 import ./pages { Entry }
-import ./runs { RunReader }
+import ./runs { Run, RunReader }
 import ./shapes { Shape }
-import ./spans { Span, SpanSet }
+import ./spans { Span, SpanSet, is_in }
 
 pub data Answer {
   lines: List<Entry> = [],  // A key gives a line's place in the order, and its value has its cells.
@@ -17,6 +17,8 @@ pub data Answer {
 
 // Finds the rows whose cell in `column` is in `wanted`, and gives their cells in `shown`.
 pub fn find(folder: Path, source: Table, column: Int, wanted: Span, shown: [Int]) -> Answer {
+  claim never uses files except [read_derived, read_table, fetch_rows]
+
   var answer = Answer {}, remaining = SpanSet.of([wanted])
   for at in indexes_to_try(source, column, shown) {
     if remaining.is_empty() { break }
@@ -43,6 +45,8 @@ pub fn find(folder: Path, source: Table, column: Int, wanted: Span, shown: [Int]
 
 // Gives each group in `wanted`, with its measures.
 pub fn totals(folder: Path, source: Table, at: Int, wanted: Span) -> Answer {
+  claim never uses files except [read_derived, read_table]
+
   var answer = Answer {}, remaining = SpanSet.of([wanted])
   entries = read_derived(folder, source, at, edit remaining, edit answer)
   answer.lines.append(entries)
@@ -81,6 +85,14 @@ fn read_derived(
   edit remaining: SpanSet,
   edit answer: Answer,
 ) -> List<Entry> {
+  require 0 <= at < source.derived.size
+  claim never uses files except [Run.open, RunReader.scan]
+  claim before RunReader.scan(_, asked, _) {
+    every key: List<u8> {
+      not (is_in(key, asked.spans) and source.is_entry_damaged(at, key))
+    }
+  }
+
   derived = source.derived[at]
   sound = remaining.without(source.suspect_keys(at))
   var entries = List<Entry>()
@@ -97,6 +109,16 @@ fn read_derived(
 }
 
 fn read_table(folder: Path, source: Table, rows: SpanSet, request: Request, edit answer: Answer) {
+  claim never uses files except [derive.from_table]
+  claim before derive.from_table(_, _, asked, _) {
+    every key: List<u8> { not (is_in(key, asked.spans) and source.is_row_damaged(key)) }
+  }
+
+  // An answer never lacks the rows of a page that turned out to be bad.
+  claim if succeeds {
+    last derive.from_table returned derived and derived.unreadable.is_empty()
+  }
+
   suspect = source.suspect_rows()
   for span in rows.spans {
     if suspect.overlaps(span) { fail_suspect(source, span) }
@@ -124,6 +146,9 @@ fn fetch_rows(
   take entries: List<Entry>,
   shown: [Int],
 ) -> List<Entry> {
+  claim never uses files except [Run.open, RunReader.get]
+  claim before RunReader.get(_, key) { not source.is_row_damaged(key) }
+
   entries.sort_by(entry => shapes.row_key_of(entry.key))
   suspect = source.suspect_rows()
   var reader = source.rows.open(folder)

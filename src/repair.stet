@@ -42,6 +42,24 @@ pub type Step =
 
 // Returns none if nothing is ready to be rebuilt. `budget` is about how many entries to rebuild.
 pub fn step(folder: Path, edit writer: RunWriter, edit source: Table, budget: Size) -> Step? {
+  // The table's pages stay as they are, and what's written is a derived copy.
+  claim identical(source.rows, old source.rows) and identical(source.holds, old source.holds)
+  claim never uses files except [derive.from_table, RunWriter.apply]
+  claim before RunWriter.apply(_, run, _) {
+    any one in (old source).derived { one.run.file_name == run.file_name }
+  }
+
+  // What's written is just what was derived, by a scan in which every page passed its checks.
+  claim before RunWriter.apply(_, _, change) {
+    last derive.from_table returned derived
+      and derived.unreadable.is_empty()
+      and every one in change.edits {
+        any entries in derived.entries {
+          any entry in entries { entry.key == one.key and one.value == entry.value }
+        }
+      }
+  }
+
   jobs = next_jobs(source, budget)
   if jobs.is_empty() { return none }
   requests = List.filled_by(source.derived.size, at => {

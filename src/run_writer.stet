@@ -12,6 +12,8 @@ const disk_block_size = 4096
 pub data Edit { key: List<u8>, value: List<u8>? }
 
 pub fn setting(take entries: List<Entry>) -> List<Edit> {
+  claim result == (old entries).map(entry => Edit { key: entry.key, value: entry.value })
+
   var edits = List<Edit>()
   for entry in take entries { edits.push(Edit { key: entry.key, value: entry.value }) }
   edits

@@ -51,6 +51,9 @@ pub fn Run.open(self, folder: Path) -> RunReader {
 
 // Returns none if the page fails its checks.
 pub fn RunReader.page(self, position: Int) -> Page? {
+  require 0 <= position < @run.pages.size
+  claim if succeeds and result is some(passed) { passed.matches(@run.pages[position]) }
+
   ref = @run.pages[position]
   bytes: List<u8> = if ref.size == 0 {
     []
@@ -83,7 +86,13 @@ pub fn RunReader.scan<E>(self, wanted: SpanSet, visit: fn([u8], [u8]) fails E) -
 
     is_all_wanted = wanted.covers(ref.keys)
     for at in 0..page.count() {
-      if is_all_wanted or wanted.has(page.key(at)) { visit(page.key(at), page.value(at)) }
+      key = page.key(at)
+      prove spans.is_within(key, ref.keys)
+      if is_all_wanted or wanted.has(key) {
+        // Nothing is visited but a wanted key, in a page that has passed its checks.
+        prove page.matches(ref) and spans.is_in(key, wanted.spans)
+        visit(key, page.value(at))
+      }
     }
   }
 

@@ -43,9 +43,12 @@ spec fn are_apart(spans: [Span]) -> Bool {
     })
 }
 
-// Whether any of the spans has this key.
+pub spec fn is_within(key: [u8], span: Span) -> Bool {
+  not key.less(span.low) and key.less(span.high)
+}
+
 pub spec fn is_in(key: [u8], spans: [Span]) -> Bool {
-  any span in spans { not key.less(span.low) and key.less(span.high) }
+  any span in spans { is_within(key, span) }
 }
 
 // The spans may overlap, and come in any order.
@@ -101,7 +104,7 @@ pub fn SpanSet.overlaps(self, other: Span) -> Bool {
 pub fn SpanSet.covers(self, other: Span) -> Bool {
   claim if result {
     every key: List<u8> {
-      if other.has(key) { is_in(key, @spans) }
+      if is_within(key, other) { is_in(key, @spans) }
     }
   }
 
