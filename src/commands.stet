@@ -106,10 +106,8 @@ fn delete(folder: Path, name: Str, keys: [Text]) {
     edit source = current.tables[current.table_named(name)]
     var encoded = keys.map(key => input.cell(source.columns[0], key)).sorted()
     encoded.dedup()
-    writes.write_rows(folder, edit writer, edit source, encoded.map(key => Edit {
-      key,
-      value: none,
-    }))
+    removals = encoded.map(key => Edit { key, value: none })
+    writes.write_rows(folder, edit writer, edit source, removals)
   })
 
   Console.print("{deleted} deleted")

@@ -12,7 +12,6 @@ const all_groups: List<u8> = []
 
 // How one summary differs from its table.
 pub data Drift {
-  derived: Int,
   shape: Shape,
   unheard: SpanSet,  // The groups that have no vote, and are left out of `by_group`.
   by_group: Map<List<u8>, List<i128>> = Map(),  // The stored measures less the table's.
@@ -34,12 +33,7 @@ pub fn of_summaries(
   for at, derived in source.derived {
     if derived.shape.role is :index or not found.copies[at].is_compared { continue }
     unheard = SpanSet.of(silences[at].unheard.spans + catalog.held_keys(holds, at).spans)
-    var drift = Drift {
-      derived: at,
-      shape: derived.shape,
-      unheard,
-      net: derived.shape.measures_of(none),
-    }
+    var drift = Drift { shape: derived.shape, unheard, net: derived.shape.measures_of(none) }
 
     for range in found.copies[at].mismatched {
       for difference in range {
