@@ -2,6 +2,7 @@
 import ./catalog { Table }
 import ./cells
 import ./pages { Entry }
+import ./runs { Run, RunReader }
 import ./shapes { Shape }
 import ./spans { Span, SpanSet }
 
@@ -50,6 +51,14 @@ pub data Derivation {
 
 // Serves all the requests with one scan of the rows whose keys are in `rows`.
 pub fn from_table(folder: Path, source: Table, rows: SpanSet, requests: [Request]) -> Derivation {
+  // It reads nothing but those rows of that table, and passes on which pages were bad.
+  claim never uses files except [Run.open, RunReader.scan]
+  claim before Run.open(run, _) { identical(run, source.rows) }
+  claim before RunReader.scan(_, asked, _) { identical(asked, rows) }
+  claim if succeeds {
+    last RunReader.scan returned bad and result.unreadable == bad
+  }
+
   var collectors = requests.map(request => Collector.new(request))
   unreadable = source.rows.open(folder).scan(rows, (key, value) => {
     row = cells.split(key, value)

@@ -87,6 +87,7 @@ fn read_derived(
 ) -> List<Entry> {
   require 0 <= at < source.derived.size
   claim never uses files except [Run.open, RunReader.scan]
+  claim before Run.open(run, _) { identical(run, source.derived[at].run) }
   claim before RunReader.scan(_, asked, _) {
     every key: List<u8> {
       not (is_in(key, asked.spans) and source.is_entry_damaged(at, key))
@@ -147,6 +148,7 @@ fn fetch_rows(
   shown: [Int],
 ) -> List<Entry> {
   claim never uses files except [Run.open, RunReader.get]
+  claim before Run.open(run, _) { identical(run, source.rows) }
   claim before RunReader.get(_, key) { not source.is_row_damaged(key) }
 
   entries.sort_by(entry => shapes.row_key_of(entry.key))

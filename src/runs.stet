@@ -76,6 +76,11 @@ pub fn RunReader.get(edit self, key: [u8]) -> Lookup {
 // Visits the key and the value of each entry in `wanted`, in order, apart from those in pages that
 // fail their checks. Returns the ranges of those pages.
 pub fn RunReader.scan<E>(self, wanted: SpanSet, visit: fn([u8], [u8]) fails E) -> List<Span> {
+  // Nothing is visited but a wanted key, from a page that has passed its checks.
+  claim before hand_over(passed, its_ref, given, _, _) {
+    passed.matches(its_ref) and spans.is_in(given, wanted.spans)
+  }
+
   var unreadable = List<Span>()
   for position, ref in @run.pages {
     if not wanted.overlaps(ref.keys) { continue }
@@ -88,13 +93,14 @@ pub fn RunReader.scan<E>(self, wanted: SpanSet, visit: fn([u8], [u8]) fails E) -
     for at in 0..page.count() {
       key = page.key(at)
       prove spans.is_within(key, ref.keys)
-      if is_all_wanted or wanted.has(key) {
-        // Nothing is visited but a wanted key, in a page that has passed its checks.
-        prove page.matches(ref) and spans.is_in(key, wanted.spans)
-        visit(key, page.value(at))
-      }
+      if is_all_wanted or wanted.has(key) { hand_over(page, ref, key, page.value(at), visit) }
     }
   }
 
   unreadable
+}
+
+// Every visit goes through here, so that `scan` can make a claim about its visits.
+fn hand_over<E>(_page: Page, _ref: PageRef, key: [u8], value: [u8], visit: fn([u8], [u8]) fails E) {
+  visit(key, value)
 }
