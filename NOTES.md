@@ -4,7 +4,8 @@
 - **Who wins a tie?** When a table and an index disagree, both pages pass their checksums and no
   other copy can say which is right, the spec doesn't choose. Repair may then add a missing entry,
   but never erases or changes one, since the index may hold the last true word on a record. The row
-  is held for a person to decide.
+  is held for a person to decide. A summary names no record, so one that ties with its table alone is
+  rebuilt, and only the report keeps what it said.
 - **What should a query do when no sound copy can answer it?** It prints no rows and fails. A
   partial list of the records to keep could be taken for the whole list.
 
@@ -14,5 +15,34 @@
 2. An index or a summary is rebuilt only from table pages that pass their own checks.
 3. A table's rows change only when a person asks for it. Checking and repairing never rewrite them.
 4. The report lists each missing, extra or altered entry that the check found, exactly once.
-5. Repair never erases what an index says about a record unless the other copies outvote it.
+5. Repair never erases what an index says about a record unless it was outvoted, its page is bad, or
+   a person has settled the row.
 6. A crash loses no finished command and no finished repair step, and leaves none half done.
+
+## Other rules that a user would notice
+- A table's first column is its key. An int has 64 bits, texts sort by their bytes, and there are no
+  nulls. A CSV file names every column in its header, and is refused whole if a key appears twice.
+- Tables, indexes and summaries share one set of names, and can't be dropped.
+- An index entry is known by its value and its row's key, so one that's filed under the wrong value
+  is reported as one missing entry and one extra. A bad page is reported once, not entry by entry.
+- The table has one vote, and so has each copy that knows the disputed column. An index that has a
+  row twice votes on both sides. A range that's waiting for repair has no vote.
+- Summaries that are off by the same amount can outvote the table with no index. Every row in the
+  groups where they cross is then held, or the whole table if rows are lost.
+- A hold covers the row and all that's derived from it, and lasts until a person settles it. A hold
+  on a whole table is settled only by `trust --all`.
+- A new index or summary copies the table as it is, and so sides with it: run `check` first. None can
+  be made while the table has a hold or a bad page.
+- While a table has a bad page, its summaries aren't compared, index entries for that page's rows are
+  neither judged nor removed, a check clears no mark, and only single index entries are rebuilt.
+- `repair` acts on the last check's findings, and doesn't vote again. Damage that a write or a repair
+  runs into is avoided at once, but rebuilt only after the next check.
+- A query never changes the database. It goes around a bad page that it runs into, with a warning,
+  and is refused if a row doesn't bear out its index entry. Neither is remembered until a check.
+- Damage to an index or a summary doesn't stop a write. A write to a bad table page is refused.
+- `restore` refuses rows that aren't exactly what the bad page had, unless it's given
+  `--allow-changes`. It ends with a check, and has that check's exit code.
+- Writes, checks and repair steps take turns. Queries don't wait for them.
+- A missing or short file counts as bad pages. Any other read error stops the command.
+- The catalog is stored twice in one file. If both copies are damaged, every command refuses.
+- Files reuse freed space, but don't shrink.
