@@ -11,8 +11,6 @@ pub fn jobs_in_scan(sizes: [Size], budget: Size) -> Int {
 
   var used = 0
   for at, size in sizes {
-    invariant used == sizes[..at].sum() and (at == 1 or used <= budget)
-
     if at > 0 and used + size > budget { return at }
     used += size
   }

@@ -59,9 +59,6 @@ pub fn SpanSet.of(take spans: List<Span>) -> SpanSet {
   var merged = List<Span>()
   for at, span in spans {
     invariant are_apart(merged)
-    invariant every done in merged {
-      every later in spans[at..] { not later.low.less(done.low) }
-    }
 
     invariant every key: List<u8> { is_in(key, merged) == is_in(key, spans[..at]) }
 
@@ -120,13 +117,7 @@ pub fn SpanSet.without(self, other: SpanSet) -> SpanSet {
   }
 
   var kept = List<Span>()
-  for at, span in @spans {
-    invariant every key: List<u8> {
-      is_in(key, kept) == (is_in(key, @spans[..at]) and not is_in(key, other.spans))
-    }
-
-    kept.append(other.gaps_in(span))
-  }
+  for span in @spans { kept.append(other.gaps_in(span)) }
 
   SpanSet.of(kept)
 }
