@@ -38,7 +38,11 @@ expect_true_answer
 
 "$PROGRAM" db repair --batch 2000 > steps &
 repairing=$!
-while [ ! -s steps ]; do sleep 0.05; done
+while [ ! -s steps ]; do
+  kill -0 "$repairing"  # This fails the test if the repair has ended without a step.
+  sleep 0.05
+done
+
 kill -9 "$repairing"
 wait "$repairing" || true
 expect_true_answer
