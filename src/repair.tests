@@ -77,6 +77,19 @@ test "the entries of a held row are left alone" with scenarios {
   })
 }
 
+test "a range that's rebuilt leaves out the keys that are held inside it" with scenarios {
+  with_records(() => {
+    _ = ok("tamper records set 1 amy 2031 north 10")
+    _ = ok("tamper by_owner rot 1")
+    _ = problems()
+    expect candor("repair").stdout.ends_with("\nleft: 1 hold\n")
+
+    // The rebuilt page doesn't repeat the table's side of the dispute.
+    expect problems().filter(line => line.contains("by_owner"))
+      == [`missing from by_owner: owner="amy" id=1`]
+  })
+}
+
 test "a page that goes bad after the check is left for the next check" with scenarios {
   with_records(() => {
     _ = ok("tamper by_owner drop ann 3")
