@@ -28,7 +28,8 @@
 - The table has one vote, and so has each copy that knows the disputed column. An index that has a
   row twice votes on both sides. A range that's waiting for repair has no vote.
 - Summaries that are off by the same amount can outvote the table with no index. Every row in the
-  groups where they cross is then held, or the whole table if rows are lost.
+  groups where they cross is then held, or the whole table if rows are lost. A summary that groups by
+  a column of numbers knows its total too, and so votes with, or against, one that sums it.
 - A hold covers the row and all that's derived from it, and lasts until a person settles it. A hold
   on a whole table is settled only by `trust --all`.
 - A new index or summary copies the table as it is, and so sides with it: run `check` first. None can

@@ -17,13 +17,17 @@ type Answer = List<(List<u8>, i128)>
 // what other holds already explain.
 pub fn holds(folder: Path, source: Table, found: Survey, drifts: [Drift]) -> List<Hold> {
   var questions: List<Question> = [:row_count], made = List<Hold>()
-  for column in 0..source.columns.size { questions.extend([:total(column), :group_sizes(column)]) }
+  for at, column in source.columns {
+    if column.kind is :int { questions.push(:total(at)) }
+    questions.push(:group_sizes(at))
+  }
+
   for question in questions {
     answers = drifts.map(summary => answer_of(summary, question))
     for answer in Set.of(answers.filter_map(given => given)) {
       if answer.is_empty() { continue }
       dissenters = drifts.filter(summary => answer_of(summary, question) == answer)
-      for_table = 1 + supporters(source, found, drifts, question)
+      for_table = 1 + supporters(source, found, drifts, question, answer)
       vote = Vote { for_table, against: dissenters.size, would_erase: false }
       if vote.fault() is :derived_copy { continue }
 
@@ -46,14 +50,34 @@ fn answer_of(summary: Drift, question: Question) -> Answer? {
   if summary.net[0] != 0 and question is not :row_count { return none }
   var amounts: Answer = match question {
     :row_count => [([], summary.net[0])]
-    :total(column) => [([], summary.net[1 + try summary.shape.others.find(column)])]
-    :group_sizes(column) if column == summary.shape.column =>
-      summary.by_group.map((group, measures) => (group, measures[0])).sorted()
+    :total(column) => [([], try total_drift(summary, column))]
+    :group_sizes(column) if column == summary.shape.column => size_drifts(summary)
     :group_sizes(_) => return none
   }
 
   amounts.retain(((_, amount)) => amount != 0)
   amounts
+}
+
+fn size_drifts(summary: Drift) -> Answer {
+  summary.by_group.map((group, measures) => (group, measures[0])).sorted()
+}
+
+// A summary knows the total of a column of numbers if it sums that column, or groups by it.
+fn total_drift(summary: Drift, column: Int) -> i128? {
+  if summary.shape.others.find(column) is some(summed) { return summary.net[1 + summed] }
+  if summary.shape.column == column { implied_total(size_drifts(summary)) } else { none }
+}
+
+// How far these drifts in the sizes of groups move the total of the column that's grouped by.
+// Returns none if that overflows, which takes sizes that no table could have.
+fn implied_total(sizes: Answer) -> i128? {
+  var total: i128 = 0
+  for (group, amount) in sizes {
+    total = try total.checked_add(try cells.decode_int(group).checked_mul(amount))
+  }
+
+  total
 }
 
 fn column_of(question: Question) -> Int {
@@ -63,9 +87,15 @@ fn column_of(question: Question) -> Int {
   }
 }
 
-// Counts the derived copies that know the answer, were heard in full, and agree with the table.
-fn supporters(source: Table, found: Survey, drifts: [Drift], question: Question) -> Size {
-  var count = drifts.count(one => one.unheard.is_empty() and answer_of(one, question) == [])
+// Counts the derived copies that were heard in full, and side with the table against `other`.
+fn supporters(
+  source: Table,
+  found: Survey,
+  drifts: [Drift],
+  question: Question,
+  other: Answer,
+) -> Size {
+  var count = drifts.count(one => one.unheard.is_empty() and backs_table(one, question, other))
   for at, derived in source.derived {
     is_sound = found.copies[at].unreadable.is_empty() and found.copies[at].mismatched.is_empty()
     has_column = derived.shape.entry_columns().has(column_of(question))
@@ -73,6 +103,15 @@ fn supporters(source: Table, found: Survey, drifts: [Drift], question: Question)
   }
 
   count
+}
+
+fn backs_table(summary: Drift, question: Question, other: Answer) -> Bool {
+  if answer_of(summary, question) is some(own) { return own.is_empty() }
+
+  // A summary that sums the column can't tell its groups' sizes, but can tell if its total moved.
+  question is :group_sizes(column)
+    and answer_of(summary, :total(column)) == []
+    and implied_total(other) != 0
 }
 
 // A wrong row puts its group off in each of the summaries that noticed, so only the rows that are

@@ -1,5 +1,5 @@
 import server/scenarios
-import ./helpers { candor, header, ok, problems, rulings, sample_rows, with_machine }
+import ./helpers { candor, header, ok, problems, refusal, rulings, sample_rows, with_machine }
 
 fn with_two_summaries(scene: fn()) {
   with_machine(() => {
@@ -61,5 +61,111 @@ test "a lost row that no index can name holds the whole table" with scenarios {
     expect ok("trust records --all") == "1 hold settled\n"
     _ = ok("repair")
     expect problems() == [] and ok("find records") == header + sample_rows
+  })
+}
+
+// One summary groups by the year, and the other sums it.
+fn with_years(scene: fn()) {
+  with_machine(() => {
+    _ = ok("init --practice")
+    _ = ok("create-table t id:int owner:text year:int")
+    _ = ok("put t -", "id,owner,year\n1,ann,2031\n2,bob,2029\n")
+    _ = ok("create-summary years t year")
+    _ = ok("create-summary owners t owner --sum year")
+    scene()
+  })
+}
+
+test "a summary that groups by a column votes with one that sums it" with scenarios {
+  with_years(() => {
+    _ = ok("tamper t set 1 ann 2025")
+    expect rulings() == ["held", "held", "held", "the table is outvoted 2 to 1"]
+    found = problems()
+    expect found.last() == "held in t: key 1"
+    expect candor("repair").stdout == "left: 1 hold\n" and problems() == found
+    expect candor("find t --by year --to 2026")
+      == refusal(3, "the answer depends on key 1 of t, which is held until it's settled")
+    expect ok("find t --is 2") == "id,owner,year\n2,bob,2029\n"
+  })
+}
+
+test "a summary that groups by a column can clear the table of a wrong total" with scenarios {
+  with_years(() => {
+    _ = ok("create-summary twin t owner --sum year")
+    for name in ["owners", "twin"] { _ = ok("tamper {name} set ann 1 2025") }
+    expect rulings() == ["repair owners", "repair twin"]
+  })
+}
+
+test "a summary that sums a column can clear the table of wrong groups" with scenarios {
+  with_years(() => {
+    _ = ok("create-summary twin t year")
+    for name in ["years", "twin"] {
+      _ = ok("tamper {name} drop 2031")
+      _ = ok("tamper {name} set 2025 1")
+    }
+
+    expect rulings() == ["repair years", "repair years", "repair twin", "repair twin"]
+  })
+}
+
+test "a summary that sums a column has no say on changes that keep its total" with scenarios {
+  with_years(() => {
+    _ = ok("create-summary twin t year")
+    _ = ok("tamper t set 1 ann 2032")
+    _ = ok("tamper t set 2 bob 2028")
+    expect rulings().count(ruling => ruling == "the table is outvoted 2 to 1") == 2
+  })
+}
+
+test "groups whose total would overflow are just at fault" with scenarios {
+  with_years(() => {
+    most = Int.max_value()
+    for year in [most, most - 1, most - 2] { _ = ok("tamper years set {year} {most}") }
+    for year in [-most, 1 - most, 2 - most] { _ = ok("tamper years set {year} {-most}") }
+    expect rulings() == List.filled(6, "repair years")
+  })
+}
+
+// A derived copy that the table may have, and which of its columns that copy knows.
+table Witness  | definition: Str                                  | knows_owner: Bool | knows_year: Bool {
+  by_owner     | "create-index by_owner t owner"                  | true              | false
+  by_year      | "create-index by_year t year"                    | false             | true
+  owners       | "create-summary owners t owner"                  | true              | false
+  owner_totals | "create-summary owner_totals t owner --sum year" | true              | true
+  years        | "create-summary years t year"                    | false             | true
+  year_totals  | "create-summary year_totals t year --sum year"   | false             | true
+}
+
+// The table is one vote. One index ties with it, which holds the row, but summaries have to win.
+fn can_hold(witnesses: [Witness]) -> Bool {
+  witnesses.size >= 2 or witnesses.any(one => one is :by_owner | :by_year)
+}
+
+test "any one or two copies hold a wrong row just when NOTES.md says that they can" with scenarios {
+  set_time_limit(120s)
+  (first, second) = (each(Witness.all), each(Witness.all))
+  if Int(first) > Int(second) { return }
+  witnesses = Set.of([first, second]).keys()
+  on_owner = can_hold(witnesses.filter(one => one.knows_owner))
+  on_year = can_hold(witnesses.filter(one => one.knows_year))
+  (lie, id, is_held) = each(
+    ("set 1 bob 2031", 1, on_owner),
+    ("set 1 ann 2029", 1, on_year),
+    ("set 1 cy -5", 1, on_owner or on_year),
+    ("drop 1", 1, can_hold(witnesses)),
+    ("set 4 ann 2029", 4, witnesses.size == 2),  // A lone index that lacks a row is given it.
+  )
+
+  with_machine(() => {
+    _ = ok("init --practice")
+    _ = ok("create-table t id:int owner:text year:int")
+    _ = ok("put t -", "id,owner,year\n1,ann,2031\n2,bob,2029\n3,bob,2031\n")
+    for one in witnesses { _ = ok(one.definition) }
+    _ = ok("tamper t {lie}")
+    found = problems()
+    expect candor("find t --is {id}").exit_code == if is_held { 3 } else { 0 }
+    _ = candor("repair")
+    expect problems() == if is_held { found } else { [] }
   })
 }
