@@ -26,7 +26,8 @@
 - An index entry is known by its value and its row's key, so one that's filed under the wrong value
   is reported as one missing entry and one extra. A bad page is reported once, not entry by entry.
 - The table has one vote, and so has each copy that knows the disputed column. An index that has a
-  row twice votes on both sides. A range that's waiting for repair has no vote.
+  row twice votes on both sides. A range that's waiting for repair has no vote, apart from an index's
+  differences there that nobody has ruled on.
 - Summaries that are off by the same amount can outvote the table with no index. Every row in the
   groups where they cross is then held, or the whole table if rows are lost. A summary that groups by
   a column of numbers knows its total too, and so votes with, or against, one that sums it.
@@ -36,8 +37,9 @@
   be made while the table has a hold or a bad page.
 - While a table has a bad page, its summaries aren't compared, index entries for that page's rows are
   neither judged nor removed, a check clears no mark, and only single index entries are rebuilt.
-- `repair` acts on the last check's findings, and doesn't vote again. Damage that a write or a repair
-  runs into is avoided at once, but rebuilt only after the next check.
+- `repair` acts on the last check's findings, and doesn't vote again. In an index page that passes its
+  checks, it changes only the entries that a check blamed and those of settled rows. Any other damage
+  that a write or a repair runs into is avoided at once, but rebuilt only after the next check.
 - A query never changes the database. It goes around a bad page that it runs into, with a warning,
   and is refused if a row doesn't bear out its index entry. Neither is remembered until a check.
 - Damage to an index or a summary doesn't stop a write. A write to a bad table page is refused.

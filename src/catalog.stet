@@ -60,11 +60,15 @@ pub spec fn is_held(key: [u8], holds: [Hold], derived: Int) -> Bool {
 // An index or a summary: a copy of some of what a table says, which can be derived from it again.
 pub data Derived { name: Name, shape: Shape, run: Run, marks: List<Mark> = [] }
 
-// A range of a derived copy that's known to be wrong.
+// A range of a derived copy that's known to be wrong, at least in part.
 pub data Mark {
   keys: Span,
   size: Size,                // About how many entries there are to rebuild.
   is_examined: Bool = true,  // Whether a check has found that this copy is the one to repair.
+
+  // What a repair may change in the range, if it's of an index and its pages pass their checks.
+  faults: List<u64> = [],         // The fingerprints of the differences that it was blamed for.
+  settled_rows: List<Span> = [],  // The rows that a person has settled.
 }
 
 // Whether a row is in a page that's known to be bad, or is held.

@@ -1,4 +1,5 @@
 // Compares what a range of a derived copy should hold with what it does hold, entry by entry.
+import ./pages { Entry }
 
 // The values under one key. They aren't the same, and none means that there's no entry.
 pub data Difference { key: List<u8>, expected: List<u8>?, stored: List<u8>? }
@@ -10,6 +11,10 @@ pub fn Difference.kind(self) -> DifferenceKind {
 }
 
 pub type ValuesByKey = Map<List<u8>, List<u8>>
+
+pub fn values_by_key(entries: [Entry]) -> ValuesByKey {
+  Map.of(entries, entry => (entry.key, entry.value))
+}
 
 // Returns the differences, in order of their keys.
 pub fn between(expected: ValuesByKey, stored: ValuesByKey) -> List<Difference> {

@@ -6,6 +6,7 @@ import ./differences { Difference }
 import ./shapes { Shape }
 import ./spans { SpanSet }
 import ./survey { Survey }
+import ./warrants { Warrants }
 
 // What one copy says about a row: a cell for each column that it knows. The first column, the key,
 // also says whether there's such a row at all, and is `no_row` if there isn't.
@@ -25,17 +26,17 @@ pub data Dispute {
 
 // The parts of one derived copy that have no vote.
 pub data Silence {
-  condemned: SpanSet,      // What an earlier check, or a person, has already found to be at fault.
-  unheard: SpanSet,        // Those keys, and the pages that fail their checks.
+  condemned: Warrants,     // What an earlier check, or a person, has already found to be at fault.
+  unheard: SpanSet,        // The ranges that wait for repair, and the pages that fail their checks.
   could_hide_a_row: Bool,  // Whether any of that is more than a single entry.
 }
 
 pub fn silence_of(source: Table, found: Survey, at: Int) -> Silence {
   derived = source.derived[at]
-  condemned = derived.marks.filter(mark => mark.is_examined).map(mark => mark.keys)
-  unheard = condemned + found.copies[at].unreadable.map(range => derived.run.pages[range.page].keys)
+  waiting = derived.marks.filter(mark => mark.is_examined).map(mark => mark.keys)
+  unheard = waiting + found.copies[at].unreadable.map(range => derived.run.pages[range.page].keys)
   Silence {
-    condemned: SpanSet.of(condemned),
+    condemned: Warrants.of(derived.marks),
     unheard: SpanSet.of(unheard),
     could_hide_a_row: unheard.any(span => span.only_key() is none),
   }
@@ -107,7 +108,7 @@ fn versions_in(
 ) -> List<Version> {
   var versions = List<Version>(), is_missing = false
   for finding in findings {
-    if silence.condemned.has(finding.difference.key) { continue }
+    if silence.condemned.cover(finding.difference) { continue }
     match finding.difference.stored {
       some(value) => versions.push(version_of(shape, finding.difference.key, value, width))
       none => is_missing = true

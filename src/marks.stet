@@ -3,6 +3,7 @@ import ./catalog { Hold, Mark, Table }
 import ./differences { Difference }
 import ./spans { Span, SpanSet }
 import ./survey { Survey }
+import ./warrants
 import ./weigh { Judgement }
 
 // A range with more differences than this is marked in stretches of this many, and not key by key,
@@ -37,10 +38,20 @@ pub fn record(edit source: Table, found: Survey, judgement: Judgement) {
 // A stretch can be rebuilt only from the whole table, while one index entry needs just its row.
 fn marks_for(range: [Difference], is_table_whole: Bool) -> List<Mark> {
   size = if is_table_whole and range.size > stretch_size { stretch_size } else { 1 }
-  range.chunks(size).map(stretch => {
-    keys = Span { low: stretch[0].key, high: Span.point(stretch[stretch.size - 1].key).high }
-    Mark { keys, size: stretch.size }
+  range.chunks(size).map(stretch => Mark {
+    keys: span_of(stretch),
+    size: stretch.size,
+    faults: stretch.map(warrants.fingerprint_of),
   })
+}
+
+fn span_of(stretch: [Difference]) -> Span {
+  Span { low: stretch[0].key, high: Span.point(stretch[stretch.size - 1].key).high }
+}
+
+// Returns ranges that take in all of these differences, which are in order.
+pub fn ranges_of(found: [Difference]) -> List<Span> {
+  marks_for(found, true).map(mark => mark.keys)
 }
 
 // Marks ranges of a derived copy that were found to be wrong outside a check.
@@ -57,12 +68,21 @@ pub fn add_unexamined(edit source: Table, at: Int, ranges: [Span]) {
 // Ends the holds on these rows, since a person has said what the table should have. Whatever the
 // derived copies say about them is then at fault, and will be rebuilt. Returns how many it ended.
 pub fn settle(edit source: Table, is_settled: fn(Span) -> Bool) -> Int {
-  var kept = List<Hold>(), released = Set<(Int, Span)>()
+  var kept = List<Hold>(), released = Map<(Int, Span), List<Span>>()
   for hold in source.holds {
-    if is_settled(hold.rows) { released.extend(hold.entries) } else { kept.push(hold) }
+    if is_settled(hold.rows) {
+      for entry in hold.entries { released.get_or_insert(entry, []).push(hold.rows) }
+    } else {
+      kept.push(hold)
+    }
   }
 
-  for (at, keys) in released { source.derived[at].marks.push(Mark { keys, size: 1 }) }
+  for (at, keys), rows in released {
+    edit derived = source.derived[at]
+    settled_rows = if derived.shape.role is :index { rows } else { [] }
+    derived.marks.push(Mark { keys, size: 1, settled_rows })
+  }
+
   count = source.holds.size - kept.size
   source.holds = kept
   count

@@ -2,14 +2,19 @@
 //
 // A step is one transaction, which replaces some ranges and removes their marks. So the marks that
 // are left are all the state that there is, and a repair that was stopped just starts again. Each
-// step reads the table afresh, so rows may be written in between.
+// step reads the table afresh, so rows may be written in between. The table may also go wrong in
+// between, so a difference in an index that nobody has ruled on is left for the next check.
 import ./catalog { Derived, Mark, Table }
 import ./derive { Request }
+import ./differences { Difference, values_by_key }
 import ./marks
+import ./pages { Entry }
 import ./plan
-import ./run_writer { Change, RunWriter }
+import ./run_writer { Change, Edit, RunWriter }
+import ./runs { Run, RunReader }
 import ./shapes
 import ./spans { Span, SpanSet }
+import ./warrants { Warrants }
 
 pub type Readiness = ready | needs_check | needs_table
 
@@ -44,7 +49,7 @@ pub type Step =
 pub fn step(folder: Path, edit writer: RunWriter, edit source: Table, budget: Size) -> Step? {
   // The table's pages stay as they are, and what's written is a derived copy.
   claim identical(source.rows, old source.rows) and identical(source.holds, old source.holds)
-  claim never uses files except [derive.from_table, RunWriter.apply]
+  claim never uses files except [derive.from_table, index_change, RunWriter.apply]
   claim before RunWriter.apply(_, run, _) {
     any one in (old source).derived { one.run.file_name == run.file_name }
   }
@@ -80,17 +85,54 @@ pub fn step(folder: Path, edit writer: RunWriter, edit source: Table, budget: Si
   for at, request in requests {
     marked = marked_keys(jobs, at)
     if marked.is_empty() { continue }
-    edits = run_writer.setting(derivation.entries[at])
-    change = Change { edits, cleared: request.keys, expendable: marked }
+    entries = derivation.entries[at]
+    (change, doubted) = match request.shape.role {
+      :index => index_change(folder, source.derived[at], marked, request.keys, entries)
+      :summary => {
+        edits = run_writer.setting(entries)
+        (Change { edits, cleared: request.keys, expendable: marked }, [])
+      }
+    }
+
     skipped = writer.apply(edit source.derived[at].run, change)
 
     // Any keys that were left out because they're held are marked again when they're settled.
     source.derived[at].marks.retain(mark => not marked.covers(mark.keys))
-    marks.add_unexamined(edit source, at, skipped)
+    marks.add_unexamined(edit source, at, skipped + marks.ranges_of(doubted))
     names.push(source.derived[at].name)
   }
 
   :rebuilt(names, jobs.size, derivation.entries.sum(entries => entries.size))
+}
+
+// Works out how to give an index the `expected` entries among `keys`, which are `marked` and not
+// held. Also returns the differences that it has to leave, since no mark has a warrant for them.
+fn index_change(
+  folder: Path,
+  index: Derived,
+  marked: SpanSet,
+  keys: SpanSet,
+  expected: [Entry],
+) -> (Change, List<Difference>) {
+  claim never uses files except [Run.open, RunReader.scan]
+  claim before Run.open(run, _) { identical(run, index.run) }
+
+  var stored: differences.ValuesByKey = Map()
+  lost = SpanSet.of(index.run.open(folder).scan(keys, (key, value) => stored[key] = copy value))
+  allowed = Warrants.of(index.marks.filter(mark => marked.overlaps(mark.keys)))
+  var edits = run_writer.setting(expected.filter(entry => lost.has(entry.key)))
+  var doubted = List<Difference>()
+  readable = values_by_key(expected.filter(entry => not lost.has(entry.key)))
+  for difference in differences.between(readable, stored) {
+    if allowed.cover(difference) {
+      edits.push(Edit { key: difference.key, value: difference.expected })
+    } else {
+      doubted.push(difference)
+    }
+  }
+
+  edits.sort_by(one => one.key[..])
+  (Change { edits, cleared: keys.within(lost), expendable: marked.within(lost) }, doubted)
 }
 
 // Returns the marks that the next scan of the table is for, whichever copies they're in.

@@ -122,6 +122,15 @@ pub fn SpanSet.without(self, other: SpanSet) -> SpanSet {
   SpanSet.of(kept)
 }
 
+// Returns the keys that are also in `other`.
+pub fn SpanSet.within(self, other: SpanSet) -> SpanSet {
+  claim every key: List<u8> {
+    is_in(key, result.spans) == (is_in(key, @spans) and is_in(key, other.spans))
+  }
+
+  @without(@without(other))
+}
+
 // Returns the parts of a span that aren't in this set. Some of them may be empty.
 fn SpanSet.gaps_in(self, span: Span) -> List<Span> {
   claim every key: List<u8> {

@@ -7,7 +7,7 @@ import xxh
 import ./catalog { Derived, Table }
 import ./cells
 import ./derive { Collector, Request }
-import ./differences { Difference, ValuesByKey }
+import ./differences { Difference, values_by_key }
 import ./failure { Failure }
 import ./pages { Entry, Page }
 import ./plan
@@ -165,8 +165,4 @@ fn examine(
   in_range = pages.entries_within(expected, derived.run.pages[position].keys)
   stored = page.entries().filter(entry => can_judge(entry.key, lost))
   differences.between(values_by_key(in_range), values_by_key(stored))
-}
-
-fn values_by_key(entries: [Entry]) -> ValuesByKey {
-  Map.of(entries, entry => (entry.key, entry.value))
 }

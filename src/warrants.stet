@@ -1,0 +1,31 @@
+// Says which of an index's differences from its table have been ruled on. A mark's range can't say
+// so, since it may take in sound entries, and since the table may go wrong after it's made.
+import xxh
+import ./catalog { Mark }
+import ./differences { Difference, DifferenceKind }
+import ./shapes
+import ./spans { SpanSet }
+
+// Stands for one difference in a mark, where the entry itself would take too much room.
+pub fn fingerprint(kind: DifferenceKind, key: [u8], stored: [u8]) -> u64 {
+  xxh.xxh64(stored, seed: xxh.xxh64(key, seed: u64(Int(kind))))
+}
+
+pub fn fingerprint_of(difference: Difference) -> u64 {
+  fingerprint(difference.kind(), difference.key, difference.stored else [])
+}
+
+// What some marks of one index allow a repair to change.
+pub type Warrants { faults: Set<u64>, settled_rows: SpanSet }
+
+pub fn Warrants.of(marks: [Mark]) -> Warrants {
+  Warrants {
+    faults: Set.of(marks.flat_map(mark => mark.faults)),
+    settled_rows: SpanSet.of(marks.flat_map(mark => mark.settled_rows)),
+  }
+}
+
+// Whether a check blamed the index for just this difference, or a person has settled its row.
+pub fn Warrants.cover(self, difference: Difference) -> Bool {
+  @faults.has(fingerprint_of(difference)) or @settled_rows.has(shapes.row_key_of(difference.key))
+}
