@@ -1,6 +1,7 @@
 // Keeps what's known to be damaged in the catalog, so that queries avoid it until it's repaired.
-import ./catalog { Hold, Mark, Table }
+import ./catalog { Derived, Hold, Mark, Table }
 import ./differences { Difference }
+import ./pages { Entry }
 import ./spans { Span, SpanSet }
 import ./survey { Survey }
 import ./warrants
@@ -63,6 +64,20 @@ pub fn add_unexamined(edit source: Table, at: Int, ranges: [Span]) {
       source.derived[at].marks.push(Mark { keys, size: 0, is_examined: false })
     }
   }
+}
+
+// Withdraws the blame from index entries that a person's write has just made right. If the table
+// were to lose that write, they'd look like the faults that they once were.
+pub fn pardon(edit index: Derived, written: [Entry]) {
+  blamed = SpanSet.of(index.marks.map(mark => mark.keys))
+  var pardoned = Set<u64>()
+  for entry in written {
+    if not blamed.has(entry.key) { continue }
+    pardoned.add(warrants.fingerprint(:extra, entry.key, entry.value))
+    pardoned.add(warrants.fingerprint(:altered, entry.key, entry.value))
+  }
+
+  for edit mark in index.marks { mark.faults.retain(fault => not pardoned.has(fault)) }
 }
 
 // Ends the holds on these rows, since a person has said what the table should have. Whatever the

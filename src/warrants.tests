@@ -1,4 +1,6 @@
-import server/scenarios
+import server/scenarios { read_file_bytes }
+import ./cells
+import ./pages
 import ./helpers { candor, ok, problems, rulings, with_machine }
 
 // Rows 1 to 200 are ann's. The index has lost each odd one, and a check has marked those in
@@ -89,5 +91,133 @@ test "an entry that was outvoted on one cell isn't erased once its row is lost" 
     _ = ok("tamper t drop 2")
     expect candor("repair").exit_code == 1
     expect problems().has(`extra in i: owner="bob" id=2 year=1999`)
+  })
+}
+
+test "an entry that was outvoted is sound again once a person writes it" with scenarios {
+  with_two_rows(() => {
+    _ = ok("create-summary owners t owner --sum year")
+    (stray, lost_write) = each(("cy 3 2040", "drop 3"), ("bob 2 2040", "set 2 bob 2029"))
+    _ = ok("tamper i set {stray}")
+    expect rulings() == ["repair i (outvoted 2 to 1)"]
+    _ = ok("put t -", "owner,id,year\n{stray.replace(" ", ",")}\n")
+    _ = ok("tamper t {lost_write}")
+    _ = candor(each("repair", "check"))
+    expect rulings().last() == "the table is outvoted 2 to 1"
+  })
+}
+
+// The rest of this file watches the file of one index through generated runs.
+type Id = Int where 1 <= it <= 2
+type Owner = ann | bob
+type Year = Int where 1 <= it <= 2
+data Row { owner: Owner, year: Year }
+data Word { id: Int, owner: Text, year: Int }
+
+type Event =
+  | write(Id, Row?)
+  | table_lie(Id, Row?)
+  | index_lie(Id, Row, is_there: Bool)
+  | lose_neighbors  // The stretch that's marked for these takes in the entries of the rows above.
+  | flip_bit        // A second flip makes the page sound again.
+  | trust(Id)
+
+// What follows an event.
+type Response = nothing | check | repair | check_and_repair
+type Rounds = List<(Event, Response)> where it.size <= 10
+
+// Returns what `i` has in the pages that pass their checks.
+fn words_of_index() -> Set<Word> {
+  saved = read_file_bytes("db/catalog") else panic("init saved it")
+  run = (catalog.decode(saved) else panic("nothing damages it")).tables[0].derived[0].run
+  file = read_file_bytes("db/i.index") else []
+  var words = Set<Word>()
+  for ref in run.pages {
+    page = pages.verify(copy file[ref.offset..ref.offset + ref.size], ref, run.layout) else continue
+    for entry in page.entries() {
+      [owner, id, year] = cells.split(entry.key, entry.value) else panic("that's its layout")
+      words.add(Word {
+        id: Int(cells.decode_int(id)),
+        owner: cells.plain_text(owner),
+        year: Int(cells.decode_int(year)),
+      })
+    }
+  }
+
+  words
+}
+
+// What rule 5 of NOTES.md allows a repair to erase, going only by what a person has seen and done.
+data Leave { outvoted: Set<Word> = Set(), settled: Set<Int> = Set() }
+
+fn Leave.apply(edit self, event: Event) {
+  status = ok("status")
+  if not status.contains("suspect in i") { @settled.clear() }
+  match event {
+    :write(id, row) => {
+      if row is some(given) {
+        _ = ok("put t -", "id,owner,year\n{id},{given.owner.name},{given.year}\n")
+        _ = @outvoted.swap_remove(Word { id, owner: given.owner.name, year: given.year })
+      } else {
+        _ = ok("delete t {id}")
+      }
+
+      if status.contains("held in t: key {id} ") { @settled.add(id) }
+    }
+    :table_lie(id, some(row)) => _ = ok("tamper t set {id} {row.owner.name} {row.year}")
+    :table_lie(id, none) => _ = ok("tamper t drop {id}")
+
+    // The index can't be tampered with while its page is bad or empty.
+    :index_lie(id, row, true) => _ = candor("tamper i set {row.owner.name} {id} {row.year}")
+    :index_lie(id, row, false) => _ = candor("tamper i drop {row.owner.name} {id}")
+    :lose_neighbors => for owner in ["amy", "cy"] { _ = candor("tamper i drop {owner}") }
+    :flip_bit => _ = candor("tamper i rot 1")
+    :trust(id) => if candor("trust t {id}").exit_code == 0 { @settled.add(id) }
+  }
+}
+
+fn Leave.check(edit self) {
+  blamed = candor("check").stdout.lines().filter(line => line.contains("-> repair i (outvoted "))
+  for word in words_of_index() {
+    key = "owner=\"{word.owner}\" id={word.id}"
+    starts = [
+      "  extra in i: {key} year={word.year} ",
+      "  altered in i: {key} has year={word.year},",
+    ]
+    if blamed.any(line => starts.any(start => line.starts_with(start))) { @outvoted.add(word) }
+  }
+}
+
+fn Leave.repair(self) {
+  before = words_of_index()
+  expect candor("repair").exit_code <= 1
+  erased = before.difference(words_of_index())
+  expect erased.filter(word => not @outvoted.has(word) and not @settled.has(word.id)).keys() == []
+}
+
+test "whatever happens, repair erases only what was outvoted or settled" (
+  rounds: Rounds,
+  has_other_copies: Bool,
+) with scenarios {
+  set_time_limit(120s)
+  with_machine(() => {
+    _ = ok("init --practice")
+    _ = ok("create-table t id:int owner:text year:int")
+    _ = ok("create-index i t owner --include year")
+    if has_other_copies {
+      _ = ok("create-index by_year t year")
+      _ = ok("create-summary owners t owner --sum year")
+    }
+
+    neighbors = List.filled_by(66, n => "{n + 10},{if n < 33 { "amy" } else { "cy" }},9\n")
+    _ = ok("put t -", "id,owner,year\n1,ann,1\n2,bob,2\n" + neighbors.join(""))
+    var leave = Leave {}
+    for (event, response) in rounds {
+      leave.apply(event)
+      if response is :check | :check_and_repair { leave.check() }
+      if response is :repair | :check_and_repair { leave.repair() }
+    }
+
+    leave.repair()
   })
 }

@@ -45,7 +45,10 @@ pub fn write_rows(
     // Damage to a derived copy doesn't stop a write. What can't be kept in step is marked.
     var left_behind = List<Span>()
     derived_edits = match derived.shape.role {
-      :index => index_edits(before, after)
+      :index => {
+        marks.pardon(edit derived, after)
+        index_edits(before, after)
+      }
       :summary => summary_edits(folder, derived, before, after, edit left_behind)
     }
 
