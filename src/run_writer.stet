@@ -83,6 +83,7 @@ pub fn RunWriter.apply(edit self, edit run: Run, change: Change) -> List<Span> {
     }
   }
 
+  if not runs.cover_every_key(refs) { panic("the edits are in order, so the new pages are") }
   file.sync()
   run.pages = refs
   for ref in refs { run.file_size = max(run.file_size, ref.offset + ref.size) }

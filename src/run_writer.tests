@@ -93,3 +93,19 @@ test "clearing a range removes its entries, and empty pages are joined" {
   _ = apply_alone(edit run, Change { edits: [], cleared })
   expect contents(run) == [(0, 1)] and run.pages.size == 2
 }
+
+test "pages that leave a gap, overlap or stop short are noticed" {
+  var run = new_run()
+  _ = apply_alone(edit run, setting_all(1))
+  refs = run.pages
+  expect runs.cover_every_key(refs)
+  for wrong in [
+    refs[1..],
+    refs[..refs.size - 1],
+    refs[..1] + refs[2..],
+    refs[..2] + refs[1..],
+    [],
+  ] {
+    expect not runs.cover_every_key(wrong)
+  }
+}

@@ -2,7 +2,7 @@
 // This module reads runs, and run_writer changes them.
 import io
 import ./pages { Layout, Page, PageRef }
-import ./spans { Span, SpanSet }
+import ./spans { Span, SpanSet, is_in, is_within }
 
 pub data Run {
   file_name: Text,
@@ -23,6 +23,25 @@ pub fn Run.new(file_name: Str, layout: Layout) -> Run {
   Run { file_name, layout, pages: [empty] }
 }
 
+// Whether the ranges of these pages cover every key, in order, with no gap and no overlap.
+pub fn cover_every_key(refs: [PageRef]) -> Bool {
+  claim result == are_in_order(refs)
+
+  not refs.is_empty()
+    and refs[0].keys.low.is_empty()
+    and refs[refs.size - 1].keys.high == Span.everything().high
+    and refs.all(ref => not ref.keys.is_empty())
+    and every at in 1..refs.size { refs[at - 1].keys.high == refs[at].keys.low }
+}
+
+pub spec fn are_in_order(refs: [PageRef]) -> Bool {
+  refs.size > 0
+    and refs[0].keys.low == []
+    and refs[refs.size - 1].keys.high == [0xff]
+    and (every ref in refs { ref.keys.low.less(ref.keys.high) })
+    and (every at in 1..refs.size { refs[at - 1].keys.high == refs[at].keys.low })
+}
+
 pub fn Run.count(self) -> Int { @pages.sum(ref => ref.count) }
 
 // Returns the position of the page that a key belongs in.
@@ -37,10 +56,12 @@ pub type RunReader {
   file: io.File?,
   latest: (Int, Page?)? = none,  // The page that `get` read last, and its position.
 }
+  claim are_in_order(@run.pages)
 
 // If the file is missing, each page that should be in it fails its checks.
 pub fn Run.open(self, folder: Path) -> RunReader {
   from self
+  require cover_every_key(@pages)
 
   file = io.open("{folder}/{@file_name}") catch io.Error { reason: :missing, .. } {
     return RunReader { run: self, file: none }
@@ -78,26 +99,70 @@ pub fn RunReader.get(edit self, key: [u8]) -> Lookup {
 pub fn RunReader.scan<E>(self, wanted: SpanSet, visit: fn([u8], [u8]) fails E) -> List<Span> {
   // Nothing is visited but a wanted key, from a page that has passed its checks.
   claim before hand_over(passed, its_ref, given, _, _) {
-    passed.matches(its_ref) and spans.is_in(given, wanted.spans)
+    passed.matches(its_ref) and is_in(given, wanted.spans)
+  }
+
+  // Each page that fails its checks is reported, and nothing else is.
+  claim if succeeds {
+    every RunReader.page(_, position) returned page {
+      page is not none or (@run.pages.get(position) is some(ref) and result.has(ref.keys))
+    }
+  }
+
+  claim if succeeds {
+    every keys in result {
+      any RunReader.page(_, position) returned none { @run.pages.get(position)?.keys == keys }
+    }
+  }
+
+  // No wanted key is passed over: its page is either reported or visited.
+  claim if succeeds {
+    every key: List<u8> {
+      not (is_in(key, wanted.spans) and is_within(key, Span.everything()))
+        or is_in(key, result)
+        or any visit_page(_, ref, asked, _) returned _ {
+          is_within(key, ref.keys) and identical(asked, wanted)
+        }
+    }
   }
 
   var unreadable = List<Span>()
   for position, ref in @run.pages {
-    if not wanted.overlaps(ref.keys) { continue }
-    page = @page(position) else {
-      unreadable.push(ref.keys)
-      continue
+    invariant every key: List<u8> {
+      position == 0
+        or not (is_in(key, wanted.spans) and key.less(@run.pages[position - 1].keys.high))
+        or is_in(key, unreadable)
+        or any visit_page(_, its_ref, asked, _) returned _ {
+          is_within(key, its_ref.keys) and identical(asked, wanted)
+        }
     }
 
-    is_all_wanted = wanted.covers(ref.keys)
-    for at in 0..page.count() {
-      key = page.key(at)
-      prove spans.is_within(key, ref.keys)
-      if is_all_wanted or wanted.has(key) { hand_over(page, ref, key, page.value(at), visit) }
+    if not wanted.overlaps(ref.keys) { continue }
+    match @page(position) {
+      some(page) => visit_page(page, ref, wanted, visit)
+      none => unreadable.push(ref.keys)
     }
   }
 
   unreadable
+}
+
+fn visit_page<E>(page: Page, ref: PageRef, wanted: SpanSet, visit: fn([u8], [u8]) fails E) {
+  // Each of its wanted entries is visited.
+  claim if succeeds {
+    every at in 0..page.count() {
+      if is_in(page.key(at), wanted.spans) {
+        hand_over(key: page.key(at), value: page.value(at)) called
+      }
+    }
+  }
+
+  is_all_wanted = wanted.covers(ref.keys)
+  for at in 0..page.count() {
+    key = page.key(at)
+    prove if page.matches(ref) { is_within(key, ref.keys) }
+    if is_all_wanted or wanted.has(key) { hand_over(page, ref, key, page.value(at), visit) }
+  }
 }
 
 // Every visit goes through here, so that `scan` can make a claim about its visits.
