@@ -41,9 +41,7 @@ pub data Hold {
 }
 
 pub fn held_keys(holds: [Hold], derived: Int) -> SpanSet {
-  claim every key: List<u8> {
-    if is_held(key, holds, derived) { is_in(key, result.spans) }
-  }
+  claim every key: List<u8> { is_in(key, result.spans) == is_held(key, holds, derived) }
 
   SpanSet.of(
     holds.flat_map(hold => hold.entries.filter(entry => entry.0 == derived).map(entry => entry.1))
@@ -71,6 +69,10 @@ pub data Mark {
   settled_rows: List<Span> = [],  // The rows that a person has settled.
 }
 
+pub spec fn is_marked(key: [u8], marks: [Mark]) -> Bool {
+  any mark in marks { spans.is_within(key, mark.keys) }
+}
+
 // Whether a row is in a page that's known to be bad, or is held.
 pub spec fn Table.is_row_damaged(self, key: [u8]) -> Bool {
   is_in(key, @unreadable) or any hold in @holds { spans.is_within(key, hold.rows) }
@@ -78,7 +80,7 @@ pub spec fn Table.is_row_damaged(self, key: [u8]) -> Bool {
 
 // Whether a key of the derived copy at this position is marked or held.
 pub spec fn Table.is_entry_damaged(self, at: Int, key: [u8]) -> Bool {
-  is_held(key, @holds, at) or any mark in @derived[at].marks { spans.is_within(key, mark.keys) }
+  is_held(key, @holds, at) or is_marked(key, @derived[at].marks)
 }
 
 // The keys of the rows that a query mustn't rely on.
@@ -91,9 +93,7 @@ pub fn Table.suspect_rows(self) -> SpanSet {
 // The keys of a derived copy that a query mustn't rely on.
 pub fn Table.suspect_keys(self, at: Int) -> SpanSet {
   require 0 <= at < @derived.size
-  claim every key: List<u8> {
-    if @is_entry_damaged(at, key) { is_in(key, result.spans) }
-  }
+  claim every key: List<u8> { is_in(key, result.spans) == @is_entry_damaged(at, key) }
 
   SpanSet.of(@derived[at].marks.map(mark => mark.keys) + held_keys(@holds, at).spans)
 }

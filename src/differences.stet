@@ -13,6 +13,12 @@ pub fn Difference.kind(self) -> DifferenceKind {
 pub type ValuesByKey = Map<List<u8>, List<u8>>
 
 pub fn values_by_key(entries: [Entry]) -> ValuesByKey {
+  claim every key, value in result {
+    any entry in entries { entry.key == key and entry.value == value }
+  }
+
+  claim every entry in entries { result.has(entry.key) }
+
   Map.of(entries, entry => (entry.key, entry.value))
 }
 

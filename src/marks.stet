@@ -1,8 +1,8 @@
 // Keeps what's known to be damaged in the catalog, so that queries avoid it until it's repaired.
-import ./catalog { Derived, Hold, Mark, Table }
+import ./catalog { Derived, Hold, Mark, Table, is_marked }
 import ./differences { Difference }
 import ./pages { Entry }
-import ./spans { Span, SpanSet }
+import ./spans { Span, SpanSet, is_in, is_within }
 import ./survey { Survey }
 import ./warrants
 import ./weigh { Judgement }
@@ -38,32 +38,83 @@ pub fn record(edit source: Table, found: Survey, judgement: Judgement) {
 
 // A stretch can be rebuilt only from the whole table, while one index entry needs just its row.
 fn marks_for(range: [Difference], is_table_whole: Bool) -> List<Mark> {
+  claim every difference in range { is_marked(difference.key, result) }
+
   size = if is_table_whole and range.size > stretch_size { stretch_size } else { 1 }
-  range.chunks(size).map(stretch => Mark {
-    keys: span_of(stretch),
+  var made = List<Mark>(), start = 0
+  while start < range.size {
+    invariant 0 <= start <= range.size
+    invariant every difference in range[..start] { is_marked(difference.key, made) }
+
+    end = min(start + size, range.size)
+    made.push(mark_for(range[start..end]))
+    start = end
+  }
+
+  made
+}
+
+fn mark_for(stretch: [Difference]) -> Mark {
+  require not stretch.is_empty()
+  claim every difference in stretch { is_within(difference.key, result.keys) }
+
+  first = stretch.min_by(one => one.key[..]) else never
+  last = stretch.max_by(one => one.key[..]) else never
+  Mark {
+    keys: Span { low: first.key, high: Span.point(last.key).high },
     size: stretch.size,
     faults: stretch.map(warrants.fingerprint_of),
-  })
+  }
 }
 
-fn span_of(stretch: [Difference]) -> Span {
-  Span { low: stretch[0].key, high: Span.point(stretch[stretch.size - 1].key).high }
-}
-
-// Returns ranges that take in all of these differences, which are in order.
 pub fn ranges_of(found: [Difference]) -> List<Span> {
+  claim every difference in found { is_in(difference.key, result) }
+
   marks_for(found, true).map(mark => mark.keys)
 }
 
 // Marks ranges of a derived copy that were found to be wrong outside a check.
 pub fn add_unexamined(edit source: Table, at: Int, ranges: [Span]) {
-  if ranges.is_empty() { return }
-  known = source.suspect_keys(at)
-  for keys in Set.of(ranges) {
-    if not known.covers(keys) {
-      source.derived[at].marks.push(Mark { keys, size: 0, is_examined: false })
+  require 0 <= at < source.derived.size
+  claim source.derived.size == old source.derived.size
+  claim every key: List<u8> {
+    if is_in(key, ranges) or (old source).is_entry_damaged(at, key) {
+      source.is_entry_damaged(at, key)
     }
   }
+
+  if ranges.is_empty() { return }
+  known = source.suspect_keys(at)
+  var added = List<Mark>()
+  distinct = Set.of(ranges)
+  for keys in distinct {
+    invariant every span in ranges {
+      _rest.has(span) or known.covers(span) or any mark in added { mark.keys == span }
+    }
+
+    if not known.covers(keys) { added.push(Mark { keys, size: 0, is_examined: false }) }
+  }
+
+  prove every key: List<u8> {
+    if is_in(key, ranges) { is_in(key, known.spans) or is_marked(key, added) }
+  }
+
+  source.derived[at].marks.append(added)
+}
+
+// Removes the marks of a derived copy that are within `rebuilt`, and marks what was `left` wrong.
+pub fn clear(edit source: Table, at: Int, rebuilt: SpanSet, left: [Span]) {
+  require 0 <= at < source.derived.size
+  claim source.derived.size == old source.derived.size
+  claim every key: List<u8> {
+    if is_in(key, left)
+        or ((old source).is_entry_damaged(at, key) and not is_in(key, rebuilt.spans)) {
+      source.is_entry_damaged(at, key)
+    }
+  }
+
+  source.derived[at].marks.retain(mark => not rebuilt.covers(mark.keys))
+  add_unexamined(edit source, at, left)
 }
 
 // Withdraws the blame from index entries that a person's write has just made right. If the table

@@ -6,15 +6,11 @@
 // between, so a difference in an index that nobody has ruled on is left for the next check.
 import ./catalog { Derived, Mark, Table }
 import ./derive { Request }
-import ./differences { Difference, values_by_key }
-import ./marks
-import ./pages { Entry }
 import ./plan
-import ./run_writer { Change, Edit, RunWriter }
-import ./runs { Run, RunReader }
+import ./rebuild
+import ./run_writer { RunWriter }
 import ./shapes
 import ./spans { Span, SpanSet }
-import ./warrants { Warrants }
 
 pub type Readiness = ready | needs_check | needs_table
 
@@ -49,7 +45,8 @@ pub type Step =
 pub fn step(folder: Path, edit writer: RunWriter, edit source: Table, budget: Size) -> Step? {
   // The table's pages stay as they are, and what's written is a derived copy.
   claim identical(source.rows, old source.rows) and identical(source.holds, old source.holds)
-  claim never uses files except [derive.from_table, index_change, RunWriter.apply]
+  claim never uses files except [derive.from_table, rebuild.index_change, RunWriter.apply]
+  claim never uses RunWriter.apply except [rebuild.one_copy]
   claim before RunWriter.apply(_, run, _) {
     any one in (old source).derived { one.run.file_name == run.file_name }
   }
@@ -58,11 +55,7 @@ pub fn step(folder: Path, edit writer: RunWriter, edit source: Table, budget: Si
   claim before RunWriter.apply(_, _, change) {
     last derive.from_table returned derived
       and derived.unreadable.is_empty()
-      and every one in change.edits {
-        any entries in derived.entries {
-          any entry in entries { entry.key == one.key and one.value == entry.value }
-        }
-      }
+      and any entries in derived.entries { rebuild.sets_only(change.edits, entries) }
   }
 
   jobs = next_jobs(source, budget)
@@ -86,53 +79,11 @@ pub fn step(folder: Path, edit writer: RunWriter, edit source: Table, budget: Si
     marked = marked_keys(jobs, at)
     if marked.is_empty() { continue }
     entries = derivation.entries[at]
-    (change, doubted) = match request.shape.role {
-      :index => index_change(folder, source.derived[at], marked, request.keys, entries)
-      :summary => {
-        edits = run_writer.setting(entries)
-        (Change { edits, cleared: request.keys, expendable: marked }, [])
-      }
-    }
-
-    skipped = writer.apply(edit source.derived[at].run, change)
-
-    // Any keys that were left out because they're held are marked again when they're settled.
-    source.derived[at].marks.retain(mark => not marked.covers(mark.keys))
-    marks.add_unexamined(edit source, at, skipped + marks.ranges_of(doubted))
+    rebuild.one_copy(folder, edit writer, edit source, at, marked, request.keys, entries)
     names.push(source.derived[at].name)
   }
 
   :rebuilt(names, jobs.size, derivation.entries.sum(entries => entries.size))
-}
-
-// Works out how to give an index the `expected` entries among `keys`, which are `marked` and not
-// held. Also returns the differences that it has to leave, since no mark has a warrant for them.
-fn index_change(
-  folder: Path,
-  index: Derived,
-  marked: SpanSet,
-  keys: SpanSet,
-  expected: [Entry],
-) -> (Change, List<Difference>) {
-  claim never uses files except [Run.open, RunReader.scan]
-  claim before Run.open(run, _) { identical(run, index.run) }
-
-  var stored: differences.ValuesByKey = Map()
-  lost = SpanSet.of(index.run.open(folder).scan(keys, (key, value) => stored[key] = copy value))
-  allowed = Warrants.of(index.marks.filter(mark => marked.overlaps(mark.keys)))
-  var edits = run_writer.setting(expected.filter(entry => lost.has(entry.key)))
-  var doubted = List<Difference>()
-  readable = values_by_key(expected.filter(entry => not lost.has(entry.key)))
-  for difference in differences.between(readable, stored) {
-    if allowed.cover(difference) {
-      edits.push(Edit { key: difference.key, value: difference.expected })
-    } else {
-      doubted.push(difference)
-    }
-  }
-
-  edits.sort_by(one => one.key[..])
-  (Change { edits, cleared: keys.within(lost), expendable: marked.within(lost) }, doubted)
 }
 
 // Returns the marks that the next scan of the table is for, whichever copies they're in.

@@ -9,7 +9,11 @@ const past_cells: u8 = 0xff
 
 pub fn Span.everything() -> Span { Span { low: [], high: [past_cells] } }
 
-pub fn Span.point(key: [u8]) -> Span { Span { low: copy key, high: concat([key, [0]]) } }
+pub fn Span.point(key: [u8]) -> Span {
+  claim result.low == key and key.less(result.high)
+
+  Span { low: copy key, high: concat([key, [0]]) }
+}
 
 // The keys whose first cell is from `first` to `last`, both included. None leaves that end open.
 pub fn Span.of_cells(first: List<u8>?, last: List<u8>?) -> Span {

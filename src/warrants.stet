@@ -4,7 +4,7 @@ import xxh
 import ./catalog { Mark }
 import ./differences { Difference, DifferenceKind }
 import ./shapes
-import ./spans { SpanSet }
+import ./spans { SpanSet, is_in }
 
 // Stands for one difference in a mark, where the entry itself would take too much room.
 pub fn fingerprint(kind: DifferenceKind, key: [u8], stored: [u8]) -> u64 {
@@ -16,16 +16,31 @@ pub fn fingerprint_of(difference: Difference) -> u64 {
 }
 
 // What some marks of one index allow a repair to change.
-pub type Warrants { faults: Set<u64>, settled_rows: SpanSet }
+pub type Warrants { pub readonly faults: Set<u64>, pub readonly settled_rows: SpanSet }
+
+// Whether a check blamed the index for just this difference, or a person has settled its row.
+pub spec fn is_ruled_on(difference: Difference, marks: [Mark]) -> Bool {
+  any mark in marks {
+    mark.faults.has(fingerprint_of(difference))
+      or is_in(shapes.row_key_of(difference.key), mark.settled_rows)
+  }
+}
 
 pub fn Warrants.of(marks: [Mark]) -> Warrants {
+  claim every fault: u64 {
+    result.faults.has(fault) == any mark in marks { mark.faults.has(fault) }
+  }
+
+  claim every key: List<u8> {
+    is_in(key, result.settled_rows.spans) == any mark in marks { is_in(key, mark.settled_rows) }
+  }
+
   Warrants {
     faults: Set.of(marks.flat_map(mark => mark.faults)),
     settled_rows: SpanSet.of(marks.flat_map(mark => mark.settled_rows)),
   }
 }
 
-// Whether a check blamed the index for just this difference, or a person has settled its row.
 pub fn Warrants.cover(self, difference: Difference) -> Bool {
   @faults.has(fingerprint_of(difference)) or @settled_rows.has(shapes.row_key_of(difference.key))
 }

@@ -1,0 +1,135 @@
+// Replaces the marked entries of one derived copy with those that were derived from its table.
+import ./catalog { Derived, Table, is_held }
+import ./differences { Difference, ValuesByKey, values_by_key }
+import ./marks
+import ./pages { Entry }
+import ./run_writer { Change, Edit, RunWriter }
+import ./runs { Run, RunReader }
+import ./spans { SpanSet, is_in }
+import ./warrants { Warrants }
+
+// Whether each value that the edits set is that of one of these entries.
+pub spec fn sets_only(edits: [Edit], entries: [Entry]) -> Bool {
+  every one in edits {
+    one.value is none or any entry in entries { entry.key == one.key and one.value == entry.value }
+  }
+}
+
+// Gives the copy at this position the `expected` entries among `keys`, which are those that are
+// `marked` and not held. The held ones are marked again when they're settled.
+pub fn one_copy(
+  folder: Path,
+  edit writer: RunWriter,
+  edit source: Table,
+  at: Int,
+  marked: SpanSet,
+  keys: SpanSet,
+  expected: [Entry],
+) {
+  require 0 <= at < source.derived.size
+  proved require every key: List<u8> {
+    is_in(key, keys.spans) == (is_in(key, marked.spans) and not is_held(key, source.holds, at))
+  }
+
+  // An index is changed only as `index_change` allows.
+  claim before RunWriter.apply(_, _, change) {
+    (old source).derived[at].shape.role is :summary
+      or (last index_change(_, index, _, _, _) returned planned
+        and identical(index, (old source).derived[at])
+        and identical(planned.0, change))
+  }
+
+  // Queries go on avoiding what wasn't rebuilt: other keys, the pages that couldn't be written, and
+  // the differences that were left.
+  claim if succeeds {
+    last RunWriter.apply returned skipped and every key: List<u8> {
+      source.is_entry_damaged(at, key)
+        or not (is_in(key, skipped)
+          or ((old source).is_entry_damaged(at, key) and not is_in(key, keys.spans)))
+    }
+  }
+
+  claim if succeeds {
+    every index_change(_, _, _, _, _) returned planned {
+      every difference in planned.1 { source.is_entry_damaged(at, difference.key) }
+    }
+  }
+
+  (change, doubted) = match source.derived[at].shape.role {
+    :index => index_change(folder, source.derived[at], marked, keys, expected)
+    :summary =>
+      (Change { edits: run_writer.setting(expected), cleared: keys, expendable: marked }, [])
+  }
+
+  skipped = writer.apply(edit source.derived[at].run, change)
+  marks.clear(edit source, at, marked, skipped + marks.ranges_of(doubted))
+}
+
+// Works out the change to make to an index. Also returns the differences that it has to
+// leave, since no mark has a warrant for them.
+fn index_change(
+  folder: Path,
+  index: Derived,
+  marked: SpanSet,
+  keys: SpanSet,
+  expected: [Entry],
+) -> (Change, List<Difference>) {
+  claim never uses files except [Run.open, RunReader.scan]
+  claim before Run.open(run, _) { identical(run, index.run) }
+  claim if succeeds { sets_only(result.0.edits, expected) }
+
+  // Outside the pages that fail their checks, only differences that were ruled on are touched.
+  claim if succeeds {
+    last RunReader.scan returned bad and every key: List<u8> {
+      is_in(key, bad)
+        or not (is_in(key, result.0.cleared.spans) or is_in(key, result.0.expendable.spans))
+    }
+  }
+
+  claim if succeeds {
+    last RunReader.scan returned bad
+      and last differences.between returned compared
+      and every one in result.0.edits {
+        is_in(one.key, bad) or any difference in compared {
+          difference.key == one.key
+            and difference.expected == one.value
+            and warrants.is_ruled_on(difference, index.marks)
+        }
+      }
+  }
+
+  // Each difference is either mended or handed back.
+  claim if succeeds {
+    last differences.between returned compared and every difference in compared {
+      result.1.has(difference) or any one in result.0.edits {
+        one.key == difference.key and one.value == difference.expected
+      }
+    }
+  }
+
+  var stored: ValuesByKey = Map()
+  lost = SpanSet.of(index.run.open(folder).scan(keys, (key, value) => stored[key] = copy value))
+  allowed = Warrants.of(index.marks.filter(mark => marked.overlaps(mark.keys)))
+  readable = values_by_key(expected.filter(entry => not lost.has(entry.key)))
+  var edits = run_writer.setting(expected.filter(entry => lost.has(entry.key)))
+  var doubted = List<Difference>()
+  found = differences.between(readable, stored)
+  prove every difference in found {
+    difference.expected is none or any entry in expected {
+      entry.key == difference.key and difference.expected == entry.value
+    }
+  }
+
+  for difference in found {
+    invariant sets_only(edits, expected)
+
+    if allowed.cover(difference) {
+      edits.push(Edit { key: difference.key, value: difference.expected })
+    } else {
+      doubted.push(difference)
+    }
+  }
+
+  edits.sort_by(one => one.key[..])
+  (Change { edits, cleared: keys.within(lost), expendable: marked.within(lost) }, doubted)
+}
