@@ -35,6 +35,8 @@ pub fn Collector.add_row(edit self, row: [[u8]]) {
 
 // Returns the entries in order.
 pub fn Collector.finish(take self) -> List<Entry> {
+  claim pages.are_sorted(result)
+
   var entries = take @entries
   for key, measures in @groups {
     entries.push(Entry { key, value: shapes.value_of_measures(measures) })
@@ -57,6 +59,10 @@ pub fn from_table(folder: Path, source: Table, rows: SpanSet, requests: [Request
   claim before RunReader.scan(_, asked, _) { identical(asked, rows) }
   claim if succeeds {
     last RunReader.scan returned bad and result.unreadable == bad
+  }
+
+  claim if succeeds {
+    every entries in result.entries { pages.are_sorted(entries) }
   }
 
   var collectors = requests.map(request => Collector.new(request))

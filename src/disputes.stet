@@ -55,7 +55,7 @@ pub fn each_dispute<E>(
   var findings = List<Finding>()
   for index, derived in source.derived {
     if derived.shape.role is :summary { continue }
-    for range in found.copies[index].mismatched {
+    for range in found.copies[index].by_page {
       for difference in range {
         findings.push(Finding { row_key: shapes.row_key_of(difference.key), index, difference })
       }

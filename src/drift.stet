@@ -35,7 +35,7 @@ pub fn of_summaries(
     unheard = SpanSet.of(silences[at].unheard.spans + catalog.held_keys(holds, at).spans)
     var drift = Drift { shape: derived.shape, unheard, net: derived.shape.measures_of(none) }
 
-    for range in found.copies[at].mismatched {
+    for range in found.copies[at].by_page {
       for difference in range {
         if unheard.has(difference.key) { continue }
         stored = derived.shape.measures_of(difference.stored)

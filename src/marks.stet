@@ -21,7 +21,7 @@ pub fn record(edit source: Table, found: Survey, judgement: Judgement) {
       Mark { keys: derived.run.pages[range.page].keys, size: range.size }
     })
 
-    for range in found.copies[at].mismatched {
+    for range in found.copies[at].by_page {
       at_fault = range.filter(difference => not judgement.held_keys[at].has(difference.key))
       fresh.append(marks_for(at_fault, is_table_whole))
     }

@@ -6,9 +6,18 @@ import ./spans { Span }
 
 pub data Entry { key: List<u8>, value: List<u8> }
 
+pub spec fn are_sorted(entries: [Entry]) -> Bool {
+  every j in 0..entries.size {
+    every i in 0..j { not entries[j].key.less(entries[i].key) }
+  }
+}
+
 // Returns the part of a sorted list whose keys are in a range.
 pub fn entries_within(entries: [Entry], keys: Span) -> [Entry] {
   from entries
+  claim if are_sorted(entries) {
+    every entry in result { spans.is_within(entry.key, keys) }
+  }
 
   rest = entries[entries.partition_point(entry => entry.key.less(keys.low))..]
   rest[..rest.partition_point(entry => entry.key.less(keys.high))]

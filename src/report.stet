@@ -24,7 +24,7 @@ pub fn Report.add_table(edit self, source: Table, found: Survey, judgement: Judg
       @add_problem("{bad_page_text(derived.name, derived.run, keys)} -> repair {derived.name}")
     }
 
-    for range in found.copies[at].mismatched {
+    for range in found.copies[at].by_page {
       for difference in range {
         ruling = ruling_text(derived.name, judgement.ruling(source, at, difference.key))
         @add_problem("{difference_text(source, derived, difference)} -> {ruling}")
@@ -80,7 +80,7 @@ fn Report.add_scans(edit self, source: Table, found: Survey) {
   if source.derived.is_empty() { return }
   ranges = source.derived.sum(derived => derived.run.pages.size).with_noun("range", "ranges")
   names = source.derived.map(derived => derived.name).join(", ")
-  mismatched = found.copies.sum(one => one.mismatched.size)
+  mismatched = found.copies.sum(one => one.mismatched_count())
   @lines.push("  scan 1: checksums for {ranges} of {names}; {mismatched} mismatched")
   for at, rescanned in found.rescans {
     var owners = rescanned.map(range => source.derived[range.derived].name)

@@ -52,7 +52,7 @@ pub fn Run.page_of(self, key: [u8]) -> Int {
 pub type Lookup = found(List<u8>) | absent | unreadable(Span)
 
 pub type RunReader {
-  run: read Run,
+  pub readonly run: read Run,
   file: io.File?,
   latest: (Int, Page?)? = none,  // The page that `get` read last, and its position.
 }
@@ -62,6 +62,7 @@ pub type RunReader {
 pub fn Run.open(self, folder: Path) -> RunReader {
   from self
   require cover_every_key(@pages)
+  claim if succeeds { identical(result.run, self) }
 
   file = io.open("{folder}/{@file_name}") catch io.Error { reason: :missing, .. } {
     return RunReader { run: self, file: none }

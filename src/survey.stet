@@ -9,10 +9,11 @@ import ./cells
 import ./derive { Collector, Request }
 import ./differences { Difference, values_by_key }
 import ./failure { Failure }
-import ./pages { Entry, Page }
+import ./pages { Entry, Page, PageRef }
 import ./plan
+import ./runs { RunReader, are_in_order }
 import ./shapes
-import ./spans { Span, SpanSet }
+import ./spans { Span, SpanSet, is_within }
 
 pub data Survey {
   unreadable: List<Span>,           // The ranges of the table's pages that fail their checks.
@@ -28,7 +29,44 @@ pub data CopySurvey {
   // then. An index still can, apart from its entries for those rows.
   is_compared: Bool,
   unreadable: List<Range> = [],
-  mismatched: List<List<Difference>> = [],  // For each range whose checksum differs.
+  by_page: List<List<Difference>>,  // The differences in the range of each of its pages.
+}
+
+pub fn CopySurvey.mismatched_count(self) -> Size { @by_page.count(range => not range.is_empty()) }
+
+// How many differences there are under this key, in all the ranges together.
+pub spec fn times_found(key: [u8], by_page: [List<Difference>]) -> Int {
+  by_page.sum(range => range.count(one => one.key == key))
+}
+
+// Whether these differences have no key twice, and none outside the span.
+spec fn fits_range(found: [Difference], keys: Span) -> Bool {
+  every key: List<u8> {
+    found.count(one => one.key == key) <= if is_within(key, keys) { 1 } else { 0 }
+  }
+}
+
+spec fn fits_pages(by_page: [List<Difference>], refs: [PageRef]) -> Bool {
+  by_page.size == refs.size and every at in 0..refs.size { fits_range(by_page[at], refs[at].keys) }
+}
+
+spec fn fits_table(copies: [CopySurvey], derived: [Derived]) -> Bool {
+  copies.size == derived.size and every at in 0..copies.size {
+    are_in_order(derived[at].run.pages) and fits_pages(copies[at].by_page, derived[at].run.pages)
+  }
+}
+
+// The pages' ranges don't overlap, so no two of them can have a difference under the same key.
+proof fn found_once(key: List<u8>, by_page: [List<Difference>], refs: [PageRef], count: Int) {
+  require are_in_order(refs), fits_pages(by_page, refs), 0 <= count <= refs.size
+  claim times_found(key, by_page[..count])
+    <= if count > 0 and key.less(refs[count - 1].keys.high) { 1 } else { 0 }
+  decreases count
+
+  if count > 0 {
+    found_once(key, by_page, refs, count - 1)
+    prove fits_range(by_page[count - 1], refs[count - 1].keys)
+  }
 }
 
 // A checksum of some entries that doesn't depend on their order, since a table gives its rows in
@@ -48,42 +86,139 @@ data Expected {
 
 // `budget` is the most entries that one scan should derive and compare.
 pub fn of_table(folder: Path, source: Table, budget: Size) -> Survey {
+  // No key of any copy is found twice.
+  claim if succeeds {
+    result.copies.size == source.derived.size and every one in result.copies {
+      every key: List<u8> { times_found(key, one.by_page) <= 1 }
+    }
+  }
+
+  // Nothing that was found is dropped: a bad page of the table or of a copy, or a difference.
+  claim if succeeds {
+    last tally_table returned first and first.0 == result.unreadable
+  }
+
+  claim if succeeds {
+    every at in 0..source.derived.size {
+      any compare_pages(_, _, asked, _, _) returned first {
+        asked == at and first.0.unreadable == result.copies[at].unreadable
+      }
+    }
+  }
+
+  claim if succeeds { keeps_examined(result.copies) }
+
   (unreadable, expected) = tally_table(folder, source)
   lost = SpanSet.of(unreadable)
   var survey = Survey { unreadable, copies: [] }, to_rescan = List<Range>()
-  for at, derived in source.derived {
-    var found = CopySurvey { is_compared: derived.shape.role is :index or lost.is_empty() }
-    reader = derived.run.open(folder)
-    for position, tally in expected[at].tallies {
-      page = reader.page(position) else {
-        found.unreadable.push(Range { derived: at, page: position, size: tally.count })
-        continue
-      }
+  for at in 0..source.derived.size {
+    invariant fits_table(survey.copies, source.derived[..at])
+    invariant keeps_examined(survey.copies)
 
-      if not found.is_compared or tally_page(page, lost) == tally { continue }
-      match derived.shape.role {
-        :index =>
-          to_rescan.push(Range { derived: at, page: position, size: tally.count + page.count() })
-        :summary =>
-          found.mismatched.push(examine(derived, position, expected[at].groups, page, lost))
-      }
-    }
-
+    (found, mismatched) = compare_pages(folder, source, at, expected[at], lost)
     survey.copies.push(found)
+    to_rescan.append(mismatched)
   }
 
   var waiting = to_rescan[..]
   while not waiting.is_empty() {
+    invariant fits_table(survey.copies, source.derived)
+    invariant keeps_examined(survey.copies)
+
     count = plan.jobs_in_scan(waiting.map(range => range.size), budget)
     rescan(folder, source, waiting[..count], edit survey)
     waiting = waiting[count..]
   }
 
+  prove every at in 0..survey.copies.size {
+    every key: List<u8> { times_found(key, survey.copies[at].by_page) <= 1 }
+  } by {
+    refs = source.derived[at].run.pages
+    found_once(key, survey.copies[at].by_page, refs, refs.size)
+  }
+
   survey
+}
+
+// Whether each difference that `examine` has found so far is there, in its range.
+spec fn keeps_examined(copies: [CopySurvey]) -> Bool {
+  every examine(_, at, position, _, _, _) returned found {
+    0 <= at < copies.size and is_kept(found, position, copies[at].by_page)
+  }
+}
+
+spec fn is_kept(found: [Difference], position: Int, by_page: [List<Difference>]) -> Bool {
+  0 <= position < by_page.size and (found.is_empty() or by_page[position] == found)
+}
+
+// Compares each page of one copy with its tally. Also returns the ranges that need another scan.
+fn compare_pages(
+  folder: Path,
+  source: Table,
+  at: Int,
+  expected: Expected,
+  lost: SpanSet,
+) -> (CopySurvey, List<Range>) {
+  require 0 <= at < source.derived.size
+  proved require pages.are_sorted(expected.groups)
+  claim if succeeds {
+    are_in_order(source.derived[at].run.pages)
+      and fits_pages(result.0.by_page, source.derived[at].run.pages)
+  }
+
+  claim if succeeds {
+    every examine(_, own, position, _, _, _) returned found {
+      own == at and is_kept(found, position, result.0.by_page)
+    }
+  }
+
+  // Each page is read, and is reported if it fails its checks.
+  claim if succeeds {
+    every position in 0..source.derived[at].run.pages.size {
+      RunReader.page(position: position) returned some(_)
+        or any range in result.0.unreadable { range.page == position }
+    }
+  }
+
+  derived = source.derived[at]
+  var found = CopySurvey {
+    is_compared: derived.shape.role is :index or lost.is_empty(),
+    by_page: List.filled(derived.run.pages.size, List<Difference>()),
+  }
+
+  var to_rescan = List<Range>()
+  reader = derived.run.open(folder)
+  for position in 0..derived.run.pages.size {
+    invariant fits_pages(found.by_page, derived.run.pages)
+    invariant every examine(_, own, earlier, _, _, _) returned given {
+      own == at and earlier < position and is_kept(given, earlier, found.by_page)
+    }
+
+    tally = expected.tallies[position]
+    page = reader.page(position) else {
+      found.unreadable.push(Range { derived: at, page: position, size: tally.count })
+      continue
+    }
+
+    if not found.is_compared or tally_page(page, lost) == tally { continue }
+    match derived.shape.role {
+      :index =>
+        to_rescan.push(Range { derived: at, page: position, size: tally.count + page.count() })
+      :summary =>
+        found.by_page[position] = examine(source, at, position, expected.groups, page, lost)
+    }
+  }
+
+  (found, to_rescan)
 }
 
 // The first scan, which all the derived copies share.
 fn tally_table(folder: Path, source: Table) -> (List<Span>, List<Expected>) {
+  claim if succeeds { last RunReader.scan returned bad and result.0 == bad }
+  claim if succeeds {
+    every one in result.1 { pages.are_sorted(one.groups) }
+  }
+
   var expected =
     source.derived.map(one => Expected { tallies: List.filled(one.run.pages.size, Tally {}) })
   var collectors = source.derived.map(one => {
@@ -131,6 +266,15 @@ fn tally_page(page: Page, lost: SpanSet) -> Tally {
 
 // Examines these ranges of the table's indexes with one shared scan.
 fn rescan(folder: Path, source: Table, ranges: [Range], edit survey: Survey) {
+  proved require fits_table(survey.copies, source.derived)
+  claim if succeeds {
+    fits_table(survey.copies, source.derived) and keeps_examined(survey.copies)
+  }
+
+  claim if succeeds {
+    survey.unreadable == old survey.unreadable and extends(survey.copies, old survey.copies)
+  }
+
   requests = List.filled_by(source.derived.size, at => {
     own = ranges.filter(range => range.derived == at)
     keys = SpanSet.of(own.map(range => source.derived[at].run.pages[range.page].keys))
@@ -140,14 +284,35 @@ fn rescan(folder: Path, source: Table, ranges: [Range], edit survey: Survey) {
   derivation = derive.from_table(folder, source, SpanSet.everything(), requests)
   if derivation.unreadable != survey.unreadable { fail_unsteady(source.name) }
   lost = SpanSet.of(survey.unreadable)
+  var readers = List<RunReader>()
+  for at, derived in source.derived {
+    invariant readers.size == at
+      and every done in 0..at { identical(readers[done].run, source.derived[done].run) }
+
+    readers.push(derived.run.open(folder))
+  }
+
   for range in ranges {
-    index = source.derived[range.derived]
-    page = index.run.open(folder).page(range.page) else fail_unsteady(index.name)
-    found = examine(index, range.page, derivation.entries[range.derived], page, lost)
-    survey.copies[range.derived].mismatched.push(found)
+    invariant fits_table(survey.copies, source.derived) and keeps_examined(survey.copies)
+    invariant extends(survey.copies, old survey.copies)
+
+    at = range.derived
+    page = readers[at].page(range.page) else fail_unsteady(source.derived[at].name)
+    edit found = survey.copies[at].by_page[range.page]
+    if not found.is_empty() { panic("each range is examined once") }
+    found = examine(source, at, range.page, derivation.entries[at], page, lost)
   }
 
   survey.rescans.push(copy ranges)
+}
+
+// Whether the copies have all that they had, and no other bad page.
+spec fn extends(copies: [CopySurvey], before: [CopySurvey]) -> Bool {
+  copies.size == before.size and every at in 0..copies.size {
+    copies[at].unreadable == before[at].unreadable and every position, found in before[at].by_page {
+      is_kept(found, position, copies[at].by_page)
+    }
+  }
 }
 
 pub fn fail_unsteady(name: Str) -> never {
@@ -156,13 +321,20 @@ pub fn fail_unsteady(name: Str) -> never {
 
 // Compares a page with the part of the sorted, `expected` entries that's in its range.
 fn examine(
-  derived: Derived,
+  source: Table,
+  at: Int,
   position: Int,
   expected: [Entry],
   page: Page,
   lost: SpanSet,
 ) -> List<Difference> {
-  in_range = pages.entries_within(expected, derived.run.pages[position].keys)
+  require 0 <= at < source.derived.size and 0 <= position < source.derived[at].run.pages.size
+  proved require pages.are_sorted(expected)
+  proved require page.matches(source.derived[at].run.pages[position])
+  claim fits_range(result, source.derived[at].run.pages[position].keys)
+
+  keys = source.derived[at].run.pages[position].keys
+  in_range = pages.entries_within(expected, keys)
   stored = page.entries().filter(entry => can_judge(entry.key, lost))
   differences.between(values_by_key(in_range), values_by_key(stored))
 }

@@ -97,7 +97,7 @@ fn supporters(
 ) -> Size {
   var count = drifts.count(one => one.unheard.is_empty() and backs_table(one, question, other))
   for at, derived in source.derived {
-    is_sound = found.copies[at].unreadable.is_empty() and found.copies[at].mismatched.is_empty()
+    is_sound = found.copies[at].unreadable.is_empty() and found.copies[at].mismatched_count() == 0
     has_column = derived.shape.entry_columns().has(column_of(question))
     if derived.shape.role is :index and is_sound and has_column { count += 1 }
   }

@@ -93,7 +93,7 @@ fn entries_of_row(source: Table, found: Survey, dispute: Dispute) -> List<(Int, 
     // If only the table says which group the row is in, any wrong group could be the row's true
     // one.
     could_be_anywhere = derived.shape.role is :summary
-      and not found.copies[at].mismatched.is_empty()
+      and found.copies[at].mismatched_count() > 0
       and dispute.accounts.all(account => account.version[column] is none)
     if candidates.is_empty() or could_be_anywhere { entries.push((at, Span.everything())) }
     for cell in candidates {
