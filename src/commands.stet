@@ -194,6 +194,11 @@ fn check_table(folder: Path, edit source: Table, batch: Size, edit found: Report
   claim never uses files except [files.read]
   claim identical(source.rows, old source.rows)
 
+  // From now on, queries avoid all that it has found.
+  claim if succeeds {
+    last survey.of_table returned all_found and marks.avoids_all(source, all_found)
+  }
+
   surveyed = survey.of_table(folder, source, batch)
   judgement = weigh.judge(folder, source, surveyed)
   marks.record(edit source, surveyed, judgement)

@@ -2,8 +2,9 @@
 import ./catalog { Derived, Hold, Mark, Table, is_marked }
 import ./differences { Difference }
 import ./pages { Entry }
+import ./runs { Run }
 import ./spans { Span, SpanSet, is_in, is_within }
-import ./survey { Survey }
+import ./survey { CopySurvey, Range, Survey }
 import ./warrants
 import ./weigh { Judgement }
 
@@ -11,28 +12,105 @@ import ./weigh { Judgement }
 // which keeps the catalog small when a whole index is wrong.
 const stretch_size = 64
 
+// Whether queries avoid each bad page and each difference that a check has found.
+pub spec fn avoids_all(source: Table, found: Survey) -> Bool {
+  (every key: List<u8> {
+    if is_in(key, found.unreadable) { source.is_row_damaged(key) }
+  })
+    and source.derived.size == found.copies.size
+    and every at, one in found.copies {
+      has_bad_pages(source.derived[at].marks, source.derived[at].run, one.unreadable)
+        and every range in one.by_page {
+          every difference in range { source.is_entry_damaged(at, difference.key) }
+        }
+    }
+}
+
+spec fn has_bad_pages(marks: [Mark], run: Run, bad: [Range]) -> Bool {
+  every range in bad {
+    any mark in marks { run.pages.get(range.page)?.keys == mark.keys }
+  }
+}
+
 // Replaces the table's marks with what a check has found.
 pub fn record(edit source: Table, found: Survey, judgement: Judgement) {
+  require found.copies.size == source.derived.size
+  claim avoids_all(source, found) and identical(source.holds, judgement.holds)
+
+  // A check that couldn't read some rows can't clear anything, since they may be what it lacks.
+  claim found.unreadable.is_empty() or every at in 0..source.derived.size {
+    keeps_marked(source.derived[at].marks, (old source).derived[at].marks)
+  }
+
   is_table_whole = found.unreadable.is_empty()
   source.unreadable = found.unreadable
   source.holds = judgement.holds
-  for at, edit derived in source.derived {
-    var fresh = found.copies[at].unreadable.map(range => {
-      Mark { keys: derived.run.pages[range.page].keys, size: range.size }
-    })
-
-    for range in found.copies[at].by_page {
-      at_fault = range.filter(difference => not judgement.held_keys[at].has(difference.key))
-      fresh.append(marks_for(at_fault, is_table_whole))
+  for at in 0..found.copies.size {
+    invariant source.derived.size == found.copies.size
+    invariant every later in at..found.copies.size {
+      identical(source.derived[later], (old source).derived[later])
     }
 
-    // A check that couldn't read some rows can't clear anything, since they may be what it lacks.
-    if not is_table_whole {
-      marked = Set.of(fresh.map(mark => mark.keys))
-      fresh.append(derived.marks.filter(mark => not marked.has(mark.keys)))
+    invariant every done in 0..at {
+      has_bad_pages(
+        source.derived[done].marks,
+        source.derived[done].run,
+        found.copies[done].unreadable,
+      )
     }
 
-    derived.marks = fresh
+    invariant every done in 0..at {
+      every range in found.copies[done].by_page {
+        every difference in range { source.is_entry_damaged(done, difference.key) }
+      }
+    }
+
+    invariant is_table_whole or every done in 0..at {
+      keeps_marked(source.derived[done].marks, (old source).derived[done].marks)
+    }
+
+    held = catalog.held_keys(source.holds, at)
+    source.derived[at].marks =
+      marks_of_copy(source.derived[at], found.copies[at], held, is_table_whole)
+  }
+}
+
+spec fn keeps_marked(marks: [Mark], before: [Mark]) -> Bool {
+  every earlier in before {
+    any mark in marks { mark.keys == earlier.keys }
+  }
+}
+
+fn marks_of_copy(
+  derived: Derived,
+  found: CopySurvey,
+  held: SpanSet,
+  is_table_whole: Bool,
+) -> List<Mark> {
+  claim has_bad_pages(result, derived.run, found.unreadable)
+  claim every range in found.by_page { are_marked_or_held(range, result, held) }
+  claim is_table_whole or keeps_marked(result, derived.marks)
+
+  var fresh = found.unreadable.map(range => {
+    Mark { keys: derived.run.pages[range.page].keys, size: range.size }
+  })
+
+  for position, range in found.by_page {
+    invariant has_bad_pages(fresh, derived.run, found.unreadable)
+    invariant every done in found.by_page[..position] { are_marked_or_held(done, fresh, held) }
+
+    at_fault = range.filter(difference => not held.has(difference.key))
+    fresh.append(marks_for(at_fault, is_table_whole))
+  }
+
+  if is_table_whole { return fresh }
+  marked = Set.of(fresh.map(mark => mark.keys))
+  fresh + derived.marks.filter(mark => not marked.has(mark.keys))
+}
+
+spec fn are_marked_or_held(range: [Difference], marks: [Mark], held: SpanSet) -> Bool {
+  every difference in range {
+    is_in(difference.key, held.spans) or is_marked(difference.key, marks)
   }
 }
 

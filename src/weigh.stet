@@ -6,7 +6,7 @@ import ./catalog { Hold, Table }
 import ./disputes { Dispute, Silence }
 import ./drift { Drift }
 import ./shapes
-import ./spans { Span, SpanSet }
+import ./spans { Span, SpanSet, is_within }
 import ./survey { Survey }
 import ./unnamed_rows
 import ./votes { Vote }
@@ -29,6 +29,19 @@ pub fn Judgement.ruling(self, source: Table, derived: Int, key: [u8]) -> Ruling 
 }
 
 pub fn judge(folder: Path, source: Table, found: Survey) -> Judgement {
+  // No hold ends, and each row whose vote doesn't blame the derived copy is held.
+  claim if succeeds {
+    every hold in source.holds {
+      any kept in result.holds { kept.rows == hold.rows }
+    }
+  }
+
+  claim if succeeds {
+    every row, vote in result.vote_by_row {
+      vote.fault() is :derived_copy or any hold in result.holds { is_within(row, hold.rows) }
+    }
+  }
+
   silences = List.filled_by(source.derived.size, at => disputes.silence_of(source, found, at))
   var drifts = drift.of_summaries(source, found, silences, source.holds)
   if not drifts.is_empty() {
@@ -39,6 +52,8 @@ pub fn judge(folder: Path, source: Table, found: Survey) -> Judgement {
 
   var by_rows = Map.of(source.holds, hold => (hold.rows, hold)), vote_by_row = Map<List<u8>, Vote>()
   disputes.each_dispute(folder, source, found, silences, dispute => {
+    invariant has_holds(by_rows, source.holds, vote_by_row)
+
     rows = Span.point(dispute.row_key)
     if votes.worst(votes_on(dispute, drifts)) is some(vote) {
       vote_by_row[dispute.row_key] = vote
@@ -54,12 +69,26 @@ pub fn judge(folder: Path, source: Table, found: Survey) -> Judgement {
 
   unexplained = drift.of_summaries(source, found, silences, by_rows.values())
   for hold in unnamed_rows.holds(folder, source, found, unexplained) {
+    invariant has_holds(by_rows, source.holds, vote_by_row)
+
     _ = by_rows.get_or_insert(hold.rows, hold)
   }
 
   holds = by_rows.values()
   held_keys = List.filled_by(source.derived.size, at => catalog.held_keys(holds, at))
   Judgement { holds, held_keys, vote_by_row }
+}
+
+spec fn has_holds(
+  by_rows: Map<Span, Hold>,
+  earlier: [Hold],
+  vote_by_row: Map<List<u8>, Vote>,
+) -> Bool {
+  (every rows, hold in by_rows { hold.rows == rows })
+    and (every hold in earlier { by_rows.has(hold.rows) })
+    and every row, vote in vote_by_row {
+      vote.fault() is :derived_copy or any rows, _ in by_rows { is_within(row, rows) }
+    }
 }
 
 // Takes a vote on each cell in which an index contradicts the table. A copy that doesn't have the
