@@ -3,9 +3,10 @@
 // A difference is the derived copy's fault if the vote says so. Otherwise the row is held: neither
 // it nor anything derived from it is used or repaired until a person settles it.
 import ./catalog { Hold, Table }
+import ./cells
 import ./disputes { Dispute, Silence }
 import ./drift { Drift }
-import ./shapes
+import ./shapes { Shape }
 import ./spans { Span, SpanSet, is_within }
 import ./survey { Survey }
 import ./unnamed_rows
@@ -43,14 +44,15 @@ pub fn judge(folder: Path, source: Table, found: Survey) -> Judgement {
   }
 
   silences = List.filled_by(source.derived.size, at => disputes.silence_of(source, found, at))
-  var drifts = drift.of_summaries(source, found, silences, source.holds)
+  earlier = follow_held_rows(folder, source)
+  var drifts = drift.of_summaries(source, found, silences, earlier)
   if not drifts.is_empty() {
     disputes.each_dispute(folder, source, found, silences, dispute => {
       for edit summary in drifts { summary.foresee(dispute) }
     })
   }
 
-  var by_rows = Map.of(source.holds, hold => (hold.rows, hold)), vote_by_row = Map<List<u8>, Vote>()
+  var by_rows = Map.of(earlier, hold => (hold.rows, hold)), vote_by_row = Map<List<u8>, Vote>()
   disputes.each_dispute(folder, source, found, silences, dispute => {
     invariant has_holds(by_rows, source.holds, vote_by_row)
 
@@ -77,6 +79,33 @@ pub fn judge(folder: Path, source: Table, found: Survey) -> Judgement {
   holds = by_rows.values()
   held_keys = List.filled_by(source.derived.size, at => catalog.held_keys(holds, at))
   Judgement { holds, held_keys, vote_by_row }
+}
+
+// Returns the table's holds, which now also cover wherever their rows have moved since the last
+// check. Otherwise a repair would spread a held row that has gone wrong a second time.
+fn follow_held_rows(folder: Path, source: Table) -> List<Hold> {
+  claim if succeeds {
+    result.map(hold => hold.rows) == source.holds.map(hold => hold.rows)
+  }
+
+  var reader = source.rows.open(folder)
+  source.holds.map(hold => {
+    var entries = hold.entries
+    if hold.rows.only_key() is some(key) and reader.get(key) is :found(value) {
+      row = cells.split(key, value)
+      for at, derived in source.derived {
+        place = place_of(derived.shape, row[derived.shape.column], key)
+        entries.push_unique((at, place))
+      }
+    }
+
+    Hold { ..hold, entries }
+  })
+}
+
+// Where a row belongs in a derived copy, if it has this cell in the copy's column.
+fn place_of(shape: Shape, cell: [u8], row_key: [u8]) -> Span {
+  if shape.role is :index { Span.point(concat([cell, row_key])) } else { Span.point(cell) }
 }
 
 spec fn has_holds(
@@ -126,8 +155,7 @@ fn entries_of_row(source: Table, found: Survey, dispute: Dispute) -> List<(Int, 
       and dispute.accounts.all(account => account.version[column] is none)
     if candidates.is_empty() or could_be_anywhere { entries.push((at, Span.everything())) }
     for cell in candidates {
-      key = if derived.shape.role is :index { concat([cell, dispute.row_key]) } else { cell }
-      entries.push((at, Span.point(key)))
+      entries.push((at, place_of(derived.shape, cell, dispute.row_key)))
     }
   }
 

@@ -75,6 +75,17 @@ test "a hold outlasts the witnesses" with scenarios {
   })
 }
 
+test "a hold follows a row that goes wrong a second time" with scenarios {
+  with_records(() => {
+    _ = ok("tamper records set 3 eve 2035 south 30")
+    _ = problems()
+    _ = ok("tamper records set 3 {each("eve", "ann")} 2035 east 30")
+    expect not rulings().has("repair branches")
+    expect candor("repair").stdout == "left: 1 hold\n"
+    expect candor("totals branches --is east") == refusal(3, row_3_is_held)
+  })
+}
+
 test "putting the right row settles a hold" with scenarios {
   with_records(() => {
     sound = ok("totals branches")
