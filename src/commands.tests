@@ -110,6 +110,18 @@ fn queries_of(rows: Rows) -> List<(Text, Text)> {
     queries.push(("totals owners --is {owner.name}", "owner,count,sum_year\n{total}"))
   }
 
+  // Ranges, whose parts may come from several pages and copies.
+  by_owner = rows.map((id, row) => "{row.owner.name},{id}\n").sorted()
+  by_year = rows.map((id, row) => "{row.year},{id}\n").sorted()
+  queries.extend([
+    ("find t --from 3 --to 6", csv_of(rows.filter((id, _) => 3 <= id <= 6))),
+    ("find t --by owner --show owner --show id", "owner,id\n" + by_owner.join("")),
+    (
+      "find t --by year --from 2 --show year --show id",
+      "year,id\n" + by_year.filter(line => not line.starts_with("1")).join(""),
+    ),
+  ])
+
   for year in 1..=3 {
     query = "find t --by year --is {year}"
     queries.push((query, csv_of(rows.filter((_, row) => row.year == year))))
