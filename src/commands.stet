@@ -178,7 +178,7 @@ fn csv_line(row: [Text]) -> Text {
 fn check_tables(folder: Path, names: [Text], batch: Size) -> u8 {
   found = database.change(folder, (edit current, edit _writer) => {
     chosen = names.map(name => current.table_named(name))
-    var found = Report {}
+    var found = Report([])
     for at, edit source in current.tables {
       if chosen.is_empty() or chosen.has(at) { check_table(folder, edit source, batch, edit found) }
     }
@@ -199,6 +199,23 @@ fn check_table(folder: Path, edit source: Table, batch: Size, edit found: Report
     last survey.of_table returned all_found and marks.avoids_all(source, all_found)
   }
 
+  // Each entry that it found missing, extra or altered is listed exactly once, and no other is.
+  claim never uses report.difference_text except [Report.add_entry]
+  claim if succeeds {
+    last survey.of_table returned all_found and every at, one in all_found.copies {
+      every key: List<u8> {
+        Report.add_entry(at: at, key: key).calls.size
+          == if survey.is_found(key, one) { 1 } else { 0 }
+      }
+    }
+  }
+
+  claim if succeeds {
+    last survey.of_table returned all_found
+      and last weigh.judge returned judged
+      and found.problem_count == old found.problem_count + report.problems_in(all_found, judged)
+  }
+
   surveyed = survey.of_table(folder, source, batch)
   judgement = weigh.judge(folder, source, surveyed)
   marks.record(edit source, surveyed, judgement)
@@ -207,6 +224,9 @@ fn check_table(folder: Path, edit source: Table, batch: Size, edit found: Report
 
 // Returns the exit code.
 fn print_report(found: Report) -> u8 {
+  claim io.printed() == found.lines.flat_map(line => "{line}\n".bytes) + "{found.verdict()}\n".bytes
+  claim (result == 0) == (found.problem_count == 0)
+
   print_lines(found.lines)
   Console.print(found.verdict())
   if found.problem_count == 0 { 0 } else { 1 }
@@ -254,7 +274,7 @@ fn restore_table(folder: Path, name: Str, file: [u8], allows_changes: Bool) -> u
     edit source = current.tables[current.table_named(name)]
     backup = input.rows(file, source.columns)
     count = restore.bad_pages(folder, edit writer, edit source, backup, allows_changes)
-    var found = Report { lines: ["{count.with_noun("page", "pages")} restored"] }
+    var found = Report(["{count.with_noun("page", "pages")} restored"])
     check_table(folder, edit source, arguments.check_batch, edit found)
     found
   }))

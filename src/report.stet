@@ -5,38 +5,114 @@ import ./differences { Difference }
 import ./repair { Step }
 import ./runs { Run }
 import ./spans { Span }
-import ./survey { Survey }
+import ./survey { CopySurvey, Survey }
 import ./votes { Vote }
 import ./weigh { Judgement, Ruling }
 
-pub data Report { lines: List<Text> = [], problem_count: Int = 0 }
+pub type Report { pub readonly lines: List<Text> = [], pub readonly problem_count: Int = 0 }
+  claim every method { (old @lines).is_prefix_of(@lines) }
+
+pub fn Report.new(first_lines: [Text]) -> Report { Report { lines: copy first_lines } }
+
+// Each bad page, each difference and each hold is one problem.
+pub spec fn problems_in(found: Survey, judgement: Judgement) -> Int {
+  found.unreadable.size + found.copies.sum(problems_in_copy) + judgement.holds.size
+}
+
+spec fn problems_in_copy(found: CopySurvey) -> Int {
+  found.unreadable.size + found.by_page.sum(range => range.size)
+}
 
 pub fn Report.add_table(edit self, source: Table, found: Survey, judgement: Judgement) {
+  require found.copies.size == source.derived.size
+  claim @problem_count == old @problem_count + problems_in(found, judgement)
+  claim every at in 0..found.copies.size {
+    every key: List<u8> {
+      Report.add_entry(at: at, key: key).calls.size
+        == survey.times_found(key, found.copies[at].by_page)
+    }
+  }
+
   @lines.push("{source.name}: {source.rows.count().with_noun("row", "rows")}")
   @add_scans(source, found)
   for keys in found.unreadable {
     @add_problem("{bad_page_text(source.name, source.rows, keys)} -> restore it from a backup")
   }
 
-  for at, derived in source.derived {
-    for range in found.copies[at].unreadable {
-      keys = derived.run.pages[range.page].keys
-      @add_problem("{bad_page_text(derived.name, derived.run, keys)} -> repair {derived.name}")
-    }
-
-    for range in found.copies[at].by_page {
-      for difference in range {
-        ruling = ruling_text(derived.name, judgement.ruling(source, at, difference.key))
-        @add_problem("{difference_text(source, derived, difference)} -> {ruling}")
+  for at, one in found.copies {
+    invariant every other in 0..found.copies.size {
+      every key: List<u8> {
+        Report.add_entry(at: other, key: key).calls.size
+          == if other < at { survey.times_found(key, found.copies[other].by_page) } else { 0 }
       }
     }
 
-    if not found.copies[at].is_compared {
-      @lines.push("  not compared: {derived.name}, since its totals need every page of the table")
-    }
+    @add_copy(source, at, one, judgement)
   }
 
   for hold in judgement.holds { @add_problem(hold_text(source, hold)) }
+}
+
+fn Report.add_copy(edit self, source: Table, at: Int, found: CopySurvey, judgement: Judgement) {
+  claim @problem_count == old @problem_count + problems_in_copy(found)
+  claim every other: Int {
+    every key: List<u8> {
+      Report.add_entry(at: other, key: key).calls.size
+        == if other == at { survey.times_found(key, found.by_page) } else { 0 }
+    }
+  }
+
+  derived = source.derived[at]
+  for range in found.unreadable {
+    keys = derived.run.pages[range.page].keys
+    @add_problem("{bad_page_text(derived.name, derived.run, keys)} -> repair {derived.name}")
+  }
+
+  for position, range in found.by_page {
+    invariant every other: Int {
+      every key: List<u8> {
+        Report.add_entry(at: other, key: key).calls.size
+          == if other == at { survey.times_found(key, found.by_page[..position]) } else { 0 }
+      }
+    }
+
+    for done, difference in range {
+      invariant every other: Int {
+        every key: List<u8> {
+          Report.add_entry(at: other, key: key).calls.size
+            == if other == at {
+              survey.times_found(key, found.by_page[..position])
+                + range[..done].count(one => one.key == key)
+            } else {
+              0
+            }
+        }
+      }
+
+      @add_entry(source, at, difference.key, difference, judgement)
+    }
+  }
+
+  if not found.is_compared {
+    @lines.push("  not compared: {derived.name}, since its totals need every page of the table")
+  }
+}
+
+// Lists the entry under this key of the derived copy at this position.
+fn Report.add_entry(
+  edit self,
+  source: Table,
+  at: Int,
+  key: [u8],
+  difference: Difference,
+  judgement: Judgement,
+) {
+  proved require key == difference.key
+  claim @lines.size == old @lines.size + 1
+
+  derived = source.derived[at]
+  ruling = ruling_text(derived.name, judgement.ruling(source, at, key))
+  @add_problem("{difference_text(source, derived, difference)} -> {ruling}")
 }
 
 pub fn hold_text(source: Table, hold: Hold) -> Text {

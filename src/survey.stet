@@ -39,6 +39,12 @@ pub spec fn times_found(key: [u8], by_page: [List<Difference>]) -> Int {
   by_page.sum(range => range.count(one => one.key == key))
 }
 
+pub spec fn is_found(key: [u8], found: CopySurvey) -> Bool {
+  any range in found.by_page {
+    any one in range { one.key == key }
+  }
+}
+
 // Whether these differences have no key twice, and none outside the span.
 spec fn fits_range(found: [Difference], keys: Span) -> Bool {
   every key: List<u8> {

@@ -60,3 +60,17 @@ test "a missing file is a set of bad pages" with scenarios {
     ]
   })
 }
+
+test "each table's problems are listed once, however often it's named" with scenarios {
+  with_records(() => {
+    _ = ok("create-table other id:int owner:text")
+    _ = ok("create-index other_owners other owner")
+    _ = ok("put other -", "id,owner\n3,ann\n")
+    for name in ["by_owner", "other_owners"] { _ = ok("tamper {name} drop ann 3") }
+    lost: List<Text> =
+      ["by_owner", "other_owners"].map(name => "missing from {name}: owner=\"ann\" id=3")
+    expect problems(each("", "other records other records")) == lost
+    expect problems("other other") == lost[1..]
+    expect ok("find records --by owner --is ann --show id") == "id\n1\n3\n"
+  })
+}
