@@ -33,6 +33,12 @@ pub data Table {
   holds: List<Hold> = [],
 }
 
+// Whether each table has the pages that it had before.
+pub spec fn has_same_rows(tables: [Table], before: [Table]) -> Bool {
+  tables.size == before.size
+    and every at in 0..tables.size { identical(tables[at].rows, before[at].rows) }
+}
+
 // Rows that may be wrong though their pages pass, and that only a person can settle.
 pub data Hold {
   rows: Span,

@@ -12,7 +12,7 @@ import ./queries { Answer }
 import ./repair { Step }
 import ./report { Report }
 import ./restore
-import ./run_writer { Edit }
+import ./run_writer { Edit, RunWriter }
 import ./shapes { Role, Shape }
 import ./spans { Span }
 import ./status
@@ -23,6 +23,21 @@ import ./writes
 
 // Returns the exit code.
 pub fn run(folder: Path, command: Command) -> u8 {
+  // A table's pages are replaced only by the commands with which a person asks for that.
+  claim never uses RunWriter.apply except [
+    writes.write_rows,
+    restore.bad_pages,
+    tamper.apply,
+    writes.add_derived,
+    repair.step,
+  ]
+  claim before writes.write_rows(_, _, _, _) { command is :put(_, _) | :delete(_, _) }
+  claim before restore.bad_pages(_, _, _, _, _) { command is :restore(_, _, _) }
+  claim before tamper.apply(_, _, _, _, _) { command is :tamper(_, _) }
+
+  // A query changes nothing.
+  claim before database.change(_, _) { command is not :find(_, _) | :totals(_, _) | :status }
+
   match command {
     :init(options) => database.create(folder, Catalog {
       page_size: options.page_size,
@@ -177,6 +192,8 @@ fn csv_line(row: [Text]) -> Text {
 // Checks the named tables, or all of them if there are no names.
 fn check_tables(folder: Path, names: [Text], batch: Size) -> u8 {
   found = database.change(folder, (edit current, edit _writer) => {
+    claim catalog.has_same_rows(current.tables, old current.tables)
+
     chosen = names.map(name => current.table_named(name))
     var found = Report([])
     for at, edit source in current.tables {
@@ -247,6 +264,8 @@ fn repair_tables(folder: Path, options: Repair) -> u8 {
 
 fn next_step(folder: Path, batch: Size) -> Step? {
   database.change(folder, (edit current, edit writer) => {
+    claim catalog.has_same_rows(current.tables, old current.tables)
+
     for edit source in current.tables {
       if repair.step(folder, edit writer, edit source, batch) is some(step) { return step }
     }

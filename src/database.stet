@@ -27,6 +27,10 @@ pub fn read<T: Owned, E>(folder: Path, query: fn(Catalog) -> T fails E) -> T {
 
 // Runs one transaction. If it fails, nothing has changed.
 pub fn change<T: Owned, E>(folder: Path, work: fn(edit Catalog, edit RunWriter) -> T fails E) -> T {
+  // It starts from a catalog that's durable, and succeeds only once its own is.
+  claim before load(_) { io.sync(folder) returned _ }
+  claim if succeeds { io.save returned _ }
+
   require_database(folder)
   _writing = io.lock("{folder}/writer.lock")
 

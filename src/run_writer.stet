@@ -43,6 +43,10 @@ pub fn RunWriter.new(folder: Path, page_size: Int, may_reuse_space: Bool) -> Run
 // Makes the change and syncs it. A page that fails its checks is left as it is unless it's
 // expendable, and the ranges of those that were left are returned.
 pub fn RunWriter.apply(edit self, edit run: Run, change: Change) -> List<Span> {
+  claim if succeeds {
+    after io.File.write_at(_, _, _) returned _ { io.File.sync returned _ }
+  }
+
   if change.edits.is_empty() and change.cleared.is_empty() and change.expendable.is_empty() {
     return []
   }

@@ -1,4 +1,4 @@
-import server/scenarios
+import server/scenarios { check_all_or_nothing }
 import ./helpers { candor, header, ok, problems, refusal, rulings, with_records }
 
 const row_3_is_held = "the answer depends on key 3 of records, which is held until it's settled"
@@ -121,5 +121,15 @@ test "trust settles only what it's asked to" with scenarios {
     expect ok("trust records 4") == "1 hold settled\n"
     expect candor("repair").stdout.ends_with("left: 1 hold\n")
     expect problems().last() == "held in records: key 3"
+  })
+}
+
+test "whatever fails, a check or a settlement happens whole or not at all" with scenarios {
+  with_records(() => {
+    _ = ok("tamper records drop 3")
+    _ = ok("tamper by_owner drop dee 5")
+    command = each("check", "trust records --all", "delete records 3")
+    if command != "check" { _ = problems() }
+    check_all_or_nothing("db {command}", reads: ["db status", "db find records --by owner"])
   })
 }

@@ -5,12 +5,21 @@ import ./derive { Collector, Request }
 import ./failure { Failure }
 import ./marks
 import ./pages { Entry }
+import ./rebuild
 import ./run_writer { Change, Edit, RunWriter }
 import ./shapes
 import ./spans { Span, SpanSet }
 
 // Fills a new derived copy from the table, and adds it.
 pub fn add_derived(folder: Path, edit writer: RunWriter, edit source: Table, take added: Derived) {
+  claim identical(source.rows, old source.rows)
+  claim before RunWriter.apply(_, run, change) {
+    identical(run, (old added).run)
+      and last derive.from_table returned derived
+      and derived.unreadable.is_empty()
+      and any entries in derived.entries { rebuild.sets_only(change.edits, entries) }
+  }
+
   // The new copy would repeat the table's side of each dispute, and then have a vote on it.
   if not source.holds.is_empty() {
     fail Failure.damaged("{source.name} has rows that are held until they're settled")

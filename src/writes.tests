@@ -53,6 +53,17 @@ test "whatever fails, a put happens whole or not at all" with scenarios {
   with_records(() => check_all_or_nothing("db put records -", new_rows, reads: every_copy))
 }
 
+test "whatever fails, a table, index or summary is made whole or not at all" with scenarios {
+  with_records(() => {
+    (command, query) = each(
+      ("create-table added id:int", "find added"),
+      ("create-index added records size", "find records --by size --show id"),
+      ("create-summary added records owner", "totals added"),
+    )
+    check_all_or_nothing("db {command}", reads: ["db status", "db {query}"])
+  })
+}
+
 test "two commands at once act as if one ran after the other" with scenarios {
   with_records(() => {
     write_file("new.csv", new_rows)
