@@ -72,7 +72,8 @@ pub data Mark {
 
   // What a repair may change in the range, if it's of an index and its pages pass their checks.
   faults: List<u64> = [],         // The fingerprints of the differences that it was blamed for.
-  settled_rows: List<Span> = [],  // The rows that a person has settled.
+  is_settled: Bool = false,       // Whether a person has settled all that's in the range.
+  settled_rows: List<Span> = [],  // Or else, the rows in it that they have settled.
 }
 
 pub spec fn is_marked(key: [u8], marks: [Mark]) -> Bool {

@@ -212,19 +212,29 @@ pub fn pardon(edit index: Derived, written: [Entry]) {
 // Ends the holds on these rows, since a person has said what the table should have. Whatever the
 // derived copies say about them is then at fault, and will be rebuilt. Returns how many it ended.
 pub fn settle(edit source: Table, is_settled: fn(Span) -> Bool) -> Int {
-  var kept = List<Hold>(), released = Map<(Int, Span), List<Span>>()
+  var kept = List<Hold>(), released = Set<(Int, Span)>(), shared = Map<(Int, Span), List<Span>>()
   for hold in source.holds {
-    if is_settled(hold.rows) {
-      for entry in hold.entries { released.get_or_insert(entry, []).push(hold.rows) }
-    } else {
+    if not is_settled(hold.rows) {
       kept.push(hold)
+      continue
+    }
+
+    // One index entry is the held row's own, but a wider range has other rows' entries too.
+    for (at, keys) in hold.entries {
+      if source.derived[at].shape.role is :index and keys.only_key() is none {
+        shared.get_or_insert((at, keys), []).push(hold.rows)
+      } else {
+        released.add((at, keys))
+      }
     }
   }
 
-  for (at, keys), rows in released {
-    edit derived = source.derived[at]
-    settled_rows = if derived.shape.role is :index { rows } else { [] }
-    derived.marks.push(Mark { keys, size: 1, settled_rows })
+  for (at, keys) in released {
+    source.derived[at].marks.push(Mark { keys, size: 1, is_settled: true })
+  }
+
+  for (at, keys), settled_rows in shared {
+    source.derived[at].marks.push(Mark { keys, size: 1, settled_rows })
   }
 
   count = source.holds.size - kept.size

@@ -124,6 +124,7 @@ fn index_change(
     invariant sets_only(edits, expected)
 
     if allowed.cover(difference) {
+      prove warrants.is_ruled_on(difference, index.marks)
       edits.push(Edit { key: difference.key, value: difference.expected })
     } else {
       doubted.push(difference)

@@ -4,7 +4,7 @@ import xxh
 import ./catalog { Mark }
 import ./differences { Difference, DifferenceKind }
 import ./shapes
-import ./spans { SpanSet, is_in }
+import ./spans { SpanSet, is_in, is_within }
 
 // Stands for one difference in a mark, where the entry itself would take too much room.
 pub fn fingerprint(kind: DifferenceKind, key: [u8], stored: [u8]) -> u64 {
@@ -16,12 +16,17 @@ pub fn fingerprint_of(difference: Difference) -> u64 {
 }
 
 // What some marks of one index allow a repair to change.
-pub type Warrants { pub readonly faults: Set<u64>, pub readonly settled_rows: SpanSet }
+pub type Warrants {
+  pub readonly faults: Set<u64>,
+  pub readonly settled_keys: SpanSet,
+  pub readonly settled_rows: SpanSet,
+}
 
 // Whether a check blamed the index for just this difference, or a person has settled its row.
 pub spec fn is_ruled_on(difference: Difference, marks: [Mark]) -> Bool {
   any mark in marks {
     mark.faults.has(fingerprint_of(difference))
+      or (mark.is_settled and is_within(difference.key, mark.keys))
       or is_in(shapes.row_key_of(difference.key), mark.settled_rows)
   }
 }
@@ -35,12 +40,20 @@ pub fn Warrants.of(marks: [Mark]) -> Warrants {
     is_in(key, result.settled_rows.spans) == any mark in marks { is_in(key, mark.settled_rows) }
   }
 
+  claim every key: List<u8> {
+    is_in(key, result.settled_keys.spans)
+      == any mark in marks { mark.is_settled and is_within(key, mark.keys) }
+  }
+
   Warrants {
     faults: Set.of(marks.flat_map(mark => mark.faults)),
+    settled_keys: SpanSet.of(marks.filter(mark => mark.is_settled).map(mark => mark.keys)),
     settled_rows: SpanSet.of(marks.flat_map(mark => mark.settled_rows)),
   }
 }
 
 pub fn Warrants.cover(self, difference: Difference) -> Bool {
-  @faults.has(fingerprint_of(difference)) or @settled_rows.has(shapes.row_key_of(difference.key))
+  @faults.has(fingerprint_of(difference))
+    or @settled_keys.has(difference.key)
+    or @settled_rows.has(shapes.row_key_of(difference.key))
 }

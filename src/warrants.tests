@@ -83,6 +83,25 @@ test "settling one row gives no leave to erase another" with scenarios {
   })
 }
 
+test "a row whose hold takes in a whole index can be settled" with scenarios {
+  with_two_rows(() => {
+    _ = ok("create-summary years t year")
+    _ = ok("create-summary twin t year")
+    _ = ok("create-summary third t year")
+    _ = ok("create-index by_year t year")
+    _ = ok("tamper i rot 1")
+    _ = ok("tamper t set 1 ann 2025")
+    _ = ok("tamper by_year drop 2031")
+    _ = ok("tamper by_year set 2025 1")
+    _ = problems()
+    _ = ok("trust t --all")
+    expect ok("status").contains("suspect in by_year: all keys")
+    _ = ok("tamper by_year set 2031 1")
+    _ = ok("repair")
+    expect problems() == []
+  })
+}
+
 test "an entry that was outvoted on one cell isn't erased once its row is lost" with scenarios {
   with_two_rows(() => {
     _ = ok("create-summary owners t owner --sum year")
