@@ -91,11 +91,17 @@ fn marks_of_copy(
   claim every range in found.by_page { are_marked_or_held(range, result, held) }
   claim is_table_whole or keeps_marked(result, derived.marks)
 
+  // A new mark lets a repair change only differences that were found, and aren't held.
+  claim every mark in result {
+    derived.marks.has(mark) or blames_unheld(mark, found.by_page, held)
+  }
+
   var fresh = found.unreadable.map(range => {
     Mark { keys: derived.run.pages[range.page].keys, size: range.size }
   })
 
   for position, range in found.by_page {
+    invariant every mark in fresh { blames_unheld(mark, found.by_page, held) }
     invariant has_bad_pages(fresh, derived.run, found.unreadable)
     invariant every done in found.by_page[..position] { are_marked_or_held(done, fresh, held) }
 
@@ -108,6 +114,22 @@ fn marks_of_copy(
   fresh + derived.marks.filter(mark => not marked.has(mark.keys))
 }
 
+spec fn blames_unheld(mark: Mark, by_page: [List<Difference>], held: SpanSet) -> Bool {
+  not mark.is_settled and mark.settled_rows.is_empty() and every fault in mark.faults {
+    any range in by_page {
+      any one in range {
+        warrants.fingerprint_of(one) == fault and not is_in(one.key, held.spans)
+      }
+    }
+  }
+}
+
+spec fn blames_only(mark: Mark, range: [Difference]) -> Bool {
+  not mark.is_settled and mark.settled_rows.is_empty() and every fault in mark.faults {
+    any one in range { warrants.fingerprint_of(one) == fault }
+  }
+}
+
 spec fn are_marked_or_held(range: [Difference], marks: [Mark], held: SpanSet) -> Bool {
   every difference in range {
     is_in(difference.key, held.spans) or is_marked(difference.key, marks)
@@ -117,11 +139,13 @@ spec fn are_marked_or_held(range: [Difference], marks: [Mark], held: SpanSet) ->
 // A stretch can be rebuilt only from the whole table, while one index entry needs just its row.
 fn marks_for(range: [Difference], is_table_whole: Bool) -> List<Mark> {
   claim every difference in range { is_marked(difference.key, result) }
+  claim every mark in result { blames_only(mark, range) }
 
   size = if is_table_whole and range.size > stretch_size { stretch_size } else { 1 }
   var made = List<Mark>(), start = 0
   while start < range.size {
     invariant 0 <= start <= range.size
+    invariant every mark in made { blames_only(mark, range) }
     invariant every difference in range[..start] { is_marked(difference.key, made) }
 
     end = min(start + size, range.size)
@@ -135,6 +159,7 @@ fn marks_for(range: [Difference], is_table_whole: Bool) -> List<Mark> {
 fn mark_for(stretch: [Difference]) -> Mark {
   require not stretch.is_empty()
   claim every difference in stretch { is_within(difference.key, result.keys) }
+  claim blames_only(result, stretch)
 
   first = stretch.min_by(one => one.key[..]) else never
   last = stretch.max_by(one => one.key[..]) else never

@@ -1,5 +1,5 @@
 // Replaces the marked entries of one derived copy with those that were derived from its table.
-import ./catalog { Derived, Table, is_held }
+import ./catalog { Derived, Mark, Table, is_held }
 import ./differences { Difference, ValuesByKey, values_by_key }
 import ./marks
 import ./pages { Entry }
@@ -12,6 +12,15 @@ import ./warrants { Warrants }
 pub spec fn sets_only(edits: [Edit], entries: [Entry]) -> Bool {
   every one in edits {
     one.value is none or any entry in entries { entry.key == one.key and one.value == entry.value }
+  }
+}
+
+// Whether an edit mends one of these differences, which a check or a person has ruled on.
+spec fn is_warranted(one: Edit, found: [Difference], its_marks: [Mark]) -> Bool {
+  any difference in found {
+    difference.key == one.key
+      and difference.expected == one.value
+      and warrants.is_ruled_on(difference, its_marks)
   }
 }
 
@@ -90,11 +99,7 @@ fn index_change(
     last RunReader.scan returned bad
       and last differences.between returned compared
       and every one in result.0.edits {
-        is_in(one.key, bad) or any difference in compared {
-          difference.key == one.key
-            and difference.expected == one.value
-            and warrants.is_ruled_on(difference, index.marks)
-        }
+        is_in(one.key, bad) or is_warranted(one, compared, index.marks)
       }
   }
 
@@ -122,9 +127,11 @@ fn index_change(
 
   for difference in found {
     invariant sets_only(edits, expected)
+    invariant every one in edits {
+      is_in(one.key, lost.spans) or is_warranted(one, found, index.marks)
+    }
 
     if allowed.cover(difference) {
-      prove warrants.is_ruled_on(difference, index.marks)
       edits.push(Edit { key: difference.key, value: difference.expected })
     } else {
       doubted.push(difference)

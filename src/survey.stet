@@ -273,6 +273,12 @@ fn tally_page(page: Page, lost: SpanSet) -> Tally {
 // Examines these ranges of the table's indexes with one shared scan.
 fn rescan(folder: Path, source: Table, ranges: [Range], edit survey: Survey) {
   proved require fits_table(survey.copies, source.derived)
+
+  // The rows of a page that has gone bad since the first scan are never taken for lost.
+  claim before examine(_, _, _, _, _, _) {
+    last derive.from_table returned derived and derived.unreadable == (old survey).unreadable
+  }
+
   claim if succeeds {
     fits_table(survey.copies, source.derived) and keeps_examined(survey.copies)
   }
