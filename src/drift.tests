@@ -51,6 +51,15 @@ test "a summary that's wrong in some other way has no vote" with scenarios {
   })
 }
 
+test "a summary has no vote on a move to a group that's waiting for repair" with scenarios {
+  with_two_copies(() => {
+    _ = ok("tamper branches set south 2 51")
+    expect rulings() == ["repair branches"]
+    _ = ok("tamper by_size set 10 1 south")
+    expect rulings().last() == "the vote is tied 1 to 1"
+  })
+}
+
 test "a summary that disagrees is held whole if no index knows a held row's group" with scenarios {
   with_machine(() => {
     _ = ok("init --practice")

@@ -118,6 +118,15 @@ test "a summary that sums a column has no say on changes that keep its total" wi
   })
 }
 
+test "a summary with a bad page can't clear the table" with scenarios {
+  with_years(() => {
+    _ = ok("create-summary twin t year")
+    _ = ok("tamper twin rot 1")
+    _ = ok("tamper t set 1 ann 2025")
+    expect rulings().last() == "the table is outvoted 2 to 1"
+  })
+}
+
 test "groups whose total would overflow are just at fault" with scenarios {
   with_years(() => {
     most = Int.max_value()

@@ -113,6 +113,25 @@ test "an entry that was outvoted on one cell isn't erased once its row is lost" 
   })
 }
 
+test "an entry that has changed since it was outvoted needs another vote" with scenarios {
+  with_two_rows(() => {
+    _ = ok("create-summary owners t owner")
+    _ = ok("tamper i set cy 3 2040")
+    expect rulings() == ["repair i (outvoted 2 to 1)"]
+    _ = ok("tamper i set cy 3 2050")
+    expect candor("repair").stdout.ends_with("\nleft: 1 range to check first\n")
+    expect problems() == [`extra in i: owner="cy" id=3 year=2050`]
+  })
+}
+
+test "an index that has a row twice has one vote on what both entries say" with scenarios {
+  with_two_rows(() => {
+    _ = ok("tamper i set cy 2 2029")
+    _ = ok("tamper t drop 2")
+    expect rulings() == ["held", "held", "the vote is tied 1 to 1"]
+  })
+}
+
 test "an entry that was outvoted is sound again once a person writes it" with scenarios {
   with_two_rows(() => {
     _ = ok("create-summary owners t owner --sum year")
