@@ -134,7 +134,9 @@ fn versions_in(
 fn version_of(shape: Shape, key: [u8], value: [u8], width: Int) -> Version {
   var version: Version = List.filled(width, none)
   columns = shape.entry_columns()
-  for at, cell in cells.split(key, value) { version[columns[at]] = copy cell }
+
+  // An index on the table's key gives that column twice, and only the first can be wrong.
+  for at, cell in reverse cells.split(key, value) { version[columns[at]] = copy cell }
   version
 }
 

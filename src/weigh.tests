@@ -66,6 +66,16 @@ test "an index that has a row twice loses to its own right entry" with scenarios
   })
 }
 
+test "an index on the table's key has to be outvoted like any other" with scenarios {
+  with_records(() => {
+    _ = ok("create-index by_id records id")
+    _ = ok("tamper by_id set 9 3")
+    expect rulings() == ["repair by_id (outvoted 5 to 1)"]
+    _ = ok("repair")
+    expect problems() == []
+  })
+}
+
 test "a hold outlasts the witnesses" with scenarios {
   with_records(() => {
     _ = ok("tamper records set 3 ann 2020 south 30")
