@@ -111,7 +111,7 @@ fn Report.add_entry(
   claim @lines.size == old @lines.size + 1
 
   derived = source.derived[at]
-  ruling = ruling_text(derived.name, judgement.ruling(source, at, key))
+  ruling = ruling_text(derived.name, judgement.ruling(source, at, difference))
   @add_problem("{difference_text(source, derived, difference)} -> {ruling}")
 }
 

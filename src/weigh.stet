@@ -4,6 +4,7 @@
 // it nor anything derived from it is used or repaired until a person settles it.
 import ./catalog { Hold, Table }
 import ./cells
+import ./differences { Difference }
 import ./disputes { Dispute, Silence }
 import ./drift { Drift }
 import ./shapes { Shape }
@@ -19,14 +20,20 @@ pub type Ruling =
 pub data Judgement {
   // A hold from an earlier check stays, since the table can't have mended itself.
   holds: List<Hold>,
-  held_keys: List<SpanSet>,  // For each derived copy.
-  vote_by_row: Map<List<u8>, Vote>,
+  held_keys: List<SpanSet>,             // For each derived copy.
+  vote_by_row: Map<List<u8>, Vote>,     // The worst of the row's votes.
+  erasure_by_row: Map<List<u8>, Vote>,  // The worst that would erase, where that's another one.
 }
 
-pub fn Judgement.ruling(self, source: Table, derived: Int, key: [u8]) -> Ruling {
-  if @held_keys[derived].has(key) { return :held }
+pub fn Judgement.ruling(self, source: Table, derived: Int, difference: Difference) -> Ruling {
+  if @held_keys[derived].has(difference.key) { return :held }
   if source.derived[derived].shape.role is :summary { return :repair(none) }
-  :repair(@vote_by_row.get(shapes.row_key_of(key)))
+  row_key = shapes.row_key_of(difference.key)
+  if difference.stored is not none and @erasure_by_row.get(row_key) is some(vote) {
+    return :repair(vote)
+  }
+
+  :repair(@vote_by_row.get(row_key))
 }
 
 pub fn judge(folder: Path, source: Table, found: Survey) -> Judgement {
@@ -52,13 +59,19 @@ pub fn judge(folder: Path, source: Table, found: Survey) -> Judgement {
     })
   }
 
-  var by_rows = Map.of(earlier, hold => (hold.rows, hold)), vote_by_row = Map<List<u8>, Vote>()
+  var by_rows = Map.of(earlier, hold => (hold.rows, hold))
+  var vote_by_row = Map<List<u8>, Vote>(), erasure_by_row = Map<List<u8>, Vote>()
   disputes.each_dispute(folder, source, found, silences, dispute => {
     invariant has_holds(by_rows, source.holds, vote_by_row)
 
     rows = Span.point(dispute.row_key)
-    if votes.worst(votes_on(dispute, drifts)) is some(vote) {
+    taken = votes_on(dispute, drifts)
+    if votes.worst(taken) is some(vote) {
       vote_by_row[dispute.row_key] = vote
+      if not vote.would_erase and votes.worst(taken.filter(one => one.would_erase)) is some(other) {
+        erasure_by_row[dispute.row_key] = other
+      }
+
       if vote.fault() is not :derived_copy and not by_rows.has(rows) {
         by_rows[rows] = Hold { rows, vote, entries: entries_of_row(source, found, dispute) }
       }
@@ -78,7 +91,7 @@ pub fn judge(folder: Path, source: Table, found: Survey) -> Judgement {
 
   holds = by_rows.values()
   held_keys = List.filled_by(source.derived.size, at => catalog.held_keys(holds, at))
-  Judgement { holds, held_keys, vote_by_row }
+  Judgement { holds, held_keys, vote_by_row, erasure_by_row }
 }
 
 // Returns the table's holds, which now also cover wherever their rows have moved since the last

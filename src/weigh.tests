@@ -76,6 +76,24 @@ test "an index on the table's key has to be outvoted like any other" with scenar
   })
 }
 
+test "an entry that's erased is reported with the vote that it lost" with scenarios {
+  with_records(() => {
+    _ = ok("create-index a records owner")
+    _ = ok("create-index b records owner")
+    _ = ok("create-index c records owner")
+    _ = ok("tamper branches rot 1")
+    for name in ["by_owner", "a", "b"] { _ = ok("tamper {name} drop ann 1") }
+    _ = ok("tamper by_year set 2031 1 bob")
+    expect rulings() == [
+      "repair by_owner (tied 3 to 3, and nothing is erased)",
+      "repair branches",
+      "repair by_year (outvoted 2 to 1)",
+      "repair a (tied 3 to 3, and nothing is erased)",
+      "repair b (tied 3 to 3, and nothing is erased)",
+    ]
+  })
+}
+
 test "a hold outlasts the witnesses" with scenarios {
   with_records(() => {
     _ = ok("tamper records set 3 ann 2020 south 30")
