@@ -1,8 +1,9 @@
 // Keeps what's known to be damaged in the catalog, so that queries avoid it until it's repaired.
-import ./catalog { Derived, Hold, Mark, Table, is_marked }
+import ./catalog { Derived, Hold, Mark, Table, is_held, is_marked }
 import ./differences { Difference }
 import ./pages { Entry }
 import ./runs { Run }
+import ./shapes { Role }
 import ./spans { Span, SpanSet, is_in, is_within }
 import ./survey { CopySurvey, Range, Survey }
 import ./warrants
@@ -237,32 +238,73 @@ pub fn pardon(edit index: Derived, written: [Entry]) {
 // Ends the holds on these rows, since a person has said what the table should have. Whatever the
 // derived copies say about them is then at fault, and will be rebuilt. Returns how many it ended.
 pub fn settle(edit source: Table, is_settled: fn(Span) -> Bool) -> Int {
-  var kept = List<Hold>(), released = Set<(Int, Span)>(), shared = Map<(Int, Span), List<Span>>()
-  for hold in source.holds {
-    if not is_settled(hold.rows) {
-      kept.push(hold)
-      continue
+  // Queries go on avoiding the rows' entries until those are rebuilt.
+  claim source.derived.size == old source.derived.size and every at in 0..source.derived.size {
+    every key: List<u8> {
+      if (old source).is_entry_damaged(at, key) { source.is_entry_damaged(at, key) }
     }
+  }
 
-    // One index entry is the held row's own, but a wider range has other rows' entries too.
-    for (at, keys) in hold.entries {
-      if source.derived[at].shape.role is :index and keys.only_key() is none {
-        shared.get_or_insert((at, keys), []).push(hold.rows)
-      } else {
-        released.add((at, keys))
+  var kept = List<Hold>(), ended = List<Hold>()
+  spec before = source.holds
+  all = replace(edit source.holds, [])
+  for done, hold in take all {
+    invariant every one in before[..done] { kept.has(one) or ended.has(one) }
+
+    if is_settled(hold.rows) { ended.push(hold) } else { kept.push(hold) }
+  }
+
+  source.holds = kept
+  for at in 0..source.derived.size {
+    invariant source.derived.size == old source.derived.size
+    invariant every other in 0..source.derived.size {
+      every key: List<u8> {
+        if is_marked(key, (old source).derived[other].marks)
+            or (other < at and is_held(key, ended, other)) {
+          is_marked(key, source.derived[other].marks)
+        }
       }
     }
+
+    source.derived[at].marks.append(marks_of_settled(ended, at, source.derived[at].shape.role))
   }
 
-  for (at, keys) in released {
-    source.derived[at].marks.push(Mark { keys, size: 1, is_settled: true })
+  ended.size
+}
+
+// Returns the marks that take the place of these holds in the derived copy at one position.
+fn marks_of_settled(ended: [Hold], at: Int, role: Role) -> List<Mark> {
+  claim every key: List<u8> {
+    if is_held(key, ended, at) { is_marked(key, result) }
   }
 
-  for (at, keys), settled_rows in shared {
-    source.derived[at].marks.push(Mark { keys, size: 1, settled_rows })
+  var rows_by_keys = Map<Span, List<Span>>()
+  for done, hold in ended {
+    invariant every one in ended[..done] {
+      every entry in one.entries { entry.0 != at or rows_by_keys.has(entry.1) }
+    }
+
+    for position, (derived, keys) in hold.entries {
+      invariant every one in ended[..done] {
+        every entry in one.entries { entry.0 != at or rows_by_keys.has(entry.1) }
+      }
+
+      invariant every entry in hold.entries[..position] {
+        entry.0 != at or rows_by_keys.has(entry.1)
+      }
+
+      if derived != at { continue }
+
+      // One index entry is the held row's own, but a wider range has other rows' entries too.
+      edit rows = rows_by_keys.get_or_insert(keys, [])
+      if role is :index and keys.only_key() is none { rows.push(hold.rows) }
+    }
   }
 
-  count = source.holds.size - kept.size
-  source.holds = kept
-  count
+  rows_by_keys.map((keys, rows) => Mark {
+    keys,
+    size: 1,
+    is_settled: rows.is_empty(),
+    settled_rows: rows,
+  })
 }
