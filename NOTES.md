@@ -40,6 +40,8 @@
 - `repair` acts on the last check's findings, and doesn't vote again. In an index page that passes its
   checks, it changes only the entries that a check blamed and those of settled rows. Any other damage
   that a write or a repair runs into is avoided at once, but rebuilt only after the next check.
+- Until a settled row's entries are rebuilt, they have no vote, and follow whatever the table says by
+  then. So run `repair` soon after you settle a hold.
 - A query never changes the database. It goes around a bad page that it runs into, with a warning,
   and is refused if a row doesn't bear out its index entry. Neither is remembered until a check.
 - Damage to an index or a summary doesn't stop a write. A write to a bad table page is refused.

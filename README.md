@@ -55,25 +55,57 @@ With a million rows, two indexes and a summary, a clean check takes about 0.6 s 
 are put, a query's answer and a check's findings are held in memory.
 
 ## What's proved, and what's tested
-Proved:
-- A query never asks an index, a summary or a table for a key that's marked, held or in a page known
-  to be bad, and a scan hands over only the keys that were asked for. That the check marks all it
-  finds, and that the parts of an answer add up to the whole, is only tested.
-- A repair step writes only entries that a scan of the table has just derived, and only if no page
-  of that scan was reported bad. A page is handed over only if its checksum is right. That a bad
-  page is reported, and that the right entries are derived, is only tested.
-- Checking a table writes no page, and a repair step writes only to the files of that table's
-  indexes and summaries. Neither changes which pages the table has.
-- Comparing a range lists each missing, extra or altered key exactly once, and no other. Choosing
-  the ranges, by 64-bit checksums, and printing the report are only tested.
-- A vote lets an index's word on a row be erased only if more copies side with the table, and the
-  worst of a row's votes is the one that's picked. Counting the votes, and telling when something would
-  be erased, is only tested.
-- The planner gives a scan as many of the waiting ranges, in order, as fit in the batch, and at least
-  one.
+The numbers are those of the rules in NOTES.md. Each item says what's proved, and then where that stops.
 
-Checked on every read: each page's checksum, its order, its range of keys and the kinds of its cells.
+1. **No query relies on known damage.**
+   - A check marks or holds every difference and every bad page that it finds, and ends no hold. A
+     settled row's entries stay marked. A repair step unmarks only the keys that it set out to
+     rebuild, and not those in a page that it couldn't write or a difference that it left.
+   - A query never asks a copy for a key that's marked, held or in a page known to be bad. The parts
+     of its answer cover each key that was asked for exactly once, and no other. None of them takes
+     in a page that turned out to be bad.
+   - Only tested: which entries a held row's hold covers, the marks that a write leaves, saving marks
+     in the catalog, and turning entries into printed rows.
+2. **Only sound table pages are rebuilt from.**
+   - A scan reads every page that could have a wanted key, and reports just those that fail. From
+     the others it hands over each wanted entry, and nothing else. A page passes only if its
+     checksum is right.
+   - A repair step, and a new index or summary, writes only entries that a scan of the table has
+     just derived, and only if that scan reported no bad page.
+   - Only tested: which rows a step scans, and that the right entries are derived from them.
+3. **Rows change only when a person asks.**
+   - A check writes no page, and a repair step writes only to the files of that table's indexes and
+     summaries. Neither changes which pages any table has. Only `put`, `delete`, `restore` and
+     `tamper` call the code that replaces a table's pages.
+   - Only tested: that no two copies share a file, and that a write changes just its own rows.
+4. **Each entry is reported once.**
+   - Comparing a range gives each missing, extra or altered key once, and no other. Across all the
+     ranges and scans of a table, the report has exactly one line for each key found in each copy,
+     and none for any other. The count of problems is that of the bad pages, differences and holds.
+     Every line is printed, and the exit code is 0 just if the count is.
+   - The planner gives a scan as many of the waiting ranges, in order, as fit in the batch, and at
+     least one.
+   - Only tested: choosing the ranges to compare, by 64-bit checksums, the wording of a line, and
+     that a check of several tables takes each once.
+5. **An index's word is erased only with cause.**
+   - Outside the pages that fail their checks, a repair step asks to change only the differences that
+     a mark names, or that are of a row which it lists as settled. A check's marks name only
+     differences that it found and didn't hold. A mark knows them by 64-bit checksums.
+   - A vote lets an index's word on a row be erased only if more copies side with the table, and the
+     worst of a row's votes is the one that's picked. A row is held if that goes against the table.
+   - Only tested: taking and counting the votes, telling when something would be erased, which rows
+     a mark lists as settled, gathering the entries that a step compares, and making the change.
+6. **A crash loses nothing.**
+   - Writing a copy's pages succeeds only after a sync, and a change succeeds only after a save.
+   - That this is enough is only tested, by a kill, a power cut and a failing disk at each file
+     operation of every command that changes a database, apart from `init` and `tamper`.
 
-Tested: reports and answers against a plain model, over generated writes, damage, checks and repairs;
-a kill, a power cut and a failing disk at each file operation of `put`, `repair` and `restore`;
-commands running at once; and a million rows through the built program. NOTES.md has the finer rules.
+Checked at run time: on every read, each page's checksum, its order, its range of keys and the kinds
+of its cells; whenever a copy is opened or changed, that its pages cover every key with no overlap;
+and in a check, that no range's differences are replaced by a second look. The proofs of rules 1, 2
+and 4 rest on these.
+
+Tested besides: reports and answers against a plain model, over generated writes, damage, checks and
+repairs; what repair erases from an index, over generated runs in which the table goes wrong after a
+check; a wrong row under each pair of six kinds of copy; commands running at once; and a million rows
+through the built program.
