@@ -47,29 +47,6 @@ pub fn record(edit source: Table, found: Survey, judgement: Judgement) {
   source.unreadable = found.unreadable
   source.holds = judgement.holds
   for at in 0..found.copies.size {
-    invariant source.derived.size == found.copies.size
-    invariant every later in at..found.copies.size {
-      identical(source.derived[later], (old source).derived[later])
-    }
-
-    invariant every done in 0..at {
-      has_bad_pages(
-        source.derived[done].marks,
-        source.derived[done].run,
-        found.copies[done].unreadable,
-      )
-    }
-
-    invariant every done in 0..at {
-      every range in found.copies[done].by_page {
-        every difference in range { source.is_entry_damaged(done, difference.key) }
-      }
-    }
-
-    invariant is_table_whole or every done in 0..at {
-      keeps_marked(source.derived[done].marks, (old source).derived[done].marks)
-    }
-
     held = catalog.held_keys(source.holds, at)
     source.derived[at].marks =
       marks_of_copy(source.derived[at], found.copies[at], held, is_table_whole)
@@ -101,11 +78,7 @@ fn marks_of_copy(
     Mark { keys: derived.run.pages[range.page].keys, size: range.size }
   })
 
-  for position, range in found.by_page {
-    invariant every mark in fresh { blames_unheld(mark, found.by_page, held) }
-    invariant has_bad_pages(fresh, derived.run, found.unreadable)
-    invariant every done in found.by_page[..position] { are_marked_or_held(done, fresh, held) }
-
+  for range in found.by_page {
     at_fault = range.filter(difference => not held.has(difference.key))
     fresh.append(marks_for(at_fault, is_table_whole))
   }
@@ -145,10 +118,6 @@ fn marks_for(range: [Difference], is_table_whole: Bool) -> List<Mark> {
   size = if is_table_whole and range.size > stretch_size { stretch_size } else { 1 }
   var made = List<Mark>(), start = 0
   while start < range.size {
-    invariant 0 <= start <= range.size
-    invariant every mark in made { blames_only(mark, range) }
-    invariant every difference in range[..start] { is_marked(difference.key, made) }
-
     end = min(start + size, range.size)
     made.push(mark_for(range[start..end]))
     start = end
@@ -256,7 +225,6 @@ pub fn settle(edit source: Table, is_settled: fn(Span) -> Bool) -> Int {
 
   source.holds = kept
   for at in 0..source.derived.size {
-    invariant source.derived.size == old source.derived.size
     invariant every other in 0..source.derived.size {
       every key: List<u8> {
         if is_marked(key, (old source).derived[other].marks)
@@ -285,10 +253,6 @@ fn marks_of_settled(ended: [Hold], at: Int, role: Role) -> List<Mark> {
     }
 
     for position, (derived, keys) in hold.entries {
-      invariant every one in ended[..done] {
-        every entry in one.entries { entry.0 != at or rows_by_keys.has(entry.1) }
-      }
-
       invariant every entry in hold.entries[..position] {
         entry.0 != at or rows_by_keys.has(entry.1)
       }

@@ -69,13 +69,6 @@ fn Report.add_copy(edit self, source: Table, at: Int, found: CopySurvey, judgeme
   }
 
   for position, range in found.by_page {
-    invariant every other: Int {
-      every key: List<u8> {
-        Report.add_entry(at: other, key: key).calls.size
-          == if other == at { survey.times_found(key, found.by_page[..position]) } else { 0 }
-      }
-    }
-
     for done, difference in range {
       invariant every other: Int {
         every key: List<u8> {

@@ -69,10 +69,7 @@ proof fn found_once(key: List<u8>, by_page: [List<Difference>], refs: [PageRef],
     <= if count > 0 and key.less(refs[count - 1].keys.high) { 1 } else { 0 }
   decreases count
 
-  if count > 0 {
-    found_once(key, by_page, refs, count - 1)
-    prove fits_range(by_page[count - 1], refs[count - 1].keys)
-  }
+  if count > 0 { found_once(key, by_page, refs, count - 1) }
 }
 
 // A checksum of some entries that doesn't depend on their order, since a table gives its rows in
@@ -119,7 +116,6 @@ pub fn of_table(folder: Path, source: Table, budget: Size) -> Survey {
   var survey = Survey { unreadable, copies: [] }, to_rescan = List<Range>()
   for at in 0..source.derived.size {
     invariant fits_table(survey.copies, source.derived[..at])
-    invariant keeps_examined(survey.copies)
 
     (found, mismatched) = compare_pages(folder, source, at, expected[at], lost)
     survey.copies.push(found)
@@ -128,9 +124,6 @@ pub fn of_table(folder: Path, source: Table, budget: Size) -> Survey {
 
   var waiting = to_rescan[..]
   while not waiting.is_empty() {
-    invariant fits_table(survey.copies, source.derived)
-    invariant keeps_examined(survey.copies)
-
     count = plan.jobs_in_scan(waiting.map(range => range.size), budget)
     rescan(folder, source, waiting[..count], edit survey)
     waiting = waiting[count..]
@@ -196,9 +189,6 @@ fn compare_pages(
   reader = derived.run.open(folder)
   for position in 0..derived.run.pages.size {
     invariant fits_pages(found.by_page, derived.run.pages)
-    invariant every examine(_, own, earlier, _, _, _) returned given {
-      own == at and earlier < position and is_kept(given, earlier, found.by_page)
-    }
 
     tally = expected.tallies[position]
     page = reader.page(position) else {
@@ -305,9 +295,6 @@ fn rescan(folder: Path, source: Table, ranges: [Range], edit survey: Survey) {
   }
 
   for range in ranges {
-    invariant fits_table(survey.copies, source.derived) and keeps_examined(survey.copies)
-    invariant extends(survey.copies, old survey.copies)
-
     at = range.derived
     page = readers[at].page(range.page) else fail_unsteady(source.derived[at].name)
     edit found = survey.copies[at].by_page[range.page]

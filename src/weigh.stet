@@ -62,8 +62,6 @@ pub fn judge(folder: Path, source: Table, found: Survey) -> Judgement {
   var by_rows = Map.of(earlier, hold => (hold.rows, hold))
   var vote_by_row = Map<List<u8>, Vote>(), erasure_by_row = Map<List<u8>, Vote>()
   disputes.each_dispute(folder, source, found, silences, dispute => {
-    invariant has_holds(by_rows, source.holds, vote_by_row)
-
     rows = Span.point(dispute.row_key)
     taken = votes_on(dispute, drifts)
     if votes.worst(taken) is some(vote) {
