@@ -59,13 +59,13 @@ The numbers are those of the rules in NOTES.md. Each item says what's proved, an
 
 1. **No query relies on known damage.**
    - A check marks or holds every difference and every bad page that it finds, and ends no hold. A
-     settled row's entries stay marked. A repair step unmarks only the keys that it set out to
-     rebuild, and not those in a page that it couldn't write or a difference that it left.
+     settled row's entries stay marked. Rebuilding a copy unmarks only the keys that were to be
+     rebuilt, and not those in a page that it couldn't write or a difference that it left.
    - A query never asks a copy for a key that's marked, held or in a page known to be bad. The parts
      of its answer cover each key that was asked for exactly once, and no other. None of them takes
      in a page that turned out to be bad.
-   - Only tested: which entries a held row's hold covers, the marks that a write leaves, saving marks
-     in the catalog, and turning entries into printed rows.
+   - Only tested: which entries a held row's hold covers, the marks that a write leaves, saving
+     marks in the catalog, looking up an index entry's row, and turning entries into printed rows.
 2. **Only sound table pages are rebuilt from.**
    - A scan reads every page that could have a wanted key, and reports just those that fail. From
      the others it hands over each wanted entry, and nothing else. A page passes only if its
@@ -88,11 +88,12 @@ The numbers are those of the rules in NOTES.md. Each item says what's proved, an
    - Only tested: choosing the ranges to compare, by 64-bit checksums, the wording of a line, and
      that a check of several tables takes each once.
 5. **An index's word is erased only with cause.**
-   - Outside the pages that fail their checks, a repair step asks to change only the differences that
-     a mark names, or that are of a row which it lists as settled. A check's marks name only
-     differences that it found and didn't hold. A mark knows them by 64-bit checksums.
+   - Outside the pages that fail their checks, a repair step asks to change only the differences
+     that a mark names, or that are of a row which it lists as settled. A check's new marks name
+     only differences that it found and didn't hold. A mark knows them by 64-bit checksums.
    - A vote lets an index's word on a row be erased only if more copies side with the table, and the
-     worst of a row's votes is the one that's picked. A row is held if that goes against the table.
+     worst of a row's votes is the one that's picked. A row is held unless the vote that's recorded
+     for it blames the index.
    - Only tested: taking and counting the votes, telling when something would be erased, which rows
      a mark lists as settled, gathering the entries that a step compares, and making the change.
 6. **A crash loses nothing.**

@@ -43,13 +43,20 @@ pub fn record(edit source: Table, found: Survey, judgement: Judgement) {
     keeps_marked(source.derived[at].marks, (old source).derived[at].marks)
   }
 
+  // A new mark lets a repair change only differences that were found, and aren't held.
+  claim every at in 0..source.derived.size {
+    every mark in source.derived[at].marks {
+      (old source).derived[at].marks.has(mark)
+        or blames_unheld(mark, found.copies[at].by_page, judgement.holds, at)
+    }
+  }
+
   is_table_whole = found.unreadable.is_empty()
   source.unreadable = found.unreadable
   source.holds = judgement.holds
   for at in 0..found.copies.size {
-    held = catalog.held_keys(source.holds, at)
     source.derived[at].marks =
-      marks_of_copy(source.derived[at], found.copies[at], held, is_table_whole)
+      marks_of_copy(source.derived[at], found.copies[at], source.holds, at, is_table_whole)
   }
 }
 
@@ -62,18 +69,18 @@ spec fn keeps_marked(marks: [Mark], before: [Mark]) -> Bool {
 fn marks_of_copy(
   derived: Derived,
   found: CopySurvey,
-  held: SpanSet,
+  holds: [Hold],
+  at: Int,
   is_table_whole: Bool,
 ) -> List<Mark> {
   claim has_bad_pages(result, derived.run, found.unreadable)
-  claim every range in found.by_page { are_marked_or_held(range, result, held) }
+  claim every range in found.by_page { are_marked_or_held(range, result, holds, at) }
   claim is_table_whole or keeps_marked(result, derived.marks)
-
-  // A new mark lets a repair change only differences that were found, and aren't held.
   claim every mark in result {
-    derived.marks.has(mark) or blames_unheld(mark, found.by_page, held)
+    derived.marks.has(mark) or blames_unheld(mark, found.by_page, holds, at)
   }
 
+  held = catalog.held_keys(holds, at)
   var fresh = found.unreadable.map(range => {
     Mark { keys: derived.run.pages[range.page].keys, size: range.size }
   })
@@ -88,11 +95,11 @@ fn marks_of_copy(
   fresh + derived.marks.filter(mark => not marked.has(mark.keys))
 }
 
-spec fn blames_unheld(mark: Mark, by_page: [List<Difference>], held: SpanSet) -> Bool {
+spec fn blames_unheld(mark: Mark, by_page: [List<Difference>], holds: [Hold], at: Int) -> Bool {
   not mark.is_settled and mark.settled_rows.is_empty() and every fault in mark.faults {
     any range in by_page {
       any one in range {
-        warrants.fingerprint_of(one) == fault and not is_in(one.key, held.spans)
+        warrants.fingerprint_of(one) == fault and not is_held(one.key, holds, at)
       }
     }
   }
@@ -104,9 +111,9 @@ spec fn blames_only(mark: Mark, range: [Difference]) -> Bool {
   }
 }
 
-spec fn are_marked_or_held(range: [Difference], marks: [Mark], held: SpanSet) -> Bool {
+spec fn are_marked_or_held(range: [Difference], marks: [Mark], holds: [Hold], at: Int) -> Bool {
   every difference in range {
-    is_in(difference.key, held.spans) or is_marked(difference.key, marks)
+    is_held(difference.key, holds, at) or is_marked(difference.key, marks)
   }
 }
 

@@ -330,6 +330,7 @@ fn examine(
   require 0 <= at < source.derived.size and 0 <= position < source.derived[at].run.pages.size
   proved require pages.are_sorted(expected)
   proved require page.matches(source.derived[at].run.pages[position])
+  claim last differences.between returned compared and result == compared
   claim fits_range(result, source.derived[at].run.pages[position].keys)
 
   keys = source.derived[at].run.pages[position].keys
