@@ -153,6 +153,7 @@ test "trust settles only what it's asked to" with scenarios {
 }
 
 test "whatever fails, a check or a settlement happens whole or not at all" with scenarios {
+  set_time_limit(120s)
   with_records(() => {
     _ = ok("tamper records drop 3")
     _ = ok("tamper by_owner drop dee 5")
