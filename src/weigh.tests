@@ -59,6 +59,16 @@ test "a tie may add an entry, and a bad page has no vote" with scenarios {
   })
 }
 
+test "an index that's known to lack an entry can't say that its row is gone" with scenarios {
+  with_records(() => {
+    _ = ok("tamper branches rot 1")
+    _ = ok("tamper by_owner drop ann 3")
+    _ = problems()
+    _ = ok("tamper records drop 3")
+    expect rulings() == ["repair branches", "held", "the vote is tied 1 to 1"]
+  })
+}
+
 test "an index that has a row twice loses to its own right entry" with scenarios {
   with_records(() => {
     _ = ok("tamper by_year set 2099 3 ann")
