@@ -1,0 +1,55 @@
+// Tests for the harm that the votes are there to prevent. The table goes wrong about row 1, while
+// copies that were never damaged know the truth. Whatever else has happened, the row must be held.
+import server/scenarios { write_file }
+import ./helpers { candor, ok, with_machine }
+
+type Commands = List<Text>
+
+// Each of these is enough to hold a row that's lost, or that has the wrong year.
+const sound_copies: List<Commands> = [
+  ["create-index by_year t year"],
+  ["create-summary years t year", "create-summary owners t owner --sum year"],
+]
+
+const lies: List<Text> = ["drop 1", "set 1 ann 2025", "set 1 cy 2025"]
+
+// Ways for the index `weak` to be known to be wrong about the row. A second `rot` undoes the first.
+const known_damage: List<Commands> = [
+  ["tamper weak drop ann 1", "check"],
+  ["tamper weak set ann 1 2025", "check"],
+  ["tamper weak drop ann 1", "tamper weak set cy 1 2025", "check"],
+  ["tamper weak drop ann 1", "tamper weak rot 1", "check", "tamper weak rot 1"],
+  ["tamper weak drop ann 1", "check", "tamper weak rot 1", "repair", "tamper weak rot 1"],
+  ["delete t 1", "tamper weak rot 1", "put t rows.csv", "tamper weak rot 1"],
+  ["tamper t drop 2", "tamper weak drop bob 2", "tamper weak rot 1", "check", "tamper weak rot 1"]
+    + ["tamper weak drop ann 1", "check"],
+]
+
+fn run_all(commands: [Text]) {
+  for command in commands { expect candor(command).exit_code <= 1 }
+}
+
+fn with_row(scene: fn()) {
+  with_machine(() => {
+    write_file("rows.csv", "id,owner,year\n1,ann,2031\n2,bob,2029\n3,dee,2040\n")
+    _ = ok("init --practice")
+    _ = ok("create-table t id:int owner:text year:int")
+    _ = ok("put t rows.csv")
+    _ = ok("create-index weak t owner --include year")
+    run_all(each(sound_copies))
+    scene()
+  })
+}
+
+fn expect_row_is_held() {
+  run_all(["check", "repair", "check"])
+  expect candor("find t --is 1").stderr.ends_with("which is held until it's settled\n")
+}
+
+test "an index that's known to be wrong never helps a wrong row to win" with scenarios {
+  with_row(() => {
+    run_all(each(known_damage))
+    _ = ok("tamper t {each(lies)}")
+    expect_row_is_held()
+  })
+}
