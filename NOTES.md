@@ -26,8 +26,9 @@
 - An index entry is known by its value and its row's key, so one that's filed under the wrong value
   is reported as one missing entry and one extra. A bad page is reported once, not entry by entry.
 - The table has one vote, and so has each copy that knows the disputed column. An index that has a
-  row twice votes on both sides. A range that's waiting for repair has no vote, apart from an index's
-  differences there that nobody has ruled on.
+  row twice votes on both sides. A range that's marked or held has no vote, apart from an index's
+  differences there that nobody has ruled on. Nor can an index say that there's no such row, if the
+  row's entry could be in such a range.
 - Summaries that are off by the same amount can outvote the table with no index. Every row in the
   groups where they cross is then held, or the whole table if rows are lost. A summary that groups by
   a column of numbers knows its total too, and so votes with, or against, one that sums it.

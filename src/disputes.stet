@@ -26,20 +26,24 @@ pub data Dispute {
 
 // The parts of one derived copy that have no vote.
 pub data Silence {
-  condemned: Warrants,     // What an earlier check, or a person, has already found to be at fault.
-  unheard: SpanSet,        // The ranges that wait for repair, and the pages that fail their checks.
-  could_hide_a_row: Bool,  // Whether any of that is more than a single entry.
+  condemned: Warrants,   // What an earlier check, or a person, has already found to be at fault.
+  unheard: SpanSet,      // The keys that are marked or held, or in pages that fail their checks.
+  hidden_rows: SpanSet,  // The rows that an index could have an entry for among those keys.
 }
 
 pub fn silence_of(source: Table, found: Survey, at: Int) -> Silence {
-  derived = source.derived[at]
-  waiting = derived.marks.filter(mark => mark.is_examined).map(mark => mark.keys)
-  unheard = waiting + found.copies[at].unreadable.map(range => derived.run.pages[range.page].keys)
-  Silence {
-    condemned: Warrants.of(derived.marks),
-    unheard: SpanSet.of(unheard),
-    could_hide_a_row: unheard.any(span => span.only_key() is none),
+  require 0 <= at < source.derived.size
+
+  // What a query mustn't rely on, a vote mustn't either.
+  claim every key: List<u8> {
+    if source.is_entry_damaged(at, key) { spans.is_in(key, result.unheard.spans) }
   }
+
+  derived = source.derived[at]
+  bad_pages = found.copies[at].unreadable.map(range => derived.run.pages[range.page].keys)
+  unheard = SpanSet.of(source.suspect_keys(at).spans + bad_pages)
+  hidden_rows = SpanSet.of(unheard.spans.map(keys => derived.shape.rows_behind(keys)))
+  Silence { condemned: Warrants.of(derived.marks), unheard, hidden_rows }
 }
 
 type Finding { row_key: [u8], index: Int, difference: read Difference }
@@ -80,18 +84,18 @@ fn dispute_about(
   findings: [Finding],
   row: List<[u8]>?,
 ) -> Dispute {
-  width = source.columns.size
+  (width, row_key) = (source.columns.size, findings[0].row_key)
   var accounts = List<Account>()
   for witness, index in source.derived {
     if index.shape.role is :summary { continue }
     own = findings.filter(finding => finding.index == witness)
-    for version in versions_in(index.shape, silences[witness], own, row, width) {
+    for version in versions_in(index.shape, silences[witness], own, row_key, row, width) {
       accounts.push(Account { witness, version })
     }
   }
 
   Dispute {
-    row_key: copy findings[0].row_key,
+    row_key: copy row_key,
     in_table: if row is some(known) { known.map(cell => some(copy cell)) } else { absent(width) },
     accounts,
     entries: findings.map(finding => (finding.index, finding.difference.key)),
@@ -103,6 +107,7 @@ fn versions_in(
   shape: Shape,
   silence: Silence,
   findings: [Finding],
+  row_key: [u8],
   row: List<[u8]>?,
   width: Int,
 ) -> List<Version> {
@@ -124,7 +129,7 @@ fn versions_in(
     if is_as_expected and not silence.unheard.has(entry.key) {
       versions.push(version_of(shape, entry.key, entry.value, width))
     }
-  } else if findings.is_empty() and not silence.could_hide_a_row {
+  } else if findings.is_empty() and not silence.hidden_rows.has(row_key) {
     versions.push(absent(width))
   }
 

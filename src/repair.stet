@@ -9,29 +9,19 @@ import ./derive { Request }
 import ./plan
 import ./rebuild
 import ./run_writer { RunWriter }
-import ./shapes
-import ./spans { Span, SpanSet }
+import ./spans { SpanSet }
 
 pub type Readiness = ready | needs_check | needs_table
 
 // `unreadable` is the table's keys that are known to be in bad pages.
 pub fn readiness(derived: Derived, mark: Mark, unreadable: SpanSet) -> Readiness {
-  if unreadable.overlaps(rows_behind(derived, mark)) {
+  if unreadable.overlaps(derived.shape.rows_behind(mark.keys)) {
     :needs_table
   } else if mark.is_examined {
     :ready
   } else {
     :needs_check
   }
-}
-
-// One index entry comes from one row, but any row could belong in a wider range or in a group.
-fn rows_behind(derived: Derived, mark: Mark) -> Span {
-  if derived.shape.role is :index and mark.keys.only_key() is some(key) {
-    return Span.point(shapes.row_key_of(key))
-  }
-
-  Span.everything()
 }
 
 // A mark of the derived copy at one position.
@@ -65,7 +55,7 @@ pub fn step(folder: Path, edit writer: RunWriter, edit source: Table, budget: Si
     Request { shape: source.derived[at].shape, keys }
   })
 
-  rows = SpanSet.of(jobs.map(job => rows_behind(source.derived[job.derived], job.mark)))
+  rows = SpanSet.of(jobs.map(job => source.derived[job.derived].shape.rows_behind(job.mark.keys)))
   derivation = derive.from_table(folder, source, rows, requests)
 
   // The next step leaves out the marks that need these pages.

@@ -2,6 +2,7 @@
 // cells.
 import ./cells
 import ./pages { Entry }
+import ./spans { Span }
 
 // An index has an entry for each row. Its key is the row's cell in `column` and then the row's key,
 // and its value is the row's cells in the `others`.
@@ -38,6 +39,12 @@ pub fn cells_in(row: [[u8]], columns: [Int]) -> List<u8> {
 
 // Returns the key of the row that an index entry stands for.
 pub fn row_key_of(index_key: [u8]) -> [u8] { cells.cut(index_key).1 }
+
+// One index entry comes from one row, but any row could belong in a wider range or in a group.
+pub fn Shape.rows_behind(self, keys: Span) -> Span {
+  if @role is :index and keys.only_key() is some(key) { return Span.point(row_key_of(key)) }
+  Span.everything()
+}
 
 // Adds one row to the measures of its group.
 pub fn Shape.add_measures(self, row: [[u8]], edit measures: [i128]) {

@@ -3,6 +3,7 @@
 // row.
 import ./catalog { Derived, Hold, Table }
 import ./cells
+import ./disputes { Silence }
 import ./drift { Drift }
 import ./spans { Span, SpanSet }
 import ./survey { Survey }
@@ -15,7 +16,13 @@ type Answer = List<(List<u8>, i128)>
 
 // Returns a hold for each row that could explain a vote that the table loses. The drifts leave out
 // what other holds already explain.
-pub fn holds(folder: Path, source: Table, found: Survey, drifts: [Drift]) -> List<Hold> {
+pub fn holds(
+  folder: Path,
+  source: Table,
+  found: Survey,
+  silences: [Silence],
+  drifts: [Drift],
+) -> List<Hold> {
   var questions: List<Question> = [:row_count], made = List<Hold>()
   for at, column in source.columns {
     if column.kind is :int { questions.push(:total(at)) }
@@ -27,7 +34,7 @@ pub fn holds(folder: Path, source: Table, found: Survey, drifts: [Drift]) -> Lis
     for answer in Set.of(answers.filter_map(given => given)) {
       if answer.is_empty() { continue }
       dissenters = drifts.filter(summary => answer_of(summary, question) == answer)
-      for_table = 1 + supporters(source, found, drifts, question, answer)
+      for_table = 1 + supporters(source, found, silences, drifts, question, answer)
       vote = Vote { for_table, against: dissenters.size, would_erase: false }
       if vote.fault() is :derived_copy { continue }
 
@@ -91,13 +98,14 @@ fn column_of(question: Question) -> Int {
 fn supporters(
   source: Table,
   found: Survey,
+  silences: [Silence],
   drifts: [Drift],
   question: Question,
   other: Answer,
 ) -> Size {
   var count = drifts.count(one => one.unheard.is_empty() and backs_table(one, question, other))
   for at, derived in source.derived {
-    is_sound = found.copies[at].unreadable.is_empty() and found.copies[at].mismatched_count() == 0
+    is_sound = silences[at].unheard.is_empty() and found.copies[at].mismatched_count() == 0
     has_column = derived.shape.entry_columns().has(column_of(question))
     if derived.shape.role is :index and is_sound and has_column { count += 1 }
   }

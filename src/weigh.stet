@@ -81,7 +81,7 @@ pub fn judge(folder: Path, source: Table, found: Survey) -> Judgement {
   })
 
   unexplained = drift.of_summaries(source, found, silences, by_rows.values())
-  for hold in unnamed_rows.holds(folder, source, found, unexplained) {
+  for hold in unnamed_rows.holds(folder, source, found, silences, unexplained) {
     invariant has_holds(by_rows, source.holds, vote_by_row)
 
     _ = by_rows.get_or_insert(hold.rows, hold)
