@@ -124,6 +124,18 @@ test "a hold follows a row that goes wrong a second time" with scenarios {
   })
 }
 
+test "a held row isn't left out of an index that's rebuilt without it" with scenarios {
+  with_records(() => {
+    _ = ok("create-index by_size records size")
+    _ = ok("tamper records set 3 eve 2035 south 5")
+    _ = ok("tamper by_size rot 1")
+    _ = ok("tamper branches rot 1")
+    _ = problems()
+    _ = candor("repair")
+    expect candor("find records --by size --from 30") == refusal(3, row_3_is_held)
+  })
+}
+
 test "putting the right row settles a hold" with scenarios {
   with_records(() => {
     sound = ok("totals branches")
