@@ -53,3 +53,43 @@ test "an index that's known to be wrong never helps a wrong row to win" with sce
     expect_row_is_held()
   })
 }
+
+// A copy on the year, and a query that it answers with row 1.
+const copies_on_year: List<(Text, Text)> = [
+  ("create-index only t year", "find t --by year --is 2031"),
+  ("create-summary only t year", "totals only --is 2031"),
+]
+
+// Ways for that copy to have no say on the row when it's first held, and then ways to mend it.
+const silences: List<(Commands, Commands)> = [
+  (["tamper only rot 1"], []),
+  (["tamper only rot 1"], ["tamper only rot 1"]),
+  (["tamper only drop 2031", "check"], []),
+  (["tamper only rot 1", "check", "tamper only rot 1"], []),
+  (["tamper t rot 2"], ["restore t rows.csv"]),
+]
+
+test "no answer leaves out a held row, wherever it truly belongs" with scenarios {
+  with_machine(() => {
+    long_name = "z".repeat(99)  // This has a page of the table to itself.
+    write_file("rows.csv", "id,owner,year,size\n1,ann,2031,1\n2,{long_name},2029,2\n")
+    _ = ok("init --practice --page-size 100")
+    _ = ok("create-table t id:int owner:text year:int size:int")
+    _ = ok("put t rows.csv")
+    run_all(
+      each<Commands>(
+        ["create-index by_size t size"],
+        ["create-summary a t owner --sum size", "create-summary b t owner --sum size"],
+      )
+    )
+
+    (definition, query) = each(copies_on_year)
+    _ = ok(definition)
+    truth = ok(query)
+    (silence, mending) = each(silences)
+    run_all(silence + ["tamper t set 1 ann 2025 9", "check"] + mending + ["repair"])
+    expect ok("status").contains("held in t: key 1 ")
+    outcome = candor(query)
+    expect outcome.exit_code == 3 or outcome.stdout == truth
+  })
+}
