@@ -33,7 +33,8 @@
   groups where they cross is then held, or the whole table if rows are lost. A summary that groups by
   a column of numbers knows its total too, and so votes with, or against, one that sums it.
 - A hold covers the row and all that's derived from it, and lasts until a person settles it. Each check
-  widens it to wherever the row has moved. A hold on a whole table is settled only by `trust --all`.
+  widens it to wherever the row has moved. It takes in the whole of an index or a summary if no sound
+  copy says where the row belongs there. A hold on a whole table is settled only by `trust --all`.
 - A new index or summary copies the table as it is, and so sides with it: run `check` first. None can
   be made while the table has a hold or a bad page.
 - While a table has a bad page, its summaries aren't compared, index entries for that page's rows are

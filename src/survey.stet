@@ -34,6 +34,11 @@ pub data CopySurvey {
 
 pub fn CopySurvey.mismatched_count(self) -> Size { @by_page.count(range => not range.is_empty()) }
 
+// Whether all of it was compared, and matches the table.
+pub fn CopySurvey.is_sound(self) -> Bool {
+  @is_compared and @unreadable.is_empty() and @mismatched_count() == 0
+}
+
 // How many differences there are under this key, in all the ranges together.
 pub spec fn times_found(key: [u8], by_page: [List<Difference>]) -> Int {
   by_page.sum(range => range.count(one => one.key == key))

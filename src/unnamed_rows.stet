@@ -44,7 +44,7 @@ pub fn holds(
         return [Hold { rows: Span.everything(), vote, entries }]
       }
 
-      made.append(hold_rows_in_groups(folder, source, dissenters, question, vote))
+      made.append(hold_rows_in_groups(folder, source, silences, dissenters, question, vote))
     }
   }
 
@@ -105,7 +105,7 @@ fn supporters(
 ) -> Size {
   var count = drifts.count(one => one.unheard.is_empty() and backs_table(one, question, other))
   for at, derived in source.derived {
-    is_sound = silences[at].unheard.is_empty() and found.copies[at].mismatched_count() == 0
+    is_sound = silences[at].unheard.is_empty() and found.copies[at].is_sound()
     has_column = derived.shape.entry_columns().has(column_of(question))
     if derived.shape.role is :index and is_sound and has_column { count += 1 }
   }
@@ -127,6 +127,7 @@ fn backs_table(summary: Drift, question: Question, other: Answer) -> Bool {
 fn hold_rows_in_groups(
   folder: Path,
   source: Table,
+  silences: [Silence],
   dissenters: [Drift],
   question: Question,
   vote: Vote,
@@ -136,7 +137,7 @@ fn hold_rows_in_groups(
     row = cells.split(key, value)
     if dissenters.all(summary => summary.by_group.has(row[summary.shape.column])) {
       entries = List.filled_by(source.derived.size, at => {
-        (at, keys_in_doubt(source.derived[at], row, column_of(question)))
+        (at, keys_in_doubt(source.derived[at], silences[at], row, column_of(question)))
       })
 
       made.push(Hold { rows: Span.point(key), vote, entries })
@@ -147,8 +148,10 @@ fn hold_rows_in_groups(
   made
 }
 
-// An index entry stays where it is, unless the column that it's sorted by may be wrong.
-fn keys_in_doubt(derived: Derived, row: [[u8]], column: Int) -> Span {
+// An index entry stays where it is, unless the column that it's sorted by may be wrong, or the
+// index couldn't say where it is.
+fn keys_in_doubt(derived: Derived, silence: Silence, row: [[u8]], column: Int) -> Span {
   if derived.shape.role is :summary or derived.shape.column == column { return Span.everything() }
+  if silence.hidden_rows.has(row[0]) { return Span.everything() }
   Span.point(derived.shape.index_entry(row).key)
 }

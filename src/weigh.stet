@@ -71,7 +71,8 @@ pub fn judge(folder: Path, source: Table, found: Survey) -> Judgement {
       }
 
       if vote.fault() is not :derived_copy and not by_rows.has(rows) {
-        by_rows[rows] = Hold { rows, vote, entries: entries_of_row(source, found, dispute) }
+        entries = entries_of_row(source, found, silences, dispute)
+        by_rows[rows] = Hold { rows, vote, entries }
       }
     }
 
@@ -153,17 +154,23 @@ fn votes_on(dispute: Dispute, drifts: [Drift]) -> List<Vote> {
 }
 
 // Returns everywhere that the row belongs in a derived copy, whichever version of it is true.
-fn entries_of_row(source: Table, found: Survey, dispute: Dispute) -> List<(Int, Span)> {
+fn entries_of_row(
+  source: Table,
+  found: Survey,
+  silences: [Silence],
+  dispute: Dispute,
+) -> List<(Int, Span)> {
   var entries = List<(Int, Span)>()
   for at, derived in source.derived {
     column = derived.shape.column
     candidates = dispute.candidates(column)
 
-    // If only the table says which group the row is in, any wrong group could be the row's true
-    // one.
-    could_be_anywhere = derived.shape.role is :summary
-      and found.copies[at].mismatched_count() > 0
-      and dispute.accounts.all(account => account.version[column] is none)
+    // If only the table says where the row belongs, its true place could be one that wasn't heard
+    // from, or any wrong group.
+    is_doubtful = silences[at].hidden_rows.has(dispute.row_key)
+      or (derived.shape.role is :summary and not found.copies[at].is_sound())
+    could_be_anywhere =
+      is_doubtful and dispute.accounts.all(account => account.version[column] is none)
     if candidates.is_empty() or could_be_anywhere { entries.push((at, Span.everything())) }
     for cell in candidates {
       entries.push((at, place_of(derived.shape, cell, dispute.row_key)))
