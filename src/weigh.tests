@@ -161,6 +161,17 @@ test "a table that's trusted isn't outvoted again by the same copies" with scena
   })
 }
 
+test "a row that's lost again after it's settled isn't struck from the indexes" with scenarios {
+  with_records(() => {
+    _ = ok("tamper records drop 3")
+    _ = problems()
+    _ = ok("put records -", header + "3,ann,2035,south,30\n")
+    _ = ok("tamper records drop 3")
+    expect candor("repair").stdout.ends_with("left: 1 hold\n")
+    expect problems().has(`extra in by_owner: owner="ann" id=3`)
+  })
+}
+
 test "trust settles only what it's asked to" with scenarios {
   with_records(() => {
     _ = ok("tamper records drop 3")
