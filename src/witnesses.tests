@@ -54,6 +54,41 @@ test "an index that's known to be wrong never helps a wrong row to win" with sce
   })
 }
 
+// Ways for a person to settle a hold on the row, or on the whole table, that leave the row true.
+const settlements: List<Commands> = [
+  ["tamper t drop 1", "check", "put t rows.csv", "trust t --all"],
+  ["tamper t set 1 bob 2000", "check", "put t rows.csv"],
+  ["tamper t set 1 bob 2000", "check", "tamper t set 1 ann 2031", "trust t 1"],
+  ["tamper weak rot 1", "tamper t drop 3", "check", "tamper weak rot 1", "trust t --all"],
+  ["tamper weak rot 1", "tamper t drop 1", "check", "trust t --all", "put t rows.csv"],
+]
+
+// What may come between a settlement and the end of its repair.
+const after_settling: List<Commands> = [[], ["check"], ["repair --steps 1 --batch 1"]]
+
+test "a settlement never helps a wrong row to win" with scenarios {
+  set_time_limit(120s)
+  with_row(() => {
+    run_all(each(settlements) + each(after_settling))
+    _ = ok("tamper t {each(lies)}")
+    if each(false, true) { run_all(["repair"]) }
+    expect_row_is_held()
+  })
+}
+
+test "a settlement stands while only people change the table" with scenarios {
+  with_row(() => {
+    write_file("new.csv", "id,owner,year\n1,eve,2050\n4,eve,2051\n")
+    run_all(each(settlements) + each(after_settling))
+    run_all(
+      each<Commands>([], ["put t new.csv"], ["delete t 1 2"], ["delete t 1", "put t new.csv"])
+    )
+    expect not candor("check").stdout.contains("held in")
+    _ = ok("repair")
+    _ = ok("check")
+  })
+}
+
 // A copy on the year, and a query that it answers with row 1.
 const copies_on_year: List<(Text, Text)> = [
   ("create-index only t year", "find t --by year --is 2031"),
