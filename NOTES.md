@@ -16,7 +16,7 @@
 3. A table's rows change only when a person asks for it. Checking and repairing never rewrite them.
 4. The report lists each missing, extra or altered entry that the check found, exactly once.
 5. Repair never erases what an index says about a record unless it was outvoted, its page is bad, or
-   a person has settled the row.
+   a person has settled the row and the table still has it as it was settled.
 6. A crash loses no finished command and no finished repair step, and leaves none half done.
 
 ## Other rules that a user would notice
@@ -42,8 +42,9 @@
 - `repair` acts on the last check's findings, and doesn't vote again. In an index page that passes its
   checks, it changes only the entries that a check blamed and those of settled rows. Any other damage
   that a write or a repair runs into is avoided at once, but rebuilt only after the next check.
-- Until a settled row's entries are rebuilt, they have no vote, and follow whatever the table says by
-  then. So run `repair` soon after you settle a hold.
+- Until a settled row's entries are rebuilt, they have no vote. If the row changes meanwhile without a
+  `put` or a `delete`, or its page goes bad, the next check or repair step holds it again, with the
+  whole of every index and summary. The same goes for a whole table that was settled.
 - A query never changes the database. It goes around a bad page that it runs into, with a warning,
   and is refused if a row doesn't bear out its index entry. Neither is remembered until a check.
 - Damage to an index or a summary doesn't stop a write. A write to a bad table page is refused.

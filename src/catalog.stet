@@ -31,6 +31,7 @@ pub data Table {
   derived: List<Derived> = [],
   unreadable: List<Span> = [],  // The ranges of the pages that are known to fail their checks.
   holds: List<Hold> = [],
+  settled: Map<Span, u64> = Map(),  // The checksum of the rows of each hold that was settled.
 }
 
 // Whether each table has the pages that it had before.
@@ -42,8 +43,13 @@ pub spec fn has_same_rows(tables: [Table], before: [Table]) -> Bool {
 // Rows that may be wrong though their pages pass, and that only a person can settle.
 pub data Hold {
   rows: Span,
-  vote: Vote,
+  vote: Vote?,  // There was none if the rows are held for having changed since they were settled.
   entries: List<(Int, Span)>,  // Where the rows belong in the derived copy at each position.
+}
+
+// The entries of a hold whose rows could belong anywhere.
+pub fn Table.whole_copies(self) -> List<(Int, Span)> {
+  List.filled_by(@derived.size, at => (at, Span.everything()))
 }
 
 pub fn held_keys(holds: [Hold], derived: Int) -> SpanSet {

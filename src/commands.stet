@@ -13,6 +13,7 @@ import ./repair { Step }
 import ./report { Report }
 import ./restore
 import ./run_writer { Edit, RunWriter }
+import ./settlements
 import ./shapes { Role, Shape }
 import ./spans { Span }
 import ./status
@@ -233,6 +234,7 @@ fn check_table(folder: Path, edit source: Table, batch: Size, edit found: Report
       and found.problem_count == old found.problem_count + report.problems_in(all_found, judged)
   }
 
+  settlements.review(folder, edit source)
   surveyed = survey.of_table(folder, source, batch)
   judgement = weigh.judge(folder, source, surveyed)
   marks.record(edit source, surveyed, judgement)
@@ -267,6 +269,7 @@ fn next_step(folder: Path, batch: Size) -> Step? {
     claim catalog.has_same_rows(current.tables, old current.tables)
 
     for edit source in current.tables {
+      settlements.review(folder, edit source)
       if repair.step(folder, edit writer, edit source, batch) is some(step) { return step }
     }
 
@@ -281,7 +284,7 @@ fn trust(folder: Path, name: Str, keys: [Text], is_for_all: Bool) {
     named = Set.of(keys.map(key => Span.point(input.cell(source.columns[0], key))))
     unheld = named.difference(Set.of(source.holds.map(hold => hold.rows))).keys()
     if unheld.first() is some(rows) { fail Failure.invalid("{rows.description()} has no hold") }
-    marks.settle(edit source, rows => is_for_all or named.has(rows))
+    settlements.trust(folder, edit source, rows => is_for_all or named.has(rows))
   })
 
   Console.print("{settled.with_noun("hold", "holds")} settled")

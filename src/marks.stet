@@ -212,8 +212,8 @@ pub fn pardon(edit index: Derived, written: [Entry]) {
 }
 
 // Ends the holds on these rows, since a person has said what the table should have. Whatever the
-// derived copies say about them is then at fault, and will be rebuilt. Returns how many it ended.
-pub fn settle(edit source: Table, is_settled: fn(Span) -> Bool) -> Int {
+// derived copies say about them is then at fault, and will be rebuilt. Returns their rows.
+pub fn settle(edit source: Table, is_settled: fn(Span) -> Bool) -> List<Span> {
   // Queries go on avoiding the rows' entries until those are rebuilt.
   claim source.derived.size == old source.derived.size and every at in 0..source.derived.size {
     every key: List<u8> {
@@ -244,7 +244,7 @@ pub fn settle(edit source: Table, is_settled: fn(Span) -> Bool) -> Int {
     source.derived[at].marks.append(marks_of_settled(ended, at, source.derived[at].shape.role))
   }
 
-  ended.size
+  ended.map(hold => hold.rows)
 }
 
 // Returns the marks that take the place of these holds in the derived copy at one position.

@@ -38,6 +38,9 @@ pub type Page { bytes: List<u8>, slots: List<Slot> }
 
 pub fn checksum(bytes: [u8]) -> u64 { xxh.xxh64(bytes) }
 
+// The sum of these stands for several entries, in any order.
+pub fn entry_checksum(key: [u8], value: [u8]) -> u64 { xxh.xxh64(value, seed: xxh.xxh64(key)) }
+
 pub fn encode(entries: [Entry]) -> List<u8> {
   var bytes = List<u8>()
   for entry in entries {

@@ -109,14 +109,14 @@ fn Report.add_entry(
 }
 
 pub fn hold_text(source: Table, hold: Hold) -> Text {
-  outcome = if hold.vote.fault() is :undecided {
-    "the vote is tied"
-  } else {
-    "the table is outvoted"
+  cause = match hold.vote {
+    none => "it no longer reads as it was settled"
+    some(vote) if vote.fault() is :undecided =>
+      "the vote is tied {vote.against} to {vote.for_table}"
+    some(vote) => "the table is outvoted {vote.against} to {vote.for_table}"
   }
 
-  score = "{hold.vote.against} to {hold.vote.for_table}"
-  "held in {source.name}: {hold.rows.description()} -> {outcome} {score}"
+  "held in {source.name}: {hold.rows.description()} -> {cause}"
 }
 
 fn ruling_text(name: Str, ruling: Ruling) -> Text {

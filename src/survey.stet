@@ -3,7 +3,6 @@
 // One scan of the table gives a checksum for every range of every copy, where a range is the keys
 // of one of the copy's pages. Only the ranges whose checksums differ are then derived in full, by
 // as few more scans as fit in memory, and compared entry by entry.
-import xxh
 import ./catalog { Derived, Table }
 import ./cells
 import ./derive { Collector, Request }
@@ -83,7 +82,7 @@ data Tally { count: Size = 0, hash: u64 = 0 }
 
 fn Tally.add(edit self, key: [u8], value: [u8]) {
   @count += 1
-  @hash = @hash +% xxh.xxh64(value, seed: xxh.xxh64(key))
+  @hash = @hash +% pages.entry_checksum(key, value)
 }
 
 // What the first scan says that a derived copy should hold.

@@ -40,8 +40,7 @@ pub fn holds(
 
       // Rows that the table has lost could have had any key.
       if question is :row_count and answer[0].1 > 0 {
-        entries = List.filled_by(source.derived.size, at => (at, Span.everything()))
-        return [Hold { rows: Span.everything(), vote, entries }]
+        return [Hold { rows: Span.everything(), vote, entries: source.whole_copies() }]
       }
 
       made.append(hold_rows_in_groups(folder, source, silences, dissenters, question, vote))

@@ -7,6 +7,7 @@ import ./marks
 import ./pages { Entry }
 import ./rebuild
 import ./run_writer { Change, Edit, RunWriter }
+import ./settlements
 import ./shapes
 import ./spans { Span, SpanSet }
 
@@ -65,17 +66,13 @@ pub fn write_rows(
     marks.add_unexamined(edit source, at, left_behind)
   }
 
-  _ = marks.settle(edit source, rows => rows.only_key() is some(key) and has_edit(edits, key))
+  settlements.write(edit source, edits, old_values)
   skipped = writer.apply(edit source.rows, Change { edits })
   if not skipped.is_empty() {
     fail Failure.damaged("a page of {source.name} has just failed")
   }
 
   old_values.count(value => value is not none)
-}
-
-fn has_edit(edits: [Edit], key: [u8]) -> Bool {
-  edits.get(edits.partition_point(one => one.key.less(key))) is some(found) and found.key == key
 }
 
 fn current_values(folder: Path, source: Table, edits: [Edit]) -> List<List<u8>?> {

@@ -1,0 +1,77 @@
+// Remembers what the table said when a person settled a hold, until the derived copies are rebuilt.
+//
+// Those copies have no vote on a settled row, and are rebuilt from the table. But the person spoke
+// only for the row as it was then, so if it changes by itself, it's held again.
+import ./catalog { Hold, Table }
+import ./marks
+import ./pages
+import ./run_writer { Edit }
+import ./runs { RunReader }
+import ./spans { Span, SpanSet }
+
+// Settles the holds on these rows as the table has them. Returns how many there were.
+pub fn trust(folder: Path, edit source: Table, is_trusted: fn(Span) -> Bool) -> Int {
+  settled = marks.settle(edit source, is_trusted)
+  var reader = source.rows.open(folder)
+  for rows in settled { source.settled[rows] = checksum_of_rows(edit reader, rows) }
+  settled.size
+}
+
+// Settles the holds on the rows that a person is writing, and keeps earlier settlements in step.
+// The edits are in order, and `old_values` has what the table had for each.
+pub fn write(edit source: Table, edits: [Edit], old_values: [List<u8>?]) {
+  settled = marks.settle(edit source, rows => rows.only_key() is some(key) and has_edit(edits, key))
+  for rows in settled { source.settled[rows] = 0 }
+  if source.settled.is_empty() { return }
+  for at, one in edits {
+    written = checksum_of(one.key, one.value)
+    if edit source.settled.get(Span.point(one.key)) is some(checksum) { checksum = written }
+    if edit source.settled.get(Span.everything()) is some(checksum) {
+      checksum = checksum +% written -% checksum_of(one.key, old_values[at])
+    }
+  }
+}
+
+fn has_edit(edits: [Edit], key: [u8]) -> Bool {
+  edits.get(edits.partition_point(one => one.key.less(key))) is some(found) and found.key == key
+}
+
+// Holds the rows that no longer read as they were settled. This comes before every check and every
+// repair step.
+pub fn review(folder: Path, edit source: Table) {
+  claim identical(source.rows, old source.rows)
+
+  if source.derived.all(derived => derived.marks.is_empty()) { source.settled.clear() }
+  if source.settled.is_empty() { return }
+  var reader = source.rows.open(folder), changed = Set<Span>()
+  for rows, checksum in source.settled {
+    if checksum_of_rows(edit reader, rows) != checksum { changed.add(rows) }
+  }
+
+  if changed.is_empty() { return }
+  source.settled.retain((rows, _) => not changed.has(rows))
+  source.holds.retain(hold => not changed.has(hold.rows))
+
+  // No copy can be relied on to say where such a row belongs.
+  for rows in changed {
+    source.holds.push(Hold { rows, vote: none, entries: source.whole_copies() })
+  }
+}
+
+// Adds up the checksums of the rows that can be read.
+fn checksum_of_rows(edit reader: RunReader, rows: Span) -> u64 {
+  if rows.only_key() is some(key) {
+    return if reader.get(key) is :found(value) { pages.entry_checksum(key, value) } else { 0 }
+  }
+
+  var sum: u64 = 0
+  _ = reader.scan(SpanSet.of([rows]), (key, value) => {
+    sum = sum +% pages.entry_checksum(key, value)
+  })
+
+  sum
+}
+
+fn checksum_of(key: [u8], value: List<u8>?) -> u64 {
+  if value is some(given) { pages.entry_checksum(key, given) } else { 0 }
+}
