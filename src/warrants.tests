@@ -124,6 +124,17 @@ test "an entry that has changed since it was outvoted needs another vote" with s
   })
 }
 
+test "a missing entry isn't filled in from a row that has gone wrong since" with scenarios {
+  with_two_rows(() => {
+    _ = ok("create-index by_year t year")
+    _ = ok("tamper i drop ann 1")
+    expect problems() == [`missing from i: owner="ann" id=1 year=2031`]
+    _ = ok("tamper t set 1 ann 2025")
+    expect candor("repair").stdout.ends_with("\nleft: 1 range to check first\n")
+    expect problems().last() == "held in t: key 1"
+  })
+}
+
 test "an index that has a row twice has one vote on what both entries say" with scenarios {
   with_two_rows(() => {
     _ = ok("tamper i set cy 2 2029")
