@@ -1,6 +1,6 @@
 // Tests for the harm that the votes are there to prevent. The table goes wrong about row 1, while
 // copies that were never damaged know the truth. Whatever else has happened, the row must be held.
-import server/scenarios { write_file }
+import server/scenarios { read_file_bytes, write_file }
 import ./helpers { candor, ok, with_machine }
 
 type Commands = List<Text>
@@ -50,6 +50,20 @@ test "an index that's known to be wrong never helps a wrong row to win" with sce
   with_row(() => {
     run_all(each(known_damage))
     _ = ok("tamper t {each(lies)}")
+    if each(false, true) { run_all(["repair"]) }
+    expect_row_is_held()
+  })
+}
+
+test "a repair never helps the table to undo a person's write" with scenarios {
+  with_row(() => {
+    write_file("new.csv", "id,owner,year\n1,ann,2050\n")
+    _ = ok("create-index twin t year")
+    _ = ok("tamper weak {each("drop ann 1", "set ann 1 2025", "set ann 1 2050")}")
+    run_all(["check", each("delete t 1", "put t new.csv"), "tamper t set 1 ann 2031"])
+    before = read_file_bytes("db/weak.index")
+    run_all(["repair"])
+    expect read_file_bytes("db/weak.index") == before
     expect_row_is_held()
   })
 }
