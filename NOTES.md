@@ -40,8 +40,9 @@
 - While a table has a bad page, its summaries aren't compared, index entries for that page's rows are
   neither judged nor removed, a check clears no mark, and only single index entries are rebuilt.
 - `repair` acts on the last check's findings, and doesn't vote again. In an index page that passes its
-  checks, it changes only the entries that a check blamed and those of settled rows. Any other damage
-  that a write or a repair runs into is avoided at once, but rebuilt only after the next check.
+  checks, it changes only the entries of settled rows, and those that a check blamed, if the entry and
+  its row are as they were then. Any other damage that a write or a repair runs into is avoided at
+  once, but rebuilt only after the next check. So is an index's damage that has gone by itself.
 - Until a settled row's entries are rebuilt, they have no vote. If the row changes meanwhile without a
   `put` or a `delete`, or its page goes bad, the next check or repair step holds it again, with the
   whole of every index and summary. The same goes for a whole table that was settled.

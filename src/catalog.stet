@@ -8,6 +8,7 @@ import ./runs { Run }
 import ./shapes { Shape }
 import ./spans { Span, SpanSet, is_in }
 import ./votes { Vote }
+import ./warrants { Fingerprint }
 
 // Names go into file names, so they have to be safe there, even on a disk that ignores case.
 pub type Name = Text where is_name(it), "must be made of lower-case letters, digits and _"
@@ -73,14 +74,17 @@ pub data Derived { name: Name, shape: Shape, run: Run, marks: List<Mark> = [] }
 // A range of a derived copy that's known to be wrong, at least in part.
 pub data Mark {
   keys: Span,
-  size: Size,                // About how many entries there are to rebuild.
-  is_examined: Bool = true,  // Whether a check has found that this copy is the one to repair.
+  size: Size,                 // About how many entries there are to rebuild.
+  is_examined: Bool = true,   // Whether a check has found that this copy is the one to repair.
+  is_bad_page: Bool = false,  // Whether the check couldn't read it, and so compared none of it.
 
   // What a repair may change in the range, if it's of an index and its pages pass their checks.
-  faults: List<u64> = [],         // The fingerprints of the differences that it was blamed for.
-  is_settled: Bool = false,       // Whether a person has settled all that's in the range.
-  settled_rows: List<Span> = [],  // Or else, the rows in it that they have settled.
+  blamed: List<Fingerprint> = [],  // The differences that it was blamed for.
+  is_settled: Bool = false,        // Whether a person has settled all that's in the range.
+  settled_rows: List<Span> = [],   // Or else, the rows in it that they have settled.
 }
+
+pub Mark is Bytes { removed = ["faults"] }
 
 pub spec fn is_marked(key: [u8], marks: [Mark]) -> Bool {
   any mark in marks { spans.is_within(key, mark.keys) }

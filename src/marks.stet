@@ -1,7 +1,8 @@
 // Keeps what's known to be damaged in the catalog, so that queries avoid it until it's repaired.
 import ./catalog { Derived, Hold, Mark, Table, is_held, is_marked }
 import ./differences { Difference }
-import ./pages { Entry }
+import ./pages
+import ./run_writer { Edit }
 import ./runs { Run }
 import ./shapes { Role }
 import ./spans { Span, SpanSet, is_in, is_within }
@@ -82,7 +83,7 @@ fn marks_of_copy(
 
   held = catalog.held_keys(holds, at)
   var fresh = found.unreadable.map(range => {
-    Mark { keys: derived.run.pages[range.page].keys, size: range.size }
+    Mark { keys: derived.run.pages[range.page].keys, size: range.size, is_bad_page: true }
   })
 
   for range in found.by_page {
@@ -96,7 +97,7 @@ fn marks_of_copy(
 }
 
 spec fn blames_unheld(mark: Mark, by_page: [List<Difference>], holds: [Hold], at: Int) -> Bool {
-  not mark.is_settled and mark.settled_rows.is_empty() and every fault in mark.faults {
+  not mark.is_settled and mark.settled_rows.is_empty() and every fault in mark.blamed {
     any range in by_page {
       any one in range {
         warrants.fingerprint_of(one) == fault and not is_held(one.key, holds, at)
@@ -106,7 +107,7 @@ spec fn blames_unheld(mark: Mark, by_page: [List<Difference>], holds: [Hold], at
 }
 
 spec fn blames_only(mark: Mark, range: [Difference]) -> Bool {
-  not mark.is_settled and mark.settled_rows.is_empty() and every fault in mark.faults {
+  not mark.is_settled and mark.settled_rows.is_empty() and every fault in mark.blamed {
     any one in range { warrants.fingerprint_of(one) == fault }
   }
 }
@@ -143,7 +144,7 @@ fn mark_for(stretch: [Difference]) -> Mark {
   Mark {
     keys: Span { low: first.key, high: Span.point(last.key).high },
     size: stretch.size,
-    faults: stretch.map(warrants.fingerprint_of),
+    blamed: stretch.map(warrants.fingerprint_of),
   }
 }
 
@@ -197,18 +198,12 @@ pub fn clear(edit source: Table, at: Int, rebuilt: SpanSet, left: [Span]) {
   add_unexamined(edit source, at, left)
 }
 
-// Withdraws the blame from index entries that a person's write has just made right. If the table
+// Withdraws the blame from the entries that a person's write has just made right. If the table
 // were to lose that write, they'd look like the faults that they once were.
-pub fn pardon(edit index: Derived, written: [Entry]) {
-  blamed = SpanSet.of(index.marks.map(mark => mark.keys))
-  var pardoned = Set<u64>()
-  for entry in written {
-    if not blamed.has(entry.key) { continue }
-    pardoned.add(warrants.fingerprint(:extra, entry.key, entry.value))
-    pardoned.add(warrants.fingerprint(:altered, entry.key, entry.value))
-  }
-
-  for edit mark in index.marks { mark.faults.retain(fault => not pardoned.has(fault)) }
+pub fn pardon(edit derived: Derived, edits: [Edit]) {
+  if derived.marks.is_empty() { return }
+  written = Set.of(edits.map(one => pages.checksum(one.key)))
+  for edit mark in derived.marks { mark.blamed.retain(fault => not written.has(fault.key)) }
 }
 
 // Ends the holds on these rows, since a person has said what the table should have. Whatever the

@@ -5,7 +5,7 @@ import ./marks
 import ./pages { Entry }
 import ./run_writer { Change, Edit, RunWriter }
 import ./runs { Run, RunReader }
-import ./spans { SpanSet, is_in }
+import ./spans { Span, SpanSet, is_in }
 import ./warrants { Warrants }
 
 // Whether each value that the edits set is that of one of these entries.
@@ -64,25 +64,25 @@ pub fn one_copy(
     }
   }
 
-  (change, doubted) = match source.derived[at].shape.role {
+  (change, doubted, vanished) = match source.derived[at].shape.role {
     :index => index_change(folder, source.derived[at], marked, keys, expected)
     :summary =>
-      (Change { edits: run_writer.setting(expected), cleared: keys, expendable: marked }, [])
+      (Change { edits: run_writer.setting(expected), cleared: keys, expendable: marked }, [], [])
   }
 
   skipped = writer.apply(edit source.derived[at].run, change)
-  marks.clear(edit source, at, marked, skipped + marks.ranges_of(doubted))
+  marks.clear(edit source, at, marked, skipped + marks.ranges_of(doubted) + vanished)
 }
 
 // Works out the change to make to an index. Also returns the differences that it has to
-// leave, since no mark has a warrant for them.
+// leave, since no mark has a warrant for them, and the ranges whose damage has vanished.
 fn index_change(
   folder: Path,
   index: Derived,
   marked: SpanSet,
   keys: SpanSet,
   expected: [Entry],
-) -> (Change, List<Difference>) {
+) -> (Change, List<Difference>, List<Span>) {
   claim never uses files except [Run.open, RunReader.scan]
   claim before Run.open(run, _) { identical(run, index.run) }
   claim if succeeds { sets_only(result.0.edits, expected) }
@@ -139,5 +139,17 @@ fn index_change(
   }
 
   edits.sort_by(one => one.key[..])
-  (Change { edits, cleared: keys.within(lost), expendable: marked.within(lost) }, doubted)
+  change = Change { edits, cleared: keys.within(lost), expendable: marked.within(lost) }
+  (change, doubted, vanished_ranges(index.marks, marked.without(lost), found))
+}
+
+// Returns the ranges of the marks within `compared` whose damage has gone with no repair: a bad
+// page that reads again, or a blamed difference that wasn't `found`. The table may have gone wrong
+// just as the index did, so the two mustn't vote together at the next check.
+fn vanished_ranges(its_marks: [Mark], compared: SpanSet, found: [Difference]) -> List<Span> {
+  still_there = Set.of(found.map(warrants.fingerprint_of))
+  its_marks.filter_map(mark => {
+    has_vanished = mark.is_bad_page or not mark.blamed.all(one => still_there.has(one))
+    if has_vanished and compared.covers(mark.keys) { some(mark.keys) } else { none }
+  })
 }

@@ -2,22 +2,25 @@
 // so, since it may take in sound entries, and since the table may go wrong after it's made.
 import xxh
 import ./catalog { Mark }
-import ./differences { Difference, DifferenceKind }
+import ./differences { Difference }
+import ./pages
 import ./shapes
 import ./spans { SpanSet, is_in, is_within }
 
-// Stands for one difference in a mark, where the entry itself would take too much room.
-pub fn fingerprint(kind: DifferenceKind, key: [u8], stored: [u8]) -> u64 {
-  xxh.xxh64(stored, seed: xxh.xxh64(key, seed: u64(Int(kind))))
-}
+// Stands for one difference in a mark, where the entries themselves would take too much room.
+pub data Fingerprint { key: u64, values: u64 }
 
-pub fn fingerprint_of(difference: Difference) -> u64 {
-  fingerprint(difference.kind(), difference.key, difference.stored else [])
+pub fn fingerprint_of(difference: Difference) -> Fingerprint {
+  stored = xxh.xxh64(difference.stored else [], seed: u64(Int(difference.kind())))
+  Fingerprint {
+    key: pages.checksum(difference.key),
+    values: xxh.xxh64(difference.expected else [], seed: stored),
+  }
 }
 
 // What some marks of one index allow a repair to change.
 pub type Warrants {
-  pub readonly faults: Set<u64>,
+  pub readonly faults: Set<Fingerprint>,
   pub readonly settled_keys: SpanSet,
   pub readonly settled_rows: SpanSet,
 }
@@ -25,15 +28,15 @@ pub type Warrants {
 // Whether a check blamed the index for just this difference, or a person has settled its row.
 pub spec fn is_ruled_on(difference: Difference, marks: [Mark]) -> Bool {
   any mark in marks {
-    mark.faults.has(fingerprint_of(difference))
+    mark.blamed.has(fingerprint_of(difference))
       or (mark.is_settled and is_within(difference.key, mark.keys))
       or is_in(shapes.row_key_of(difference.key), mark.settled_rows)
   }
 }
 
 pub fn Warrants.of(marks: [Mark]) -> Warrants {
-  claim every fault: u64 {
-    result.faults.has(fault) == any mark in marks { mark.faults.has(fault) }
+  claim every fault: Fingerprint {
+    result.faults.has(fault) == any mark in marks { mark.blamed.has(fault) }
   }
 
   claim every key: List<u8> {
@@ -46,7 +49,7 @@ pub fn Warrants.of(marks: [Mark]) -> Warrants {
   }
 
   Warrants {
-    faults: Set.of(marks.flat_map(mark => mark.faults)),
+    faults: Set.of(marks.flat_map(mark => mark.blamed)),
     settled_keys: SpanSet.of(marks.filter(mark => mark.is_settled).map(mark => mark.keys)),
     settled_rows: SpanSet.of(marks.flat_map(mark => mark.settled_rows)),
   }

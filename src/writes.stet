@@ -55,13 +55,11 @@ pub fn write_rows(
     // Damage to a derived copy doesn't stop a write. What can't be kept in step is marked.
     var left_behind = List<Span>()
     derived_edits = match derived.shape.role {
-      :index => {
-        marks.pardon(edit derived, after)
-        index_edits(before, after)
-      }
+      :index => index_edits(before, after)
       :summary => summary_edits(folder, derived, before, after, edit left_behind)
     }
 
+    marks.pardon(edit derived, derived_edits)
     left_behind.append(writer.apply(edit derived.run, Change { edits: derived_edits }))
     marks.add_unexamined(edit source, at, left_behind)
   }
