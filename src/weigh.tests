@@ -104,6 +104,15 @@ test "an entry that's erased is reported with the vote that it lost" with scenar
   })
 }
 
+test "a new index can't help the table to outvote an old one" with scenarios {
+  with_records(() => {
+    _ = ok("tamper records set 3 ann 2020 south 30")
+    expect candor("create-index spare records keep_until")
+      == refusal(3, "records may be wrong about key 3; run check")
+    expect rulings().last() == "the vote is tied 1 to 1"
+  })
+}
+
 test "a hold outlasts the witnesses" with scenarios {
   with_records(() => {
     _ = ok("tamper records set 3 ann 2020 south 30")
