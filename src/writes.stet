@@ -10,6 +10,7 @@ import ./run_writer { Change, Edit, RunWriter }
 import ./settlements
 import ./shapes
 import ./spans { Span, SpanSet }
+import ./weigh
 
 // Fills a new derived copy from the table, and adds it.
 pub fn add_derived(folder: Path, edit writer: RunWriter, edit source: Table, take added: Derived) {
@@ -19,6 +20,11 @@ pub fn add_derived(folder: Path, edit writer: RunWriter, edit source: Table, tak
       and last derive.from_table returned derived
       and derived.unreadable.is_empty()
       and any entries in derived.entries { rebuild.sets_only(change.edits, entries) }
+  }
+
+  // It's made only from a table in which a check would hold no row.
+  claim before RunWriter.apply(_, _, _) {
+    last weigh.judge returned judged and judged.holds.is_empty()
   }
 
   // The new copy would repeat the table's side of each dispute, and then have a vote on it.
