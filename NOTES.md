@@ -35,8 +35,8 @@
 - A hold covers the row and all that's derived from it, and lasts until a person settles it. Each check
   widens it to wherever the row has moved. It takes in the whole of an index or a summary if no sound
   copy says where the row belongs there. A hold on a whole table is settled only by `trust --all`.
-- A new index or summary copies the table as it is, and so sides with it: run `check` first. None can
-  be made while the table has a hold or a bad page.
+- A new index or summary copies the table as it is, and so sides with it. None can be made while the
+  table has a bad page, a hold, or a row that a check would hold.
 - While a table has a bad page, its summaries aren't compared, index entries for that page's rows are
   neither judged nor removed, a check clears no mark, and only single index entries are rebuilt.
 - `repair` acts on the last check's findings, and doesn't vote again. In an index page that passes its

@@ -69,10 +69,9 @@ test "settling one row gives no leave to erase another" with scenarios {
   with_two_rows(() => {
     // No copy that names row 1 knows its owner, so its hold takes in the whole of `i`.
     _ = ok("create-index by_year t year")
+    _ = ok("create-summary years t id")
     _ = ok("tamper t drop 1")
     _ = ok("tamper i drop ann 1")
-    _ = ok("create-summary years t id")
-    _ = ok("tamper years set 1 1")
     _ = problems()
     _ = ok(each("trust t 1", "delete t 1"))
     expect ok("status").contains("suspect in i: all keys")

@@ -1,4 +1,5 @@
 // Changes a table at the user's request, and keeps its derived copies in step.
+import ./arguments
 import ./catalog { Derived, Table }
 import ./cells
 import ./derive { Collector, Request }
@@ -10,6 +11,7 @@ import ./run_writer { Change, Edit, RunWriter }
 import ./settlements
 import ./shapes
 import ./spans { Span, SpanSet }
+import ./survey
 import ./weigh
 
 // Fills a new derived copy from the table, and adds it.
@@ -30,6 +32,11 @@ pub fn add_derived(folder: Path, edit writer: RunWriter, edit source: Table, tak
   // The new copy would repeat the table's side of each dispute, and then have a vote on it.
   if not source.holds.is_empty() {
     fail Failure.damaged("{source.name} has rows that are held until they're settled")
+  }
+
+  surveyed = survey.of_table(folder, source, arguments.check_batch)
+  if weigh.judge(folder, source, surveyed).holds.first() is some(hold) {
+    fail Failure.damaged("{source.name} may be wrong about {hold.rows.description()}; run check")
   }
 
   request = Request { shape: added.shape, keys: SpanSet.everything() }
