@@ -26,6 +26,15 @@ test "two summaries that are off alike point to the row where their groups cross
   })
 }
 
+test "two summaries hold the rows of a transfer that the table has lost" with scenarios {
+  with_two_summaries(() => {
+    _ = ok("tamper records set 4 cy 2028 north 45")
+    _ = ok("tamper records set 5 dee 2040 east 45")
+    expect problems().last_items(2) == ["held in records: key 4", "held in records: key 5"]
+    expect not rulings().any(ruling => ruling.starts_with("repair"))
+  })
+}
+
 test "summaries that are off by different amounts are each at fault" with scenarios {
   with_two_summaries(() => {
     _ = ok("tamper branches set south 2 51")
