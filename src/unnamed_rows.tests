@@ -187,3 +187,40 @@ test "any one or two copies hold a wrong row just when NOTES.md says that they c
     expect problems() == if is_held { found } else { [] }
   })
 }
+
+type Year = Int where 1 <= it <= 4
+data Row { owner: Bool, branch: Bool, year: Year }
+type Rows = List<Row> where 2 <= it.size <= 4
+
+// One row's year goes up by an amount, and another's comes down by the same.
+data Transfer { from: u8, to: u8, amount: Year }
+
+fn row_text(id: Int, row: Row, year: Int) -> Text { "{id} {row.owner} {row.branch} {year}" }
+
+test "two summaries that both contradict the table about a column are never overwritten" (
+  rows: Rows,
+  transfers: List<Transfer>,
+  extra: Bool,
+) with scenarios {
+  set_time_limit(120s)
+  with_machine(() => {
+    _ = ok("init --practice")
+    _ = ok("create-table t id:int owner:text branch:text year:int")
+    lines = List.filled_by(rows.size, id => row_text(id, rows[id], rows[id].year) + "\n")
+    _ = ok("put t -", "id,owner,branch,year\n" + lines.join("").replace(" ", ","))
+    _ = ok("create-summary a t owner --sum year")
+    _ = ok("create-summary b t {each("owner --sum year", "branch --sum year", "year")}")
+    var years = rows.map(row => Int(row.year))
+    years[0] += Int(extra)
+    for one in transfers.first_items(3) {
+      years[Int(one.from) % rows.size] -= one.amount
+      years[Int(one.to) % rows.size] += one.amount
+    }
+
+    for id, row in rows { _ = ok("tamper t set {row_text(id, row, years[id])}") }
+    found = problems()
+    if ["a", "b"].all(name => found.any(line => line.contains(" {name}: "))) {
+      expect not rulings().any(ruling => ruling.starts_with("repair"))
+    }
+  })
+}
