@@ -30,8 +30,10 @@
   differences there that nobody has ruled on. Nor can an index say that there's no such row, if the
   row's entry could be in such a range.
 - Summaries that are off by the same amount can outvote the table with no index. Every row in the
-  groups where they cross is then held, or the whole table if rows are lost. A summary that groups by
-  a column of numbers knows its total too, and so votes with, or against, one that sums it.
+  groups where they cross is then held, or the whole table if rows are lost or none is there. A
+  summary that groups by a column of numbers knows its total too, and so votes with, or against, one
+  that sums it. Summaries whose groups are off by amounts that cancel out, as after a lost transfer,
+  vote together too, and only a copy that also knows their groups can vote against them.
 - A hold covers the row and all that's derived from it, and lasts until a person settles it. Each check
   widens it to wherever the row has moved. It takes in the whole of an index or a summary if no sound
   copy says where the row belongs there. A hold on a whole table is settled only by `trust --all`.

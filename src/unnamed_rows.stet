@@ -9,7 +9,11 @@ import ./spans { Span, SpanSet }
 import ./survey { Survey }
 import ./votes { Vote }
 
-type Question = row_count | total(column: Int) | group_sizes(column: Int)
+type Question =
+  | row_count
+  | total(column: Int)
+  | group_sizes(column: Int)
+  | transfer(column: Int)  // Whether some rows have gained just what others have lost.
 
 // How far a summary's answer is from the table's, by group or overall. It's empty if they agree.
 type Answer = List<(List<u8>, i128)>
@@ -27,6 +31,7 @@ pub fn holds(
   for at, column in source.columns {
     if column.kind is :int { questions.push(:total(at)) }
     questions.push(:group_sizes(at))
+    if column.kind is :int { questions.push(:transfer(at)) }
   }
 
   for question in questions {
@@ -34,16 +39,19 @@ pub fn holds(
     for answer in Set.of(answers.filter_map(given => given)) {
       if answer.is_empty() { continue }
       dissenters = drifts.filter(summary => answer_of(summary, question) == answer)
-      for_table = 1 + supporters(source, found, silences, drifts, question, answer)
+      for_table = 1 + supporters(source, found, silences, drifts, question, dissenters)
       vote = Vote { for_table, against: dissenters.size, would_erase: false }
       if vote.fault() is :derived_copy { continue }
 
-      // Rows that the table has lost could have had any key.
-      if question is :row_count and answer[0].1 > 0 {
+      // Rows that the table has lost could have had any key, and changes that cancel out in some
+      // groups can leave no row where the others cross.
+      has_lost_rows = question is :row_count and answer[0].1 > 0
+      crossing = hold_rows_in_groups(folder, source, silences, dissenters, question, vote)
+      if has_lost_rows or crossing.is_empty() {
         return [Hold { rows: Span.everything(), vote, entries: source.whole_copies() }]
       }
 
-      made.append(hold_rows_in_groups(folder, source, silences, dissenters, question, vote))
+      made.append(crossing)
     }
   }
 
@@ -59,6 +67,7 @@ fn answer_of(summary: Drift, question: Question) -> Answer? {
     :total(column) => [([], try total_drift(summary, column))]
     :group_sizes(column) if column == summary.shape.column => size_drifts(summary)
     :group_sizes(_) => return none
+    :transfer(column) => [([], i128(Int(try shows_transfer(summary, column))))]
   }
 
   amounts.retain(((_, amount)) => amount != 0)
@@ -75,6 +84,17 @@ fn total_drift(summary: Drift, column: Int) -> i128? {
   if summary.shape.column == column { implied_total(size_drifts(summary)) } else { none }
 }
 
+// Returns none if the summary doesn't know the column, or is off in a way that no transfer
+// explains.
+fn shows_transfer(summary: Drift, column: Int) -> Bool? {
+  if total_drift(summary, column) != 0 { return none }
+  has_other_sizes = summary.by_group.any((_, measures) => measures[0] != 0)
+  if summary.shape.column == column { return has_other_sizes }
+  if has_other_sizes { return none }
+  summed = try summary.shape.others.find(column)
+  summary.by_group.any((_, measures) => measures[1 + summed] != 0)
+}
+
 // How far these drifts in the sizes of groups move the total of the column that's grouped by.
 // Returns none if that overflows, which takes sizes that no table could have.
 fn implied_total(sizes: Answer) -> i128? {
@@ -89,36 +109,43 @@ fn implied_total(sizes: Answer) -> i128? {
 fn column_of(question: Question) -> Int {
   match question {
     :row_count => 0
-    :total(column) | :group_sizes(column) => column
+    :total(column) | :group_sizes(column) | :transfer(column) => column
   }
 }
 
-// Counts the derived copies that were heard in full, and side with the table against `other`.
+// Counts the derived copies that were heard in full, and side with the table against `dissenters`.
 fn supporters(
   source: Table,
   found: Survey,
   silences: [Silence],
   drifts: [Drift],
   question: Question,
-  other: Answer,
+  dissenters: [Drift],
 ) -> Size {
-  var count = drifts.count(one => one.unheard.is_empty() and backs_table(one, question, other))
+  // Rows that have swapped groups look just like a transfer.
+  var columns: List<Int> = [column_of(question)]
+  if question is :transfer(_) { columns.append(dissenters.map(one => one.shape.column)) }
+
+  var count = drifts.count(one => one.unheard.is_empty() and backs_table(one, question, dissenters))
   for at, derived in source.derived {
     is_sound = silences[at].unheard.is_empty() and found.copies[at].is_sound()
-    has_column = derived.shape.entry_columns().has(column_of(question))
-    if derived.shape.role is :index and is_sound and has_column { count += 1 }
+    has_columns = columns.all(column => derived.shape.entry_columns().has(column))
+    if derived.shape.role is :index and is_sound and has_columns { count += 1 }
   }
 
   count
 }
 
-fn backs_table(summary: Drift, question: Question, other: Answer) -> Bool {
+fn backs_table(summary: Drift, question: Question, dissenters: [Drift]) -> Bool {
+  // A summary with other groups could have both ends of a transfer in one of them.
+  has_same_groups = dissenters.any(one => one.shape.column == summary.shape.column)
+  if question is :transfer(_) and not has_same_groups { return false }
   if answer_of(summary, question) is some(own) { return own.is_empty() }
 
   // A summary that sums the column can't tell its groups' sizes, but can tell if its total moved.
   question is :group_sizes(column)
     and answer_of(summary, :total(column)) == []
-    and implied_total(other) != 0
+    and implied_total(size_drifts(dissenters[0])) != 0
 }
 
 // A wrong row puts its group off in each of the summaries that noticed, so only the rows that are

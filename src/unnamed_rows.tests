@@ -127,6 +127,34 @@ test "a summary that sums a column has no say on changes that keep its total" wi
   })
 }
 
+test "only a copy that would have seen a transfer can clear the table of it" with scenarios {
+  with_years(() => {
+    _ = ok("create-summary twin t owner --sum year")
+    (definition, would_see) = each(
+      ("create-summary other t owner --sum year", true),
+      ("create-index other t year --include owner", true),
+      ("create-index other t year", false),
+      ("create-summary other t id --sum year", false),
+    )
+
+    _ = ok(definition)
+    for name in ["owners", "twin"] {
+      _ = ok("tamper {name} set ann 1 2029")
+      _ = ok("tamper {name} set bob 1 2031")
+    }
+
+    expect (rulings().last() == "repair twin") == would_see
+  })
+}
+
+test "a table that's outvoted is held whole if no row is where the groups cross" with scenarios {
+  with_years(() => {
+    _ = ok("put t -", "id,owner,year\n1,ann,1\n2,bob,2\n3,bob,5\n")
+    for row in ["1 ann 2", "2 bob 3", "3 bob 4"] { _ = ok("tamper t set {row}") }
+    expect problems().last() == "held in t: all keys"
+  })
+}
+
 test "a summary with a bad page can't clear the table" with scenarios {
   with_years(() => {
     _ = ok("create-summary twin t year")
