@@ -57,3 +57,12 @@ expect_exit 0 find records
 diff rows.csv out
 
 expect_exit 2 put records missing.csv
+
+# Nothing can be dropped, so a name that's too long for a file would stop every later check.
+longest=$(printf '%0247d' 0)
+expect_exit 0 create-table empty id:int
+expect_exit 2 create-table "${longest}aaaa" id:int
+expect_exit 2 create-index "${longest}aaaa" empty id
+expect_exit 2 create-summary "${longest}a" empty id
+expect_exit 0 create-summary "$longest" records owner
+expect_exit 0 check
