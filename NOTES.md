@@ -22,7 +22,7 @@
 ## Other rules that a user would notice
 - A table's first column is its key. An int has 64 bits, texts sort by their bytes, and there are no
   nulls. A CSV file names every column in its header, and is refused whole if a key appears twice.
-- Tables, indexes and summaries share one set of names, and can't be dropped.
+- Tables, indexes and summaries share one set of names, of up to 247 characters, and can't be dropped.
 - An index entry is known by its value and its row's key, so one that's filed under the wrong value
   is reported as one missing entry and one extra. A bad page is reported once, not entry by entry.
 - The table has one vote, and so has each copy that knows the disputed column. An index that has a

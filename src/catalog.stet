@@ -149,7 +149,14 @@ pub fn Table.columns_named(self, names: [Text]) -> List<Int> {
   names.map(name => @column_named(name))
 }
 
-pub fn Catalog.require_unused(self, name: Str) {
+// A file's name can have 255 bytes.
+const max_name_size = 255 - ".summary".size
+
+pub fn Catalog.require_available(self, name: Str) {
+  if name.size > max_name_size {
+    fail Failure.invalid("a name can't have more than {max_name_size} characters")
+  }
+
   if @tables.any(one => one.name == name) or @derived_named(name) is not none {
     fail Failure.invalid("the name {name} is taken")
   }
@@ -158,7 +165,7 @@ pub fn Catalog.require_unused(self, name: Str) {
 pub fn Catalog.add_table(edit self, name: Name, columns: [Column]) {
   require not columns.is_empty()
 
-  @require_unused(name)
+  @require_available(name)
   if Set.of(columns.map(column => column.name)).size < columns.size {
     fail Failure.invalid("two columns have the same name")
   }

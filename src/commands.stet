@@ -95,7 +95,7 @@ fn create_derived(
   others: [Text],
 ) {
   database.change(folder, (edit current, edit writer) => {
-    current.require_unused(name)
+    current.require_available(name)
     edit source = current.tables[current.table_named(table_name)]
     shape = Shape {
       role,
