@@ -212,6 +212,9 @@ fn check_table(folder: Path, edit source: Table, batch: Size, edit found: Report
   claim never uses files except [files.read]
   claim identical(source.rows, old source.rows)
 
+  // No settlement is relied on until its rows have been looked at again.
+  claim before weigh.judge(_, _, _) { settlements.review returned _ }
+
   // From now on, queries avoid all that it has found.
   claim if succeeds {
     last survey.of_table returned all_found and marks.avoids_all(source, all_found)
@@ -267,6 +270,9 @@ fn repair_tables(folder: Path, options: Repair) -> u8 {
 fn next_step(folder: Path, batch: Size) -> Step? {
   database.change(folder, (edit current, edit writer) => {
     claim catalog.has_same_rows(current.tables, old current.tables)
+    claim before repair.step(_, _, stepped, _) {
+      last settlements.review(_, reviewed) returned _ and identical(reviewed.rows, stepped.rows)
+    }
 
     for edit source in current.tables {
       settlements.review(folder, edit source)

@@ -40,6 +40,9 @@ fn has_edit(edits: [Edit], key: [u8]) -> Bool {
 // repair step.
 pub fn review(folder: Path, edit source: Table) {
   claim identical(source.rows, old source.rows)
+  claim every hold in old source.holds {
+    any kept in source.holds { kept.rows == hold.rows }
+  }
 
   if source.derived.all(derived => derived.marks.is_empty()) { source.settled.clear() }
   if source.settled.is_empty() { return }
