@@ -8,6 +8,20 @@
   rebuilt, and only the report keeps what it said.
 - **What should a query do when no sound copy can answer it?** It prints no rows and fails. A
   partial list of the records to keep could be taken for the whole list.
+- **Should `repair` vote again before it rebuilds a bad page or a summary's group?** It doesn't, so a
+  row that goes wrong between `check` and `repair` is copied there, and that copy then helps to outvote
+  a sound one. A check before each step would stop that, and add a check's time to each.
+- **Should settling a row also settle a whole summary that its hold took in?** It does. If only the
+  summaries knew that a second row was wrong, they're rebuilt to match it, and only the report keeps
+  what they said. They could vote again instead, but would then often hold the whole table.
+- **Should repair wait while a table has a bad page?** It goes on with single index entries, on votes
+  that the summaries had no part in. So a row that they'd have outvoted can get into an index, and win.
+- **Should a query remember the damage that it runs into?** It doesn't, so that it never waits for a
+  writer. Until a check, a query that needs only the index still uses an entry that another refused.
+- **Is a read error a bad page?** It stops the command, since it may pass. So one unreadable block of
+  an index stops every check of its table, until someone removes that index's file.
+- **Should the catalog's two copies be in two files?** They share one, so that one rename commits both.
+  In a small database they share a disk block too, and losing that block loses every table.
 
 ## Rules that must always hold
 1. No query relies on a range that's known to be damaged. It's answered in full from sound copies,

@@ -50,6 +50,7 @@ many to a scan as `--batch` allows. The copies then vote on each disputed cell o
 | An entry that's outvoted, or is merely missing on a tie | That copy | `repair` rebuilds it |
 | A bad page of the table | The table | You `restore` it from a CSV backup. What needs it waits |
 | A row that's outvoted, or a tie that would erase an index's word | The table, or unknown | The row is held until you `put` or `delete` it, or `trust` the table |
+| A settled row that has changed before its repair | The table | The row is held again |
 
 With a million rows, two indexes and a summary, a clean check takes about 0.6 s and 13 MB. Rows that
 are put, a query's answer and a check's findings are held in memory.
@@ -88,14 +89,18 @@ The numbers are those of the rules in NOTES.md. Each item says what's proved, an
    - Only tested: choosing the ranges to compare, by 64-bit checksums, the wording of a line, and
      that a check of several tables takes each once.
 5. **An index's word is erased only with cause.**
-   - Outside the pages that fail their checks, a repair step asks to change only the differences
+   - In an index page that passes its checks, a repair step asks to change only the differences
      that a mark names, or that are of a row which it lists as settled. A check's new marks name
-     only differences that it found and didn't hold. A mark knows them by 64-bit checksums.
+     only differences that it found and didn't hold. A mark knows them by checksums.
    - A vote lets an index's word on a row be erased only if more copies side with the table, and the
      worst of a row's votes is the one that's picked. A row is held unless the vote that's recorded
      for it blames the index.
-   - Only tested: taking and counting the votes, telling when something would be erased, which rows
-     a mark lists as settled, gathering the entries that a step compares, and making the change.
+   - A new index or summary is made only if a check, run just before, would hold no row.
+   - Only tested: who may vote, taking and counting the votes, telling when something would be erased,
+     which rows a mark lists as settled, noticing that a settled row has changed, gathering the
+     entries that a step compares, and making the change.
+   - None of this says that the side which wins a vote is right. The open questions in NOTES.md give
+     the known ways for a wrong row to win.
 6. **A crash loses nothing.**
    - Writing a copy's pages succeeds only after a sync, and a change succeeds only after a save.
    - That this is enough is only tested, by a kill, a power cut and a failing disk at each file
@@ -108,5 +113,6 @@ and 4 rest on these.
 
 Tested besides: reports and answers against a plain model, over generated writes, damage, checks and
 repairs; what repair erases from an index, over generated runs in which the table goes wrong after a
-check; a wrong row under each pair of six kinds of copy; commands running at once; and a million rows
-through the built program.
+check; a wrong row under each pair of six kinds of copy, and after each kind of known damage or
+settlement; generated transfers between rows that only summaries can see; commands running at once;
+and a million rows through the built program.
