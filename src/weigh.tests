@@ -176,6 +176,7 @@ test "a row that's lost again after it's settled isn't struck from the indexes" 
     _ = problems()
     _ = ok("put records -", header + "3,ann,2035,south,30\n")
     _ = ok("tamper records drop 3")
+    expect candor("create-index spare records owner").exit_code == 3
     expect candor("repair").stdout.ends_with("left: 1 hold\n")
     expect problems().has(`extra in by_owner: owner="ann" id=3`)
     expect rulings().last() == "it no longer reads as it was settled"

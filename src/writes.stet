@@ -26,10 +26,16 @@ pub fn add_derived(folder: Path, edit writer: RunWriter, edit source: Table, tak
 
   // It's made only from a table in which a check would hold no row.
   claim before RunWriter.apply(_, _, _) {
-    last weigh.judge returned judged and judged.holds.is_empty()
+    settlements.review returned _
+      and last survey.of_table(_, scanned, _) returned found
+      and identical(scanned.rows, (old source).rows)
+      and last weigh.judge(_, _, weighed) returned judged
+      and identical(weighed, found)
+      and judged.holds.is_empty()
   }
 
   // The new copy would repeat the table's side of each dispute, and then have a vote on it.
+  settlements.review(folder, edit source)
   if not source.holds.is_empty() {
     fail Failure.damaged("{source.name} has rows that are held until they're settled")
   }
