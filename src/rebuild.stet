@@ -125,7 +125,12 @@ fn index_change(
     }
   }
 
-  for difference in found {
+  for done, difference in found {
+    invariant every earlier in found[..done] {
+      doubted.has(earlier)
+        or any one in edits { one.key == earlier.key and one.value == earlier.expected }
+    }
+
     invariant sets_only(edits, expected)
     invariant every one in edits {
       is_in(one.key, lost.spans) or is_warranted(one, found, index.marks)
