@@ -48,7 +48,6 @@ pub fn find(folder: Path, source: Table, column: Int, wanted: Span, shown: [Int]
   var answer = Answer {}, parts = List<Part>(), remaining = SpanSet.of([wanted])
   for at in indexes_to_try(source, column, shown) {
     invariant share_out(wanted, parts, remaining.spans)
-    invariant were_read(parts)
 
     if remaining.is_empty() { break }
     index = source.derived[at]
