@@ -48,6 +48,18 @@ pub fn with_records(scene: fn()) {
   })
 }
 
+pub const ann_and_bob = "id,owner,year\n1,ann,2031\n2,bob,2029\n"
+
+// Makes a table `t` of two rows, with no derived copy yet.
+pub fn with_ann_and_bob(options: Str = "", scene: fn()) {
+  with_machine(() => {
+    _ = ok("init --practice {options}")
+    _ = ok("create-table t id:int owner:text year:int")
+    _ = ok("put t -", ann_and_bob)
+    scene()
+  })
+}
+
 // Runs a check, and returns what each problem is.
 pub fn problems(options: Str = "") -> List<Text> {
   problem_lines(options).map(line => copy line.cut_text(" -> ").0)
