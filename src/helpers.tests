@@ -1,6 +1,9 @@
 // Runs the real main on a simulated machine, with its database in db/.
-import server/scenarios { CommandResult, run_command }
+import server/scenarios { CommandResult, read_file_bytes, run_command }
+import ./catalog
+import ./cells
 import ./main
+import ./pages
 
 pub fn with_machine(scene: fn()) { scenarios.run(main.main, autostart: false, scene) }
 
@@ -83,4 +86,20 @@ fn problem_lines(options: Str) -> List<Text> {
 
   expect outcome.exit_code == Int(not found.is_empty())
   found
+}
+
+// Returns the cells of each entry in the sound pages of the first table's copy at this position.
+pub fn stored_entries(at: Int) -> List<List<Text>> {
+  saved = read_file_bytes("db/catalog") else panic("init saved it")
+  run = (catalog.decode(saved) else panic("nothing damages it")).tables[0].derived[at].run
+  file = read_file_bytes("db/{run.file_name}") else []
+  var entries = List<List<Text>>()
+  for ref in run.pages {
+    page = pages.verify(copy file[ref.offset..ref.offset + ref.size], ref, run.layout) else continue
+    for entry in page.entries() {
+      entries.push(cells.split(entry.key, entry.value).map(cells.plain_text))
+    }
+  }
+
+  entries
 }

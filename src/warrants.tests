@@ -1,7 +1,5 @@
-import server/scenarios { read_file_bytes }
-import ./cells
-import ./pages
-import ./helpers { candor, ok, problems, rulings, with_machine }
+import server/scenarios
+import ./helpers { candor, ok, problems, rulings, stored_entries, with_machine }
 
 // Rows 1 to 200 are ann's. The index has lost each odd one, and a check has marked those in
 // stretches, which take in the sound entries between them.
@@ -176,23 +174,11 @@ type Rounds = List<(Event, Response)> where it.size <= 10
 
 // Returns what `i` has in the pages that pass their checks.
 fn words_of_index() -> Set<Word> {
-  saved = read_file_bytes("db/catalog") else panic("init saved it")
-  run = (catalog.decode(saved) else panic("nothing damages it")).tables[0].derived[0].run
-  file = read_file_bytes("db/i.index") else []
-  var words = Set<Word>()
-  for ref in run.pages {
-    page = pages.verify(copy file[ref.offset..ref.offset + ref.size], ref, run.layout) else continue
-    for entry in page.entries() {
-      [owner, id, year] = cells.split(entry.key, entry.value) else panic("that's its layout")
-      words.add(Word {
-        id: Int(cells.decode_int(id)),
-        owner: cells.plain_text(owner),
-        year: Int(cells.decode_int(year)),
-      })
-    }
-  }
-
-  words
+  Set.of(stored_entries(0).map(entry => Word {
+    id: entry[1].to_int() else panic("that's its layout"),
+    owner: entry[0],
+    year: entry[2].to_int() else panic("that's its layout"),
+  }))
 }
 
 // What rule 5 of NOTES.md allows a repair to erase, going only by what a person has seen and done.
