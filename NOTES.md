@@ -8,9 +8,6 @@
   rebuilt, and only the report keeps what it said.
 - **What should a query do when no sound copy can answer it?** It prints no rows and fails. A
   partial list of the records to keep could be taken for the whole list.
-- **Should `repair` vote again before it rebuilds a bad page or a summary's group?** It doesn't, so a
-  row that goes wrong between `check` and `repair` is copied there, and that copy then helps to outvote
-  a sound one. A check before each step would stop that, and add a check's time to each.
 - **Should settling a row also settle a whole summary that its hold took in?** It does. If only the
   summaries knew that a second row was wrong, they're rebuilt to match it, and only the report keeps
   what they said. They could vote again instead, but would then often hold the whole table.
@@ -32,6 +29,7 @@
 5. Repair never erases what an index says about a record unless it was outvoted, its page is bad, or
    a person has settled the row and the table still has it as it was settled.
 6. A crash loses no finished command and no finished repair step, and leaves none half done.
+7. Repair never spreads a row that has gone wrong since the last check.
 
 ## Other rules that a user would notice
 - A table's first column is its key. An int has 64 bits, texts sort by their bytes, and there are no
@@ -59,6 +57,10 @@
   checks, it changes only the entries of settled rows, and those that a check blamed, if the entry and
   its row are as they were then. Any other damage that a write or a repair runs into is avoided at
   once, but rebuilt only after the next check. So is an index's damage that has gone by itself.
+- If any row has changed, appeared or vanished by itself since the last check, `repair` leaves that
+  table's bad pages and summary groups for the next check, says so, and exits 1. A `put` or `delete`
+  of sound rows doesn't hold it up, and one of a wrong row doesn't spare the check. If the last check
+  was made by a build that didn't keep track of this, they wait for another too.
 - Until a settled row's entries are rebuilt, they have no vote. If the row changes meanwhile without a
   `put` or a `delete`, or its page goes bad, the next check or repair step holds it again, with the
   whole of every index and summary. The same goes for a whole table that was settled.

@@ -51,6 +51,7 @@ many to a scan as `--batch` allows. The copies then vote on each disputed cell o
 | A bad page of the table | The table | You `restore` it from a CSV backup. What needs it waits |
 | A row that's outvoted, or a tie that would erase an index's word | The table, or unknown | The row is held until you `put` or `delete` it, or `trust` the table |
 | A settled row that has changed before its repair | The table | The row is held again |
+| A row that has changed by itself since the check | Unknown | Bad pages and groups wait for another `check` |
 
 With a million rows, two indexes and a summary, a clean check takes about 0.6 s and 13 MB. Rows that
 are put, a query's answer and a check's findings are held in memory.
@@ -105,6 +106,10 @@ The numbers are those of the rules in NOTES.md. Each item says what's proved, an
    - Writing a copy's pages succeeds only after a sync, and a change succeeds only after a save.
    - That this is enough is only tested, by a kill, a power cut and a failing disk at each file
      operation of every command that changes a database, apart from `init` and `tamper`.
+7. **Repair doesn't spread a row that has gone wrong since the check.**
+   - A repair step replaces a range outright, as it does a bad page or a summary's groups, only if the
+     checksum from the scan that it rebuilds from is the one on record for the table's rows.
+   - Only tested: working out that 64-bit checksum, and keeping it in step with checks and writes.
 
 Checked at run time: on every read, each page's checksum, its order, its range of keys and the kinds
 of its cells; whenever a copy is opened or changed, that its pages cover every key with no overlap;
@@ -112,7 +117,7 @@ and in a check, that no range's differences are replaced by a second look. The p
 and 4 rest on these.
 
 Tested besides: reports and answers against a plain model, over generated writes, damage, checks and
-repairs; what repair erases from an index, over generated runs in which the table goes wrong after a
+repairs; what repair erases from an index, and what it writes, over generated runs in which the table goes wrong after a
 check; a wrong row under each pair of six kinds of copy, and after each kind of known damage or
 settlement; generated transfers between rows that only summaries can see; commands running at once;
 and a million rows through the built program.

@@ -5,6 +5,7 @@ import ./cells { Kind }
 import ./failure { Failure }
 import ./pages { Layout }
 import ./runs { Run }
+import ./seals { Seal }
 import ./shapes { Shape }
 import ./spans { Span, SpanSet, is_in }
 import ./votes { Vote }
@@ -33,6 +34,7 @@ pub data Table {
   unreadable: List<Span> = [],  // The ranges of the pages that are known to fail their checks.
   holds: List<Hold> = [],
   settled: Map<Span, u64> = Map(),  // The checksum of the rows of each hold that was settled.
+  seal: Seal? = none,  // There's none unless the last check read every row, nor once it's broken.
 }
 
 // Whether each table has the pages that it had before.

@@ -49,10 +49,17 @@ pub fn Collector.finish(take self) -> List<Entry> {
 pub data Derivation {
   entries: List<List<Entry>>,  // For each request.
   unreadable: List<Span>,  // The ranges of the table's pages that failed, and so gave no entries.
+  checksum: u64,  // The sum of the checksums of the rows that were read, if it was asked for.
 }
 
 // Serves all the requests with one scan of the rows whose keys are in `rows`.
-pub fn from_table(folder: Path, source: Table, rows: SpanSet, requests: [Request]) -> Derivation {
+pub fn from_table(
+  folder: Path,
+  source: Table,
+  rows: SpanSet,
+  requests: [Request],
+  wants_checksum: Bool = false,
+) -> Derivation {
   // It reads nothing but those rows of that table, and passes on which pages were bad.
   claim never uses files except [Run.open, RunReader.scan]
   claim before Run.open(run, _) { identical(run, source.rows) }
@@ -66,7 +73,9 @@ pub fn from_table(folder: Path, source: Table, rows: SpanSet, requests: [Request
   }
 
   var collectors = requests.map(request => Collector.new(request))
+  var checksum: u64 = 0
   unreadable = source.rows.open(folder).scan(rows, (key, value) => {
+    if wants_checksum { checksum = checksum +% pages.entry_checksum(key, value) }
     row = cells.split(key, value)
     for edit collector in collectors {
       if not collector.request.keys.is_empty() { collector.add_row(row) }
@@ -75,5 +84,5 @@ pub fn from_table(folder: Path, source: Table, rows: SpanSet, requests: [Request
 
   var entries = List<List<Entry>>()
   for collector in take collectors { entries.push(collector.finish()) }
-  Derivation { entries, unreadable }
+  Derivation { entries, unreadable, checksum }
 }

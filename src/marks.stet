@@ -4,6 +4,7 @@ import ./differences { Difference }
 import ./pages
 import ./run_writer { Edit }
 import ./runs { Run }
+import ./seals { Seal }
 import ./shapes { Role }
 import ./spans { Span, SpanSet, is_in, is_within }
 import ./survey { CopySurvey, Range, Survey }
@@ -55,6 +56,7 @@ pub fn record(edit source: Table, found: Survey, judgement: Judgement) {
   is_table_whole = found.unreadable.is_empty()
   source.unreadable = found.unreadable
   source.holds = judgement.holds
+  source.seal = if is_table_whole { Seal.of(source.rows, found.checksum) } else { none }
   for at in 0..found.copies.size {
     source.derived[at].marks =
       marks_of_copy(source.derived[at], found.copies[at], source.holds, at, is_table_whole)

@@ -173,13 +173,13 @@ fn read_table(
   proved require (request.shape.column == 0 and identical(rows, request.keys))
     or every key: List<u8> { is_in(key, rows.spans) == is_within(key, Span.everything()) }
   claim never uses files except [derive.from_table]
-  claim before derive.from_table(_, _, asked, _) {
+  claim before derive.from_table(_, _, asked, _, _) {
     every key: List<u8> { not (is_in(key, asked.spans) and source.is_row_damaged(key)) }
   }
 
   // An answer never lacks the rows of a page that turned out to be bad.
   claim if succeeds {
-    last derive.from_table(_, _, scanned, requests) returned derived
+    last derive.from_table(_, _, scanned, requests, _) returned derived
       and derived.unreadable.is_empty()
       and identical(scanned, rows)
       and requests.size == 1

@@ -25,7 +25,8 @@ spec fn is_warranted(one: Edit, found: [Difference], its_marks: [Mark]) -> Bool 
 }
 
 // Gives the copy at this position the `expected` entries among `keys`, which are those that are
-// `marked` and not held. The held ones are marked again when they're settled.
+// `marked` and not held. The held ones are marked again when they're settled. `is_sealed` says
+// whether the entries come from rows that match the table's seal.
 pub fn one_copy(
   folder: Path,
   edit writer: RunWriter,
@@ -34,6 +35,7 @@ pub fn one_copy(
   marked: SpanSet,
   keys: SpanSet,
   expected: [Entry],
+  is_sealed: Bool,
 ) {
   require 0 <= at < source.derived.size
   proved require every key: List<u8> {
@@ -43,7 +45,7 @@ pub fn one_copy(
   // An index is changed only as `index_change` allows.
   claim before RunWriter.apply(_, _, change) {
     (old source).derived[at].shape.role is :summary
-      or (last index_change(_, index, _, _, _) returned planned
+      or (last index_change(_, index, _, _, _, _) returned planned
         and identical(index, (old source).derived[at])
         and identical(planned.0, change))
   }
@@ -59,29 +61,30 @@ pub fn one_copy(
   }
 
   claim if succeeds {
-    every index_change(_, _, _, _, _) returned planned {
+    every index_change(_, _, _, _, _, _) returned planned {
       every difference in planned.1 { source.is_entry_damaged(at, difference.key) }
     }
   }
 
-  (change, doubted, vanished) = match source.derived[at].shape.role {
-    :index => index_change(folder, source.derived[at], marked, keys, expected)
+  (change, doubted, left) = match source.derived[at].shape.role {
+    :index => index_change(folder, source.derived[at], marked, keys, expected, is_sealed)
     :summary =>
       (Change { edits: run_writer.setting(expected), cleared: keys, expendable: marked }, [], [])
   }
 
   skipped = writer.apply(edit source.derived[at].run, change)
-  marks.clear(edit source, at, marked, skipped + marks.ranges_of(doubted) + vanished)
+  marks.clear(edit source, at, marked, skipped + marks.ranges_of(doubted) + left)
 }
 
 // Works out the change to make to an index. Also returns the differences that it has to
-// leave, since no mark has a warrant for them, and the ranges whose damage has vanished.
+// leave, since no mark has a warrant for them, and the other ranges that need another check.
 fn index_change(
   folder: Path,
   index: Derived,
   marked: SpanSet,
   keys: SpanSet,
   expected: [Entry],
+  is_sealed: Bool,
 ) -> (Change, List<Difference>, List<Span>) {
   claim never uses files except [Run.open, RunReader.scan]
   claim before Run.open(run, _) { identical(run, index.run) }
@@ -113,10 +116,15 @@ fn index_change(
   }
 
   var stored: ValuesByKey = Map()
-  lost = SpanSet.of(index.run.open(folder).scan(keys, (key, value) => stored[key] = copy value))
+  bad_pages = index.run.open(folder).scan(keys, (key, value) => stored[key] = copy value)
+  lost = SpanSet.of(bad_pages)
+
+  // A page may have gone bad since the check, inside a range that was marked for another reason.
+  left = bad_pages.filter(page => not (is_sealed and marked.covers(page)))
+  renewed = lost.without(SpanSet.of(left))
   allowed = Warrants.of(index.marks.filter(mark => marked.overlaps(mark.keys)))
   readable = values_by_key(expected.filter(entry => not lost.has(entry.key)))
-  var edits = run_writer.setting(expected.filter(entry => lost.has(entry.key)))
+  var edits = run_writer.setting(expected.filter(entry => renewed.has(entry.key)))
   var doubted = List<Difference>()
   found = differences.between(readable, stored)
   prove every difference in found {
@@ -133,7 +141,7 @@ fn index_change(
 
     invariant sets_only(edits, expected)
     invariant every one in edits {
-      is_in(one.key, lost.spans) or is_warranted(one, found, index.marks)
+      is_in(one.key, renewed.spans) or is_warranted(one, found, index.marks)
     }
 
     if allowed.cover(difference) {
@@ -144,8 +152,8 @@ fn index_change(
   }
 
   edits.sort_by(one => one.key[..])
-  change = Change { edits, cleared: keys.within(lost), expendable: marked.within(lost) }
-  (change, doubted, vanished_ranges(index.marks, marked.without(lost), found))
+  change = Change { edits, cleared: keys.within(renewed), expendable: renewed }
+  (change, doubted, left + vanished_ranges(index.marks, marked.without(lost), found))
 }
 
 // Returns the ranges of the marks within `compared` whose damage has gone with no repair: a bad

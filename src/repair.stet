@@ -3,25 +3,31 @@
 // A step is one transaction, which replaces some ranges and removes their marks. So the marks that
 // are left are all the state that there is, and a repair that was stopped just starts again. Each
 // step reads the table afresh, so rows may be written in between. The table may also go wrong in
-// between, so a difference in an index that nobody has ruled on is left for the next check.
+// between, so a difference in an index that nobody has ruled on is left for the next check, and so
+// are bad pages and summaries' groups once the table's seal is broken.
 import ./catalog { Derived, Mark, Table }
 import ./derive { Request }
 import ./plan
 import ./rebuild
 import ./run_writer { RunWriter }
-import ./spans { SpanSet }
+import ./spans { SpanSet, is_in, is_within }
 
 pub type Readiness = ready | needs_check | needs_table
 
 // `unreadable` is the table's keys that are known to be in bad pages.
-pub fn readiness(derived: Derived, mark: Mark, unreadable: SpanSet) -> Readiness {
+pub fn readiness(source: Table, derived: Derived, mark: Mark, unreadable: SpanSet) -> Readiness {
   if unreadable.overlaps(derived.shape.rows_behind(mark.keys)) {
     :needs_table
-  } else if mark.is_examined {
+  } else if mark.is_examined and (source.seal is not none or not needs_seal(derived, mark)) {
     :ready
   } else {
     :needs_check
   }
+}
+
+// Whether the range is rebuilt from whatever the rows say, and not difference by difference.
+fn needs_seal(derived: Derived, mark: Mark) -> Bool {
+  mark.is_bad_page or derived.shape.role is :summary
 }
 
 // A mark of the derived copy at one position.
@@ -30,6 +36,7 @@ data Job { derived: Int, mark: Mark }
 pub type Step =
   | rebuilt(names: List<Text>, ranges: Int, entries: Int)
   | found_bad_pages(table_name: Text)
+  | found_changed_rows(table_name: Text)
 
 // Returns none if nothing is ready to be rebuilt. `budget` is about how many entries to rebuild.
 pub fn step(folder: Path, edit writer: RunWriter, edit source: Table, budget: Size) -> Step? {
@@ -48,6 +55,13 @@ pub fn step(folder: Path, edit writer: RunWriter, edit source: Table, budget: Si
       and any entries in derived.entries { rebuild.sets_only(change.edits, entries) }
   }
 
+  // No range is replaced outright, unless the rows of that scan match the table's seal.
+  claim before RunWriter.apply(_, _, change) {
+    last derive.from_table returned derived and every key: List<u8> {
+      (old source).seal?.rows == derived.checksum or not is_in(key, change.cleared.spans)
+    }
+  }
+
   jobs = next_jobs(source, budget)
   if jobs.is_empty() { return none }
   requests = List.filled_by(source.derived.size, at => {
@@ -56,7 +70,7 @@ pub fn step(folder: Path, edit writer: RunWriter, edit source: Table, budget: Si
   })
 
   rows = SpanSet.of(jobs.map(job => source.derived[job.derived].shape.rows_behind(job.mark.keys)))
-  derivation = derive.from_table(folder, source, rows, requests)
+  derivation = derive.from_table(folder, source, rows, requests, wants_checksum: true)
 
   // The next step leaves out the marks that need these pages.
   if not derivation.unreadable.is_empty() {
@@ -64,12 +78,24 @@ pub fn step(folder: Path, edit writer: RunWriter, edit source: Table, budget: Si
     return :found_bad_pages(source.name)
   }
 
+  // Likewise for the marks that need the seal. A range that's all held takes nothing from the rows.
+  is_sealed = source.seal?.rows == derivation.checksum
+  is_seal_needed = jobs.any(job => {
+    needs_seal(source.derived[job.derived], job.mark)
+      and requests[job.derived].keys.overlaps(job.mark.keys)
+  })
+
+  if is_seal_needed and not is_sealed {
+    source.seal = none
+    return :found_changed_rows(source.name)
+  }
+
   var names = List<Text>()
   for at, request in requests {
     marked = marked_keys(jobs, at)
     if marked.is_empty() { continue }
     entries = derivation.entries[at]
-    rebuild.one_copy(folder, edit writer, edit source, at, marked, request.keys, entries)
+    rebuild.one_copy(folder, edit writer, edit source, at, marked, request.keys, entries, is_sealed)
     names.push(source.derived[at].name)
   }
 
@@ -82,7 +108,9 @@ fn next_jobs(source: Table, budget: Size) -> List<Job> {
   var jobs = List<Job>()
   for at, derived in source.derived {
     for mark in derived.marks {
-      if readiness(derived, mark, unreadable) is :ready { jobs.push(Job { derived: at, mark }) }
+      if readiness(source, derived, mark, unreadable) is :ready {
+        jobs.push(Job { derived: at, mark })
+      }
     }
   }
 
@@ -91,5 +119,10 @@ fn next_jobs(source: Table, budget: Size) -> List<Job> {
 }
 
 fn marked_keys(jobs: [Job], derived: Int) -> SpanSet {
+  claim every key: List<u8> {
+    is_in(key, result.spans)
+      == any job in jobs { job.derived == derived and is_within(key, job.mark.keys) }
+  }
+
   SpanSet.of(jobs.filter(job => job.derived == derived).map(job => job.mark.keys))
 }

@@ -7,6 +7,7 @@ import ./marks
 import ./pages
 import ./run_writer { Edit }
 import ./runs { RunReader }
+import ./seals { checksum_of }
 import ./spans { Span, SpanSet }
 
 // Settles the holds on these rows as the table has them. Returns how many there were.
@@ -73,8 +74,4 @@ fn checksum_of_rows(edit reader: RunReader, rows: Span) -> u64 {
   })
 
   sum
-}
-
-fn checksum_of(key: [u8], value: List<u8>?) -> u64 {
-  if value is some(given) { pages.entry_checksum(key, given) } else { 0 }
 }

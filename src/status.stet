@@ -46,7 +46,7 @@ pub fn work_left(current: Catalog) -> List<Text> {
   for source in current.tables {
     unreadable = SpanSet.of(source.unreadable)
     for derived in source.derived {
-      states.append(derived.marks.map(mark => repair.readiness(derived, mark, unreadable)))
+      states.append(derived.marks.map(mark => repair.readiness(source, derived, mark, unreadable)))
     }
   }
 

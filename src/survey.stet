@@ -16,6 +16,7 @@ import ./spans { Span, SpanSet, is_within }
 
 pub data Survey {
   unreadable: List<Span>,           // The ranges of the table's pages that fail their checks.
+  checksum: u64,                    // The sum of the checksums of the rows in the others.
   copies: List<CopySurvey>,         // For each of the table's derived copies.
   rescans: List<List<Range>> = [],  // The ranges that each scan after the first was for.
 }
@@ -115,9 +116,9 @@ pub fn of_table(folder: Path, source: Table, budget: Size) -> Survey {
 
   claim if succeeds { keeps_examined(result.copies) }
 
-  (unreadable, expected) = tally_table(folder, source)
+  (unreadable, expected, checksum) = tally_table(folder, source)
   lost = SpanSet.of(unreadable)
-  var survey = Survey { unreadable, copies: [] }, to_rescan = List<Range>()
+  var survey = Survey { unreadable, checksum, copies: [] }, to_rescan = List<Range>()
   for at in 0..source.derived.size {
     invariant fits_table(survey.copies, source.derived[..at])
 
@@ -212,8 +213,8 @@ fn compare_pages(
   (found, to_rescan)
 }
 
-// The first scan, which all the derived copies share.
-fn tally_table(folder: Path, source: Table) -> (List<Span>, List<Expected>) {
+// The first scan, which all the derived copies share. Also returns the rows' checksum.
+fn tally_table(folder: Path, source: Table) -> (List<Span>, List<Expected>, u64) {
   claim if succeeds { last RunReader.scan returned bad and result.0 == bad }
   claim if succeeds {
     every one in result.1 { pages.are_sorted(one.groups) }
@@ -225,8 +226,9 @@ fn tally_table(folder: Path, source: Table) -> (List<Span>, List<Expected>) {
     Collector.new(Request { shape: one.shape, keys: SpanSet.everything() })
   })
 
-  var index_key = List<u8>()
+  var index_key = List<u8>(), all_rows = Tally {}
   unreadable = source.rows.open(folder).scan(SpanSet.everything(), (key, value) => {
+    all_rows.add(key, value)
     row = cells.split(key, value)
     for at, derived in source.derived {
       match derived.shape.role {
@@ -247,7 +249,7 @@ fn tally_table(folder: Path, source: Table) -> (List<Span>, List<Expected>) {
     }
   }
 
-  (unreadable, expected)
+  (unreadable, expected, all_rows.hash)
 }
 
 // An index entry for a row in a `lost` range can't be judged. It may be all that's left of the row.

@@ -8,6 +8,7 @@ import ./marks
 import ./pages { Entry }
 import ./rebuild
 import ./run_writer { Change, Edit, RunWriter }
+import ./seals { Seal }
 import ./settlements
 import ./shapes
 import ./spans { Span, SpanSet }
@@ -84,11 +85,13 @@ pub fn write_rows(
   }
 
   settlements.write(edit source, edits, old_values)
+  sealed_rows = source.seal?.rows_after(source.rows, edits, old_values)
   skipped = writer.apply(edit source.rows, Change { edits })
   if not skipped.is_empty() {
     fail Failure.damaged("a page of {source.name} has just failed")
   }
 
+  source.seal = sealed_rows.map(rows => Seal.of(source.rows, rows))
   old_values.count(value => value is not none)
 }
 

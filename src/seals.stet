@@ -1,0 +1,44 @@
+// Tells whether a table has changed by itself since its last check.
+//
+// A bad page or a summary's group is rebuilt from the rows with nothing to compare them with, and
+// the copy then votes for them. So they have to be the rows that the check judged, or that people
+// have written since.
+import ./pages
+import ./run_writer { Edit }
+import ./runs { Run }
+
+pub data Seal {
+  rows: u64,   // The sum of the checksums that the rows should have.
+  pages: u64,  // The same for the pages that the check, or the last write, left them in.
+}
+
+pub fn Seal.of(run: Run, rows: u64) -> Seal { Seal { rows, pages: checksum_of_pages(run) } }
+
+// Returns what the rows should add up to after a person's write, or none if the seal is broken.
+// `old_values` has what the table had for each edit.
+pub fn Seal.rows_after(self, run: Run, edits: [Edit], old_values: [List<u8>?]) -> u64? {
+  // A write can't tell if the row that it replaces is wrong. If that were taken out of the sum, the
+  // sum would match again once the table lost the write.
+  if @pages != checksum_of_pages(run) { return none }
+
+  var sum = @rows
+  for at, one in edits {
+    sum = sum +% checksum_of(one.key, one.value) -% checksum_of(one.key, old_values[at])
+  }
+
+  sum
+}
+
+// A row that isn't there adds nothing to a sum.
+pub fn checksum_of(key: [u8], value: List<u8>?) -> u64 {
+  if value is some(given) { pages.entry_checksum(key, given) } else { 0 }
+}
+
+fn checksum_of_pages(run: Run) -> u64 {
+  var sum: u64 = 0
+  for ref in run.pages {
+    if ref.count > 0 { sum = sum +% ref.checksum }
+  }
+
+  sum
+}
