@@ -11,8 +11,6 @@
 - **Should settling a row also settle a whole summary that its hold took in?** It does. If only the
   summaries knew that a second row was wrong, they're rebuilt to match it, and only the report keeps
   what they said. They could vote again instead, but would then often hold the whole table.
-- **Should repair wait while a table has a bad page?** It goes on with single index entries, on votes
-  that the summaries had no part in. So a row that they'd have outvoted can get into an index, and win.
 - **Should a query remember the damage that it runs into?** It doesn't, so that it never waits for a
   writer. Until a check, a query that needs only the index still uses an entry that another refused.
 - **Is a read error a bad page?** It stops the command, since it may pass. So one unreadable block of
@@ -30,6 +28,7 @@
    a person has settled the row and the table still has it as it was settled.
 6. A crash loses no finished command and no finished repair step, and leaves none half done.
 7. Repair never spreads a row that has gone wrong since the last check.
+8. Repair never acts on a vote that the summaries were kept out of by a bad table page.
 
 ## Other rules that a user would notice
 - A table's first column is its key. An int has 64 bits, texts sort by their bytes, and there are no
@@ -53,6 +52,9 @@
   table has a bad page, a hold, or a row that a check would hold.
 - While a table has a bad page, its summaries aren't compared, index entries for that page's rows are
   neither judged nor removed, a check clears no mark, and only single index entries are rebuilt.
+- Once a check finds a bad page in a table that has a summary, none of that table's copies is rebuilt
+  until a check finds no such page. That check votes again on every difference, apart from those of
+  settled rows.
 - `repair` acts on the last check's findings, and doesn't vote again. In an index page that passes its
   checks, it changes only the entries of settled rows, and those that a check blamed, if the entry and
   its row are as they were then. Any other damage that a write or a repair runs into is avoided at

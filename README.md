@@ -48,7 +48,7 @@ many to a scan as `--batch` allows. The copies then vote on each disputed cell o
 |-|-|-|
 | A bad page of an index or summary | That copy | `repair` rebuilds the range |
 | An entry that's outvoted, or is merely missing on a tie | That copy | `repair` rebuilds it |
-| A bad page of the table | The table | You `restore` it from a CSV backup. What needs it waits |
+| A bad page of the table | The table | You `restore` it from a CSV backup. What needs it waits, and if the table has a summary, all its repairs do |
 | A row that's outvoted, or a tie that would erase an index's word | The table, or unknown | The row is held until you `put` or `delete` it, or `trust` the table |
 | A settled row that has changed before its repair | The table | The row is held again |
 | A row that has changed by itself since the check | Unknown | Bad pages and groups wait for another `check` |
@@ -110,6 +110,11 @@ The numbers are those of the rules in NOTES.md. Each item says what's proved, an
    - A repair step replaces a range outright, as it does a bad page or a summary's groups, only if the
      checksum from the scan that it rebuilds from is the one on record for the table's rows.
    - Only tested: working out that 64-bit checksum, and keeping it in step with checks and writes.
+8. **Repair doesn't act on a vote that the summaries were kept out of.**
+   - A check puts on record whether it found a bad page in a table that has a summary, and while that
+     stands, a repair step writes nothing to the table's copies. In the next check that reads every
+     page, no earlier blame keeps an entry from voting.
+   - Only tested: that nothing but a check changes that record.
 
 Checked at run time: on every read, each page's checksum, its order, its range of keys and the kinds
 of its cells; whenever a copy is opened or changed, that its pages cover every key with no overlap;
@@ -119,5 +124,5 @@ and 4 rest on these.
 Tested besides: reports and answers against a plain model, over generated writes, damage, checks and
 repairs; what repair erases from an index, and what it writes, over generated runs in which the table goes wrong after a
 check; a wrong row under each pair of six kinds of copy, and after each kind of known damage or
-settlement; generated transfers between rows that only summaries can see; commands running at once;
+settlement; a wrong row beside a bad table page, against a twin table with none; generated transfers between rows that only summaries can see; commands running at once;
 and a million rows through the built program.

@@ -35,6 +35,14 @@ pub data Table {
   holds: List<Hold> = [],
   settled: Map<Span, u64> = Map(),  // The checksum of the rows of each hold that was settled.
   seal: Seal? = none,  // There's none unless the last check read every row, nor once it's broken.
+  was_read_whole: Bool = false,  // Whether the last check is known to have found no bad page.
+}
+
+// Whether a bad page kept the table's summaries out of the last check's votes.
+pub fn Table.lacks_summary_votes(self) -> Bool {
+  not @unreadable.is_empty()
+    and not @was_read_whole
+    and @derived.any(one => one.shape.role is :summary)
 }
 
 // Whether each table has the pages that it had before.

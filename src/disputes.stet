@@ -39,11 +39,22 @@ pub fn silence_of(source: Table, found: Survey, at: Int) -> Silence {
     if source.is_entry_damaged(at, key) { spans.is_in(key, result.unheard.spans) }
   }
 
+  // Once the summaries can be heard, no blame stands that they may have had no part in.
+  claim if source.lacks_summary_votes() and found.unreadable.is_empty() {
+    result.condemned.faults.is_empty()
+  }
+
   derived = source.derived[at]
+  condemned = if source.lacks_summary_votes() and found.unreadable.is_empty() {
+    Warrants.of_settled(source.settled.keys())
+  } else {
+    Warrants.of(derived.marks)
+  }
+
   bad_pages = found.copies[at].unreadable.map(range => derived.run.pages[range.page].keys)
   unheard = SpanSet.of(source.suspect_keys(at).spans + bad_pages)
   hidden_rows = SpanSet.of(unheard.spans.map(keys => derived.shape.rows_behind(keys)))
-  Silence { condemned: Warrants.of(derived.marks), unheard, hidden_rows }
+  Silence { condemned, unheard, hidden_rows }
 }
 
 type Finding { row_key: [u8], index: Int, difference: read Difference }

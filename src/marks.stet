@@ -45,6 +45,11 @@ pub fn record(edit source: Table, found: Survey, judgement: Judgement) {
     keeps_marked(source.derived[at].marks, (old source).derived[at].marks)
   }
 
+  // It's on record if a bad page kept a summary out of the votes.
+  claim source.lacks_summary_votes()
+    == (not found.unreadable.is_empty()
+      and any one in source.derived { one.shape.role is :summary })
+
   // A new mark lets a repair change only differences that were found, and aren't held.
   claim every at in 0..source.derived.size {
     every mark in source.derived[at].marks {
@@ -56,6 +61,7 @@ pub fn record(edit source: Table, found: Survey, judgement: Judgement) {
   is_table_whole = found.unreadable.is_empty()
   source.unreadable = found.unreadable
   source.holds = judgement.holds
+  source.was_read_whole = is_table_whole
   source.seal = if is_table_whole { Seal.of(source.rows, found.checksum) } else { none }
   for at in 0..found.copies.size {
     source.derived[at].marks =

@@ -16,7 +16,7 @@ pub type Readiness = ready | needs_check | needs_table
 
 // `unreadable` is the table's keys that are known to be in bad pages.
 pub fn readiness(source: Table, derived: Derived, mark: Mark, unreadable: SpanSet) -> Readiness {
-  if unreadable.overlaps(derived.shape.rows_behind(mark.keys)) {
+  if source.lacks_summary_votes() or unreadable.overlaps(derived.shape.rows_behind(mark.keys)) {
     :needs_table
   } else if mark.is_examined and (source.seal is not none or not needs_seal(derived, mark)) {
     :ready
@@ -61,6 +61,9 @@ pub fn step(folder: Path, edit writer: RunWriter, edit source: Table, budget: Si
       (old source).seal?.rows == derived.checksum or not is_in(key, change.cleared.spans)
     }
   }
+
+  // Nothing is written on the strength of votes that the summaries were kept out of.
+  claim if (old source).lacks_summary_votes() { RunWriter.apply never called }
 
   jobs = next_jobs(source, budget)
   if jobs.is_empty() { return none }

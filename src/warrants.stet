@@ -5,7 +5,7 @@ import ./catalog { Mark }
 import ./differences { Difference }
 import ./pages
 import ./shapes
-import ./spans { SpanSet, is_in, is_within }
+import ./spans { Span, SpanSet, is_in, is_within }
 
 // Stands for one difference in a mark, where the entries themselves would take too much room.
 pub data Fingerprint { key: u64, values: u64 }
@@ -53,6 +53,11 @@ pub fn Warrants.of(marks: [Mark]) -> Warrants {
     settled_keys: SpanSet.of(marks.filter(mark => mark.is_settled).map(mark => mark.keys)),
     settled_rows: SpanSet.of(marks.flat_map(mark => mark.settled_rows)),
   }
+}
+
+// What a person's word on these rows allows, with no check's.
+pub fn Warrants.of_settled(rows: [Span]) -> Warrants {
+  Warrants { faults: Set(), settled_keys: SpanSet.of([]), settled_rows: SpanSet.of(rows) }
 }
 
 pub fn Warrants.cover(self, difference: Difference) -> Bool {
