@@ -1,5 +1,5 @@
-import server/scenarios { read_file_bytes, remove_file, write_file }
-import ./helpers { candor, ok, refusal, with_machine }
+import server/scenarios { CommandResult, read_file_bytes, remove_file, write_file }
+import ./helpers { candor, ok, refusal, with_ann_and_bob, with_machine }
 
 test "a new database keeps its tables" with scenarios {
   with_machine(() => {
@@ -41,5 +41,35 @@ test "a folder that has lost its catalog isn't made into a new database" with sc
     write_file("db/records.table", "rows")
     remove_file("db/catalog")
     expect candor("init") == refusal(2, "the folder isn't empty")
+  })
+}
+
+test "a database whose file `catalog` is lost keeps its tables and marks" with scenarios {
+  with_ann_and_bob(() => {
+    _ = ok("create-index i t year")
+    _ = ok("tamper i drop 2031 1")
+    expect candor("check") == CommandResult {
+      exit_code: 1,
+      stdout: """
+        t: 2 rows
+          scan 1: checksums for 1 range of i; 1 mismatched
+          scan 2: entries for 1 range of i
+          missing from i: year=2031 id=1 -> repair i (tied 1 to 1, and nothing is erased)
+        1 problem
+
+        """,
+    }
+
+    if each(true, false) { write_file("db/catalog", "ruined\n") } else { remove_file("db/catalog") }
+    stderr =
+      "candor: the file catalog is missing or damaged, so the catalog's other copy was used\n"
+    expect candor("find t --by year --from 2030")
+      == CommandResult { stdout: "id,owner,year\n1,ann,2031\n", stderr }
+    expect candor("repair") == CommandResult {
+      stdout: "step 1: rebuilt 1 range of i, with 1 entry\nnothing is left\n",
+      stderr,
+    }
+
+    _ = ok("check")
   })
 }
