@@ -1,0 +1,106 @@
+// Tests that no one file, apart from those that hold pages, is needed to open a database.
+import server/scenarios { main_host, read_file_bytes, remove_file, write_file }
+import ./helpers { ann_and_bob, candor, ok, with_ann_and_bob }
+
+const catalog_files: List<Text> = ["db/catalog", "db/catalog.copy"]
+
+type Loss = removed | overwritten | cut_short
+
+fn lose(path: Str, how: Loss) {
+  file = read_file_bytes(path) else []
+  match how {
+    :removed => remove_file(path)
+    :overwritten => write_file(path, "ruined\n")
+    :cut_short => write_file(path, file[..file.size / 2])
+  }
+}
+
+// Returns all that a person can see of the database.
+fn state() -> List<(Int, Text)> {
+  ["status", "find t", "find t --by year --show id"].map(query => {
+    outcome = candor(query)
+    (outcome.exit_code, outcome.stdout)
+  })
+}
+
+// Each of these leaves rows, marks or holds that the one before didn't.
+const history: List<Text> = [
+  "create-index i t year",
+  "tamper i drop 2029",
+  "tamper t set 1 ann 2025",
+  "check",
+  "trust t 1",
+  "repair --steps 1 --batch 1",
+  "delete t 2",
+]
+
+test "either file has every finished command, and the next save restores both" with scenarios {
+  with_ann_and_bob(() => {
+    for command in history[..each(0..=history.size)] { expect candor(command).exit_code <= 1 }
+    (before, lost, how) = (state(), each(0, 1), each(Loss.all))
+    lose(catalog_files[lost], how)
+    expect state() == before
+    expect candor("status").stderr.contains("catalog")
+    expect candor("create-table u id:int").exit_code == 0
+    expect ok("status").contains("table u ")
+
+    after = state()
+    lose(catalog_files[1 - lost], how)
+    expect state() == after
+  })
+}
+
+test "a file that has gone back to an older catalog doesn't undo a command" with scenarios {
+  with_ann_and_bob(() => {
+    path = each(catalog_files)
+    older = read_file_bytes(path) else []
+    _ = ok("delete t 2")
+    write_file(path, older)
+    expect candor("status").stderr.contains("catalog")
+    _ = simulate(() => candor("create-table u id:int"))
+    expect candor("find t").stdout == "id,owner,year\n1,ann,2031\n"
+  })
+}
+
+// Loses a file, and returns the rows, which have to be sound and in step with their index.
+fn rows_after_loss() -> Text {
+  lose(each(catalog_files), :removed)
+  found = candor("find t")
+  expect found.exit_code == 0 and candor("check").exit_code == 0
+  found.stdout
+}
+
+test "whatever fails in a command, losing a file then loses nothing that was seen" with scenarios {
+  set_time_limit(120s)
+  with_ann_and_bob(() => {
+    _ = ok("create-index i t year")
+    outcome = simulate(() => candor("put t -", "id,owner,year\n3,cy,2040\n"))
+    is_there = outcome.exit_code == 0 or candor("find t").stdout != ann_and_bob
+    rows = rows_after_loss()
+    expect rows == ann_and_bob + "3,cy,2040\n" or (rows == ann_and_bob and not is_there)
+  })
+}
+
+// Runs a put that's cut off by an error after this many changes to the disk, if it makes more.
+fn put_until(changes: Int, row: Str) -> Bool {
+  main_host().edit_disk(disk => { disk.failing_changes = [changes] })
+  outcome = candor("put t -", "id,owner,year\n{row}")
+  main_host().edit_disk(disk => { disk.failing_changes = [] })
+  outcome.exit_code == 0
+}
+
+const most_changes = 28
+
+test "a command that's cut off doesn't spoil a copy that the one before it left" with scenarios {
+  set_time_limit(120s)
+  with_ann_and_bob(() => {
+    var rows = copy ann_and_bob
+    for row in ["3,cy,2040\n", "4,dee,2050\n"] {
+      changes = each(0..=most_changes)
+      if put_until(changes, row) { rows.add(row) } else { expect changes < most_changes }
+    }
+
+    found = rows_after_loss()
+    expect rows.lines().all(line => found.lines().has(line))
+  })
+}
