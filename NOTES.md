@@ -15,8 +15,6 @@
   writer. Until a check, a query that needs only the index still uses an entry that another refused.
 - **Is a read error a bad page?** It stops the command, since it may pass. So one unreadable block of
   an index stops every check of its table, until someone removes that index's file.
-- **Should the catalog's two copies be in two files?** They share one, so that one rename commits both.
-  In a small database they share a disk block too, and losing that block loses every table.
 
 ## Rules that must always hold
 1. No query relies on a range that's known to be damaged. It's answered in full from sound copies,
@@ -29,6 +27,7 @@
 6. A crash loses no finished command and no finished repair step, and leaves none half done.
 7. Repair never spreads a row that has gone wrong since the last check.
 8. Repair never acts on a vote that the summaries were kept out of by a bad table page.
+9. Losing either catalog file loses nothing, even straight after a crash.
 
 ## Other rules that a user would notice
 - A table's first column is its key. An int has 64 bits, texts sort by their bytes, and there are no
@@ -73,5 +72,11 @@
   `--allow-changes`. It ends with a check, and has that check's exit code.
 - Writes, checks and repair steps take turns. Queries don't wait for them.
 - A missing or short file counts as bad pages. Any other read error stops the command.
-- The catalog is stored twice in one file. If both copies are damaged, every command refuses.
+- The catalog is in the files `catalog` and `catalog.copy`. If one is missing, damaged or out of date,
+  commands use the other, with a warning, and the next one that could change the database restores it
+  first. If both are damaged, every command refuses.
+- A command that's cut off between its two saves of the catalog hasn't happened, unless `catalog` is
+  lost before the next change. Then it has, in full. The empty file `.unfinished` marks that state.
+- A database that has only `catalog`, from an older build, gets its second file at its next change,
+  with no warning. Older builds can't open it after that.
 - Files reuse freed space, but don't shrink.

@@ -105,7 +105,7 @@ The numbers are those of the rules in NOTES.md. Each item says what's proved, an
 6. **A crash loses nothing.**
    - Writing a copy's pages succeeds only after a sync, and a change succeeds only after a save.
    - That this is enough is only tested, by a kill, a power cut and a failing disk at each file
-     operation of every command that changes a database, apart from `init` and `tamper`.
+     operation of every command that changes a database, apart from `tamper`.
 7. **Repair doesn't spread a row that has gone wrong since the check.**
    - A repair step replaces a range outright, as it does a bad page or a summary's groups, only if the
      checksum from the scan that it rebuilds from is the one on record for the table's rows.
@@ -115,6 +115,11 @@ The numbers are those of the rules in NOTES.md. Each item says what's proved, an
      stands, a repair step writes nothing to the table's copies. In the next check that reads every
      page, no earlier blame keeps an entry from voting.
    - Only tested: that nothing but a check changes that record.
+9. **Either catalog file can be lost.**
+   - A save succeeds only once both files are saved, and writes `catalog` only after `catalog.copy` has
+     been given the same bytes.
+   - Only tested: choosing between the files, and that this is enough, by losing each of them after a
+     fault at each file operation of a `put`, and after two that were cut off in a row.
 
 Checked at run time: on every read, each page's checksum, its order, its range of keys and the kinds
 of its cells; whenever a copy is opened or changed, that its pages cover every key with no overlap;

@@ -20,7 +20,13 @@ fn is_name(text: Str) -> Bool {
 
 pub type PageSize = Int where 1 <= it <= 1 << 30
 
-pub data Catalog { page_size: PageSize, is_practice: Bool = false, tables: List<Table> = [] }
+pub data Catalog {
+  page_size: PageSize,
+  is_practice: Bool = false,
+  tables: List<Table> = [],
+  generation: Size = 0,  // Counts the saves since it was first kept in two files.
+}
+
 Catalog is Bytes { is_saved = true }
 
 pub data Column { name: Name, kind: Kind }
@@ -125,18 +131,16 @@ pub fn Table.suspect_keys(self, at: Int) -> SpanSet {
   SpanSet.of(@derived[at].marks.map(mark => mark.keys) + held_keys(@holds, at).spans)
 }
 
-// The catalog is the only way to the pages, so its file holds it twice. Each copy is a checksum, a
-// size and the catalog's bytes.
+// A copy of the catalog is a checksum, a size and the catalog's bytes.
 pub fn encode(catalog: Catalog) -> List<u8> {
   body = bytes.encode(catalog)
-  one_copy = concat([pages.checksum(body).le_bytes(), u64(body.size).le_bytes(), body])
-  one_copy + one_copy
+  concat([pages.checksum(body).le_bytes(), u64(body.size).le_bytes(), body])
 }
 
-// Returns none if both copies are damaged.
+// A file of generation 0 has two copies, one after the other. Returns none if it has no sound one.
 pub fn decode(file: [u8]) -> Catalog? { decode_copy(file) else decode_copy(file[file.size / 2..]) }
 
-// Whether a file that can be decoded still has both of its copies.
+// Whether a file of generation 0 that can be decoded still has both of its copies.
 pub fn has_both_copies(file: [u8]) -> Bool { file[..file.size / 2] == file[file.size / 2..] }
 
 fn decode_copy(from_start: [u8]) -> Catalog? {

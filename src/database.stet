@@ -5,6 +5,7 @@
 // not to reuse the space of older pages.
 import io
 import ./catalog { Catalog }
+import ./catalog_files
 import ./failure { Failure }
 import ./run_writer { RunWriter }
 
@@ -16,20 +17,20 @@ pub fn create(folder: Path, empty: Catalog) {
     fail Failure.invalid("the folder isn't empty")
   }
 
-  io.save_new("{folder}/catalog", catalog.encode(empty))
+  catalog_files.create(folder, empty)
 }
 
 pub fn read<T: Owned, E>(folder: Path, query: fn(Catalog) -> T fails E) -> T {
   require_database(folder)
   _reading = io.lock("{folder}/", shared: true)
-  query(load(folder))
+  query(catalog_files.load(folder))
 }
 
 // Runs one transaction. If it fails, nothing has changed.
 pub fn change<T: Owned, E>(folder: Path, work: fn(edit Catalog, edit RunWriter) -> T fails E) -> T {
   // It starts from a catalog that's durable, and succeeds only once its own is.
-  claim before load(_) { io.sync(folder) returned _ }
-  claim if succeeds { io.save returned _ }
+  claim before catalog_files.load_to_change(_) { io.sync(folder) returned _ }
+  claim if succeeds { catalog_files.save returned _ and io.save returned _ }
 
   require_database(folder)
   _writing = io.lock("{folder}/writer.lock")
@@ -38,30 +39,18 @@ pub fn change<T: Owned, E>(folder: Path, work: fn(edit Catalog, edit RunWriter) 
   // bring back the one before, whose pages this writer is about to overwrite.
   io.sync(folder)
 
-  var current = load(folder)
+  var current = catalog_files.load_to_change(folder)
   var writer = RunWriter.new(folder, current.page_size, may_reuse_space: has_no_readers(folder))
   outcome = work(edit current, edit writer)
-  io.save("{folder}/catalog", catalog.encode(current))
+  catalog_files.save(folder, current)
   outcome
 }
 
 fn require_database(folder: Path) {
-  if not io.exists("{folder}/catalog") {
-    fail Failure.invalid("there's no database in that folder")
-  }
+  if not catalog_files.exist(folder) { fail Failure.invalid("there's no database in that folder") }
 }
 
 fn has_no_readers(folder: Path) -> Bool {
   _alone = io.lock("{folder}/", 0s) catch io.Error { reason: :busy, .. } { return false }
   true
-}
-
-fn load(folder: Path) -> Catalog {
-  file = io.read("{folder}/catalog")
-  loaded = catalog.decode(file) else fail Failure.damaged("both copies of the catalog are damaged")
-  if not catalog.has_both_copies(file) {
-    io.print_error("candor: one of the catalog's two copies is damaged, until it's next saved")
-  }
-
-  loaded
 }

@@ -1,6 +1,10 @@
 // Tests that no one file, apart from those that hold pages, is needed to open a database.
-import server/scenarios { main_host, read_file_bytes, remove_file, write_file }
-import ./helpers { ann_and_bob, candor, ok, with_ann_and_bob }
+import codec
+import sim
+import server/scenarios {
+  CommandResult, check_all_or_nothing, main_host, read_file_bytes, remove_file, write_file,
+}
+import ./helpers { ann_and_bob, candor, ok, with_ann_and_bob, with_machine }
 
 const catalog_files: List<Text> = ["db/catalog", "db/catalog.copy"]
 
@@ -74,8 +78,14 @@ test "whatever fails in a command, losing a file then loses nothing that was see
   set_time_limit(120s)
   with_ann_and_bob(() => {
     _ = ok("create-index i t year")
-    outcome = simulate(() => candor("put t -", "id,owner,year\n3,cy,2040\n"))
-    is_there = outcome.exit_code == 0 or candor("find t").stdout != ann_and_bob
+
+    // A power cut that comes later may still undo a command that hasn't finished, though it was
+    // seen.
+    may_lose_power = each(true, false)
+    except: List<sim.FaultKind> = if may_lose_power { [] } else { [:power_loss] }
+    outcome = simulate(except: except, () => candor("put t -", "id,owner,year\n3,cy,2040\n"))
+    is_seen = candor("find t").stdout != ann_and_bob
+    is_there = outcome.exit_code == 0 or (is_seen and not may_lose_power)
     rows = rows_after_loss()
     expect rows == ann_and_bob + "3,cy,2040\n" or (rows == ann_and_bob and not is_there)
   })
@@ -103,4 +113,80 @@ test "a command that's cut off doesn't spoil a copy that the one before it left"
     found = rows_after_loss()
     expect rows.lines().all(line => found.lines().has(line))
   })
+}
+
+// It may say that it's waiting for a command that's paused.
+fn run_without_warning(command: Str) {
+  outcome = candor(command)
+  expect outcome.exit_code == 0 and not outcome.stderr.contains("catalog")
+}
+
+test "a query that runs beside a save doesn't take either file for damaged" with scenarios {
+  with_ann_and_bob(() => {
+    (first, second) = each(("status", "delete t 2"), ("delete t 2", "status"))
+    operation = each(1..=90)
+    (_, during) = sim.pause_at_file_operation(
+      operation,
+      1m,
+      () => run_without_warning(first),
+      _ => run_without_warning(second),
+    )
+    if operation == 90 { expect during is none }  // So no operation was left out.
+  })
+}
+
+test "whatever fails in init, there's a database or one can still be made" with scenarios {
+  with_machine(() => {
+    is_finished = simulate(() => candor("init")).exit_code == 0
+    if candor("create-table t id:int").exit_code != 0 {
+      expect not is_finished
+      _ = ok("init")
+      _ = ok("create-table t id:int")
+    }
+
+    expect ok("status") == "table t (id:int): 0 rows in 1 page\n"
+  })
+}
+
+// The last build that kept one file wrote this in it twice, after a check found a bad page of `i`.
+const older_catalog = """
+  ATw+pU1MAxYrAQAAAAAAAINNL1ezZemhBzIP3zDGZ7Not3CPkK+ZoQTfMOVEB2Rf4UFpg98n5j1X6gLAoaBA
+  hC8+KV03cz62ogWHqwLHReSH8fz6Hw6oG545607vAAGC0CUghEBFIgfvIQEHHxzuNJGn2EXBBwGC0CUghEUi
+  B+8hAUH/B0dpLmluZGV4DoKUkXmgYGLAt+vAt+uhBxVJjmjVgs6Kc72H8fz6YAEAYAGC0CUghEBFIgfvIQEB
+  QXRgYGCjAt8wUDtCaWTAt+tFb3duZXLA2PNEeWVhcsC364QvPildN3M+tqIFh6sCx0Xkh/H8+h8wWoeX+Hop
+  XAABgtAlIIRAQiECDB9TjgWKr6E89QwBgtAlIIRCIQJB/wxHdC50YWJsZRgYgpSReaBiwNjzwLfrYcC36wEB
+  """
+
+fn with_older_database(scene: fn()) {
+  with_machine(() => {
+    for (name, text) in [
+      ("catalog", older_catalog.repeat(2)),
+      ("t.table", "AiEBCEBhbm4AIgfvAiECCEBib2IAIgft"),
+      ("i.index", "BSIH7CECAAUiB+8hAQA="),
+    ] {
+      write_file("db/{name}", codec.from_base64(text) else panic("it's base64"))
+    }
+
+    scene()
+  })
+}
+
+test "a database with one file opens, and has two once it's saved" with scenarios {
+  with_older_database(() => {
+    expect ok("find t --by year --from 2031") == "id,owner,year\n1,ann,2031\n"
+    expect ok("find t") == ann_and_bob
+
+    // Nothing says what the rows were at its last check.
+    expect candor("repair")
+      == CommandResult { exit_code: 1, stdout: "left: 1 range to check first\n" }
+    lose(each(catalog_files), :removed)
+    expect candor("check").exit_code == 1
+    _ = ok("repair")
+    _ = ok("check")
+  })
+}
+
+test "whatever fails, a database with one file gains its second whole or not at all"
+    with scenarios {
+  with_older_database(() => check_all_or_nothing("db delete t 1", reads: ["db find t"]))
 }

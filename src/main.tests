@@ -31,6 +31,7 @@ test "a damaged copy of the catalog is reported, and healed by the next change" 
     expect candor("create-table t a:int").stderr.contains("one of the catalog's two copies")
     expect ok("status") == "table t (a:int): 0 rows in 1 page\n"
     write_file("db/catalog", "nonsense")
+    write_file("db/catalog.copy", "nonsense")
     expect candor("status") == refusal(3, "both copies of the catalog are damaged")
   })
 }
@@ -40,6 +41,7 @@ test "a folder that has lost its catalog isn't made into a new database" with sc
     _ = ok("init")
     write_file("db/records.table", "rows")
     remove_file("db/catalog")
+    remove_file("db/catalog.copy")
     expect candor("init") == refusal(2, "the folder isn't empty")
   })
 }
@@ -61,8 +63,7 @@ test "a database whose file `catalog` is lost keeps its tables and marks" with s
     }
 
     if each(true, false) { write_file("db/catalog", "ruined\n") } else { remove_file("db/catalog") }
-    stderr =
-      "candor: the file catalog is missing or damaged, so the catalog's other copy was used\n"
+    stderr = "candor: one of the catalog's two copies is missing or damaged, until it's next saved: catalog\n"
     expect candor("find t --by year --from 2030")
       == CommandResult { stdout: "id,owner,year\n1,ann,2031\n", stderr }
     expect candor("repair") == CommandResult {

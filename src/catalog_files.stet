@@ -1,0 +1,96 @@
+// Keeps the catalog in two files, so that either can be lost.
+//
+// A save writes the spare first, and is committed by the main file. So whatever a query has seen is
+// in both. While the spare is ahead for that reason, a third, empty file says so. Without it, the
+// main file must have gone back to an older catalog, and is damaged.
+import io
+import ./catalog { Catalog }
+import ./failure { Failure }
+
+table Copy | file_name: Str {
+  main     | "catalog"
+  spare    | "catalog.copy"
+}
+
+const unfinished_name = ".unfinished"
+
+fn path_of(folder: Path, which: Copy) -> Path { "{folder}/{which.file_name}" }
+
+pub fn create(folder: Path, empty: Catalog) {
+  file = catalog.encode(Catalog { ..empty, generation: 1 })
+  io.save_new(path_of(folder, :spare), file)
+  io.save_new(path_of(folder, :main), file)
+}
+
+pub fn exist(folder: Path) -> Bool { Copy.all.any(which => io.exists(path_of(folder, which))) }
+
+pub fn save(folder: Path, take current: Catalog) {
+  claim before write(_, which, file) { which is :spare or write(_, :spare, file) returned _ }
+  claim if succeeds { write(_, :main, _) returned _ }
+
+  current.generation += 1
+  file = catalog.encode(current)
+  _ = io.open_to_write("{folder}/{unfinished_name}")
+  write(folder, :spare, file)
+  write(folder, :main, file)
+  io.remove("{folder}/{unfinished_name}")
+}
+
+fn write(folder: Path, which: Copy, file: [u8]) {
+  claim if succeeds { io.save returned _ }
+
+  io.save(path_of(folder, which), file)
+}
+
+pub fn load(folder: Path) -> Catalog { choose(folder).0 }
+
+// Also brings the other file into line. If that has another catalog, as after a save that was cut
+// off, the change is about to overwrite its pages.
+pub fn load_to_change(folder: Path) -> Catalog {
+  (current, other) = choose(folder)
+  if other is some(which) { write(folder, which, catalog.encode(current)) }
+  current
+}
+
+// Returns the catalog that's in force, and the file that doesn't have it, if there is one.
+fn choose(folder: Path) -> (Catalog, Copy?) {
+  main_file = read(folder, :main)
+  spare_file = read(folder, :spare)
+  main = catalog.decode(main_file) else return only(catalog.decode(spare_file), lost: :main)
+  if spare_file == main_file { return (main, none) }
+
+  // A database from before there was a spare gets one when it's next saved.
+  if main.generation == 0 and spare_file.is_empty() {
+    if not catalog.has_both_copies(main_file) { warn(:main) }
+    return (main, none)
+  }
+
+  spare = catalog.decode(spare_file) else return only(main, lost: :spare)
+  if spare.generation <= main.generation { return only(main, lost: :spare) }
+  if io.exists("{folder}/{unfinished_name}") { return (main, :spare) }
+
+  // A query takes no turn, so a save may have finished since it read the main file.
+  if catalog.decode(read(folder, :main)) is some(again) and again.generation >= spare.generation {
+    return (again, none)
+  }
+
+  only(spare, lost: :main)
+}
+
+// A file that's missing comes back empty, and so can't be decoded.
+fn read(folder: Path, which: Copy) -> List<u8> {
+  io.read(path_of(folder, which)) catch io.Error { reason: :missing, .. } { [] }
+}
+
+fn only(take survivor: Catalog?, lost: Copy) -> (Catalog, Copy?) {
+  current = take survivor else fail Failure.damaged("both copies of the catalog are damaged")
+  warn(lost)
+  (current, lost)
+}
+
+fn warn(lost: Copy) {
+  io.print_error(
+    "candor: one of the catalog's two copies is missing or damaged, until it's next saved: "
+      + lost.file_name
+  )
+}
