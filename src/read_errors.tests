@@ -1,37 +1,37 @@
 // Tests for a disk that fails to read.
 import io
-import system { Disk, FsError, OpenFile, Stat }
-import server/scenarios { CommandResult, run_command }
-import ./helpers { ann_and_bob, candor, ok }
+import system { At, Disk, FileAccess, Fs, FsError, OpenFile, OpenMode, Stat }
+import server/scenarios { CommandResult, read_file_bytes, run_command, write_file }
+import ./helpers { ann_and_bob, candor, ok, refusal, stored_entries }
 import ./main
 
-// Fails the reads of one file, or just the one that has this number.
+// Fails the reads of one file, or just the one that has this number. Number 0 fails its opening.
 type FailingDisk { file: Stat, only: Int?, reason: FsError, reads: Int = 0 }
 
 FailingDisk is Disk {
-  forward open, open_like, open_to_change, open_above, save_target, draft, draft_in_turn, draft_like
+  forward open_like, open_to_change, open_above, save_target, draft, draft_in_turn, draft_like
   forward create_to_replace, publish, copy_range, read_at_yielding, write_at, sync, sync_yielding
+  forward resize, reserve, truncate_and_reopen, size, stat_file, lock, is_locked, sync_parent
+  forward unlink, keep_open, free_space, close, real_path
 
-  forward resize,
-    reserve,
-    truncate_and_reopen,
-    size,
-    stat_file,
-    lock,
-    is_locked,
-    sync_parent,
-    unlink
-
-  forward keep_open, free_space, close, real_path
+  fn open(self, at: At, mode: OpenMode, access: FileAccess) -> Disk.open {
+    opened = Disk.open(at, mode, access)
+    if @only == 0 and opened is :ok(file) and @is_failing(file) { return :failed(@reason) }
+    opened
+  }
 
   fn read_at(edit self, file: OpenFile, at: Int, edit into: [u8]) -> Disk.read_at {
-    if Disk.stat_file(file) is :ok(stat) and stat.is_same_file(@file) {
+    if @is_failing(file) {
       @reads += 1
       if @only is none or @only == @reads { return :failed(@reason) }
     }
 
     Disk.read_at(file, at, edit into)
   }
+}
+
+fn FailingDisk.is_failing(self, file: OpenFile) -> Bool {
+  Disk.stat_file(file) is :ok(stat) and stat.is_same_file(@file)
 }
 
 // The variables FAIL, ONLY and REASON set up the disk for one command.
@@ -43,8 +43,9 @@ fn main_on_failing_disk() -> u8 {
   with Disk = FailingDisk { file, only, reason } { main.main() }
 }
 
-fn failing(file: Str, command: Str, input: Str = "") -> CommandResult {
-  run_command("FAIL={file} db {command}", input: input)
+// `fault` is a file's name, and then any other variables.
+fn failing(fault: Str, command: Str, input: Str = "") -> CommandResult {
+  run_command("FAIL={fault} db {command}", input: input)
 }
 
 fn with_index(scene: fn()) {
@@ -71,5 +72,90 @@ test "an index that the disk fails to read doesn't stop the work on its table" w
     expect checked.stdout.contains("  bad page 1 of i: 2 entries, all keys -> repair i\n")
     expect failing("i.index", "repair").exit_code == 0
     expect candor("check").exit_code == 0
+  })
+}
+
+const files: List<Text> = ["t.table", "i.index", "s.summary"]
+
+fn with_copies(scene: fn()) {
+  with_index(() => {
+    _ = ok("create-summary s t owner --sum year")
+    write_file("rows.csv", ann_and_bob)
+    scene()
+  })
+}
+
+const commands: List<Text> = [
+  "find t --by year",
+  "find t --by year --show id",
+  "totals s",
+  "put t rows.csv",
+  "delete t 1",
+  "check",
+  "create-index j t owner",
+]
+
+test "a page that can't be read is treated just as a ruined one is" with scenarios {
+  with_copies(() => {
+    (file, fault, command) = (each(files), each("", "ONLY=0"), each(commands))
+    for name in files + ["catalog", "catalog.copy"] {
+      bytes = read_file_bytes("db/{name}") else panic("it has been saved")
+      write_file("twin/{name}", if name == file { List.filled(bytes.size, u8(0)) } else { bytes })
+    }
+
+    expect failing("{file} {fault}", command) == run_command("twin {command}")
+    expect candor("status") == run_command("twin status")
+  })
+}
+
+test "any other error stops the command, and marks nothing" with scenarios {
+  with_copies(() => {
+    (file, before) = (each(files), ok("status"))
+    expect failing("{file} {each("", "ONLY=0")} REASON=denied", each("check", "delete t 1"))
+      == refusal(2, "\"db/{file}\": access is denied")
+    expect ok("status") == before
+  })
+}
+
+test "a catalog file that the disk fails to read is damaged, but not one that's denied"
+    with scenarios {
+  with_index(() => {
+    Fs.read.answer_next(:failed(:other))
+    found = candor("find t")
+    expect found.stdout == ann_and_bob and found.stderr.ends_with("next saved: catalog\n")
+    Fs.read.answer_next(:failed(:denied))
+    expect candor("find t") == refusal(2, `"db/catalog": access is denied`)
+  })
+}
+
+// Each leaves row 1 wrong, in a way that only a read of its page can show. Its year is 2031, unless
+// a person has deleted it. The command that starts with ! meets one read error.
+const histories: List<List<Text>> = [
+  ["tamper t set 1 ann 2025", "!check"],
+  ["tamper t drop 1", "!check"],
+  ["tamper i drop 2031", "check", "tamper t set 1 cy 2025", "!repair"],
+  ["tamper i rot 1", "check", "tamper t set 1 cy 2025", "!repair"],
+  ["tamper t set 1 ann 2025", "check", "tamper t set 1 cy 2025", "!check"],
+  ["tamper t set 1 ann 2025", "check", "delete t 1", "tamper t set 1 ann 2025", "!repair"],
+  ["tamper t drop 1", "check", "tamper t set 1 ann 2031", "!trust t 1", "tamper t drop 1"],
+]
+
+const most_reads = 8
+
+test "no one read error lets a wrong row into a copy, or a true one out" with scenarios {
+  set_time_limit(120s)
+  with_copies(() => {
+    (history, fault) = (each(histories), "{each(files)} ONLY={each(1..=most_reads)}")
+    for command in history {
+      if command.strip_prefix("!") is some(unlucky) {
+        _ = failing(fault, unlucky)
+      } else {
+        expect candor(command).exit_code <= 1
+      }
+    }
+
+    expect candor("repair").exit_code <= 1
+    expect not (stored_entries(0) + stored_entries(1)).any(entry => entry.has("2025"))
+    if not history.has("delete t 1") { expect stored_entries(1).has(["ann", "1", "2031"]) }
   })
 }
