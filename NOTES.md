@@ -13,8 +13,6 @@
   what they said. They could vote again instead, but would then often hold the whole table.
 - **Should a query remember the damage that it runs into?** It doesn't, so that it never waits for a
   writer. Until a check, a query that needs only the index still uses an entry that another refused.
-- **Is a read error a bad page?** It stops the command, since it may pass. So one unreadable block of
-  an index stops every check of its table, until someone removes that index's file.
 
 ## Rules that must always hold
 1. No query relies on a range that's known to be damaged. It's answered in full from sound copies,
@@ -28,6 +26,7 @@
 7. Repair never spreads a row that has gone wrong since the last check.
 8. Repair never acts on a vote that the summaries were kept out of by a bad table page.
 9. Losing either catalog file loses nothing, even straight after a crash.
+10. A page that can't be read is never taken for an empty or a sound one.
 
 ## Other rules that a user would notice
 - A table's first column is its key. An int has 64 bits, texts sort by their bytes, and there are no
@@ -71,10 +70,14 @@
 - `restore` refuses rows that aren't exactly what the bad page had, unless it's given
   `--allow-changes`. It ends with a check, and has that check's exit code.
 - Writes, checks and repair steps take turns. Queries don't wait for them.
-- A missing or short file counts as bad pages. Any other read error stops the command.
-- The catalog is in the files `catalog` and `catalog.copy`. If one is missing, damaged or out of date,
-  commands use the other, with a warning, and the next one that could change the database restores it
-  first. If both are damaged, every command refuses.
+- A missing or short file counts as bad pages, and so does whatever the disk fails to open or read
+  with an I/O error, even once. A rare error that the runtime can't tell from that counts too. Any
+  other error, such as a denied permission, stops the command, and so does a failed write.
+- A check is refused if a page that it has read fails when it's read again. `trust` is refused if a
+  row that it would settle belongs in a bad page.
+- The catalog is in the files `catalog` and `catalog.copy`. If one is missing, damaged, unreadable or
+  out of date, commands use the other, with a warning, and the next one that could change the
+  database restores it first. If both are damaged, every command refuses.
 - A command that's cut off between its two saves of the catalog hasn't happened, unless `catalog` is
   lost before the next change. Then it has, in full. The empty file `.unfinished` marks that state.
 - A database that has only `catalog`, from an older build, gets its second file at its next change,

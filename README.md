@@ -105,7 +105,8 @@ The numbers are those of the rules in NOTES.md. Each item says what's proved, an
 6. **A crash loses nothing.**
    - Writing a copy's pages succeeds only after a sync, and a change succeeds only after a save.
    - That this is enough is only tested, by a kill, a power cut and a failing disk at each file
-     operation of every command that changes a database, apart from `tamper`.
+     operation of every command that changes a database, apart from `tamper`. A command that goes on
+     after a failed read is tested under 10.
 7. **Repair doesn't spread a row that has gone wrong since the check.**
    - A repair step replaces a range outright, as it does a bad page or a summary's groups, only if the
      checksum from the scan that it rebuilds from is the one on record for the table's rows.
@@ -120,6 +121,11 @@ The numbers are those of the rules in NOTES.md. Each item says what's proved, an
      been given the same bytes.
    - Only tested: choosing between the files, and that this is enough, by losing each of them after a
      fault at each file operation of a `put`, and after two that were cut off in a row.
+10. **A page that can't be read is never taken for an empty or a sound one.**
+    - As under 1 and 2, a page passes only with the right checksum, and a scan reports each one that
+      doesn't. A settled row's checksum is never worked out from a read that met a bad page.
+    - Only tested: that a read error is treated just as a ruined page is, and that one which comes and
+      goes lets no wrong row into a copy.
 
 Checked at run time: on every read, each page's checksum, its order, its range of keys and the kinds
 of its cells; whenever a copy is opened or changed, that its pages cover every key with no overlap;

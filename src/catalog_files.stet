@@ -22,7 +22,12 @@ pub fn create(folder: Path, empty: Catalog) {
   io.save_new(path_of(folder, :main), file)
 }
 
-pub fn exist(folder: Path) -> Bool { Copy.all.any(which => io.exists(path_of(folder, which))) }
+// A file that the disk fails to look at is there, though it's damaged.
+pub fn exist(folder: Path) -> Bool {
+  Copy.all.any(which => io.exists(path_of(folder, which)) catch io.Error { reason: :other, .. } {
+    true
+  })
+}
 
 pub fn save(folder: Path, take current: Catalog) {
   claim before write(_, which, file) { which is :spare or write(_, :spare, file) returned _ }
@@ -77,9 +82,9 @@ fn choose(folder: Path) -> (Catalog, Copy?) {
   only(spare, lost: :main)
 }
 
-// A file that's missing comes back empty, and so can't be decoded.
+// A file that's missing, or that the disk fails to read, comes back empty, and can't be decoded.
 fn read(folder: Path, which: Copy) -> List<u8> {
-  io.read(path_of(folder, which)) catch io.Error { reason: :missing, .. } { [] }
+  io.read(path_of(folder, which)) catch io.Error { reason: :missing | :other, .. } { [] }
 }
 
 fn only(take survivor: Catalog?, lost: Copy) -> (Catalog, Copy?) {

@@ -2,10 +2,10 @@
 import server/scenarios { CommandResult, read_file_bytes, run_command }
 import ./catalog
 import ./cells
-import ./main
+import ./failing_disks
 import ./pages
 
-pub fn with_machine(scene: fn()) { scenarios.run(main.main, autostart: false, scene) }
+pub fn with_machine(scene: fn()) { scenarios.run(failing_disks.main, autostart: false, scene) }
 
 pub fn candor(command: Str, input: Str = "") -> CommandResult {
   run_command("db {command}", input: input)

@@ -2,7 +2,8 @@
 import codec
 import sim
 import server/scenarios {
-  CommandResult, check_all_or_nothing, main_host, read_file_bytes, remove_file, write_file,
+  CommandResult, check_all_or_nothing, main_host, read_file_bytes, remove_file, run_command,
+  write_file,
 }
 import ./helpers { ann_and_bob, candor, ok, with_ann_and_bob, with_machine }
 
@@ -61,7 +62,9 @@ test "a file that has gone back to an older catalog doesn't undo a command" with
     _ = ok("delete t 2")
     write_file(path, older)
     expect candor("status").stderr.contains("catalog")
-    _ = simulate(() => candor("create-table u id:int"))
+
+    // If the other file then failed to read, both would be lost, and nothing could tell.
+    _ = simulate(except: [:error], () => candor("create-table u id:int"))
     expect candor("find t").stdout == "id,owner,year\n1,ann,2031\n"
   })
 }
@@ -83,7 +86,10 @@ test "whatever fails in a command, losing a file then loses nothing that was see
     // seen.
     may_lose_power = each(true, false)
     except: List<sim.FaultKind> = if may_lose_power { [] } else { [:power_loss] }
-    outcome = simulate(except: except, () => candor("put t -", "id,owner,year\n3,cy,2040\n"))
+    outcome = simulate(
+      except: except,
+      () => run_command("STRICT=1 db put t -", input: "id,owner,year\n3,cy,2040\n"),
+    )
     is_seen = candor("find t").stdout != ann_and_bob
     is_there = outcome.exit_code == 0 or (is_seen and not may_lose_power)
     rows = rows_after_loss()
@@ -188,5 +194,5 @@ test "a database with one file opens, and has two once it's saved" with scenario
 
 test "whatever fails, a database with one file gains its second whole or not at all"
     with scenarios {
-  with_older_database(() => check_all_or_nothing("db delete t 1", reads: ["db find t"]))
+  with_older_database(() => check_all_or_nothing("STRICT=1 db delete t 1", reads: ["db find t"]))
 }

@@ -1,47 +1,7 @@
 // Tests for a disk that fails to read.
-import io
-import system { At, Disk, FileAccess, Fs, FsError, OpenFile, OpenMode, Stat }
+import system { Fs }
 import server/scenarios { CommandResult, read_file_bytes, run_command, write_file }
-import ./helpers { ann_and_bob, candor, ok, refusal, stored_entries }
-import ./main
-
-// Fails the reads of one file, or just the one that has this number. Number 0 fails its opening.
-type FailingDisk { file: Stat, only: Int?, reason: FsError, reads: Int = 0 }
-
-FailingDisk is Disk {
-  forward open_like, open_to_change, open_above, save_target, draft, draft_in_turn, draft_like
-  forward create_to_replace, publish, copy_range, read_at_yielding, write_at, sync, sync_yielding
-  forward resize, reserve, truncate_and_reopen, size, stat_file, lock, is_locked, sync_parent
-  forward unlink, keep_open, free_space, close, real_path
-
-  fn open(self, at: At, mode: OpenMode, access: FileAccess) -> Disk.open {
-    opened = Disk.open(at, mode, access)
-    if @only == 0 and opened is :ok(file) and @is_failing(file) { return :failed(@reason) }
-    opened
-  }
-
-  fn read_at(edit self, file: OpenFile, at: Int, edit into: [u8]) -> Disk.read_at {
-    if @is_failing(file) {
-      @reads += 1
-      if @only is none or @only == @reads { return :failed(@reason) }
-    }
-
-    Disk.read_at(file, at, edit into)
-  }
-}
-
-fn FailingDisk.is_failing(self, file: OpenFile) -> Bool {
-  Disk.stat_file(file) is :ok(stat) and stat.is_same_file(@file)
-}
-
-// The variables FAIL, ONLY and REASON set up the disk for one command.
-fn main_on_failing_disk() -> u8 {
-  name = Env.get("FAIL") else return main.main()
-  file = (io.stat("db/{name}") catch _ { none }) else panic("the test names a file that's there")
-  only = Env.get("ONLY")?.to_int()
-  reason = FsError.from_name(Env.get("REASON") else "other") else panic("the test names a reason")
-  with Disk = FailingDisk { file, only, reason } { main.main() }
-}
+import ./helpers { ann_and_bob, candor, ok, refusal, stored_entries, with_machine }
 
 // `fault` is a file's name, and then any other variables.
 fn failing(fault: Str, command: Str, input: Str = "") -> CommandResult {
@@ -49,7 +9,7 @@ fn failing(fault: Str, command: Str, input: Str = "") -> CommandResult {
 }
 
 fn with_index(scene: fn()) {
-  scenarios.run(main_on_failing_disk, autostart: false, () => {
+  with_machine(() => {
     _ = ok("init --practice")
     _ = ok("create-table t id:int owner:text year:int")
     _ = ok("create-index i t year")
@@ -136,7 +96,13 @@ const histories: List<List<Text>> = [
   ["tamper i drop 2031", "check", "tamper t set 1 cy 2025", "!repair"],
   ["tamper i rot 1", "check", "tamper t set 1 cy 2025", "!repair"],
   ["tamper t set 1 ann 2025", "check", "tamper t set 1 cy 2025", "!check"],
-  ["tamper t set 1 ann 2025", "check", "delete t 1", "tamper t set 1 ann 2025", "!repair"],
+  [
+    "tamper t set 1 ann 2025",
+    "check",
+    "delete t 1",
+    "tamper t set 1 ann 2025",
+    "!repair --batch 1",
+  ],
   ["tamper t drop 1", "check", "tamper t set 1 ann 2031", "!trust t 1", "tamper t drop 1"],
 ]
 
@@ -145,6 +111,8 @@ const most_reads = 8
 test "no one read error lets a wrong row into a copy, or a true one out" with scenarios {
   set_time_limit(120s)
   with_copies(() => {
+    // So a copy that can name the row is left, whichever one can't be read.
+    _ = ok("create-index j t year --include owner")
     (history, fault) = (each(histories), "{each(files)} ONLY={each(1..=most_reads)}")
     for command in history {
       if command.strip_prefix("!") is some(unlucky) {
@@ -157,5 +125,42 @@ test "no one read error lets a wrong row into a copy, or a true one out" with sc
     expect candor("repair").exit_code <= 1
     expect not (stored_entries(0) + stored_entries(1)).any(entry => entry.has("2025"))
     if not history.has("delete t 1") { expect stored_entries(1).has(["ann", "1", "2031"]) }
+  })
+}
+
+test "whatever fails, answers are true or refused, and a check and a repair mend all"
+    with scenarios {
+  set_time_limit(120s)
+  with_copies(() => {
+    _ = ok("tamper i drop 2031")
+    _ = ok("tamper s rot 1")
+    _ = candor("check")
+    command = each("check", "repair", "put t rows.csv", "restore t rows.csv")
+    _ = simulate(() => candor(command))
+    answers: List<(Text, Text)> = [
+      ("find t --by year --show id", "id\n2\n1\n"),
+      ("totals s", "owner,count,sum_year\nann,1,2031\nbob,1,2029\n"),
+    ]
+
+    for (query, truth) in answers {
+      outcome = candor(query)
+      expect (outcome.exit_code, outcome.stdout) is (3, "") or outcome.stdout == truth
+    }
+
+    expect candor("check").exit_code <= 1
+    _ = ok("repair")
+    _ = ok("check")
+    for (query, truth) in answers { expect ok(query) == truth }
+  })
+}
+
+test "a row in a bad page can't be trusted, and a settled one is held again" with scenarios {
+  with_copies(() => {
+    _ = ok("tamper t drop 1")
+    _ = candor("check")
+    expect failing("t.table", "trust t 1")
+      == refusal(3, "a page of t fails its checks, so key 1 can't be trusted")
+    _ = ok("trust t 1")
+    expect failing("t.table", "check").stdout.contains("key 1 -> it no longer reads as it was")
   })
 }

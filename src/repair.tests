@@ -105,14 +105,16 @@ test "a page that goes bad after the check is left for the next check" with scen
 test "whatever fails, a repair step happens whole or not at all" with scenarios {
   with_records(() => {
     damage_every_copy()
-    check_all_or_nothing("db repair", reads: queries + ["db status"])
+    check_all_or_nothing("STRICT=1 db repair", reads: queries + ["db status"])
   })
 }
 
 test "whatever fails, answers are right during a repair of several steps" with scenarios {
   with_records(() => {
     damage_every_copy()
-    check_all_or_nothing("db repair --batch 3", reads: queries, ignored_files: ["db/writer.lock"])
+    check_all_or_nothing("STRICT=1 db repair --batch 3", reads: queries, ignored_files: [
+      "db/writer.lock",
+    ])
   })
 }
 

@@ -34,6 +34,8 @@ test "a stale backup is refused, or else judged by the other copies" with scenar
 test "whatever fails, a restore happens whole or not at all" with scenarios {
   with_records(() => {
     _ = ok("tamper records rot 2")
-    check_all_or_nothing("db restore records -", header + sample_rows, reads: ["db find records"])
+    check_all_or_nothing("STRICT=1 db restore records -", header + sample_rows, reads: [
+      "db find records",
+    ])
   })
 }

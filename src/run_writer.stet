@@ -51,18 +51,9 @@ pub fn RunWriter.apply(edit self, edit run: Run, change: Change) -> List<Span> {
     return []
   }
 
-  file = io.open_to_write("{@folder}/{run.file_name}")
+  // It's opened only for a page to write, so one that the disk can't open stops no other work.
+  var file: io.File? = none
   reader = run.open(@folder)
-
-  // This is worked out once for each file, since the pages that this transaction replaces are still
-  // in use until it's saved.
-  if not @free_by_file.has(run.file_name) {
-    @free_by_file[run.file_name] = @free_space(run)
-
-    // Space that the file gained before a sync failed may never be saved, until it's cut off.
-    if file.size() > run.file_size { file.resize(run.file_size) }
-  }
-
   var refs = List<PageRef>(), skipped = List<Span>(), rest = change.edits[..]
   for position, ref in run.pages {
     edits = rest[..rest.partition_point(one => one.key.less(ref.keys.high))]
@@ -80,18 +71,35 @@ pub fn RunWriter.apply(edit self, edit run: Run, change: Change) -> List<Span> {
       continue
     }
 
+    if file is none { file = @open_file(run) }
+    some(opened) = file else never
     var stored = page?.entries() else []
     stored.retain(entry => not change.cleared.has(entry.key))
-    for written in @write_pages(file, run.file_name, ref.keys, merge(stored, edits)) {
+    for written in @write_pages(opened, run.file_name, ref.keys, merge(stored, edits)) {
       add_ref(edit refs, written)
     }
   }
 
   if not runs.cover_every_key(refs) { panic("the edits are in order, so the new pages are") }
-  file.sync()
+  if file is some(opened) { opened.sync() }
   run.pages = refs
   for ref in refs { run.file_size = max(run.file_size, ref.offset + ref.size) }
   skipped
+}
+
+fn RunWriter.open_file(edit self, run: Run) -> io.File {
+  file = io.open_to_write("{@folder}/{run.file_name}")
+
+  // This is worked out once for each file, since the pages that this transaction replaces are still
+  // in use until it's saved.
+  if not @free_by_file.has(run.file_name) {
+    @free_by_file[run.file_name] = @free_space(run)
+
+    // Space that the file gained before a sync failed may never be saved, until it's cut off.
+    if file.size() > run.file_size { file.resize(run.file_size) }
+  }
+
+  file
 }
 
 // Only empty pages are joined. Any other keeps its range until it's rewritten, so a range that was
@@ -173,7 +181,7 @@ fn RunWriter.free_space(self, run: Run) -> FreeSpace {
 // A gap that's too small is passed over until the next transaction, which keeps this quick.
 fn RunWriter.allocate(edit self, file_name: Str, size: Int) -> Int {
   needed = @in_blocks(size)
-  edit free = @free_by_file.get(file_name) else panic("`apply` has found the file's free space")
+  edit free = @free_by_file.get(file_name) else panic("`open_file` has found the file's free space")
   while free.gaps.pop() is some((start, end)) {
     if end - start < needed { continue }
     free.gaps.push((start + needed, end))

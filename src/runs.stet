@@ -58,20 +58,21 @@ pub type RunReader {
 }
   claim are_in_order(@run.pages)
 
-// If the file is missing, each page that should be in it fails its checks.
+// If the file is missing, or the disk fails to open it, each page that should be in it fails its
+// checks. A failing disk gives the reason `other`.
 pub fn Run.open(self, folder: Path) -> RunReader {
   from self
   require cover_every_key(@pages)
   claim if succeeds { identical(result.run, self) }
 
-  file = io.open("{folder}/{@file_name}") catch io.Error { reason: :missing, .. } {
+  file = io.open("{folder}/{@file_name}") catch io.Error { reason: :missing | :other, .. } {
     return RunReader { run: self, file: none }
   }
 
   RunReader { run: self, file }
 }
 
-// Returns none if the page fails its checks.
+// Returns none if the page fails its checks, or the disk fails to read it. A second try may differ.
 pub fn RunReader.page(self, position: Int) -> Page? {
   require 0 <= position < @run.pages.size
   claim if succeeds and result is some(passed) { passed.matches(@run.pages[position]) }
@@ -80,7 +81,9 @@ pub fn RunReader.page(self, position: Int) -> Page? {
   bytes: List<u8> = if ref.size == 0 {
     []
   } else {
-    try (try @file).read_exact(ref.offset, ref.size)
+    try ((try @file).read_exact(ref.offset, ref.size) catch io.Error { reason: :other, .. } {
+      none
+    })
   }
 
   pages.verify(bytes, ref, @run.layout)

@@ -3,6 +3,7 @@
 // Those copies have no vote on a settled row, and are rebuilt from the table. But the person spoke
 // only for the row as it was then, so if it changes by itself, it's held again.
 import ./catalog { Hold, Table }
+import ./failure { Failure }
 import ./marks
 import ./pages
 import ./run_writer { Edit }
@@ -14,7 +15,12 @@ import ./spans { Span, SpanSet }
 pub fn trust(folder: Path, edit source: Table, is_trusted: fn(Span) -> Bool) -> Int {
   settled = marks.settle(edit source, is_trusted)
   var reader = source.rows.open(folder)
-  for rows in settled { source.settled[rows] = checksum_of_rows(edit reader, rows) }
+  for rows in settled {
+    source.settled[rows] = checksum_of_rows(edit reader, rows) else fail Failure.damaged(
+      "a page of {source.name} fails its checks, so {rows.description()} can't be trusted"
+    )
+  }
+
   settled.size
 }
 
@@ -62,16 +68,25 @@ pub fn review(folder: Path, edit source: Table) {
   }
 }
 
-// Adds up the checksums of the rows that can be read.
-fn checksum_of_rows(edit reader: RunReader, rows: Span) -> u64 {
+// Adds up the checksums of the rows. Returns none if any of them could be in a bad page.
+fn checksum_of_rows(edit reader: RunReader, rows: Span) -> u64? {
+  claim if succeeds and result is not none {
+    (every RunReader.get(_, _) returned found { found is not :unreadable(_) })
+      and every RunReader.scan(_, _, _) returned bad { bad.is_empty() }
+  }
+
   if rows.only_key() is some(key) {
-    return if reader.get(key) is :found(value) { pages.entry_checksum(key, value) } else { 0 }
+    return match reader.get(key) {
+      :found(value) => pages.entry_checksum(key, value)
+      :absent => 0
+      :unreadable(_) => none
+    }
   }
 
   var sum: u64 = 0
-  _ = reader.scan(SpanSet.of([rows]), (key, value) => {
+  unreadable = reader.scan(SpanSet.of([rows]), (key, value) => {
     sum = sum +% pages.entry_checksum(key, value)
   })
 
-  sum
+  if unreadable.is_empty() { sum } else { none }
 }

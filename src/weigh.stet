@@ -51,7 +51,7 @@ pub fn judge(folder: Path, source: Table, found: Survey) -> Judgement {
   }
 
   silences = List.filled_by(source.derived.size, at => disputes.silence_of(source, found, at))
-  earlier = follow_held_rows(folder, source)
+  earlier = follow_held_rows(folder, source, SpanSet.of(found.unreadable))
   var drifts = drift.of_summaries(source, found, silences, earlier)
   if not drifts.is_empty() {
     disputes.each_dispute(folder, source, found, silences, dispute => {
@@ -94,8 +94,9 @@ pub fn judge(folder: Path, source: Table, found: Survey) -> Judgement {
 }
 
 // Returns the table's holds, which now also cover wherever their rows have moved since the last
-// check. Otherwise a repair would spread a held row that has gone wrong a second time.
-fn follow_held_rows(folder: Path, source: Table) -> List<Hold> {
+// check. Otherwise a repair would spread a held row that has gone wrong a second time. `lost` is
+// the keys of the pages that this check has found to be bad.
+fn follow_held_rows(folder: Path, source: Table, lost: SpanSet) -> List<Hold> {
   claim if succeeds {
     result.map(hold => hold.rows) == source.holds.map(hold => hold.rows)
   }
@@ -103,11 +104,17 @@ fn follow_held_rows(folder: Path, source: Table) -> List<Hold> {
   var reader = source.rows.open(folder)
   source.holds.map(hold => {
     var entries = hold.entries
-    if hold.rows.only_key() is some(key) and reader.get(key) is :found(value) {
-      row = cells.split(key, value)
-      for at, derived in source.derived {
-        place = place_of(derived.shape, row[derived.shape.column], key)
-        entries.push_unique((at, place))
+    if hold.rows.only_key() is some(key) and not lost.has(key) {
+      match reader.get(key) {
+        :found(value) => {
+          row = cells.split(key, value)
+          for at, derived in source.derived {
+            place = place_of(derived.shape, row[derived.shape.column], key)
+            entries.push_unique((at, place))
+          }
+        }
+        :absent => {}
+        :unreadable(_) => survey.fail_unsteady(source.name)
       }
     }
 

@@ -203,6 +203,9 @@ test "whatever fails, a check or a settlement happens whole or not at all" with 
     _ = ok("tamper by_owner drop dee 5")
     command = each("check", "trust records --all", "delete records 3")
     if command != "check" { _ = problems() }
-    check_all_or_nothing("db {command}", reads: ["db status", "db find records --by owner"])
+    check_all_or_nothing("STRICT=1 db {command}", reads: [
+      "db status",
+      "db find records --by owner",
+    ])
   })
 }

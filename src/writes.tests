@@ -50,7 +50,7 @@ const every_copy: List<Text> = [
 const new_rows = header + "2,eve,2050,west,5\n7,ann,2030,north,7\n"
 
 test "whatever fails, a put happens whole or not at all" with scenarios {
-  with_records(() => check_all_or_nothing("db put records -", new_rows, reads: every_copy))
+  with_records(() => check_all_or_nothing("STRICT=1 db put records -", new_rows, reads: every_copy))
 }
 
 test "whatever fails, a table, index or summary is made whole or not at all" with scenarios {
@@ -60,7 +60,7 @@ test "whatever fails, a table, index or summary is made whole or not at all" wit
       ("create-index added records size", "find records --by size --show id"),
       ("create-summary added records owner", "totals added"),
     )
-    check_all_or_nothing("db {command}", reads: ["db status", "db {query}"])
+    check_all_or_nothing("STRICT=1 db {command}", reads: ["db status", "db {query}"])
   })
 }
 
