@@ -1,18 +1,7 @@
 # Notes
 
 ## Open questions about the spec
-- **Who wins a tie?** When a table and an index disagree, both pages pass their checksums and no
-  other copy can say which is right, the spec doesn't choose. Repair may then add a missing entry,
-  but never erases or changes one, since the index may hold the last true word on a record. The row
-  is held for a person to decide. A summary names no record, so one that ties with its table alone is
-  rebuilt, and only the report keeps what it said.
-- **What should a query do when no sound copy can answer it?** It prints no rows and fails. A
-  partial list of the records to keep could be taken for the whole list.
-- **Should settling a row also settle a whole summary that its hold took in?** It does. If only the
-  summaries knew that a second row was wrong, they're rebuilt to match it, and only the report keeps
-  what they said. They could vote again instead, but would then often hold the whole table.
-- **Should a query remember the damage that it runs into?** It doesn't, so that it never waits for a
-  writer. Until a check, a query that needs only the index still uses an entry that another refused.
+None.
 
 ## Rules that must always hold
 1. No query relies on a range that's known to be damaged. It's answered in full from sound copies,
@@ -38,6 +27,9 @@
   row twice votes on both sides. A range that's marked or held has no vote, apart from an index's
   differences there that nobody has ruled on. Nor can an index say that there's no such row, if the
   row's entry could be in such a range.
+- On a tie, repair may add a missing index entry, but never erases or changes one. The row is held for
+  a person to decide. A summary names no record, so one that ties with its table alone is rebuilt, and
+  only the report keeps what it said.
 - Summaries that are off by the same amount can outvote the table with no index. Every row in the
   groups where they cross is then held, or the whole table if rows are lost or none is there. A
   summary that groups by a column of numbers knows its total too, and so votes with, or against, one
@@ -64,8 +56,9 @@
 - Until a settled row's entries are rebuilt, they have no vote. If the row changes meanwhile without a
   `put` or a `delete`, or its page goes bad, the next check or repair step holds it again, with the
   whole of every index and summary. The same goes for a whole table that was settled.
+- A query that no sound copy can answer in full prints no rows, and fails.
 - A query never changes the database. It goes around a bad page that it runs into, with a warning,
-  and is refused if a row doesn't bear out its index entry. Neither is remembered until a check.
+  and is refused if a row doesn't bear out its index entry.
 - Damage to an index or a summary doesn't stop a write. A write to a bad table page is refused.
 - `restore` refuses rows that aren't exactly what the bad page had, unless it's given
   `--allow-changes`. It ends with a check, and has that check's exit code.

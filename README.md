@@ -53,8 +53,17 @@ many to a scan as `--batch` allows. The copies then vote on each disputed cell o
 | A settled row that has changed before its repair | The table | The row is held again |
 | A row that has changed by itself since the check | Unknown | Bad pages and groups wait for another `check` |
 
+A bad page is one that fails its checks, or that the disk fails to read. The catalog, which says where
+every page is, is kept in two files, `catalog` and `catalog.copy`, and either can be lost.
+
 With a million rows, two indexes and a summary, a clean check takes about 0.6 s and 13 MB. Rows that
 are put, a query's answer and a check's findings are held in memory.
+
+## Limits
+- **Settling a row also settles a whole summary that its hold took in.** If only the summaries knew
+  that a second row was wrong, they're rebuilt to match it, and only the report keeps what they said.
+- **A query forgets the damage that it meets,** so that it never waits for a writer. Until a check, a
+  query that needs only the index still uses an entry that another query refused.
 
 ## What's proved, and what's tested
 The numbers are those of the rules in NOTES.md. Each item says what's proved, and then where that stops.
@@ -100,8 +109,8 @@ The numbers are those of the rules in NOTES.md. Each item says what's proved, an
    - Only tested: who may vote, taking and counting the votes, telling when something would be erased,
      which rows a mark lists as settled, noticing that a settled row has changed, gathering the
      entries that a step compares, and making the change.
-   - None of this says that the side which wins a vote is right. The open questions in NOTES.md give
-     the known ways for a wrong row to win.
+   - None of this says that the side which wins a vote is right. The first limit above is a known way
+     for a wrong row to win.
 6. **A crash loses nothing.**
    - Writing a copy's pages succeeds only after a sync, and a change succeeds only after a save.
    - That this is enough is only tested, by a kill, a power cut and a failing disk at each file
@@ -133,7 +142,8 @@ and in a check, that no range's differences are replaced by a second look. The p
 and 4 rest on these.
 
 Tested besides: reports and answers against a plain model, over generated writes, damage, checks and
-repairs; what repair erases from an index, and what it writes, over generated runs in which the table goes wrong after a
-check; a wrong row under each pair of six kinds of copy, and after each kind of known damage or
-settlement; a wrong row beside a bad table page, against a twin table with none; generated transfers between rows that only summaries can see; commands running at once;
-and a million rows through the built program.
+repairs; what repair erases from an index, and what it writes, over generated runs in which the table
+goes wrong after a check; a wrong row under each pair of six kinds of copy, and after each kind of
+known damage or settlement; a wrong row beside a bad table page, against a twin table with none;
+generated transfers between rows that only summaries can see; commands running at once; and a million
+rows through the built program.
