@@ -56,6 +56,23 @@ test "a row that goes back to what the check saw doesn't undo a person's write" 
   })
 }
 
+test "nor does a row that goes back to what a whole table was settled with" with scenarios {
+  with_ann_and_bob(() => {
+    _ = ok("create-index i t year")
+    for name in ["a", "b"] { _ = ok("create-summary {name} t owner") }
+    _ = ok("tamper i rot 1")
+    _ = ok("tamper t drop 2")
+    expect problems().last() == "held in t: all keys"
+    _ = ok("tamper i rot 1")
+    _ = ok("trust t --all")
+    _ = ok("tamper t set 1 ann 2050")
+    _ = ok("put t -", "id,owner,year\n1,ann,2050\n")
+    _ = ok("tamper t set 1 ann 2031")
+    expect candor("repair").exit_code == 1
+    expect stored_entries(0).has(["2050", "1"]) and problems().last() == "held in t: all keys"
+  })
+}
+
 // The rest of this file watches what repair writes, through generated runs.
 type Id = Int where 1 <= it <= 3
 type Owner = ann | bob
