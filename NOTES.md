@@ -55,7 +55,8 @@ None.
   was made by a build that didn't keep track of this, they wait for another too.
 - Until a settled row's entries are rebuilt, they have no vote. If the row changes meanwhile without a
   `put` or a `delete`, or its page goes bad, the next check or repair step holds it again, with the
-  whole of every index and summary. The same goes for a whole table that was settled.
+  whole of every index and summary. The same goes for a whole table that was settled, which a `put` or
+  a `delete` may also hold again.
 - A query that no sound copy can answer in full prints no rows, and fails.
 - A query never changes the database. It goes around a bad page that it runs into, with a warning,
   and is refused if a row doesn't bear out its index entry.

@@ -69,7 +69,7 @@ test "nor does a row that goes back to what a whole table was settled with" with
     _ = ok("put t -", "id,owner,year\n1,ann,2050\n")
     _ = ok("tamper t set 1 ann 2031")
     expect candor("repair").exit_code == 1
-    expect stored_entries(0).has(["2050", "1"]) and problems().last() == "held in t: all keys"
+    expect stored_entries(0).has(["2050", "1"]) and problems().has("held in t: all keys")
   })
 }
 

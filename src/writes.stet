@@ -68,6 +68,13 @@ pub fn write_rows(
   take edits: List<Edit>,
 ) -> Int {
   old_values = current_values(folder, source, edits)
+  sealed_rows = source.seal?.rows_after(source.rows, edits, old_values)
+
+  // A whole table's settlement is a sum like the seal's, and mustn't have a wrong row taken out.
+  if sealed_rows is none and source.settled.has(Span.everything()) {
+    settlements.review(folder, edit source)
+  }
+
   for at in 0..source.derived.size {
     edit derived = source.derived[at]
     (before, after) = entries_before_and_after(derived, edits, old_values)
@@ -85,7 +92,6 @@ pub fn write_rows(
   }
 
   settlements.write(edit source, edits, old_values)
-  sealed_rows = source.seal?.rows_after(source.rows, edits, old_values)
   skipped = writer.apply(edit source.rows, Change { edits })
   if not skipped.is_empty() {
     fail Failure.damaged("a page of {source.name} has just failed")
