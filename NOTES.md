@@ -16,6 +16,10 @@ None.
 8. Repair never acts on a vote that the summaries were kept out of by a bad table page.
 9. Losing either catalog file loses nothing, even straight after a crash.
 10. A page that can't be read is never taken for an empty or a sound one.
+11. A disposal destroys a row only if it was approved as it stands, and at that moment tables and
+    indexes agree on all that makes it due. No write can come between the check and the destruction.
+12. A disposal happens in full or not at all, even in a crash. With a register, no row is destroyed
+    without being recorded, or recorded without being destroyed, and none of its rows is replaced.
 
 ## Other rules that a user would notice
 - A table's first column is its key. An int has 64 bits, texts sort by their bytes, and there are no
@@ -63,7 +67,17 @@ None.
 - Damage to an index or a summary doesn't stop a write. A write to a bad table page is refused.
 - `restore` refuses rows that aren't exactly what the bad page had, unless it's given
   `--allow-changes`. It ends with a check, and has that check's exit code.
-- Writes, checks and repair steps take turns. Queries don't wait for them.
+- Writes, checks, disposals and repair steps take turns. Queries don't wait for them. A `dispose` that
+  only lists rows takes a turn too, since it checks.
+- `dispose` needs at least one `--where`, and `--record-in` needs `--approved`. A table with no index
+  has no column in one, not even its key. A bad request or a bad list is refused before the check.
+- A condition's operator is the longest that fits, and nothing is trimmed: `a<=1` never compares with
+  `=1`, and `owner==x` compares with `=x`. With `--unless` on its own table, a row can keep itself,
+  and so can a row that the same command destroys.
+- If a table page fails after a disposal's check has passed, the disposal is refused and nothing is
+  kept. If an index's or a summary's does, it goes on, as any write would.
+- A register is an ordinary table, which `put` and `delete` can change. A listed row that's already
+  gone isn't recorded in it.
 - A missing or short file counts as bad pages, and so does whatever the disk fails to open or read
   with an I/O error, even once. A rare error that the runtime can't tell from that counts too. Any
   other error, such as a denied permission, stops the command, and so does a failed write.
