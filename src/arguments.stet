@@ -17,6 +17,7 @@ pub type Command =
   | create_summary(name: Name, table_name: Text, column: Text, Summary)  // add totals by a column
   | put(table_name: Text, file: cli.FileOrDash)  // add or replace the rows in a CSV file
   | delete(table_name: Text, keys: Words)  // remove rows
+  | dispose(table_name: Text, Dispose)  // check a table, and list its rows that are due
   | find(table_name: Text, Find)  // print rows as CSV
   | totals(summary: Text, Totals)  // print a summary's groups as CSV
   | check(tables: List<Text>, Check)  // compare tables with their indexes and summaries
@@ -49,6 +50,12 @@ pub data Summary {
 }
 
 Summary is cli.Cli { sum as "--sum COLUMN" }
+
+pub data Dispose {
+  conditions: List<Text>,  // a due row meets this, as in year<=2026, with =, !=, <, <=, > or >=
+} where not conditions.is_empty(), "--where is needed"
+
+Dispose is cli.Cli { conditions as "--where CONDITION" }
 
 pub data Find {
   column: Text?,     // search and sort by this column, in place of the key

@@ -1,10 +1,12 @@
 // Runs each command, and prints its answer.
 import csv
 import io
-import ./arguments { Command, Find, Repair, Totals }
+import unix { Stderr }
+import ./arguments { Command, Dispose, Find, Repair, Totals }
 import ./catalog { Catalog, Column, Name, Table }
 import ./cells { Kind }
 import ./database
+import ./disposal
 import ./failure { Failure }
 import ./input
 import ./marks
@@ -51,6 +53,7 @@ pub fn run(folder: Path, command: Command) -> u8 {
       create_derived(folder, :summary, name, table_name, column, options.sum)
     :put(name, file) => put(folder, name, io.reader_or_stdin(file.path()).read_all())
     :delete(name, keys) => delete(folder, name, keys)
+    :dispose(name, options) => return dispose(folder, name, options)
     :find(name, options) => find(folder, name, options)
     :totals(name, options) => totals(folder, name, options)
     :check(names, options) => return check_tables(folder, names, options.batch)
@@ -129,6 +132,31 @@ fn delete(folder: Path, name: Str, keys: [Text]) {
   Console.print("{deleted} deleted")
 }
 
+type Disposal = refused(Report) | listed(header: List<Text>, Answer)
+
+// The check is part of the same transaction, so no write can come after it. A refusal isn't a
+// failure of that transaction, since the findings have to be kept.
+fn dispose(folder: Path, name: Str, options: Dispose) -> u8 {
+  outcome: Disposal = database.change(folder, (edit current, edit _writer) => {
+    request = disposal.request(current, name, options)
+    found = check_chosen(folder, edit current, request.tables(), arguments.check_batch)
+    if found.problem_count > 0 { return :refused(found) }
+    header: List<Text> = current.tables[request.source].columns.map(column => column.name)
+    :listed(header, Answer { lines: disposal.due_rows(folder, current, request) })
+  })
+
+  match outcome {
+    :refused(found) => {
+      _ = Stderr.write("{found.lines.join("\n")}\n{found.verdict()}\n")
+      3
+    }
+    :listed(header, answer) => {
+      print_answer(header, answer, is_explained: false)
+      0
+    }
+  }
+}
+
 fn find(folder: Path, name: Str, options: Find) {
   (names, answer) = database.read(folder, current => {
     source = current.tables[current.table_named(name)]
@@ -196,15 +224,20 @@ fn check_tables(folder: Path, names: [Text], batch: Size) -> u8 {
     claim catalog.has_same_rows(current.tables, old current.tables)
 
     chosen = names.map(name => current.table_named(name))
-    var found = Report([])
-    for at, edit source in current.tables {
-      if chosen.is_empty() or chosen.has(at) { check_table(folder, edit source, batch, edit found) }
-    }
-
-    found
+    check_chosen(folder, edit current, chosen, batch)
   })
 
   print_report(found)
+}
+
+// Checks the tables at these positions, each once, or all of them if there are no positions.
+fn check_chosen(folder: Path, edit current: Catalog, chosen: [Int], batch: Size) -> Report {
+  var found = Report([])
+  for at, edit source in current.tables {
+    if chosen.is_empty() or chosen.has(at) { check_table(folder, edit source, batch, edit found) }
+  }
+
+  found
 }
 
 fn check_table(folder: Path, edit source: Table, batch: Size, edit found: Report) {

@@ -1,0 +1,122 @@
+import server/scenarios { CommandResult, read_file_bytes, run_command, write_file }
+import ./helpers { candor, ok, refusal, with_machine }
+
+const header = "id,owner,year,note\n"
+const rows = header + "1,ann,2020,a\n2,bob,2026,b\n3,cy,2027,c\n4,ann,2039,d\n10,dee,999,e\n"
+
+// The note is in a summary, but in no index.
+fn with_files(scene: fn()) {
+  with_machine(() => {
+    _ = ok("init --practice --page-size 48")
+    _ = ok("create-table t id:int owner:text year:int note:text")
+    _ = ok("create-index by_year t year --include owner")
+    _ = ok("create-summary notes t note")
+    _ = ok("put t -", rows)
+    scene()
+  })
+}
+
+fn due_keys(options: Str) -> Text {
+  ok("dispose t {options}").lines()[1..].map(line => line.cut(',').0).join(" ")
+}
+
+test "the rows that meet every condition are listed whole, in key order" with scenarios {
+  with_files(() => {
+    expect ok("dispose t --where 'year<=2026'")
+      == header + "1,ann,2020,a\n2,bob,2026,b\n10,dee,999,e\n"
+    expect due_keys("--where 'year<2026'") == "1 10"
+    expect due_keys("--where year=2026") == "2"
+    expect due_keys("--where 'year!=2026'") == "1 3 4 10"
+    expect due_keys("--where 'year>=2027'") == "3 4"
+    expect due_keys("--where 'year>2027'") == "4"
+    expect due_keys("--where 'id>-1' --where 'owner<b' --where 'year<2030'") == "1"
+    expect ok("dispose t --where 'year<0'") == header
+    expect ok("find t") == rows
+  })
+}
+
+test "a condition's value is all that follows its operator" with scenarios {
+  with_files(() => {
+    _ = ok("put t -", header + "5,=a<b,0,\n6,,0,\n7, ann,0,\n")
+    expect due_keys("--where 'owner==a<b'") == "5"
+    expect due_keys("--where owner=") == "6"
+    expect due_keys("--where 'owner= ann'") == "7"
+    expect due_keys("--where 'owner<>'") == "5 6 7"
+  })
+}
+
+// Nothing is checked, so the damage isn't found.
+fn expect_bad_request(command: Str, message: Str, input: Str = "") {
+  _ = ok("tamper by_year drop 2020")
+  before = ok("status")
+  expect candor("dispose {command}", input) == refusal(2, message)
+  expect ok("status") == before and ok("find t") == rows
+}
+
+test "a bad condition is refused, and changes nothing" with scenarios {
+  with_files(() => {
+    _ = ok("create-table plain id:int")
+    form = "isn't a column, then =, !=, <, <=, > or >=, then a value"
+    expect_bad_request("t --where year", "year {form}")
+    expect_bad_request("t --where 'year!1'", "year!1 {form}")
+    expect_bad_request("t --where =1", "=1 {form}")
+    expect_bad_request("t --where age=1", "t has no column age")
+    expect_bad_request("t --where year=x", "year has to be a 64-bit whole number, and isn't: x")
+    expect_bad_request("t --where year=1 --where note=a", "note isn't in any index of t")
+    expect_bad_request("plain --where id=1", "id isn't in any index of plain")
+    expect_bad_request("by_year --where id=1", "there's no table by_year")
+    expect candor("dispose t").exit_code == 2
+  })
+}
+
+const files: List<Text> = ["catalog", "catalog.copy", "t.table", "by_year.index", "notes.summary"]
+
+// The disposal has to report and keep just what a check of these tables does, in a twin database.
+fn expect_check_to_stop(command: Str, tables: Str, input: Str = "") {
+  for name in files {
+    if read_file_bytes("db/{name}") is some(bytes) { write_file("twin/{name}", bytes) }
+  }
+
+  report = run_command("twin check {tables}").stdout
+  expect candor("dispose {command}", input) == CommandResult { exit_code: 3, stderr: report }
+  for name in files {
+    expect read_file_bytes("db/{name}") == read_file_bytes("twin/{name}")
+  }
+}
+
+test "any problem in the table stops a disposal" with scenarios {
+  with_files(() => {
+    _ = ok(
+      each(
+        "tamper by_year set 2020 4 ann",
+        "tamper by_year rot 1",
+        "tamper notes drop d",
+        "tamper t set 4 ann 2020 d",
+        "tamper t rot 1",
+      )
+    )
+    expect_check_to_stop("t --where 'year<=2026'", "t")
+  })
+}
+
+test "an old hold stops a disposal, though the copies agree again" with scenarios {
+  with_files(() => {
+    _ = ok("tamper t set 4 ann 2020 d")
+    _ = candor("check")
+    _ = ok("tamper t set 4 ann 2039 d")
+    expect_check_to_stop("t --where 'year<=2026'", "t")
+    _ = ok("trust t 4")
+    expect due_keys("--where 'year<=2026'") == "1 2 10"
+    expect not ok("status").contains("suspect")
+  })
+}
+
+test "a table that a disposal doesn't name isn't checked" with scenarios {
+  with_files(() => {
+    _ = ok("create-table other id:int")
+    _ = ok("put other -", "id\n1\n")
+    _ = ok("tamper other rot 1")
+    expect due_keys("--where year=2026") == "2"
+    expect not ok("status").contains("unreadable")
+  })
+}
