@@ -53,9 +53,13 @@ Summary is cli.Cli { sum as "--sum COLUMN" }
 
 pub data Dispose {
   conditions: List<Text>,  // a due row meets this, as in year<=2026, with =, !=, <, <=, > or >=
+  exemptions: List<Text>,  // keep each row whose COLUMN is that of any row in the table OTHER
 } where not conditions.is_empty(), "--where is needed"
 
-Dispose is cli.Cli { conditions as "--where CONDITION" }
+Dispose is cli.Cli {
+  conditions as "--where CONDITION"
+  exemptions as "--unless COLUMN=OTHER.COLUMN"
+}
 
 pub data Find {
   column: Text?,     // search and sort by this column, in place of the key

@@ -4,7 +4,7 @@ import ./helpers { candor, ok, refusal, with_machine }
 const header = "id,owner,year,note\n"
 const rows = header + "1,ann,2020,a\n2,bob,2026,b\n3,cy,2027,c\n4,ann,2039,d\n10,dee,999,e\n"
 
-// The note is in a summary, but in no index.
+// The note is in a summary, but in no index. An order names bob and the file 10.
 fn with_files(scene: fn()) {
   with_machine(() => {
     _ = ok("init --practice --page-size 48")
@@ -12,6 +12,9 @@ fn with_files(scene: fn()) {
     _ = ok("create-index by_year t year --include owner")
     _ = ok("create-summary notes t note")
     _ = ok("put t -", rows)
+    _ = ok("create-table orders id:int customer:text file:int judge:text")
+    _ = ok("create-index by_customer orders customer --include file")
+    _ = ok("put orders -", "id,customer,file,judge\n1,bob,10,x\n")
     scene()
   })
 }
@@ -69,7 +72,15 @@ test "a bad condition is refused, and changes nothing" with scenarios {
   })
 }
 
-const files: List<Text> = ["catalog", "catalog.copy", "t.table", "by_year.index", "notes.summary"]
+const files: List<Text> = [
+  "catalog",
+  "catalog.copy",
+  "t.table",
+  "by_year.index",
+  "notes.summary",
+  "orders.table",
+  "by_customer.index",
+]
 
 // The disposal has to report and keep just what a check of these tables does, in a twin database.
 fn expect_check_to_stop(command: Str, tables: Str, input: Str = "") {
@@ -113,10 +124,39 @@ test "an old hold stops a disposal, though the copies agree again" with scenario
 
 test "a table that a disposal doesn't name isn't checked" with scenarios {
   with_files(() => {
-    _ = ok("create-table other id:int")
-    _ = ok("put other -", "id\n1\n")
-    _ = ok("tamper other rot 1")
+    _ = ok("tamper orders rot 1")
     expect due_keys("--where year=2026") == "2"
     expect not ok("status").contains("unreadable")
+  })
+}
+
+test "a row that any exemption keeps isn't listed" with scenarios {
+  with_files(() => {
+    expect due_keys("--where 'id>0' --unless owner=orders.customer") == "1 3 4 10"
+    expect due_keys("--where 'id>0' --unless id=orders.file --unless id=orders.id") == "2 3 4"
+    expect due_keys("--where 'id>0' --unless owner=t.owner") == ""
+    _ = ok("delete orders 1")
+    expect due_keys("--where 'id>0' --unless owner=orders.customer") == "1 2 3 4 10"
+  })
+}
+
+test "a bad exemption is refused, and changes nothing" with scenarios {
+  with_files(() => {
+    start = "t --where 'id>0' --unless"
+    expect_bad_request("{start} owner", "owner isn't COLUMN=OTHER.COLUMN")
+    expect_bad_request("{start} owner=orders", "owner=orders isn't COLUMN=OTHER.COLUMN")
+    expect_bad_request("{start} owner=writs.customer", "there's no table writs")
+    expect_bad_request("{start} owner=orders.owner", "orders has no column owner")
+    expect_bad_request("{start} note=orders.customer", "note isn't in any index of t")
+    expect_bad_request("{start} owner=orders.judge", "judge isn't in any index of orders")
+    expect_bad_request("{start} owner=orders.file", "owner and orders.file aren't of one kind")
+  })
+}
+
+test "a problem in an exemption's table stops a disposal, and is reported once" with scenarios {
+  with_files(() => {
+    _ = ok(each("tamper orders drop 1", "tamper by_customer drop bob", "tamper orders rot 1"))
+    exemptions = "--unless owner=orders.customer --unless id=orders.file --unless id=t.year"
+    expect_check_to_stop("t --where 'id>0' {exemptions}", "t orders")
   })
 }

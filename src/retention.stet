@@ -1,5 +1,5 @@
 // Says which rows are due to be destroyed. A row here is a list of its cells.
-import ./catalog { Table }
+import ./catalog { Catalog, Table }
 import ./failure { Failure }
 import ./input
 
@@ -31,6 +31,24 @@ pub fn parse_condition(source: Table, text: Str) -> Condition {
   }
 }
 
+// Keeps each row whose cell in `column` is in a column of the table at position `other`.
+pub data Exemption { column: Int, other: Int, other_column: Int }
+
+// Reads an exemption such as `owner=orders.customer`.
+pub fn parse_exemption(current: Catalog, source: Table, text: Str) -> Exemption {
+  (name, rest) = text.cut('=')
+  some((table_name, some(other_name))) =
+    rest?.cut('.') else fail Failure.invalid("{text} isn't COLUMN=OTHER.COLUMN")
+  column = indexed_column(source, name)
+  other = current.table_named(table_name)
+  other_column = indexed_column(current.tables[other], other_name)
+  if source.columns[column].kind != current.tables[other].columns[other_column].kind {
+    fail Failure.invalid("{name} and {table_name}.{other_name} aren't of one kind")
+  }
+
+  Exemption { column, other, other_column }
+}
+
 // Only an index lets a check confirm a column row by row.
 fn indexed_column(source: Table, name: Str) -> Int {
   column = source.column_named(name)
@@ -56,4 +74,18 @@ pub fn Condition.is_met_by(self, row: [[u8]]) -> Bool {
     :above => @cell.less(cell)
     :equal => cell == @cell
   }
+}
+
+// An exemption, with every cell that its other table has in the column that it names.
+pub data Keeper { column: Int, table_name: Text, cells: Set<List<u8>> }
+
+pub data Policy { conditions: List<Condition>, keepers: List<Keeper> }
+
+pub type Objection = fails_condition | kept_by(table_name: Text)
+
+// Returns the first reason why a row isn't due, or none if it is.
+pub fn Policy.objection(self, row: [[u8]]) -> Objection? {
+  if not @conditions.all(one => one.is_met_by(row)) { return :fails_condition }
+  keeper = try @keepers.first_where(one => one.cells.has(row[one.column]))
+  :kept_by(keeper.table_name)
 }
