@@ -17,7 +17,7 @@ pub type Command =
   | create_summary(name: Name, table_name: Text, column: Text, Summary)  // add totals by a column
   | put(table_name: Text, file: cli.FileOrDash)  // add or replace the rows in a CSV file
   | delete(table_name: Text, keys: Words)  // remove rows
-  | dispose(table_name: Text, Dispose)  // check a table, and list its rows that are due
+  | dispose(table_name: Text, Dispose)  // list the rows that are due, or destroy approved ones
   | find(table_name: Text, Find)  // print rows as CSV
   | totals(summary: Text, Totals)  // print a summary's groups as CSV
   | check(tables: List<Text>, Check)  // compare tables with their indexes and summaries
@@ -52,13 +52,15 @@ pub data Summary {
 Summary is cli.Cli { sum as "--sum COLUMN" }
 
 pub data Dispose {
-  conditions: List<Text>,  // a due row meets this, as in year<=2026, with =, !=, <, <=, > or >=
-  exemptions: List<Text>,  // keep each row whose COLUMN is that of any row in the table OTHER
+  conditions: List<Text>,     // a due row meets this, as in year<=2026, with =, !=, <, <=, > or >=
+  exemptions: List<Text>,     // keep each row whose COLUMN is that of any row in the table OTHER
+  approved: cli.FileOrDash?,  // destroy the rows in this list that are unchanged and still due
 } where not conditions.is_empty(), "--where is needed"
 
 Dispose is cli.Cli {
   conditions as "--where CONDITION"
   exemptions as "--unless COLUMN=OTHER.COLUMN"
+  approved as "--approved FILE"
 }
 
 pub data Find {

@@ -6,7 +6,7 @@ import ./arguments { Command, Dispose, Find, Repair, Totals }
 import ./catalog { Catalog, Column, Name, Table }
 import ./cells { Kind }
 import ./database
-import ./disposal
+import ./disposal { Verdict }
 import ./failure { Failure }
 import ./input
 import ./marks
@@ -34,7 +34,11 @@ pub fn run(folder: Path, command: Command) -> u8 {
     writes.add_derived,
     repair.step,
   ]
-  claim before writes.write_rows(_, _, _, _) { command is :put(_, _) | :delete(_, _) }
+  claim before writes.write_rows(_, _, _, _) {
+    command is :put(_, _) | :delete(_, _)
+      or (command is :dispose(_, options) and options.approved is not none)
+  }
+
   claim before restore.bad_pages(_, _, _, _, _) { command is :restore(_, _, _) }
   claim before tamper.apply(_, _, _, _, _) { command is :tamper(_, _) }
 
@@ -132,15 +136,20 @@ fn delete(folder: Path, name: Str, keys: [Text]) {
   Console.print("{deleted} deleted")
 }
 
-type Disposal = refused(Report) | listed(header: List<Text>, Answer)
+type Disposal = refused(Report) | listed(header: List<Text>, Answer) | done(List<Verdict>)
 
 // The check is part of the same transaction, so no write can come after it. A refusal isn't a
 // failure of that transaction, since the findings have to be kept.
 fn dispose(folder: Path, name: Str, options: Dispose) -> u8 {
-  outcome: Disposal = database.change(folder, (edit current, edit _writer) => {
-    request = disposal.request(current, name, options)
+  list = options.approved.map(file => io.reader_or_stdin(file.path()).read_all())
+  outcome: Disposal = database.change(folder, (edit current, edit writer) => {
+    request = disposal.request(current, name, options, list)
     found = check_chosen(folder, edit current, request.tables(), arguments.check_batch)
     if found.problem_count > 0 { return :refused(found) }
+    if request.approved is some(approved) {
+      return :done(disposal.destroy(folder, edit writer, edit current, request, approved))
+    }
+
     header: List<Text> = current.tables[request.source].columns.map(column => column.name)
     :listed(header, Answer { lines: disposal.due_rows(folder, current, request) })
   })
@@ -154,7 +163,18 @@ fn dispose(folder: Path, name: Str, options: Dispose) -> u8 {
       print_answer(header, answer, is_explained: false)
       0
     }
+    :done(verdicts) => print_verdicts(verdicts)
   }
+}
+
+// Returns the exit code.
+fn print_verdicts(verdicts: [Verdict]) -> u8 {
+  print_lines(verdicts.filter_map(report.verdict_text))
+  destroyed = verdicts.count(one => one.fate is :destroyed)
+  gone = verdicts.count(one => one.fate is :already_gone)
+  spared = verdicts.size - destroyed - gone
+  Console.print("{destroyed} destroyed, {spared} spared, {gone} already gone")
+  if spared == 0 { 0 } else { 1 }
 }
 
 fn find(folder: Path, name: Str, options: Find) {

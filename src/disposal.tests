@@ -160,3 +160,96 @@ test "a problem in an exemption's table stops a disposal, and is reported once" 
     expect_check_to_stop("t --where 'id>0' {exemptions}", "t orders")
   })
 }
+
+test "a list is made, has gone stale when it's used, and is refused after damage" with scenarios {
+  with_machine(() => {
+    _ = ok("init --practice")
+    _ = ok("create-table t id:int year:int cites:int")
+    _ = ok("create-index i t year --include cites")
+    _ = ok("put t -", "id,year,cites\n1,2026,0\n2,2021,0\n3,2027,2\n4,2022,0\n5,2040,0\n10,999,0\n")
+    command = "dispose t --where 'year<=2026' --unless id=t.cites"
+    expect ok(command) == "id,year,cites\n1,2026,0\n4,2022,0\n10,999,0\n"
+    write_file("list.csv", "id,year,cites\n9,2018,0\n1,2026,0\n2,2021,0\n4,2023,0\n5,2040,0\n")
+    expect candor("{command} --approved list.csv") == CommandResult {
+      exit_code: 1,
+      stdout: """
+        key 2: spared, kept by t
+        key 4: spared, changed since it was listed
+        key 5: spared, fails a condition
+        key 9: already gone
+        1 destroyed, 3 spared, 1 already gone
+
+        """,
+    }
+
+    expect ok("find t --show id") == "id\n2\n3\n4\n5\n10\n"
+    _ = ok("tamper t set 5 2025 0")
+    refused = candor(command)
+    expect refused.exit_code == 3 and refused.stdout == "" and refused.stderr.contains("held")
+  })
+}
+
+const every_row = "t --where 'id>0' --approved -"
+
+test "only the listed rows are destroyed, and a list can be used twice" with scenarios {
+  with_files(() => {
+    list = "note,year,owner,id\ne,999,dee,10\na,02020,ann,1\n"
+    expect ok("dispose {every_row}", header) == "0 destroyed, 0 spared, 0 already gone\n"
+    expect ok("dispose {every_row}", list) == "2 destroyed, 0 spared, 0 already gone\n"
+    expect ok("dispose {every_row}", list)
+      == "key 1: already gone\nkey 10: already gone\n0 destroyed, 0 spared, 2 already gone\n"
+    expect ok("find t --by year --show id") == "id\n2\n3\n4\n"
+    _ = ok("check")
+  })
+}
+
+test "a row is kept by one that's destroyed with it, and the first keeper is named" with scenarios {
+  with_files(() => {
+    citing = "5,eve,10,cites 10\n"
+    _ = ok("put t -", header + citing)
+    (own, other) = ("--unless id=t.year", "--unless id=orders.file")
+    (exemptions, keeper) = each(("{own} {other}", "t"), ("{other} {own}", "orders"), (own, "t"))
+    expect candor("dispose {every_row} {exemptions}", rows + citing).stdout
+      == "key 10: spared, kept by {keeper}\n5 destroyed, 1 spared, 0 already gone\n"
+  })
+}
+
+test "a list keeps any text as it is, and a text key is quoted in a line" with scenarios {
+  with_machine(() => {
+    _ = ok("init")
+    _ = ok("create-table t name:text")
+    _ = ok("create-index i t name")
+    _ = ok("put t -", "name\n\"\"\n\" a,\"\"b\"\"\r\n\"\n\"\u{feff}\u{0}\u{1}\"\n")
+    list = ok("dispose t --where 'name>='")
+    expect list == ok("find t")
+    expect candor("dispose t --where 'name>!' --approved -", list).stdout.lines() == [
+      `key "": spared, fails a condition`,
+      `key " a,\"b\"\r\n": spared, fails a condition`,
+      "1 destroyed, 2 spared, 0 already gone",
+    ]
+  })
+}
+
+test "a bad list is refused whole" with scenarios {
+  with_files(() => {
+    expect_bad_request(every_row, "the input has the key 1 twice", rows + "1,ann,2020,a\n")
+    expect_bad_request(every_row, "the header has to name id, owner, year, note", "id\n1\n")
+    expect_bad_request(
+      every_row,
+      "line 7: id has to be a 64-bit whole number, and isn't: x",
+      rows + "x,,0,\n",
+    )
+    expect_bad_request("t --where 'id>0' --approved no.csv", `"no.csv": no such file or folder`)
+  })
+}
+
+test "a false entry never gets a row destroyed" with scenarios {
+  with_files(() => {
+    _ = ok("tamper {each("by_year set 2020 4 ann", "t set 4 ann 2020 d", "orders drop 1")}")
+    expect_check_to_stop(
+      "t --where 'year<=2026' --unless owner=orders.customer --approved -",
+      "t orders",
+      header + "1,ann,2020,a\n2,bob,2026,b\n4,ann,2020,d\n",
+    )
+  })
+}

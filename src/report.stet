@@ -2,6 +2,7 @@
 import ./catalog { Column, Derived, Hold, Table }
 import ./cells
 import ./differences { Difference }
+import ./disposal { Verdict }
 import ./repair { Step }
 import ./runs { Run }
 import ./spans { Span }
@@ -196,4 +197,17 @@ pub fn step_text(step: Step) -> Text {
       "rebuilt {what}, with {entries.with_noun("entry", "entries")}"
     }
   }
+}
+
+// A row that a disposal has destroyed gets no line.
+pub fn verdict_text(verdict: Verdict) -> Text? {
+  what = match verdict.fate {
+    :destroyed => return none
+    :already_gone => "already gone"
+    :changed => "spared, changed since it was listed"
+    :not_due(:fails_condition) => "spared, fails a condition"
+    :not_due(:kept_by(name)) => "spared, kept by {name}"
+  }
+
+  "{Span.point(verdict.row.key).description()}: {what}"
 }

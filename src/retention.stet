@@ -1,7 +1,9 @@
 // Says which rows are due to be destroyed. A row here is a list of its cells.
 import ./catalog { Catalog, Table }
+import ./cells
 import ./failure { Failure }
 import ./input
+import ./pages { Entry }
 
 // A symbol comes before any shorter one that it starts with, since the first that fits is taken.
 pub table Operator | symbol: Str {
@@ -88,4 +90,15 @@ pub fn Policy.objection(self, row: [[u8]]) -> Objection? {
   if not @conditions.all(one => one.is_met_by(row)) { return :fails_condition }
   keeper = try @keepers.first_where(one => one.cells.has(row[one.column]))
   :kept_by(keeper.table_name)
+}
+
+// What becomes of a row that was approved.
+pub type Fate = destroyed | already_gone | changed | not_due(Objection)
+
+// `stored` is the value that the table has under the row's key.
+pub fn Policy.fate(self, approved: Entry, stored: List<u8>?) -> Fate {
+  value = stored else return :already_gone
+  if value != approved.value { return :changed }
+  if @objection(cells.split(approved.key, value)) is some(objection) { return :not_due(objection) }
+  :destroyed
 }
