@@ -55,12 +55,16 @@ pub data Dispose {
   conditions: List<Text>,     // a due row meets this, as in year<=2026, with =, !=, <, <=, > or >=
   exemptions: List<Text>,     // keep each row whose COLUMN is that of any row in the table OTHER
   approved: cli.FileOrDash?,  // destroy the rows in this list that are unchanged and still due
-} where not conditions.is_empty(), "--where is needed"
+  register: Text?,            // put each destroyed row in this table
+}
+  where not conditions.is_empty(), "--where is needed",
+    register is none or approved is not none, "--record-in needs --approved"
 
 Dispose is cli.Cli {
   conditions as "--where CONDITION"
   exemptions as "--unless COLUMN=OTHER.COLUMN"
   approved as "--approved FILE"
+  register as "--record-in LOG"
 }
 
 pub data Find {

@@ -3,11 +3,11 @@
 import ./arguments { Dispose }
 import ./catalog { Catalog, Table }
 import ./cells
+import ./failure { Failure }
 import ./input
 import ./pages { Entry }
-import ./retention { Condition, Exemption, Fate, Keeper, Policy }
+import ./retention { Condition, Exemption, Fate, Keeper, Listed, Policy, Record }
 import ./run_writer { Edit, RunWriter }
-import ./runs { RunReader }
 import ./spans { SpanSet }
 import ./survey
 import ./writes
@@ -17,6 +17,7 @@ pub data Request {
   source: Int,
   conditions: List<Condition>,
   exemptions: List<Exemption>,
+  register: Int?,
   approved: List<Entry>?,  // In order. There are none if the due rows are only to be listed.
 }
 
@@ -27,12 +28,27 @@ pub fn request(current: Catalog, name: Str, options: Dispose, list: List<u8>?) -
     source: at,
     conditions: options.conditions.map(text => retention.parse_condition(source, text)),
     exemptions: options.exemptions.map(text => retention.parse_exemption(current, source, text)),
+    register: options.register.map(log => register_for(current, source, log)),
     approved: list.map(file => input.rows(file, source.columns)),
   }
 }
 
+fn register_for(current: Catalog, source: Table, name: Str) -> Int {
+  at = current.table_named(name)
+  if name == source.name { fail Failure.invalid("{name} can't be its own register") }
+  if current.tables[at].columns != source.columns {
+    fail Failure.invalid("{name} has to have the columns of {source.name}, in the same order")
+  }
+
+  at
+}
+
 // The tables that have to pass a check first.
-pub fn Request.tables(self) -> List<Int> { [@source] + @exemptions.map(one => one.other) }
+pub fn Request.tables(self) -> List<Int> {
+  var named = [@source] + @exemptions.map(one => one.other)
+  if @register is some(at) { named.push(at) }
+  named
+}
 
 // Returns the rows in order, each with all of its cells as its value.
 pub fn due_rows(folder: Path, current: Catalog, asked: Request) -> List<Entry> {
@@ -47,7 +63,7 @@ pub fn due_rows(folder: Path, current: Catalog, asked: Request) -> List<Entry> {
   due
 }
 
-pub data Verdict { row: Entry, fate: Fate }
+pub data Verdict { listed: Listed, fate: Fate }
 
 // Returns a verdict on each approved row. All are reached before anything is written.
 pub fn destroy(
@@ -58,28 +74,45 @@ pub fn destroy(
   approved: [Entry],
 ) -> List<Verdict> {
   verdicts = judge(folder, current, asked, approved)
-  destroyed = verdicts.filter(one => one.fate is :destroyed)
-  removals = destroyed.map(one => Edit { key: one.row.key, value: none })
+  doomed = verdicts.filter(one => one.fate is :destroyed).map(one => one.listed)
+  if asked.register is some(at) {
+    unrecorded = doomed.filter(one => one.recorded is none)
+    additions = unrecorded.map(one => Edit { key: one.row.key, value: one.row.value })
+    _ = writes.write_rows(folder, edit writer, edit current.tables[at], additions)
+  }
+
+  removals = doomed.map(one => Edit { key: one.row.key, value: none })
   _ = writes.write_rows(folder, edit writer, edit current.tables[asked.source], removals)
   verdicts
 }
 
 fn judge(folder: Path, current: Catalog, asked: Request, approved: [Entry]) -> List<Verdict> {
   policy = read_policy(folder, current, asked)
-  source = current.tables[asked.source]
-  var reader = source.rows.open(folder)
-  approved.map(row => Verdict {
-    row,
-    fate: policy.fate(row, value_in(source, edit reader, row.key)),
+  stored = values_in(folder, current.tables[asked.source], approved)
+  recorded = match asked.register {
+    some(at) => records_in(folder, current.tables[at], approved)
+    none => List.filled<Record?>(approved.size, none)
+  }
+
+  List.filled_by(approved.size, at => {
+    listed = Listed { row: approved[at], stored: stored[at], recorded: recorded[at] }
+    Verdict { listed, fate: policy.fate(listed) }
   })
 }
 
-fn value_in(source: Table, edit reader: RunReader, key: [u8]) -> List<u8>? {
-  match take reader.get(key) {
-    :found(value) => value
+fn records_in(folder: Path, register: Table, rows: [Entry]) -> List<Record?> {
+  values_in(folder, register, rows)
+    .map(found => found.map(value => Record { register_name: register.name, value }))
+}
+
+// Returns what a table has under the key of each of these rows.
+fn values_in(folder: Path, source: Table, rows: [Entry]) -> List<List<u8>?> {
+  var reader = source.rows.open(folder)
+  rows.map(row => match take reader.get(row.key) {
+    :found(value) => some(value)
     :absent => none
     :unreadable(_) => survey.fail_unsteady(source.name)
-  }
+  })
 }
 
 fn read_policy(folder: Path, current: Catalog, asked: Request) -> Policy {

@@ -15,6 +15,8 @@ fn with_files(scene: fn()) {
     _ = ok("create-table orders id:int customer:text file:int judge:text")
     _ = ok("create-index by_customer orders customer --include file")
     _ = ok("put orders -", "id,customer,file,judge\n1,bob,10,x\n")
+    _ = ok("create-table log id:int owner:text year:int note:text")
+    _ = ok("create-index logged log year")
     scene()
   })
 }
@@ -80,6 +82,8 @@ const files: List<Text> = [
   "notes.summary",
   "orders.table",
   "by_customer.index",
+  "log.table",
+  "logged.index",
 ]
 
 // The disposal has to report and keep just what a check of these tables does, in a twin database.
@@ -251,5 +255,60 @@ test "a false entry never gets a row destroyed" with scenarios {
       "t orders",
       header + "1,ann,2020,a\n2,bob,2026,b\n4,ann,2020,d\n",
     )
+  })
+}
+
+test "a register gains just the destroyed rows, and none of its own is replaced" with scenarios {
+  with_files(() => {
+    earlier = "2,bob,1,kept\n3,cy,2027,other\n4,ann,2039,d\n"
+    _ = ok("put log -", header + earlier)
+    command = "dispose {every_row} --unless owner=orders.customer --record-in log"
+    expect candor(command, rows + "11,eve,2000,f\n") == CommandResult {
+      exit_code: 1,
+      stdout: """
+        key 2: spared, kept by orders
+        key 3: spared, recorded differently in log
+        key 11: already gone
+        3 destroyed, 2 spared, 1 already gone
+
+        """,
+    }
+
+    expect ok("find t") == header + "2,bob,2026,b\n3,cy,2027,c\n"
+    expect ok("find log") == header + "1,ann,2020,a\n" + earlier + "10,dee,999,e\n"
+    _ = ok("check")
+  })
+}
+
+test "a register that's also an exemption's table is taken as it stood" with scenarios {
+  with_files(() => {
+    expect ok("dispose {every_row} --unless year=log.year --record-in log", rows)
+      == "5 destroyed, 0 spared, 0 already gone\n"
+    expect ok("find log") == rows
+  })
+}
+
+test "a register is another table, with the same columns in the same order" with scenarios {
+  with_files(() => {
+    columns = each(
+      "id:int owner:text year:int",
+      "id:int owner:text year:int note:text more:int",
+      "id:int note:text year:int owner:text",
+      "id:int owner:text year:text note:text",
+    )
+    _ = ok("create-table u {columns}")
+    start = "{every_row} --record-in"
+    expect_bad_request("{start} u", "u has to have the columns of t, in the same order", rows)
+    expect_bad_request("{start} t", "t can't be its own register", rows)
+    expect_bad_request("{start} v", "there's no table v", rows)
+    expect candor("dispose t --where 'id>0' --record-in log").exit_code == 2
+  })
+}
+
+test "a problem in the register stops a disposal" with scenarios {
+  with_files(() => {
+    _ = ok("put log -", header + "1,ann,1999,a\n")
+    _ = ok(each("tamper log drop 1", "tamper logged drop 1999", "tamper log rot 1"))
+    expect_check_to_stop("{every_row} --record-in log", "t log", rows)
   })
 }

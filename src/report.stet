@@ -207,7 +207,8 @@ pub fn verdict_text(verdict: Verdict) -> Text? {
     :changed => "spared, changed since it was listed"
     :not_due(:fails_condition) => "spared, fails a condition"
     :not_due(:kept_by(name)) => "spared, kept by {name}"
+    :recorded_differently(name) => "spared, recorded differently in {name}"
   }
 
-  "{Span.point(verdict.row.key).description()}: {what}"
+  "{Span.point(verdict.listed.row.key).description()}: {what}"
 }

@@ -92,13 +92,25 @@ pub fn Policy.objection(self, row: [[u8]]) -> Objection? {
   :kept_by(keeper.table_name)
 }
 
-// What becomes of a row that was approved.
-pub type Fate = destroyed | already_gone | changed | not_due(Objection)
+// A row that was approved, and what its table and the register have under its key.
+pub data Listed { row: Entry, stored: List<u8>?, recorded: Record? }
 
-// `stored` is the value that the table has under the row's key.
-pub fn Policy.fate(self, approved: Entry, stored: List<u8>?) -> Fate {
-  value = stored else return :already_gone
-  if value != approved.value { return :changed }
-  if @objection(cells.split(approved.key, value)) is some(objection) { return :not_due(objection) }
+pub data Record { register_name: Text, value: List<u8> }
+
+pub type Fate =
+  | destroyed
+  | already_gone
+  | changed
+  | not_due(Objection)
+  | recorded_differently(register_name: Text)
+
+pub fn Policy.fate(self, listed: Listed) -> Fate {
+  value = listed.stored else return :already_gone
+  if value != listed.row.value { return :changed }
+  if @objection(cells.split(listed.row.key, value)) is some(reason) { return :not_due(reason) }
+  if listed.recorded is some(record) and record.value != value {
+    return :recorded_differently(record.register_name)
+  }
+
   :destroyed
 }
