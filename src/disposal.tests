@@ -1,4 +1,6 @@
-import server/scenarios { CommandResult, read_file_bytes, run_command, write_file }
+import server/scenarios {
+  CommandResult, check_all_or_nothing, check_concurrent, read_file_bytes, run_command, write_file,
+}
 import ./helpers { candor, ok, refusal, with_machine }
 
 const header = "id,owner,year,note\n"
@@ -310,5 +312,76 @@ test "a problem in the register stops a disposal" with scenarios {
     _ = ok("put log -", header + "1,ann,1999,a\n")
     _ = ok(each("tamper log drop 1", "tamper logged drop 1999", "tamper log rot 1"))
     expect_check_to_stop("{every_row} --record-in log", "t log", rows)
+  })
+}
+
+// With `rows` in list.csv, this destroys the rows 1 and 10.
+const full_disposal = "db dispose t --where 'year<=2026' --unless owner=orders.customer "
+  + "--approved list.csv --record-in log"
+
+const every_copy: List<Text> = [
+  "db find t",
+  "db find t --by year --show id",
+  "db totals notes",
+  "db find log",
+  "db find log --by year --show id",
+]
+
+test "whatever fails, a disposal and its register happen whole or not at all" with scenarios {
+  set_time_limit(120s)
+  with_files(() => {
+    write_file("list.csv", header + "1,ann,2020,a\n10,dee,999,e\n")
+    check_all_or_nothing("STRICT=1 {full_disposal}", reads: every_copy)
+  })
+}
+
+test "no other command comes between a disposal's check and its destruction" with scenarios {
+  set_time_limit(120s)
+  with_files(() => {
+    write_file("list.csv", rows)
+    write_file("order.csv", "id,customer,file,judge\n2,ann,0,x\n")
+    write_file("row.csv", header + "1,ann,2039,a\n")
+    other = each(
+      "db put orders order.csv",
+      "db put t row.csv",
+      "db put log row.csv",
+      "db tamper orders drop 1",
+      "db find t",
+      full_disposal,
+    )
+    check_concurrent(full_disposal, other, reads: every_copy)
+  })
+}
+
+const most_reads = 12
+
+test "no one read error gets a kept row destroyed, or a record replaced" with scenarios {
+  set_time_limit(120s)
+  with_files(() => {
+    write_file("list.csv", rows)
+    record = "10,dee,1,other\n"
+    _ = ok("put log -", header + record)
+    (file, read) = (each(files[2..]), each(1..=most_reads))
+    outcome = run_command("FAIL={file} ONLY={read} {full_disposal}")
+    if read == most_reads { expect outcome.exit_code == 1 }  // So no read was left out.
+    expect candor("check").exit_code == 0 or candor("repair").exit_code == 0
+    if outcome.exit_code == 3 {
+      expect outcome.stdout == "" and ok("find t") == rows and ok("find log") == header + record
+    } else {
+      expect outcome.exit_code == 1
+      expect ok("find t --show id") == "id\n2\n3\n4\n10\n"
+      expect ok("find log") == header + "1,ann,2020,a\n" + record
+    }
+  })
+}
+
+test "a list is whole or refused, whichever read fails" with scenarios {
+  with_files(() => {
+    (file, read) = (each("t.table", "orders.table"), each(1..=most_reads))
+    command = "db dispose t --where 'year<=2026' --unless owner=orders.customer"
+    outcome = run_command("FAIL={file} ONLY={read} {command}")
+    is_refused = read < most_reads and outcome.exit_code == 3
+    expect (outcome.exit_code, outcome.stdout)
+      == if is_refused { (3, "") } else { (0, header + "1,ann,2020,a\n10,dee,999,e\n") }
   })
 }
