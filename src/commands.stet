@@ -138,14 +138,27 @@ fn delete(folder: Path, name: Str, keys: [Text]) {
 
 type Disposal = refused(Report) | listed(header: List<Text>, Answer) | done(List<Verdict>)
 
+// Whether the catalog is as a check left it, which found no problem in the request's tables.
+spec fn has_just_passed(current: Catalog, asked: disposal.Request) -> Bool {
+  any check_chosen(_, checked, chosen, _) returned found {
+    identical(checked, current) and found.problem_count == 0 and chosen == asked.tables()
+  }
+}
+
 // The check is part of the same transaction, so no write can come after it. A refusal isn't a
 // failure of that transaction, since the findings have to be kept.
 fn dispose(folder: Path, name: Str, options: Dispose) -> u8 {
+  claim database.change.calls.size <= 1
+  claim if options.approved is none { RunWriter.apply never called }
+
   list = options.approved.map(file => io.reader_or_stdin(file.path()).read_all())
   outcome: Disposal = database.change(folder, (edit current, edit writer) => {
+    claim before disposal.due_rows(_, seen, asked) { has_just_passed(seen, asked) }
+    claim before disposal.destroy(_, _, seen, asked, _) { has_just_passed(seen, asked) }
+
     request = disposal.request(current, name, options, list)
     found = check_chosen(folder, edit current, request.tables(), arguments.check_batch)
-    if found.problem_count > 0 { return :refused(found) }
+    if found.problem_count != 0 { return :refused(found) }
     if request.approved is some(approved) {
       return :done(disposal.destroy(folder, edit writer, edit current, request, approved))
     }
@@ -252,6 +265,22 @@ fn check_tables(folder: Path, names: [Text], batch: Size) -> u8 {
 
 // Checks the tables at these positions, each once, or all of them if there are no positions.
 fn check_chosen(folder: Path, edit current: Catalog, chosen: [Int], batch: Size) -> Report {
+  claim catalog.has_same_rows(current.tables, old current.tables)
+
+  claim if succeeds {
+    every at, source in current.tables {
+      not chosen.has(at)
+        or any check_table(_, checked, _, _) returned _ { identical(checked, source) }
+    }
+  }
+
+  // If it finds no problem, none of them has a hold, even an old one, or a bad page.
+  claim if succeeds and result.problem_count == 0 {
+    every at, source in current.tables {
+      if chosen.has(at) { source.holds.is_empty() and source.unreadable.is_empty() }
+    }
+  }
+
   var found = Report([])
   for at, edit source in current.tables {
     if chosen.is_empty() or chosen.has(at) { check_table(folder, edit source, batch, edit found) }
@@ -288,6 +317,10 @@ fn check_table(folder: Path, edit source: Table, batch: Size, edit found: Report
     last survey.of_table returned all_found
       and last weigh.judge returned judged
       and found.problem_count == old found.problem_count + report.problems_in(all_found, judged)
+  }
+
+  claim if succeeds {
+    found.problem_count >= old found.problem_count + source.holds.size + source.unreadable.size
   }
 
   settlements.review(folder, edit source)

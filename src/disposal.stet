@@ -8,6 +8,7 @@ import ./input
 import ./pages { Entry }
 import ./retention { Condition, Exemption, Fate, Keeper, Listed, Policy, Record }
 import ./run_writer { Edit, RunWriter }
+import ./runs { RunReader }
 import ./spans { SpanSet }
 import ./survey
 import ./writes
@@ -45,6 +46,9 @@ fn register_for(current: Catalog, source: Table, name: Str) -> Int {
 
 // The tables that have to pass a check first.
 pub fn Request.tables(self) -> List<Int> {
+  claim result.has(@source) and every one in @exemptions { result.has(one.other) }
+  claim if @register is some(at) { result.has(at) }
+
   var named = [@source] + @exemptions.map(one => one.other)
   if @register is some(at) { named.push(at) }
   named
@@ -52,6 +56,11 @@ pub fn Request.tables(self) -> List<Int> {
 
 // Returns the rows in order, each with all of its cells as its value.
 pub fn due_rows(folder: Path, current: Catalog, asked: Request) -> List<Entry> {
+  claim never uses files except [files.read]
+  claim if succeeds {
+    every RunReader.scan(_, _, _) returned bad { bad.is_empty() }
+  }
+
   policy = read_policy(folder, current, asked)
   var due = List<Entry>()
   each_row(folder, current.tables[asked.source], (key, value) => {
@@ -65,6 +74,34 @@ pub fn due_rows(folder: Path, current: Catalog, asked: Request) -> List<Entry> {
 
 pub data Verdict { listed: Listed, fate: Fate }
 
+// Whether the edits remove the rows that are to be destroyed, and do nothing else.
+spec fn removes_doomed(edits: [Edit], verdicts: [Verdict]) -> Bool {
+  (every one in edits {
+    one.value is none and any verdict in verdicts {
+      verdict.fate is :destroyed and verdict.listed.row.key == one.key
+    }
+  })
+    and every verdict in verdicts {
+      verdict.fate is not :destroyed or any one in edits { one.key == verdict.listed.row.key }
+    }
+}
+
+// Whether the edits add those of them that the register has no row for, and do nothing else.
+spec fn records_doomed(edits: [Edit], verdicts: [Verdict]) -> Bool {
+  (every one in edits {
+    any verdict in verdicts { is_to_record(verdict) and sets_row(one, verdict.listed.row) }
+  })
+    and every verdict in verdicts {
+      not is_to_record(verdict) or any one in edits { sets_row(one, verdict.listed.row) }
+    }
+}
+
+spec fn is_to_record(verdict: Verdict) -> Bool {
+  verdict.fate is :destroyed and verdict.listed.recorded is none
+}
+
+spec fn sets_row(one: Edit, row: Entry) -> Bool { one.key == row.key and one.value == row.value }
+
 // Returns a verdict on each approved row. All are reached before anything is written.
 pub fn destroy(
   folder: Path,
@@ -73,20 +110,62 @@ pub fn destroy(
   asked: Request,
   approved: [Entry],
 ) -> List<Verdict> {
+  claim never uses files except [judge, write]
+  claim before judge(_, seen, _, rows) { identical(seen, old current) and rows == approved }
+  claim if succeeds { last judge returned verdicts and identical(result, verdicts) }
+  claim before write(_, _, _, at, edits) {
+    last judge returned verdicts
+      and ((at == asked.source and removes_doomed(edits, verdicts))
+        or (asked.register == at and records_doomed(edits, verdicts)))
+  }
+
+  claim if succeeds {
+    any write(_, _, _, at, edits) returned _ {
+      at == asked.source and removes_doomed(edits, result)
+    }
+  }
+
+  claim if succeeds and asked.register is some(register) {
+    any write(_, _, _, at, edits) returned _ { at == register and records_doomed(edits, result) }
+  }
+
   verdicts = judge(folder, current, asked, approved)
   doomed = verdicts.filter(one => one.fate is :destroyed).map(one => one.listed)
   if asked.register is some(at) {
     unrecorded = doomed.filter(one => one.recorded is none)
     additions = unrecorded.map(one => Edit { key: one.row.key, value: one.row.value })
-    _ = writes.write_rows(folder, edit writer, edit current.tables[at], additions)
+    write(folder, edit writer, edit current, at, additions)
   }
 
   removals = doomed.map(one => Edit { key: one.row.key, value: none })
-  _ = writes.write_rows(folder, edit writer, edit current.tables[asked.source], removals)
+  write(folder, edit writer, edit current, asked.source, removals)
   verdicts
 }
 
+// Both writes go through here, so that `destroy` can claim which table each is to.
+fn write(folder: Path, edit writer: RunWriter, edit current: Catalog, at: Int, edits: [Edit]) {
+  _ = writes.write_rows(folder, edit writer, edit current.tables[at], edits)
+}
+
 fn judge(folder: Path, current: Catalog, asked: Request, approved: [Entry]) -> List<Verdict> {
+  claim never uses files except [files.read]
+  claim if succeeds { result.map(one => one.listed.row) == approved }
+
+  // A row is destroyed only if it's due, and its table has it just as it was approved.
+  claim if succeeds {
+    last read_policy returned policy and every verdict in result {
+      verdict.fate is not :destroyed
+        or (verdict.listed.stored == verdict.listed.row.value
+          and policy.is_due(cells.split(verdict.listed.row.key, verdict.listed.row.value)))
+    }
+  }
+
+  // No row is taken for gone, unrecorded or not kept because a page couldn't be read.
+  claim if succeeds {
+    (every RunReader.get(_, _) returned found { found is not :unreadable(_) })
+      and every RunReader.scan(_, _, _) returned bad { bad.is_empty() }
+  }
+
   policy = read_policy(folder, current, asked)
   stored = values_in(folder, current.tables[asked.source], approved)
   recorded = match asked.register {

@@ -65,8 +65,21 @@ fn indexed_column(source: Table, name: Str) -> Int {
   column
 }
 
+spec fn meets(row: [[u8]], condition: Condition) -> Bool {
+  row.get(condition.column) is some(cell)
+    and if cell == condition.cell {
+      condition.operator is :equal | :at_most | :at_least
+    } else if cell.less(condition.cell) {
+      condition.operator is :unequal | :below | :at_most
+    } else {
+      condition.operator is :unequal | :above | :at_least
+    }
+}
+
 // Cells sort as their values do.
-pub fn Condition.is_met_by(self, row: [[u8]]) -> Bool {
+fn Condition.is_met_by(self, row: [[u8]]) -> Bool {
+  claim result == meets(row, self)
+
   cell = row[@column]
   match @operator {
     :at_most => not @cell.less(cell)
@@ -85,8 +98,16 @@ pub data Policy { conditions: List<Condition>, keepers: List<Keeper> }
 
 pub type Objection = fails_condition | kept_by(table_name: Text)
 
+pub spec fn Policy.is_due(self, row: [[u8]]) -> Bool {
+  (every one in @conditions { meets(row, one) }) and every one in @keepers {
+    row.get(one.column) is some(cell) and not one.cells.has(cell)
+  }
+}
+
 // Returns the first reason why a row isn't due, or none if it is.
 pub fn Policy.objection(self, row: [[u8]]) -> Objection? {
+  claim (result is none) == @is_due(row)
+
   if not @conditions.all(one => one.is_met_by(row)) { return :fails_condition }
   keeper = try @keepers.first_where(one => one.cells.has(row[one.column]))
   :kept_by(keeper.table_name)
@@ -105,6 +126,11 @@ pub type Fate =
   | recorded_differently(register_name: Text)
 
 pub fn Policy.fate(self, listed: Listed) -> Fate {
+  claim (result is :destroyed)
+    == (listed.stored == listed.row.value
+      and @is_due(cells.split(listed.row.key, listed.row.value))
+      and (listed.recorded is none or listed.recorded?.value == listed.row.value))
+
   value = listed.stored else return :already_gone
   if value != listed.row.value { return :changed }
   if @objection(cells.split(listed.row.key, value)) is some(reason) { return :not_due(reason) }
