@@ -2,7 +2,8 @@
 
 A storage engine that keeps tables with their indexes and summaries in a folder, and finds the copy
 that lies. `check` compares them all, says which copy is at fault, and marks the damaged ranges.
-Queries go around those while `repair` rebuilds them, in steps that can be stopped at any time.
+Queries go around those while `repair` rebuilds them, in steps that can be stopped at any time. `dispose`
+destroys the expired records that were signed off, once a check has found nothing wrong.
 
 Build it with `stet release -o out/candor`, and put out/ on your PATH.
 
@@ -36,8 +37,51 @@ records: 3 rows
 1 problem
 ```
 `candor --help` lists the commands, and `candor db COMMAND --help` their options. The exit code is 1
-if a check found problems or a repair left some, 2 for a bad request or a file error, and 3 if damage
-made the command refuse.
+if a check found problems, a repair left some or a disposal spared a row, 2 for a bad request or a file
+error, and 3 if damage made the command refuse.
+
+## Disposing of expired records
+```sh
+candor bank init
+candor bank create-table files id:int owner:text year:int
+candor bank create-index by_year files year --include owner
+candor bank create-table orders id:int customer:text           # legal orders
+candor bank create-index by_customer orders customer
+candor bank create-table register id:int owner:text year:int   # for the auditors
+printf 'id,owner,year\n1,ann,2024\n2,bob,2025\n3,cy,2026\n4,ann,2039\n' | candor bank put files -
+printf 'id,customer\n1,bob\n' | candor bank put orders -
+
+# This lists rows 1 and 3, and changes none. The list is then signed off.
+candor bank dispose files --where 'year<=2026' --unless owner=orders.customer > due.csv
+
+# Meanwhile, another order arrives.
+printf 'id,customer\n2,cy\n' | candor bank put orders -
+
+candor bank dispose files --where 'year<=2026' --unless owner=orders.customer \
+  --approved due.csv --record-in register                      # prints the lines below
+candor bank find register                                      # row 1
+```
+```text
+key 3: spared, kept by orders
+1 destroyed, 1 spared, 0 already gone
+```
+- **A row is due** if it meets every `--where`, and no `--unless` keeps it. A condition is a column,
+  then `=`, `!=`, `<`, `<=`, `>` or `>=`, then a value. `--unless` may name the table itself. Each
+  column has to be in an index of its table, as its indexed column, an included one or the key. The
+  list doesn't remember these options, so give them again with `--approved`.
+- **Every run first checks** the tables that it names, and keeps the findings. If there's any problem,
+  even an old hold, it prints the report on standard error, changes no row, and exits 3.
+- **A listed row is destroyed** if it's just as it was listed, and is still due. Any other gets a line:
+  it's `already gone`, or it's spared because it has `changed since it was listed`, `fails a condition`,
+  is `kept by` a table, or is `recorded differently in` the register. Unlisted rows stay.
+- **The register** is another table with the same columns in the same order. A disposal never replaces
+  its rows, and destroys and records all in one transaction.
+- **A destroyed row's bytes may stay in freed space** in the files of its table, indexes and summaries,
+  until that space is reused. Its key or an indexed value may also stay in the catalog, as the boundary
+  between two pages. Neither `dispose` nor `delete` wipes them.
+
+With a million rows, 10,000 orders and 100,000 approved, a disposal takes about 0.5 s and 80 MB. The
+list, and the values that each `--unless` looks for, are held in memory.
 
 ## How a check works
 One scan of a table checks its pages, and gives a checksum for every key range of every index and
@@ -86,8 +130,8 @@ The numbers are those of the rules in NOTES.md. Each item says what's proved, an
    - Only tested: which rows a step scans, and that the right entries are derived from them.
 3. **Rows change only when a person asks.**
    - A check writes no page, and a repair step writes only to the files of that table's indexes and
-     summaries. Neither changes which pages any table has. Only `put`, `delete`, `restore` and
-     `tamper` call the code that replaces a table's pages.
+     summaries. Neither changes which pages any table has. Only `put`, `delete`, `restore`,
+     `tamper` and `dispose --approved` call the code that replaces a table's pages.
    - Only tested: that no two copies share a file, and that a write changes just its own rows.
 4. **Each entry is reported once.**
    - Comparing a range gives each missing, extra or altered key once, and no other. Across all the
@@ -135,6 +179,21 @@ The numbers are those of the rules in NOTES.md. Each item says what's proved, an
       doesn't. A settled row's checksum is never worked out from a read that met a bad page.
     - Only tested: that a read error is treated just as a ruined page is, and that one which comes and
       goes lets no wrong row into a copy.
+11. **Only an approved row that's due is destroyed, straight after a clean check.**
+    - Rows are listed or destroyed only in the same transaction as a check of the table, of each
+      `--unless` table and of the register, which found no problem and left no hold, and with the
+      catalog just as that check left it. Without `--approved`, no page is written.
+    - A listed row is chosen for destruction exactly if the row that was looked up is the same, meets
+      every condition, has no cell among those gathered for an `--unless`, and isn't recorded
+      differently. All are judged before any write, and never from a read that met a bad page. The
+      table is asked to remove the chosen rows, and no others.
+    - Only tested: reading the options and the list, requiring an index, looking rows up, gathering an
+      `--unless` table's cells, that cells sort as their values do, which rows are printed as due, the
+      line that a spared row gets, and that the lock keeps other writers out.
+12. **A disposal and its register go together.**
+    - A disposal is one transaction. If it succeeds, the register was asked to add each chosen row
+      under whose key it was found to have nothing, and was asked for nothing else.
+    - Only tested: that this is enough in a crash, as under 6.
 
 Checked at run time: on every read, each page's checksum, its order, its range of keys and the kinds
 of its cells; whenever a copy is opened or changed, that its pages cover every key with no overlap;
@@ -145,5 +204,5 @@ Tested besides: reports and answers against a plain model, over generated writes
 repairs; what repair erases from an index, and what it writes, over generated runs in which the table
 goes wrong after a check; a wrong row under each pair of six kinds of copy, and after each kind of
 known damage or settlement; a wrong row beside a bad table page, against a twin table with none;
-generated transfers between rows that only summaries can see; commands running at once; and a million
-rows through the built program.
+generated transfers between rows that only summaries can see; disposals against a plain model; commands
+running at once; and a million rows through the built program.
