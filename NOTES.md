@@ -20,6 +20,9 @@ None.
     indexes agree on all that makes it due. No write can come between the check and the destruction.
 12. A disposal happens in full or not at all, even in a crash. With a register, no row is destroyed
     without being recorded, or recorded without being destroyed, and none of its rows is replaced.
+13. An update changes only the named columns of the named rows. It never adds a row.
+14. An update changes all of its rows or none of them, even in a crash.
+15. An update never settles or spreads a disputed value in a column that it doesn't name.
 
 ## Other rules that a user would notice
 - A table's first column is its key. An int has 64 bits, texts sort by their bytes, and there are no
@@ -64,7 +67,17 @@ None.
 - A query that no sound copy can answer in full prints no rows, and fails.
 - A query never changes the database. It goes around a bad page that it runs into, with a warning,
   and is refused if a row doesn't bear out its index entry.
-- Damage to an index or a summary doesn't stop a write. A write to a bad table page is refused.
+- Damage to an index or a summary doesn't stop a write, unless it leaves an update's row in doubt. A
+  write to a bad table page is refused.
+- An update is refused, with exit code 3, if one of its rows is in doubt: it's held, it's in a page
+  that's known to be bad, or a check would hold it. While a bad table page keeps the summaries from
+  voting, so is any row that an index differs on. An update that sets every column but the key keeps
+  nothing of its rows, so it's taken as a `put` of them is, and settles them.
+- To find those rows, an update compares the table with its copies, and keeps no findings. It skips that
+  if nothing is marked and only people have changed the table since its last check. It's refused if it
+  would rewrite a page that it has just failed to read.
+- An update's bad request is refused before its damage, and names the lowest key that has no row. A held
+  row that the table has lost counts as damage.
 - `restore` refuses rows that aren't exactly what the bad page had, unless it's given
   `--allow-changes`. It ends with a check, and has that check's exit code.
 - Writes, checks, disposals and repair steps take turns. Queries don't wait for them. A `dispose` that
