@@ -7,12 +7,15 @@ if ! strace -qq -o /dev/null true 2> /dev/null; then
   exit 0
 fi
 
+# Which of these a program reads with depends on how it was built.
+reads=read,readv,pread64,preadv,preadv2
+
 # Takes a file, an error, the exit code to expect, and a command. What it prints goes in out and err.
 expect_exit() {
   file=$1 error=$2 expected_code=$3
   shift 3
   code=0
-  strace -f -qq -o /dev/null -P "$(pwd -P)/db/$file" -e "inject=read,pread64:error=$error" \
+  strace -f -qq -o /dev/null -P "$(pwd -P)/db/$file" -e "inject=$reads:error=$error" \
     "$PROGRAM" db "$@" > out 2> err || code=$?
   if [ "$code" != "$expected_code" ]; then
     echo "$*: expected exit code $expected_code, but got $code: $(cat out err)"
