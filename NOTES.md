@@ -76,6 +76,7 @@ None.
 - To find those rows, an update compares the table with its copies, and keeps no findings. It skips that
   if nothing is marked and only people have changed the table since its last check. It's refused if it
   would rewrite a page that it has just failed to read.
+- A `--set` value that isn't UTF-8 is one that its column can't hold.
 - An update's bad request is refused before its damage, and names the lowest key that has no row. A held
   row that the table has lost counts as damage.
 - `restore` refuses rows that aren't exactly what the bad page had, unless it's given

@@ -16,6 +16,7 @@ pub type Command =
   | create_index(name: Name, table_name: Text, column: Text, Index)  // add an index on a column
   | create_summary(name: Name, table_name: Text, column: Text, Summary)  // add totals by a column
   | put(table_name: Text, file: cli.FileOrDash)  // add or replace the rows in a CSV file
+  | update(table_name: Text, keys: Words, Update)  // set some columns of these rows
   | delete(table_name: Text, keys: Words)  // remove rows
   | dispose(table_name: Text, Dispose)  // list the rows that are due, or destroy approved ones
   | find(table_name: Text, Find)  // print rows as CSV
@@ -50,6 +51,12 @@ pub data Summary {
 }
 
 Summary is cli.Cli { sum as "--sum COLUMN" }
+
+pub data Update {
+  assignments: List<Text>,  // give the column this value, which is all that follows the first =
+} where not assignments.is_empty(), "--set is needed"
+
+Update is cli.Cli { assignments as "--set COLUMN=VALUE" }
 
 pub data Dispose {
   conditions: List<Text>,     // a due row meets this, as in year<=2026, with =, !=, <, <=, > or >=

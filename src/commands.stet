@@ -21,6 +21,7 @@ import ./spans { Span }
 import ./status
 import ./survey
 import ./tamper
+import ./updates
 import ./weigh
 import ./writes
 
@@ -35,7 +36,7 @@ pub fn run(folder: Path, command: Command) -> u8 {
     repair.step,
   ]
   claim before writes.write_rows(_, _, _, _) {
-    command is :put(_, _) | :delete(_, _)
+    command is :put(_, _) | :update(_, _, _) | :delete(_, _)
       or (command is :dispose(_, options) and options.approved is not none)
   }
 
@@ -56,6 +57,7 @@ pub fn run(folder: Path, command: Command) -> u8 {
     :create_summary(name, table_name, column, options) =>
       create_derived(folder, :summary, name, table_name, column, options.sum)
     :put(name, file) => put(folder, name, io.reader_or_stdin(file.path()).read_all())
+    :update(name, keys, options) => update(folder, name, keys, options.assignments)
     :delete(name, keys) => delete(folder, name, keys)
     :dispose(name, options) => return dispose(folder, name, options)
     :find(name, options) => find(folder, name, options)
@@ -124,12 +126,20 @@ fn put(folder: Path, name: Str, file: [u8]) {
   Console.print("{given - replaced} added, {replaced} replaced")
 }
 
+fn update(folder: Path, name: Str, keys: [Text], assignments: [Text]) {
+  updated = database.change(folder, (edit current, edit writer) => {
+    edit source = current.tables[current.table_named(name)]
+    parsed = updates.parse_assignments(source, assignments)
+    updates.apply(folder, edit writer, edit source, input.keys(source.columns[0], keys), parsed)
+  })
+
+  Console.print("{updated} updated")
+}
+
 fn delete(folder: Path, name: Str, keys: [Text]) {
   deleted = database.change(folder, (edit current, edit writer) => {
     edit source = current.tables[current.table_named(name)]
-    var encoded = keys.map(key => input.cell(source.columns[0], key)).sorted()
-    encoded.dedup()
-    removals = encoded.map(key => Edit { key, value: none })
+    removals = input.keys(source.columns[0], keys).map(key => Edit { key, value: none })
     writes.write_rows(folder, edit writer, edit source, removals)
   })
 

@@ -11,6 +11,13 @@ pub fn cell(column: Column, text: Str) -> List<u8> {
   cells.encode(value)
 }
 
+// Returns the keys in order, each once.
+pub fn keys(column: Column, texts: [Text]) -> List<List<u8>> {
+  var encoded = texts.map(text => cell(column, text)).sorted()
+  encoded.dedup()
+  encoded
+}
+
 // Reads CSV whose header names each of the columns, in any order. Returns the rows in order.
 pub fn rows(file: [u8], columns: [Column]) -> List<Entry> {
   text = file.utf8() else fail Failure.invalid("the input isn't UTF-8")

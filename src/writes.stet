@@ -106,10 +106,14 @@ fn current_values(folder: Path, source: Table, edits: [Edit]) -> List<List<u8>?>
   edits.map(one => match take reader.get(one.key) {
     :found(value) => some(value)
     :absent => none
-    :unreadable(_) => fail Failure.damaged(
-      "row {cells.quoted_text(one.key)} belongs in a page of {source.name} that fails its checks"
-    )
+    :unreadable(_) => fail_unreadable(source, one.key)
   })
+}
+
+pub fn fail_unreadable(source: Table, key: [u8]) -> never {
+  fail Failure.damaged(
+    "row {cells.quoted_text(key)} belongs in a page of {source.name} that fails its checks"
+  )
 }
 
 // Returns the entries that the edited rows led to, and those that they lead to now.

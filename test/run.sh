@@ -45,6 +45,14 @@ expect_exit 1 repair
 expect_exit 0 put records rows.csv
 expect_exit 0 repair
 
+# A value is stored as it was typed, unless it isn't UTF-8.
+private_use=$(printf '\364\217\273\277')
+expect_exit 2 update records 1 --set "owner=$(printf 'a\377')"
+expect_exit 0 update records 1 --set "owner=$private_use"
+expect_exit 0 find records --is 1
+expect_line out "1,$private_use,2031"
+expect_exit 0 update records 1 --set owner=ann
+
 # Something else ruins the files.
 rm db/by_year.index
 : > db/records.table

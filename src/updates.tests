@@ -1,0 +1,94 @@
+import server/scenarios { CommandResult, read_file_bytes }
+import ./helpers { candor, header, ok, refusal, sample_rows, with_machine, with_records }
+
+test "a year is extended and an owner corrected, but no row is added" with scenarios {
+  with_machine(() => {
+    _ = ok("init")
+    _ = ok("create-table t id:int owner:text year:int")
+    _ = ok("create-index i t year --include owner")
+    _ = ok("put t -", "id,owner,year\n1,ann,2031\n2,bob,2029\n3,cy,2035\n10,dee,2040\n")
+    expect ok("update t 2 10 2 --set year=2040") == "2 updated\n"
+    expect ok("update t 3 --set 'owner=a=b, c' --set year=2030") == "1 updated\n"
+    expect candor("update t 1 977 --set year=2050") == refusal(2, "t has no row 977")
+    expect ok("find t --by year")
+      == "id,owner,year\n3,\"a=b, c\",2030\n1,ann,2031\n2,bob,2040\n10,dee,2040\n"
+  })
+}
+
+test "a column that's in no index is set, and its summary is kept in step" with scenarios {
+  with_records(() => {
+    expect ok("update records 5 02 2 --set size=-1 --set branch=west") == "2 updated\n"
+    expect ok("find records")
+      == header + sample_rows.replace("south,20", "west,-1").replace("east,50", "west,-1")
+    expect ok("totals branches") == "branch,count,sum_size\nnorth,3,110\nsouth,1,30\nwest,2,-2\n"
+    _ = ok("check")
+  })
+}
+
+test "a value is all that follows the first =" with scenarios {
+  with_records(() => {
+    (value, printed) = each(
+      ("", ""),
+      ("==", "=="),
+      ("--é", "--é"),
+      (" a ", " a "),
+      (`"a"`, `"""a"""`),
+      ("a\nb\u{1}", "\"a\nb\u{1}\""),
+    )
+    _ = ok("update records 1 --set 'owner={value}'")
+    expect ok("find records --is 1") == header + "1,{printed},2031,north,10\n"
+    _ = ok("check")
+  })
+}
+
+test "keys are written as for delete" with scenarios {
+  with_machine(() => {
+    (kind, key, words) = each(
+      ("int", "-7", "-7"),
+      ("text", "--set", "-- --set"),
+      ("text", "a=b c", "'a=b c'"),
+      ("text", "", "''"),
+    )
+    _ = ok("init")
+    _ = ok("create-table t id:{kind} n:int")
+    _ = ok("put t -", "id,n\n{key},1\n")
+    expect ok("update t --set n=2 {words}") == "1 updated\n"
+    expect ok("find t") == "id,n\n{key},2\n"
+    expect ok("delete t {words}") == "1 deleted\n"
+  })
+}
+
+fn files() -> List<List<u8>?> {
+  [
+    "catalog", "catalog.copy", "records.table", "by_owner.index", "by_year.index",
+    "branches.summary",
+  ].map(name => read_file_bytes("db/{name}"))
+}
+
+fn expect_refusal(command: Str, exit_code: Int, message: Str) {
+  before = files()
+  expect candor("update {command}") == refusal(exit_code, message)
+  expect files() == before
+}
+
+test "a bad request is refused, and changes nothing" with scenarios {
+  with_records(() => {
+    not_number = "has to be a 64-bit whole number, and isn't:"
+    start = "records 1 --set owner=eve --set"
+    expect_refusal("{start} size", 2, "size isn't COLUMN=VALUE")
+    expect_refusal("{start} age=1", 2, "records has no column age")
+    expect_refusal("{start} 'size =1'", 2, "records has no column size ")
+    expect_refusal("{start} id=1", 2, "id is the key of records, and can't be set")
+    expect_refusal("{start} owner=eve", 2, "owner is set twice")
+    for value in ["", "x", " 1", "9223372036854775808"] {
+      expect_refusal("{start} 'size={value}'", 2, "size {not_number} {value}")
+    }
+
+    expect_refusal("records 1 x --set size=1", 2, "id {not_number} x")
+    expect_refusal("records 8 1 7 --set size=1", 2, "records has no row 7")
+    expect_refusal("by_owner 1 --set size=1", 2, "there's no table by_owner")
+    for command in ["update records 1", "update records --set size=1"] {
+      expect candor(command) is CommandResult { exit_code: 2, stdout: "", .. }
+    }
+  })
+}
