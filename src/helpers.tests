@@ -22,6 +22,29 @@ pub fn refusal(exit_code: Int, message: Str) -> CommandResult {
   CommandResult { exit_code, stderr: "candor: {message}\n" }
 }
 
+// Runs a command that has to be refused, and to change no file.
+pub fn expect_refusal(command: Str, exit_code: Int, message: Str) {
+  before = database_files()
+  expect candor(command) == refusal(exit_code, message)
+  expect database_files() == before
+}
+
+// The catalog's two files, and each file that it names.
+fn database_files() -> List<List<u8>?> {
+  var names: List<Text> = ["catalog", "catalog.copy"]
+  for source in saved_catalog().tables {
+    names.push(source.rows.file_name)
+    names.append(source.derived.map(one => one.run.file_name))
+  }
+
+  names.map(name => read_file_bytes("db/{name}"))
+}
+
+fn saved_catalog() -> catalog.Catalog {
+  saved = read_file_bytes("db/catalog") else panic("init saved it")
+  catalog.decode(saved) else panic("nothing damages it")
+}
+
 pub const header = "id,owner,keep_until,branch,size\n"
 
 pub const sample_rows = """
@@ -90,8 +113,7 @@ fn problem_lines(options: Str) -> List<Text> {
 
 // Returns the cells of each entry in the sound pages of the first table's copy at this position.
 pub fn stored_entries(at: Int) -> List<List<Text>> {
-  saved = read_file_bytes("db/catalog") else panic("init saved it")
-  run = (catalog.decode(saved) else panic("nothing damages it")).tables[0].derived[at].run
+  run = saved_catalog().tables[0].derived[at].run
   file = read_file_bytes("db/{run.file_name}") else []
   var entries = List<List<Text>>()
   for ref in run.pages {

@@ -2,6 +2,7 @@
 import system
 import ./catalog { Table }
 import ./cells
+import ./doubts
 import ./failure { Failure }
 import ./input
 import ./pages { Entry }
@@ -41,16 +42,27 @@ pub fn apply(
   assignments: Assignments,
 ) -> Int {
   rows = stored_rows(folder, source, keys)
+  keeps_some_column = assignments.size < source.columns.size - 1
+  if keeps_some_column { doubts.rule_out(folder, source, keys) }
   edits = rows.map(row => Edit { key: row.key, value: updated_value(row, assignments) })
   writes.write_rows(folder, edit writer, edit source, edits)
 }
 
+// A key that's known to have no row is a bad request, whatever damage the others have.
 fn stored_rows(folder: Path, source: Table, keys: [List<u8>]) -> List<Entry> {
   var reader = source.rows.open(folder)
-  keys.map(key => match take reader.get(key) {
-    :found(value) => Entry { key, value }
-    :absent => fail Failure.invalid("{source.name} has no row {cells.quoted_text(key)}")
-    :unreadable(_) => writes.fail_unreadable(source, key)
+  lookups = keys.map(key => reader.get(key))
+  suspect = source.suspect_rows()
+  for at, key in keys {
+    if lookups[at] is :absent and not suspect.has(key) {
+      fail Failure.invalid("{source.name} has no row {cells.quoted_text(key)}")
+    }
+  }
+
+  List.filled_by(keys.size, at => match lookups[at] {
+    :found(value) => Entry { key: keys[at], value }
+    :absent => doubts.fail_suspect(source, keys[at])
+    :unreadable(_) => writes.fail_unreadable(source, keys[at])
   })
 }
 

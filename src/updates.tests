@@ -1,5 +1,7 @@
-import server/scenarios { CommandResult, read_file_bytes }
-import ./helpers { candor, header, ok, refusal, sample_rows, with_machine, with_records }
+import server/scenarios { CommandResult }
+import ./helpers {
+  candor, expect_refusal, header, ok, refusal, sample_rows, with_machine, with_records,
+}
 
 test "a year is extended and an owner corrected, but no row is added" with scenarios {
   with_machine(() => {
@@ -58,35 +60,22 @@ test "keys are written as for delete" with scenarios {
   })
 }
 
-fn files() -> List<List<u8>?> {
-  [
-    "catalog", "catalog.copy", "records.table", "by_owner.index", "by_year.index",
-    "branches.summary",
-  ].map(name => read_file_bytes("db/{name}"))
-}
-
-fn expect_refusal(command: Str, exit_code: Int, message: Str) {
-  before = files()
-  expect candor("update {command}") == refusal(exit_code, message)
-  expect files() == before
-}
-
 test "a bad request is refused, and changes nothing" with scenarios {
   with_records(() => {
     not_number = "has to be a 64-bit whole number, and isn't:"
     start = "records 1 --set owner=eve --set"
-    expect_refusal("{start} size", 2, "size isn't COLUMN=VALUE")
-    expect_refusal("{start} age=1", 2, "records has no column age")
-    expect_refusal("{start} 'size =1'", 2, "records has no column size ")
-    expect_refusal("{start} id=1", 2, "id is the key of records, and can't be set")
-    expect_refusal("{start} owner=eve", 2, "owner is set twice")
+    expect_refusal("update {start} size", 2, "size isn't COLUMN=VALUE")
+    expect_refusal("update {start} age=1", 2, "records has no column age")
+    expect_refusal("update {start} 'size =1'", 2, "records has no column size ")
+    expect_refusal("update {start} id=1", 2, "id is the key of records, and can't be set")
+    expect_refusal("update {start} owner=eve", 2, "owner is set twice")
     for value in ["", "x", " 1", "9223372036854775808"] {
-      expect_refusal("{start} 'size={value}'", 2, "size {not_number} {value}")
+      expect_refusal("update {start} 'size={value}'", 2, "size {not_number} {value}")
     }
 
-    expect_refusal("records 1 x --set size=1", 2, "id {not_number} x")
-    expect_refusal("records 8 1 7 --set size=1", 2, "records has no row 7")
-    expect_refusal("by_owner 1 --set size=1", 2, "there's no table by_owner")
+    expect_refusal("update records 1 x --set size=1", 2, "id {not_number} x")
+    expect_refusal("update records 8 1 7 --set size=1", 2, "records has no row 7")
+    expect_refusal("update by_owner 1 --set size=1", 2, "there's no table by_owner")
     for command in ["update records 1", "update records --set size=1"] {
       expect candor(command) is CommandResult { exit_code: 2, stdout: "", .. }
     }
