@@ -6,25 +6,57 @@ import ./arguments
 import ./catalog { Table }
 import ./cells
 import ./failure { Failure }
+import ./pages { PageRef }
 import ./settlements
-import ./spans { SpanSet }
-import ./survey
+import ./spans { Span, SpanSet }
+import ./survey { Survey }
 import ./weigh
 import ./writes
 
+// A page of the derived copy at one position, which couldn't be read and so had no vote.
+pub data Unheard { derived: Int, ref: PageRef }
+
 // Fails if any of these rows is held, or would be by a check. What it finds isn't kept.
-pub fn rule_out(folder: Path, source: Table, keys: [List<u8>]) {
+pub fn rule_out(folder: Path, source: Table, keys: [List<u8>]) -> List<Unheard> {
   refuse_known(source, keys)
 
   var reviewed = copy source
   settlements.review(folder, edit reviewed)
   surveyed = survey.of_table(folder, reviewed, arguments.check_batch)
-  held = SpanSet.of(weigh.judge(folder, reviewed, surveyed).holds.map(hold => hold.rows))
+  held = weigh.judge(folder, reviewed, surveyed).holds.map(hold => hold.rows)
+  doubted = SpanSet.of(held + unjudged_rows(source, surveyed))
   for key in keys {
-    if held.has(key) {
+    if doubted.has(key) {
       fail Failure.damaged(
         "{source.name} may be wrong about row {cells.quoted_text(key)}; run check"
       )
+    }
+  }
+
+  surveyed.copies.flat_map(one => one.unreadable).map(range => {
+    Unheard { derived: range.derived, ref: source.derived[range.derived].run.pages[range.page] }
+  })
+}
+
+// The rows in bad pages, and those that an index differs on while the summaries can't vote.
+fn unjudged_rows(source: Table, found: Survey) -> List<Span> {
+  var rows = found.unreadable
+  if found.copies.all(one => one.is_compared) { return rows }
+  for at, derived in source.derived {
+    for range in found.copies[at].by_page {
+      rows.append(range.map(difference => derived.shape.rows_behind(Span.point(difference.key))))
+    }
+  }
+
+  rows
+}
+
+// Fails if the write could read one of these pages after all, since it may have overruled it.
+pub fn require_untouched(source: Table, unheard: [Unheard]) {
+  for one in unheard {
+    derived = source.derived[one.derived]
+    if derived.run.pages[derived.run.page_of(one.ref.keys.low)] != one.ref {
+      survey.fail_unsteady(derived.name)
     }
   }
 }

@@ -1,6 +1,8 @@
 // Tests for an update that meets damage.
-import server/scenarios
-import ./helpers { ann_and_bob, candor, expect_refusal, ok, problems, with_ann_and_bob }
+import server/scenarios { run_command }
+import ./helpers {
+  ann_and_bob, candor, expect_refusal, ok, problems, stored_entries, with_ann_and_bob,
+}
 
 const held = "row 1 of t is held until it's settled"
 const doubted = "t may be wrong about row 1; run check"
@@ -117,5 +119,32 @@ test "a bad table page stops an update of its own rows alone" with scenarios {
     expect ok("update t 1 --set year=2050") == "1 updated\n"
     _ = ok("restore t -", ann_and_bob)
     expect candor("find t").stdout == "id,owner,year\n1,ann,2050\n2,bob,2029\n"
+  })
+}
+
+test "a row isn't let off by a vote that the summaries were kept out of" with scenarios {
+  with_ann_and_bob("--page-size 1", () => {
+    _ = ok("create-index i t year")
+    _ = ok("create-summary s t owner")
+    _ = ok("tamper t set 0 cy 2025")
+    _ = ok("tamper t rot 3")
+    if each(true, false) { expect not problems().has("held in t: key 0") }
+    expect_refusal("update t 0 --set year=2050", 3, "t may be wrong about row 0; run check")
+    _ = candor("restore t -", ann_and_bob)
+    expect problems().last() == "held in t: key 0"
+  })
+}
+
+const most_reads = 10
+
+test "no one read error lets an update spread a wrong row" with scenarios {
+  with_ann_and_bob(() => {
+    _ = ok("create-index i t owner --include year")
+    _ = ok("tamper t set 1 ann 2025")
+    (file, read) = (each("t.table", "i.index"), each(1..=most_reads))
+    outcome = run_command("FAIL={file} ONLY={read} db update t 1 --set owner=cy")
+    if read == most_reads { expect outcome.stderr.contains(doubted) }  // So no read was left out.
+    expect outcome.exit_code == 3 and outcome.stdout == ""
+    expect stored_entries(0) == [["ann", "1", "2031"], ["bob", "2", "2029"]]
   })
 }

@@ -43,9 +43,11 @@ pub fn apply(
 ) -> Int {
   rows = stored_rows(folder, source, keys)
   keeps_some_column = assignments.size < source.columns.size - 1
-  if keeps_some_column { doubts.rule_out(folder, source, keys) }
+  unheard = if keeps_some_column { doubts.rule_out(folder, source, keys) } else { [] }
   edits = rows.map(row => Edit { key: row.key, value: updated_value(row, assignments) })
-  writes.write_rows(folder, edit writer, edit source, edits)
+  updated = writes.write_rows(folder, edit writer, edit source, edits)
+  doubts.require_untouched(source, unheard)
+  updated
 }
 
 // A key that's known to have no row is a bad request, whatever damage the others have.
