@@ -19,6 +19,7 @@ pub data Unheard { derived: Int, ref: PageRef }
 // Fails if any of these rows is held, or would be by a check. What it finds isn't kept.
 pub fn rule_out(folder: Path, source: Table, keys: [List<u8>]) -> List<Unheard> {
   refuse_known(source, keys)
+  if is_as_checked(source) { return [] }
 
   var reviewed = copy source
   settlements.review(folder, edit reviewed)
@@ -36,6 +37,14 @@ pub fn rule_out(folder: Path, source: Table, keys: [List<u8>]) -> List<Unheard> 
   surveyed.copies.flat_map(one => one.unreadable).map(range => {
     Unheard { derived: range.derived, ref: source.derived[range.derived].run.pages[range.page] }
   })
+}
+
+// Whether the rows are those that the last check judged, or that people have written since. A mark
+// may be of a range that had no vote in that check.
+fn is_as_checked(source: Table) -> Bool {
+  source.seal is some(seal)
+    and seal.is_intact(source.rows)
+    and source.derived.all(one => one.marks.is_empty())
 }
 
 // The rows in bad pages, and those that an index differs on while the summaries can't vote.

@@ -148,3 +148,24 @@ test "no one read error lets an update spread a wrong row" with scenarios {
     expect stored_entries(0) == [["ann", "1", "2031"], ["bob", "2", "2029"]]
   })
 }
+
+test "while the rows are as they were checked, no lie of an index stops an update" with scenarios {
+  with_ann_and_bob(() => {
+    _ = ok("create-index i t year")
+    _ = ok("check")
+    _ = ok("update t 2 --set owner=dee")
+    _ = ok("tamper i set 2025 1")
+    _ = ok("tamper i drop 2031 1")
+    expect ok("update t 1 --set owner=cy") == "1 updated\n"
+    expect stored_entries(0).has(["2025", "1"])
+  })
+}
+
+test "a check that couldn't hear an index doesn't clear a row of doubt" with scenarios {
+  with_ann_and_bob(() => {
+    _ = ok("create-index i t owner --include year")
+    _ = ok("tamper t set 1 ann 2025")
+    expect run_command("FAIL=i.index db check").exit_code == 1
+    expect_refusal("update t 1 --set owner=cy", 3, doubted)
+  })
+}

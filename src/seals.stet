@@ -14,12 +14,15 @@ pub data Seal {
 
 pub fn Seal.of(run: Run, rows: u64) -> Seal { Seal { rows, pages: checksum_of_pages(run) } }
 
+// Whether the pages are those that the check, or the last write, left.
+pub fn Seal.is_intact(self, run: Run) -> Bool { @pages == checksum_of_pages(run) }
+
 // Returns what the rows should add up to after a person's write, or none if the seal is broken.
 // `old_values` has what the table had for each edit.
 pub fn Seal.rows_after(self, run: Run, edits: [Edit], old_values: [List<u8>?]) -> u64? {
   // A write can't tell if the row that it replaces is wrong. If that were taken out of the sum, the
   // sum would match again once the table lost the write.
-  if @pages != checksum_of_pages(run) { return none }
+  if not @is_intact(run) { return none }
 
   var sum = @rows
   for at, one in edits {
