@@ -169,3 +169,47 @@ test "a check that couldn't hear an index doesn't clear a row of doubt" with sce
     expect_refusal("update t 1 --set owner=cy", 3, doubted)
   })
 }
+
+// The rest of this file watches an index through generated runs in which the table goes wrong.
+type Id = Int where 1 <= it <= 2
+type Owner = ann | bob
+type Year = Int where 2029 <= it <= 2031
+
+type Event = set_owner(Id, Owner) | set_year(Id, Year) | table_lie(Id, Owner, Year) | check | repair
+type Events = List<Event> where it.size <= 8
+
+test "an index has only what people wrote, whatever the table says" (events: Events)
+    with scenarios {
+  set_time_limit(120s)
+  with_ann_and_bob(() => {
+    _ = ok("create-index i t owner --include year")
+    _ = ok("create-summary s t year")
+    var truth: List<List<Text>> = [["ann", "1", "2031"], ["bob", "2", "2029"]]
+    var lied_about = Set<Int>()
+    for event in events {
+      match event {
+        :set_owner(id, owner) => if is_updated(id, "owner={owner.name}", lied_about) {
+          truth[id - 1][0] = owner.name
+        }
+        :set_year(id, year) => if is_updated(id, "year={year}", lied_about) {
+          truth[id - 1][2] = "{year}"
+        }
+        :table_lie(id, owner, year) => {
+          _ = ok("tamper t set {id} {owner.name} {year}")
+          lied_about.add(id)
+        }
+        :check => _ = problems()
+        :repair => expect candor("repair").exit_code <= 1
+      }
+
+      expect stored_entries(0) == truth.sorted()
+    }
+  })
+}
+
+// Only a row that has gone wrong may be refused.
+fn is_updated(id: Id, assignment: Str, lied_about: Set<Int>) -> Bool {
+  exit_code = candor("update t {id} --set {assignment}").exit_code
+  expect exit_code == 0 or (exit_code == 3 and lied_about.has(id))
+  exit_code == 0
+}

@@ -1,4 +1,4 @@
-import server/scenarios { CommandResult }
+import server/scenarios { CommandResult, check_all_or_nothing, check_concurrent, write_file }
 import ./helpers {
   candor, expect_refusal, header, ok, refusal, sample_rows, with_machine, with_records,
 }
@@ -79,5 +79,95 @@ test "a bad request is refused, and changes nothing" with scenarios {
     for command in ["update records 1", "update records --set size=1"] {
       expect candor(command) is CommandResult { exit_code: 2, stdout: "", .. }
     }
+  })
+}
+
+const every_copy: List<Text> = [
+  "db find records",
+  "db find records --by owner --show id",
+  "db find records --by keep_until --show id --show owner",
+  "db totals branches",
+]
+
+test "whatever fails, an update happens whole or not at all" with scenarios {
+  set_time_limit(120s)
+  with_records(() => {
+    check_all_or_nothing(
+      "STRICT=1 db update records 1 5 --set owner=eve --set size=7",
+      reads: every_copy,
+    )
+  })
+}
+
+test "an update and another command at once act as if one ran after the other" with scenarios {
+  set_time_limit(120s)
+  with_records(() => {
+    write_file("row.csv", header + "2,eve,2050,west,5\n")
+    other = each(
+      "db update records 2 --set owner=eve",
+      "db put records row.csv",
+      "db delete records 5",
+      "db find records",
+    )
+    check_concurrent("db update records 2 5 --set keep_until=2060", other, reads: every_copy)
+  })
+}
+
+// The rest of this file compares updates with a plain model, which is written from the ticket.
+type Id = Int where 1 <= it <= 5
+type Ids = List<Id> where 1 <= it.size <= 3
+type Owner = ann | bob | cy
+type Year = Int where -1 <= it <= 1
+data Row { owner: Owner, year: Year, size: i8 }
+data Request { ids: Ids, owner: Owner?, year: Year?, size: i8?, is_checked_first: Bool }
+type Requests = List<Request> where it.size <= 6
+
+fn csv_of(rows: Map<Id, Row>) -> Text {
+  "id,owner,year,size\n"
+    + rows.map((id, row) => "{id},{row.owner.name},{row.year},{row.size}\n").sorted().join("")
+}
+
+fn Request.options(self) -> Text {
+  var options = ""
+  if @size is some(size) { options.add(" --set size={size}") }
+  if @owner is some(owner) { options.add(" --set owner={owner.name}") }
+  if @year is some(year) { options.add(" --set year={year}") }
+  options
+}
+
+test "an update changes just the named columns of the named rows" (
+  start: Map<Id, Row>,
+  requests: Requests,
+) with scenarios {
+  set_time_limit(120s)
+  with_machine(() => {
+    _ = ok("init --page-size 24")
+    _ = ok("create-table t id:int owner:text year:int size:int")
+    _ = ok("create-index by_owner t owner")
+    _ = ok("create-index by_year t year --include owner")
+    _ = ok("create-summary owners t owner --sum year")
+    _ = ok("put t -", csv_of(start))
+    var rows = copy start
+    for request in requests {
+      if request.is_checked_first { _ = ok("check") }
+      outcome = candor("update t {request.ids.map(id => "{id}").join(" ")}{request.options()}")
+      if request.options().is_empty() or not request.ids.all(id => rows.has(id)) {
+        expect (outcome.exit_code, outcome.stdout) == (2, "")
+      } else {
+        expect outcome == CommandResult { stdout: "{Set.of(request.ids).size} updated\n" }
+        for id in request.ids {
+          edit row = rows.get(id) else panic("it has every row")
+          row = Row {
+            owner: request.owner else row.owner,
+            year: request.year else row.year,
+            size: request.size else row.size,
+          }
+        }
+      }
+
+      expect ok("find t") == csv_of(rows)
+    }
+
+    _ = ok("check")
   })
 }
