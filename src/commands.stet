@@ -127,6 +127,8 @@ fn put(folder: Path, name: Str, file: [u8]) {
 }
 
 fn update(folder: Path, name: Str, keys: [Text], assignments: [Text]) {
+  claim database.change.calls.size <= 1
+
   updated = database.change(folder, (edit current, edit writer) => {
     edit source = current.tables[current.table_named(name)]
     parsed = updates.parse_assignments(source, assignments)

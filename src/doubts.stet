@@ -8,7 +8,7 @@ import ./cells
 import ./failure { Failure }
 import ./pages { PageRef }
 import ./settlements
-import ./spans { Span, SpanSet }
+import ./spans { Span, SpanSet, is_in, is_within }
 import ./survey { Survey }
 import ./weigh
 import ./writes
@@ -18,6 +18,22 @@ pub data Unheard { derived: Int, ref: PageRef }
 
 // Fails if any of these rows is held, or would be by a check. What it finds isn't kept.
 pub fn rule_out(folder: Path, source: Table, keys: [List<u8>]) -> List<Unheard> {
+  claim never uses files except [files.read]
+  claim if succeeds {
+    every key in keys { not source.is_row_damaged(key) }
+  }
+
+  claim if succeeds and not is_as_checked(source) {
+    last survey.of_table(_, scanned, _) returned found
+      and identical(scanned.rows, source.rows)
+      and last weigh.judge(_, _, weighed) returned judged
+      and identical(weighed, found)
+      and every key in keys {
+        not is_in(key, found.unreadable)
+          and every hold in judged.holds { not is_within(key, hold.rows) }
+      }
+  }
+
   refuse_known(source, keys)
   if is_as_checked(source) { return [] }
 
