@@ -57,13 +57,13 @@ None.
   its row are as they were then. Any other damage that a write or a repair runs into is avoided at
   once, but rebuilt only after the next check. So is an index's damage that has gone by itself.
 - If any row has changed, appeared or vanished by itself since the last check, `repair` leaves that
-  table's bad pages and summary groups for the next check, says so, and exits 1. A `put` or `delete`
+  table's bad pages and summary groups for the next check, says so, and exits 1. A person's write
   of sound rows doesn't hold it up, and one of a wrong row doesn't spare the check. If the last check
   was made by a build that didn't keep track of this, they wait for another too.
 - Until a settled row's entries are rebuilt, they have no vote. If the row changes meanwhile without a
-  `put` or a `delete`, or its page goes bad, the next check or repair step holds it again, with the
-  whole of every index and summary. The same goes for a whole table that was settled, which a `put` or
-  a `delete` may also hold again.
+  person's write, or its page goes bad, the next check or repair step holds it again, with the
+  whole of every index and summary. The same goes for a whole table that was settled, which a write may
+  also hold again.
 - A query that no sound copy can answer in full prints no rows, and fails.
 - A query never changes the database. It goes around a bad page that it runs into, with a warning,
   and is refused if a row doesn't bear out its index entry.
@@ -74,8 +74,8 @@ None.
   voting, so is any row that an index differs on. An update that sets every column but the key keeps
   nothing of its rows, so it's taken as a `put` of them is, and settles them.
 - To find those rows, an update compares the table with its copies, and keeps no findings. It skips that
-  if nothing is marked and only people have changed the table since its last check. It's refused if it
-  would rewrite a page that it has just failed to read.
+  if nothing is marked and only people have changed the table since its last check, and then no
+  damage to a copy stops it. It's refused if it would rewrite a page that it has just failed to read.
 - A `--set` value that isn't UTF-8 is one that its column can't hold.
 - An update's bad request is refused before its damage, and names the lowest key that has no row. A held
   row that the table has lost counts as damage.

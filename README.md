@@ -40,6 +40,23 @@ records: 3 rows
 if a check found problems, a repair left some or a disposal spared a row, 2 for a bad request or a file
 error, and 3 if damage made the command refuse.
 
+## Changing a column
+This goes on from the example above.
+```sh
+candor db update records 1 3 --set keep_until=2040   # extends their retention, and prints "2 updated"
+candor db update records 2 --set 'owner=Smith, Bob'
+```
+- **The other columns keep their values,** and indexes and summaries are kept in step. `--set` can be
+  repeated, for any columns but the key. The value is all that follows the first `=`, just as it's typed.
+- **All the rows change, or none does.** A key that has no row makes the request bad.
+- **A row that's held, or that a check would hold, is refused** with exit code 3, since the columns that
+  it keeps may be wrong. Run `check`, and then `put` or `trust` the row. An update that sets every
+  column but the key keeps nothing, and settles the row as a `put` does.
+
+With a million rows, an update of one takes about 10 ms, if only people have changed the table since its
+last check and nothing waits for repair. Otherwise, as in a table that has never been checked, it first
+compares the table with its copies, which takes about as long as a check.
+
 ## Disposing of expired records
 ```sh
 candor bank init
@@ -108,6 +125,8 @@ are put, a query's answer and a check's findings are held in memory.
   that a second row was wrong, they're rebuilt to match it, and only the report keeps what they said.
 - **A query forgets the damage that it meets,** so that it never waits for a writer. Until a check, a
   query that needs only the index still uses an entry that another query refused.
+- **An update can't hear the summaries while a page of its table is bad.** If only they knew that its
+  row was wrong, it goes ahead, and a later check may no longer find that row.
 
 ## What's proved, and what's tested
 The numbers are those of the rules in NOTES.md. Each item says what's proved, and then where that stops.
@@ -130,8 +149,8 @@ The numbers are those of the rules in NOTES.md. Each item says what's proved, an
    - Only tested: which rows a step scans, and that the right entries are derived from them.
 3. **Rows change only when a person asks.**
    - A check writes no page, and a repair step writes only to the files of that table's indexes and
-     summaries. Neither changes which pages any table has. Only `put`, `delete`, `restore`,
-     `tamper` and `dispose --approved` call the code that replaces a table's pages.
+     summaries. Neither changes which pages any table has. Only `put`, `update`, `delete`,
+     `restore`, `tamper` and `dispose --approved` call the code that replaces a table's pages.
    - Only tested: that no two copies share a file, and that a write changes just its own rows.
 4. **Each entry is reported once.**
    - Comparing a range gives each missing, extra or altered key once, and no other. Across all the
@@ -194,6 +213,21 @@ The numbers are those of the rules in NOTES.md. Each item says what's proved, an
     - A disposal is one transaction. If it succeeds, the register was asked to add each chosen row
       under whose key it was found to have nothing, and was asked for nothing else.
     - Only tested: that this is enough in a crash, as under 6.
+13. **An update changes only the named columns of the named rows.**
+    - The table is asked to set the rows with the given keys and no others, and only if each was found
+      there. Each is made from the row that was found: a column that's set gets its new cell, and every
+      other keeps its own. The key is never among the columns that are set.
+    - Only tested: reading the keys and values, cutting a row into cells and joining them again, making
+      the write, and that a good request isn't refused.
+14. **An update changes all of its rows or none.**
+    - It's one transaction, which asks for all its rows in one write.
+    - Only tested: that this is enough in a crash, as under 6.
+15. **An update doesn't spread a disputed value.**
+    - Unless it sets every column but the key, it writes no row that's held or in a page known to be bad.
+      Nor does it write one that a comparison, made just before, would hold or couldn't read, unless
+      that comparison is skipped because the table is as it was checked.
+    - Only tested: telling when it can be skipped, noticing that a settled row has changed, and what
+      happens when an index or another table page can't be read. The third limit above is a known gap.
 
 Checked at run time: on every read, each page's checksum, its order, its range of keys and the kinds
 of its cells; whenever a copy is opened or changed, that its pages cover every key with no overlap;
@@ -204,5 +238,6 @@ Tested besides: reports and answers against a plain model, over generated writes
 repairs; what repair erases from an index, and what it writes, over generated runs in which the table
 goes wrong after a check; a wrong row under each pair of six kinds of copy, and after each kind of
 known damage or settlement; a wrong row beside a bad table page, against a twin table with none;
-generated transfers between rows that only summaries can see; disposals against a plain model; commands
-running at once; and a million rows through the built program.
+generated transfers between rows that only summaries can see; disposals and updates against a
+plain model; updates over generated runs in which the table goes wrong; commands running at once; and a
+million rows through the built program.
