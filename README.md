@@ -129,15 +129,26 @@ are put, a query's answer and a check's findings are held in memory.
   row was wrong, it goes ahead, and a later check may no longer find that row.
 
 ## What's proved, and what's tested
-The numbers are those of the rules in NOTES.md. Each item says what's proved, and then where that stops.
+Each heading is the rule with that number in NOTES.md, and only part of each rule is proved. The item says
+which part, and then what's only tested. A *copy* is an index or a summary. A *mark* records a range of a copy
+as damaged. A *held* row waits for a person to *settle* it, by writing it or trusting it.
+
+These gaps are shared by all the rules:
+- **That a check finds every difference is only tested.** It picks the ranges to compare by 64-bit
+  checksums. The proofs say what's done with the differences that it does find.
+- **That a write does just what it's asked is only tested.** The proofs say which rows or entries a command
+  asks to change, and stop before the pages are written.
+- **Reading arguments and CSV files is only tested,** and so is that a good request isn't refused.
+- **Nothing says that the side which wins a vote is right.** A wrong row can win, and then be listed as due.
+  The limits above and REVIEWS.md give the known ways.
 
 1. **No query relies on known damage.**
    - A check marks or holds every difference and every bad page that it finds, and ends no hold. A
      settled row's entries stay marked. Rebuilding a copy unmarks only the keys that were to be
      rebuilt, and not those in a page that it couldn't write or a difference that it left.
-   - A query never asks a copy for a key that's marked, held or in a page known to be bad. The parts
-     of its answer cover each key that was asked for exactly once, and no other. None of them takes
-     in a page that turned out to be bad.
+   - A query never asks a table or a copy for a key that's marked, held or in a page known to be bad.
+     The parts of its answer cover each key that was asked for exactly once, and no other. None of them
+     takes in a page that turned out to be bad.
    - Only tested: which entries a held row's hold covers, the marks that a write leaves, saving
      marks in the catalog, looking up an index entry's row, and turning entries into printed rows.
 2. **Only sound table pages are rebuilt from.**
@@ -151,43 +162,41 @@ The numbers are those of the rules in NOTES.md. Each item says what's proved, an
    - A check writes no page, and a repair step writes only to the files of that table's indexes and
      summaries. Neither changes which pages any table has. Only `put`, `update`, `delete`,
      `restore`, `tamper` and `dispose --approved` call the code that replaces a table's pages.
-   - Only tested: that no two copies share a file, and that a write changes just its own rows.
-4. **Each entry is reported once.**
+   - Only tested: that each table and each copy has a file of its own.
+4. **Each difference that's found is reported once.**
    - Comparing a range gives each missing, extra or altered key once, and no other. Across all the
      ranges and scans of a table, the report has exactly one line for each key found in each copy,
      and none for any other. The count of problems is that of the bad pages, differences and holds.
-     Every line is printed, and the exit code is 0 just if the count is.
+     Every line is printed, and the exit code is 0 exactly when that count is 0.
    - The planner gives a scan as many of the waiting ranges, in order, as fit in the batch, and at
      least one.
-   - Only tested: choosing the ranges to compare, by 64-bit checksums, the wording of a line, and
-     that a check of several tables takes each once.
-5. **An index's word is erased only with cause.**
-   - In an index page that passes its checks, a repair step asks to change only the differences
-     that a mark names, or that are of a row which it lists as settled. A check's new marks name
-     only differences that it found and didn't hold. A mark knows them by checksums.
-   - A vote lets an index's word on a row be erased only if more copies side with the table, and the
-     worst of a row's votes is the one that's picked. A row is held unless the vote that's recorded
-     for it blames the index.
+   - Only tested: the wording of a line, and that a check of several tables takes each once.
+5. **Repair erases what an index says only with cause.**
+   - In an index page that passes its checks, a repair step asks to change only the differences that
+     a mark blames on the index, or lists as settled. A check's new marks blame only differences that
+     it found and didn't hold. Marks recognize differences by their checksums.
+   - A vote lets an index's entry be erased only if the table's side has more votes. Of several votes
+     on a row, the one that goes worst for the table is picked. A row is held unless the vote that's
+     recorded for it blames the index.
    - A new index or summary is made only if a check, run just before, would hold no row.
    - Only tested: who may vote, taking and counting the votes, telling when something would be erased,
-     which rows a mark lists as settled, noticing that a settled row has changed, gathering the
-     entries that a step compares, and making the change.
-   - None of this says that the side which wins a vote is right. The first limit above is a known way
-     for a wrong row to win.
+     which rows a mark lists as settled, noticing that a settled row has changed, and gathering the
+     entries that a step compares.
 6. **A crash loses nothing.**
-   - Writing a copy's pages succeeds only after a sync, and a change succeeds only after a save.
+   - Writing pages succeeds only after they're synced, and a change only after the catalog is saved.
    - That this is enough is only tested, by a kill, a power cut and a failing disk at each file
      operation of every command that changes a database, apart from `tamper`. A command that goes on
      after a failed read is tested under 10.
 7. **Repair doesn't spread a row that has gone wrong since the check.**
-   - A repair step replaces a range outright, as it does a bad page or a summary's groups, only if the
-     checksum from the scan that it rebuilds from is the one on record for the table's rows.
-   - Only tested: working out that 64-bit checksum, and keeping it in step with checks and writes.
+   - A repair step asks to empty a range of a copy only if the rows that it has just read match the
+     checksum on record for the table.
+   - Only tested: that a bad page or a summary's group is never rebuilt without passing that test,
+     working out the 64-bit checksum, and keeping it in step with checks and writes.
 8. **Repair doesn't act on a vote that the summaries were kept out of.**
    - A check puts on record whether it found a bad page in a table that has a summary, and while that
-     stands, a repair step writes nothing to the table's copies. In the next check that reads every
-     page, no earlier blame keeps an entry from voting.
-   - Only tested: that nothing but a check changes that record.
+     stands, a repair step writes nothing to the table's copies. The next check that reads every page
+     drops the earlier checks' blame before it votes.
+   - Only tested: that nothing but a check changes that record, and taking those votes again.
 9. **Either catalog file can be lost.**
    - A save succeeds only once both files are saved, and writes `catalog` only after `catalog.copy` has
      been given the same bytes.
@@ -202,37 +211,38 @@ The numbers are those of the rules in NOTES.md. Each item says what's proved, an
     - Rows are listed or destroyed only in the same transaction as a check of the table, of each
       `--unless` table and of the register, which found no problem and left no hold, and with the
       catalog just as that check left it. Without `--approved`, no page is written.
-    - A listed row is chosen for destruction exactly if the row that was looked up is the same, meets
-      every condition, has no cell among those gathered for an `--unless`, and isn't recorded
-      differently. All are judged before any write, and never from a read that met a bad page. The
-      table is asked to remove the chosen rows, and no others.
-    - Only tested: reading the options and the list, requiring an index, looking rows up, gathering an
-      `--unless` table's cells, that cells sort as their values do, which rows are printed as due, the
-      line that a spared row gets, and that the lock keeps other writers out.
+    - A row is chosen for destruction only if it's on the approved list, the row that was looked up is
+      the same, and it passes each `--where` and `--unless` that it's tested against. All rows are judged
+      before any write, and never from a read that met a bad page. The table is asked to remove the
+      chosen rows, and no others.
+    - Only tested: that a row is tested against every `--where` and `--unless` that you gave, requiring
+      an index, looking rows up, gathering an `--unless` table's values, that encoded values sort as
+      they should, which rows are printed as due, the line that a spared row gets, and that the lock
+      keeps other writers out.
 12. **A disposal and its register go together.**
     - A disposal is one transaction. If it succeeds, the register was asked to add each chosen row
-      under whose key it was found to have nothing, and was asked for nothing else.
-    - Only tested: that this is enough in a crash, as under 6.
+      whose key wasn't found there, and was asked for nothing else.
+    - Only tested: that a row is spared if the register has a different row under its key, and that
+      one transaction is enough in a crash, as under 6.
 13. **An update changes only the named columns of the named rows.**
     - The table is asked to set the rows with the given keys and no others, and only if each was found
-      there. Each is made from the row that was found: a column that's set gets its new cell, and every
+      there. Each is made from the row that was found: a column that's set gets its new value, and every
       other keeps its own. The key is never among the columns that are set.
-    - Only tested: reading the keys and values, cutting a row into cells and joining them again, making
-      the write, and that a good request isn't refused.
+    - Only tested: cutting a stored row into its columns, and joining them again.
 14. **An update changes all of its rows or none.**
     - It's one transaction, which asks for all its rows in one write.
     - Only tested: that this is enough in a crash, as under 6.
 15. **An update doesn't spread a disputed value.**
-    - Unless it sets every column but the key, it writes no row that's held or in a page known to be bad.
-      Nor does it write one that a comparison, made just before, would hold or couldn't read, unless
-      that comparison is skipped because the table is as it was checked.
-    - Only tested: telling when it can be skipped, noticing that a settled row has changed, and what
+    - An update that keeps any column besides the key writes no row that's held or in a page known to be
+      bad. Unless it judges the table unchanged since its last check, it also compares the table with
+      its copies first, and writes no row that a check would hold or couldn't read.
+    - Only tested: judging the table unchanged, noticing that a settled row has changed, and what
       happens when an index or another table page can't be read. The third limit above is a known gap.
 
 Checked at run time: on every read, each page's checksum, its order, its range of keys and the kinds
-of its cells; whenever a copy is opened or changed, that its pages cover every key with no overlap;
-and in a check, that no range's differences are replaced by a second look. The proofs of rules 1, 2
-and 4 rest on these.
+of its cells; whenever a table or a copy is opened or changed, that its pages cover every key with no
+overlap; and in a check, that no range's differences are replaced by a second look. The proofs of rules
+1, 2 and 4 rest on these.
 
 Tested besides: reports and answers against a plain model, over generated writes, damage, checks and
 repairs; what repair erases from an index, and what it writes, over generated runs in which the table
