@@ -74,3 +74,96 @@ Each was seen, could hurt a user, and may be deliberate. All but the last two ar
 - **A condition that isn't UTF-8 is accepted.** `--where $'owner!=M\xfcller'`, as typed in Latin-1, doesn't
   spare the rows of `Müller`, and gives no warning. `--set` refuses such a value.
 - **A repeated `--approved`, `--record-in` or `--is` takes the last one,** with no warning.
+
+## 2027-01-09, second review, of 2df9e3c
+The code is as above, and that review's findings aren't repeated. Tried through the built program:
+- One failed read at each of the first eight reads of each file, in `check`, `update`, `dispose`,
+  `create-index` and `create-summary`, beside one wrong row. Bugs 2 and 3 came from this.
+- A failure of each write, sync, rename and removal in a disposal with a register. It was always all or
+  nothing. Also an old catalog after a failed or killed command, and files replaced during a write.
+- 1,500 random runs on three tables, with disposals, restores and small batches, while files were flipped,
+  cut, lost and put back. Every answer matched a model or was refused, and every run could be mended.
+- A minute of updates, disposals, damage, repairs and queries at once. No answer was stale, and no row lost.
+- 300 columns, 40 indexes, a 300 MB cell, pages of 64 bytes and 1 GB, 334,000 holds, and keys that look like
+  options. Nothing panicked, and the slowest command took 19 s.
+
+### Bugs, worst first
+Each script starts from this database.
+```sh
+candor db init --practice --page-size 1
+candor db create-table t id:int owner:text year:int
+candor db create-index i t year
+printf 'id,owner,year\n1,ann,2035\n2,bob,2031\n' | candor db put t -
+```
+
+**1. After a command is cut off, an out-of-date `catalog` undoes finished commands, with no warning.**
+```sh
+cp db/catalog old
+candor db update t 2 --set year=2040
+strace -f -o /dev/null -e inject=rename,renameat,renameat2:error=ENOSPC candor db check   # a full disk
+cp old db/catalog
+candor db dispose t --where 'year<=2031'
+```
+- **Right:** a warning, and no row. `catalog.copy` is sound and has the update, and NOTES.md says that if one
+  file is out of date, commands use the other. That's what happens without the failed `check`. Rule 9 says
+  that losing either file loses nothing, even straight after a crash.
+- **Seen:** it lists `2,bob,2031` and exits 0, with no warning. It also overwrites `catalog.copy` with the
+  old catalog, so the update is gone for good.
+- `signal=KILL` in place of the error does the same, and the file may be many commands old. With the default
+  page size, four finished `put`s were lost that way, and `check` then said `no problems`.
+
+**2. One failed read of a sound index lets a wrong row win, and its record is listed for destruction.**
+The two `rot` lines flip one bit and flip it back, and stand for a read error that doesn't recur.
+```sh
+candor db tamper t set 1 ann 2025
+candor db tamper i rot 2; candor db check; candor db tamper i rot 2
+candor db repair   # leaves 2 ranges to check first
+candor db check
+candor db repair
+candor db dispose t --where 'year<=2026'
+```
+- **Right:** the second check holds row 1, and `dispose` exits 3, as it does with no read error. Unlike in the
+  first review's cases, only one thing is damaged, and that check can read the true entry. Item 10 of
+  README.md says that a read error which comes and goes lets no wrong row into a copy.
+- **Seen:** the first `repair` adds the year 2025 to the index. The second check says
+  `extra in i: year=2035 id=1 -> repair i (outvoted 2 to 1)`, though there's only one index. The true entry is
+  erased, and `dispose` lists `1,ann,2025` and exits 0.
+- With 5,000 rows, the default page size and a single `EIO` from `strace`, the same happened when the read
+  failed in `check`, in `dispose`, in `create-index` or `create-summary` on `year`, and in
+  `update t 1 --set owner=al`. The last spreads a value that it doesn't name, against rule 15.
+- With a summary on `year` too, and the index's only page unreadable during the first check, `repair` rebuilds
+  the summary from the wrong row. It then outvotes the index, with the same end.
+
+**3. One failed read of the table lets a new index copy a wrong row, which then wins.**
+```sh
+candor db tamper t set 1 ann 2025
+strace -f -o /dev/null -P "$PWD/db/t.table" -e inject=pread64:error=EIO:when=1 \
+  candor db create-index j t year
+candor db check
+candor db repair
+candor db dispose t --where 'year<=2026'
+```
+- **Right:** `create-index` exits 3, as it does with no read error. NOTES.md says that none can be made while
+  the table has a bad page or a row that a check would hold, and that a page which fails to read even once
+  counts as bad. The index `i` was sound and readable throughout.
+- **Seen:** it exits 0 and says nothing. `i` is then outvoted 2 to 1 and loses the year 2035, and `dispose`
+  lists `1,ann,2025`. `create-summary` does the same.
+
+### For the owner to decide
+Each was seen, could hurt a user, and may be deliberate. Only the first is in README.md or NOTES.md.
+- **The next check forgets that a table changed by itself.** With a bad index page marked, a row's year went
+  from 2035 to 2025. `repair` noticed and stopped, but the `check` that it asked for reported only the bad
+  page. The next `repair` copied the 2025, and the row was listed. Should that check warn, or hold the table?
+- **Removing `writer.lock` during a write loses a finished command.** The file is always there, so it can look
+  stale. Two updates then ran at once, and both printed `1 updated`. One was lost, with `no problems`.
+- **A write goes into a folder that has replaced its own.** A copy was moved into place during an `update`.
+  The copy lost a row that only it had, and `check` reported only a bad index page.
+- **Exit code 2 doesn't always mean that nothing changed.** If one of its last two syncs fails, or the removal
+  of `.unfinished`, `dispose --approved` destroys the rows and prints only a file error.
+- **A CSV file that's cut off in its last cell is accepted.** `1,ann,20` replaced the year 2035, and the row
+  was then due. A warning about a last line with no line break would catch it.
+- **A write that couldn't reach an index says nothing, and is later blamed.** With two index files moved away
+  during an update and then put back, `check` said that the table was outvoted 2 to 1. A person who believes
+  that would put the old year back.
+- **An index on long texts makes every command heavy.** With 20,000 notes of 10 KB, each catalog file is
+  400 MB, and finding one row by its key takes 1.1 GB of memory.
