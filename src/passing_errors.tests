@@ -64,3 +64,74 @@ test "no copy is made while another has a bad page" with scenarios {
     expect_refusal(each(new_copies), 3, "a page of {name} fails its checks")
   })
 }
+
+// The rest of this file tries each read of each command, beside each kind of wrong row.
+table Lie  | how: Str         | id: Int {
+  altered  | "set 1 ann 2025" | 1
+  lost     | "drop 1"         | 1
+  invented | "set 0 cy 2025"  | 0
+}
+
+// Copies that know the year, and their files. The first is always a sound index.
+const witnesses: List<(List<Text>, List<Text>)> = [
+  ([index], ["i.index"]),
+  ([index, summary], ["i.index", "s.summary"]),
+  (["create-index i t owner --include year", "create-index k t year"], ["i.index", "k.index"]),
+]
+
+const unlucky_commands: List<Text> =
+  new_copies + ["check", "dispose t --where id=2", "update t 1 --set owner=al", "put t -"]
+
+// Runs a command, in which the read with this number fails. Number 0 fails the file's opening.
+fn run_unluckily(command: Str, file: Str, read: Int) {
+  _ = run_command("FAIL={file} ONLY={read} db {command}", input: "id,owner,year\n2,bob,2031\n")
+}
+
+// What may come before the next repair.
+const sequels: List<List<Text>> = [[], ["check"], ["repair --steps 1 --batch 1", "check"]]
+
+type ReadNumber = Int where 0 <= it <= 6
+
+test "whichever read fails, a wrong row is held and the index keeps its word" (
+  lie: Lie,
+  read: ReadNumber,
+  has_small_pages: Bool,
+) with scenarios {
+  set_time_limit(120s)
+  (definitions, files) = each(witnesses)
+
+  // A lone index that lacks a row is given it.
+  if lie is :invented and definitions.size == 1 { return }
+  with_rows(if has_small_pages { "--page-size 1" } else { "" }, definitions, () => {
+    truth = stored_entries(0)
+    _ = ok("tamper t {lie.how}")
+    command = each(unlucky_commands).replace("update t 1", "update t {lie.id}")
+    run_unluckily(command, each(files + ["t.table"]), read)
+    for next in each(sequels) { expect candor(next).exit_code <= 1 }
+    expect_hold_to_last(lie.id)
+    expect stored_entries(0) == truth
+  })
+}
+
+test "whichever read of a summary fails, it still ties the vote against two liars" with scenarios {
+  set_time_limit(120s)
+  with_rows("", [index, summary, "create-index liar t owner --include year"], () => {
+    truth = stored_entries(0)
+    _ = ok("tamper t set 1 ann 2025")
+    _ = ok("tamper liar set ann 1 2025")
+    run_unluckily(each(unlucky_commands), "s.summary", each(0..=3))
+    for next in each(sequels) { expect candor(next).exit_code <= 1 }
+    expect_hold_to_last(1)
+    expect stored_entries(0) == truth
+  })
+}
+
+test "two summaries hold a wrong row, though a check failed to read one of them" with scenarios {
+  with_rows("", [summary, "create-summary u t owner --sum year"], () => {
+    _ = ok("tamper t set 1 ann 2025")
+    run_unluckily("check", each("s.summary", "u.summary"), 1)
+    for next in each(sequels) { expect candor(next).exit_code <= 1 }
+    for command in ["repair", "check", "repair"] { expect candor(command).exit_code == 1 }
+    expect ok("status").contains("held in t: key 1 ")
+  })
+}

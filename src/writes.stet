@@ -25,11 +25,13 @@ pub fn add_derived(folder: Path, edit writer: RunWriter, edit source: Table, tak
       and any entries in derived.entries { rebuild.sets_only(change.edits, entries) }
   }
 
-  // It's made only from a table in which a check would hold no row.
+  // It's made only if a check would read every page, and hold no row.
   claim before RunWriter.apply(_, _, _) {
     settlements.review returned _
       and last survey.of_table(_, scanned, _) returned found
       and identical(scanned.rows, (old source).rows)
+      and found.unreadable.is_empty()
+      and (every one in found.copies { one.unreadable.is_empty() })
       and last weigh.judge(_, _, weighed) returned judged
       and identical(weighed, found)
       and judged.holds.is_empty()
