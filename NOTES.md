@@ -46,7 +46,8 @@ None.
   widens it to wherever the row has moved. It takes in the whole of an index or a summary if no sound
   copy says where the row belongs there. A hold on a whole table is settled only by `trust --all`.
 - A new index or summary copies the table as it is, and so sides with it. None can be made while the
-  table has a bad page, a hold, or a row that a check would hold.
+  table has a hold or a row that a check would hold, or if any page of the table or its copies is bad or
+  fails to read.
 - While a table has a bad page, its summaries aren't compared, index entries for that page's rows are
   neither judged nor removed, a check clears no mark, and only single index entries are rebuilt.
 - Once a check finds a bad page in a table that has a summary, none of that table's copies is rebuilt

@@ -39,6 +39,14 @@ pub fn CopySurvey.is_sound(self) -> Bool {
   @is_compared and @unreadable.is_empty() and @mismatched_count() == 0
 }
 
+// Returns the name of a derived copy that had a page which couldn't be read, if any did.
+pub fn Survey.unread_copy(self, source: Table) -> Text? {
+  claim (result is none) == every one in @copies { one.unreadable.is_empty() }
+
+  at = try @copies.find_where(one => not one.unreadable.is_empty())
+  source.derived[at].name
+}
+
 // How many differences there are under this key, in all the ranges together.
 pub spec fn times_found(key: [u8], by_page: [List<Difference>]) -> Int {
   by_page.sum(range => range.count(one => one.key == key))

@@ -44,22 +44,23 @@ pub fn add_derived(folder: Path, edit writer: RunWriter, edit source: Table, tak
   }
 
   surveyed = survey.of_table(folder, source, arguments.check_batch)
+  if not surveyed.unreadable.is_empty() { fail_bad_page(source.name) }
+  if surveyed.unread_copy(source) is some(name) { fail_bad_page(name) }
   if weigh.judge(folder, source, surveyed).holds.first() is some(hold) {
     fail Failure.damaged("{source.name} may be wrong about {hold.rows.description()}; run check")
   }
 
   request = Request { shape: added.shape, keys: SpanSet.everything() }
   var derivation = derive.from_table(folder, source, SpanSet.everything(), [request])
-  if not derivation.unreadable.is_empty() {
-    fail Failure.damaged("a page of {source.name} fails its checks")
-  }
-
+  if not derivation.unreadable.is_empty() { fail_bad_page(source.name) }
   _ = writer.apply(edit added.run, Change {
     edits: run_writer.setting(derivation.entries.remove(0)),
   })
 
   source.derived.push(added)
 }
+
+fn fail_bad_page(name: Str) -> never { fail Failure.damaged("a page of {name} fails its checks") }
 
 // Sets or removes rows, which settles any that were held. The edits are in order, with no key
 // twice. Returns how many of the rows were there before.
