@@ -76,7 +76,9 @@ None.
   nothing of its rows, so it's taken as a `put` of them is, and settles them.
 - To find those rows, an update compares the table with its copies, and keeps no findings. It skips that
   if nothing is marked and only people have changed the table since its last check, and then no
-  damage to a copy stops it. It's refused if it would rewrite a page that it has just failed to read.
+  damage to a copy stops it. If it can't read a page of a copy, it's refused unless the table is
+  *confirmed*: known to have been changed only by people, since it was made or last checked. A check that
+  can't read a copy's page doesn't make a table confirmed until that page is rebuilt.
 - A `--set` value that isn't UTF-8 is one that its column can't hold.
 - An update's bad request is refused before its damage, and names the lowest key that has no row. A held
   row that the table has lost counts as damage.

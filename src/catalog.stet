@@ -40,7 +40,7 @@ pub data Table {
   unreadable: List<Span> = [],  // The ranges of the pages that are known to fail their checks.
   holds: List<Hold> = [],
   settled: Map<Span, u64> = Map(),  // The checksum of the rows of each hold that was settled.
-  seal: Seal? = none,  // There's none unless the last check read every row, nor once it's broken.
+  seal: Seal? = none,  // There's none if the last check missed a row, nor once it's broken.
   was_read_whole: Bool = false,  // Whether the last check is known to have found no bad page.
 }
 
@@ -49,6 +49,11 @@ pub fn Table.lacks_summary_votes(self) -> Bool {
   not @unreadable.is_empty()
     and not @was_read_whole
     and @derived.any(one => one.shape.role is :summary)
+}
+
+// Whether a page of a copy, which the last check couldn't read, may know of a wrong row.
+pub fn Table.has_missed_witness(self) -> Bool {
+  @derived.any(one => one.marks.any(mark => mark.is_missed_witness()))
 }
 
 // Whether each table has the pages that it had before.
@@ -90,9 +95,10 @@ pub data Derived { name: Name, shape: Shape, run: Run, marks: List<Mark> = [] }
 // A range of a derived copy that's known to be wrong, at least in part.
 pub data Mark {
   keys: Span,
-  size: Size,                 // About how many entries there are to rebuild.
-  is_examined: Bool = true,   // Whether a check has found that this copy is the one to repair.
-  is_bad_page: Bool = false,  // Whether the check couldn't read it, and so compared none of it.
+  size: Size,                  // About how many entries there are to rebuild.
+  is_examined: Bool = true,    // Whether a check has found that this copy is the one to repair.
+  is_bad_page: Bool = false,   // Whether the check couldn't read it, and so compared none of it.
+  was_needless: Bool = false,  // If so, whether the seal showed that no row had gone wrong anyway.
 
   // What a repair may change in the range, if it's of an index and its pages pass their checks.
   blamed: List<Fingerprint> = [],  // The differences that it was blamed for.
@@ -101,6 +107,8 @@ pub data Mark {
 }
 
 pub Mark is Bytes { removed = ["faults"] }
+
+pub fn Mark.is_missed_witness(self) -> Bool { @is_bad_page and not @was_needless }
 
 pub spec fn is_marked(key: [u8], marks: [Mark]) -> Bool {
   any mark in marks { spans.is_within(key, mark.keys) }
@@ -185,7 +193,8 @@ pub fn Catalog.add_table(edit self, name: Name, columns: [Column]) {
   }
 
   layout = Layout { key: [columns[0].kind], value: columns[1..].map(column => column.kind) }
-  @tables.push(Table { name, columns, rows: Run.new("{name}.table", layout) })
+  rows = Run.new("{name}.table", layout)
+  @tables.push(Table { name, columns, rows, seal: Seal.of(rows, 0) })
 }
 
 // Returns a derived copy for this table, with nothing in it yet.

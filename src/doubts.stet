@@ -6,18 +6,15 @@ import ./arguments
 import ./catalog { Table }
 import ./cells
 import ./failure { Failure }
-import ./pages { PageRef }
 import ./settlements
 import ./spans { Span, SpanSet, is_in, is_within }
 import ./survey { Survey }
 import ./weigh
 import ./writes
 
-// A page of the derived copy at one position, which couldn't be read and so had no vote.
-pub data Unheard { derived: Int, ref: PageRef }
-
-// Fails if any of these rows is held, or would be by a check. What it finds isn't kept.
-pub fn rule_out(folder: Path, source: Table, keys: [List<u8>]) -> List<Unheard> {
+// Fails if any of these rows is held, or would be by a check, or might be by one that could read
+// every page of the copies. What it finds isn't kept.
+pub fn rule_out(folder: Path, source: Table, keys: [List<u8>]) {
   claim never uses files except [files.read]
   claim if succeeds {
     every key in keys { not source.is_row_damaged(key) }
@@ -28,6 +25,8 @@ pub fn rule_out(folder: Path, source: Table, keys: [List<u8>]) -> List<Unheard> 
       and identical(scanned.rows, source.rows)
       and last weigh.judge(_, _, weighed) returned judged
       and identical(weighed, found)
+      and (source.seal?.rows == found.checksum
+        or every one in found.copies { one.unreadable.is_empty() })
       and every key in keys {
         not is_in(key, found.unreadable)
           and every hold in judged.holds { not is_within(key, hold.rows) }
@@ -35,7 +34,7 @@ pub fn rule_out(folder: Path, source: Table, keys: [List<u8>]) -> List<Unheard> 
   }
 
   refuse_known(source, keys)
-  if is_as_checked(source) { return [] }
+  if is_as_checked(source) { return }
 
   var reviewed = copy source
   settlements.review(folder, edit reviewed)
@@ -50,15 +49,18 @@ pub fn rule_out(folder: Path, source: Table, keys: [List<u8>]) -> List<Unheard> 
     }
   }
 
-  surveyed.copies.flat_map(one => one.unreadable).map(range => {
-    Unheard { derived: range.derived, ref: source.derived[range.derived].run.pages[range.page] }
-  })
+  if not surveyed.confirms_rows(source) and surveyed.unread_copy(source) is some(name) {
+    fail Failure.damaged(
+      "a page of {name} fails its checks, and may know of a wrong row; run check and repair"
+    )
+  }
 }
 
 // Whether the rows are those that the last check judged, or that people have written since. A mark
 // may be of a range that had no vote in that check.
 fn is_as_checked(source: Table) -> Bool {
-  source.seal is some(seal)
+  source.was_read_whole
+    and source.seal is some(seal)
     and seal.is_intact(source.rows)
     and source.derived.all(one => one.marks.is_empty())
 }
@@ -74,16 +76,6 @@ fn unjudged_rows(source: Table, found: Survey) -> List<Span> {
   }
 
   rows
-}
-
-// Fails if the write could read one of these pages after all, since it may have overruled it.
-pub fn require_untouched(source: Table, unheard: [Unheard]) {
-  for one in unheard {
-    derived = source.derived[one.derived]
-    if derived.run.pages[derived.run.page_of(one.ref.keys.low)] != one.ref {
-      survey.fail_unsteady(derived.name)
-    }
-  }
 }
 
 fn refuse_known(source: Table, keys: [List<u8>]) {

@@ -59,13 +59,20 @@ pub fn record(edit source: Table, found: Survey, judgement: Judgement) {
   }
 
   is_table_whole = found.unreadable.is_empty()
+  are_rows_confirmed = found.confirms_rows(source)
   source.unreadable = found.unreadable
   source.holds = judgement.holds
   source.was_read_whole = is_table_whole
   source.seal = if is_table_whole { Seal.of(source.rows, found.checksum) } else { none }
   for at in 0..found.copies.size {
-    source.derived[at].marks =
-      marks_of_copy(source.derived[at], found.copies[at], source.holds, at, is_table_whole)
+    source.derived[at].marks = marks_of_copy(
+      source.derived[at],
+      found.copies[at],
+      source.holds,
+      at,
+      is_table_whole,
+      are_rows_confirmed,
+    )
   }
 }
 
@@ -81,6 +88,7 @@ fn marks_of_copy(
   holds: [Hold],
   at: Int,
   is_table_whole: Bool,
+  are_rows_confirmed: Bool,
 ) -> List<Mark> {
   claim has_bad_pages(result, derived.run, found.unreadable)
   claim every range in found.by_page { are_marked_or_held(range, result, holds, at) }
@@ -91,7 +99,8 @@ fn marks_of_copy(
 
   held = catalog.held_keys(holds, at)
   var fresh = found.unreadable.map(range => {
-    Mark { keys: derived.run.pages[range.page].keys, size: range.size, is_bad_page: true }
+    keys = derived.run.pages[range.page].keys
+    Mark { keys, size: range.size, is_bad_page: true, was_needless: are_rows_confirmed }
   })
 
   for range in found.by_page {

@@ -1,4 +1,4 @@
-// Tells whether a table has changed by itself since its last check.
+// Tells whether a table has changed by itself since its last check, or since it was made.
 //
 // A bad page or a summary's group is rebuilt from the rows with nothing to compare them with, and
 // the copy then votes for them. So they have to be the rows that the check judged, or that people

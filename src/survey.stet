@@ -39,6 +39,11 @@ pub fn CopySurvey.is_sound(self) -> Bool {
   @is_compared and @unreadable.is_empty() and @mismatched_count() == 0
 }
 
+// Whether the seal shows that no row has gone wrong unnoticed, so that no copy is needed to say so.
+pub fn Survey.confirms_rows(self, source: Table) -> Bool {
+  @unreadable.is_empty() and source.seal?.rows == @checksum and not source.has_missed_witness()
+}
+
 // Returns the name of a derived copy that had a page which couldn't be read, if any did.
 pub fn Survey.unread_copy(self, source: Table) -> Text? {
   claim (result is none) == every one in @copies { one.unreadable.is_empty() }

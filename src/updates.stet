@@ -69,11 +69,9 @@ pub fn apply(
 
   rows = stored_rows(folder, source, keys)
   keeps_some_column = assignments.size < source.columns.size - 1
-  unheard = if keeps_some_column { doubts.rule_out(folder, source, keys) } else { [] }
+  if keeps_some_column { doubts.rule_out(folder, source, keys) }
   edits = rows.map(row => Edit { key: row.key, value: updated_value(row, assignments) })
-  updated = writes.write_rows(folder, edit writer, edit source, edits)
-  doubts.require_untouched(source, unheard)
-  updated
+  writes.write_rows(folder, edit writer, edit source, edits)
 }
 
 // A key that's known to have no row is a bad request, whatever damage the others have.
