@@ -23,6 +23,7 @@ None.
 13. An update changes only the named columns of the named rows. It never adds a row.
 14. An update changes all of its rows or none of them, even in a crash.
 15. An update never settles or spreads a disputed value in a column that it doesn't name.
+16. A read error that doesn't recur never helps a wrong row to outvote a sound index.
 
 ## Other rules that a user would notice
 - A table's first column is its key. An int has 64 bits, texts sort by their bytes, and there are no
@@ -34,6 +35,13 @@ None.
   row twice votes on both sides. A range that's marked or held has no vote, apart from an index's
   differences there that nobody has ruled on. Nor can an index say that there's no such row, if the
   row's entry could be in such a range.
+- A table is *confirmed* if only people have changed it since it was made or last checked. But a check
+  doesn't confirm a table that wasn't already, while a copy's page that it couldn't read is still marked.
+  A table from an older build isn't confirmed before its first check.
+- If such a page reads again, `repair` rebuilds none of that table's copies, says so, and exits 1. If its
+  copy then differs from the table, the next check votes again on every difference but those of settled rows.
+- While a table isn't confirmed, a summary's marked group can vote against it, though never for it, if no
+  check has blamed the group or the votes are being taken again.
 - On a tie, repair may add a missing index entry, but never erases or changes one. The row is held for
   a person to decide. A summary names no record, so one that ties with its table alone is rebuilt, and
   only the report keeps what it said.
@@ -77,8 +85,7 @@ None.
 - To find those rows, an update compares the table with its copies, and keeps no findings. It skips that
   if nothing is marked and only people have changed the table since its last check, and then no
   damage to a copy stops it. If it can't read a page of a copy, it's refused unless the table is
-  *confirmed*: known to have been changed only by people, since it was made or last checked. A check that
-  can't read a copy's page doesn't make a table confirmed until that page is rebuilt.
+  confirmed.
 - A `--set` value that isn't UTF-8 is one that its column can't hold.
 - An update's bad request is refused before its damage, and names the lowest key that has no row. A held
   row that the table has lost counts as damage.

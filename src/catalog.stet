@@ -53,7 +53,7 @@ pub fn Table.lacks_summary_votes(self) -> Bool {
 
 // Whether a page of a copy, which the last check couldn't read, may know of a wrong row.
 pub fn Table.has_missed_witness(self) -> Bool {
-  @derived.any(one => one.marks.any(mark => mark.is_missed_witness()))
+  @derived.any(one => not one.missed_keys().is_empty())
 }
 
 // Whether each table has the pages that it had before.
@@ -108,7 +108,12 @@ pub data Mark {
 
 pub Mark is Bytes { removed = ["faults"] }
 
-pub fn Mark.is_missed_witness(self) -> Bool { @is_bad_page and not @was_needless }
+// The keys in the pages that the last check couldn't read, and that may know of a wrong row.
+pub fn Derived.missed_keys(self) -> SpanSet {
+  SpanSet.of(
+    @marks.filter(mark => mark.is_bad_page and not mark.was_needless).map(mark => mark.keys)
+  )
+}
 
 pub spec fn is_marked(key: [u8], marks: [Mark]) -> Bool {
   any mark in marks { spans.is_within(key, mark.keys) }

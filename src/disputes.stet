@@ -29,6 +29,7 @@ pub data Silence {
   condemned: Warrants,   // What an earlier check, or a person, has already found to be at fault.
   unheard: SpanSet,      // The keys that are marked or held, or in pages that fail their checks.
   hidden_rows: SpanSet,  // The rows that an index could have an entry for among those keys.
+  reheard: SpanSet,      // Those of the keys where a summary may still vote against the table.
 }
 
 pub fn silence_of(source: Table, found: Survey, at: Int) -> Silence {
@@ -45,16 +46,36 @@ pub fn silence_of(source: Table, found: Survey, at: Int) -> Silence {
   }
 
   derived = source.derived[at]
-  condemned = if source.lacks_summary_votes() and found.unreadable.is_empty() {
+  is_retrial = has_new_witness(source, found)
+  condemned = if is_retrial or (source.lacks_summary_votes() and found.unreadable.is_empty()) {
     Warrants.of_settled(source.settled.keys())
   } else {
     Warrants.of(derived.marks)
   }
 
-  bad_pages = found.copies[at].unreadable.map(range => derived.run.pages[range.page].keys)
-  unheard = SpanSet.of(source.suspect_keys(at).spans + bad_pages)
+  bad_pages = found.unread_keys(source, at)
+  unheard = SpanSet.of(source.suspect_keys(at).spans + bad_pages.spans)
   hidden_rows = SpanSet.of(unheard.spans.map(keys => derived.shape.rows_behind(keys)))
-  Silence { condemned, unheard, hidden_rows }
+
+  // A group that nobody has ruled on may be sound, and the table may not be.
+  unruled = derived.marks.filter_map(mark => {
+    if is_retrial or mark.is_bad_page or not mark.is_examined { some(mark.keys) } else { none }
+  })
+
+  reheard = SpanSet.of(if found.confirms_rows(source) { [] } else { unruled }).without(bad_pages)
+  Silence { condemned, unheard, hidden_rows, reheard }
+}
+
+// Whether a page that had no part in the last check's votes reads again, and its copy differs from
+// the table. Those votes might then have gone another way, so no blame stands.
+fn has_new_witness(source: Table, found: Survey) -> Bool {
+  for at, derived in source.derived {
+    missed = derived.missed_keys()
+    is_back = not missed.without(found.unread_keys(source, at)).is_empty()
+    if is_back and found.copies[at].mismatched_count() > 0 { return true }
+  }
+
+  false
 }
 
 type Finding { row_key: [u8], index: Int, difference: read Difference }
@@ -182,6 +203,10 @@ pub fn Dispute.witnesses_for(self, column: Int, cell: List<u8>?) -> Size {
 
   witnesses.dedup()
   witnesses.size
+}
+
+pub fn Dispute.has_twice(self, witness: Int) -> Bool {
+  @accounts.count(account => account.witness == witness) > 1
 }
 
 // Returns every cell that some copy gives for a column.

@@ -13,7 +13,8 @@ const all_groups: List<u8> = []
 // How one summary differs from its table.
 pub data Drift {
   shape: Shape,
-  unheard: SpanSet,  // The groups that have no vote, and are left out of `by_group`.
+  unheard: SpanSet,  // The groups that can't vote for the table.
+  omitted: SpanSet,  // Those of them that have no vote at all, and are left out of `by_group`.
   by_group: Map<List<u8>, List<i128>> = Map(),  // The stored measures less the table's.
   net: List<i128>,  // The same, for all the groups together.
 
@@ -23,21 +24,30 @@ pub data Drift {
 }
 
 // Returns the drift of each summary that was compared, apart from the groups that are held.
+// `may_rehear` says whether to take in the marked groups that may vote against the table.
 pub fn of_summaries(
   source: Table,
   found: Survey,
   silences: [Silence],
   holds: [Hold],
+  may_rehear: Bool,
 ) -> List<Drift> {
   var drifts = List<Drift>()
   for at, derived in source.derived {
     if derived.shape.role is :index or not found.copies[at].is_compared { continue }
-    unheard = SpanSet.of(silences[at].unheard.spans + catalog.held_keys(holds, at).spans)
-    var drift = Drift { shape: derived.shape, unheard, net: derived.shape.measures_of(none) }
+    held = catalog.held_keys(holds, at)
+    unheard = SpanSet.of(silences[at].unheard.spans + held.spans)
+    omitted = if may_rehear { unheard.without(silences[at].reheard.without(held)) } else { unheard }
+    var drift = Drift {
+      shape: derived.shape,
+      unheard,
+      omitted,
+      net: derived.shape.measures_of(none),
+    }
 
     for range in found.copies[at].by_page {
       for difference in range {
-        if unheard.has(difference.key) { continue }
+        if omitted.has(difference.key) { continue }
         stored = derived.shape.measures_of(difference.stored)
         expected = derived.shape.measures_of(difference.expected)
         amounts = List.filled_by(stored.size, measure => stored[measure] - expected[measure])
@@ -102,8 +112,20 @@ pub type Side = with_table | with_index | neither
 
 pub fn Drift.side(self, dispute: Dispute, account: Account, column: Int) -> Side {
   shifts = @shifts(dispute, account, column)
-  if shifts.is_empty() or shifts.any(shift => @is_unheard(shift.group)) { return :neither }
-  if shifts.all(shift => @measured(shift).sign() == shift.amount.sign()) { return :with_index }
+  if shifts.is_empty() or shifts.any(shift => has_group(@omitted, shift.group)) { return :neither }
+  is_borne_out = shifts.all(shift => @measured(shift).sign() == shift.amount.sign())
+
+  // A write that corrects a row leaves its old entry in an index, and may leave its old group
+  // marked. Those two aren't a case against the new row.
+  if shifts.any(shift => has_group(@unheard, shift.group)) {
+    return if is_borne_out and not dispute.has_twice(account.witness) {
+      :with_index
+    } else {
+      :neither
+    }
+  }
+
+  if is_borne_out { return :with_index }
 
   // If the index's claims cancel out, as when two rows have swapped groups, a summary that matches
   // the table matches the index just as well.
@@ -116,8 +138,8 @@ pub fn Drift.side(self, dispute: Dispute, account: Account, column: Int) -> Side
   }
 }
 
-fn Drift.is_unheard(self, group: [u8]) -> Bool {
-  if group == all_groups { not @unheard.is_empty() } else { @unheard.has(group) }
+fn has_group(groups: SpanSet, group: [u8]) -> Bool {
+  if group == all_groups { not groups.is_empty() } else { groups.has(group) }
 }
 
 fn Drift.matches_table(self, group: [u8]) -> Bool {

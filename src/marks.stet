@@ -215,6 +215,13 @@ pub fn clear(edit source: Table, at: Int, rebuilt: SpanSet, left: [Span]) {
   add_unexamined(edit source, at, left)
 }
 
+// Makes every mark wait for another check.
+pub fn suspend_all(edit source: Table) {
+  for edit derived in source.derived {
+    for edit mark in derived.marks { mark.is_examined = false }
+  }
+}
+
 // Withdraws the blame from the entries that a person's write has just made right. If the table
 // were to lose that write, they'd look like the faults that they once were.
 pub fn pardon(edit derived: Derived, edits: [Edit]) {

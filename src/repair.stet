@@ -4,9 +4,11 @@
 // are left are all the state that there is, and a repair that was stopped just starts again. Each
 // step reads the table afresh, so rows may be written in between. The table may also go wrong in
 // between, so a difference in an index that nobody has ruled on is left for the next check, and so
-// are bad pages and summaries' groups once the table's seal is broken.
+// are bad pages and summaries' groups once the table's seal is broken. Everything waits for one if
+// a page that the check couldn't read turns out to be sound, since it had no part in the votes.
 import ./catalog { Derived, Mark, Table }
 import ./derive { Request }
+import ./marks
 import ./plan
 import ./rebuild
 import ./run_writer { RunWriter }
@@ -37,12 +39,18 @@ pub type Step =
   | rebuilt(names: List<Text>, ranges: Int, entries: Int)
   | found_bad_pages(table_name: Text)
   | found_changed_rows(table_name: Text)
+  | found_sound_page(name: Text)
 
 // Returns none if nothing is ready to be rebuilt. `budget` is about how many entries to rebuild.
 pub fn step(folder: Path, edit writer: RunWriter, edit source: Table, budget: Size) -> Step? {
   // The table's pages stay as they are, and what's written is a derived copy.
   claim identical(source.rows, old source.rows) and identical(source.holds, old source.holds)
-  claim never uses files except [derive.from_table, rebuild.index_change, RunWriter.apply]
+  claim never uses files except [
+    recovered_copy,
+    derive.from_table,
+    rebuild.index_change,
+    RunWriter.apply,
+  ]
   claim never uses RunWriter.apply except [rebuild.one_copy]
   claim before RunWriter.apply(_, run, _) {
     any one in (old source).derived { one.run.file_name == run.file_name }
@@ -65,8 +73,16 @@ pub fn step(folder: Path, edit writer: RunWriter, edit source: Table, budget: Si
   // Nothing is written on the strength of votes that the summaries were kept out of.
   claim if (old source).lacks_summary_votes() { RunWriter.apply never called }
 
+  // Nor of votes that lacked a page which can be read now.
+  claim before RunWriter.apply(_, _, _) { last recovered_copy returned none }
+
   jobs = next_jobs(source, budget)
   if jobs.is_empty() { return none }
+  if recovered_copy(folder, source) is some(name) {
+    marks.suspend_all(edit source)
+    return :found_sound_page(name)
+  }
+
   requests = List.filled_by(source.derived.size, at => {
     keys = marked_keys(jobs, at).without(catalog.held_keys(source.holds, at))
     Request { shape: source.derived[at].shape, keys }
@@ -103,6 +119,20 @@ pub fn step(folder: Path, edit writer: RunWriter, edit source: Table, budget: Si
   }
 
   :rebuilt(names, jobs.size, derivation.entries.sum(entries => entries.size))
+}
+
+// Returns the name of a copy with a page that may know of a wrong row, and that reads again.
+fn recovered_copy(folder: Path, source: Table) -> Text? {
+  claim never uses files except [files.read]
+
+  for derived in source.derived {
+    missed = derived.missed_keys()
+    if missed.is_empty() { continue }
+    still_bad = derived.run.open(folder).scan(missed, (_, _) => {})
+    if not missed.without(SpanSet.of(still_bad)).is_empty() { return derived.name }
+  }
+
+  none
 }
 
 // Returns the marks that the next scan of the table is for, whichever copies they're in.

@@ -192,6 +192,7 @@ pub fn step_text(step: Step) -> Text {
   match step {
     :found_bad_pages(name) => "found a bad page of {name}"
     :found_changed_rows(name) => "found that {name} has changed by itself, so a check is needed"
+    :found_sound_page(name) => "found that a bad page of {name} reads again, so a check is needed"
     :rebuilt(names, ranges, entries) => {
       what = "{ranges.with_noun("range", "ranges")} of {names.join(", ")}"
       "rebuilt {what}, with {entries.with_noun("entry", "entries")}"

@@ -44,6 +44,11 @@ pub fn Survey.confirms_rows(self, source: Table) -> Bool {
   @unreadable.is_empty() and source.seal?.rows == @checksum and not source.has_missed_witness()
 }
 
+// The keys in the pages that couldn't be read, of the derived copy at this position.
+pub fn Survey.unread_keys(self, source: Table, at: Int) -> SpanSet {
+  SpanSet.of(@copies[at].unreadable.map(range => source.derived[at].run.pages[range.page].keys))
+}
+
 // Returns the name of a derived copy that had a page which couldn't be read, if any did.
 pub fn Survey.unread_copy(self, source: Table) -> Text? {
   claim (result is none) == every one in @copies { one.unreadable.is_empty() }

@@ -52,7 +52,7 @@ pub fn judge(folder: Path, source: Table, found: Survey) -> Judgement {
 
   silences = List.filled_by(source.derived.size, at => disputes.silence_of(source, found, at))
   earlier = follow_held_rows(folder, source, SpanSet.of(found.unreadable))
-  var drifts = drift.of_summaries(source, found, silences, earlier)
+  var drifts = drift.of_summaries(source, found, silences, earlier, may_rehear: true)
   if not drifts.is_empty() {
     disputes.each_dispute(folder, source, found, silences, dispute => {
       for edit summary in drifts { summary.foresee(dispute) }
@@ -81,7 +81,10 @@ pub fn judge(folder: Path, source: Table, found: Survey) -> Judgement {
     }
   })
 
-  unexplained = drift.of_summaries(source, found, silences, by_rows.values())
+  // Summaries can't tell a settled row from a wrong one, so with no index to name the row, their
+  // marked groups are heard only if there's none.
+  may_rehear = source.settled.is_empty()
+  unexplained = drift.of_summaries(source, found, silences, by_rows.values(), may_rehear)
   for hold in unnamed_rows.holds(folder, source, found, silences, unexplained) {
     invariant has_holds(by_rows, source.holds, vote_by_row)
 
