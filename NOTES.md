@@ -24,6 +24,7 @@ None.
 14. An update changes all of its rows or none of them, even in a crash.
 15. An update never settles or spreads a disputed value in a column that it doesn't name.
 16. A read error that doesn't recur never helps a wrong row to outvote a sound index.
+17. Writing one row never costs an index its true entry for another.
 
 ## Other rules that a user would notice
 - A table's first column is its key. An int has 64 bits, texts sort by their bytes, and there are no
@@ -42,6 +43,9 @@ None.
   copy then differs from the table, the next check votes again on every difference but those of settled rows.
 - While a table isn't confirmed, a summary's marked group can vote against it, though never for it, if no
   check has blamed the group or the votes are being taken again.
+- Wrong rows can cancel out in a summary. So while a table isn't confirmed, no summary votes for it against
+  an index that has a bad page or a range that waits for a check. Nor does one against any index, if the table
+  was written to meanwhile, until a check has read every page. A tie then holds the row, as usual.
 - On a tie, repair may add a missing index entry, but never erases or changes one. The row is held for
   a person to decide. A summary names no record, so one that ties with its table alone is rebuilt, and
   only the report keeps what it said.

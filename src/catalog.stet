@@ -42,6 +42,9 @@ pub data Table {
   settled: Map<Span, u64> = Map(),  // The checksum of the rows of each hold that was settled.
   seal: Seal? = none,  // There's none if the last check missed a row, nor once it's broken.
   was_read_whole: Bool = false,  // Whether the last check is known to have found no bad page.
+
+  // Whether a person may have overwritten a wrong row, since the last check that read every page.
+  was_written_in_doubt: Bool = false,
 }
 
 // Whether a bad page kept the table's summaries out of the last check's votes.

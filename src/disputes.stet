@@ -30,6 +30,7 @@ pub data Silence {
   unheard: SpanSet,      // The keys that are marked or held, or in pages that fail their checks.
   hidden_rows: SpanSet,  // The rows that an index could have an entry for among those keys.
   reheard: SpanSet,      // Those of the keys where a summary may still vote against the table.
+  is_partial: Bool,      // Whether an index may have known of a wrong row that it can't now name.
 }
 
 pub fn silence_of(source: Table, found: Survey, at: Int) -> Silence {
@@ -62,8 +63,11 @@ pub fn silence_of(source: Table, found: Survey, at: Int) -> Silence {
     if is_retrial or mark.is_bad_page or not mark.is_examined { some(mark.keys) } else { none }
   })
 
-  reheard = SpanSet.of(if found.confirms_rows(source) { [] } else { unruled }).without(bad_pages)
-  Silence { condemned, unheard, hidden_rows, reheard }
+  is_confirmed = found.confirms_rows(source)
+  reheard = SpanSet.of(if is_confirmed { [] } else { unruled }).without(bad_pages)
+  has_gaps = not bad_pages.is_empty() or derived.marks.any(mark => not mark.is_examined)
+  is_partial = not is_confirmed and (has_gaps or source.was_written_in_doubt)
+  Silence { condemned, unheard, hidden_rows, reheard, is_partial }
 }
 
 // Whether a page that had no part in the last check's votes reads again, and its copy differs from

@@ -110,7 +110,8 @@ pub fn Drift.foresee(edit self, dispute: Dispute) {
 
 pub type Side = with_table | with_index | neither
 
-pub fn Drift.side(self, dispute: Dispute, account: Account, column: Int) -> Side {
+// `is_partial` says whether the index may have had other claims, which weren't foreseen.
+pub fn Drift.side(self, dispute: Dispute, account: Account, column: Int, is_partial: Bool) -> Side {
   shifts = @shifts(dispute, account, column)
   if shifts.is_empty() or shifts.any(shift => has_group(@omitted, shift.group)) { return :neither }
   is_borne_out = shifts.all(shift => @measured(shift).sign() == shift.amount.sign())
@@ -128,9 +129,9 @@ pub fn Drift.side(self, dispute: Dispute, account: Account, column: Int) -> Side
   if is_borne_out { return :with_index }
 
   // If the index's claims cancel out, as when two rows have swapped groups, a summary that matches
-  // the table matches the index just as well.
-  is_telling =
-    shifts.all(shift => @foreseen.get((account.witness, shift.group, shift.measure)) != 0)
+  // the table matches the index just as well. That takes all of its claims to rule out.
+  is_telling = not is_partial
+    and shifts.all(shift => @foreseen.get((account.witness, shift.group, shift.measure)) != 0)
   if is_telling and shifts.all(shift => @matches_table(shift.group)) {
     :with_table
   } else {

@@ -63,6 +63,7 @@ pub fn record(edit source: Table, found: Survey, judgement: Judgement) {
   source.unreadable = found.unreadable
   source.holds = judgement.holds
   source.was_read_whole = is_table_whole
+  if is_table_whole and found.unread_copy(source) is none { source.was_written_in_doubt = false }
   source.seal = if is_table_whole { Seal.of(source.rows, found.checksum) } else { none }
   for at in 0..found.copies.size {
     source.derived[at].marks = marks_of_copy(

@@ -63,7 +63,7 @@ pub fn judge(folder: Path, source: Table, found: Survey) -> Judgement {
   var vote_by_row = Map<List<u8>, Vote>(), erasure_by_row = Map<List<u8>, Vote>()
   disputes.each_dispute(folder, source, found, silences, dispute => {
     rows = Span.point(dispute.row_key)
-    taken = votes_on(dispute, drifts)
+    taken = votes_on(dispute, silences, drifts)
     if votes.worst(taken) is some(vote) {
       vote_by_row[dispute.row_key] = vote
       if not vote.would_erase and votes.worst(taken.filter(one => one.would_erase)) is some(other) {
@@ -144,11 +144,12 @@ spec fn has_holds(
 
 // Takes a vote on each cell in which an index contradicts the table. A copy that doesn't have the
 // column has no say, however well it agrees with the table otherwise.
-fn votes_on(dispute: Dispute, drifts: [Drift]) -> List<Vote> {
+fn votes_on(dispute: Dispute, silences: [Silence], drifts: [Drift]) -> List<Vote> {
   var taken = List<Vote>()
   for account in dispute.accounts {
     for column in dispute.contradicted(account) {
-      sides = drifts.map(summary => summary.side(dispute, account, column))
+      is_partial = silences[account.witness].is_partial
+      sides = drifts.map(summary => summary.side(dispute, account, column, is_partial))
       taken.push(Vote {
         for_table: 1
           + dispute.witnesses_for(column, dispute.in_table[column])

@@ -73,6 +73,9 @@ pub fn write_rows(
   old_values = current_values(folder, source, edits)
   sealed_rows = source.seal?.rows_after(source.rows, edits, old_values)
 
+  // The old rows are taken out of the summaries as the table has them, right or wrong.
+  if sealed_rows is none or source.has_missed_witness() { source.was_written_in_doubt = true }
+
   // A whole table's settlement is a sum like the seal's, and mustn't have a wrong row taken out.
   if sealed_rows is none and source.settled.has(Span.everything()) {
     settlements.review(folder, edit source)
