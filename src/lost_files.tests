@@ -121,6 +121,19 @@ test "a command that's cut off doesn't spoil a copy that the one before it left"
   })
 }
 
+test "an older catalog doesn't undo an update, though the next command was cut off" with scenarios {
+  with_ann_and_bob(() => {
+    older = read_file_bytes("db/catalog") else []
+    _ = ok("update t 2 --set year=2040")
+    expect not put_until(5, "")
+    expect read_file_bytes("db/.unfinished") is not none
+    write_file("db/catalog", older)
+    found = candor("find t --is 2")
+    expect found.stdout == "id,owner,year\n2,bob,2040\n"
+      and found.stderr.ends_with("saved: catalog\n")
+  })
+}
+
 // It may say that it's waiting for a command that's paused.
 fn run_without_warning(command: Str) {
   outcome = candor(command)
