@@ -134,6 +134,55 @@ test "an older catalog doesn't undo an update, though the next command was cut o
   })
 }
 
+type Changes = Int where 0 <= it <= most_changes
+
+// A put may be cut off. Then one file may go back to what it had this many puts earlier.
+data Round { changes: Changes?, is_main: Bool, age: Age? }
+type Age = Int where 1 <= it <= 3
+type Rounds = List<Round> where it.size <= 6
+
+fn put_back(path: Str, versions: [List<u8>], age: Int) {
+  if versions.get(versions.size - age) is some(older) { write_file(path, older) }
+}
+
+test "while one file is up to date, no finished command is lost" (rounds: Rounds) with scenarios {
+  set_time_limit(120s)
+  with_ann_and_bob(() => {
+    var versions = catalog_files.map(_ => List<List<u8>>()), rows = copy ann_and_bob
+    var outdated: Int? = none
+    for id, round in rounds {
+      for at, path in catalog_files { versions[at].push(read_file_bytes(path) else []) }
+      row = "{id + 3},cy,2040\n"
+      if put_until(round.changes else most_changes, row) {
+        rows.add(row)
+        outdated = none
+      }
+
+      at = Int(not round.is_main)
+      if round.age is some(age) and outdated != 1 - at {
+        put_back(catalog_files[at], versions[at], age)
+        outdated = at
+      }
+
+      found = candor("find t").stdout.lines()
+      expect rows.lines().all(line => found.has(line))
+    }
+  })
+}
+
+test "nor is it by a file that has a command which was undone" with scenarios {
+  with_ann_and_bob(() => {
+    path = each(catalog_files)
+    first = read_file_bytes(path) else []
+    if put_until(each(0..most_changes), "3,cy,2040\n") { return }
+    undone = read_file_bytes(path) else []
+    write_file(path, first)
+    expect candor("put t -", "id,owner,year\n4,dee,2050\n").exit_code == 0
+    write_file(path, undone)
+    expect candor("find t --is 4").stdout == "id,owner,year\n4,dee,2050\n"
+  })
+}
+
 // It may say that it's waiting for a command that's paused.
 fn run_without_warning(command: Str) {
   outcome = candor(command)
