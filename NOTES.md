@@ -25,6 +25,7 @@ None.
 15. An update never settles or spreads a disputed value in a column that it doesn't name.
 16. A read error that doesn't recur never helps a wrong row to outvote a sound index.
 17. Writing one row never costs an index its true entry for another.
+18. While either catalog file is sound and up to date, no finished command is lost.
 
 ## Other rules that a user would notice
 - A table's first column is its key. An int has 64 bits, texts sort by their bytes, and there are no
@@ -115,7 +116,8 @@ None.
   out of date, commands use the other, with a warning, and the next one that could change the
   database restores it first. If both are damaged, every command refuses.
 - A command that's cut off between its two saves of the catalog hasn't happened, unless `catalog` is
-  lost before the next change. Then it has, in full. The empty file `.unfinished` marks that state.
+  lost or goes back to an older version before the next change. Then it has, in full. The file
+  `.unfinished` marks that state. If an older build left it, the command has happened too.
 - A database that has only `catalog`, from an older build, gets its second file at its next change,
   with no warning. Older builds can't open it after that.
 - Files reuse freed space, but don't shrink.

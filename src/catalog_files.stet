@@ -1,8 +1,8 @@
 // Keeps the catalog in two files, so that either can be lost.
 //
 // A save writes the spare first, and is committed by the main file. So whatever a query has seen is
-// in both. While the spare is ahead for that reason, a third, empty file says so. Without it, the
-// main file must have gone back to an older catalog, and is damaged.
+// in both. Meanwhile the next main file waits under another name, which shows that the spare is one
+// save ahead for that reason. Otherwise a main file that's behind has gone back, and is damaged.
 import io
 import ./catalog { Catalog }
 import ./failure { Failure }
@@ -12,9 +12,9 @@ table Copy | file_name: Str {
   spare    | "catalog.copy"
 }
 
-const unfinished_name = ".unfinished"
-
 fn path_of(folder: Path, which: Copy) -> Path { "{folder}/{which.file_name}" }
+
+fn unfinished_path(folder: Path) -> Path { "{folder}/.unfinished" }
 
 pub fn create(folder: Path, empty: Catalog) {
   file = catalog.encode(Catalog { ..empty, generation: 1 })
@@ -30,15 +30,28 @@ pub fn exist(folder: Path) -> Bool {
 }
 
 pub fn save(folder: Path, take current: Catalog) {
-  claim before write(_, which, file) { which is :spare or write(_, :spare, file) returned _ }
-  claim if succeeds { write(_, :main, _) returned _ }
+  claim before io.rename(_, _, _) {
+    any prepare_main(_, file) returned _ { write(_, :spare, file) returned _ }
+  }
+
+  claim never uses files except [prepare_main, write, io.rename]
+  claim before write(_, which, _) { which is :spare }
+  claim if succeeds { io.rename returned _ }
 
   current.generation += 1
   file = catalog.encode(current)
-  _ = io.open_to_write("{folder}/{unfinished_name}")
+  prepare_main(folder, file)
   write(folder, :spare, file)
-  write(folder, :main, file)
-  io.remove("{folder}/{unfinished_name}")
+  io.rename(unfinished_path(folder), path_of(folder, :main))
+}
+
+fn prepare_main(folder: Path, file: [u8]) {
+  path = unfinished_path(folder)
+  io.remove(path, durable: false)
+  draft = io.create_new(path, replacing: path_of(folder, :main))
+  draft.add(file)
+  draft.sync()
+  io.sync(folder)
 }
 
 fn write(folder: Path, which: Copy, file: [u8]) {
@@ -53,6 +66,9 @@ pub fn load(folder: Path) -> Catalog { choose(folder).0 }
 // off, the change is about to overwrite its pages.
 pub fn load_to_change(folder: Path) -> Catalog {
   (current, other) = choose(folder)
+
+  // Whatever the spare has is now in force, even if its save was cut off.
+  if other is some(:main) { io.remove(unfinished_path(folder)) }
   if other is some(which) { write(folder, which, catalog.encode(current)) }
   current
 }
@@ -72,14 +88,21 @@ fn choose(folder: Path) -> (Catalog, Copy?) {
 
   spare = catalog.decode(spare_file) else return only(main, lost: :spare)
   if spare.generation <= main.generation { return only(main, lost: :spare) }
-  if io.exists("{folder}/{unfinished_name}") { return (main, :spare) }
+  if spare.generation == main.generation + 1 and is_unfinished(folder, spare_file) {
+    return (main, :spare)
+  }
 
-  // A query takes no turn, so a save may have finished since it read the main file.
-  if catalog.decode(read(folder, :main)) is some(again) and again.generation >= spare.generation {
-    return (again, none)
+  // A query takes no turn, so a save may have gone on since it read the files.
+  if read(folder, :main) != main_file or read(folder, :spare) != spare_file {
+    return choose(folder)
   }
 
   only(spare, lost: :main)
+}
+
+fn is_unfinished(folder: Path, spare_file: [u8]) -> Bool {
+  waiting = io.read(unfinished_path(folder)) catch io.Error { reason: :missing, .. } { [] }
+  waiting == spare_file
 }
 
 // A file that's missing, or that the disk fails to read, comes back empty, and can't be decoded.
