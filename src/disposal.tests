@@ -76,6 +76,18 @@ test "a bad condition is refused, and changes nothing" with scenarios {
   })
 }
 
+test "<> is refused as an operator, but not as a value" with scenarios {
+  with_machine(() => {
+    _ = ok("init --practice")
+    _ = ok("create-table t id:int owner:text year:int")
+    _ = ok("create-index i t year --include owner")
+    _ = ok("put t -", "id,owner,year\n1,17,2020\n2,<>,2021\n3,ann,2035\n4,bob,2024\n")
+    start = "dispose t --where 'year<=2026' --where"
+    expect candor("{start} 'owner<>17'") == refusal(2, "<> isn't an operator; use != in owner<>17")
+    expect ok("{start} 'owner!=<>'") == "id,owner,year\n1,17,2020\n4,bob,2024\n"
+  })
+}
+
 const files: List<Text> = [
   "catalog",
   "catalog.copy",

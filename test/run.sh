@@ -51,6 +51,11 @@ expect_exit 2 update records 1 --set "owner=$(printf 'a\377')"
 expect_exit 0 update records 1 --set "owner=$private_use"
 expect_exit 0 find records --is 1
 expect_line out "1,$private_use,2031"
+
+# The same goes for a condition, which would otherwise spare nothing.
+expect_exit 2 dispose records --where "owner!=$(printf 'M\374ller')"
+expect_exit 0 dispose records --where id=1 --where "owner!=$private_use"
+test "$(cat out)" = id,owner,keep_until
 expect_exit 0 update records 1 --set owner=ann
 
 # Something else ruins the files.
