@@ -1,6 +1,9 @@
 // Compares disposals with a plain model, which is written from the ticket alone.
+import system
 import server/scenarios { CommandResult }
+import ./catalog
 import ./helpers { candor, ok, with_machine }
+import ./shapes
 
 // As texts, these numbers would sort in another order.
 type Id = Int where -2 <= it <= 11
@@ -152,4 +155,33 @@ test "a disposal lists, destroys, records and spares just the rows that the mode
     expect ok("find t") == csv_of(rows_after) and ok("find log") == csv_of(log_after)
     _ = ok("check")
   })
+}
+
+type Typed = text(Text) | bytes(List<u8>)
+
+test "a condition that's meant to spare an owner spares just that one, or is refused" (
+  typed: Typed,
+  other: Text,
+) {
+  var current = Catalog { page_size: 64 }
+  current.add_table("t", [catalog.Column { name: "owner", kind: :text }])
+  edit source = current.tables[0]
+  source.derived.push(source.new_derived("i", shapes.Shape { role: :index, column: 0, others: [] }))
+  (sign, value) = (
+    each("!=", "<>"),
+    match typed {
+      :text(text) => copy text.bytes
+      :bytes(bytes) => bytes
+    },
+  )
+
+  argument = system.decode_file_name(concat(["owner{sign}", value]))
+  if sign == "!=" and value.utf8() is some(owner) {
+    condition = parse_condition(source, argument)
+    for one in [owner, other] {
+      expect condition.is_met_by([cells.encode(:text(one))]) == (one != owner)
+    }
+  } else {
+    expect parse_condition(source, argument) fails Failure.invalid(_)
+  }
 }
