@@ -101,7 +101,8 @@ None.
 - `dispose` needs at least one `--where`, and `--record-in` needs `--approved`. A table with no index
   has no column in one, not even its key. A bad request or a bad list is refused before the check.
 - A condition's operator is the longest that fits, and nothing is trimmed: `a<=1` never compares with
-  `=1`, and `owner==x` compares with `=x`. With `--unless` on its own table, a row can keep itself,
+  `=1`, and `owner==x` compares with `=x`. One whose operator is `<>`, or that isn't UTF-8, is a bad request.
+- With `--unless` on its own table, a row can keep itself,
   and so can a row that the same command destroys.
 - If a table page fails after a disposal's check has passed, the disposal is refused and nothing is
   kept. If an index's or a summary's does, it goes on, as any write would.

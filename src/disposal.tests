@@ -48,7 +48,8 @@ test "a condition's value is all that follows its operator" with scenarios {
     expect due_keys("--where 'owner==a<b'") == "5"
     expect due_keys("--where owner=") == "6"
     expect due_keys("--where 'owner= ann'") == "7"
-    expect due_keys("--where 'owner<>'") == "5 6 7"
+    expect due_keys("--where 'owner<?'") == "5 6 7"
+    expect due_keys("--where 'owner<=>'") == "5 6 7"
   })
 }
 

@@ -1,5 +1,6 @@
 // Turns what the user gives, as arguments or as CSV, into cells and entries.
 import csv
+import system
 import ./catalog { Column }
 import ./cells
 import ./failure { Failure }
@@ -10,6 +11,9 @@ pub fn cell(column: Column, text: Str) -> List<u8> {
     else fail Failure.invalid("{column.name} has to be a 64-bit whole number, and isn't: {text}")
   cells.encode(value)
 }
+
+// Returns an argument as it was typed, or none if that isn't UTF-8. Some bytes arrive escaped.
+pub fn as_typed(argument: Str) -> Text? { system.raw_name_bytes(argument).into_text() }
 
 // Returns the keys in order, each once.
 pub fn keys(column: Column, texts: [Text]) -> List<List<u8>> {

@@ -20,9 +20,14 @@ pub data Condition { column: Int, operator: Operator, cell: List<u8> }
 const operator_starts = ascii_set("=!<>")
 
 // Reads a condition such as `year<=2026`.
-pub fn parse_condition(source: Table, text: Str) -> Condition {
+pub fn parse_condition(source: Table, argument: Str) -> Condition {
+  text = input.as_typed(argument) else fail Failure.invalid("a condition isn't UTF-8")
   start = text.find_in(operator_starts) else text.size
   rest = text[start..]
+  if rest.starts_with("<>") {
+    fail Failure.invalid("<> isn't an operator; use != in {text}")
+  }
+
   operator = Operator.all.first_where(one => start > 0 and rest.starts_with(one.symbol))
     else fail Failure.invalid("{text} isn't a column, then =, !=, <, <=, > or >=, then a value")
   column = indexed_column(source, text[..start])

@@ -1,5 +1,4 @@
 // Sets some columns of rows that a table already has, and keeps the rest of each row.
-import system
 import ./catalog { Table }
 import ./cells
 import ./doubts
@@ -27,9 +26,7 @@ pub fn parse_assignments(source: Table, texts: [Text]) -> Assignments {
 
     if assignments.has(column) { fail Failure.invalid("{name} is set twice") }
 
-    // Some bytes of an argument arrive escaped, and mustn't be stored that way.
-    typed = system.raw_name_bytes(value).into_text()
-      else fail Failure.invalid("the value of {name} isn't UTF-8")
+    typed = input.as_typed(value) else fail Failure.invalid("the value of {name} isn't UTF-8")
     assignments[column] = input.cell(source.columns[column], typed)
   }
 
