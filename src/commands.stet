@@ -43,6 +43,9 @@ pub fn run(folder: Path, command: Command) -> u8 {
   claim before restore.bad_pages(_, _, _, _, _) { command is :restore(_, _, _) }
   claim before tamper.apply(_, _, _, _, _) { command is :tamper(_, _) }
 
+  // Nothing is printed in a way that can't fail, since the output could then be lost unnoticed.
+  claim never uses Console except [io.with_stdout, io.write_stdout]
+
   // A query changes nothing.
   claim before database.change(_, _) { command is not :find(_, _) | :totals(_, _) | :status }
 

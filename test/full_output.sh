@@ -35,3 +35,21 @@ expect_lost_output changed update t 2 --set year=2040
 expect_lost_output changed dispose t --where 'year<=2026' --approved rows.csv
 test "$("$PROGRAM" db find t --show id | tail -n +2)" = 2
 expect_lost_output unchanged dispose t --where 'year<=2026' --approved rows.csv
+
+# Every other command that prints, with each of its own exit codes.
+expect_lost_output changed put t rows.csv
+expect_lost_output changed delete t 4
+expect_lost_output unchanged delete t 4
+expect_lost_output unchanged status
+expect_lost_output unchanged dispose t --where 'year<=2026'
+expect_lost_output unchanged repair
+expect_lost_output unchanged restore t rows.csv
+expect_lost_output unchanged check --help
+"$PROGRAM" db create-summary s t year
+expect_lost_output unchanged totals s
+"$PROGRAM" db tamper t drop 3
+expect_lost_output unchanged check
+expect_lost_output unchanged trust t 3
+expect_lost_output unchanged repair
+"$PROGRAM" db tamper t rot 1
+expect_lost_output changed restore t rows.csv --allow-changes
