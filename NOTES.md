@@ -121,4 +121,6 @@ None.
   `.unfinished` marks that state. If an older build left it, the command has happened too.
 - A database that has only `catalog`, from an older build, gets its second file at its next change,
   with no warning. Older builds can't open it after that.
+- A command that can't write its standard output exits 2, whatever its code would have been. What it did
+  stays done, and the message says so if it changed any rows.
 - Files reuse freed space, but don't shrink.

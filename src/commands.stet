@@ -81,8 +81,18 @@ pub fn run(folder: Path, command: Command) -> u8 {
   0
 }
 
-fn print_lines(lines: [Text]) {
-  for line in lines { Console.print(line) }
+pub fn print_lines(lines: [Text]) {
+  io.with_stdout(print => for line in lines { print("{line}\n") })
+}
+
+// Prints what a write did, which ends with its summary.
+fn print_outcome(summary: Text, has_changed_rows: Bool, details: [Text] = []) {
+  print_lines(details + [summary]) catch error { fail_unprinted(error, summary, has_changed_rows) }
+}
+
+fn fail_unprinted(error: io.Error, summary: Str, has_changed_rows: Bool) -> never {
+  if not has_changed_rows { fail error }
+  fail Failure.unreported("{error}, but rows were already changed: {summary}")
 }
 
 fn create_table(folder: Path, name: Name, definitions: [Text]) {
@@ -126,7 +136,7 @@ fn put(folder: Path, name: Str, file: [u8]) {
     (edits.size, writes.write_rows(folder, edit writer, edit source, edits))
   })
 
-  Console.print("{given - replaced} added, {replaced} replaced")
+  print_outcome("{given - replaced} added, {replaced} replaced", given > 0)
 }
 
 fn update(folder: Path, name: Str, keys: [Text], assignments: [Text]) {
@@ -138,7 +148,7 @@ fn update(folder: Path, name: Str, keys: [Text], assignments: [Text]) {
     updates.apply(folder, edit writer, edit source, input.keys(source.columns[0], keys), parsed)
   })
 
-  Console.print("{updated} updated")
+  print_outcome("{updated} updated", updated > 0)
 }
 
 fn delete(folder: Path, name: Str, keys: [Text]) {
@@ -148,7 +158,7 @@ fn delete(folder: Path, name: Str, keys: [Text]) {
     writes.write_rows(folder, edit writer, edit source, removals)
   })
 
-  Console.print("{deleted} deleted")
+  print_outcome("{deleted} deleted", deleted > 0)
 }
 
 type Disposal = refused(Report) | listed(header: List<Text>, Answer) | done(List<Verdict>)
@@ -197,11 +207,11 @@ fn dispose(folder: Path, name: Str, options: Dispose) -> u8 {
 
 // Returns the exit code.
 fn print_verdicts(verdicts: [Verdict]) -> u8 {
-  print_lines(verdicts.filter_map(report.verdict_text))
   destroyed = verdicts.count(one => one.fate is :destroyed)
   gone = verdicts.count(one => one.fate is :already_gone)
   spared = verdicts.size - destroyed - gone
-  Console.print("{destroyed} destroyed, {spared} spared, {gone} already gone")
+  summary = "{destroyed} destroyed, {spared} spared, {gone} already gone"
+  print_outcome(summary, destroyed > 0, verdicts.filter_map(report.verdict_text))
   if spared == 0 { 0 } else { 1 }
 }
 
@@ -347,11 +357,14 @@ fn check_table(folder: Path, edit source: Table, batch: Size, edit found: Report
 
 // Returns the exit code.
 fn print_report(found: Report) -> u8 {
-  claim io.printed() == found.lines.flat_map(line => "{line}\n".bytes) + "{found.verdict()}\n".bytes
-  claim (result == 0) == (found.problem_count == 0)
+  claim if succeeds {
+    io.printed() == found.lines.flat_map(line => "{line}\n".bytes) + "{found.verdict()}\n".bytes
+  }
+
+  claim if succeeds { (result == 0) == (found.problem_count == 0) }
 
   print_lines(found.lines)
-  Console.print(found.verdict())
+  print_lines([found.verdict()])
   if found.problem_count == 0 { 0 } else { 1 }
 }
 
@@ -364,7 +377,7 @@ fn repair_tables(folder: Path, options: Repair) -> u8 {
   }
 
   left = database.read(folder, current => status.work_left(current))
-  Console.print(if left.is_empty() { "nothing is left" } else { "left: {left.join(", ")}" })
+  print_lines([if left.is_empty() { "nothing is left" } else { "left: {left.join(", ")}" }])
   if left.is_empty() { 0 } else { 1 }
 }
 
@@ -394,17 +407,19 @@ fn trust(folder: Path, name: Str, keys: [Text], is_for_all: Bool) {
     settlements.trust(folder, edit source, rows => is_for_all or named.has(rows))
   })
 
-  Console.print("{settled.with_noun("hold", "holds")} settled")
+  print_lines(["{settled.with_noun("hold", "holds")} settled"])
 }
 
 // The check is part of the same transaction, so no query sees restored rows that it would hold.
 fn restore_table(folder: Path, name: Str, file: [u8], allows_changes: Bool) -> u8 {
-  print_report(database.change(folder, (edit current, edit writer) => {
+  (restored, checked) = database.change(folder, (edit current, edit writer) => {
     edit source = current.tables[current.table_named(name)]
     backup = input.rows(file, source.columns)
     count = restore.bad_pages(folder, edit writer, edit source, backup, allows_changes)
     var found = Report(["{count.with_noun("page", "pages")} restored"])
     check_table(folder, edit source, arguments.check_batch, edit found)
-    found
-  }))
+    (count, found)
+  })
+
+  print_report(checked) catch error { fail_unprinted(error, checked.lines[0], restored > 0) }
 }

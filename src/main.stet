@@ -11,10 +11,18 @@ fn report_error(exit_code: u8, message: Str) -> u8 {
 }
 
 pub fn main() -> u8 {
-  given = cli.read<Arguments>("candor") catch e { return cli.report(e) }
+  given = cli.read<Arguments>("candor", prints_help: false) catch e {
+    if e.reason is not :help { return cli.report(e) }
+    commands.print_lines(e.help.map(line => "{line}")) catch lost {
+      return report_error(2, "{lost}")
+    }
+
+    return 0
+  }
+
   commands.run(given.database.path(), given.command) catch e {
     match e {
-      Failure(:invalid(message)) => report_error(2, message)
+      Failure(:invalid(message) | :unreported(message)) => report_error(2, message)
       Failure(:damaged(message)) => report_error(3, message)
       io.Error(error) => report_error(2, "{error}")
     }
