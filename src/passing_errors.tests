@@ -130,6 +130,7 @@ test "two summaries hold a wrong row, though a check failed to read one of them"
   with_rows("", [summary, "create-summary u t owner --sum year"], () => {
     _ = ok("tamper t set 1 ann 2025")
     run_unluckily("check", each("s.summary", "u.summary"), 1)
+    if each(false, true) { _ = ok("delete t 2") }
     for next in each(sequels) { expect candor(next).exit_code <= 1 }
     for command in ["repair", "check", "repair"] { expect candor(command).exit_code == 1 }
     expect ok("status").contains("held in t: key 1 ")

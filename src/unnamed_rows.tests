@@ -98,6 +98,16 @@ test "a summary that groups by a column votes with one that sums it" with scenar
   })
 }
 
+test "a row that's corrected before any check isn't held for the groups that it left"
+    with scenarios {
+  with_years(() => {
+    _ = ok("create-summary twin t owner --sum year")
+    _ = ok("tamper t set 1 ann 2025")
+    _ = ok("put t -", "id,owner,year\n1,ann,2040\n")
+    expect rulings().all(ruling => ruling.starts_with("repair"))
+  })
+}
+
 test "a summary that groups by a column can clear the table of a wrong total" with scenarios {
   with_years(() => {
     _ = ok("create-summary twin t owner --sum year")

@@ -81,9 +81,10 @@ pub fn judge(folder: Path, source: Table, found: Survey) -> Judgement {
     }
   })
 
-  // Summaries can't tell a settled row from a wrong one, so with no index to name the row, their
-  // marked groups are heard only if there's none.
-  may_rehear = source.settled.is_empty()
+  // With no index to name the row, summaries can't tell a wrong one from one that a person has
+  // settled or corrected, which is what their marked groups may be for.
+  may_rehear =
+    source.settled.is_empty() and (source.has_missed_witness() or not source.was_written_in_doubt)
   unexplained = drift.of_summaries(source, found, silences, by_rows.values(), may_rehear)
   for hold in unnamed_rows.holds(folder, source, found, silences, unexplained) {
     invariant has_holds(by_rows, source.holds, vote_by_row)
