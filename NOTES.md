@@ -35,7 +35,7 @@ None.
   is reported as one missing entry and one extra. A bad page is reported once, not entry by entry.
 - The table has one vote, and so has each copy that knows the disputed column. An index that has a
   row twice votes on both sides. A range that's marked or held has no vote, apart from an index's
-  differences there that nobody has ruled on. Nor can an index say that there's no such row, if the
+  differences there that nobody has ruled on, and some groups of a summary, as below. Nor can an index say that there's no such row, if the
   row's entry could be in such a range.
 - A table is *confirmed* if only people have changed it since it was made or last checked. But a check
   doesn't confirm a table that wasn't already, while a copy's page that it couldn't read is still marked.
@@ -43,10 +43,12 @@ None.
 - If such a page reads again, `repair` rebuilds none of that table's copies, says so, and exits 1. If its
   copy then differs from the table, the next check votes again on every difference but those of settled rows.
 - While a table isn't confirmed, a summary's marked group can vote against it, though never for it, if no
-  check has blamed the group or the votes are being taken again.
+  check has blamed the group or the votes are being taken again. Where no index names the row, it can't while a
+  settled row waits for repair, nor as a rule once that table has been written to.
 - Wrong rows can cancel out in a summary. So while a table isn't confirmed, no summary votes for it against
   an index that has a bad page or a range that waits for a check. Nor does one against any index, if the table
-  was written to meanwhile, until a check has read every page. A tie then holds the row, as usual.
+  was written to meanwhile, until a check has read every page. A tie then holds the row, as usual, even
+  one that a person deleted while it was wrong.
 - On a tie, repair may add a missing index entry, but never erases or changes one. The row is held for
   a person to decide. A summary names no record, so one that ties with its table alone is rebuilt, and
   only the report keeps what it said.
@@ -102,8 +104,7 @@ None.
   has no column in one, not even its key. A bad request or a bad list is refused before the check.
 - A condition's operator is the longest that fits, and nothing is trimmed: `a<=1` never compares with
   `=1`, and `owner==x` compares with `=x`. One whose operator is `<>`, or that isn't UTF-8, is a bad request.
-- With `--unless` on its own table, a row can keep itself,
-  and so can a row that the same command destroys.
+- With `--unless` on its own table, a row can keep itself, and so can a row that the same command destroys.
 - If a table page fails after a disposal's check has passed, the disposal is refused and nothing is
   kept. If an index's or a summary's does, it goes on, as any write would.
 - A register is an ordinary table, which `put` and `delete` can change. A listed row that's already

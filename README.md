@@ -38,7 +38,8 @@ records: 3 rows
 ```
 `candor --help` lists the commands, and `candor db COMMAND --help` their options. The exit code is 1
 if a check found problems, a repair left some or a disposal spared a row, 2 for a bad request or a file
-error, and 3 if damage made the command refuse.
+error, and 3 if damage made the command refuse. Output that can't be written is a file error, whose message
+says if rows were already changed.
 
 ## Changing a column
 This goes on from the example above.
@@ -50,7 +51,8 @@ candor db update records 2 --set 'owner=Smith, Bob'
   repeated, for any columns but the key. The value is all that follows the first `=`, just as it's typed.
 - **All the rows change, or none does.** A key that has no row makes the request bad.
 - **A row that's held, or that a check would hold, is refused** with exit code 3, since the columns that
-  it keeps may be wrong. Run `check`, and then `put` or `trust` the row. An update that sets every
+  it keeps may be wrong. Run `check`, and then `put` or `trust` the row. So is any row while a page of an
+  index or summary is bad, unless only people are known to have changed the table. An update that sets every
   column but the key keeps nothing, and settles the row as a `put` does.
 
 With a million rows, an update of one takes about 10 ms, if only people have changed the table since its
@@ -112,6 +114,7 @@ many to a scan as `--batch` allows. The copies then vote on each disputed cell o
 | A bad page of the table | The table | You `restore` it from a CSV backup. What needs it waits, and if the table has a summary, all its repairs do |
 | A row that's outvoted, or a tie that would erase an index's word | The table, or unknown | The row is held until you `put` or `delete` it, or `trust` the table |
 | A settled row that has changed before its repair | The table | The row is held again |
+| A page that the check couldn't read, and that reads again | Unknown | If a row may have gone wrong, all the table's repairs wait for another `check` |
 | A row that has changed by itself since the check | Unknown | Bad pages and groups wait for another `check` |
 
 A bad page is one that fails its checks, or that the disk fails to read. The catalog, which says where
@@ -121,12 +124,34 @@ With a million rows, two indexes and a summary, a clean check takes about 0.6 s 
 are put, a query's answer and a check's findings are held in memory.
 
 ## Limits
-- **Settling a row also settles a whole summary that its hold took in.** If only the summaries knew
-  that a second row was wrong, they're rebuilt to match it, and only the report keeps what they said.
+A wrong row can still win a vote, and then be listed as due, in these ways. Most need a second fault, and a
+second index on the column guards against most of them.
+- **The index that knew better is damaged too.** It has lost the entry, or the entry's page is still bad when
+  `repair` runs, even if it reads again between two steps. A lone summary can't hold the row.
+- **Enough copies tell the same lie** as the table. One that's waiting for repair may have no vote.
+- **Wrong rows cancel out in a summary, and the index can't show that,** since it lacks the summary's
+  column or is wrong too. Two rows that swap both owner and year outvote an index on the year alone, with the
+  help of a summary of years by owner.
+- **A row appears by itself** in a table with one index and no summary. So a lost `delete` is undone there too.
+- **Only summaries knew of it, and one isn't heard.** A write failed to read that summary, or corrected another
+  wrong row, or settled a row whose hold took in the whole summary. Or the row was updated while a page of its
+  table was bad.
+- **A check forgets that `repair` saw the table change by itself.** If no copy shows which row it was, the next
+  repair accepts it.
+
+These can hurt too:
+- **Never remove `writer.lock`, or replace the folder, while a command runs.** A finished write can be lost.
+- **Exit code 2 doesn't always mean that nothing changed.** If a command's last sync fails, it has happened.
+- **An old `catalog` is believed if `catalog.copy` can't be read,** and the next change overwrites the copy.
+- **A CSV file that's cut off in its last cell is accepted,** so 2035 can become 20.
+- **A repeated `--approved`, `--record-in` or `--is` takes the last one,** with no warning.
+- **A key or a query's value that isn't UTF-8 isn't refused.** It names a text with characters from U+10FE80 to
+  U+10FEFF, which can't be named as they are.
+- **A write that can't reach an index says nothing.** If the index comes back, a check may blame the new row.
 - **A query forgets the damage that it meets,** so that it never waits for a writer. Until a check, a
   query that needs only the index still uses an entry that another query refused.
-- **An update can't hear the summaries while a page of its table is bad.** If only they knew that its
-  row was wrong, it goes ahead, and a later check may no longer find that row.
+- **Some work is slow.** A repair takes minutes after millions of rows are settled, and an index on long texts
+  makes the catalog, and so every command, heavy.
 
 ## What's proved, and what's tested
 Each heading is the rule with that number in NOTES.md, and only part of each rule is proved. The item says
@@ -140,7 +165,7 @@ These gaps are shared by all the rules:
   asks to change, and stop before the pages are written.
 - **Reading arguments and CSV files is only tested,** and so is that a good request isn't refused.
 - **Nothing says that the side which wins a vote is right.** A wrong row can win, and then be listed as due.
-  The limits above and REVIEWS.md give the known ways.
+  The limits above give the known ways.
 
 1. **No query relies on known damage.**
    - A check marks or holds every difference and every bad page that it finds, and ends no hold. A
@@ -167,7 +192,7 @@ These gaps are shared by all the rules:
    - Comparing a range gives each missing, extra or altered key once, and no other. Across all the
      ranges and scans of a table, the report has exactly one line for each key found in each copy,
      and none for any other. The count of problems is that of the bad pages, differences and holds.
-     Every line is printed, and the exit code is 0 exactly when that count is 0.
+     Unless the output fails, every line is printed, and the exit code is 0 exactly when that count is 0.
    - The planner gives a scan as many of the waiting ranges, in order, as fit in the batch, and at
      least one.
    - Only tested: the wording of a line, and that a check of several tables takes each once.
@@ -178,7 +203,8 @@ These gaps are shared by all the rules:
    - A vote lets an index's entry be erased only if the table's side has more votes. Of several votes
      on a row, the one that goes worst for the table is picked. A row is held unless the vote that's
      recorded for it blames the index.
-   - A new index or summary is made only if a check, run just before, would hold no row.
+   - A new index or summary is made only if a check, run just before, would hold no row and find no
+     bad page in the table or its copies.
    - Only tested: who may vote, taking and counting the votes, telling when something would be erased,
      which rows a mark lists as settled, noticing that a settled row has changed, and gathering the
      entries that a step compares.
@@ -198,15 +224,15 @@ These gaps are shared by all the rules:
      drops the earlier checks' blame before it votes.
    - Only tested: that nothing but a check changes that record, and taking those votes again.
 9. **Either catalog file can be lost.**
-   - A save succeeds only once both files are saved, and writes `catalog` only after `catalog.copy` has
-     been given the same bytes.
-   - Only tested: choosing between the files, and that this is enough, by losing each of them after a
+   - A save succeeds only once it has prepared a new `catalog`, saved the same bytes as `catalog.copy`, and
+     then renamed a file.
+   - Only tested: writing the prepared file, that it's the one renamed, choosing between the files, and that this is enough, by losing each of them after a
      fault at each file operation of a `put`, and after two that were cut off in a row.
 10. **A page that can't be read is never taken for an empty or a sound one.**
     - As under 1 and 2, a page passes only with the right checksum, and a scan reports each one that
       doesn't. A settled row's checksum is never worked out from a read that met a bad page.
-    - Only tested: that a read error is treated just as a ruined page is, and that one which comes and
-      goes lets no wrong row into a copy.
+    - Only tested: that a read error is treated just as a ruined page is. One that comes and goes
+      is under 16.
 11. **Only an approved row that's due is destroyed, straight after a clean check.**
     - Rows are listed or destroyed only in the same transaction as a check of the table, of each
       `--unless` table and of the register, which found no problem and left no hold, and with the
@@ -235,9 +261,19 @@ These gaps are shared by all the rules:
 15. **An update doesn't spread a disputed value.**
     - An update that keeps any column besides the key writes no row that's held or in a page known to be
       bad. Unless it judges the table unchanged since its last check, it also compares the table with
-      its copies first, and writes no row that a check would hold or couldn't read.
+      its copies first, and writes no row that a check would hold or couldn't read. If a page of a
+      copy can't be read then, it goes on only if the rows match the checksum on record.
     - Only tested: judging the table unchanged, noticing that a settled row has changed, and what
-      happens when an index or another table page can't be read. The third limit above is a known gap.
+      happens when another table page can't be read. The limits above give a known gap there.
+16. **A passing read error doesn't help a wrong row to outvote an index.**
+    - A repair step writes only if it has looked for a page that the check missed and that reads again,
+      and found none. New copies are under 5, and updates under 15.
+    - Only tested: that search, taking the votes again, and that all this is enough, by failing reads in
+      each command that compares or copies rows, and in `put`, beside an altered, a lost and an invented row.
+17. **Writing one row doesn't cost an index another's entry.** This is only tested, on generated runs in
+    which rows are shuffled, and some are then written or hidden by bad pages.
+18. **One sound, up-to-date catalog file is enough.** Beyond 9, this is only tested, on generated runs in
+    which commands are cut off and either file goes back to an older version.
 
 Checked at run time: on every read, each page's checksum, its order, its range of keys and the kinds
 of its cells; whenever a table or a copy is opened or changed, that its pages cover every key with no

@@ -1,4 +1,5 @@
 # Reviews
+Since fixed: the first review's bugs 1 and 4 and its condition that isn't UTF-8, and the second's three bugs.
 
 ## 2027-01-09, of 0400ba8
 Tried through the built program:
