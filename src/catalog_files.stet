@@ -47,7 +47,9 @@ pub fn save(folder: Path, take current: Catalog) {
 
 fn prepare_main(folder: Path, file: [u8]) {
   path = unfinished_path(folder)
-  io.remove(path, durable: false)
+
+  // One that's there already may be all that speaks for the main file, so it's replaced in one step.
+  if io.exists(path) { return io.save(path, file) }
   draft = io.create_new(path, replacing: path_of(folder, :main))
   draft.add(file)
   draft.sync()
@@ -88,7 +90,7 @@ fn choose(folder: Path) -> (Catalog, Copy?) {
 
   spare = catalog.decode(spare_file) else return only(main, lost: :spare)
   if spare.generation <= main.generation { return only(main, lost: :spare) }
-  if spare.generation == main.generation + 1 and is_unfinished(folder, spare_file) {
+  if spare.generation == main.generation + 1 and unfinished_generation(folder) == spare.generation {
     return (main, :spare)
   }
 
@@ -100,9 +102,9 @@ fn choose(folder: Path) -> (Catalog, Copy?) {
   only(spare, lost: :main)
 }
 
-fn is_unfinished(folder: Path, spare_file: [u8]) -> Bool {
+fn unfinished_generation(folder: Path) -> Size? {
   waiting = io.read(unfinished_path(folder)) catch io.Error { reason: :missing, .. } { [] }
-  waiting == spare_file
+  catalog.decode(waiting)?.generation
 }
 
 // A file that's missing, or that the disk fails to read, comes back empty, and can't be decoded.

@@ -183,6 +183,17 @@ test "nor is it by a file that has a command which was undone" with scenarios {
   })
 }
 
+test "nor by a spare whose command was cut off, if the next one was too" with scenarios {
+  with_ann_and_bob(() => {
+    expect not put_until(14, "3,cy,2040\n")
+    undone = read_file_bytes("db/catalog.copy") else []
+    expect undone != read_file_bytes("db/catalog")
+    _ = put_until(each(0..most_changes), "4,dee,2050\n")
+    write_file("db/catalog.copy", undone)
+    expect candor("find t --to 2").stdout == ann_and_bob
+  })
+}
+
 // It may say that it's waiting for a command that's paused.
 fn run_without_warning(command: Str) {
   outcome = candor(command)
