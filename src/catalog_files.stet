@@ -48,7 +48,8 @@ pub fn save(folder: Path, take current: Catalog) {
 fn prepare_main(folder: Path, file: [u8]) {
   path = unfinished_path(folder)
 
-  // One that's there already may be all that speaks for the main file, so it's replaced in one step.
+  // One that's there already may be all that speaks for the main file, so it's replaced in one
+  // step.
   if io.exists(path) { return io.save(path, file) }
   draft = io.create_new(path, replacing: path_of(folder, :main))
   draft.add(file)
