@@ -153,137 +153,38 @@ These can hurt too:
 - **Some work is slow.** A repair takes minutes after millions of rows are settled, and an index on long texts
   makes the catalog, and so every command, heavy.
 
-## What's proved, and what's tested
-Each heading is the rule with that number in NOTES.md, and only part of each rule is proved. The item says
-which part, and then what's only tested. A *copy* is an index or a summary. A *mark* records a range of a copy
-as damaged. A *held* row waits for a person to *settle* it, by writing it or trusting it.
+## What's proved, and what's only tested
+The compiler proves some things for every input. The rest is only tested. No rule is proved from end to
+end, because these steps, which many of them share, are only tested:
+- A check finds every difference. It picks the ranges to compare by 64-bit checksums.
+- The right votes are taken, and they're counted correctly. Even then, a wrong row can win, as the limits say.
+- The right entries are worked out from a row, and a write puts just what it was asked to on the disk.
+- Arguments and CSV files are read correctly, answers are worded correctly, and good requests aren't refused.
 
-These gaps are shared by all the rules:
-- **That a check finds every difference is only tested.** It picks the ranges to compare by 64-bit
-  checksums. The proofs say what's done with the differences that it does find.
-- **That a write does just what it's asked is only tested.** The proofs say which rows or entries a command
-  asks to change, and stop before the pages are written.
-- **Reading arguments and CSV files is only tested,** and so is that a good request isn't refused.
-- **Nothing says that the side which wins a vote is right.** A wrong row can win, and then be listed as due.
-  The limits above give the known ways.
+The numbers below are those of the rules in NOTES.md.
 
-1. **No query relies on known damage.**
-   - A check marks or holds every difference and every bad page that it finds, and ends no hold. A
-     settled row's entries stay marked. Rebuilding a copy unmarks only the keys that were to be
-     rebuilt, and not those in a page that it couldn't write or a difference that it left.
-   - A query never asks a table or a copy for a key that's marked, held or in a page known to be bad.
-     The parts of its answer cover each key that was asked for exactly once, and no other. None of them
-     takes in a page that turned out to be bad.
-   - Only tested: which entries a held row's hold covers, the marks that a write leaves, saving
-     marks in the catalog, looking up an index entry's row, and turning entries into printed rows.
-2. **Only sound table pages are rebuilt from.**
-   - A scan reads every page that could have a wanted key, and reports just those that fail. From
-     the others it hands over each wanted entry, and nothing else. A page passes only if its
-     checksum is right.
-   - A repair step, and a new index or summary, writes only entries that a scan of the table has
-     just derived, and only if that scan reported no bad page.
-   - Only tested: which rows a step scans, and that the right entries are derived from them.
-3. **Rows change only when a person asks.**
-   - A check writes no page, and a repair step writes only to the files of that table's indexes and
-     summaries. Neither changes which pages any table has. Only `put`, `update`, `delete`,
-     `restore`, `tamper` and `dispose --approved` call the code that replaces a table's pages.
-   - Only tested: that each table and each copy has a file of its own.
-4. **Each difference that's found is reported once.**
-   - Comparing a range gives each missing, extra or altered key once, and no other. Across all the
-     ranges and scans of a table, the report has exactly one line for each key found in each copy,
-     and none for any other. The count of problems is that of the bad pages, differences and holds.
-     Unless the output fails, every line is printed, and the exit code is 0 exactly when that count is 0.
-   - The planner gives a scan as many of the waiting ranges, in order, as fit in the batch, and at
-     least one.
-   - Only tested: the wording of a line, and that a check of several tables takes each once.
-5. **Repair erases what an index says only with cause.**
-   - In an index page that passes its checks, a repair step asks to change only the differences that
-     a mark blames on the index, or lists as settled. A check's new marks blame only differences that
-     it found and didn't hold. Marks recognize differences by their checksums.
-   - A vote lets an index's entry be erased only if the table's side has more votes. Of several votes
-     on a row, the one that goes worst for the table is picked. A row is held unless the vote that's
-     recorded for it blames the index.
-   - A new index or summary is made only if a check, run just before, would hold no row and find no
-     bad page in the table or its copies.
-   - Only tested: who may vote, taking and counting the votes, telling when something would be erased,
-     which rows a mark lists as settled, noticing that a settled row has changed, and gathering the
-     entries that a step compares.
-6. **A crash loses nothing.**
-   - Writing pages succeeds only after they're synced, and a change only after the catalog is saved.
-   - That this is enough is only tested, by a kill, a power cut and a failing disk at each file
-     operation of every command that changes a database, apart from `tamper`. A command that goes on
-     after a failed read is tested under 10.
-7. **Repair doesn't spread a row that has gone wrong since the check.**
-   - A repair step asks to empty a range of a copy only if the rows that it has just read match the
-     checksum on record for the table.
-   - Only tested: that a bad page or a summary's group is never rebuilt without passing that test,
-     working out the 64-bit checksum, and keeping it in step with checks and writes.
-8. **Repair doesn't act on a vote that the summaries were kept out of.**
-   - A check puts on record whether it found a bad page in a table that has a summary, and while that
-     stands, a repair step writes nothing to the table's copies. The next check that reads every page
-     drops the earlier checks' blame before it votes.
-   - Only tested: that nothing but a check changes that record, and taking those votes again.
-9. **Either catalog file can be lost.**
-   - A save succeeds only once it has prepared a new `catalog`, saved the same bytes as `catalog.copy`, and
-     then renamed a file.
-   - Only tested: writing the prepared file, that it's the one renamed, choosing between the files, and that this is enough, by losing each of them after a
-     fault at each file operation of a `put`, and after two that were cut off in a row.
-10. **A page that can't be read is never taken for an empty or a sound one.**
-    - As under 1 and 2, a page passes only with the right checksum, and a scan reports each one that
-      doesn't. A settled row's checksum is never worked out from a read that met a bad page.
-    - Only tested: that a read error is treated just as a ruined page is. One that comes and goes
-      is under 16.
-11. **Only an approved row that's due is destroyed, straight after a clean check.**
-    - Rows are listed or destroyed only in the same transaction as a check of the table, of each
-      `--unless` table and of the register, which found no problem and left no hold, and with the
-      catalog just as that check left it. Without `--approved`, no page is written.
-    - A row is chosen for destruction only if it's on the approved list, the row that was looked up is
-      the same, and it passes each `--where` and `--unless` that it's tested against. All rows are judged
-      before any write, and never from a read that met a bad page. The table is asked to remove the
-      chosen rows, and no others.
-    - Only tested: that a row is tested against every `--where` and `--unless` that you gave, requiring
-      an index, looking rows up, gathering an `--unless` table's values, that encoded values sort as
-      they should, which rows are printed as due, the line that a spared row gets, and that the lock
-      keeps other writers out.
-12. **A disposal and its register go together.**
-    - A disposal is one transaction. If it succeeds, the register was asked to add each chosen row
-      whose key wasn't found there, and was asked for nothing else.
-    - Only tested: that a row is spared if the register has a different row under its key, and that
-      one transaction is enough in a crash, as under 6.
-13. **An update changes only the named columns of the named rows.**
-    - The table is asked to set the rows with the given keys and no others, and only if each was found
-      there. Each is made from the row that was found: a column that's set gets its new value, and every
-      other keeps its own. The key is never among the columns that are set.
-    - Only tested: cutting a stored row into its columns, and joining them again.
-14. **An update changes all of its rows or none.**
-    - It's one transaction, which asks for all its rows in one write.
-    - Only tested: that this is enough in a crash, as under 6.
-15. **An update doesn't spread a disputed value.**
-    - An update that keeps any column besides the key writes no row that's held or in a page known to be
-      bad. Unless it judges the table unchanged since its last check, it also compares the table with
-      its copies first, and writes no row that a check would hold or couldn't read. If a page of a
-      copy can't be read then, it goes on only if the rows match the checksum on record.
-    - Only tested: judging the table unchanged, noticing that a settled row has changed, and what
-      happens when another table page can't be read. The limits above give a known gap there.
-16. **A passing read error doesn't help a wrong row to outvote an index.**
-    - A repair step writes only if it has looked for a page that the check missed and that reads again,
-      and found none. New copies are under 5, and updates under 15.
-    - Only tested: that search, taking the votes again, and that all this is enough, by failing reads in
-      each command that compares or copies rows, and in `put`, beside an altered, a lost and an invented row.
-17. **Writing one row doesn't cost an index another's entry.** This is only tested, on generated runs in
-    which rows are shuffled, and some are then written or hidden by bad pages.
-18. **One sound, up-to-date catalog file is enough.** Beyond 9, this is only tested, on generated runs in
-    which commands are cut off and either file goes back to an older version.
+| Rule | What's proved | What's only tested |
+|-|-|-|
+| 1 | A check marks or holds all the damage that it finds, and a query never asks for anything that's marked, held or in a page known to be bad. An answer covers each key that was asked for just once. | Which entries a hold covers, the marks that a write leaves, and saving marks. |
+| 2 | A repair or a new copy writes only entries that it has just worked out from table pages with the right checksums. | Which rows a repair reads. |
+| 3 | Only `put`, `update`, `delete`, `restore`, `tamper` and `dispose --approved` write to a table. | That no copy shares its table's file. |
+| 4 | The report has one line for each difference that was found, and a check that prints it exits 0 just when it counts no problem. | That a check of several tables takes each once. |
+| 5 | In a sound page of an index, a repair changes only what a check blamed or a person settled. A vote that would erase an entry passes only if the table's side has more votes. | Telling when a vote would erase something, which rows count as settled, and noticing that one has changed. |
+| 6 | A change succeeds only after its pages are synced and the catalog is saved. An update or a disposal is at most one change. | That this is enough in a crash. |
+| 7 | A repair empties a range of a copy only if the rows match the checksum on record for the table. | Keeping that checksum right, and that every bad page and summary is rebuilt in this way. |
+| 8 | Once a check has found a bad page in a table with a summary, a repair writes nothing to its copies. The next check that reads the whole table drops the earlier blame. | That only a check ends the wait. |
+| 9 | A save succeeds only once it has saved `catalog.copy` and then renamed a file. | That this file becomes `catalog`, with the same bytes, and choosing between the two. |
+| 10 | A scan reports every page that it can't read. A new copy is made only if a check would read every page and hold no row. A repair writes only after looking for a missed page that reads again, and finding none. | That search, and that all this is enough to stop a wrong row. |
+| 11 | A row is destroyed only if it's on the approved list, is unchanged and passes the conditions that it's tested against, straight after a check that found no problem. | That it's tested against every `--where` and `--unless` that you gave, which rows are listed as due, and that other writers are kept out. |
+| 12 | The register is given each destroyed row whose key it lacks, and nothing else. | That a row is spared if the register has a different one. |
+| 13 | An update writes just the named rows, and they keep their other columns. If it keeps any, it writes no row that's held. Nor does it write one that a check would hold, unless it judges the table unchanged since its last check. | That judgment, and cutting a stored row into its columns. |
+| 14 | Nothing is proved. | The whole rule. |
 
-Checked at run time: on every read, each page's checksum, its order, its range of keys and the kinds
-of its cells; whenever a table or a copy is opened or changed, that its pages cover every key with no
-overlap; and in a check, that no range's differences are replaced by a second look. The proofs of rules
-1, 2 and 4 rest on these.
+Some of these proofs rest on what's checked each time that the program runs: that a page has the right
+checksum and is in order, that a file's pages cover every key just once, and that a check compares no range twice.
 
-Tested besides: reports and answers against a plain model, over generated writes, damage, checks and
-repairs; what repair erases from an index, and what it writes, over generated runs in which the table
-goes wrong after a check; a wrong row under each pair of six kinds of copy, and after each kind of
-known damage or settlement; a wrong row beside a bad table page, against a twin table with none;
-generated transfers between rows that only summaries can see; disposals and updates against a
-plain model; updates over generated runs in which the table goes wrong; commands running at once; and a
-million rows through the built program.
+The tests compare reports, answers, updates and disposals with plain models, over generated runs of writes,
+damage, checks and repairs. They try a kill, a power cut and a failing disk at each file operation of every
+command that changes a database, apart from `tamper`. They also fail single reads, lose either catalog file, run
+commands at once, and take a million rows through the built program. To run it all, use `stet prove --thorough`
+and then `stet test --thorough --scripts`.
