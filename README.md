@@ -1,86 +1,137 @@
 # candor
 
-A storage engine that keeps tables with their indexes and summaries in a folder, and finds the copy
-that lies. `check` compares them all, says which copy is at fault, and marks the damaged ranges.
-Queries go around those while `repair` rebuilds them, in steps that can be stopped at any time. `dispose`
-destroys the expired records that were signed off, once a check has found nothing wrong.
+candor keeps tables in a folder, with indexes and summaries beside them, and finds out which of them is wrong
+when they disagree. It's for records that must be kept until a certain year, where one wrong index entry could
+get a file destroyed early. It mends a wrong index or summary by itself, and asks a person about a wrong row.
 
-Build it with `stet release -o out/candor`, and put out/ on your PATH.
+Four words are used throughout:
+- A **copy** is an index or a summary. Each repeats some of what its table says, so it can be compared with
+  the table, and rebuilt from it. A summary keeps a count and totals for each value of a column.
+- A check puts a **mark** on each part of a copy that it finds to be wrong. Queries go around marks until
+  `repair` has rebuilt those parts.
+- A check puts a **hold** on a row if the table itself may be wrong. A query that needs a held row is refused,
+  and `repair` leaves it alone.
+- Only a person can **settle** a hold, which ends it. You `put` the right row, `delete` it, or `trust` the table.
 
-## Try it
+## Finding and repairing a wrong index
+Build the program with `stet release -o out/candor`, put out/ on your PATH, and go to an empty folder. These
+commands make a database in the folder `db`, with a table and two copies. Then `tamper`, which works only in a
+practice database, takes an entry out of the index, and `check` finds that it's gone.
 ```sh
-printf 'id,owner,keep_until\n1,ann,2031\n2,bob,2029\n3,ann,2035\n' > rows.csv
-candor db init --practice       # only a practice database can be tampered with
-candor db create-table records id:int owner:text keep_until:int
-candor db create-index by_owner records owner
-candor db create-index by_year records keep_until --include owner
-candor db create-summary years records keep_until
-candor db put records rows.csv
-
-candor db tamper by_owner drop ann 3                  # the index loses an entry
-candor db check                                       # prints the report below
-candor db find records --by owner --is ann --explain  # both rows, one of them from a scan
+candor db init --practice
+candor db create-table records id:int owner:text year:int
+candor db create-index by_year records year --include owner
+candor db create-summary years records year
+printf 'id,owner,year\n1,ann,2031\n2,bob,2029\n3,ann,2035\n' | candor db put records -
+candor db tamper by_year drop 2035 3
+candor db check
+```
+```text
+3 added, 0 replaced
+records: 3 rows
+  scan 1: checksums for 2 ranges of by_year, years; 1 mismatched
+  scan 2: entries for 1 range of by_year
+  missing from by_year: year=2035 id=3 owner="ann" -> repair by_year (outvoted 2 to 1)
+1 problem
+```
+The table and the summary agree, so they outvote the index, and the gap in it is marked. A query now gets
+the right answer even before the repair. A repair works in steps, and can be stopped and started again.
+```sh
+candor db find records --by year --from 2035
 candor db repair
+```
+```text
+id,owner,year
+3,ann,2035
+step 1: rebuilt 1 range of by_year, with 1 entry
+nothing is left
+```
+`candor --help` lists the commands, and `candor db COMMAND --help` gives their options. The exit code is 1
+if a check found problems, a repair left some or a disposal spared a row. It's 2 for a bad request or a file
+error, and 3 if damage made the command refuse. Output that can't be written is always a file error. What the
+command did then stays done, and the message says so if it changed any rows.
 
-candor db tamper records set 3 ann 2025               # now the table lies
-candor db check                                       # the table is outvoted, and row 3 is held
-candor db find records --by keep_until --to 2026      # refused, so the file isn't destroyed early
-candor db put records rows.csv                        # a person supplies the right row
-candor db repair
-candor db totals years
+## Settling a wrong row
+This goes on from the example above. Now the table itself goes wrong, so its copies outvote it and the row is
+held. The query that would have listed the record as expired is refused.
+```sh
+candor db tamper records set 3 ann 2025
+candor db check
+candor db find records --by year --to 2026
 ```
 ```text
 records: 3 rows
-  scan 1: checksums for 3 ranges of by_owner, by_year, years; 1 mismatched
-  scan 2: entries for 1 range of by_owner
-  missing from by_owner: owner="ann" id=3 -> repair by_owner (outvoted 3 to 1)
-1 problem
+  scan 1: checksums for 2 ranges of by_year, years; 2 mismatched
+  scan 2: entries for 1 range of by_year
+  missing from by_year: year=2025 id=3 owner="ann" -> held
+  extra in by_year: year=2035 id=3 owner="ann" -> held
+  missing from years: year=2025 count=1 -> held
+  extra in years: year=2035 count=1 -> held
+  held in records: key 3 -> the table is outvoted 2 to 1
+5 problems
+candor: the answer depends on key 3 of records, which is held until it's settled
 ```
-`candor --help` lists the commands, and `candor db COMMAND --help` their options. The exit code is 1
-if a check found problems, a repair left some or a disposal spared a row, 2 for a bad request or a file
-error, and 3 if damage made the command refuse. Output that can't be written is a file error, whose message
-says if rows were already changed.
+A person settles the hold by giving the right row. The repair then makes sure that the copies match it.
+```sh
+printf 'id,owner,year\n3,ann,2035\n' | candor db put records -
+candor db repair
+```
+```text
+0 added, 1 replaced
+step 1: rebuilt 4 ranges of by_year, years, with 2 entries
+nothing is left
+```
 
 ## Changing a column
-This goes on from the example above.
+This extends the retention of two of those records.
 ```sh
-candor db update records 1 3 --set keep_until=2040   # extends their retention, and prints "2 updated"
-candor db update records 2 --set 'owner=Smith, Bob'
+candor db update records 1 3 --set year=2040
 ```
-- **The other columns keep their values,** and indexes and summaries are kept in step. `--set` can be
-  repeated, for any columns but the key. The value is all that follows the first `=`, just as it's typed.
+```text
+2 updated
+```
+- **The other columns keep their values,** and the copies are kept in step. `--set` can be repeated, for any
+  columns but the key. The value is all that follows the first `=`, just as it's typed.
 - **All the rows change, or none does.** A key that has no row makes the request bad.
 - **A row that's held, or that a check would hold, is refused** with exit code 3, since the columns that
-  it keeps may be wrong. Run `check`, and then `put` or `trust` the row. So is any row while a page of an
-  index or summary is bad, unless only people are known to have changed the table. An update that sets every
-  column but the key keeps nothing, and settles the row as a `put` does.
+  it keeps may be wrong. Run `check`, and then settle the row. Every row is refused while a page of a copy
+  can't be read, unless only people are known to have changed the table. But an update that sets every
+  column except the key keeps nothing, so it's taken as a `put`, and settles the row.
 
 With a million rows, an update of one takes about 10 ms, if only people have changed the table since its
-last check and nothing waits for repair. Otherwise, as in a table that has never been checked, it first
+last check and nothing is marked. Otherwise, as in a table that has never been checked, it first
 compares the table with its copies, which takes about as long as a check.
 
 ## Disposing of expired records
+A disposal has two stages. First `dispose` lists the rows that are due, and changes none. Here those are the
+files that have expired, unless a legal order names their owner.
 ```sh
 candor bank init
 candor bank create-table files id:int owner:text year:int
 candor bank create-index by_year files year --include owner
-candor bank create-table orders id:int customer:text           # legal orders
+candor bank create-table orders id:int customer:text
 candor bank create-index by_customer orders customer
-candor bank create-table register id:int owner:text year:int   # for the auditors
 printf 'id,owner,year\n1,ann,2024\n2,bob,2025\n3,cy,2026\n4,ann,2039\n' | candor bank put files -
 printf 'id,customer\n1,bob\n' | candor bank put orders -
-
-# This lists rows 1 and 3, and changes none. The list is then signed off.
-candor bank dispose files --where 'year<=2026' --unless owner=orders.customer > due.csv
-
-# Meanwhile, another order arrives.
-printf 'id,customer\n2,cy\n' | candor bank put orders -
-
-candor bank dispose files --where 'year<=2026' --unless owner=orders.customer \
-  --approved due.csv --record-in register                      # prints the lines below
-candor bank find register                                      # row 1
+candor bank dispose files --where 'year<=2026' --unless owner=orders.customer | tee due.csv
 ```
 ```text
+4 added, 0 replaced
+1 added, 0 replaced
+id,owner,year
+1,ann,2024
+3,cy,2026
+```
+Once the list is signed off, `dispose --approved` destroys those rows, and can record them in a register for
+the auditors. Here another order arrives in the meantime, so one of them is spared.
+```sh
+printf 'id,customer\n2,cy\n' | candor bank put orders -
+candor bank create-table register id:int owner:text year:int
+candor bank dispose files --where 'year<=2026' --unless owner=orders.customer \
+  --approved due.csv --record-in register
+```
+```text
+1 added, 0 replaced
 key 3: spared, kept by orders
 1 destroyed, 1 spared, 0 already gone
 ```
@@ -94,64 +145,74 @@ key 3: spared, kept by orders
   it's `already gone`, or it's spared because it has `changed since it was listed`, `fails a condition`,
   is `kept by` a table, or is `recorded differently in` the register. Unlisted rows stay.
 - **The register** is another table with the same columns in the same order. A disposal never replaces
-  its rows, and destroys and records all in one transaction.
-- **A destroyed row's bytes may stay in freed space** in the files of its table, indexes and summaries,
-  until that space is reused. Its key or an indexed value may also stay in the catalog, as the boundary
-  between two pages. Neither `dispose` nor `delete` wipes them.
+  its rows, and it destroys and records all of its rows or none.
 
 With a million rows, 10,000 orders and 100,000 approved, a disposal takes about 0.5 s and 80 MB. The
-list, and the values that each `--unless` looks for, are held in memory.
+list, and the values that each `--unless` looks for, are kept in memory.
 
 ## How a check works
-One scan of a table checks its pages, and gives a checksum for every key range of every index and
-summary. Only the ranges that differ are compared entry by entry, and they share further scans, as
-many to a scan as `--batch` allows. The copies then vote on each disputed cell of each row.
+Tables and copies are stored in pages, each with a checksum. A *bad page* is one that fails its checks, or that
+the disk fails to read. The *catalog* says where every page is. It's kept in two files, `catalog` and
+`catalog.copy`, and either can be lost.
+
+One scan of a table checks its pages, and gives a checksum for every range of keys in every copy. Only the
+ranges that differ are compared entry by entry, and they share further scans, as many to a scan as `--batch`
+allows. The table and its copies then vote on each disputed value.
 
 | What's found | At fault | What happens |
 |-|-|-|
 | A bad page of an index or summary | That copy | `repair` rebuilds the range |
 | An entry that's outvoted, or is merely missing on a tie | That copy | `repair` rebuilds it |
 | A bad page of the table | The table | You `restore` it from a CSV backup. What needs it waits, and if the table has a summary, all its repairs do |
-| A row that's outvoted, or a tie that would erase an index's word | The table, or unknown | The row is held until you `put` or `delete` it, or `trust` the table |
+| A row that's outvoted, or a tie that would erase or change an index's entry | The table, or unknown | The row is held until you settle it |
 | A settled row that has changed before its repair | The table | The row is held again |
 | A page that the check couldn't read, and that reads again | Unknown | If a row may have gone wrong, all the table's repairs wait for another `check` |
-| A row that has changed by itself since the check | Unknown | Bad pages and groups wait for another `check` |
-
-A bad page is one that fails its checks, or that the disk fails to read. The catalog, which says where
-every page is, is kept in two files, `catalog` and `catalog.copy`, and either can be lost.
+| A row that has changed by itself since the check | Unknown | Bad pages of copies, and the summaries, wait for another `check` |
 
 With a million rows, two indexes and a summary, a clean check takes about 0.6 s and 13 MB. Rows that
-are put, a query's answer and a check's findings are held in memory.
+are put, a query's answer and a check's findings are kept in memory.
 
 ## Limits
 A wrong row can still win a vote, and then be listed as due, in these ways. Most need a second fault, and a
 second index on the column guards against most of them.
 - **The index that knew better is damaged too.** It has lost the entry, or the entry's page is still bad when
-  `repair` runs, even if it reads again between two steps. A lone summary can't hold the row.
+  `repair` runs, even if it reads again between two steps. A lone summary that still has the true value
+  loses to its table.
 - **Enough copies tell the same lie** as the table. One that's waiting for repair may have no vote.
 - **Wrong rows cancel out in a summary, and the index can't show that,** since it lacks the summary's
   column or is wrong too. Two rows that swap both owner and year outvote an index on the year alone, with the
   help of a summary of years by owner.
-- **A row appears by itself** in a table with one index and no summary. So a lost `delete` is undone there too.
+- **A row appears by itself** in a table with one index and no summary. So a `delete` or a disposal that
+  the table loses is undone in the index too.
 - **Only summaries knew of it, and one isn't heard.** A write failed to read that summary, or corrected another
   wrong row, or settled a row whose hold took in the whole summary. Or the row was updated while a page of its
-  table was bad.
+  table was bad, and then a sound row may be held in its place.
 - **A check forgets that `repair` saw the table change by itself.** If no copy shows which row it was, the next
   repair accepts it.
 
 These can hurt too:
-- **Never remove `writer.lock`, or replace the folder, while a command runs.** A finished write can be lost.
-- **Exit code 2 doesn't always mean that nothing changed.** If a command's last sync fails, it has happened.
+- **An older build can't open a database that this one has changed,** even by a check. It doesn't know the
+  catalog's newer fields, so it calls the catalog damaged, though nothing is wrong with it. Back up the folder
+  before you upgrade, if you may want to go back. This build opens every older database.
+- **A destroyed row's bytes may stay in freed space** in the files of its table and copies, until that space is
+  reused. Its key or an indexed value may also stay in the catalog, as the boundary between two pages. Neither
+  `dispose` nor `delete` wipes them.
+- **Never remove `writer.lock`, or replace the folder, while a command runs.** A finished write can be lost,
+  and so can rows of the new folder.
+- **Exit code 2 doesn't always mean that nothing changed.** If one of a command's last syncs fails, it has
+  happened, though it prints only a file error.
 - **An old `catalog` is believed if `catalog.copy` can't be read,** and the next change overwrites the copy.
 - **A CSV file that's cut off in its last cell is accepted,** so 2035 can become 20.
 - **A repeated `--approved`, `--record-in` or `--is` takes the last one,** with no warning.
 - **A key or a query's value that isn't UTF-8 isn't refused.** It names a text with characters from U+10FE80 to
   U+10FEFF, which can't be named as they are.
-- **A write that can't reach an index says nothing.** If the index comes back, a check may blame the new row.
+- **A write that can't reach an index says nothing.** If the index comes back, a check may blame the new row,
+  though it's right.
 - **A query forgets the damage that it meets,** so that it never waits for a writer. Until a check, a
   query that needs only the index still uses an entry that another query refused.
-- **Some work is slow.** A repair takes minutes after millions of rows are settled, and an index on long texts
-  makes the catalog, and so every command, heavy.
+- **Some work is slow.** A repair takes minutes after millions of rows are settled, and that time grows almost
+  as their square. An index on long texts makes the catalog, and so every command, heavy. With 20,000 texts of
+  10 KB, finding one row takes about 1 GB of memory.
 
 ## What's proved, and what's only tested
 The compiler proves some things for every input. The rest is only tested. No rule is proved from end to
