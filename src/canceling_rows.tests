@@ -1,22 +1,17 @@
 // Tests for wrong rows whose errors cancel out in a summary, which then seems to back the table.
 import server/scenarios { run_command }
-import ./helpers { candor, ok, problems, rulings, stored_entries, with_machine }
+import ./helpers { candor, ok, problems, rulings, stored_entries, with_table }
 
 const header = "id,owner,year\n"
 
-fn with_rows(index: Str, summary: Str, rows: Str, scene: fn()) {
-  with_machine(() => {
-    _ = ok("init --practice --page-size 1")
-    _ = ok("create-table t id:int owner:text year:int")
-    _ = ok("create-index i t {index}")
-    _ = ok("create-summary s t {summary}")
-    _ = ok("put t -", header + rows)
-    scene()
-  })
+fn index_and_summary(index: Str, summary: Str) -> List<Text> {
+  ["create-index i t {index}", "create-summary s t {summary}"]
 }
 
+const two_rows = header + "1,ann,2035\n2,bob,2025\n"
+
 fn with_swapped_years(index: Str, scene: fn()) {
-  with_rows(index, "year", "1,ann,2035\n2,bob,2025\n", () => {
+  with_table(index_and_summary(index, "year"), two_rows, page_size: 1, () => {
     if each(true, false) { _ = ok("check") }
     _ = ok("tamper t set 1 ann 2025")
     _ = ok("tamper t set 2 bob 2035")
@@ -47,7 +42,7 @@ test "so does a bad page that hides one of them" with scenarios {
 }
 
 test "a summary still outvotes an index while only people change the table" with scenarios {
-  with_rows("owner --include year", "year", "1,ann,2035\n2,bob,2025\n", () => {
+  with_table(index_and_summary("owner --include year", "year"), two_rows, page_size: 1, () => {
     if each(true, false) { _ = ok("check") }
     if each(true, false) { _ = ok("tamper i rot 2") }
     _ = ok("put t -", header + "2,bob,2035\n")
@@ -57,7 +52,7 @@ test "a summary still outvotes an index while only people change the table" with
 }
 
 test "it does so beside a wrong row too, if all that the index says is heard" with scenarios {
-  with_rows("owner --include year", "year", "1,ann,2035\n2,bob,2025\n", () => {
+  with_table(index_and_summary("owner --include year", "year"), two_rows, page_size: 1, () => {
     _ = ok("tamper t set 2 bob 2000")
     _ = ok("tamper i set ann 1 2040")
     expect rulings().has("repair i (outvoted 2 to 1)")
@@ -102,7 +97,7 @@ test "whichever rows are written or hidden, the index keeps its word on the rest
   set_time_limit(120s)
   (index, summary) = each(pairs_of_copies)
   years: List<Year?> = [1, 2, each<Year?>(1, 3), each<Year?>(2, none)]
-  with_rows(index, summary, "", () => {
+  with_table(index_and_summary(index, summary), header, page_size: 1, () => {
     for at, year in years { write_row(at + 1, year) }
     if is_checked { _ = ok("check") }
     var shuffled = copy years, kept = stored_entries(0)

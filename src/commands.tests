@@ -1,6 +1,6 @@
 // Compares whole runs of commands with a plain model, which is written from the spec alone.
 import server/scenarios { read_file_bytes }
-import ./helpers { candor, ok, problems, with_machine }
+import ./helpers { candor, ok, problems, with_table }
 
 type Id = Int where 1 <= it <= 8
 type Owner = ann | bob | cy
@@ -13,17 +13,11 @@ fn csv_of(rows: Rows) -> Text {
   "id,owner,year\n" + rows.map((id, row) => "{id},{row.owner.name},{row.year}\n").sorted().join("")
 }
 
-fn with_table(rows: Rows, scene: fn()) {
-  with_machine(() => {
-    _ = ok("init --practice --page-size 24")
-    _ = ok("create-table t id:int owner:text year:int")
-    _ = ok("create-index by_owner t owner")
-    _ = ok("create-index by_year t year --include owner")
-    _ = ok("create-summary owners t owner --sum year")
-    _ = ok("put t -", csv_of(rows))
-    scene()
-  })
-}
+const copies: List<Text> = [
+  "create-index by_owner t owner",
+  "create-index by_year t year --include owner",
+  "create-summary owners t owner --sum year",
+]
 
 // What the derived copies hold: each entry's value by its copy and key, as the report words them.
 type Entries = Map<(Text, Text), Text>
@@ -76,7 +70,7 @@ test "the report lists each missing, extra and altered entry exactly once" (
   lies: List<Lie>,
   batch: Id,
 ) with scenarios {
-  with_table(rows, () => {
+  with_table(copies, csv_of(rows), page_size: 24, () => {
     expected = entries_of(rows)
     var stored = copy expected, lines = List<Text>()
     for lie in lies.first_items(10) { tell(lie, edit stored) }
@@ -159,7 +153,7 @@ test "whatever happens, a query is right or refused, and all can be mended" (
   events: List<Event>,
 ) with scenarios {
   set_time_limit(120s)
-  with_table(start, () => {
+  with_table(copies, csv_of(start), page_size: 24, () => {
     var rows = copy start, unused: Entries = Map()
     for event in events.first_items(12) {
       match event {
@@ -214,7 +208,7 @@ test "a row that changes in the table alone is never served, or spread by a repa
   id: Id,
   wrong: Row?,
 ) with scenarios {
-  with_table(rows, () => {
+  with_table(copies, csv_of(rows), page_size: 24, () => {
     _ = ok(match wrong {
       some(row) => "tamper t set {id} {row.owner.name} {row.year}"
       none => "tamper t drop {id}"

@@ -1,7 +1,7 @@
 import server/scenarios {
   CommandResult, check_all_or_nothing, check_concurrent, read_file_bytes, run_command, write_file,
 }
-import ./helpers { candor, ok, refusal, with_machine }
+import ./helpers { candor, ok, refusal, with_machine, with_table }
 
 const header = "id,owner,year,note\n"
 const rows = header + "1,ann,2020,a\n2,bob,2026,b\n3,cy,2027,c\n4,ann,2039,d\n10,dee,999,e\n"
@@ -78,11 +78,8 @@ test "a bad condition is refused, and changes nothing" with scenarios {
 }
 
 test "<> is refused as an operator, but not as a value" with scenarios {
-  with_machine(() => {
-    _ = ok("init --practice")
-    _ = ok("create-table t id:int owner:text year:int")
-    _ = ok("create-index i t year --include owner")
-    _ = ok("put t -", "id,owner,year\n1,17,2020\n2,<>,2021\n3,ann,2035\n4,bob,2024\n")
+  odd_owners = "id,owner,year\n1,17,2020\n2,<>,2021\n3,ann,2035\n4,bob,2024\n"
+  with_table(["create-index i t year --include owner"], odd_owners, () => {
     start = "dispose t --where 'year<=2026' --where"
     expect candor("{start} 'owner<>17'") == refusal(2, "<> isn't an operator; use != in owner<>17")
     expect ok("{start} 'owner!=<>'") == "id,owner,year\n1,17,2020\n4,bob,2024\n"

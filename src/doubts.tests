@@ -1,8 +1,6 @@
 // Tests for an update that meets damage.
 import server/scenarios { run_command }
-import ./helpers {
-  ann_and_bob, candor, expect_refusal, ok, problems, stored_entries, with_ann_and_bob,
-}
+import ./helpers { ann_and_bob, candor, expect_refusal, ok, problems, stored_entries, with_table }
 
 const held = "row 1 of t is held until it's settled"
 const doubted = "t may be wrong about row 1; run check"
@@ -16,7 +14,7 @@ const witnesses: List<List<Text>> = [
 ]
 
 test "a wrong row isn't updated, before a check or after it" with scenarios {
-  with_ann_and_bob(() => {
+  with_table(() => {
     for definition in each(witnesses) { _ = ok(definition) }
     if each(true, false) { _ = ok("check") }
     _ = ok("tamper t set 1 ann 2025")
@@ -33,7 +31,7 @@ test "a wrong row isn't updated, before a check or after it" with scenarios {
 }
 
 test "a wrong row doesn't stop an update of another, which leaves it to be found" with scenarios {
-  with_ann_and_bob(() => {
+  with_table(() => {
     for definition in each(witnesses) { _ = ok(definition) }
     _ = ok("tamper t set 1 ann 2025")
     if each(true, false) { _ = problems() }
@@ -43,7 +41,7 @@ test "a wrong row doesn't stop an update of another, which leaves it to be found
 }
 
 test "an update of every column settles its row, as a put does" with scenarios {
-  with_ann_and_bob(() => {
+  with_table(() => {
     _ = ok("create-index i t year")
     _ = ok("tamper t set 1 ann 2025")
     _ = problems()
@@ -54,7 +52,7 @@ test "an update of every column settles its row, as a put does" with scenarios {
 }
 
 test "a trusted row can be updated, unless it has changed since" with scenarios {
-  with_ann_and_bob(() => {
+  with_table(() => {
     _ = ok("create-index i t year")
     _ = ok("tamper t set 1 ann 2025")
     _ = problems()
@@ -66,7 +64,7 @@ test "a trusted row can be updated, unless it has changed since" with scenarios 
 }
 
 test "a lost row isn't brought back, and a bad request comes before its hold" with scenarios {
-  with_ann_and_bob(() => {
+  with_table(() => {
     _ = ok("create-index i t year")
     _ = ok("tamper t drop 1")
     options = each("--set owner=ann", "--set owner=ann --set year=2031")
@@ -78,7 +76,7 @@ test "a lost row isn't brought back, and a bad request comes before its hold" wi
 }
 
 test "a hold on a whole table stops an update of any row" with scenarios {
-  with_ann_and_bob(() => {
+  with_table(() => {
     for name in ["a", "b"] { _ = ok("create-summary {name} t owner") }
     _ = ok("tamper t drop 2")
     expect_refusal("update t 1 --set year=2050", 3, doubted)
@@ -92,7 +90,7 @@ test "a hold on a whole table stops an update of any row" with scenarios {
 }
 
 test "damage that a check would blame on a copy doesn't stop an update" with scenarios {
-  with_ann_and_bob(() => {
+  with_table(() => {
     _ = ok("create-index i t year")
     _ = ok("create-summary s t owner --sum year")
     _ = ok("tamper {each("i rot 1", "i drop 2031", "i set 2025 1", "s rot 1", "s drop ann")}")
@@ -105,7 +103,7 @@ test "damage that a check would blame on a copy doesn't stop an update" with sce
 }
 
 test "a bad table page stops an update of its own rows alone" with scenarios {
-  with_ann_and_bob("--page-size 1", () => {
+  with_table(page_size: 1, () => {
     _ = ok("create-index i t year")
     _ = ok("create-summary s t owner --sum year")
     _ = ok("tamper t rot 2")
@@ -123,7 +121,7 @@ test "a bad table page stops an update of its own rows alone" with scenarios {
 }
 
 test "a row isn't let off by a vote that the summaries were kept out of" with scenarios {
-  with_ann_and_bob("--page-size 1", () => {
+  with_table(page_size: 1, () => {
     _ = ok("create-index i t year")
     _ = ok("create-summary s t owner")
     _ = ok("tamper t set 0 cy 2025")
@@ -138,7 +136,7 @@ test "a row isn't let off by a vote that the summaries were kept out of" with sc
 const most_reads = 10
 
 test "no one read error lets an update spread a wrong row" with scenarios {
-  with_ann_and_bob(() => {
+  with_table(() => {
     _ = ok("create-index i t owner --include year")
     _ = ok("tamper t set 1 ann 2025")
     (file, read) = (each("t.table", "i.index"), each(1..=most_reads))
@@ -150,7 +148,7 @@ test "no one read error lets an update spread a wrong row" with scenarios {
 }
 
 test "while the rows are as they were checked, no lie of an index stops an update" with scenarios {
-  with_ann_and_bob(() => {
+  with_table(() => {
     _ = ok("create-index i t year")
     _ = ok("check")
     _ = ok("update t 2 --set owner=dee")
@@ -162,7 +160,7 @@ test "while the rows are as they were checked, no lie of an index stops an updat
 }
 
 test "a check that couldn't hear an index doesn't clear a row of doubt" with scenarios {
-  with_ann_and_bob(() => {
+  with_table(() => {
     _ = ok("create-index i t owner --include year")
     _ = ok("tamper t set 1 ann 2025")
     expect run_command("FAIL=i.index db check").exit_code == 1
@@ -181,7 +179,7 @@ type Events = List<Event> where it.size <= 8
 test "an index has only what people wrote, whatever the table says" (events: Events)
     with scenarios {
   set_time_limit(120s)
-  with_ann_and_bob(() => {
+  with_table(() => {
     _ = ok("create-index i t owner --include year")
     _ = ok("create-summary s t year")
     var truth: List<List<Text>> = [["ann", "1", "2031"], ["bob", "2", "2029"]]

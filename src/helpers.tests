@@ -57,10 +57,13 @@ pub const sample_rows = """
 
   """
 
+const create_records_table =
+  "create-table records id:int owner:text keep_until:int branch:text size:int"
+
 // Makes a table with `sample_rows` in it, two to a page, and its derived copies.
 fn create_records() {
   _ = ok("init --practice --page-size 48")
-  _ = ok("create-table records id:int owner:text keep_until:int branch:text size:int")
+  _ = ok(create_records_table)
   _ = ok("create-index by_owner records owner")
   _ = ok("create-summary branches records branch --sum size")
   _ = ok("put records -", header + sample_rows)
@@ -74,14 +77,35 @@ pub fn with_records(scene: fn()) {
   })
 }
 
+// Makes the same table in one page, and then runs the commands that make its only copies.
+pub fn with_records_and(copies: [Text], scene: fn()) {
+  with_machine(() => {
+    _ = ok("init --practice")
+    _ = ok(create_records_table)
+    _ = ok("put records -", header + sample_rows)
+    for definition in copies { _ = ok(definition) }
+    scene()
+  })
+}
+
 pub const ann_and_bob = "id,owner,year\n1,ann,2031\n2,bob,2029\n"
 
-// Makes a table `t` of two rows, with no derived copy yet.
-pub fn with_ann_and_bob(options: Str = "", scene: fn()) {
+// Makes a database with a table `t`. Then it runs the commands that make its `copies`, and puts the
+// `rows`, which are CSV with a header.
+pub fn with_table(
+  copies: [Text] = [],
+  rows: Str = ann_and_bob,
+  page_size: Int? = none,
+  is_practice: Bool = true,
+  scene: fn(),
+) {
   with_machine(() => {
-    _ = ok("init --practice {options}")
+    var init = if is_practice { "init --practice" } else { "init" }
+    if page_size is some(size) { init.add(" --page-size {size}") }
+    _ = ok(init)
     _ = ok("create-table t id:int owner:text year:int")
-    _ = ok("put t -", ann_and_bob)
+    for definition in copies { _ = ok(definition) }
+    _ = ok("put t -", rows)
     scene()
   })
 }

@@ -5,7 +5,7 @@ import server/scenarios {
   CommandResult, check_all_or_nothing, main_host, read_file_bytes, remove_file, run_command,
   write_file,
 }
-import ./helpers { ann_and_bob, candor, ok, with_ann_and_bob, with_machine }
+import ./helpers { ann_and_bob, candor, ok, with_machine, with_table }
 
 const catalog_files: List<Text> = ["db/catalog", "db/catalog.copy"]
 
@@ -40,7 +40,7 @@ const history: List<Text> = [
 ]
 
 test "either file has every finished command, and the next save restores both" with scenarios {
-  with_ann_and_bob(() => {
+  with_table(() => {
     for command in history[..each(0..=history.size)] { expect candor(command).exit_code <= 1 }
     (before, lost, how) = (state(), each(0, 1), each(Loss.all))
     lose(catalog_files[lost], how)
@@ -56,7 +56,7 @@ test "either file has every finished command, and the next save restores both" w
 }
 
 test "a file that has gone back to an older catalog doesn't undo a command" with scenarios {
-  with_ann_and_bob(() => {
+  with_table(() => {
     path = each(catalog_files)
     older = read_file_bytes(path) else []
     _ = ok("delete t 2")
@@ -79,7 +79,7 @@ fn rows_after_loss() -> Text {
 
 test "whatever fails in a command, losing a file then loses nothing that was seen" with scenarios {
   set_time_limit(120s)
-  with_ann_and_bob(() => {
+  with_table(() => {
     _ = ok("create-index i t year")
 
     // A power cut that comes later may still undo a command that hasn't finished, though it was
@@ -109,7 +109,7 @@ const most_changes = 28
 
 test "a command that's cut off doesn't spoil a copy that the one before it left" with scenarios {
   set_time_limit(120s)
-  with_ann_and_bob(() => {
+  with_table(() => {
     var rows = copy ann_and_bob
     for row in ["3,cy,2040\n", "4,dee,2050\n"] {
       changes = each(0..=most_changes)
@@ -122,7 +122,7 @@ test "a command that's cut off doesn't spoil a copy that the one before it left"
 }
 
 test "an older catalog doesn't undo an update, though the next command was cut off" with scenarios {
-  with_ann_and_bob(() => {
+  with_table(() => {
     older = read_file_bytes("db/catalog") else []
     _ = ok("update t 2 --set year=2040")
     expect not put_until(5, "")
@@ -147,7 +147,7 @@ fn put_back(path: Str, versions: [List<u8>], age: Int) {
 
 test "while one file is up to date, no finished command is lost" (rounds: Rounds) with scenarios {
   set_time_limit(120s)
-  with_ann_and_bob(() => {
+  with_table(() => {
     var versions = catalog_files.map(_ => List<List<u8>>()), rows = copy ann_and_bob
     var outdated: Int? = none
     for id, round in rounds {
@@ -171,7 +171,7 @@ test "while one file is up to date, no finished command is lost" (rounds: Rounds
 }
 
 test "nor is it by a file that has a command which was undone" with scenarios {
-  with_ann_and_bob(() => {
+  with_table(() => {
     path = each(catalog_files)
     first = read_file_bytes(path) else []
     if put_until(each(0..most_changes), "3,cy,2040\n") { return }
@@ -184,7 +184,7 @@ test "nor is it by a file that has a command which was undone" with scenarios {
 }
 
 test "nor by a spare whose command was cut off, if the next one was too" with scenarios {
-  with_ann_and_bob(() => {
+  with_table(() => {
     expect not put_until(14, "3,cy,2040\n")
     undone = read_file_bytes("db/catalog.copy") else []
     expect undone != read_file_bytes("db/catalog")
@@ -201,7 +201,7 @@ fn run_without_warning(command: Str) {
 }
 
 test "a query that runs beside a save doesn't take either file for damaged" with scenarios {
-  with_ann_and_bob(() => {
+  with_table(() => {
     (first, second) = each(("status", "delete t 2"), ("delete t 2", "status"))
     operation = each(1..=90)
     (_, during) = sim.pause_at_file_operation(

@@ -1,5 +1,5 @@
 import server/scenarios { CommandResult, read_file_bytes, remove_file, write_file }
-import ./helpers { candor, ok, refusal, with_ann_and_bob, with_machine }
+import ./helpers { candor, ok, refusal, with_machine, with_table }
 
 test "a new database keeps its tables" with scenarios {
   with_machine(() => {
@@ -47,7 +47,7 @@ test "a folder that has lost its catalog isn't made into a new database" with sc
 }
 
 test "a database whose file `catalog` is lost keeps its tables and marks" with scenarios {
-  with_ann_and_bob(() => {
+  with_table(() => {
     _ = ok("create-index i t year")
     _ = ok("tamper i drop 2031 1")
     expect candor("check") == CommandResult {

@@ -1,9 +1,9 @@
 // Tests for the votes that are taken while a bad page of the table keeps its summaries out.
 import server/scenarios
-import ./helpers { ann_and_bob, candor, ok, problems, rulings, with_ann_and_bob }
+import ./helpers { ann_and_bob, candor, ok, problems, rulings, with_table }
 
 test "a bad page of the table doesn't let a wrong row win" with scenarios {
-  with_ann_and_bob("--page-size 1", () => {
+  with_table(page_size: 1, () => {
     _ = ok("create-index i t year")
     _ = ok("create-summary years t year")
     _ = ok("create-summary owners t owner --sum year")
@@ -28,7 +28,7 @@ const index_states: List<List<Text>> = [
 // `t` and its twin `u` get the same lies, and only `t` gets a bad page.
 test "a row that a full vote would hold is held, whatever a partial one said" with scenarios {
   set_time_limit(120s)
-  with_ann_and_bob("--page-size 1", () => {
+  with_table(page_size: 1, () => {
     _ = ok("create-table u id:int owner:text year:int")
     _ = ok("put u -", ann_and_bob)
     (lie, first, second) =
@@ -56,7 +56,7 @@ test "a row that a full vote would hold is held, whatever a partial one said" wi
 }
 
 fn with_summary(scene: fn()) {
-  with_ann_and_bob("--page-size 1", () => {
+  with_table(page_size: 1, () => {
     _ = ok("create-index i t year")
     _ = ok("create-summary years t year")
     scene()

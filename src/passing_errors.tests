@@ -1,17 +1,9 @@
 // Tests for a read error that doesn't recur. The table is wrong about a row that sound copies know,
 // and one command fails to read a page. The row must still be held.
 import server/scenarios { run_command }
-import ./helpers { candor, expect_refusal, ok, stored_entries, with_machine }
+import ./helpers { candor, expect_refusal, ok, stored_entries, with_table }
 
-fn with_rows(options: Str, definitions: [Text], scene: fn()) {
-  with_machine(() => {
-    _ = ok("init --practice {options}")
-    _ = ok("create-table t id:int owner:text year:int")
-    for definition in definitions { _ = ok(definition) }
-    _ = ok("put t -", "id,owner,year\n1,ann,2035\n2,bob,2031\n")
-    scene()
-  })
-}
+const rows = "id,owner,year\n1,ann,2035\n2,bob,2031\n"
 
 fn expect_hold_to_last(id: Int) {
   for command in ["repair", "check", "repair"] { expect candor(command).exit_code <= 1 }
@@ -24,10 +16,10 @@ const summary = "create-summary s t year"
 
 // A second `rot` undoes the first.
 test "a check that fails to read the index doesn't let a wrong row win" with scenarios {
-  (options, definitions, page) =
-    each<(Text, List<Text>, Int)>(("--page-size 1", [index], 2), ("", [index, summary], 1))
+  (page_size, definitions, page) =
+    each<(Int?, List<Text>, Int)>((1, [index], 2), (none, [index, summary], 1))
 
-  with_rows(options, definitions, () => {
+  with_table(definitions, rows, page_size, () => {
     _ = ok("tamper t set 1 ann 2025")
     _ = ok("tamper i rot {page}")
     expect candor("check").exit_code == 1
@@ -40,7 +32,7 @@ test "a check that fails to read the index doesn't let a wrong row win" with sce
 const new_copies: List<Text> = ["create-index j t year", "create-summary j t year"]
 
 test "a wrong row isn't updated or copied while the index can't be read" with scenarios {
-  with_rows("--page-size 1", [index], () => {
+  with_table([index], rows, page_size: 1, () => {
     _ = ok("tamper t set 1 ann 2025")
     _ = ok("tamper i rot 2")
     expect candor(each(new_copies + ["update t 1 --set owner=al"])).exit_code == 3
@@ -50,7 +42,7 @@ test "a wrong row isn't updated or copied while the index can't be read" with sc
 }
 
 test "a wrong row isn't copied after a read of the table fails" with scenarios {
-  with_rows("--page-size 1", [index], () => {
+  with_table([index], rows, page_size: 1, () => {
     _ = ok("tamper t set 1 ann 2025")
     expect run_command("FAIL=t.table ONLY=1 db {each(new_copies)}").exit_code == 3
     expect_hold_to_last(1)
@@ -58,7 +50,7 @@ test "a wrong row isn't copied after a read of the table fails" with scenarios {
 }
 
 test "no copy is made while another has a bad page" with scenarios {
-  with_rows("", ["{index} --include owner", summary], () => {
+  with_table(["{index} --include owner", summary], rows, () => {
     name = each("i", "s")
     _ = ok("tamper {name} rot 1")
     expect_refusal(each(new_copies), 3, "a page of {name} fails its checks")
@@ -102,7 +94,7 @@ test "whichever read fails, a wrong row is held and the index keeps its word" (
 
   // A lone index that lacks a row is given it.
   if lie is :invented and definitions.size == 1 { return }
-  with_rows(if has_small_pages { "--page-size 1" } else { "" }, definitions, () => {
+  with_table(definitions, rows, page_size: if has_small_pages { 1 } else { none }, () => {
     truth = stored_entries(0)
     _ = ok("tamper t {lie.how}")
     command = each(unlucky_commands).replace("update t 1", "update t {lie.id}")
@@ -115,7 +107,7 @@ test "whichever read fails, a wrong row is held and the index keeps its word" (
 
 test "whichever read of a summary fails, it still ties the vote against two liars" with scenarios {
   set_time_limit(120s)
-  with_rows("", [index, summary, "create-index liar t owner --include year"], () => {
+  with_table([index, summary, "create-index liar t owner --include year"], rows, () => {
     truth = stored_entries(0)
     _ = ok("tamper t set 1 ann 2025")
     _ = ok("tamper liar set ann 1 2025")
@@ -127,7 +119,7 @@ test "whichever read of a summary fails, it still ties the vote against two liar
 }
 
 test "two summaries hold a wrong row, though a check failed to read one of them" with scenarios {
-  with_rows("", [summary, "create-summary u t owner --sum year"], () => {
+  with_table([summary, "create-summary u t owner --sum year"], rows, () => {
     _ = ok("tamper t set 1 ann 2025")
     run_unluckily("check", each("s.summary", "u.summary"), 1)
     if each(false, true) { _ = ok("delete t 2") }

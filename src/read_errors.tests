@@ -1,25 +1,15 @@
 // Tests for a disk that fails to read.
 import system { Fs }
 import server/scenarios { CommandResult, read_file_bytes, run_command, write_file }
-import ./helpers { ann_and_bob, candor, ok, refusal, stored_entries, with_machine }
+import ./helpers { ann_and_bob, candor, ok, refusal, stored_entries, with_table }
 
 // `fault` is a file's name, and then any other variables.
 fn failing(fault: Str, command: Str, input: Str = "") -> CommandResult {
   run_command("FAIL={fault} db {command}", input: input)
 }
 
-fn with_index(scene: fn()) {
-  with_machine(() => {
-    _ = ok("init --practice")
-    _ = ok("create-table t id:int owner:text year:int")
-    _ = ok("create-index i t year")
-    _ = ok("put t -", ann_and_bob)
-    scene()
-  })
-}
-
 test "an index that the disk fails to read doesn't stop the work on its table" with scenarios {
-  with_index(() => {
+  with_table(["create-index i t year"], () => {
     expect failing("i.index", "find t --by year") == CommandResult {
       stdout: "id,owner,year\n2,bob,2029\n1,ann,2031\n",
       stderr: "candor: went around a page of i that fails its checks\n",
@@ -38,7 +28,7 @@ test "an index that the disk fails to read doesn't stop the work on its table" w
 const files: List<Text> = ["t.table", "i.index", "s.summary"]
 
 fn with_copies(scene: fn()) {
-  with_index(() => {
+  with_table(["create-index i t year"], () => {
     _ = ok("create-summary s t owner --sum year")
     write_file("rows.csv", ann_and_bob)
     scene()
@@ -79,7 +69,7 @@ test "any other error stops the command, and marks nothing" with scenarios {
 
 test "a catalog file that the disk fails to read is damaged, but not one that's denied"
     with scenarios {
-  with_index(() => {
+  with_table(["create-index i t year"], () => {
     Fs.read.answer_next(:failed(:other))
     found = candor("find t")
     expect found.stdout == ann_and_bob and found.stderr.ends_with("next saved: catalog\n")

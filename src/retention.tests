@@ -1,4 +1,4 @@
-// Compares disposals with a plain model, which is written from the ticket alone.
+// Compares disposals with a plain model, which follows README.md and shares no code with them.
 import system
 import server/scenarios { CommandResult }
 import ./catalog

@@ -1,6 +1,6 @@
 // Tests for a table that goes wrong between a check and its repair.
 import server/scenarios
-import ./helpers { candor, ok, problems, refusal, stored_entries, with_ann_and_bob }
+import ./helpers { candor, ok, problems, refusal, stored_entries, with_table }
 
 // A second copy that knows the year, and the damage that a check then finds.
 const damaged_copies: List<(Text, Text)> = [
@@ -9,7 +9,7 @@ const damaged_copies: List<(Text, Text)> = [
 ]
 
 test "a row that goes wrong after a check is held, and doesn't win" with scenarios {
-  with_ann_and_bob(() => {
+  with_table(() => {
     (definition, damage) = each(damaged_copies)
     _ = ok("create-index i t year")
     _ = ok(definition)
@@ -27,7 +27,7 @@ test "a row that goes wrong after a check is held, and doesn't win" with scenari
 }
 
 test "a page that goes bad in a settled range isn't rebuilt from a wrong row" with scenarios {
-  with_ann_and_bob(() => {
+  with_table(() => {
     // No copy that names row 1 knows its owner, so its hold takes in the whole of `j`.
     _ = ok("create-index j t owner --include year")
     _ = ok("create-index i t year")
@@ -44,7 +44,7 @@ test "a page that goes bad in a settled range isn't rebuilt from a wrong row" wi
 }
 
 test "a row that goes back to what the check saw doesn't undo a person's write" with scenarios {
-  with_ann_and_bob(() => {
+  with_table(() => {
     _ = ok("create-index i t year")
     _ = ok("tamper i rot 1")
     _ = problems()
@@ -57,7 +57,7 @@ test "a row that goes back to what the check saw doesn't undo a person's write" 
 }
 
 test "nor does a row that goes back to what a whole table was settled with" with scenarios {
-  with_ann_and_bob(() => {
+  with_table(() => {
     _ = ok("create-index i t year")
     for name in ["a", "b"] { _ = ok("create-summary {name} t owner") }
     _ = ok("tamper i rot 1")
@@ -121,7 +121,7 @@ test "repair writes only what people wrote, and their writes don't hold it up" (
   events: Events,
 ) with scenarios {
   set_time_limit(120s)
-  with_ann_and_bob("--page-size {each(1, 100)}", () => {
+  with_table(page_size: each(1, 100), () => {
     _ = ok("create-index j t owner --include year")
     _ = ok("create-summary s t owner --sum year")
 

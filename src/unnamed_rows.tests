@@ -1,19 +1,16 @@
 import server/scenarios
-import ./helpers { candor, header, ok, problems, refusal, rulings, sample_rows, with_machine }
-
-fn with_two_summaries(scene: fn()) {
-  with_machine(() => {
-    _ = ok("init --practice")
-    _ = ok("create-table records id:int owner:text keep_until:int branch:text size:int")
-    _ = ok("put records -", header + sample_rows)
-    _ = ok("create-summary branches records branch --sum size")
-    _ = ok("create-summary owners records owner --sum size")
-    scene()
-  })
+import ./helpers {
+  ann_and_bob, candor, header, ok, problems, refusal, rulings, sample_rows, with_machine,
+  with_records_and, with_table,
 }
 
+const two_summaries: List<Text> = [
+  "create-summary branches records branch --sum size",
+  "create-summary owners records owner --sum size",
+]
+
 test "two summaries that are off alike point to the row where their groups cross" with scenarios {
-  with_two_summaries(() => {
+  with_records_and(two_summaries, () => {
     _ = ok("create-index by_year records keep_until")
     _ = ok("tamper records set 3 ann 2035 south 31")
     expect rulings() == ["held", "held", "the table is outvoted 2 to 1"]
@@ -27,7 +24,7 @@ test "two summaries that are off alike point to the row where their groups cross
 }
 
 test "two summaries hold the rows of a transfer that the table has lost" with scenarios {
-  with_two_summaries(() => {
+  with_records_and(two_summaries, () => {
     _ = ok("tamper records set 4 cy 2028 north 45")
     _ = ok("tamper records set 5 dee 2040 east 45")
     expect problems().last_items(2) == ["held in records: key 4", "held in records: key 5"]
@@ -36,7 +33,7 @@ test "two summaries hold the rows of a transfer that the table has lost" with sc
 }
 
 test "summaries that are off by different amounts are each at fault" with scenarios {
-  with_two_summaries(() => {
+  with_records_and(two_summaries, () => {
     _ = ok("tamper branches set south 2 51")
     _ = ok("tamper owners set ann 2 42")
     expect rulings() == ["repair branches", "repair owners"]
@@ -44,7 +41,7 @@ test "summaries that are off by different amounts are each at fault" with scenar
 }
 
 test "an index with the column clears the table" with scenarios {
-  with_two_summaries(() => {
+  with_records_and(two_summaries, () => {
     _ = ok("create-index by_size records size")
     _ = ok("tamper branches set south 2 51")
     _ = ok("tamper owners set ann 2 41")
@@ -53,7 +50,7 @@ test "an index with the column clears the table" with scenarios {
 }
 
 test "a row that has changed its group is noticed by two summaries on that column" with scenarios {
-  with_two_summaries(() => {
+  with_records_and(two_summaries, () => {
     _ = ok("create-summary branch_counts records branch")
     _ = ok("tamper records set 5 dee 2040 west 50")
     expect problems().last() == "held in records: key 5"
@@ -62,7 +59,7 @@ test "a row that has changed its group is noticed by two summaries on that colum
 }
 
 test "a lost row that no index can name holds the whole table" with scenarios {
-  with_two_summaries(() => {
+  with_records_and(two_summaries, () => {
     _ = ok("tamper records drop 3")
     expect problems().last() == "held in records: all keys"
     expect candor("find records --is 1").exit_code == 3
@@ -74,19 +71,13 @@ test "a lost row that no index can name holds the whole table" with scenarios {
 }
 
 // One summary groups by the year, and the other sums it.
-fn with_years(scene: fn()) {
-  with_machine(() => {
-    _ = ok("init --practice")
-    _ = ok("create-table t id:int owner:text year:int")
-    _ = ok("put t -", "id,owner,year\n1,ann,2031\n2,bob,2029\n")
-    _ = ok("create-summary years t year")
-    _ = ok("create-summary owners t owner --sum year")
-    scene()
-  })
-}
+const year_summaries: List<Text> = [
+  "create-summary years t year",
+  "create-summary owners t owner --sum year",
+]
 
 test "a summary that groups by a column votes with one that sums it" with scenarios {
-  with_years(() => {
+  with_table(year_summaries, () => {
     _ = ok("tamper t set 1 ann 2025")
     expect rulings() == ["held", "held", "held", "the table is outvoted 2 to 1"]
     found = problems()
@@ -100,7 +91,7 @@ test "a summary that groups by a column votes with one that sums it" with scenar
 
 test "a row that's corrected before any check isn't held for the groups that it left"
     with scenarios {
-  with_years(() => {
+  with_table(year_summaries, () => {
     _ = ok("create-summary twin t owner --sum year")
     _ = ok("tamper t set 1 ann 2025")
     _ = ok("put t -", "id,owner,year\n1,ann,2040\n")
@@ -109,7 +100,7 @@ test "a row that's corrected before any check isn't held for the groups that it 
 }
 
 test "a summary that groups by a column can clear the table of a wrong total" with scenarios {
-  with_years(() => {
+  with_table(year_summaries, () => {
     _ = ok("create-summary twin t owner --sum year")
     for name in ["owners", "twin"] { _ = ok("tamper {name} set ann 1 2025") }
     expect rulings() == ["repair owners", "repair twin"]
@@ -117,7 +108,7 @@ test "a summary that groups by a column can clear the table of a wrong total" wi
 }
 
 test "a summary that sums a column can clear the table of wrong groups" with scenarios {
-  with_years(() => {
+  with_table(year_summaries, () => {
     _ = ok("create-summary twin t year")
     for name in ["years", "twin"] {
       _ = ok("tamper {name} drop 2031")
@@ -129,7 +120,7 @@ test "a summary that sums a column can clear the table of wrong groups" with sce
 }
 
 test "a summary that sums a column has no say on changes that keep its total" with scenarios {
-  with_years(() => {
+  with_table(year_summaries, () => {
     _ = ok("create-summary twin t year")
     _ = ok("tamper t set 1 ann 2032")
     _ = ok("tamper t set 2 bob 2028")
@@ -138,7 +129,7 @@ test "a summary that sums a column has no say on changes that keep its total" wi
 }
 
 test "only a copy that would have seen a transfer can clear the table of it" with scenarios {
-  with_years(() => {
+  with_table(year_summaries, () => {
     _ = ok("create-summary twin t owner --sum year")
     (definition, would_see) = each(
       ("create-summary other t owner --sum year", true),
@@ -158,7 +149,7 @@ test "only a copy that would have seen a transfer can clear the table of it" wit
 }
 
 test "a table that's outvoted is held whole if no row is where the groups cross" with scenarios {
-  with_years(() => {
+  with_table(year_summaries, () => {
     _ = ok("put t -", "id,owner,year\n1,ann,1\n2,bob,2\n3,bob,5\n")
     for row in ["1 ann 2", "2 bob 3", "3 bob 4"] { _ = ok("tamper t set {row}") }
     expect problems().last() == "held in t: all keys"
@@ -166,7 +157,7 @@ test "a table that's outvoted is held whole if no row is where the groups cross"
 }
 
 test "a summary with a bad page can't clear the table" with scenarios {
-  with_years(() => {
+  with_table(year_summaries, () => {
     _ = ok("create-summary twin t year")
     _ = ok("tamper twin rot 1")
     _ = ok("tamper t set 1 ann 2025")
@@ -175,7 +166,7 @@ test "a summary with a bad page can't clear the table" with scenarios {
 }
 
 test "groups whose total would overflow are just at fault" with scenarios {
-  with_years(() => {
+  with_table(year_summaries, () => {
     most = Int.max_value()
     for year in [most, most - 1, most - 2] { _ = ok("tamper years set {year} {most}") }
     for year in [-most, 1 - most, 2 - most] { _ = ok("tamper years set {year} {-most}") }
@@ -213,10 +204,7 @@ test "any one or two copies hold a wrong row just when NOTES.md says that they c
     ("set 4 ann 2029", 4, witnesses.size == 2),  // A lone index that lacks a row is given it.
   )
 
-  with_machine(() => {
-    _ = ok("init --practice")
-    _ = ok("create-table t id:int owner:text year:int")
-    _ = ok("put t -", "id,owner,year\n1,ann,2031\n2,bob,2029\n3,bob,2031\n")
+  with_table(rows: ann_and_bob + "3,bob,2031\n", () => {
     for one in witnesses { _ = ok(one.definition) }
     _ = ok("tamper t {lie}")
     found = problems()

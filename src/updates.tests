@@ -1,14 +1,12 @@
 import server/scenarios { CommandResult, check_all_or_nothing, check_concurrent, write_file }
 import ./helpers {
-  candor, expect_refusal, header, ok, refusal, sample_rows, with_machine, with_records,
+  ann_and_bob, candor, expect_refusal, header, ok, refusal, sample_rows, with_machine, with_records,
+  with_table,
 }
 
 test "a year is extended and an owner corrected, but no row is added" with scenarios {
-  with_machine(() => {
-    _ = ok("init")
-    _ = ok("create-table t id:int owner:text year:int")
-    _ = ok("create-index i t year --include owner")
-    _ = ok("put t -", "id,owner,year\n1,ann,2031\n2,bob,2029\n3,cy,2035\n10,dee,2040\n")
+  rows = ann_and_bob + "3,cy,2035\n10,dee,2040\n"
+  with_table(["create-index i t year --include owner"], rows, is_practice: false, () => {
     expect ok("update t 2 10 2 --set year=2040") == "2 updated\n"
     expect ok("update t 3 --set 'owner=a=b, c' --set year=2030") == "1 updated\n"
     expect candor("update t 1 977 --set year=2050") == refusal(2, "t has no row 977")
@@ -113,7 +111,7 @@ test "an update and another command at once act as if one ran after the other" w
   })
 }
 
-// The rest of this file compares updates with a plain model, which is written from the ticket.
+// The rest of this file compares updates with a plain model, which shares no code with them.
 type Id = Int where 1 <= it <= 5
 type Ids = List<Id> where 1 <= it.size <= 3
 type Owner = ann | bob | cy

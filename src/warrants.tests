@@ -1,5 +1,5 @@
 import server/scenarios
-import ./helpers { candor, ok, problems, rulings, stored_entries, with_machine }
+import ./helpers { candor, ok, problems, rulings, stored_entries, with_machine, with_table }
 
 // Rows 1 to 200 are ann's. The index has lost each odd one, and a check has marked those in
 // stretches, which take in the sound entries between them.
@@ -40,20 +40,12 @@ test "a row that moves into a marked stretch doesn't gain a witness by the repai
   })
 }
 
-fn with_two_rows(scene: fn()) {
-  with_machine(() => {
-    _ = ok("init --practice")
-    _ = ok("create-table t id:int owner:text year:int")
-    _ = ok("create-index i t owner --include year")
-    _ = ok("put t -", "id,owner,year\n1,ann,2031\n2,bob,2029\n")
-    scene()
-  })
-}
+const index = "create-index i t owner --include year"
 
 const lost_row_2: List<Text> = [`extra in i: owner="bob" id=2 year=2029`, "held in t: key 2"]
 
 test "a bad page that reads again keeps the entry of a row that's lost" with scenarios {
-  with_two_rows(() => {
+  with_table([index], () => {
     _ = ok("tamper i rot 1")
     _ = problems()
     _ = ok("tamper i rot 1")
@@ -64,7 +56,7 @@ test "a bad page that reads again keeps the entry of a row that's lost" with sce
 }
 
 test "settling one row gives no leave to erase another" with scenarios {
-  with_two_rows(() => {
+  with_table([index], () => {
     // No copy that names row 1 knows its owner, so its hold takes in the whole of `i`.
     _ = ok("create-index by_year t year")
     _ = ok("create-summary years t id")
@@ -81,7 +73,7 @@ test "settling one row gives no leave to erase another" with scenarios {
 }
 
 test "a row whose hold takes in a whole index can be settled" with scenarios {
-  with_two_rows(() => {
+  with_table([index], () => {
     _ = ok("create-summary years t year")
     _ = ok("create-summary twin t year")
     _ = ok("create-summary third t year")
@@ -100,7 +92,7 @@ test "a row whose hold takes in a whole index can be settled" with scenarios {
 }
 
 test "an entry that was outvoted on one cell isn't erased once its row is lost" with scenarios {
-  with_two_rows(() => {
+  with_table([index], () => {
     _ = ok("create-summary owners t owner --sum year")
     _ = ok("tamper i set bob 2 1999")
     expect rulings() == ["repair i (outvoted 2 to 1)"]
@@ -111,7 +103,7 @@ test "an entry that was outvoted on one cell isn't erased once its row is lost" 
 }
 
 test "an entry that has changed since it was outvoted needs another vote" with scenarios {
-  with_two_rows(() => {
+  with_table([index], () => {
     _ = ok("create-summary owners t owner")
     _ = ok("tamper i set cy 3 2040")
     expect rulings() == ["repair i (outvoted 2 to 1)"]
@@ -122,7 +114,7 @@ test "an entry that has changed since it was outvoted needs another vote" with s
 }
 
 test "a missing entry isn't filled in from a row that has gone wrong since" with scenarios {
-  with_two_rows(() => {
+  with_table([index], () => {
     _ = ok("create-index by_year t year")
     _ = ok("tamper i drop ann 1")
     expect problems() == [`missing from i: owner="ann" id=1 year=2031`]
@@ -133,7 +125,7 @@ test "a missing entry isn't filled in from a row that has gone wrong since" with
 }
 
 test "an index that has a row twice has one vote on what both entries say" with scenarios {
-  with_two_rows(() => {
+  with_table([index], () => {
     _ = ok("tamper i set cy 2 2029")
     _ = ok("tamper t drop 2")
     expect rulings() == ["held", "held", "the vote is tied 1 to 1"]
@@ -141,7 +133,7 @@ test "an index that has a row twice has one vote on what both entries say" with 
 }
 
 test "an entry that was outvoted is sound again once a person writes it" with scenarios {
-  with_two_rows(() => {
+  with_table([index], () => {
     _ = ok("create-summary owners t owner --sum year")
     (stray, lost_write) = each(("cy 3 2040", "drop 3"), ("bob 2 2040", "set 2 bob 2029"))
     _ = ok("tamper i set {stray}")
@@ -234,17 +226,13 @@ test "whatever happens, repair erases only what was outvoted or settled" (
   has_other_copies: Bool,
 ) with scenarios {
   set_time_limit(120s)
-  with_machine(() => {
-    _ = ok("init --practice")
-    _ = ok("create-table t id:int owner:text year:int")
-    _ = ok("create-index i t owner --include year")
-    if has_other_copies {
-      _ = ok("create-index by_year t year")
-      _ = ok("create-summary owners t owner --sum year")
-    }
+  var copies: List<Text> = [index]
+  if has_other_copies {
+    copies.extend(["create-index by_year t year", "create-summary owners t owner --sum year"])
+  }
 
-    neighbors = List.filled_by(66, n => "{n + 10},{if n < 33 { "amy" } else { "cy" }},9\n")
-    _ = ok("put t -", "id,owner,year\n1,ann,1\n2,bob,2\n" + neighbors.join(""))
+  neighbors = List.filled_by(66, n => "{n + 10},{if n < 33 { "amy" } else { "cy" }},9\n")
+  with_table(copies, "id,owner,year\n1,ann,1\n2,bob,2\n" + neighbors.join(""), () => {
     var leave = Leave {}
     for (event, response) in rounds {
       leave.apply(event)

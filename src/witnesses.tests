@@ -1,7 +1,7 @@
 // Tests for the harm that the votes are there to prevent. The table goes wrong about row 1, while
 // copies that were never damaged know the truth. Whatever else has happened, the row must be held.
 import server/scenarios { read_file_bytes, write_file }
-import ./helpers { candor, ok, with_machine }
+import ./helpers { ann_and_bob, candor, ok, with_machine, with_table }
 
 type Commands = List<Text>
 
@@ -29,12 +29,10 @@ fn run_all(commands: [Text]) {
   for command in commands { expect candor(command).exit_code <= 1 }
 }
 
-fn with_row(scene: fn()) {
-  with_machine(() => {
-    write_file("rows.csv", "id,owner,year\n1,ann,2031\n2,bob,2029\n3,dee,2040\n")
-    _ = ok("init --practice")
-    _ = ok("create-table t id:int owner:text year:int")
-    _ = ok("put t rows.csv")
+fn with_weak_index(scene: fn()) {
+  rows = ann_and_bob + "3,dee,2040\n"
+  with_table(rows: rows, () => {
+    write_file("rows.csv", rows)
     _ = ok("create-index weak t owner --include year")
     run_all(each(sound_copies))
     scene()
@@ -47,7 +45,7 @@ fn expect_row_is_held() {
 }
 
 test "an index that's known to be wrong never helps a wrong row to win" with scenarios {
-  with_row(() => {
+  with_weak_index(() => {
     run_all(each(known_damage))
     _ = ok("tamper t {each(lies)}")
     if each(false, true) { run_all(["repair"]) }
@@ -56,7 +54,7 @@ test "an index that's known to be wrong never helps a wrong row to win" with sce
 }
 
 test "a repair never helps the table to undo a person's write" with scenarios {
-  with_row(() => {
+  with_weak_index(() => {
     write_file("new.csv", "id,owner,year\n1,ann,2050\n")
     _ = ok("create-index twin t year")
     _ = ok("tamper weak {each("drop ann 1", "set ann 1 2025", "set ann 1 2050")}")
@@ -82,7 +80,7 @@ const after_settling: List<Commands> = [[], ["check"], ["repair --steps 1 --batc
 
 test "a settlement never helps a wrong row to win" with scenarios {
   set_time_limit(120s)
-  with_row(() => {
+  with_weak_index(() => {
     run_all(each(settlements) + each(after_settling))
     _ = ok("tamper t {each(lies)}")
     if each(false, true) { run_all(["repair"]) }
@@ -91,7 +89,7 @@ test "a settlement never helps a wrong row to win" with scenarios {
 }
 
 test "a settlement stands while only people change the table" with scenarios {
-  with_row(() => {
+  with_weak_index(() => {
     write_file("new.csv", "id,owner,year\n1,eve,2050\n4,eve,2051\n")
     run_all(each(settlements) + each(after_settling))
     run_all(
