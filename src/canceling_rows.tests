@@ -1,6 +1,6 @@
 // Tests for wrong rows whose errors cancel out in a summary, which then seems to back the table.
-import server/scenarios { run_command }
-import ./helpers { candor, ok, problems, rulings, stored_entries, with_table }
+import server/scenarios
+import ./helpers { candor, ok, problems, rulings, run_all, run_failing, stored_entries, with_table }
 
 const header = "id,owner,year\n"
 
@@ -118,7 +118,7 @@ test "whichever rows are written or hidden, the index keeps its word on the rest
         :put(id, year) => write_row(id, year)
         :delete(id) => write_row(id, none)
         :hide(page) => _ = candor("tamper i rot {page}")  // There may be no such page.
-        :unlucky_check(read) => _ = run_command("FAIL=i.index ONLY={read} db check")
+        :unlucky_check(read) => _ = run_failing("i.index", "check", only: read)
       }
 
       if event is :correct(id) | :put(id, _) | :delete(id) {
@@ -128,7 +128,7 @@ test "whichever rows are written or hidden, the index keeps its word on the rest
       if event is :hide(_) { kept.retain(entry => stored_entries(0).has(entry)) }
     }
 
-    for command in ["check", "repair", "check", "repair"] { expect candor(command).exit_code <= 1 }
+    run_all(["check", "repair", "check", "repair"])
     expect kept.filter(entry => not stored_entries(0).has(entry)) == []
   })
 }

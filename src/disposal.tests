@@ -1,7 +1,7 @@
 import server/scenarios {
   CommandResult, check_all_or_nothing, check_concurrent, read_file_bytes, run_command, write_file,
 }
-import ./helpers { candor, ok, refusal, with_machine, with_table }
+import ./helpers { candor, ok, refusal, run_failing, with_machine, with_table }
 
 const header = "id,owner,year,note\n"
 const rows = header + "1,ann,2020,a\n2,bob,2026,b\n3,cy,2027,c\n4,ann,2039,d\n10,dee,999,e\n"
@@ -326,7 +326,7 @@ test "a problem in the register stops a disposal" with scenarios {
 }
 
 // With `rows` in list.csv, this destroys the rows 1 and 10.
-const full_disposal = "db dispose t --where 'year<=2026' --unless owner=orders.customer "
+const full_disposal = "dispose t --where 'year<=2026' --unless owner=orders.customer "
   + "--approved list.csv --record-in log"
 
 const every_copy: List<Text> = [
@@ -341,7 +341,7 @@ test "whatever fails, a disposal and its register happen whole or not at all" wi
   set_time_limit(120s)
   with_files(() => {
     write_file("list.csv", header + "1,ann,2020,a\n10,dee,999,e\n")
-    check_all_or_nothing("STRICT=1 {full_disposal}", reads: every_copy)
+    check_all_or_nothing("STRICT=1 db {full_disposal}", reads: every_copy)
   })
 }
 
@@ -357,9 +357,9 @@ test "no other command comes between a disposal's check and its destruction" wit
       "db put log row.csv",
       "db tamper orders drop 1",
       "db find t",
-      full_disposal,
+      "db {full_disposal}",
     )
-    check_concurrent(full_disposal, other, reads: every_copy)
+    check_concurrent("db {full_disposal}", other, reads: every_copy)
   })
 }
 
@@ -372,7 +372,7 @@ test "no one read error gets a kept row destroyed, or a record replaced" with sc
     record = "10,dee,1,other\n"
     _ = ok("put log -", header + record)
     (file, read) = (each(files[2..]), each(1..=most_reads))
-    outcome = run_command("FAIL={file} ONLY={read} {full_disposal}")
+    outcome = run_failing(file, full_disposal, only: read)
     if read == most_reads { expect outcome.exit_code == 1 }  // So no read was left out.
     expect candor("check").exit_code == 0 or candor("repair").exit_code == 0
     if outcome.exit_code == 3 {
@@ -388,8 +388,8 @@ test "no one read error gets a kept row destroyed, or a record replaced" with sc
 test "a list is whole or refused, whichever read fails" with scenarios {
   with_files(() => {
     (file, read) = (each("t.table", "orders.table"), each(1..=most_reads))
-    command = "db dispose t --where 'year<=2026' --unless owner=orders.customer"
-    outcome = run_command("FAIL={file} ONLY={read} {command}")
+    command = "dispose t --where 'year<=2026' --unless owner=orders.customer"
+    outcome = run_failing(file, command, only: read)
     is_refused = read < most_reads and outcome.exit_code == 3
     expect (outcome.exit_code, outcome.stdout)
       == if is_refused { (3, "") } else { (0, header + "1,ann,2020,a\n10,dee,999,e\n") }

@@ -1,6 +1,8 @@
 // Tests for an update that meets damage.
-import server/scenarios { run_command }
-import ./helpers { ann_and_bob, candor, expect_refusal, ok, problems, stored_entries, with_table }
+import server/scenarios
+import ./helpers {
+  ann_and_bob, candor, expect_refusal, ok, problems, run_failing, stored_entries, with_table,
+}
 
 const held = "row 1 of t is held until it's settled"
 const doubted = "t may be wrong about row 1; run check"
@@ -140,7 +142,7 @@ test "no one read error lets an update spread a wrong row" with scenarios {
     _ = ok("create-index i t owner --include year")
     _ = ok("tamper t set 1 ann 2025")
     (file, read) = (each("t.table", "i.index"), each(1..=most_reads))
-    outcome = run_command("FAIL={file} ONLY={read} db update t 1 --set owner=cy")
+    outcome = run_failing(file, "update t 1 --set owner=cy", only: read)
     if read == most_reads { expect outcome.stderr.contains(doubted) }  // So no read was left out.
     expect outcome.exit_code == 3 and outcome.stdout == ""
     expect stored_entries(0) == [["ann", "1", "2031"], ["bob", "2", "2029"]]
@@ -163,7 +165,7 @@ test "a check that couldn't hear an index doesn't clear a row of doubt" with sce
   with_table(() => {
     _ = ok("create-index i t owner --include year")
     _ = ok("tamper t set 1 ann 2025")
-    expect run_command("FAIL=i.index db check").exit_code == 1
+    expect run_failing("i.index", "check").exit_code == 1
     expect_refusal("update t 1 --set owner=cy", 3, doubted)
   })
 }

@@ -1,4 +1,5 @@
-// Runs main on a disk that a command's variables set up, as in `FAIL=i.index db check`.
+// Runs main on a disk that a command's variables set up, as in `STRICT=1 db check`. Tests get
+// the one whose reads fail through `helpers.run_failing`.
 import io
 import system { At, Disk, FileAccess, FsError, OpenFile, OpenMode, Stat }
 import ./main as program

@@ -18,6 +18,24 @@ pub fn ok(command: Str, input: Str = "") -> Text {
   outcome.stdout
 }
 
+// Runs commands that may find problems, but that mustn't be refused.
+pub fn run_all(commands: [Text]) {
+  for command in commands { expect candor(command).exit_code <= 1 }
+}
+
+// Runs a command while the disk fails each read of one of the database's files, or `only` the read
+// with that number. Number 0 is the file's opening. The `reason` `other` is an I/O error.
+pub fn run_failing(
+  file: Str,
+  command: Str,
+  only: Int? = none,
+  reason: Str = "other",
+  input: Str = "",
+) -> CommandResult {
+  which = if only is some(number) { "ONLY={number}" } else { "" }
+  run_command("FAIL={file} {which} REASON={reason} db {command}", input: input)
+}
+
 pub fn refusal(exit_code: Int, message: Str) -> CommandResult {
   CommandResult { exit_code, stderr: "candor: {message}\n" }
 }

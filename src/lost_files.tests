@@ -5,7 +5,7 @@ import server/scenarios {
   CommandResult, check_all_or_nothing, main_host, read_file_bytes, remove_file, run_command,
   write_file,
 }
-import ./helpers { ann_and_bob, candor, ok, with_machine, with_table }
+import ./helpers { ann_and_bob, candor, ok, run_all, with_machine, with_table }
 
 const catalog_files: List<Text> = ["db/catalog", "db/catalog.copy"]
 
@@ -41,7 +41,7 @@ const history: List<Text> = [
 
 test "either file has every finished command, and the next save restores both" with scenarios {
   with_table(() => {
-    for command in history[..each(0..=history.size)] { expect candor(command).exit_code <= 1 }
+    run_all(history[..each(0..=history.size)])
     (before, lost, how) = (state(), each(0, 1), each(Loss.all))
     lose(catalog_files[lost], how)
     expect state() == before

@@ -1,7 +1,7 @@
 // Tests for the harm that the votes are there to prevent. The table goes wrong about row 1, while
 // copies that were never damaged know the truth. Whatever else has happened, the row must be held.
 import server/scenarios { read_file_bytes, write_file }
-import ./helpers { ann_and_bob, candor, ok, with_machine, with_table }
+import ./helpers { ann_and_bob, candor, ok, run_all, with_machine, with_table }
 
 type Commands = List<Text>
 
@@ -24,10 +24,6 @@ const known_damage: List<Commands> = [
   ["tamper t drop 2", "tamper weak drop bob 2", "tamper weak rot 1", "check", "tamper weak rot 1"]
     + ["tamper weak drop ann 1", "check"],
 ]
-
-fn run_all(commands: [Text]) {
-  for command in commands { expect candor(command).exit_code <= 1 }
-}
 
 fn with_weak_index(scene: fn()) {
   rows = ann_and_bob + "3,dee,2040\n"

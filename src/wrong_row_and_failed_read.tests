@@ -1,12 +1,12 @@
 // Tests for a read error that doesn't recur. The table is wrong about a row that sound copies know,
 // and one command fails to read a page. The row must still be held.
-import server/scenarios { run_command }
-import ./helpers { candor, expect_refusal, ok, stored_entries, with_table }
+import server/scenarios
+import ./helpers { candor, expect_refusal, ok, run_all, run_failing, stored_entries, with_table }
 
 const rows = "id,owner,year\n1,ann,2035\n2,bob,2031\n"
 
 fn expect_hold_to_last(id: Int) {
-  for command in ["repair", "check", "repair"] { expect candor(command).exit_code <= 1 }
+  run_all(["repair", "check", "repair"])
   refused = candor("dispose t --where 'year<=2026'")
   expect refused.exit_code == 3 and refused.stderr.contains("held in t: key {id} ")
 }
@@ -44,7 +44,7 @@ test "a wrong row isn't updated or copied while the index can't be read" with sc
 test "a wrong row isn't copied after a read of the table fails" with scenarios {
   with_table([index], rows, page_size: 1, () => {
     _ = ok("tamper t set 1 ann 2025")
-    expect run_command("FAIL=t.table ONLY=1 db {each(new_copies)}").exit_code == 3
+    expect run_failing("t.table", each(new_copies), only: 1).exit_code == 3
     expect_hold_to_last(1)
   })
 }
@@ -74,9 +74,9 @@ const witnesses: List<(List<Text>, List<Text>)> = [
 const unlucky_commands: List<Text> =
   new_copies + ["check", "dispose t --where id=2", "update t 1 --set owner=al", "put t -"]
 
-// Runs a command, in which the read with this number fails. Number 0 fails the file's opening.
+// If the command is a put, it writes row 2 as it already is.
 fn run_unluckily(command: Str, file: Str, read: Int) {
-  _ = run_command("FAIL={file} ONLY={read} db {command}", input: "id,owner,year\n2,bob,2031\n")
+  _ = run_failing(file, command, only: read, input: "id,owner,year\n2,bob,2031\n")
 }
 
 // What may come before the next repair.
@@ -99,7 +99,7 @@ test "whichever read fails, a wrong row is held and the index keeps its word" (
     _ = ok("tamper t {lie.how}")
     command = each(unlucky_commands).replace("update t 1", "update t {lie.id}")
     run_unluckily(command, each(files + ["t.table"]), read)
-    for next in each(sequels) { expect candor(next).exit_code <= 1 }
+    run_all(each(sequels))
     expect_hold_to_last(lie.id)
     expect stored_entries(0) == truth
   })
@@ -112,7 +112,7 @@ test "whichever read of a summary fails, it still ties the vote against two liar
     _ = ok("tamper t set 1 ann 2025")
     _ = ok("tamper liar set ann 1 2025")
     run_unluckily(each(unlucky_commands), "s.summary", each(0..=3))
-    for next in each(sequels) { expect candor(next).exit_code <= 1 }
+    run_all(each(sequels))
     expect_hold_to_last(1)
     expect stored_entries(0) == truth
   })
@@ -123,8 +123,49 @@ test "two summaries hold a wrong row, though a check failed to read one of them"
     _ = ok("tamper t set 1 ann 2025")
     run_unluckily("check", each("s.summary", "u.summary"), 1)
     if each(false, true) { _ = ok("delete t 2") }
-    for next in each(sequels) { expect candor(next).exit_code <= 1 }
+    run_all(each(sequels))
     for command in ["repair", "check", "repair"] { expect candor(command).exit_code == 1 }
     expect ok("status").contains("held in t: key 1 ")
+  })
+}
+
+// Each leaves row 1 wrong, in a way that only a read of its page can show. Its year is 2031, unless
+// a person has deleted it. The command that starts with ! meets one read error.
+const histories: List<List<Text>> = [
+  ["tamper t set 1 ann 2025", "!check"],
+  ["tamper t drop 1", "!check"],
+  ["tamper i drop 2031", "check", "tamper t set 1 cy 2025", "!repair"],
+  ["tamper i rot 1", "check", "tamper t set 1 cy 2025", "!repair"],
+  ["tamper t set 1 ann 2025", "check", "tamper t set 1 cy 2025", "!check"],
+  [
+    "tamper t set 1 ann 2025",
+    "check",
+    "delete t 1",
+    "tamper t set 1 ann 2025",
+    "!repair --batch 1",
+  ],
+  ["tamper t drop 1", "check", "tamper t set 1 ann 2031", "!trust t 1", "tamper t drop 1"],
+]
+
+const most_reads = 8
+
+test "no one read error lets a wrong row into a copy, or a true one out" with scenarios {
+  set_time_limit(120s)
+  with_table([index, "create-summary s t owner --sum year"], () => {
+    // So a copy that can name the row is left, whichever one can't be read.
+    _ = ok("create-index j t year --include owner")
+    (history, file, read) =
+      (each(histories), each("t.table", "i.index", "s.summary"), each(1..=most_reads))
+    for command in history {
+      if command.strip_prefix("!") is some(unlucky) {
+        _ = run_failing(file, unlucky, only: read)
+      } else {
+        expect candor(command).exit_code <= 1
+      }
+    }
+
+    expect candor("repair").exit_code <= 1
+    expect not (stored_entries(0) + stored_entries(1)).any(entry => entry.has("2025"))
+    if not history.has("delete t 1") { expect stored_entries(1).has(["ann", "1", "2031"]) }
   })
 }
