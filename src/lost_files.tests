@@ -105,7 +105,14 @@ fn put_until(changes: Int, row: Str) -> Bool {
   outcome.exit_code == 0
 }
 
+// No put here makes this many changes, so one that's allowed them all is never cut off.
 const most_changes = 28
+
+// After this many changes, a put of no rows has written `.unfinished`, but neither catalog file.
+const until_main_is_prepared = 5
+
+// After this many, a put of one row has also saved `catalog.copy`, but hasn't replaced `catalog`.
+const until_spare_is_saved = 14
 
 test "a command that's cut off doesn't spoil a copy that the one before it left" with scenarios {
   set_time_limit(120s)
@@ -125,7 +132,7 @@ test "an older catalog doesn't undo an update, though the next command was cut o
   with_table(() => {
     older = read_file_bytes("db/catalog") else []
     _ = ok("update t 2 --set year=2040")
-    expect not put_until(5, "")
+    expect not put_until(until_main_is_prepared, "")
     expect read_file_bytes("db/.unfinished") is not none
     write_file("db/catalog", older)
     found = candor("find t --is 2")
@@ -185,7 +192,7 @@ test "nor is it by a file that has a command which was undone" with scenarios {
 
 test "nor by a spare whose command was cut off, if the next one was too" with scenarios {
   with_table(() => {
-    expect not put_until(14, "3,cy,2040\n")
+    expect not put_until(until_spare_is_saved, "3,cy,2040\n")
     undone = read_file_bytes("db/catalog.copy") else []
     expect undone != read_file_bytes("db/catalog")
     _ = put_until(each(0..most_changes), "4,dee,2050\n")
