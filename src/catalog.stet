@@ -40,23 +40,13 @@ pub data Table {
   unreadable: List<Span> = [],  // The ranges of the pages that are known to fail their checks.
   holds: List<Hold> = [],
   settled: Map<Span, u64> = Map(),  // The checksum of the rows of each hold that was settled.
+
+  // The facts from which belief.stet works out whether the rows can be believed.
   seal: Seal? = none,  // There's none if the last check missed a row, nor once it's broken.
   was_read_whole: Bool = false,  // Whether the last check is known to have found no bad page.
 
   // Whether a person may have overwritten a wrong row, since the last check that read every page.
   was_written_in_doubt: Bool = false,
-}
-
-// Whether a bad page kept the table's summaries out of the last check's votes.
-pub fn Table.lacks_summary_votes(self) -> Bool {
-  not @unreadable.is_empty()
-    and not @was_read_whole
-    and @derived.any(one => one.shape.role is :summary)
-}
-
-// Whether a page of a copy, which the last check couldn't read, may know of a wrong row.
-pub fn Table.has_missed_witness(self) -> Bool {
-  @derived.any(one => not one.missed_keys().is_empty())
 }
 
 // Whether each table has the pages that it had before.
@@ -110,13 +100,6 @@ pub data Mark {
 }
 
 pub Mark is Bytes { removed = ["faults"] }
-
-// The keys in the pages that the last check couldn't read, and that may know of a wrong row.
-pub fn Derived.missed_keys(self) -> SpanSet {
-  SpanSet.of(
-    @marks.filter(mark => mark.is_bad_page and not mark.was_needless).map(mark => mark.keys)
-  )
-}
 
 pub spec fn is_marked(key: [u8], marks: [Mark]) -> Bool {
   any mark in marks { spans.is_within(key, mark.keys) }

@@ -1,5 +1,6 @@
 // Turns the differences in a table's indexes into disputes about rows, each with what every index
 // says about its row.
+import ./belief
 import ./catalog { Table }
 import ./cells
 import ./differences { Difference }
@@ -42,13 +43,13 @@ pub fn silence_of(source: Table, found: Survey, at: Int) -> Silence {
   }
 
   // Once the summaries can be heard, no blame stands that they may have had no part in.
-  claim if source.lacks_summary_votes() and found.unreadable.is_empty() {
+  claim if belief.lacks_summary_votes(source) and found.unreadable.is_empty() {
     result.condemned.faults.is_empty()
   }
 
   derived = source.derived[at]
-  is_retrial = has_new_witness(source, found)
-  condemned = if is_retrial or (source.lacks_summary_votes() and found.unreadable.is_empty()) {
+  retrial = belief.retrial(source, found)
+  condemned = if retrial is not none {
     Warrants.of_settled(source.settled.keys())
   } else {
     Warrants.of(derived.marks)
@@ -60,26 +61,18 @@ pub fn silence_of(source: Table, found: Survey, at: Int) -> Silence {
 
   // A group that nobody has ruled on may be sound, and the table may not be.
   unruled = derived.marks.filter_map(mark => {
-    if is_retrial or mark.is_bad_page or not mark.is_examined { some(mark.keys) } else { none }
+    if retrial is some(:page_is_back) or mark.is_bad_page or not mark.is_examined {
+      some(mark.keys)
+    } else {
+      none
+    }
   })
 
-  is_confirmed = found.confirms_rows(source)
-  reheard = SpanSet.of(if is_confirmed { [] } else { unruled }).without(bad_pages)
+  standing = belief.standing(source, found)
+  reheard = SpanSet.of(if standing is :confirmed { [] } else { unruled }).without(bad_pages)
   has_gaps = not bad_pages.is_empty() or derived.marks.any(mark => not mark.is_examined)
-  is_partial = not is_confirmed and (has_gaps or source.was_written_in_doubt)
+  is_partial = standing is :written_in_doubt or (standing is :in_doubt and has_gaps)
   Silence { condemned, unheard, hidden_rows, reheard, is_partial }
-}
-
-// Whether a page that had no part in the last check's votes reads again, and its copy differs from
-// the table. Those votes might then have gone another way, so no blame stands.
-fn has_new_witness(source: Table, found: Survey) -> Bool {
-  for at, derived in source.derived {
-    missed = derived.missed_keys()
-    is_back = not missed.without(found.unread_keys(source, at)).is_empty()
-    if is_back and found.copies[at].mismatched_count() > 0 { return true }
-  }
-
-  false
 }
 
 type Finding { row_key: [u8], index: Int, difference: read Difference }

@@ -3,6 +3,7 @@
 // A write settles its row, and puts all of it in every derived copy, where it then outvotes or
 // replaces what they said. But an update speaks only for the columns that it names.
 import ./arguments
+import ./belief
 import ./catalog { Table }
 import ./cells
 import ./failure { Failure }
@@ -20,7 +21,7 @@ pub fn rule_out(folder: Path, source: Table, keys: [List<u8>]) {
     every key in keys { not source.is_row_damaged(key) }
   }
 
-  claim if succeeds and not is_as_checked(source) {
+  claim if succeeds and not belief.needs_no_comparison(source) {
     last survey.of_table(_, scanned, _) returned found
       and identical(scanned.rows, source.rows)
       and last weigh.judge(_, _, weighed) returned judged
@@ -34,7 +35,7 @@ pub fn rule_out(folder: Path, source: Table, keys: [List<u8>]) {
   }
 
   refuse_known(source, keys)
-  if is_as_checked(source) { return }
+  if belief.needs_no_comparison(source) { return }
 
   var reviewed = copy source
   settlements.review(folder, edit reviewed)
@@ -49,20 +50,11 @@ pub fn rule_out(folder: Path, source: Table, keys: [List<u8>]) {
     }
   }
 
-  if not surveyed.confirms_rows(source) and surveyed.unread_copy(source) is some(name) {
+  if not belief.is_confirmed(source, surveyed) and surveyed.unread_copy(source) is some(name) {
     fail Failure.damaged(
       "a page of {name} fails its checks, and may know of a wrong row; run check and repair"
     )
   }
-}
-
-// Whether the rows are those that the last check judged, or that people have written since. A mark
-// may be of a range that had no vote in that check.
-fn is_as_checked(source: Table) -> Bool {
-  source.was_read_whole
-    and source.seal is some(seal)
-    and seal.is_intact(source.rows)
-    and source.derived.all(one => one.marks.is_empty())
 }
 
 // The rows in bad pages, and those that an index differs on while the summaries can't vote.

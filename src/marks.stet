@@ -1,10 +1,10 @@
 // Keeps what's known to be damaged in the catalog, so that queries avoid it until it's repaired.
+import ./belief
 import ./catalog { Derived, Hold, Mark, Table, is_held, is_marked }
 import ./differences { Difference }
 import ./pages
 import ./run_writer { Edit }
 import ./runs { Run }
-import ./seals { Seal }
 import ./shapes { Role }
 import ./spans { Span, SpanSet, is_in, is_within }
 import ./survey { CopySurvey, Range, Survey }
@@ -46,7 +46,7 @@ pub fn record(edit source: Table, found: Survey, judgement: Judgement) {
   }
 
   // It's on record if a bad page kept a summary out of the votes.
-  claim source.lacks_summary_votes()
+  claim belief.lacks_summary_votes(source)
     == (not found.unreadable.is_empty()
       and any one in source.derived { one.shape.role is :summary })
 
@@ -59,12 +59,9 @@ pub fn record(edit source: Table, found: Survey, judgement: Judgement) {
   }
 
   is_table_whole = found.unreadable.is_empty()
-  are_rows_confirmed = found.confirms_rows(source)
-  source.unreadable = found.unreadable
+  are_rows_confirmed = belief.is_confirmed(source, found)
+  belief.record_check(edit source, found)
   source.holds = judgement.holds
-  source.was_read_whole = is_table_whole
-  if is_table_whole and found.unread_copy(source) is none { source.was_written_in_doubt = false }
-  source.seal = if is_table_whole { Seal.of(source.rows, found.checksum) } else { none }
   for at in 0..found.copies.size {
     source.derived[at].marks = marks_of_copy(
       source.derived[at],

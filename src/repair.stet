@@ -6,6 +6,7 @@
 // between, so a difference in an index that nobody has ruled on is left for the next check, and so
 // are bad pages and summaries' groups once the table's seal is broken. Everything waits for one if
 // a page that the check couldn't read turns out to be sound, since it had no part in the votes.
+import ./belief
 import ./catalog { Derived, Mark, Table }
 import ./derive { Request }
 import ./marks
@@ -18,7 +19,8 @@ pub type Readiness = ready | needs_check | needs_table
 
 // `unreadable` is the table's keys that are known to be in bad pages.
 pub fn readiness(source: Table, derived: Derived, mark: Mark, unreadable: SpanSet) -> Readiness {
-  if source.lacks_summary_votes() or unreadable.overlaps(derived.shape.rows_behind(mark.keys)) {
+  if belief.lacks_summary_votes(source)
+      or unreadable.overlaps(derived.shape.rows_behind(mark.keys)) {
     :needs_table
   } else if mark.is_examined and (source.seal is not none or not needs_seal(derived, mark)) {
     :ready
@@ -71,7 +73,7 @@ pub fn step(folder: Path, edit writer: RunWriter, edit source: Table, budget: Si
   }
 
   // Nothing is written on the strength of votes that the summaries were kept out of.
-  claim if (old source).lacks_summary_votes() { RunWriter.apply never called }
+  claim if belief.lacks_summary_votes(old source) { RunWriter.apply never called }
 
   // Nor of votes that lacked a page which can be read now.
   claim before RunWriter.apply(_, _, _) { last recovered_copy returned none }
@@ -98,7 +100,7 @@ pub fn step(folder: Path, edit writer: RunWriter, edit source: Table, budget: Si
   }
 
   // Likewise for the marks that need the seal. A range that's all held takes nothing from the rows.
-  is_sealed = source.seal?.rows == derivation.checksum
+  is_sealed = belief.matches_seal(source, derivation.checksum)
   is_seal_needed = jobs.any(job => {
     needs_seal(source.derived[job.derived], job.mark)
       and requests[job.derived].keys.overlaps(job.mark.keys)
@@ -126,7 +128,7 @@ fn recovered_copy(folder: Path, source: Table) -> Text? {
   claim never uses files except [files.read]
 
   for derived in source.derived {
-    missed = derived.missed_keys()
+    missed = belief.missed_keys(derived)
     if missed.is_empty() { continue }
     still_bad = derived.run.open(folder).scan(missed, (_, _) => {})
     if not missed.without(SpanSet.of(still_bad)).is_empty() { return derived.name }

@@ -39,11 +39,6 @@ pub fn CopySurvey.is_sound(self) -> Bool {
   @is_compared and @unreadable.is_empty() and @mismatched_count() == 0
 }
 
-// Whether the seal shows that no row has gone wrong unnoticed, so that no copy is needed to say so.
-pub fn Survey.confirms_rows(self, source: Table) -> Bool {
-  @unreadable.is_empty() and source.seal?.rows == @checksum and not source.has_missed_witness()
-}
-
 // The keys in the pages that couldn't be read, of the derived copy at this position.
 pub fn Survey.unread_keys(self, source: Table, at: Int) -> SpanSet {
   SpanSet.of(@copies[at].unreadable.map(range => source.derived[at].run.pages[range.page].keys))

@@ -2,6 +2,7 @@
 //
 // A difference is the derived copy's fault if the vote says so. Otherwise the row is held: neither
 // it nor anything derived from it is used or repaired until a person settles it.
+import ./belief
 import ./catalog { Hold, Table }
 import ./cells
 import ./differences { Difference }
@@ -83,8 +84,8 @@ pub fn judge(folder: Path, source: Table, found: Survey) -> Judgement {
 
   // With no index to name the row, summaries can't tell a wrong one from one that a person has
   // settled or corrected, which is what their marked groups may be for.
-  may_rehear =
-    source.settled.is_empty() and (source.has_missed_witness() or not source.was_written_in_doubt)
+  may_rehear = source.settled.is_empty()
+    and (belief.has_missed_page(source) or belief.standing(source, found) is not :written_in_doubt)
   unexplained = drift.of_summaries(source, found, silences, by_rows.values(), may_rehear)
   for hold in unnamed_rows.holds(folder, source, found, silences, unexplained) {
     invariant has_holds(by_rows, source.holds, vote_by_row)

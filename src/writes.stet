@@ -1,5 +1,6 @@
 // Changes a table at the user's request, and keeps its derived copies in step.
 import ./arguments
+import ./belief
 import ./catalog { Derived, Table }
 import ./cells
 import ./derive { Collector, Request }
@@ -72,9 +73,7 @@ pub fn write_rows(
 ) -> Int {
   old_values = current_values(folder, source, edits)
   sealed_rows = source.seal?.rows_after(source.rows, edits, old_values)
-
-  // The old rows are taken out of the summaries as the table has them, right or wrong.
-  if sealed_rows is none or source.has_missed_witness() { source.was_written_in_doubt = true }
+  belief.record_write(edit source)
 
   // A whole table's settlement is a sum like the seal's, and mustn't have a wrong row taken out.
   if sealed_rows is none and source.settled.has(Span.everything()) {
