@@ -1,13 +1,11 @@
 // Turns the differences in a table's indexes into disputes about rows, each with what every index
 // says about its row.
-import ./belief
 import ./catalog { Table }
 import ./cells
 import ./differences { Difference }
+import ./hearing { Voice }
 import ./shapes { Shape }
-import ./spans { SpanSet }
 import ./survey { Survey }
-import ./warrants { Warrants }
 
 // What one copy says about a row: a cell for each column that it knows. The first column, the key,
 // also says whether there's such a row at all, and is `no_row` if there isn't.
@@ -25,56 +23,6 @@ pub data Dispute {
   entries: List<(Int, List<u8>)>,  // The index and the key of each of the row's differences.
 }
 
-// The parts of one derived copy that have no vote.
-pub data Silence {
-  condemned: Warrants,   // What an earlier check, or a person, has already found to be at fault.
-  unheard: SpanSet,      // The keys that are marked or held, or in pages that fail their checks.
-  hidden_rows: SpanSet,  // The rows that an index could have an entry for among those keys.
-  reheard: SpanSet,      // Those of the keys where a summary may still vote against the table.
-  is_partial: Bool,      // Whether an index may have known of a wrong row that it can't now name.
-}
-
-pub fn silence_of(source: Table, found: Survey, at: Int) -> Silence {
-  require 0 <= at < source.derived.size
-
-  // What a query mustn't rely on, a vote mustn't either.
-  claim every key: List<u8> {
-    if source.is_entry_damaged(at, key) { spans.is_in(key, result.unheard.spans) }
-  }
-
-  // Once the summaries can be heard, no blame stands that they may have had no part in.
-  claim if belief.lacks_summary_votes(source) and found.unreadable.is_empty() {
-    result.condemned.faults.is_empty()
-  }
-
-  derived = source.derived[at]
-  retrial = belief.retrial(source, found)
-  condemned = if retrial is not none {
-    Warrants.of_settled(source.settled.keys())
-  } else {
-    Warrants.of(derived.marks)
-  }
-
-  bad_pages = found.unread_keys(source, at)
-  unheard = SpanSet.of(source.suspect_keys(at).spans + bad_pages.spans)
-  hidden_rows = SpanSet.of(unheard.spans.map(keys => derived.shape.rows_behind(keys)))
-
-  // A group that nobody has ruled on may be sound, and the table may not be.
-  unruled = derived.marks.filter_map(mark => {
-    if retrial is some(:page_is_back) or mark.is_bad_page or not mark.is_examined {
-      some(mark.keys)
-    } else {
-      none
-    }
-  })
-
-  standing = belief.standing(source, found)
-  reheard = SpanSet.of(if standing is :confirmed { [] } else { unruled }).without(bad_pages)
-  has_gaps = not bad_pages.is_empty() or derived.marks.any(mark => not mark.is_examined)
-  is_partial = standing is :written_in_doubt or (standing is :in_doubt and has_gaps)
-  Silence { condemned, unheard, hidden_rows, reheard, is_partial }
-}
-
 type Finding { row_key: [u8], index: Int, difference: read Difference }
 
 // Visits a dispute for each row that some index has a difference for.
@@ -82,7 +30,7 @@ pub fn each_dispute<E>(
   folder: Path,
   source: Table,
   found: Survey,
-  silences: [Silence],
+  voices: [Voice],
   visit: fn(Dispute) fails E,
 ) {
   var findings = List<Finding>()
@@ -100,25 +48,20 @@ pub fn each_dispute<E>(
   for own in findings.chunks_by(finding => finding.row_key) {
     row_key = own[0].row_key
     visit(match reader.get(row_key) {
-      :found(value) => dispute_about(source, silences, own, cells.split(row_key, value))
-      :absent => dispute_about(source, silences, own, none)
+      :found(value) => dispute_about(source, voices, own, cells.split(row_key, value))
+      :absent => dispute_about(source, voices, own, none)
       :unreadable(_) => survey.fail_unsteady(source.name)
     })
   }
 }
 
-fn dispute_about(
-  source: Table,
-  silences: [Silence],
-  findings: [Finding],
-  row: List<[u8]>?,
-) -> Dispute {
+fn dispute_about(source: Table, voices: [Voice], findings: [Finding], row: List<[u8]>?) -> Dispute {
   (width, row_key) = (source.columns.size, findings[0].row_key)
   var accounts = List<Account>()
   for witness, index in source.derived {
     if index.shape.role is :summary { continue }
     own = findings.filter(finding => finding.index == witness)
-    for version in versions_in(index.shape, silences[witness], own, row_key, row, width) {
+    for version in versions_in(index.shape, voices[witness], own, row_key, row, width) {
       accounts.push(Account { witness, version })
     }
   }
@@ -134,7 +77,7 @@ fn dispute_about(
 // Returns what one index says about a row, given the differences that it has for that row.
 fn versions_in(
   shape: Shape,
-  silence: Silence,
+  voice: Voice,
   findings: [Finding],
   row_key: [u8],
   row: List<[u8]>?,
@@ -142,7 +85,7 @@ fn versions_in(
 ) -> List<Version> {
   var versions = List<Version>(), is_missing = false
   for finding in findings {
-    if silence.condemned.cover(finding.difference) { continue }
+    if voice.condemned.cover(finding.difference) { continue }
     match finding.difference.stored {
       some(value) => versions.push(version_of(shape, finding.difference.key, value, width))
       none => is_missing = true
@@ -155,10 +98,10 @@ fn versions_in(
   if row is some(known) {
     entry = shape.index_entry(known)
     is_as_expected = not findings.any(finding => finding.difference.key == entry.key)
-    if is_as_expected and not silence.unheard.has(entry.key) {
+    if is_as_expected and not voice.damaged.has(entry.key) {
       versions.push(version_of(shape, entry.key, entry.value, width))
     }
-  } else if findings.is_empty() and not silence.hidden_rows.has(row_key) {
+  } else if findings.is_empty() and not voice.hidden_rows.has(row_key) {
     versions.push(absent(width))
   }
 

@@ -2,7 +2,8 @@
 // is right about one, the summary's measures differ from the table's in a way that can be foreseen.
 import ./catalog { Hold, Table }
 import ./cells
-import ./disputes { Account, Dispute, Silence }
+import ./disputes { Account, Dispute }
+import ./hearing { Ballot, Voice }
 import ./shapes { Shape }
 import ./spans { SpanSet }
 import ./survey { Survey }
@@ -13,8 +14,8 @@ const all_groups: List<u8> = []
 // How one summary differs from its table.
 pub data Drift {
   shape: Shape,
-  unheard: SpanSet,  // The groups that can't vote for the table.
-  omitted: SpanSet,  // Those of them that have no vote at all, and are left out of `by_group`.
+  damaged: SpanSet,  // The groups that can't vote for the table.
+  silent: SpanSet,  // Those of them that have no vote at all, and are left out of `by_group`.
   by_group: Map<List<u8>, List<i128>> = Map(),  // The stored measures less the table's.
   net: List<i128>,  // The same, for all the groups together.
 
@@ -24,30 +25,29 @@ pub data Drift {
 }
 
 // Returns the drift of each summary that was compared, apart from the groups that are held.
-// `may_rehear` says whether to take in the marked groups that may vote against the table.
 pub fn of_summaries(
   source: Table,
   found: Survey,
-  silences: [Silence],
+  voices: [Voice],
   holds: [Hold],
-  may_rehear: Bool,
+  ballot: Ballot,
 ) -> List<Drift> {
   var drifts = List<Drift>()
   for at, derived in source.derived {
     if derived.shape.role is :index or not found.copies[at].is_compared { continue }
     held = catalog.held_keys(holds, at)
-    unheard = SpanSet.of(silences[at].unheard.spans + held.spans)
-    omitted = if may_rehear { unheard.without(silences[at].reheard.without(held)) } else { unheard }
+    damaged = SpanSet.of(voices[at].damaged.spans + held.spans)
+    silent = voices[at].silent_groups(ballot, held)
     var drift = Drift {
       shape: derived.shape,
-      unheard,
-      omitted,
+      damaged,
+      silent,
       net: derived.shape.measures_of(none),
     }
 
     for range in found.copies[at].by_page {
       for difference in range {
-        if omitted.has(difference.key) { continue }
+        if silent.has(difference.key) { continue }
         stored = derived.shape.measures_of(difference.stored)
         expected = derived.shape.measures_of(difference.expected)
         amounts = List.filled_by(stored.size, measure => stored[measure] - expected[measure])
@@ -110,15 +110,21 @@ pub fn Drift.foresee(edit self, dispute: Dispute) {
 
 pub type Side = with_table | with_index | neither
 
-// `is_partial` says whether the index may have had other claims, which weren't foreseen.
-pub fn Drift.side(self, dispute: Dispute, account: Account, column: Int, is_partial: Bool) -> Side {
+// If the index `may_know_more`, it may have had other claims, which weren't foreseen.
+pub fn Drift.side(
+  self,
+  dispute: Dispute,
+  account: Account,
+  column: Int,
+  may_know_more: Bool,
+) -> Side {
   shifts = @shifts(dispute, account, column)
-  if shifts.is_empty() or shifts.any(shift => has_group(@omitted, shift.group)) { return :neither }
+  if shifts.is_empty() or shifts.any(shift => has_group(@silent, shift.group)) { return :neither }
   is_borne_out = shifts.all(shift => @measured(shift).sign() == shift.amount.sign())
 
   // A write that corrects a row leaves its old entry in an index, and may leave its old group
   // marked. Those two aren't a case against the new row.
-  if shifts.any(shift => has_group(@unheard, shift.group)) {
+  if shifts.any(shift => has_group(@damaged, shift.group)) {
     return if is_borne_out and not dispute.has_twice(account.witness) {
       :with_index
     } else {
@@ -130,7 +136,7 @@ pub fn Drift.side(self, dispute: Dispute, account: Account, column: Int, is_part
 
   // If the index's claims cancel out, as when two rows have swapped groups, a summary that matches
   // the table matches the index just as well. That takes all of its claims to rule out.
-  is_telling = not is_partial
+  is_telling = not may_know_more
     and shifts.all(shift => @foreseen.get((account.witness, shift.group, shift.measure)) != 0)
   if is_telling and shifts.all(shift => @matches_table(shift.group)) {
     :with_table

@@ -3,8 +3,8 @@
 // row.
 import ./catalog { Derived, Hold, Table }
 import ./cells
-import ./disputes { Silence }
 import ./drift { Drift }
+import ./hearing { Voice }
 import ./spans { Span, SpanSet }
 import ./survey { Survey }
 import ./votes { Vote }
@@ -24,7 +24,7 @@ pub fn holds(
   folder: Path,
   source: Table,
   found: Survey,
-  silences: [Silence],
+  voices: [Voice],
   drifts: [Drift],
 ) -> List<Hold> {
   var questions: List<Question> = [:row_count], made = List<Hold>()
@@ -39,14 +39,14 @@ pub fn holds(
     for answer in Set.of(answers.filter_map(given => given)) {
       if answer.is_empty() { continue }
       dissenters = drifts.filter(summary => answer_of(summary, question) == answer)
-      for_table = 1 + supporters(source, found, silences, drifts, question, dissenters)
+      for_table = 1 + supporters(source, found, voices, drifts, question, dissenters)
       vote = Vote { for_table, against: dissenters.size, would_erase: false }
       if vote.fault() is :derived_copy { continue }
 
       // Rows that the table has lost could have had any key, and changes that cancel out in some
       // groups can leave no row where the others cross.
       has_lost_rows = question is :row_count and answer[0].1 > 0
-      crossing = hold_rows_in_groups(folder, source, silences, dissenters, question, vote)
+      crossing = hold_rows_in_groups(folder, source, voices, dissenters, question, vote)
       if has_lost_rows or crossing.is_empty() {
         return [Hold { rows: Span.everything(), vote, entries: source.whole_copies() }]
       }
@@ -117,7 +117,7 @@ fn column_of(question: Question) -> Int {
 fn supporters(
   source: Table,
   found: Survey,
-  silences: [Silence],
+  voices: [Voice],
   drifts: [Drift],
   question: Question,
   dissenters: [Drift],
@@ -126,9 +126,9 @@ fn supporters(
   var columns: List<Int> = [column_of(question)]
   if question is :transfer(_) { columns.append(dissenters.map(one => one.shape.column)) }
 
-  var count = drifts.count(one => one.unheard.is_empty() and backs_table(one, question, dissenters))
+  var count = drifts.count(one => one.damaged.is_empty() and backs_table(one, question, dissenters))
   for at, derived in source.derived {
-    is_sound = silences[at].unheard.is_empty() and found.copies[at].is_sound()
+    is_sound = voices[at].damaged.is_empty() and found.copies[at].is_sound()
     has_columns = columns.all(column => derived.shape.entry_columns().has(column))
     if derived.shape.role is :index and is_sound and has_columns { count += 1 }
   }
@@ -153,7 +153,7 @@ fn backs_table(summary: Drift, question: Question, dissenters: [Drift]) -> Bool 
 fn hold_rows_in_groups(
   folder: Path,
   source: Table,
-  silences: [Silence],
+  voices: [Voice],
   dissenters: [Drift],
   question: Question,
   vote: Vote,
@@ -163,7 +163,7 @@ fn hold_rows_in_groups(
     row = cells.split(key, value)
     if dissenters.all(summary => summary.by_group.has(row[summary.shape.column])) {
       entries = List.filled_by(source.derived.size, at => {
-        (at, keys_in_doubt(source.derived[at], silences[at], row, column_of(question)))
+        (at, keys_in_doubt(source.derived[at], voices[at], row, column_of(question)))
       })
 
       made.push(Hold { rows: Span.point(key), vote, entries })
@@ -176,8 +176,8 @@ fn hold_rows_in_groups(
 
 // An index entry stays where it is, unless the column that it's sorted by may be wrong, or the
 // index couldn't say where it is.
-fn keys_in_doubt(derived: Derived, silence: Silence, row: [[u8]], column: Int) -> Span {
+fn keys_in_doubt(derived: Derived, voice: Voice, row: [[u8]], column: Int) -> Span {
   if derived.shape.role is :summary or derived.shape.column == column { return Span.everything() }
-  if silence.hidden_rows.has(row[0]) { return Span.everything() }
+  if voice.hidden_rows.has(row[0]) { return Span.everything() }
   Span.point(derived.shape.index_entry(row).key)
 }

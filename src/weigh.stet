@@ -2,12 +2,12 @@
 //
 // A difference is the derived copy's fault if the vote says so. Otherwise the row is held: neither
 // it nor anything derived from it is used or repaired until a person settles it.
-import ./belief
 import ./catalog { Hold, Table }
 import ./cells
 import ./differences { Difference }
-import ./disputes { Dispute, Silence }
+import ./disputes { Dispute }
 import ./drift { Drift }
+import ./hearing { Voice }
 import ./shapes { Shape }
 import ./spans { Span, SpanSet, is_within }
 import ./survey { Survey }
@@ -51,20 +51,20 @@ pub fn judge(folder: Path, source: Table, found: Survey) -> Judgement {
     }
   }
 
-  silences = List.filled_by(source.derived.size, at => disputes.silence_of(source, found, at))
+  voices = hearing.voices_in(source, found)
   earlier = follow_held_rows(folder, source, SpanSet.of(found.unreadable))
-  var drifts = drift.of_summaries(source, found, silences, earlier, may_rehear: true)
+  var drifts = drift.of_summaries(source, found, voices, earlier, :named_row)
   if not drifts.is_empty() {
-    disputes.each_dispute(folder, source, found, silences, dispute => {
+    disputes.each_dispute(folder, source, found, voices, dispute => {
       for edit summary in drifts { summary.foresee(dispute) }
     })
   }
 
   var by_rows = Map.of(earlier, hold => (hold.rows, hold))
   var vote_by_row = Map<List<u8>, Vote>(), erasure_by_row = Map<List<u8>, Vote>()
-  disputes.each_dispute(folder, source, found, silences, dispute => {
+  disputes.each_dispute(folder, source, found, voices, dispute => {
     rows = Span.point(dispute.row_key)
-    taken = votes_on(dispute, silences, drifts)
+    taken = votes_on(dispute, voices, drifts)
     if votes.worst(taken) is some(vote) {
       vote_by_row[dispute.row_key] = vote
       if not vote.would_erase and votes.worst(taken.filter(one => one.would_erase)) is some(other) {
@@ -72,7 +72,7 @@ pub fn judge(folder: Path, source: Table, found: Survey) -> Judgement {
       }
 
       if vote.fault() is not :derived_copy and not by_rows.has(rows) {
-        entries = entries_of_row(source, found, silences, dispute)
+        entries = entries_of_row(source, found, voices, dispute)
         by_rows[rows] = Hold { rows, vote, entries }
       }
     }
@@ -82,12 +82,8 @@ pub fn judge(folder: Path, source: Table, found: Survey) -> Judgement {
     }
   })
 
-  // With no index to name the row, summaries can't tell a wrong one from one that a person has
-  // settled or corrected, which is what their marked groups may be for.
-  may_rehear = source.settled.is_empty()
-    and (belief.has_missed_page(source) or belief.standing(source, found) is not :written_in_doubt)
-  unexplained = drift.of_summaries(source, found, silences, by_rows.values(), may_rehear)
-  for hold in unnamed_rows.holds(folder, source, found, silences, unexplained) {
+  unexplained = drift.of_summaries(source, found, voices, by_rows.values(), :unnamed_rows)
+  for hold in unnamed_rows.holds(folder, source, found, voices, unexplained) {
     invariant has_holds(by_rows, source.holds, vote_by_row)
 
     _ = by_rows.get_or_insert(hold.rows, hold)
@@ -146,12 +142,12 @@ spec fn has_holds(
 
 // Takes a vote on each cell in which an index contradicts the table. A copy that doesn't have the
 // column has no say, however well it agrees with the table otherwise.
-fn votes_on(dispute: Dispute, silences: [Silence], drifts: [Drift]) -> List<Vote> {
+fn votes_on(dispute: Dispute, voices: [Voice], drifts: [Drift]) -> List<Vote> {
   var taken = List<Vote>()
   for account in dispute.accounts {
     for column in dispute.contradicted(account) {
-      is_partial = silences[account.witness].is_partial
-      sides = drifts.map(summary => summary.side(dispute, account, column, is_partial))
+      may_know_more = voices[account.witness].may_know_more
+      sides = drifts.map(summary => summary.side(dispute, account, column, may_know_more))
       taken.push(Vote {
         for_table: 1
           + dispute.witnesses_for(column, dispute.in_table[column])
@@ -170,7 +166,7 @@ fn votes_on(dispute: Dispute, silences: [Silence], drifts: [Drift]) -> List<Vote
 fn entries_of_row(
   source: Table,
   found: Survey,
-  silences: [Silence],
+  voices: [Voice],
   dispute: Dispute,
 ) -> List<(Int, Span)> {
   var entries = List<(Int, Span)>()
@@ -180,7 +176,7 @@ fn entries_of_row(
 
     // If only the table says where the row belongs, its true place could be one that wasn't heard
     // from, or any wrong group.
-    is_doubtful = silences[at].hidden_rows.has(dispute.row_key)
+    is_doubtful = voices[at].hidden_rows.has(dispute.row_key)
       or (derived.shape.role is :summary and not found.copies[at].is_sound())
     could_be_anywhere =
       is_doubtful and dispute.accounts.all(account => account.version[column] is none)
