@@ -41,7 +41,7 @@ pub fn needs_no_comparison(source: Table) -> Bool {
 
 // The keys in the copy's pages that the last check couldn't read, and that may know of a wrong row.
 pub fn missed_keys(derived: Derived) -> SpanSet {
-  missed = derived.marks.filter(mark => mark.is_bad_page and not mark.was_needless)
+  missed = derived.marks.filter(mark => mark.is_bad_page and not mark.was_table_confirmed)
   SpanSet.of(missed.map(mark => mark.keys))
 }
 

@@ -85,21 +85,53 @@ pub spec fn is_held(key: [u8], holds: [Hold], derived: Int) -> Bool {
 // An index or a summary: a copy of some of what a table says, which can be derived from it again.
 pub data Derived { name: Name, shape: Shape, run: Run, marks: List<Mark> = [] }
 
-// A range of a derived copy that's known to be wrong, at least in part.
-pub data Mark {
-  keys: Span,
-  size: Size,                  // About how many entries there are to rebuild.
-  is_examined: Bool = true,    // Whether a check has found that this copy is the one to repair.
-  is_bad_page: Bool = false,   // Whether the check couldn't read it, and so compared none of it.
-  was_needless: Bool = false,  // If so, whether the seal showed that no row had gone wrong anyway.
+// A range of a derived copy that's known to be wrong, at least in part. Each mark has one cause,
+// and only the fields of that cause are ever set. There's a function below to make each kind.
+pub type Mark {
+  pub readonly keys: Span,
+  pub readonly size: Size,  // About how many entries there are to rebuild.
 
-  // What a repair may change in the range, if it's of an index and its pages pass their checks.
-  blamed: List<Fingerprint> = [],  // The differences that it was blamed for.
-  is_settled: Bool = false,        // Whether a person has settled all that's in the range.
-  settled_rows: List<Span> = [],   // Or else, the rows in it that they have settled.
+  // Whether it may be repaired without another check. A mark of any kind can lose this.
+  pub readonly is_examined: Bool = true,
+
+  // For a page that a check couldn't read, and so compared none of.
+  pub readonly is_bad_page: Bool = false,
+  pub readonly was_table_confirmed: Bool = false,  // If it was, the page knew of no wrong row.
+
+  // For differences that a check blamed on the copy.
+  pub readonly blamed: List<Fingerprint> = [],
+
+  // For a hold that was settled: either all that's in the range, or just these rows in it.
+  pub readonly is_settled: Bool = false,
+  pub readonly settled_rows: List<Span> = [],
 }
 
-pub Mark is Bytes { removed = ["faults"] }
+pub Mark is Bytes {
+  was_table_confirmed as "was_needless"
+  removed = ["faults"]
+}
+
+pub fn Mark.of_bad_page(keys: Span, size: Size, was_table_confirmed: Bool) -> Mark {
+  Mark { keys, size, is_bad_page: true, was_table_confirmed }
+}
+
+pub fn Mark.of_differences(take keys: Span, take blamed: List<Fingerprint>) -> Mark {
+  Mark { keys, size: blamed.size, blamed }
+}
+
+// With no `rows`, all that's in the range is settled.
+pub fn Mark.of_settled(keys: Span, take rows: List<Span>) -> Mark {
+  Mark { keys, size: 1, is_settled: rows.is_empty(), settled_rows: rows }
+}
+
+// For damage that a write or a repair has run into, which no check has seen.
+pub fn Mark.unexamined(keys: Span) -> Mark { Mark { keys, size: 0, is_examined: false } }
+
+// Makes it wait for another check.
+pub fn Mark.suspend(edit self) { @is_examined = false }
+
+// Withdraws the blame for the keys that have these checksums.
+pub fn Mark.pardon(edit self, keys: Set<u64>) { @blamed.retain(fault => not keys.has(fault.key)) }
 
 pub spec fn is_marked(key: [u8], marks: [Mark]) -> Bool {
   any mark in marks { spans.is_within(key, mark.keys) }

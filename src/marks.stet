@@ -59,7 +59,7 @@ pub fn record(edit source: Table, found: Survey, judgement: Judgement) {
   }
 
   is_table_whole = found.unreadable.is_empty()
-  are_rows_confirmed = belief.is_confirmed(source, found)
+  is_table_confirmed = belief.is_confirmed(source, found)
   belief.record_check(edit source, found)
   source.holds = judgement.holds
   for at in 0..found.copies.size {
@@ -69,7 +69,7 @@ pub fn record(edit source: Table, found: Survey, judgement: Judgement) {
       source.holds,
       at,
       is_table_whole,
-      are_rows_confirmed,
+      is_table_confirmed,
     )
   }
 }
@@ -86,7 +86,7 @@ fn marks_of_copy(
   holds: [Hold],
   at: Int,
   is_table_whole: Bool,
-  are_rows_confirmed: Bool,
+  is_table_confirmed: Bool,
 ) -> List<Mark> {
   claim has_bad_pages(result, derived.run, found.unreadable)
   claim every range in found.by_page { are_marked_or_held(range, result, holds, at) }
@@ -98,7 +98,7 @@ fn marks_of_copy(
   held = catalog.held_keys(holds, at)
   var fresh = found.unreadable.map(range => {
     keys = derived.run.pages[range.page].keys
-    Mark { keys, size: range.size, is_bad_page: true, was_needless: are_rows_confirmed }
+    Mark.of_bad_page(keys, range.size, is_table_confirmed)
   })
 
   for range in found.by_page {
@@ -156,11 +156,8 @@ fn mark_for(stretch: [Difference]) -> Mark {
 
   first = stretch.min_by(one => one.key[..]) else never
   last = stretch.max_by(one => one.key[..]) else never
-  Mark {
-    keys: Span { low: first.key, high: Span.point(last.key).high },
-    size: stretch.size,
-    blamed: stretch.map(warrants.fingerprint_of),
-  }
+  keys = Span { low: first.key, high: Span.point(last.key).high }
+  Mark.of_differences(keys, stretch.map(warrants.fingerprint_of))
 }
 
 pub fn ranges_of(found: [Difference]) -> List<Span> {
@@ -188,7 +185,7 @@ pub fn add_unexamined(edit source: Table, at: Int, ranges: [Span]) {
       _rest.has(span) or known.covers(span) or any mark in added { mark.keys == span }
     }
 
-    if not known.covers(keys) { added.push(Mark { keys, size: 0, is_examined: false }) }
+    if not known.covers(keys) { added.push(Mark.unexamined(keys)) }
   }
 
   prove every key: List<u8> {
@@ -216,7 +213,7 @@ pub fn clear(edit source: Table, at: Int, rebuilt: SpanSet, left: [Span]) {
 // Makes every mark wait for another check.
 pub fn suspend_all(edit source: Table) {
   for edit derived in source.derived {
-    for edit mark in derived.marks { mark.is_examined = false }
+    for edit mark in derived.marks { mark.suspend() }
   }
 }
 
@@ -225,7 +222,7 @@ pub fn suspend_all(edit source: Table) {
 pub fn pardon(edit derived: Derived, edits: [Edit]) {
   if derived.marks.is_empty() { return }
   written = Set.of(edits.map(one => pages.checksum(one.key)))
-  for edit mark in derived.marks { mark.blamed.retain(fault => not written.has(fault.key)) }
+  for edit mark in derived.marks { mark.pardon(written) }
 }
 
 // Ends the holds on these rows, since a person has said what the table should have. Whatever the
@@ -289,10 +286,5 @@ fn marks_of_settled(ended: [Hold], at: Int, role: Role) -> List<Mark> {
     }
   }
 
-  rows_by_keys.map((keys, rows) => Mark {
-    keys,
-    size: 1,
-    is_settled: rows.is_empty(),
-    settled_rows: rows,
-  })
+  rows_by_keys.map((keys, rows) => Mark.of_settled(keys, rows))
 }
