@@ -3,14 +3,13 @@
 import ./arguments { Dispose }
 import ./catalog { Catalog, Table }
 import ./cells
-import ./failure { Failure }
+import ./failure { Failure, fail_unsteady }
 import ./input
 import ./pages { Entry }
 import ./retention { Condition, Exemption, Fate, Keeper, Listed, Policy, Record }
 import ./run_writer { Edit, RunWriter }
 import ./runs { RunReader }
 import ./spans { SpanSet }
-import ./survey
 import ./writes
 
 // A table is given by its position in the catalog.
@@ -186,12 +185,7 @@ fn records_in(folder: Path, register: Table, rows: [Entry]) -> List<Record?> {
 
 // Returns what a table has under the key of each of these rows.
 fn values_in(folder: Path, source: Table, rows: [Entry]) -> List<List<u8>?> {
-  var reader = source.rows.open(folder)
-  rows.map(row => match take reader.get(row.key) {
-    :found(value) => some(value)
-    :absent => none
-    :unreadable(_) => survey.fail_unsteady(source.name)
-  })
+  source.rows.values_under(folder, rows, row => row.key[..], _ => fail_unsteady(source.name))
 }
 
 fn read_policy(folder: Path, current: Catalog, asked: Request) -> Policy {
@@ -210,5 +204,5 @@ fn read_keeper(folder: Path, other: Table, exemption: Exemption) -> Keeper {
 
 fn each_row(folder: Path, source: Table, visit: fn([u8], [u8])) {
   unreadable = source.rows.open(folder).scan(SpanSet.everything(), visit)
-  if not unreadable.is_empty() { survey.fail_unsteady(source.name) }
+  if not unreadable.is_empty() { fail_unsteady(source.name) }
 }

@@ -3,6 +3,7 @@
 import ./catalog { Table }
 import ./cells
 import ./differences { Difference }
+import ./failure { fail_unsteady }
 import ./hearing { Voice }
 import ./shapes { Shape }
 import ./survey { Survey }
@@ -50,7 +51,7 @@ pub fn each_dispute<E>(
     visit(match reader.get(row_key) {
       :found(value) => dispute_about(source, voices, own, cells.split(row_key, value))
       :absent => dispute_about(source, voices, own, none)
-      :unreadable(_) => survey.fail_unsteady(source.name)
+      :unreadable(_) => fail_unsteady(source.name)
     })
   }
 }

@@ -6,12 +6,11 @@ import ./arguments
 import ./belief
 import ./catalog { Table }
 import ./cells
-import ./failure { Failure }
+import ./failure { Failure, fail_row_in_bad_page }
 import ./settlements
 import ./spans { Span, SpanSet, is_in, is_within }
 import ./survey { Survey }
 import ./weigh
-import ./writes
 
 // Fails if any of these rows is held, or would be by a check, or might be by one that could read
 // every page of the copies. What it finds isn't kept.
@@ -73,11 +72,11 @@ fn unjudged_rows(source: Table, found: Survey) -> List<Span> {
 fn refuse_known(source: Table, keys: [List<u8>]) {
   suspect = source.suspect_rows()
   for key in keys {
-    if suspect.has(key) { fail_suspect(source, key) }
+    if suspect.has(key) { fail_held_or_unreadable(source, key) }
   }
 }
 
-pub fn fail_suspect(source: Table, key: [u8]) -> never {
-  if not source.holds.any(hold => hold.rows.has(key)) { writes.fail_unreadable(source, key) }
+pub fn fail_held_or_unreadable(source: Table, key: [u8]) -> never {
+  if not source.holds.any(hold => hold.rows.has(key)) { fail_row_in_bad_page(source.name, key) }
   fail Failure.damaged("row {cells.quoted_text(key)} of {source.name} is held until it's settled")
 }

@@ -190,11 +190,11 @@ fn read_table(
 
   suspect = source.suspect_rows()
   for span in rows.spans {
-    if suspect.overlaps(span) { fail_suspect(source, span) }
+    if suspect.overlaps(span) { fail_needs_suspect_rows(source, span) }
   }
 
   var derivation = derive.from_table(folder, source, rows, [request])
-  if not derivation.unreadable.is_empty() { fail_unreadable(source) }
+  if not derivation.unreadable.is_empty() { fail_needs_bad_page(source) }
   found = derivation.entries.remove(0)
   answer.sources.push("{source.name}: a scan, for {found.size.with_noun("line", "lines")}")
   Part { keys: request.keys, lines: found }
@@ -225,7 +225,7 @@ fn fetch_rows(
   var reader = source.rows.open(folder)
   entries.map(entry => {
     row_key = shapes.row_key_of(entry.key)
-    if suspect.has(row_key) { fail_suspect(source, Span.point(row_key)) }
+    if suspect.has(row_key) { fail_needs_suspect_rows(source, Span.point(row_key)) }
     value = fetch_row(source, edit reader, row_key) else fail_disagreement(source, index, row_key)
     row = cells.split(row_key, value)
     if index.shape.index_entry(row) != entry { fail_disagreement(source, index, row_key) }
@@ -237,19 +237,19 @@ fn fetch_row(source: Table, edit reader: RunReader, row_key: [u8]) -> List<u8>? 
   match take reader.get(row_key) {
     :found(value) => value
     :absent => none
-    :unreadable(_) => fail_unreadable(source)
+    :unreadable(_) => fail_needs_bad_page(source)
   }
 }
 
-fn fail_suspect(source: Table, needed: Span) -> never {
+fn fail_needs_suspect_rows(source: Table, needed: Span) -> never {
   hold = source.holds.first_where(one => not one.rows.intersection(needed).is_empty())
-    else fail_unreadable(source)
+    else fail_needs_bad_page(source)
   fail Failure.damaged(
     "the answer depends on {hold.rows.description()} of {source.name}, which is held until it's settled"
   )
 }
 
-fn fail_unreadable(source: Table) -> never {
+fn fail_needs_bad_page(source: Table) -> never {
   fail Failure.damaged("the answer needs a page of {source.name} that fails its checks")
 }
 

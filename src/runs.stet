@@ -98,6 +98,22 @@ pub fn RunReader.get(edit self, key: [u8]) -> Lookup {
   :found(copy page.value(at))
 }
 
+// Returns the value under each item's key, if any. `refuse` is given a key that's in a bad page.
+pub fn Run.values_under<T, E>(
+  self,
+  folder: Path,
+  items: [T],
+  key_of: fn(T) -> [u8],
+  refuse: fn([u8]) -> never fails E,
+) -> List<List<u8>?> {
+  var reader = @open(folder)
+  items.map(item => match take reader.get(key_of(item)) {
+    :found(value) => some(value)
+    :absent => none
+    :unreadable(_) => refuse(key_of(item))
+  })
+}
+
 // Visits the key and the value of each entry in `wanted`, in order, apart from those in pages that
 // fail their checks. Returns the ranges of those pages.
 pub fn RunReader.scan<E>(self, wanted: SpanSet, visit: fn([u8], [u8]) fails E) -> List<Span> {

@@ -7,7 +7,7 @@ import ./catalog { Derived, Table }
 import ./cells
 import ./derive { Collector, Request }
 import ./differences { Difference, values_by_key }
-import ./failure { Failure }
+import ./failure { fail_unsteady }
 import ./pages { Entry, Page, PageRef }
 import ./plan
 import ./runs { RunReader, are_in_order }
@@ -331,10 +331,6 @@ spec fn extends(copies: [CopySurvey], before: [CopySurvey]) -> Bool {
       is_kept(found, position, copies[at].by_page)
     }
   }
-}
-
-pub fn fail_unsteady(name: Str) -> never {
-  fail Failure.damaged("a page of {name} read differently the second time; run check again")
 }
 
 // Compares a page with the part of the sorted, `expected` entries that's in its range.

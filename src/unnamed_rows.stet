@@ -4,6 +4,7 @@
 import ./catalog { Derived, Hold, Table }
 import ./cells
 import ./drift { Drift }
+import ./failure { fail_unsteady }
 import ./hearing { Voice }
 import ./spans { Span, SpanSet }
 import ./survey { Survey }
@@ -170,7 +171,7 @@ fn hold_rows_in_groups(
     }
   })
 
-  if not unreadable.is_empty() { survey.fail_unsteady(source.name) }
+  if not unreadable.is_empty() { fail_unsteady(source.name) }
   made
 }
 

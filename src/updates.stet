@@ -2,7 +2,7 @@
 import ./catalog { Table }
 import ./cells
 import ./doubts
-import ./failure { Failure }
+import ./failure { Failure, fail_row_in_bad_page }
 import ./input
 import ./pages { Entry }
 import ./run_writer { Edit, RunWriter }
@@ -95,8 +95,8 @@ fn stored_rows(folder: Path, source: Table, keys: [List<u8>]) -> List<Entry> {
 
   List.filled_by(keys.size, at => match lookups[at] {
     :found(value) => Entry { key: keys[at], value }
-    :absent => doubts.fail_suspect(source, keys[at])
-    :unreadable(_) => writes.fail_unreadable(source, keys[at])
+    :absent => doubts.fail_held_or_unreadable(source, keys[at])
+    :unreadable(_) => fail_row_in_bad_page(source.name, keys[at])
   })
 }
 

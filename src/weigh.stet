@@ -7,6 +7,7 @@ import ./cells
 import ./differences { Difference }
 import ./disputes { Dispute }
 import ./drift { Drift }
+import ./failure { fail_unsteady }
 import ./hearing { Voice }
 import ./shapes { Shape }
 import ./spans { Span, SpanSet, is_within }
@@ -115,7 +116,7 @@ fn follow_held_rows(folder: Path, source: Table, lost: SpanSet) -> List<Hold> {
           }
         }
         :absent => {}
-        :unreadable(_) => survey.fail_unsteady(source.name)
+        :unreadable(_) => fail_unsteady(source.name)
       }
     }
 

@@ -4,7 +4,7 @@ import ./belief
 import ./catalog { Derived, Table }
 import ./cells
 import ./derive { Collector, Request }
-import ./failure { Failure }
+import ./failure { Failure, fail_bad_page, fail_row_in_bad_page }
 import ./marks
 import ./pages { Entry }
 import ./rebuild
@@ -61,8 +61,6 @@ pub fn add_derived(folder: Path, edit writer: RunWriter, edit source: Table, tak
   source.derived.push(added)
 }
 
-fn fail_bad_page(name: Str) -> never { fail Failure.damaged("a page of {name} fails its checks") }
-
 // Sets or removes rows, which settles any that were held. The edits are in order, with no key
 // twice. Returns how many of the rows were there before.
 pub fn write_rows(
@@ -71,7 +69,13 @@ pub fn write_rows(
   edit source: Table,
   take edits: List<Edit>,
 ) -> Int {
-  old_values = current_values(folder, source, edits)
+  old_values = source.rows.values_under(
+    folder,
+    edits,
+    one => one.key[..],
+    key => { fail_row_in_bad_page(source.name, key) },
+  )
+
   sealed_rows = source.seal?.rows_after(source.rows, edits, old_values)
   belief.record_write(edit source)
 
@@ -104,21 +108,6 @@ pub fn write_rows(
 
   source.seal = sealed_rows.map(rows => Seal.of(source.rows, rows))
   old_values.count(value => value is not none)
-}
-
-fn current_values(folder: Path, source: Table, edits: [Edit]) -> List<List<u8>?> {
-  var reader = source.rows.open(folder)
-  edits.map(one => match take reader.get(one.key) {
-    :found(value) => some(value)
-    :absent => none
-    :unreadable(_) => fail_unreadable(source, one.key)
-  })
-}
-
-pub fn fail_unreadable(source: Table, key: [u8]) -> never {
-  fail Failure.damaged(
-    "row {cells.quoted_text(key)} belongs in a page of {source.name} that fails its checks"
-  )
 }
 
 // Returns the entries that the edited rows led to, and those that they lead to now.
