@@ -5,6 +5,7 @@ import ./pages { Entry }
 import ./runs { Run, RunReader }
 import ./shapes { Shape }
 import ./spans { Span, SpanSet }
+import ./tallies { Tally }
 
 // Some of the keys of one derived copy.
 pub data Request { shape: Shape, keys: SpanSet }
@@ -73,9 +74,9 @@ pub fn from_table(
   }
 
   var collectors = requests.map(request => Collector.new(request))
-  var checksum: u64 = 0
+  var all_rows = Tally {}
   unreadable = source.rows.open(folder).scan(rows, (key, value) => {
-    if wants_checksum { checksum = checksum +% pages.entry_checksum(key, value) }
+    if wants_checksum { all_rows.add(key, value) }
     row = cells.split(key, value)
     for edit collector in collectors {
       if not collector.request.keys.is_empty() { collector.add_row(row) }
@@ -84,5 +85,5 @@ pub fn from_table(
 
   var entries = List<List<Entry>>()
   for collector in take collectors { entries.push(collector.finish()) }
-  Derivation { entries, unreadable, checksum }
+  Derivation { entries, unreadable, checksum: all_rows.checksum }
 }

@@ -3,9 +3,9 @@
 // A bad page or a summary's group is rebuilt from the rows with nothing to compare them with, and
 // the copy then votes for them. So they have to be the rows that the check judged, or that people
 // have written since.
-import ./pages
 import ./run_writer { Edit }
 import ./runs { Run }
+import ./tallies
 
 pub data Seal {
   rows: u64,   // The sum of the checksums that the rows should have.
@@ -25,16 +25,8 @@ pub fn Seal.rows_after(self, run: Run, edits: [Edit], old_values: [List<u8>?]) -
   if not @is_intact(run) { return none }
 
   var sum = @rows
-  for at, one in edits {
-    sum = sum +% checksum_of(one.key, one.value) -% checksum_of(one.key, old_values[at])
-  }
-
+  for at, one in edits { sum = tallies.after_edit(sum, one, old_values[at]) }
   sum
-}
-
-// A row that isn't there adds nothing to a sum.
-pub fn checksum_of(key: [u8], value: List<u8>?) -> u64 {
-  if value is some(given) { pages.entry_checksum(key, given) } else { 0 }
 }
 
 fn checksum_of_pages(run: Run) -> u64 {

@@ -8,8 +8,8 @@ import ./marks
 import ./pages
 import ./run_writer { Edit }
 import ./runs { RunReader }
-import ./seals { checksum_of }
 import ./spans { Span, SpanSet }
+import ./tallies { Tally }
 
 // Settles the holds on these rows as the table has them. Returns how many there were.
 pub fn trust(folder: Path, edit source: Table, is_trusted: fn(Span) -> Bool) -> Int {
@@ -31,10 +31,12 @@ pub fn write(edit source: Table, edits: [Edit], old_values: [List<u8>?]) {
   for rows in settled { source.settled[rows] = 0 }
   if source.settled.is_empty() { return }
   for at, one in edits {
-    written = checksum_of(one.key, one.value)
-    if edit source.settled.get(Span.point(one.key)) is some(checksum) { checksum = written }
+    if edit source.settled.get(Span.point(one.key)) is some(checksum) {
+      checksum = tallies.checksum_of(one.key, one.value)
+    }
+
     if edit source.settled.get(Span.everything()) is some(checksum) {
-      checksum = checksum +% written -% checksum_of(one.key, old_values[at])
+      checksum = tallies.after_edit(checksum, one, old_values[at])
     }
   }
 }
@@ -83,10 +85,7 @@ fn checksum_of_rows(edit reader: RunReader, rows: Span) -> u64? {
     }
   }
 
-  var sum: u64 = 0
-  unreadable = reader.scan(SpanSet.of([rows]), (key, value) => {
-    sum = sum +% pages.entry_checksum(key, value)
-  })
-
-  if unreadable.is_empty() { sum } else { none }
+  var tally = Tally {}
+  unreadable = reader.scan(SpanSet.of([rows]), (key, value) => tally.add(key, value))
+  if unreadable.is_empty() { tally.checksum } else { none }
 }

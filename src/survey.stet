@@ -13,6 +13,7 @@ import ./plan
 import ./runs { RunReader, are_in_order }
 import ./shapes
 import ./spans { Span, SpanSet, is_within }
+import ./tallies { Tally }
 
 pub data Survey {
   unreadable: List<Span>,           // The ranges of the table's pages that fail their checks.
@@ -88,15 +89,6 @@ proof fn found_once(key: List<u8>, by_page: [List<Difference>], refs: [PageRef],
   decreases count
 
   if count > 0 { found_once(key, by_page, refs, count - 1) }
-}
-
-// A checksum of some entries that doesn't depend on their order, since a table gives its rows in
-// another order than an index's.
-data Tally { count: Size = 0, hash: u64 = 0 }
-
-fn Tally.add(edit self, key: [u8], value: [u8]) {
-  @count += 1
-  @hash = @hash +% pages.entry_checksum(key, value)
 }
 
 // What the first scan says that a derived copy should hold.
@@ -262,7 +254,7 @@ fn tally_table(folder: Path, source: Table) -> (List<Span>, List<Expected>, u64)
     }
   }
 
-  (unreadable, expected, all_rows.hash)
+  (unreadable, expected, all_rows.checksum)
 }
 
 // An index entry for a row in a `lost` range can't be judged. It may be all that's left of the row.
