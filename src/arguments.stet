@@ -1,6 +1,7 @@
 // The command line. The comments here are its help.
 import cli
 import ./catalog { Name, PageSize }
+import ./check
 
 // Keeps tables with their indexes and summaries, and finds and repairs the copy that lies.
 pub data Arguments {
@@ -104,10 +105,8 @@ Totals is cli.Cli {
 
 pub type Count = Size where it >= 1
 
-pub const check_batch = 1_000_000
-
 pub data Check {
-  batch: Count = check_batch,  // the most entries to compare in one scan
+  batch: Count = check.default_batch,  // the most entries to compare in one scan
 }
 
 pub data Repair {

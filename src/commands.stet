@@ -5,11 +5,11 @@ import unix { Stderr }
 import ./arguments { Command, Dispose, Find, Repair, Totals }
 import ./catalog { Catalog, Column, Name, Table }
 import ./cells { Kind }
+import ./check
 import ./database
 import ./disposal { Verdict }
 import ./failure { Failure }
 import ./input
-import ./marks
 import ./queries { Answer }
 import ./repair { Step }
 import ./report { Report }
@@ -19,10 +19,8 @@ import ./settlements
 import ./shapes { Role, Shape }
 import ./spans { Span }
 import ./status
-import ./survey
 import ./tamper
 import ./updates
-import ./weigh
 import ./writes
 
 // Returns the exit code.
@@ -165,7 +163,7 @@ type Disposal = refused(Report) | listed(header: List<Text>, Answer) | done(List
 
 // Whether the catalog is as a check left it, which found no problem in the request's tables.
 spec fn has_just_passed(current: Catalog, asked: disposal.Request) -> Bool {
-  any check_chosen(_, checked, chosen, _) returned found {
+  any check.tables(_, checked, chosen, _) returned found {
     identical(checked, current) and found.problem_count == 0 and chosen == asked.tables()
   }
 }
@@ -182,7 +180,7 @@ fn dispose(folder: Path, name: Str, options: Dispose) -> u8 {
     claim before disposal.destroy(_, _, seen, asked, _) { has_just_passed(seen, asked) }
 
     request = disposal.request(current, name, options, list)
-    found = check_chosen(folder, edit current, request.tables(), arguments.check_batch)
+    found = check.tables(folder, edit current, request.tables(), check.default_batch)
     if found.problem_count != 0 { return :refused(found) }
     if request.approved is some(approved) {
       return :done(disposal.destroy(folder, edit writer, edit current, request, approved))
@@ -282,77 +280,10 @@ fn check_tables(folder: Path, names: [Text], batch: Size) -> u8 {
     claim catalog.has_same_rows(current.tables, old current.tables)
 
     chosen = names.map(name => current.table_named(name))
-    check_chosen(folder, edit current, chosen, batch)
+    check.tables(folder, edit current, chosen, batch)
   })
 
   print_report(found)
-}
-
-// Checks the tables at these positions, each once, or all of them if there are no positions.
-fn check_chosen(folder: Path, edit current: Catalog, chosen: [Int], batch: Size) -> Report {
-  claim catalog.has_same_rows(current.tables, old current.tables)
-
-  claim if succeeds {
-    every at, source in current.tables {
-      not chosen.has(at)
-        or any check_table(_, checked, _, _) returned _ { identical(checked, source) }
-    }
-  }
-
-  // If it finds no problem, none of them has a hold, even an old one, or a bad page.
-  claim if succeeds and result.problem_count == 0 {
-    every at, source in current.tables {
-      if chosen.has(at) { source.holds.is_empty() and source.unreadable.is_empty() }
-    }
-  }
-
-  var found = Report([])
-  for at, edit source in current.tables {
-    if chosen.is_empty() or chosen.has(at) { check_table(folder, edit source, batch, edit found) }
-  }
-
-  found
-}
-
-fn check_table(folder: Path, edit source: Table, batch: Size, edit found: Report) {
-  // A check writes no page, and leaves the table with the pages that it had.
-  claim never uses files except [files.read]
-  claim identical(source.rows, old source.rows)
-
-  // No settlement is relied on until its rows have been looked at again.
-  claim before weigh.judge(_, _, _) { settlements.review returned _ }
-
-  // From now on, queries avoid all that it has found.
-  claim if succeeds {
-    last survey.of_table returned all_found and marks.avoids_all(source, all_found)
-  }
-
-  // Each entry that it found missing, extra or altered is listed exactly once, and no other is.
-  claim never uses report.difference_text except [Report.add_entry]
-  claim if succeeds {
-    last survey.of_table returned all_found and every at, one in all_found.copies {
-      every key: List<u8> {
-        Report.add_entry(at: at, key: key).calls.size
-          == if survey.is_found(key, one) { 1 } else { 0 }
-      }
-    }
-  }
-
-  claim if succeeds {
-    last survey.of_table returned all_found
-      and last weigh.judge returned judged
-      and found.problem_count == old found.problem_count + report.problems_in(all_found, judged)
-  }
-
-  claim if succeeds {
-    found.problem_count >= old found.problem_count + source.holds.size + source.unreadable.size
-  }
-
-  settlements.review(folder, edit source)
-  surveyed = survey.of_table(folder, source, batch)
-  judgement = weigh.judge(folder, source, surveyed)
-  marks.record(edit source, surveyed, judgement)
-  found.add_table(source, surveyed, judgement)
 }
 
 // Returns the exit code.
@@ -417,7 +348,7 @@ fn restore_table(folder: Path, name: Str, file: [u8], allows_changes: Bool) -> u
     backup = input.rows(file, source.columns)
     count = restore.bad_pages(folder, edit writer, edit source, backup, allows_changes)
     var found = Report(["{count.with_noun("page", "pages")} restored"])
-    check_table(folder, edit source, arguments.check_batch, edit found)
+    check.one_table(folder, edit source, check.default_batch, edit found)
     (count, found)
   })
 

@@ -2,12 +2,11 @@
 //
 // A write settles its row, and puts all of it in every derived copy, where it then outvotes or
 // replaces what they said. But an update speaks only for the columns that it names.
-import ./arguments
 import ./belief
 import ./catalog { Table }
 import ./cells
+import ./check { Assessment }
 import ./failure { Failure, fail_row_in_bad_page }
-import ./settlements
 import ./spans { Span, SpanSet, is_in, is_within }
 import ./survey { Survey }
 import ./weigh
@@ -37,10 +36,9 @@ pub fn rule_out(folder: Path, source: Table, keys: [List<u8>]) {
   if belief.needs_no_comparison(source) { return }
 
   var reviewed = copy source
-  settlements.review(folder, edit reviewed)
-  surveyed = survey.of_table(folder, reviewed, arguments.check_batch)
-  held = weigh.judge(folder, reviewed, surveyed).holds.map(hold => hold.rows)
-  doubted = SpanSet.of(held + unjudged_rows(source, surveyed))
+  Assessment { found, judgement } = check.assess(folder, edit reviewed, check.default_batch, :go_on)
+  held = judgement.holds.map(hold => hold.rows)
+  doubted = SpanSet.of(held + unjudged_rows(source, found))
   for key in keys {
     if doubted.has(key) {
       fail Failure.damaged(
@@ -49,7 +47,7 @@ pub fn rule_out(folder: Path, source: Table, keys: [List<u8>]) {
     }
   }
 
-  if not belief.is_confirmed(source, surveyed) and surveyed.unread_copy(source) is some(name) {
+  if not belief.is_confirmed(source, found) and found.unread_copy(source) is some(name) {
     fail Failure.damaged(
       "a page of {name} fails its checks, and may know of a wrong row; run check and repair"
     )

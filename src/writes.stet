@@ -1,8 +1,8 @@
 // Changes a table at the user's request, and keeps its derived copies in step.
-import ./arguments
 import ./belief
 import ./catalog { Derived, Table }
 import ./cells
+import ./check
 import ./derive { Collector, Request }
 import ./failure { Failure, fail_bad_page, fail_row_in_bad_page }
 import ./marks
@@ -39,15 +39,8 @@ pub fn add_derived(folder: Path, edit writer: RunWriter, edit source: Table, tak
   }
 
   // The new copy would repeat the table's side of each dispute, and then have a vote on it.
-  settlements.review(folder, edit source)
-  if not source.holds.is_empty() {
-    fail Failure.damaged("{source.name} has rows that are held until they're settled")
-  }
-
-  surveyed = survey.of_table(folder, source, arguments.check_batch)
-  if not surveyed.unreadable.is_empty() { fail_bad_page(source.name) }
-  if surveyed.unread_copy(source) is some(name) { fail_bad_page(name) }
-  if weigh.judge(folder, source, surveyed).holds.first() is some(hold) {
+  assessed = check.assess(folder, edit source, check.default_batch, :refuse)
+  if assessed.judgement.holds.first() is some(hold) {
     fail Failure.damaged("{source.name} may be wrong about {hold.rows.description()}; run check")
   }
 
