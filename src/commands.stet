@@ -1,7 +1,5 @@
-// Runs each command, and prints its answer.
-import csv
+// Runs each command, by handing its request to the module for the job, and the answer to `output`.
 import io
-import unix { Stderr }
 import ./arguments { Command, Dispose, Find, Repair, Totals }
 import ./catalog { Catalog, Column, Name, Table }
 import ./cells { Kind }
@@ -10,6 +8,7 @@ import ./database
 import ./disposal { Verdict }
 import ./failure { Failure }
 import ./input
+import ./output
 import ./queries { Answer }
 import ./repair { Step }
 import ./report { Report }
@@ -70,27 +69,13 @@ pub fn run(folder: Path, command: Command) -> u8 {
       file = io.reader_or_stdin(backup.path()).read_all()
       return restore_table(folder, name, file, options.allow_changes)
     }
-    :status => print_lines(database.read(folder, current => status.lines(current)))
+    :status => output.print_lines(database.read(folder, current => status.lines(current)))
     :tamper(name, how) => database.change(folder, (edit current, edit writer) => {
       tamper.apply(folder, edit writer, edit current, name, how)
     })
   }
 
   0
-}
-
-pub fn print_lines(lines: [Text]) {
-  io.with_stdout(print => for line in lines { print("{line}\n") })
-}
-
-// Prints what a write did, which ends with its summary.
-fn print_outcome(summary: Text, has_changed_rows: Bool, details: [Text] = []) {
-  print_lines(details + [summary]) catch error { fail_unprinted(error, summary, has_changed_rows) }
-}
-
-fn fail_unprinted(error: io.Error, summary: Str, has_changed_rows: Bool) -> never {
-  if not has_changed_rows { fail error }
-  fail Failure.unreported("{error}, but rows were already changed: {summary}")
 }
 
 fn create_table(folder: Path, name: Name, definitions: [Text]) {
@@ -134,7 +119,7 @@ fn put(folder: Path, name: Str, file: [u8]) {
     (edits.size, writes.write_rows(folder, edit writer, edit source, edits))
   })
 
-  print_outcome("{given - replaced} added, {replaced} replaced", given > 0)
+  output.print_outcome("{given - replaced} added, {replaced} replaced", given > 0)
 }
 
 fn update(folder: Path, name: Str, keys: [Text], assignments: [Text]) {
@@ -146,7 +131,7 @@ fn update(folder: Path, name: Str, keys: [Text], assignments: [Text]) {
     updates.apply(folder, edit writer, edit source, input.keys(source.columns[0], keys), parsed)
   })
 
-  print_outcome("{updated} updated", updated > 0)
+  output.print_outcome("{updated} updated", updated > 0)
 }
 
 fn delete(folder: Path, name: Str, keys: [Text]) {
@@ -156,7 +141,7 @@ fn delete(folder: Path, name: Str, keys: [Text]) {
     writes.write_rows(folder, edit writer, edit source, removals)
   })
 
-  print_outcome("{deleted} deleted", deleted > 0)
+  output.print_outcome("{deleted} deleted", deleted > 0)
 }
 
 type Disposal = refused(Report) | listed(header: List<Text>, Answer) | done(List<Verdict>)
@@ -192,25 +177,15 @@ fn dispose(folder: Path, name: Str, options: Dispose) -> u8 {
 
   match outcome {
     :refused(found) => {
-      _ = Stderr.write("{found.lines.join("\n")}\n{found.verdict()}\n")
+      output.print_refusal(found)
       3
     }
     :listed(header, answer) => {
-      print_answer(header, answer, is_explained: false)
+      output.print_answer(header, answer, is_explained: false)
       0
     }
-    :done(verdicts) => print_verdicts(verdicts)
+    :done(verdicts) => output.print_verdicts(verdicts)
   }
-}
-
-// Returns the exit code.
-fn print_verdicts(verdicts: [Verdict]) -> u8 {
-  destroyed = verdicts.count(one => one.fate is :destroyed)
-  gone = verdicts.count(one => one.fate is :already_gone)
-  spared = verdicts.size - destroyed - gone
-  summary = "{destroyed} destroyed, {spared} spared, {gone} already gone"
-  print_outcome(summary, destroyed > 0, verdicts.filter_map(report.verdict_text))
-  if spared == 0 { 0 } else { 1 }
 }
 
 fn find(folder: Path, name: Str, options: Find) {
@@ -228,7 +203,7 @@ fn find(folder: Path, name: Str, options: Find) {
     (header, queries.find(folder, source, column, wanted, shown))
   })
 
-  print_answer(names, answer, options.explain)
+  output.print_answer(names, answer, options.explain)
 }
 
 fn totals(folder: Path, name: Str, options: Totals) {
@@ -244,7 +219,7 @@ fn totals(folder: Path, name: Str, options: Totals) {
     (header, queries.totals(folder, source, at, wanted))
   })
 
-  print_answer(names, answer, options.explain)
+  output.print_answer(names, answer, options.explain)
 }
 
 fn wanted_span(column: Column, equal_to: Text?, first: Text?, last: Text?) -> Span {
@@ -252,26 +227,6 @@ fn wanted_span(column: Column, equal_to: Text?, first: Text?, last: Text?) -> Sp
     (equal_to else first).map(text => input.cell(column, text)),
     (equal_to else last).map(text => input.cell(column, text)),
   )
-}
-
-fn print_answer(header: [Text], answer: Answer, is_explained: Bool) {
-  for warning in answer.warnings { io.print_error("candor: {warning}") }
-  if is_explained {
-    for source in answer.sources { io.print_error("read {source}") }
-  }
-
-  io.with_stdout(print => {
-    print(csv_line(header))
-    for line in answer.lines {
-      print(csv_line(cells.split([], line.value).map(cells.plain_text)))
-    }
-  })
-}
-
-fn csv_line(row: [Text]) -> Text {
-  var line = ""
-  csv.add_exact_row(edit line, row, ',', :lf)
-  line
 }
 
 // Checks the named tables, or all of them if there are no names.
@@ -283,20 +238,7 @@ fn check_tables(folder: Path, names: [Text], batch: Size) -> u8 {
     check.tables(folder, edit current, chosen, batch)
   })
 
-  print_report(found)
-}
-
-// Returns the exit code.
-fn print_report(found: Report) -> u8 {
-  claim if succeeds {
-    io.printed() == found.lines.flat_map(line => "{line}\n".bytes) + "{found.verdict()}\n".bytes
-  }
-
-  claim if succeeds { (result == 0) == (found.problem_count == 0) }
-
-  print_lines(found.lines)
-  print_lines([found.verdict()])
-  if found.problem_count == 0 { 0 } else { 1 }
+  output.print_report(found)
 }
 
 fn repair_tables(folder: Path, options: Repair) -> u8 {
@@ -304,12 +246,11 @@ fn repair_tables(folder: Path, options: Repair) -> u8 {
   while options.steps != step_count {
     step = next_step(folder, options.batch) else break
     step_count += 1
-    io.write_stdout("step {step_count}: {report.step_text(step)}\n")
+    output.print_step(step_count, step)
   }
 
   left = database.read(folder, current => status.work_left(current))
-  print_lines([if left.is_empty() { "nothing is left" } else { "left: {left.join(", ")}" }])
-  if left.is_empty() { 0 } else { 1 }
+  output.print_work_left(left)
 }
 
 fn next_step(folder: Path, batch: Size) -> Step? {
@@ -338,7 +279,7 @@ fn trust(folder: Path, name: Str, keys: [Text], is_for_all: Bool) {
     settlements.trust(folder, edit source, rows => is_for_all or named.has(rows))
   })
 
-  print_lines(["{settled.with_noun("hold", "holds")} settled"])
+  output.print_lines(["{settled.with_noun("hold", "holds")} settled"])
 }
 
 // The check is part of the same transaction, so no query sees restored rows that it would hold.
@@ -347,10 +288,10 @@ fn restore_table(folder: Path, name: Str, file: [u8], allows_changes: Bool) -> u
     edit source = current.tables[current.table_named(name)]
     backup = input.rows(file, source.columns)
     count = restore.bad_pages(folder, edit writer, edit source, backup, allows_changes)
-    var found = Report(["{count.with_noun("page", "pages")} restored"])
+    var found = Report([output.restored_text(count)])
     check.one_table(folder, edit source, check.default_batch, edit found)
     (count, found)
   })
 
-  print_report(checked) catch error { fail_unprinted(error, checked.lines[0], restored > 0) }
+  output.print_restore_report(checked, restored)
 }

@@ -5,6 +5,7 @@ import system
 import ./arguments { Arguments }
 import ./commands
 import ./failure { Failure }
+import ./output
 
 fn report_error(exit_code: u8, message: Str) -> u8 {
   io.report(exit_code, "candor: {system.unquoted_line(message)}")
@@ -13,9 +14,7 @@ fn report_error(exit_code: u8, message: Str) -> u8 {
 pub fn main() -> u8 {
   given = cli.read<Arguments>("candor", prints_help: false) catch e {
     if e.reason is not :help { return cli.report(e) }
-    commands.print_lines(e.help.map(line => "{line}")) catch lost {
-      return report_error(2, "{lost}")
-    }
+    output.print_lines(e.help.map(line => "{line}")) catch lost { return report_error(2, "{lost}") }
 
     return 0
   }

@@ -2,8 +2,6 @@
 import ./catalog { Column, Derived, Hold, Table }
 import ./cells
 import ./differences { Difference }
-import ./disposal { Verdict }
-import ./repair { Step }
 import ./runs { Run }
 import ./spans { Span }
 import ./survey { CopySurvey, Survey }
@@ -186,30 +184,4 @@ fn named_cells(columns: [Column], bytes: [u8]) -> Text {
   }
 
   words.join(" ")
-}
-
-pub fn step_text(step: Step) -> Text {
-  match step {
-    :found_bad_pages(name) => "found a bad page of {name}"
-    :found_changed_rows(name) => "found that {name} has changed by itself, so a check is needed"
-    :found_sound_page(name) => "found that a bad page of {name} reads again, so a check is needed"
-    :rebuilt(names, ranges, entries) => {
-      what = "{ranges.with_noun("range", "ranges")} of {names.join(", ")}"
-      "rebuilt {what}, with {entries.with_noun("entry", "entries")}"
-    }
-  }
-}
-
-// A row that a disposal has destroyed gets no line.
-pub fn verdict_text(verdict: Verdict) -> Text? {
-  what = match verdict.fate {
-    :destroyed => return none
-    :already_gone => "already gone"
-    :changed => "spared, changed since it was listed"
-    :not_due(:fails_condition) => "spared, fails a condition"
-    :not_due(:kept_by(name)) => "spared, kept by {name}"
-    :recorded_differently(name) => "spared, recorded differently in {name}"
-  }
-
-  "{Span.point(verdict.listed.row.key).description()}: {what}"
 }
