@@ -2,15 +2,14 @@
 import io
 import ./arguments { Command, Dispose, Find, Repair, Totals }
 import ./catalog { Catalog, Column, Name, Table }
-import ./cells { Kind }
 import ./check
 import ./database
-import ./disposal { Verdict }
+import ./disposal
 import ./failure { Failure }
 import ./input
 import ./output
 import ./queries { Answer }
-import ./repair { Step }
+import ./repair
 import ./report { Report }
 import ./restore
 import ./run_writer { Edit, RunWriter }
@@ -79,16 +78,8 @@ pub fn run(folder: Path, command: Command) -> u8 {
 }
 
 fn create_table(folder: Path, name: Name, definitions: [Text]) {
-  columns = definitions.map(definition => {
-    parse_column(definition) else fail Failure.invalid("{definition} isn't NAME:int or NAME:text")
-  })
-
+  columns = definitions.map(definition => input.parse_column(definition))
   database.change(folder, (edit current, edit _writer) => current.add_table(name, columns))
-}
-
-fn parse_column(definition: Str) -> Column? {
-  (name, kind) = definition.cut(':')
-  Column { name: try Name.of(copy name), kind: try Kind.from_name(try kind) }
 }
 
 fn create_derived(
@@ -144,44 +135,18 @@ fn delete(folder: Path, name: Str, keys: [Text]) {
   output.print_outcome("{deleted} deleted", deleted > 0)
 }
 
-type Disposal = refused(Report) | listed(header: List<Text>, Answer) | done(List<Verdict>)
-
-// Whether the catalog is as a check left it, which found no problem in the request's tables.
-spec fn has_just_passed(current: Catalog, asked: disposal.Request) -> Bool {
-  any check.tables(_, checked, chosen, _) returned found {
-    identical(checked, current) and found.problem_count == 0 and chosen == asked.tables()
-  }
-}
-
-// The check is part of the same transaction, so no write can come after it. A refusal isn't a
-// failure of that transaction, since the findings have to be kept.
 fn dispose(folder: Path, name: Str, options: Dispose) -> u8 {
   claim database.change.calls.size <= 1
   claim if options.approved is none { RunWriter.apply never called }
 
   list = options.approved.map(file => io.reader_or_stdin(file.path()).read_all())
-  outcome: Disposal = database.change(folder, (edit current, edit writer) => {
-    claim before disposal.due_rows(_, seen, asked) { has_just_passed(seen, asked) }
-    claim before disposal.destroy(_, _, seen, asked, _) { has_just_passed(seen, asked) }
-
-    request = disposal.request(current, name, options, list)
-    found = check.tables(folder, edit current, request.tables(), check.default_batch)
-    if found.problem_count != 0 { return :refused(found) }
-    if request.approved is some(approved) {
-      return :done(disposal.destroy(folder, edit writer, edit current, request, approved))
-    }
-
-    header: List<Text> = current.tables[request.source].columns.map(column => column.name)
-    :listed(header, Answer { lines: disposal.due_rows(folder, current, request) })
-  })
-
-  match outcome {
+  match take disposal.run(folder, name, options, list) {
     :refused(found) => {
       output.print_refusal(found)
       3
     }
-    :listed(header, answer) => {
-      output.print_answer(header, answer, is_explained: false)
+    :listed(header, rows) => {
+      output.print_answer(header, Answer { lines: rows }, is_explained: false)
       0
     }
     :done(verdicts) => output.print_verdicts(verdicts)
@@ -244,29 +209,13 @@ fn check_tables(folder: Path, names: [Text], batch: Size) -> u8 {
 fn repair_tables(folder: Path, options: Repair) -> u8 {
   var step_count = 0
   while options.steps != step_count {
-    step = next_step(folder, options.batch) else break
+    step = repair.next_step(folder, options.batch) else break
     step_count += 1
     output.print_step(step_count, step)
   }
 
   left = database.read(folder, current => status.work_left(current))
   output.print_work_left(left)
-}
-
-fn next_step(folder: Path, batch: Size) -> Step? {
-  database.change(folder, (edit current, edit writer) => {
-    claim catalog.has_same_rows(current.tables, old current.tables)
-    claim before repair.step(_, _, stepped, _) {
-      last settlements.review(_, reviewed) returned _ and identical(reviewed.rows, stepped.rows)
-    }
-
-    for edit source in current.tables {
-      settlements.review(folder, edit source)
-      if repair.step(folder, edit writer, edit source, batch) is some(step) { return step }
-    }
-
-    none
-  })
 }
 
 fn trust(folder: Path, name: Str, keys: [Text], is_for_all: Bool) {

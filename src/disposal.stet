@@ -1,19 +1,53 @@
-// Lists the rows that are due, and destroys those that were approved. The tables have just passed a
-// check, so their indexes agree with all that's read from them here.
+// Lists the rows that are due, and destroys those that were approved. The tables have to pass a
+// check first, so their indexes agree with all that's read from them here.
 import ./arguments { Dispose }
 import ./catalog { Catalog, Table }
 import ./cells
+import ./check
+import ./database
 import ./failure { Failure, fail_unsteady }
 import ./input
 import ./pages { Entry }
+import ./report { Report }
 import ./retention { Condition, Exemption, Fate, Keeper, Listed, Policy, Record }
 import ./run_writer { Edit, RunWriter }
 import ./runs { RunReader }
 import ./spans { SpanSet }
 import ./writes
 
+pub type Outcome =
+  | refused(Report)
+  | listed(header: List<Text>, rows: List<Entry>)
+  | done(List<Verdict>)
+
+// Whether the catalog is as a check left it, which found no problem in the request's tables.
+spec fn has_just_passed(current: Catalog, asked: Request) -> Bool {
+  any check.tables(_, checked, chosen, _) returned found {
+    identical(checked, current) and found.problem_count == 0 and chosen == asked.tables()
+  }
+}
+
+// `list` is the file of approved rows. The check is part of the same transaction, so no write can
+// come after it. A refusal isn't a failure of that transaction, since the findings have to be kept.
+pub fn run(folder: Path, name: Str, options: Dispose, list: List<u8>?) -> Outcome {
+  database.change(folder, (edit current, edit writer) => {
+    claim before due_rows(_, seen, asked) { has_just_passed(seen, asked) }
+    claim before destroy(_, _, seen, asked, _) { has_just_passed(seen, asked) }
+
+    request = parse_request(current, name, options, list)
+    found = check.tables(folder, edit current, request.tables(), check.default_batch)
+    if found.problem_count != 0 { return :refused(found) }
+    if request.approved is some(approved) {
+      return :done(destroy(folder, edit writer, edit current, request, approved))
+    }
+
+    header: List<Text> = current.tables[request.source].columns.map(column => column.name)
+    :listed(header, due_rows(folder, current, request))
+  })
+}
+
 // A table is given by its position in the catalog.
-pub data Request {
+data Request {
   source: Int,
   conditions: List<Condition>,
   exemptions: List<Exemption>,
@@ -21,7 +55,7 @@ pub data Request {
   approved: List<Entry>?,  // In order. There are none if the due rows are only to be listed.
 }
 
-pub fn request(current: Catalog, name: Str, options: Dispose, list: List<u8>?) -> Request {
+fn parse_request(current: Catalog, name: Str, options: Dispose, list: List<u8>?) -> Request {
   at = current.table_named(name)
   source = current.tables[at]
   Request {
@@ -44,7 +78,7 @@ fn register_for(current: Catalog, source: Table, name: Str) -> Int {
 }
 
 // The tables that have to pass a check first.
-pub fn Request.tables(self) -> List<Int> {
+fn Request.tables(self) -> List<Int> {
   claim result.has(@source) and every one in @exemptions { result.has(one.other) }
   claim if @register is some(at) { result.has(at) }
 
@@ -54,7 +88,7 @@ pub fn Request.tables(self) -> List<Int> {
 }
 
 // Returns the rows in order, each with all of its cells as its value.
-pub fn due_rows(folder: Path, current: Catalog, asked: Request) -> List<Entry> {
+fn due_rows(folder: Path, current: Catalog, asked: Request) -> List<Entry> {
   claim never uses files except [files.read]
   claim if succeeds {
     every RunReader.scan(_, _, _) returned bad { bad.is_empty() }
@@ -102,7 +136,7 @@ spec fn is_to_record(verdict: Verdict) -> Bool {
 spec fn sets_row(one: Edit, row: Entry) -> Bool { one.key == row.key and one.value == row.value }
 
 // Returns a verdict on each approved row. All are reached before anything is written.
-pub fn destroy(
+fn destroy(
   folder: Path,
   edit writer: RunWriter,
   edit current: Catalog,

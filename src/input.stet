@@ -1,10 +1,20 @@
-// Turns what the user gives, as arguments or as CSV, into cells and entries.
+// Turns what the user gives, as arguments or as CSV, into columns, cells and entries.
 import csv
 import system
-import ./catalog { Column }
-import ./cells
+import ./catalog { Column, Name }
+import ./cells { Kind }
 import ./failure { Failure }
 import ./pages { Entry }
+
+// Reads a definition such as `year:int`.
+pub fn parse_column(definition: Str) -> Column {
+  column_of(definition) else fail Failure.invalid("{definition} isn't NAME:int or NAME:text")
+}
+
+fn column_of(definition: Str) -> Column? {
+  (name, kind) = definition.cut(':')
+  Column { name: try Name.of(copy name), kind: try Kind.from_name(try kind) }
+}
 
 pub fn cell(column: Column, text: Str) -> List<u8> {
   value = cells.parse(column.kind, text)

@@ -8,11 +8,13 @@
 // a page that the check couldn't read turns out to be sound, since it had no part in the votes.
 import ./belief
 import ./catalog { Derived, Mark, Table }
+import ./database
 import ./derive { Request }
 import ./marks
 import ./plan
 import ./rebuild
 import ./run_writer { RunWriter }
+import ./settlements
 import ./spans { SpanSet, is_in, is_within }
 
 pub type Readiness = ready | needs_check | needs_table
@@ -42,6 +44,23 @@ pub type Step =
   | found_bad_pages(table_name: Text)
   | found_changed_rows(table_name: Text)
   | found_sound_page(name: Text)
+
+// Takes a step in the first table that has one to take, as one transaction.
+pub fn next_step(folder: Path, batch: Size) -> Step? {
+  database.change(folder, (edit current, edit writer) => {
+    claim catalog.has_same_rows(current.tables, old current.tables)
+    claim before step(_, _, stepped, _) {
+      last settlements.review(_, reviewed) returned _ and identical(reviewed.rows, stepped.rows)
+    }
+
+    for edit source in current.tables {
+      settlements.review(folder, edit source)
+      if step(folder, edit writer, edit source, batch) is some(taken) { return taken }
+    }
+
+    none
+  })
+}
 
 // Returns none if nothing is ready to be rebuilt. `budget` is about how many entries to rebuild.
 pub fn step(folder: Path, edit writer: RunWriter, edit source: Table, budget: Size) -> Step? {
