@@ -10,7 +10,7 @@
 // summaries, which can't be compared while the table has a bad page. Repair then waits, and once
 // the witness is back, a check holds a retrial.
 //
-// The catalog keeps the facts behind all this. Only this module draws conclusions from them.
+// The facts behind all this are kept in the catalog's `Table` and `Mark`.
 import ./catalog { Derived, Table }
 import ./seals { Seal }
 import ./spans { SpanSet }

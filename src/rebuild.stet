@@ -24,84 +24,102 @@ spec fn is_warranted(one: Edit, found: [Difference], its_marks: [Mark]) -> Bool 
   }
 }
 
-// Gives the copy at this position the `expected` entries among `keys`, which are those that are
-// `marked` and not held. The held ones are marked again when they're settled. `is_sealed` says
-// whether the entries come from rows that match the table's seal.
+// The keys of one derived copy that a repair step is for.
+pub data Target {
+  derived: Int,     // The copy's position.
+  marked: SpanSet,  // The keys whose marks the step removes.
+  unheld: SpanSet,  // Those of them that it rebuilds. A held key is marked again when it's settled.
+}
+
+// Gives the target's unheld keys the `expected` entries. `is_sealed` says whether those come from
+// rows that match the table's seal.
 pub fn one_copy(
   folder: Path,
   edit writer: RunWriter,
   edit source: Table,
-  at: Int,
-  marked: SpanSet,
-  keys: SpanSet,
+  target: Target,
   expected: [Entry],
   is_sealed: Bool,
 ) {
-  require 0 <= at < source.derived.size
+  require 0 <= target.derived < source.derived.size
   proved require every key: List<u8> {
-    is_in(key, keys.spans) == (is_in(key, marked.spans) and not is_held(key, source.holds, at))
+    is_in(key, target.unheld.spans)
+      == (is_in(key, target.marked.spans) and not is_held(key, source.holds, target.derived))
   }
 
   // An index is changed only as `index_change` allows.
   claim before RunWriter.apply(_, _, change) {
-    (old source).derived[at].shape.role is :summary
-      or (last index_change(_, index, _, _, _, _) returned planned
-        and identical(index, (old source).derived[at])
-        and identical(planned.0, change))
+    (old source).derived[target.derived].shape.role is :summary
+      or (last index_change(_, index, _, _, _) returned planned
+        and identical(index, (old source).derived[target.derived])
+        and identical(planned.change, change))
   }
 
   // Queries go on avoiding what wasn't rebuilt: other keys, the pages that couldn't be written, and
   // the differences that were left.
   claim if succeeds {
     last RunWriter.apply returned skipped and every key: List<u8> {
-      source.is_entry_damaged(at, key)
+      source.is_entry_damaged(target.derived, key)
         or not (is_in(key, skipped)
-          or ((old source).is_entry_damaged(at, key) and not is_in(key, keys.spans)))
+          or ((old source).is_entry_damaged(target.derived, key)
+            and not is_in(key, target.unheld.spans)))
     }
   }
 
   claim if succeeds {
-    every index_change(_, _, _, _, _, _) returned planned {
-      every difference in planned.1 { source.is_entry_damaged(at, difference.key) }
+    every index_change(_, _, _, _, _) returned planned {
+      every difference in planned.doubted {
+        source.is_entry_damaged(target.derived, difference.key)
+      }
     }
   }
 
-  (change, doubted, left) = match source.derived[at].shape.role {
-    :index => index_change(folder, source.derived[at], marked, keys, expected, is_sealed)
-    :summary =>
-      (Change { edits: run_writer.setting(expected), cleared: keys, expendable: marked }, [], [])
+  at = target.derived
+  planned = match source.derived[at].shape.role {
+    :index => index_change(folder, source.derived[at], target, expected, is_sealed)
+    :summary => summary_change(target, expected)
   }
 
-  skipped = writer.apply(edit source.derived[at].run, change)
-  marks.clear(edit source, at, marked, skipped + marks.ranges_of(doubted) + left)
+  skipped = writer.apply(edit source.derived[at].run, planned.change)
+  left = skipped + marks.ranges_of(planned.doubted) + planned.to_check
+  marks.clear(edit source, at, target.marked, left)
 }
 
-// Works out the change to make to an index. Also returns the differences that it has to
-// leave, since no mark has a warrant for them, and the other ranges that need another check.
+data PlannedChange {
+  change: Change,
+  doubted: List<Difference> = [],  // The differences that it leaves, since none has a warrant.
+  to_check: List<Span> = [],       // The other ranges that need another check.
+}
+
+fn summary_change(target: Target, expected: [Entry]) -> PlannedChange {
+  edits = run_writer.setting(expected)
+  PlannedChange { change: Change { edits, cleared: target.unheld, expendable: target.marked } }
+}
+
 fn index_change(
   folder: Path,
   index: Derived,
-  marked: SpanSet,
-  keys: SpanSet,
+  target: Target,
   expected: [Entry],
   is_sealed: Bool,
-) -> (Change, List<Difference>, List<Span>) {
+) -> PlannedChange {
   claim never uses files except [Run.open, RunReader.scan]
   claim before Run.open(run, _) { identical(run, index.run) }
-  claim if succeeds { sets_only(result.0.edits, expected) }
+  claim if succeeds { sets_only(result.change.edits, expected) }
 
   // Outside the pages that fail their checks, only differences that were ruled on are touched.
   claim if succeeds {
     last RunReader.scan returned bad and every key: List<u8> {
       is_in(key, bad)
-        or not (is_in(key, result.0.cleared.spans) or is_in(key, result.0.expendable.spans))
+        or not (is_in(key, result.change.cleared.spans)
+          or is_in(key, result.change.expendable.spans))
     }
   }
 
   claim if succeeds {
     last RunReader.scan returned bad
       and last differences.between returned compared
-      and every one in result.0.edits {
+      and every one in result.change.edits {
         is_in(one.key, bad) or is_warranted(one, compared, index.marks)
       }
   }
@@ -109,20 +127,20 @@ fn index_change(
   // Each difference is either mended or handed back.
   claim if succeeds {
     last differences.between returned compared and every difference in compared {
-      result.1.has(difference) or any one in result.0.edits {
+      result.doubted.has(difference) or any one in result.change.edits {
         one.key == difference.key and one.value == difference.expected
       }
     }
   }
 
   var stored: ValuesByKey = Map()
-  bad_pages = index.run.open(folder).scan(keys, (key, value) => stored[key] = copy value)
+  bad_pages = index.run.open(folder).scan(target.unheld, (key, value) => stored[key] = copy value)
   lost = SpanSet.of(bad_pages)
 
   // A page may have gone bad since the check, inside a range that was marked for another reason.
-  left = bad_pages.filter(page => not (is_sealed and marked.covers(page)))
+  left = bad_pages.filter(page => not (is_sealed and target.marked.covers(page)))
   renewed = lost.without(SpanSet.of(left))
-  allowed = Warrants.of(index.marks.filter(mark => marked.overlaps(mark.keys)))
+  allowed = Warrants.of(index.marks.filter(mark => target.marked.overlaps(mark.keys)))
   readable = values_by_key(expected.filter(entry => not lost.has(entry.key)))
   var edits = run_writer.setting(expected.filter(entry => renewed.has(entry.key)))
   var doubted = List<Difference>()
@@ -152,8 +170,11 @@ fn index_change(
   }
 
   edits.sort_by(one => one.key[..])
-  change = Change { edits, cleared: keys.within(renewed), expendable: renewed }
-  (change, doubted, left + vanished_ranges(index.marks, marked.without(lost), found))
+  PlannedChange {
+    change: Change { edits, cleared: target.unheld.within(renewed), expendable: renewed },
+    doubted,
+    to_check: left + vanished_ranges(index.marks, target.marked.without(lost), found),
+  }
 }
 
 // Returns the ranges of the marks within `compared` whose damage has gone with no repair: a bad

@@ -9,10 +9,10 @@
 import ./belief
 import ./catalog { Derived, Mark, Table }
 import ./database
-import ./derive { Request }
+import ./derive { Derivation, Request }
 import ./marks
 import ./plan
-import ./rebuild
+import ./rebuild { Target }
 import ./run_writer { RunWriter }
 import ./settlements
 import ./spans { SpanSet, is_in, is_within }
@@ -99,61 +99,12 @@ pub fn step(folder: Path, edit writer: RunWriter, edit source: Table, budget: Si
 
   jobs = next_jobs(source, budget)
   if jobs.is_empty() { return none }
-  if recovered_copy(folder, source) is some(name) {
-    marks.suspend_all(edit source)
-    return :found_sound_page(name)
-  }
-
-  requests = List.filled_by(source.derived.size, at => {
-    keys = marked_keys(jobs, at).without(catalog.held_keys(source.holds, at))
-    Request { shape: source.derived[at].shape, keys }
-  })
-
-  rows = SpanSet.of(jobs.map(job => source.derived[job.derived].shape.rows_behind(job.mark.keys)))
-  derivation = derive.from_table(folder, source, rows, requests, wants_checksum: true)
-
-  // The next step leaves out the marks that need these pages.
-  if not derivation.unreadable.is_empty() {
-    source.unreadable.append(derivation.unreadable)
-    return :found_bad_pages(source.name)
-  }
-
-  // Likewise for the marks that need the seal. A range that's all held takes nothing from the rows.
-  is_sealed = belief.matches_seal(source, derivation.checksum)
-  is_seal_needed = jobs.any(job => {
-    needs_seal(source.derived[job.derived], job.mark)
-      and requests[job.derived].keys.overlaps(job.mark.keys)
-  })
-
-  if is_seal_needed and not is_sealed {
-    source.seal = none
-    return :found_changed_rows(source.name)
-  }
-
-  var names = List<Text>()
-  for at, request in requests {
-    marked = marked_keys(jobs, at)
-    if marked.is_empty() { continue }
-    entries = derivation.entries[at]
-    rebuild.one_copy(folder, edit writer, edit source, at, marked, request.keys, entries, is_sealed)
-    names.push(source.derived[at].name)
-  }
-
+  if stop_for_missed_page(folder, edit source) is some(stopped) { return stopped }
+  targets = targets_of(source, jobs)
+  derivation = derive_targets(folder, source, jobs, targets)
+  if stop_for_rows(edit source, jobs, targets, derivation) is some(stopped) { return stopped }
+  names = rebuild_targets(folder, edit writer, edit source, targets, derivation)
   :rebuilt(names, jobs.size, derivation.entries.sum(entries => entries.size))
-}
-
-// Returns the name of a copy with a page that may know of a wrong row, and that reads again.
-fn recovered_copy(folder: Path, source: Table) -> Text? {
-  claim never uses files except [files.read]
-
-  for derived in source.derived {
-    missed = belief.missed_keys(derived)
-    if missed.is_empty() { continue }
-    still_bad = derived.run.open(folder).scan(missed, (_, _) => {})
-    if not missed.without(SpanSet.of(still_bad)).is_empty() { return derived.name }
-  }
-
-  none
 }
 
 // Returns the marks that the next scan of the table is for, whichever copies they're in.
@@ -172,6 +123,36 @@ fn next_jobs(source: Table, budget: Size) -> List<Job> {
   jobs
 }
 
+// If a page that the check missed reads again, every mark has to wait for new votes.
+fn stop_for_missed_page(folder: Path, edit source: Table) -> Step? {
+  name = try recovered_copy(folder, source)
+  marks.suspend_all(edit source)
+  :found_sound_page(name)
+}
+
+// Returns the name of a copy with a page that may know of a wrong row, and that reads again.
+fn recovered_copy(folder: Path, source: Table) -> Text? {
+  claim never uses files except [files.read]
+
+  for derived in source.derived {
+    missed = belief.missed_keys(derived)
+    if missed.is_empty() { continue }
+    still_bad = derived.run.open(folder).scan(missed, (_, _) => {})
+    if not missed.without(SpanSet.of(still_bad)).is_empty() { return derived.name }
+  }
+
+  none
+}
+
+// Returns a target for each of the table's copies. It's empty if the copy has no job.
+fn targets_of(source: Table, jobs: [Job]) -> List<Target> {
+  List.filled_by(source.derived.size, at => {
+    marked = marked_keys(jobs, at)
+    unheld = marked.without(catalog.held_keys(source.holds, at))
+    Target { derived: at, marked, unheld }
+  })
+}
+
 fn marked_keys(jobs: [Job], derived: Int) -> SpanSet {
   claim every key: List<u8> {
     is_in(key, result.spans)
@@ -179,4 +160,61 @@ fn marked_keys(jobs: [Job], derived: Int) -> SpanSet {
   }
 
   SpanSet.of(jobs.filter(job => job.derived == derived).map(job => job.mark.keys))
+}
+
+// Works out the entries of all the targets with one scan of the table.
+fn derive_targets(folder: Path, source: Table, jobs: [Job], targets: [Target]) -> Derivation {
+  rows = SpanSet.of(jobs.map(job => source.derived[job.derived].shape.rows_behind(job.mark.keys)))
+  requests = targets.map(target => Request {
+    shape: source.derived[target.derived].shape,
+    keys: target.unheld,
+  })
+
+  derive.from_table(folder, source, rows, requests, wants_checksum: true)
+}
+
+// If the rows that were read can't be rebuilt from, puts the reason on record. The next step then
+// leaves out the marks that need those pages, or that need the seal.
+fn stop_for_rows(
+  edit source: Table,
+  jobs: [Job],
+  targets: [Target],
+  derivation: Derivation,
+) -> Step? {
+  if not derivation.unreadable.is_empty() {
+    source.unreadable.append(derivation.unreadable)
+    return :found_bad_pages(source.name)
+  }
+
+  // A range that's all held takes nothing from the rows.
+  is_seal_needed = jobs.any(job => {
+    needs_seal(source.derived[job.derived], job.mark)
+      and targets[job.derived].unheld.overlaps(job.mark.keys)
+  })
+
+  if is_seal_needed and not belief.matches_seal(source, derivation.checksum) {
+    source.seal = none
+    return :found_changed_rows(source.name)
+  }
+
+  none
+}
+
+// Returns the names of the copies that were rebuilt.
+fn rebuild_targets(
+  folder: Path,
+  edit writer: RunWriter,
+  edit source: Table,
+  targets: [Target],
+  derivation: Derivation,
+) -> List<Text> {
+  is_sealed = belief.matches_seal(source, derivation.checksum)
+  var names = List<Text>()
+  for at, target in targets {
+    if target.marked.is_empty() { continue }
+    rebuild.one_copy(folder, edit writer, edit source, target, derivation.entries[at], is_sealed)
+    names.push(source.derived[at].name)
+  }
+
+  names
 }
