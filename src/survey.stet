@@ -108,26 +108,27 @@ pub fn of_table(folder: Path, source: Table, budget: Size) -> Survey {
 
   // Nothing that was found is dropped: a bad page of the table or of a copy, or a difference.
   claim if succeeds {
-    last tally_table returned first and first.0 == result.unreadable
+    last tally_table returned first and first.unreadable == result.unreadable
   }
 
   claim if succeeds {
     every at in 0..source.derived.size {
       any compare_pages(_, _, asked, _, _) returned first {
-        asked == at and first.0.unreadable == result.copies[at].unreadable
+        asked == at and first.found.unreadable == result.copies[at].unreadable
       }
     }
   }
 
   claim if succeeds { keeps_examined(result.copies) }
 
-  (unreadable, expected, checksum) = tally_table(folder, source)
+  FirstScan { unreadable, checksum, expected } = tally_table(folder, source)
   lost = SpanSet.of(unreadable)
   var survey = Survey { unreadable, checksum, copies: [] }, to_rescan = List<Range>()
   for at in 0..source.derived.size {
     invariant fits_table(survey.copies, source.derived[..at])
 
-    (found, mismatched) = compare_pages(folder, source, at, expected[at], lost)
+    Comparison { found, to_rescan: mismatched } =
+      compare_pages(folder, source, at, expected[at], lost)
     survey.copies.push(found)
     to_rescan.append(mismatched)
   }
@@ -160,24 +161,29 @@ spec fn is_kept(found: [Difference], position: Int, by_page: [List<Difference>])
   0 <= position < by_page.size and (found.is_empty() or by_page[position] == found)
 }
 
-// Compares each page of one copy with its tally. Also returns the ranges that need another scan.
+data Comparison {
+  found: CopySurvey,
+  to_rescan: List<Range>,  // The ranges that differ, and need another scan to say how.
+}
+
+// Compares each page of one copy with its tally.
 fn compare_pages(
   folder: Path,
   source: Table,
   at: Int,
   expected: Expected,
   lost: SpanSet,
-) -> (CopySurvey, List<Range>) {
+) -> Comparison {
   require 0 <= at < source.derived.size
   proved require pages.are_sorted(expected.groups)
   claim if succeeds {
     are_in_order(source.derived[at].run.pages)
-      and fits_pages(result.0.by_page, source.derived[at].run.pages)
+      and fits_pages(result.found.by_page, source.derived[at].run.pages)
   }
 
   claim if succeeds {
     every examine(_, own, position, _, _, _) returned found {
-      own == at and is_kept(found, position, result.0.by_page)
+      own == at and is_kept(found, position, result.found.by_page)
     }
   }
 
@@ -185,7 +191,7 @@ fn compare_pages(
   claim if succeeds {
     every position in 0..source.derived[at].run.pages.size {
       RunReader.page(position: position) returned some(_)
-        or any range in result.0.unreadable { range.page == position }
+        or any range in result.found.unreadable { range.page == position }
     }
   }
 
@@ -215,14 +221,23 @@ fn compare_pages(
     }
   }
 
-  (found, to_rescan)
+  Comparison { found, to_rescan }
 }
 
-// The first scan, which all the derived copies share. Also returns the rows' checksum.
-fn tally_table(folder: Path, source: Table) -> (List<Span>, List<Expected>, u64) {
-  claim if succeeds { last RunReader.scan returned bad and result.0 == bad }
+data FirstScan {
+  unreadable: List<Span>,    // The ranges of the table's pages that fail their checks.
+  checksum: u64,             // The sum of the checksums of the rows in the others.
+  expected: List<Expected>,  // For each derived copy.
+}
+
+// Makes the first scan, which all the derived copies share.
+fn tally_table(folder: Path, source: Table) -> FirstScan {
   claim if succeeds {
-    every one in result.1 { pages.are_sorted(one.groups) }
+    last RunReader.scan returned bad and result.unreadable == bad
+  }
+
+  claim if succeeds {
+    every one in result.expected { pages.are_sorted(one.groups) }
   }
 
   var expected =
@@ -254,7 +269,7 @@ fn tally_table(folder: Path, source: Table) -> (List<Span>, List<Expected>, u64)
     }
   }
 
-  (unreadable, expected, all_rows.checksum)
+  FirstScan { unreadable, checksum: all_rows.checksum, expected }
 }
 
 // An index entry for a row in a `lost` range can't be judged. It may be all that's left of the row.
