@@ -162,19 +162,19 @@ pub fn Table.suspect_keys(self, at: Int) -> SpanSet {
   SpanSet.of(@derived[at].marks.map(mark => mark.keys) + held_keys(@holds, at).spans)
 }
 
-// A copy of the catalog is a checksum, a size and the catalog's bytes.
+// A catalog file is a checksum, a size and the catalog's bytes.
 pub fn encode(catalog: Catalog) -> List<u8> {
   body = bytes.encode(catalog)
   concat([pages.checksum(body).le_bytes(), u64(body.size).le_bytes(), body])
 }
 
-// A file of generation 0 has two copies, one after the other. Returns none if it has no sound one.
-pub fn decode(file: [u8]) -> Catalog? { decode_copy(file) else decode_copy(file[file.size / 2..]) }
+// A file of generation 0 has all that twice. Returns none if it has no sound catalog.
+pub fn decode(file: [u8]) -> Catalog? { decode_one(file) else decode_one(file[file.size / 2..]) }
 
-// Whether a file of generation 0 that can be decoded still has both of its copies.
-pub fn has_both_copies(file: [u8]) -> Bool { file[..file.size / 2] == file[file.size / 2..] }
+// Whether a file of generation 0 that can be decoded still has both of its halves.
+pub fn has_both_halves(file: [u8]) -> Bool { file[..file.size / 2] == file[file.size / 2..] }
 
-fn decode_copy(from_start: [u8]) -> Catalog? {
+fn decode_one(from_start: [u8]) -> Catalog? {
   size = try Size.of(try from_start.le64(8))
   body = try from_start.slice(16, 16 + size)
   if from_start.le64(0) != pages.checksum(body) { return none }

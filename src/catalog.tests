@@ -7,7 +7,7 @@ fn sample() -> Catalog {
 // The one file of a database from before there were two.
 fn older_file() -> List<u8> { encode(sample()) + encode(sample()) }
 
-test "a copy that's damaged in any one byte, or cut short, isn't read" {
+test "a catalog that's damaged in any one byte, or cut short, isn't read" {
   intact = encode(sample())
   expect decode(intact) == sample()
   for at in 0..intact.size {
@@ -19,15 +19,15 @@ test "a copy that's damaged in any one byte, or cut short, isn't read" {
 
 test "an older catalog survives damage to any one byte" {
   intact = older_file()
-  expect has_both_copies(intact)
+  expect has_both_halves(intact)
   for at in 0..intact.size {
     var file = copy intact
     file[at] ^= 0x81
-    expect decode(file) == sample() and not has_both_copies(file)
+    expect decode(file) == sample() and not has_both_halves(file)
   }
 }
 
-test "an older catalog that's cut short is read only while a whole copy is left" {
+test "an older catalog that's cut short is read only while a whole half is left" {
   file = older_file()
   for size in 0..file.size {
     expect (decode(file[..size]) is none) == (size < file.size / 2)

@@ -7,12 +7,12 @@ import io
 import ./catalog { Catalog }
 import ./failure { Failure }
 
-table Copy | file_name: Str {
-  main     | "catalog"
-  spare    | "catalog.copy"
+table CatalogFile | file_name: Str {
+  main            | "catalog"
+  spare           | "catalog.copy"
 }
 
-fn path_of(folder: Path, which: Copy) -> Path { "{folder}/{which.file_name}" }
+fn path_of(folder: Path, which: CatalogFile) -> Path { "{folder}/{which.file_name}" }
 
 fn unfinished_path(folder: Path) -> Path { "{folder}/.unfinished" }
 
@@ -24,9 +24,9 @@ pub fn create(folder: Path, empty: Catalog) {
 
 // A file that the disk fails to look at is there, though it's damaged.
 pub fn exist(folder: Path) -> Bool {
-  Copy.all.any(which => io.exists(path_of(folder, which)) catch io.Error { reason: :other, .. } {
-    true
-  })
+  CatalogFile.all.any(
+    which => io.exists(path_of(folder, which)) catch io.Error { reason: :other, .. } { true }
+  )
 }
 
 pub fn save(folder: Path, take current: Catalog) {
@@ -57,69 +57,98 @@ fn prepare_main(folder: Path, file: [u8]) {
   io.sync(folder)
 }
 
-fn write(folder: Path, which: Copy, file: [u8]) {
+fn write(folder: Path, which: CatalogFile, file: [u8]) {
   claim if succeeds { io.save returned _ }
 
   io.save(path_of(folder, which), file)
 }
 
-pub fn load(folder: Path) -> Catalog { choose(folder).0 }
+pub fn load(folder: Path) -> Catalog { choose(folder).current }
 
 // Also brings the other file into line. If that has another catalog, as after a save that was cut
 // off, the change is about to overwrite its pages.
 pub fn load_to_change(folder: Path) -> Catalog {
-  (current, other) = choose(folder)
+  Choice { current, state } = choose(folder)
 
   // Whatever the spare has is now in force, even if its save was cut off.
-  if other is some(:main) { io.remove(unfinished_path(folder)) }
-  if other is some(which) { write(folder, which, catalog.encode(current)) }
+  if state.to_rewrite is some(:main) { io.remove(unfinished_path(folder)) }
+  if state.to_rewrite is some(which) { write(folder, which, catalog.encode(current)) }
   current
 }
 
-// Returns the catalog that's in force, and the file that doesn't have it, if there is one.
-fn choose(folder: Path) -> (Catalog, Copy?) {
-  main_file = read(folder, :main)
-  spare_file = read(folder, :spare)
-  main = catalog.decode(main_file) else return only(catalog.decode(spare_file), lost: :main)
-  if spare_file == main_file { return (main, none) }
-
-  // A database from before there was a spare gets one when it's next saved.
-  if main.generation == 0 and spare_file.is_empty() {
-    if not catalog.has_both_copies(main_file) { warn(:main) }
-    return (main, none)
-  }
-
-  spare = catalog.decode(spare_file) else return only(main, lost: :spare)
-  if spare.generation <= main.generation { return only(main, lost: :spare) }
-  if spare.generation == main.generation + 1 and unfinished_generation(folder) == spare.generation {
-    return (main, :spare)
-  }
-
-  // A query takes no turn, so a save may have gone on since it read the files.
-  if read(folder, :main) != main_file or read(folder, :spare) != spare_file {
-    return choose(folder)
-  }
-
-  only(spare, lost: :main)
+// How the two files stand. The last two are of a database from before there was a spare, which gets
+// one when it's next saved.
+table State          | to_rewrite: CatalogFile? | to_warn_of: CatalogFile? {
+  in_step            | none                     | none
+  save_is_unfinished | :spare                   | none
+  spare_is_lost      | :spare                   | :spare
+  main_is_lost       | :main                    | :main
+  main_is_behind     | :main                    | :main
+  one_file           | none                     | none
+  one_file_half_lost | none                     | :main
 }
 
-fn unfinished_generation(folder: Path) -> Size? {
+data Choice { current: Catalog, state: State }
+
+// What the two files held when they were read.
+data Contents { main: List<u8>, spare: List<u8> }
+
+// Returns the catalog that's in force, and warns if a file is damaged.
+fn choose(folder: Path) -> Choice {
+  seen = Contents { main: read(folder, :main), spare: read(folder, :spare) }
+  var choice = compare(folder, seen)
+
+  // A query takes no turn, so a save may have gone on since it read the files.
+  if choice.state is :main_is_behind and has_changed(folder, seen) { return choose(folder) }
+  if one_file_state(seen, choice.current) is some(older) { choice.state = older }
+  if choice.state.to_warn_of is some(which) { warn(which) }
+  choice
+}
+
+fn compare(folder: Path, seen: Contents) -> Choice {
+  main = catalog.decode(seen.main) else {
+    survivor =
+      catalog.decode(seen.spare) else fail Failure.damaged("both copies of the catalog are damaged")
+    return Choice { current: survivor, state: :main_is_lost }
+  }
+
+  if seen.spare == seen.main { return Choice { current: main, state: :in_step } }
+  match take catalog.decode(seen.spare) {
+    some(spare) if is_unfinished(folder, main, spare) => Choice {
+      current: main,
+      state: :save_is_unfinished,
+    }
+    some(spare) if spare.generation > main.generation => Choice {
+      current: spare,
+      state: :main_is_behind,
+    }
+    else => Choice { current: main, state: :spare_is_lost }
+  }
+}
+
+fn has_changed(folder: Path, seen: Contents) -> Bool {
+  read(folder, :main) != seen.main or read(folder, :spare) != seen.spare
+}
+
+// An older build kept just the main file, and wrote the catalog in it twice.
+fn one_file_state(seen: Contents, current: Catalog) -> State? {
+  if current.generation != 0 or not seen.spare.is_empty() { return none }
+  if catalog.has_both_halves(seen.main) { :one_file } else { :one_file_half_lost }
+}
+
+// Whether the spare is one save ahead, and that save's main file is still waiting.
+fn is_unfinished(folder: Path, main: Catalog, spare: Catalog) -> Bool {
+  if spare.generation != main.generation + 1 { return false }
   waiting = io.read(unfinished_path(folder)) catch io.Error { reason: :missing, .. } { [] }
-  catalog.decode(waiting)?.generation
+  catalog.decode(waiting)?.generation == spare.generation
 }
 
 // A file that's missing, or that the disk fails to read, comes back empty, and can't be decoded.
-fn read(folder: Path, which: Copy) -> List<u8> {
+fn read(folder: Path, which: CatalogFile) -> List<u8> {
   io.read(path_of(folder, which)) catch io.Error { reason: :missing | :other, .. } { [] }
 }
 
-fn only(take survivor: Catalog?, lost: Copy) -> (Catalog, Copy?) {
-  current = take survivor else fail Failure.damaged("both copies of the catalog are damaged")
-  warn(lost)
-  (current, lost)
-}
-
-fn warn(lost: Copy) {
+fn warn(lost: CatalogFile) {
   io.print_error(
     "candor: one of the catalog's two copies is missing or damaged, until it's next saved: "
       + lost.file_name
