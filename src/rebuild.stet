@@ -1,5 +1,5 @@
 // Replaces the marked entries of one derived copy with those that were derived from its table.
-import ./catalog { Derived, Mark, Table, is_held }
+import ./catalog { Derived, Hold, Mark, Table, is_held }
 import ./differences { Difference, ValuesByKey, values_by_key }
 import ./marks
 import ./pages { Entry }
@@ -31,6 +31,13 @@ pub data Target {
   unheld: SpanSet,  // Those of them that it rebuilds. A held key is marked again when it's settled.
 }
 
+// Whether the marked keys that aren't rebuilt are just those where these held rows belong.
+pub spec fn Target.spares_just(self, holds: [Hold]) -> Bool {
+  every key: List<u8> {
+    is_in(key, @unheld.spans) == (is_in(key, @marked.spans) and not is_held(key, holds, @derived))
+  }
+}
+
 // Gives the target's unheld keys the `expected` entries. `is_sealed` says whether those come from
 // rows that match the table's seal.
 pub fn one_copy(
@@ -42,10 +49,7 @@ pub fn one_copy(
   is_sealed: Bool,
 ) {
   require 0 <= target.derived < source.derived.size
-  proved require every key: List<u8> {
-    is_in(key, target.unheld.spans)
-      == (is_in(key, target.marked.spans) and not is_held(key, source.holds, target.derived))
-  }
+  proved require target.spares_just(source.holds)
 
   // An index is changed only as `index_change` allows.
   claim before RunWriter.apply(_, _, change) {

@@ -208,6 +208,8 @@ fn rebuild_targets(
   targets: [Target],
   derivation: Derivation,
 ) -> List<Text> {
+  proved require every target in targets { target.spares_just(source.holds) }
+
   is_sealed = belief.matches_seal(source, derivation.checksum)
   var names = List<Text>()
   for at, target in targets {
