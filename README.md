@@ -234,7 +234,7 @@ The numbers below are those of the rules in NOTES.md.
 | 6 | A change succeeds only after its pages are synced and the catalog is saved. An update or a disposal is at most one change. | That this is enough in a crash. |
 | 7 | A repair empties a range of a copy only if the rows match the checksum on record for the table. | Keeping that checksum right, and that every bad page and summary is rebuilt in this way. |
 | 8 | Once a check has found a bad page in a table with a summary, a repair writes nothing to its copies. The next check that reads the whole table drops the earlier blame. | That only a check ends the wait. |
-| 9 | A save succeeds only once it has saved `catalog.copy` and then renamed a file. | That this file becomes `catalog`, with the same bytes, and choosing between the two. |
+| 9 | A save succeeds only once it has saved `catalog.copy`, and then `catalog` with the same bytes. | Choosing between the two files, and that this is enough in a crash. |
 | 10 | A scan reports every page that it can't read. A new copy is made only if a check would read every page and hold no row. A repair writes only after looking for a missed page that reads again, and finding none. | That search, and that all this is enough to stop a wrong row. |
 | 11 | A row is destroyed only if it's on the approved list, is unchanged and passes the conditions that it's tested against, straight after a check that found no problem. | That it's tested against every `--where` and `--unless` that you gave, which rows are listed as due, and that other writers are kept out. |
 | 12 | The register is given each destroyed row whose key it lacks, and nothing else. | That a row is spared if the register has a different one. |

@@ -30,13 +30,21 @@ pub fn exist(folder: Path) -> Bool {
 }
 
 pub fn save(folder: Path, take current: Catalog) {
-  claim before io.rename(_, _, _) {
-    any prepare_main(_, file) returned _ { write(_, :spare, file) returned _ }
+  // The main file gets the bytes that the spare was saved with, and only once it has been.
+  claim before io.rename(from, to, _) {
+    from == unfinished_path(folder)
+      and to == path_of(folder, :main)
+      and any prepare_main(folder_prepared, file) returned _ {
+        folder_prepared == folder and write(folder, :spare, file) returned _
+      }
   }
 
+  claim if succeeds { io.rename returned _ }
+
+  // Nothing else is written.
   claim never uses files except [prepare_main, write, io.rename]
   claim before write(_, which, _) { which is :spare }
-  claim if succeeds { io.rename returned _ }
+  claim prepare_main.calls.size <= 1 and write.calls.size <= 1 and io.rename.calls.size <= 1
 
   current.generation += 1
   file = catalog.encode(current)
@@ -46,6 +54,24 @@ pub fn save(folder: Path, take current: Catalog) {
 }
 
 fn prepare_main(folder: Path, file: [u8]) {
+  // It writes these bytes to the unfinished file, once, and writes nothing else.
+  claim never uses files except [
+    io.exists,
+    io.save,
+    io.create_new,
+    io.File.add,
+    io.File.sync,
+    io.sync,
+  ]
+  claim before io.save(saved, bytes, _) { saved == unfinished_path(folder) and bytes == file }
+  claim before io.create_new(created, _) { created == unfinished_path(folder) }
+  claim before io.File.add(opened, bytes) {
+    opened.name == unfinished_path(folder).display() and bytes == file
+  }
+
+  claim io.File.add.calls.size <= 1
+  claim if succeeds { io.save returned _ or io.File.add returned _ }
+
   path = unfinished_path(folder)
 
   // One that's there already may be all that speaks for the main file, so it's replaced in one
@@ -58,6 +84,8 @@ fn prepare_main(folder: Path, file: [u8]) {
 }
 
 fn write(folder: Path, which: CatalogFile, file: [u8]) {
+  claim never uses files except [io.save]
+  claim before io.save(saved, bytes, _) { saved == path_of(folder, which) and bytes == file }
   claim if succeeds { io.save returned _ }
 
   io.save(path_of(folder, which), file)
