@@ -226,18 +226,18 @@ The numbers below are those of the rules in NOTES.md.
 
 | Rule | What's proved | What's only tested |
 |-|-|-|
-| 1 | A check marks or holds all the damage that it finds, and a query never asks for anything that's marked, held or in a page known to be bad. An answer covers each key that was asked for just once. | Which entries a hold covers, the marks that a write leaves, and saving marks. |
+| 1 | A check marks or holds all the damage that it finds, and a query never asks for anything that's marked, held or in a page known to be bad. An answer covers each key that was asked for just once. | Which entries a hold covers, the marks that a write leaves, saving marks, and finding the row behind an index entry. |
 | 2 | A repair or a new copy writes only entries that it has just worked out from table pages with the right checksums. | Which rows a repair reads. |
 | 3 | Only `put`, `update`, `delete`, `restore`, `tamper` and `dispose --approved` write to a table. | That no copy shares its table's file. |
 | 4 | The report has one line for each difference that was found, and a check that prints it exits 0 just when it counts no problem. | That a check of several tables takes each once. |
-| 5 | In a sound page of an index, a repair changes only what a check blamed or a person settled. A vote that would erase an entry passes only if the table's side has more votes. | Telling when a vote would erase something, which rows count as settled, and noticing that one has changed. |
-| 6 | A change succeeds only after its pages are synced and the catalog is saved. An update or a disposal is at most one change. | That this is enough in a crash. |
+| 5 | In a sound page of an index, a repair changes only what a check blamed or a person settled. A vote that would erase an entry passes only if the table's side has more votes. | Telling when a vote would erase something, gathering the entries that a repair compares, which rows count as settled, and noticing that one has changed. |
+| 6 | Writing pages succeeds only once they're synced, and a transaction only once the catalog is saved. An update or a disposal is at most one transaction. | That this is enough in a crash. |
 | 7 | A repair empties a range of a copy only if the rows match the checksum on record for the table. | Keeping that checksum right, and that every bad page and summary is rebuilt in this way. |
 | 8 | Once a check has found a bad page in a table with a summary, a repair writes nothing to its copies. The next check that reads the whole table drops the earlier blame. | That only a check ends the wait. |
 | 9 | A save succeeds only once it has saved `catalog.copy`, and then `catalog` with the same bytes. | Choosing between the two files, and that this is enough in a crash. |
-| 10 | A scan reports every page that it can't read. A new copy is made only if a check would read every page and hold no row. A repair writes only after looking for a missed page that reads again, and finding none. | That search, and that all this is enough to stop a wrong row. |
-| 11 | A row is destroyed only if it's on the approved list, is unchanged and passes the conditions that it's tested against, straight after a check that found no problem. | That it's tested against every `--where` and `--unless` that you gave, which rows are listed as due, and that other writers are kept out. |
-| 12 | The register is given each destroyed row whose key it lacks, and nothing else. | That a row is spared if the register has a different one. |
+| 10 | A scan reports every page that fails its checks. A new copy is made only if a check would read every page and hold no row. A repair writes only after looking for a missed page that reads again, and finding none. | That a read error counts as such a page, that search, and that all this is enough to stop a wrong row. |
+| 11 | A row is destroyed only if it's on the approved list, is unchanged and passes the conditions that it's tested against, straight after a check that found no problem. | That it's tested against every `--where` and `--unless` that you gave, looking up rows and an `--unless` table's values, which rows are listed as due, and that other writers are kept out. |
+| 12 | The register is given each destroyed row whose key wasn't found there, and nothing else. | That a row is spared if the register has a different one. |
 | 13 | An update writes just the named rows, and they keep their other columns. If it keeps any, it writes no row that's held. Nor does it write one that a check would hold, unless it judges the table unchanged since its last check. | That judgment, and cutting a stored row into its columns. |
 | 14 | Nothing is proved. | The whole rule. |
 
