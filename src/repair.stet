@@ -109,6 +109,8 @@ pub fn step(folder: Path, edit writer: RunWriter, edit source: Table, budget: Si
 
 // Returns the marks that the next scan of the table is for, whichever copies they're in.
 fn next_jobs(source: Table, budget: Size) -> List<Job> {
+  claim if belief.lacks_summary_votes(source) { result.is_empty() }
+
   unreadable = SpanSet.of(source.unreadable)
   var jobs = List<Job>()
   for at, derived in source.derived {
